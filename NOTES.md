@@ -1,0 +1,58 @@
+# Notes
+
+## Open questions
+- **Does everyone who is safe count toward opening a branch?** Someone can be safe and cut off by a
+  closed road. So each answer also says whether the person can come to work, and only those who can
+  are counted. A colleague's word for that counts, and the board says how many are secondhand.
+- **What if someone says that they're safe, and a colleague then hears that they need help?** The
+  brief says that their own answer stands, so it does. But the report may be the newer truth, so the
+  board asks the planner to check on them.
+- **Can a planner mark someone safe who asked for help themselves?** No, since a planner's word is
+  secondhand too. The planner can note that help is on its way, and the person stays on the list.
+- **Who "can't be reached"?** We take it to mean both a person who doesn't pick up and a caller who
+  goes quiet. Either way the calls are shared out again.
+
+## Rules that always hold
+Who may see and do what:
+- A **planner** keeps the branches and the staff list, starts and ends roll calls, sees everything,
+  and can record a call to anyone. There can be several, who share one list of calls.
+- An **employee** answers for themselves, and records calls to the people whom they've been given in
+  this roll call. They see a colleague's phone numbers only while that colleague is theirs to phone.
+  They never see what a colleague has answered.
+- **Anyone else** sees nothing. Only an address on the staff list can join, unless a planner invites
+  it as another planner.
+
+The roll call:
+1. Every unaccounted person is assigned to exactly one available caller, or to the planner. Nobody
+   else is assigned to anyone.
+2. Nobody who needs help is given calls to make, or is on a caller's list.
+3. Nobody who needs help counts toward opening a branch.
+4. A secondhand report never overrides a person's own answer.
+5. Only you can give or change your own answer.
+6. One colleague's "safe" never hides another's "needs help".
+7. Everyone on the staff list is in the open roll call, and nobody drops out of it.
+8. Only one roll call is open at a time, and what was meant for one never lands in another.
+9. A roll call that has ended never changes, and nor does a line in anyone's timeline.
+
+## Other rules
+- A person is unaccounted for, or "missing", until they answer or someone reports on them.
+- An available caller has said themselves that they're safe and can make calls, and hasn't been taken
+  off calls since.
+- A caller has at most 5 calls at a time. The rest wait with the planner until someone has room.
+- A call goes to whoever has the fewest, and among those to someone from the same branch. It moves to
+  even out the lists, but not once its caller has opened it.
+- After "No answer", the call goes to a caller who hasn't tried. When 3 have tried, or nobody else
+  can, it goes to the planner, who can send it round again.
+- A caller who has calls and does nothing for 15 minutes is taken off calls. So is one whose account
+  is disabled, or whom a planner takes off. They can volunteer again.
+- A caller can still record what they learned after the call has moved on.
+- Of several reports the newest counts, except that "needs help" stands until its reporter changes it,
+  a planner records something newer, or the person answers.
+- A report can be taken back by whoever made it, or by a planner.
+- "Help is on its way" is cleared by each new request or report for help, so that it's seen afresh.
+- Someone who is added during a roll call joins it. Nobody can be removed from the list during one, and
+  the email address of someone who has answered can't be changed until it ends.
+- An account belongs to the person on the list who has its email address. Someone with no address can
+  only be phoned.
+- A branch that has staff can't be deleted, and no two branches share a name.
+- A planner can end a roll call while people are missing or need help, after being told how many.
