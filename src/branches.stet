@@ -1,0 +1,51 @@
+// The bank's branches, and how many people each needs to open.
+import calls { Edit, Seen }
+import fields
+import unicode
+import extra/text_order
+import server/backend { Staff, Tx }
+import ./state { Branch, Headcount, Name, State }
+
+pub data Details { name: Name, needed: Headcount }
+pub data ListedBranch { key id: Text, details: Details }
+
+pub Details is fields.Fields
+pub ListedBranch is fields.Fields
+
+fn Details.new(branch: Branch) -> Details { Details { name: branch.name, needed: branch.needed } }
+
+export query list(_: Staff, db: State) -> List<ListedBranch> {
+  var listed =
+    db.branches.all().map(row => ListedBranch { id: row.key(), details: Details(row.value()) })
+  text_order.sort_by(edit listed, branch => branch.details.name)
+  listed
+}
+
+export mutation add(_: Staff, edit db: State, edit tx: Tx, details: Details) -> Text {
+  id = tx.new_id()
+  _ = save(edit db, id, details)
+  id
+}
+
+export mutation update(_: Staff, edit db: State, id: Text, change: Edit<Details>) -> Details {
+  saved = db.branches.get(id) else fail calls.not_found("That branch has been deleted.")
+  save(edit db, id, change.over(Details(saved)))
+}
+
+export mutation delete(_: Staff, edit db: State, seen: Seen<ListedBranch>) {
+  id = seen.value.id
+  saved = db.branches.get(id) else return
+  seen.check_unchanged(ListedBranch { id, details: Details(saved) })
+  db.branches.remove(id)
+}
+
+// Returns the details as they were saved.
+fn save(edit db: State, id: Str, details: Details) -> Details {
+  name = Name.of(unicode.trim(details.name)) else fail calls.invalid("Enter a name.", field: "name")
+  if db.branch_named(name) is some(other_id) and other_id != id {
+    fail calls.invalid("There's already a branch with that name.", field: "name")
+  }
+
+  db.branches.put(id, Branch { name, needed: details.needed })
+  Details { ..details, name }
+}

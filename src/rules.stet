@@ -1,0 +1,22 @@
+// The rules that every change has to follow, whichever mutation, job or sign-up made it. If one is
+// broken, nothing is saved. state.tests breaks each on purpose.
+part of state
+
+pub State is saved_state.Stored {
+  keeps_members = true
+  keeps_jobs = true
+  staff_role = Role.planner.rank()
+
+  fn rules(before: State, after: State, edit tx: saved_state.Tx) {
+    // A new table won't compile until it's listed here.
+    State { names, branches } = after
+    is_planner = roles.is_planner(tx.role)
+
+    only_own_name = names.all_changes(before.names, (id, _, _) => id == tx.user_id)
+    tx.guard_rule("only a planner sets up someone else's account", is_planner or only_own_name)
+
+    list_is_planners = branches.all_changes(before.branches, (_, _, _) => is_planner)
+    kept_list = tx.keeps_rule("only a planner changes the branches or the staff", list_is_planners)
+    proved require kept_list
+  }
+}
