@@ -7,18 +7,21 @@ import server/backend { Staff, Tx }
 import ./state { Branch, Headcount, Name, State }
 
 pub data Details { name: Name, needed: Headcount }
-pub data ListedBranch { key id: Text, details: Details }
+pub data ListedBranch { key id: Text, details: Details, staff_count: Int }
 
 pub Details is fields.Fields
 pub ListedBranch is fields.Fields
 
 fn Details.new(branch: Branch) -> Details { Details { name: branch.name, needed: branch.needed } }
 
+fn listed(db: State, id: Str, branch: Branch) -> ListedBranch {
+  ListedBranch { id, details: Details(branch), staff_count: db.staff.count_by(it => it.branch, id) }
+}
+
 export query list(_: Staff, db: State) -> List<ListedBranch> {
-  var listed =
-    db.branches.all().map(row => ListedBranch { id: row.key(), details: Details(row.value()) })
-  text_order.sort_by(edit listed, branch => branch.details.name)
-  listed
+  var all = db.branches.all().map(row => listed(db, row.key(), row.value()))
+  text_order.sort_by(edit all, branch => branch.details.name)
+  all
 }
 
 export mutation add(_: Staff, edit db: State, edit tx: Tx, details: Details) -> Text {
@@ -35,7 +38,11 @@ export mutation update(_: Staff, edit db: State, id: Text, change: Edit<Details>
 export mutation delete(_: Staff, edit db: State, seen: Seen<ListedBranch>) {
   id = seen.value.id
   saved = db.branches.get(id) else return
-  seen.check_unchanged(ListedBranch { id, details: Details(saved) })
+  seen.check_unchanged(listed(db, id, saved))
+  if db.staff.count_by(it => it.branch, id) > 0 {
+    fail calls.invalid("Move or remove its staff first.")
+  }
+
   db.branches.remove(id)
 }
 

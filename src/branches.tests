@@ -20,7 +20,7 @@ test "a planner adds, edits and deletes branches" with test_tabs {
       tab.click("Add")
     }
 
-    expect tab.texts(css("td.fact")) == ["Karori", "2", "Petone", "3"]
+    expect tab.texts(css("td.fact")) == ["Karori", "2", "0", "Petone", "3", "0"]
     tab.click("Edit Petone")
     tab.type("People needed to open", "0")
     tab.click("Save")
@@ -29,7 +29,7 @@ test "a planner adds, edits and deletes branches" with test_tabs {
     tab.click("Save")
     tab.click("Delete Karori")
     tab.click("Delete")
-    expect tab.texts(css("td.fact")) == ["Petone", "4"]
+    expect tab.texts(css("td.fact")) == ["Petone", "4", "0"]
   })
 }
 

@@ -2,10 +2,13 @@
 // the reply is sent. rules.stet has what every change must follow.
 part rules
 
+import email { Email }
 import unicode
 import server/members
+import server/private_rows { Private }
 import server/saved_state
 import server/store
+import ../share/phone { Phones }
 import ./roles { Role }
 
 // A form shows the message that follows each `where`.
@@ -25,9 +28,23 @@ pub BranchIndexes is store.Indexes<Text, Branch> {
   }
 }
 
+// Someone on the staff list, who may or may not have an account.
+pub data Employee { name: Name, branch_id: Text, email: Email? }
+
+pub data StaffIndexes { email: store.Index<Text>, branch: store.Index<Text> }
+
+pub StaffIndexes is store.Indexes<Text, Employee> {
+  fn add_keys(edit self, _id: Text, employee: Employee) {
+    if employee.email is some(address) { @email.add_unique("{address}") }
+    @branch.add(employee.branch_id)
+  }
+}
+
 pub type State {
   pub names: store.Table<Text, Name> = store.Table(),  // by account id
   pub branches: store.Table<Text, Branch, store.InMemory, BranchIndexes> = store.Table(),
+  pub staff: store.Table<Text, Employee, store.InMemory, StaffIndexes> = store.Table(),
+  pub phones: store.Table<Text, Private<Phones>> = store.Table(),  // by employee id
 }
 
 pub State is store.Tables
@@ -46,5 +63,15 @@ pub const store_options: saved_state.Options = saved_state.Options {
 // Returns the id of the branch that has this name, however it's capitalized or spaced.
 pub fn State.branch_named(self, name: Str) -> Text? {
   (id, _) = try @branches.find(it => it.name, unicode.name_key(name))
+  id
+}
+
+pub fn State.branch_name(self, id: Str) -> Text {
+  @branches.get(id)?.name else panic("a branch that has staff isn't deleted")
+}
+
+// Returns the id of the employee who has this address.
+pub fn State.employee_at(self, address: Email) -> Text? {
+  (id, _) = try @staff.find(it => it.email, "{address}")
   id
 }

@@ -4,7 +4,12 @@
 fn sample_state() -> State {
   var sample = State {}
   sample.branches.put("petone", Branch { name: "Petone", needed: 2 })
+  for name in ["ann", "bo", "cy", "di"] { sample.staff.put(name, employee(name)) }
   sample
+}
+
+fn employee(name: Name) -> Employee {
+  Employee { name, branch_id: "petone", email: Email.read("{name}@example.com") }
 }
 
 // Returns the first rule that this edit breaks, or "" if there's none. Pat is a planner.
@@ -28,4 +33,16 @@ test "only a planner changes the branches or the staff" {
   smaller = Branch { name: "Petone", needed: 1 }
   expect broken_rule("pat", db => db.branches.put("petone", smaller)) == ""
   expect broken_rule(each("ann", ""), db => db.branches.put("petone", smaller)) == rule
+  expect broken_rule("ann", db => db.staff.put("cy", employee("mal"))) == rule
+  expect broken_rule("ann", db => db.phones.put("cy", Private("cy", Phones { main: "555 0100" })))
+    == rule
+}
+
+test "everyone belongs to a branch" {
+  rule = "everyone belongs to a branch"
+  expect broken_rule("pat", db => db.branches.remove("petone")) == rule
+  expect broken_rule("pat", db => db.staff.put("cy", Employee {
+    ..employee("cy"),
+    branch_id: "gone",
+  })) == rule
 }

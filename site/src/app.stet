@@ -7,6 +7,7 @@ import ./branches_screen
 import ./people_screen
 import ./reset_screens
 import ./sign_in { SignInForm }
+import ./staff_screen
 
 const config = site.Config {}
 

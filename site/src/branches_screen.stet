@@ -12,9 +12,11 @@ view BranchesScreen() at "/branches" in Shell {
   live columns = [
     data_table.column("details.name", "Branch", cell_class: "fact"),
     data_table.column("details.needed", "Needed to open", cell_class: "fact"),
+    data_table.column("staff_count", "On the staff list", cell_class: "fact"),
+    data_table.column("cover", "Cover", has_data: false),
     data_table.actions_column("Actions", width: 96),
   ]
-  live table = data_table.table(@listed, branch => branch.id, @columns, is_paged: false)
+  live table = data_table.table(@listed, branch => branch.id, @columns)
   var is_adding = false
   var editing_id: Text? = none
 
@@ -39,16 +41,29 @@ view BranchesScreen() at "/branches" in Shell {
       <data_table.Table table={@table} label="Branches">
         view cell(branch, field) {
           match field {
+            "cover" => <Cover spare={branch.staff_count - branch.details.needed}/>
             "actions" => <BranchButtons branch={branch} on.edit={@editing_id = branch.id}/>
             else => "{@table.cell_text(branch, field)}"
           }
         }
       </data_table.Table>
+      <data_table.Footer table={@table}/>
     }
   </main>
   if @is_adding { <NewBranch on.close={@is_adding = false}/> }
   if @listed.first_where(it => it.id == @editing_id) is some(branch) {
     <BranchEditor branch={branch} on.close={@editing_id = none}/>
+  }
+}
+
+// How many people a branch could do without.
+view Cover(spare: Int) {
+  if spare < 0 {
+    <span class="status danger">"{-spare} too few listed"</span>
+  } else if spare == 0 {
+    <span class="status warning">"Needs everyone"</span>
+  } else {
+    <span class="status success">"{spare} to spare"</span>
   }
 }
 

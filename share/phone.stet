@@ -1,0 +1,17 @@
+// Phone numbers, which are kept as they were typed.
+
+pub type Phone = Text where is_phone(it), "Enter a phone number, such as +64 21 555 0134."
+
+// `other` is a second number to try, such as a landline or a partner's.
+pub data Phones { main: Phone, other: Phone? = none }
+
+// No country's numbers have more than 15 digits.
+pub fn is_phone(text: Str) -> Bool {
+  number = text.trim().strip_prefix("+") else text.trim()
+  text.size <= 30
+    and 5 <= number.bytes.count(c => c.is_digit()) <= 15
+    and number.bytes.all(c => c is '0'..='9' | ' ' | '-' | '.' | '(' | ')')
+}
+
+expect is_phone(each("+64 21 555 0134", "(04) 555-0134", " 555.0134 "))
+expect not is_phone(each("", "111", "ask Bo", "555+0134", "555 0134 x12", "1234567890123456"))

@@ -1,0 +1,84 @@
+// The staff list, which planners keep.
+import calls { Edit, Seen }
+import email { Email }
+import fields
+import extra/text_order
+import server/backend { Staff, Tx }
+import server/private_rows { Private }
+import ../share/phone { Phone, Phones }
+import ./access
+import ./state { Employee, Name, State }
+
+pub data Details { name: Name, branch_id: Text, phone: Phone, other_phone: Phone?, email: Email? }
+pub data Record { id: Text, details: Details }
+pub data ListedEmployee { record: Record, branch: Text }
+
+pub Details is fields.Fields
+pub Record is fields.Fields
+pub ListedEmployee is fields.Fields
+
+export query list(planner: Staff, db: State) -> List<ListedEmployee> {
+  var listed = db.staff.all().map(row => ListedEmployee {
+    record: record_of(db, planner, row.key(), row.value()),
+    branch: db.branch_name(row.value().branch_id),
+  })
+
+  text_order.sort_by(edit listed, employee => employee.record.details.name)
+  listed
+}
+
+export mutation add(_: Staff, edit db: State, edit tx: Tx, details: Details) -> Text {
+  id = tx.new_id()
+  save(edit db, id, details)
+  id
+}
+
+export mutation update(planner: Staff, edit db: State, id: Text, change: Edit<Details>) -> Details {
+  saved = db.staff.get(id) else fail calls.not_found("That person has been removed from the list.")
+  details = change.over(record_of(db, planner, id, saved).details)
+  save(edit db, id, details)
+  details
+}
+
+export mutation remove(planner: Staff, edit db: State, seen: Seen<Record>) {
+  id = seen.value.id
+  saved = db.staff.get(id) else return
+  seen.check_unchanged(record_of(db, planner, id, saved))
+  db.staff.remove(id)
+  db.phones.remove(id)
+}
+
+fn record_of(db: State, planner: Staff, id: Str, employee: Employee) -> Record {
+  stored = db.phones.get(id) else panic("everyone on the list has a phone")
+  Phones { main, other } = access.read_as_planner(planner, stored)
+  Record {
+    id,
+    details: Details {
+      name: employee.name,
+      branch_id: employee.branch_id,
+      phone: main,
+      other_phone: other,
+      email: employee.email,
+    },
+  }
+}
+
+pub fn save(edit db: State, id: Str, details: Details) {
+  if not db.branches.has(details.branch_id) {
+    fail calls.invalid("That branch has been deleted. Choose another.", field: "branch_id")
+  }
+
+  if details.email is some(address)
+      and db.employee_at(address) is some(other_id)
+      and other_id != id {
+    fail calls.invalid("Someone on the list already has that email address.", field: "email")
+  }
+
+  db.staff.put(id, Employee {
+    name: details.name,
+    branch_id: details.branch_id,
+    email: details.email,
+  })
+
+  db.phones.put(id, Private(id, Phones { main: details.phone, other: details.other_phone }))
+}
