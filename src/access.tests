@@ -1,9 +1,12 @@
+import calls { Edit }
+import email { Email }
 import server/access_test { Customer }
 import server/scenarios { anonymous }
 import server/two_worlds
 import ./account { joined, signed_in }
 import ./main { play }
 import ./people { invited }
+import ./staff { Details, details_for, record_for }
 
 // This fails if a user can see or change what's another's, or use what's only for planners. It
 // finds each export by itself.
@@ -15,19 +18,23 @@ test "each route keeps users apart" with scenarios {
   ])
 }
 
-// The test above lets a `:shared` route send anything. This one plays a scene twice, changing only
-// a secret, and fails if any route then sends an outsider something different. Copy it for each
-// thing that your app hides, such as a private title or a bid.
-test "only a planner can tell what an employee's email address is" with scenarios {
+// This plays a scene twice, changing only a secret, and fails if any route then sends an outsider
+// something different.
+test "an employee can't find out a colleague's email address or phone number" with scenarios {
   set_time_limit(5m)
   two_worlds.run(play, worlds => {
-    (admin, (bo, _)) = (signed_in("admin"), invited("bo"))
+    (planner, bo) = (signed_in("admin"), joined("bo"))
+    ann = details_for("ann", record_for(planner, "bo").details.branch_id)
+    other = Details { ..ann, phone: "021 555 0199", email: Email.read("amy@example.com") }
     _ = worlds.secretly_either(
-      owner: admin,
+      owner: planner,
       outsiders: [bo, anonymous()],
-      () => admin.post_call(Server.people.invite("Ann", "ann@example.com", :employee)),
-      () => admin.post_call(Server.people.invite("Ann", "amy@example.com", :employee)),
+      () => planner.post_call(Server.staff.add(ann)),
+      () => planner.post_call(Server.staff.add(other)),
     )
+
+    guess = Server.staff.update(record_for(planner, "ann").id, Edit.of(ann, ann))
+    for outsider in [bo, anonymous()] { expect outsider.send(guess) fails _ }
   })
 }
 
@@ -36,7 +43,7 @@ test "only a planner can tell what an employee's email address is" with scenario
 fn set_up_users(name: Str) -> Customer {
   (user, signed_out, admin) = (joined(name), joined("old-{name}"), signed_in("admin"))
   expect signed_out.post("/_calls/sign_out", "").status() == 204
-  (leaver, leaver_id) = invited("left-{name}", :planner)
+  (leaver, leaver_id) = invited("left-{name}")
   Customer {
     people: [user],
     staff: [copy admin],  // A planner may see every user's data.

@@ -1,14 +1,25 @@
 // Joining, signing in, and a user's own account.
-import calls
+import email { Email }
+import error
 import server/backend { Password, Session, User }
-import ../share/joining { anyone_may_join }
 import ./account_mail
 import ./roles
-import ./state { database, State }
+import ./state { Account, database, State }
 
-pub type UserName = state.Name
+// The name on the staff list comes first, since a planner keeps that up to date.
+pub fn name_of(db: State, account_id: Str) -> Text {
+  saved = db.accounts.get(account_id) else return ""
+  listed_name(db, saved.email) else saved.name
+}
 
-pub fn name_of(db: State, user_id: Str) -> Text { db.names.get(user_id) else "" }
+fn listed_name(db: State, address: Email) -> state.Name? {
+  db.staff.get(try db.employee_at(address))?.name
+}
+
+pub fn read_address(typed: Str) -> Email {
+  Email.read(typed)
+    else fail error.bad_request("That isn't an email address that can be used here.")
+}
 
 pub data Me { name: Text, is_planner: Bool }
 
@@ -16,23 +27,22 @@ export query me(user: User, db: State) -> Me {
   Me { name: name_of(db, user.id), is_planner: roles.is_planner(user.role) }
 }
 
-// The page calls this twice: the first call mails a code, and the second brings it. Without that, a
-// stranger could take someone's address, and be given their records by staff who go by it. The
-// function that's passed last runs in the transaction that adds the user. It can refuse them or
-// save rows.
+// The page calls this twice: the first call mails a code, and the second brings it. The staff list
+// is only looked at once the code is right, so a stranger can't use this to learn who is on it.
 export mutation join(
   edit session: Session,
-  name: UserName,
   email: Text,
   password: Password,
   code: Text?,
 ) by anyone {
   safe to repeat
 
-  if not anyone_may_join { fail calls.forbidden("You need an invitation to join.") }
   account_mail.check_can_send()
   backend.sign_up_with_code(edit session, email, password, code, database, (draft, user) => {
-    draft.state.names.insert(user.id, name)
+    address = read_address(user.name)
+    name = listed_name(draft.state, address)
+      else fail error.forbidden("That address isn't on the staff list. Ask your planner to add it.")
+    draft.state.accounts.insert(user.id, Account { name, email: address })
   })
 }
 

@@ -1,20 +1,19 @@
 import test_tabs { open_tab }
 import server/scenarios { TestClient, anonymous, checkpoint }
-import ./account { mailed_code, signed_in }
+import ./account { joined, mailed_code, signed_in }
 import ./main { play }
 import ./people
 import ./reset
-import ./roles { Role }
 
-// Returns someone whom the first planner has invited, and their account's id.
-pub fn invited(name: Str, role: Role = :employee) -> (TestClient, Text) {
+// Returns a planner whom the first one has invited, and their account's id.
+pub fn invited(name: Str) -> (TestClient, Text) {
   (admin, since) = (signed_in("admin"), checkpoint())
-  admin.send(Server.people.invite(name, "{name}@example.com", role))
+  admin.send(Server.people.invite(name, "{name}@example.com"))
   anonymous().send(Server.reset.set_password(mailed_code(name, since), "a-password"))
   (signed_in(name), id_of(admin, name))
 }
 
-fn id_of(staff: TestClient, name: Str) -> Text {
+pub fn id_of(staff: TestClient, name: Str) -> Text {
   everyone = staff.send(Server.people.list())
   copy (everyone.first_where(it => it.email == "{name}@example.com") else panic("not listed")).id
 }
@@ -26,7 +25,6 @@ test "a planner invites another, demotes them, and disables them" with scenarios
     office.click("Planners and accounts")
     office.type("Their name", "ann")
     office.type("Their email", "ann@example.com")
-    office.type("Their role", "planner")
     office.click("Invite")
     anonymous().send(Server.reset.set_password(mailed_code("ann", since), "a-password"))
 
@@ -41,10 +39,9 @@ test "a planner invites another, demotes them, and disables them" with scenarios
 
 test "an employee can't give a role, invite anyone or disable a planner" with scenarios {
   play(() => {
-    (ann, ann_id) = invited("ann")
-    planner_id = id_of(signed_in("admin"), "admin")
-    expect ann.send(Server.people.invite("cy", "cy@example.com", :planner)) fails e
-      and e.kind is :forbidden
+    (ann, planner) = (joined("ann"), signed_in("admin"))
+    (ann_id, planner_id) = (id_of(planner, "ann"), id_of(planner, "admin"))
+    expect ann.send(Server.people.invite("cy", "cy@example.com")) fails e and e.kind is :forbidden
     expect ann.send(Server.people.set_role(ann_id, :planner)) fails e and e.kind is :forbidden
     expect ann.send(Server.people.set_disabled(planner_id, true)) fails e and e.kind is :forbidden
   })
@@ -52,7 +49,7 @@ test "an employee can't give a role, invite anyone or disable a planner" with sc
 
 test "a planner can disable another, even the first, but not themselves" with scenarios {
   play(() => {
-    ((ann, ann_id), first) = (invited("ann", :planner), signed_in("admin"))
+    ((ann, ann_id), first) = (invited("ann"), signed_in("admin"))
     ann.send(Server.people.set_disabled(id_of(ann, "admin"), true))
     expect first.send(Server.people.list()) fails e and e.kind is :signed_out
     expect ann.send(Server.people.set_disabled(ann_id, true)) fails e and e.kind is :forbidden

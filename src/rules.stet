@@ -9,11 +9,11 @@ pub State is saved_state.Stored {
 
   fn rules(before: State, after: State, edit tx: saved_state.Tx) {
     // A new table won't compile until it's listed here.
-    State { names, branches, staff, phones } = after
+    State { accounts, branches, staff, phones } = after
     is_planner = roles.is_planner(tx.role)
 
-    only_own_name = names.all_changes(before.names, (id, _, _) => id == tx.user_id)
-    tx.guard_rule("only a planner sets up someone else's account", is_planner or only_own_name)
+    only_own_account = accounts.all_changes(before.accounts, (id, _, _) => id == tx.user_id)
+    tx.guard_rule("only a planner sets up someone else's account", is_planner or only_own_account)
 
     list_is_planners = branches.all_changes(before.branches, (_, _, _) => is_planner)
       and staff.all_changes(before.staff, (_, _, _) => is_planner)

@@ -11,7 +11,11 @@ import ./state { Employee, Name, State }
 
 pub data Details { name: Name, branch_id: Text, phone: Phone, other_phone: Phone?, email: Email? }
 pub data Record { id: Text, details: Details }
-pub data ListedEmployee { record: Record, branch: Text }
+
+// Only someone who has joined can answer for themselves, or make calls.
+pub type SignIn = joined | not_joined | no_email
+
+pub data ListedEmployee { record: Record, branch: Text, sign_in: SignIn }
 
 pub Details is fields.Fields
 pub Record is fields.Fields
@@ -21,6 +25,7 @@ export query list(planner: Staff, db: State) -> List<ListedEmployee> {
   var listed = db.staff.all().map(row => ListedEmployee {
     record: record_of(db, planner, row.key(), row.value()),
     branch: db.branch_name(row.value().branch_id),
+    sign_in: sign_in_of(db, row.value()),
   })
 
   text_order.sort_by(edit listed, employee => employee.record.details.name)
@@ -46,6 +51,11 @@ export mutation remove(planner: Staff, edit db: State, seen: Seen<Record>) {
   seen.check_unchanged(record_of(db, planner, id, saved))
   db.staff.remove(id)
   db.phones.remove(id)
+}
+
+fn sign_in_of(db: State, employee: Employee) -> SignIn {
+  if employee.email is none { return :no_email }
+  if db.has_joined(employee) { :joined } else { :not_joined }
 }
 
 fn record_of(db: State, planner: Staff, id: Str, employee: Employee) -> Record {

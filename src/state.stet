@@ -40,8 +40,17 @@ pub StaffIndexes is store.Indexes<Text, Employee> {
   }
 }
 
+// Someone who can sign in. They're the employee who has the same address, if there is one.
+pub data Account { name: Name, email: Email }
+
+pub data AccountIndexes { email: store.Index<Text> }
+
+pub AccountIndexes is store.Indexes<Text, Account> {
+  fn add_keys(edit self, _id: Text, account: Account) { @email.add("{account.email}") }
+}
+
 pub type State {
-  pub names: store.Table<Text, Name> = store.Table(),  // by account id
+  pub accounts: store.Table<Text, Account, store.InMemory, AccountIndexes> = store.Table(),
   pub branches: store.Table<Text, Branch, store.InMemory, BranchIndexes> = store.Table(),
   pub staff: store.Table<Text, Employee, store.InMemory, StaffIndexes> = store.Table(),
   pub phones: store.Table<Text, Private<Phones>> = store.Table(),  // by employee id
@@ -74,4 +83,8 @@ pub fn State.branch_name(self, id: Str) -> Text {
 pub fn State.employee_at(self, address: Email) -> Text? {
   (id, _) = try @staff.find(it => it.email, "{address}")
   id
+}
+
+pub fn State.has_joined(self, employee: Employee) -> Bool {
+  employee.email is some(address) and @accounts.count_by(it => it.email, "{address}") > 0
 }

@@ -4,8 +4,16 @@
 fn sample_state() -> State {
   var sample = State {}
   sample.branches.put("petone", Branch { name: "Petone", needed: 2 })
-  for name in ["ann", "bo", "cy", "di"] { sample.staff.put(name, employee(name)) }
+  for name in ["ann", "bo", "cy", "di"] {
+    sample.staff.put(name, employee(name))
+    sample.accounts.put(name, account(name))
+  }
+
   sample
+}
+
+fn account(name: Name) -> Account {
+  Account { name, email: employee(name).email else panic("that's an address") }
 }
 
 fn employee(name: Name) -> Employee {
@@ -23,8 +31,8 @@ fn broken_rule(user_id: Str, make_edit: fn(edit State)) -> Text {
 }
 
 test "only a planner sets up someone else's account" {
-  expect broken_rule(each("ann", "pat"), db => db.names.put("ann", "Ann")) == ""
-  expect broken_rule("bo", db => db.names.put("ann", "Ann"))
+  expect broken_rule(each("ed", "pat"), db => db.accounts.put("ed", account("ed"))) == ""
+  expect broken_rule("bo", db => db.accounts.put("ed", account("ed")))
     == "only a planner sets up someone else's account"
 }
 

@@ -33,7 +33,7 @@ view PeopleScreen() at "/people" in Shell {
         }
       }
     </DataTable>
-    <section><h2>"Invite someone"</h2><InviteForm/></section>
+    <section><h2>"Invite another planner"</h2><InviteForm/></section>
   </main>
 }
 
@@ -84,12 +84,6 @@ view InviteForm() {
   >
     <Field label="Their name" name="name" required autocomplete="off"/>
     <Field label="Their email" name="email" type="email" required autocomplete="off"/>
-    <label>
-      "Their role"
-      <select name="role">
-        for role in Role.all { <option value={role}>{role.name}</option> }
-      </select>
-    </label>
     <p class="muted">"A planner can demote or disable any other planner, including you."</p>
     <button class="primary">"Invite"</button>
   </form>

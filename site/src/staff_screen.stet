@@ -4,13 +4,14 @@ import icons { Icon }
 import extra/data_table { DataTable }
 import widgets/dialog
 import ../../src/branches
-import ../../src/staff { ListedEmployee, Record }
+import ../../src/staff { ListedEmployee, Record, SignIn }
 import ./layout { Shell }
 import ./staff_forms { EmployeeEditor, NewEmployee }
 
 view StaffScreen() at "/staff" in Shell {
   live listed = await Server.staff.list()
   live all_branches = await Server.branches.list()
+  live joined_count = @listed.count(it => it.sign_in is :joined)
   var is_adding = false
   var editing_id: Text? = none
 
@@ -19,7 +20,9 @@ view StaffScreen() at "/staff" in Shell {
     <header>
       <hgroup>
         <h1>"Staff"</h1>
-        <p>"{@listed.size.with_noun("person", "people")} on the list"</p>
+        <p>
+          "{@listed.size.with_noun("person", "people")} listed, {@joined_count} with an account"
+        </p>
       </hgroup>
       <button class="primary" disabled={@all_branches.is_empty()} on.click={@is_adding = true}>
         <Icon name={icons.plus}/>"Add a person"
@@ -51,6 +54,7 @@ view StaffTable(listed: List<ListedEmployee>, on.edit: Text) {
     data_table.column("record.details.phone", "Phone", sortable: false, cell_class: "fact"),
     data_table.column("record.details.other_phone", "Other phone", sortable: false, hidden: true),
     data_table.column("record.details.email", "Email", cell_class: "fact"),
+    data_table.column("sign_in", "Account", filter: true),
     data_table.actions_column("Actions", width: 96),
   ]
   live table = data_table.table(listed, employee => employee.record.id, @columns)
@@ -58,6 +62,7 @@ view StaffTable(listed: List<ListedEmployee>, on.edit: Text) {
   <DataTable table={@table} label="Staff">
     view cell(employee, field) {
       match field {
+        "sign_in" => <SignInStatus sign_in={employee.sign_in}/>
         "actions" => <EmployeeButtons
           record={employee.record}
           on.edit={on.edit(employee.record.id)}
@@ -66,6 +71,14 @@ view StaffTable(listed: List<ListedEmployee>, on.edit: Text) {
       }
     }
   </DataTable>
+}
+
+view SignInStatus(sign_in: SignIn) {
+  match sign_in {
+    :joined => <span class="status success">"Joined"</span>
+    :not_joined => <span class="status warning">"Not joined"</span>
+    :no_email => <span class="status">"No email"</span>
+  }
 }
 
 view EmployeeButtons(record: Record, on.edit) {
