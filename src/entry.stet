@@ -1,0 +1,98 @@
+// What's known of one person in a roll call, and whose word counts.
+import ../share/status { Condition, Status }
+
+// What someone said of themselves.
+pub data Answer { condition: Condition, at: Moment }
+
+// What someone else learned of them. `reporter_id` is an account's.
+pub data Report {
+  condition: Condition,
+  at: Moment,
+  reporter_id: Text,
+  reporter_name: Text,
+  is_planners: Bool,
+}
+
+// Whether someone has offered to make calls. `taken_off` is for an offer that they didn't end
+// themselves.
+pub type Calling = no | yes | taken_off
+
+pub data Entry {
+  name: Text,
+  branch_id: Text,
+  answer: Answer? = none,
+  reports: List<Report> = [],  // each reporter's latest since that answer, oldest first
+  tried_by: List<Text> = [],   // the callers who got no answer
+  calling: Calling = :no,
+  is_help_coming: Bool = false,
+}
+
+pub fn Entry.status(self) -> Status {
+  claim if @answer is some(own) { result == own.condition.status() }
+  claim (result is :missing) == (@answer is none and @reports.is_empty())
+
+  if @answer is some(answer) { return answer.condition.status() }
+  if @leading_report() is some(report) { report.condition.status() } else { :missing }
+}
+
+// The report that counts. A planner's settles those before it, which they have seen. Colleagues
+// can't see each other's, so among the rest a call for help comes first, and then the newest.
+pub fn Entry.leading_report(self) -> Report? {
+  claim (result is none) == @reports.is_empty()
+
+  decisive = @reports.last_where(report => report.is_planners or report.condition is :needs_help)
+  if decisive?.condition == :needs_help { decisive } else { @reports.last() }
+}
+
+pub fn Entry.is_missing(self) -> Bool {
+  claim result == (@status() is :missing)
+
+  @answer is none and @reports.is_empty()
+}
+
+pub fn Entry.is_available_caller(self) -> Bool {
+  claim if result { @calling is :yes and @status() is :can_work | :cannot_work }
+
+  @calling is :yes and @answer is some(answer) and answer.condition is not :needs_help
+}
+
+// They said that they were safe, and someone has since heard that they need help.
+pub fn Entry.is_in_doubt(self) -> Bool {
+  @status() is not :needs_help and @leading_report()?.condition == :needs_help
+}
+
+pub fn Entry.give_answer(edit self, answer: Answer, can_call: Bool) {
+  claim @status() == answer.condition.status()
+  claim @is_available_caller() == (can_call and answer.condition is not :needs_help)
+
+  @answer = answer
+  @reports.clear()
+  @calling = if can_call and answer.condition is not :needs_help { :yes } else { :no }
+  @is_help_coming = false
+}
+
+pub fn Entry.add_report(edit self, report: Report) {
+  // A report never overrides the person's own answer.
+  claim @answer == old @answer
+  claim if @answer is not none { @status() == old @status() }
+
+  // Without one, a call for help always counts, and so does what a planner has learned.
+  claim if @answer is none and (report.condition is :needs_help or report.is_planners) {
+    @status() == report.condition.status()
+  }
+
+  // A call for help is never ignored, even when it can't count.
+  claim if report.condition is :needs_help { @status() is :needs_help or @is_in_doubt() }
+
+  @take_back_report(report.reporter_id)
+  @reports.push(report)
+  if report.condition is :needs_help { @is_help_coming = false }
+}
+
+pub fn Entry.take_back_report(edit self, reporter_id: Str) {
+  @reports.retain(report => report.reporter_id != reporter_id)
+}
+
+pub fn Entry.report_by(self, reporter_id: Str) -> Report? {
+  @reports.first_where(report => report.reporter_id == reporter_id)
+}
