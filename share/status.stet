@@ -5,10 +5,10 @@ pub type Condition = can_work | cannot_work | needs_help
 
 // Where someone stands in a roll call, with the most urgent first.
 pub table Status | label: Str {
-  needs_help  | "Needs help"
-  missing     | "Missing"
-  cannot_work | "Safe, can't come in"
-  can_work    | "Safe, can come in"
+  needs_help     | "Needs help"
+  missing        | "Missing"
+  cannot_work    | "Safe, can't come in"
+  can_work       | "Safe, can come in"
 }
 
 pub table Condition.status(self) -> Status {

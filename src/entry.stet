@@ -61,6 +61,8 @@ pub fn Entry.is_in_doubt(self) -> Bool {
   @status() is not :needs_help and @leading_report()?.condition == :needs_help
 }
 
+pub fn Entry.is_urgent(self) -> Bool { @status() is :needs_help or @is_in_doubt() }
+
 pub fn Entry.give_answer(edit self, answer: Answer, can_call: Bool) {
   claim @status() == answer.condition.status()
   claim @is_available_caller() == (can_call and answer.condition is not :needs_help)

@@ -6,6 +6,7 @@ import ./account_mail
 import ./branches
 import ./people
 import ./reset
+import ./roll_calls
 import ./staff
 import ./state { database }
 
@@ -22,6 +23,7 @@ pub fn add(edit router: backend.Router) {
   branches.add_routes(edit router)
   people.add_routes(edit router)
   reset.add_routes(edit router)
+  roll_calls.add_routes(edit router)
   staff.add_routes(edit router)
   backend.add_sign_out(edit router, database)
   router.background(() => account_mail.send_codes(database))

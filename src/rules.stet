@@ -9,7 +9,7 @@ pub State is saved_state.Stored {
 
   fn rules(before: State, after: State, edit tx: saved_state.Tx) {
     // A new table won't compile until it's listed here.
-    State { accounts, branches, staff, phones } = after
+    State { accounts, branches, staff, phones, roll_call, roll, assignees: _, past } = after
     is_planner = roles.is_planner(tx.role)
 
     only_own_account = accounts.all_changes(before.accounts, (id, _, _) => id == tx.user_id)
@@ -20,11 +20,26 @@ pub State is saved_state.Stored {
       and phones.all_changes(before.phones, (_, _, _) => is_planner)
     kept_list = tx.keeps_rule("only a planner changes the branches or the staff", list_is_planners)
     proved require kept_list
+
+    is_same_roll_call = roll_call == before.roll_call
+    kept_start =
+      tx.keeps_rule("only a planner starts or ends a roll call", is_planner or is_same_roll_call)
+    proved require kept_start
+
+    nobody_dropped = roll_call is none
+      or (roll.all_changes(before.roll, (_, _, entry) => entry is not none)
+        and staff.all_changes(before.staff, (_, _, employee) => employee is not none))
+    kept_roll = tx.keeps_rule("nobody drops out of a roll call", nobody_dropped)
+    proved require kept_roll
+
+    past_is_fixed = past.all_old_rows(before.past, _ => false)
+    kept_past = tx.keeps_rule("the record is never rewritten", past_is_fixed)
+    proved require kept_past
   }
 
   // These are true of the rows themselves, so a new release also tests them as it starts.
   fn invariants(before: State, after: State, edit checks: saved_state.Checks) {
-    State { branches, staff, .. } = after
+    State { branches, staff, roll_call, roll, assignees, .. } = after
 
     has_branch = staff.all_new_values(before.staff, it => it.branch_id, id => branches.has(id))
       and branches.all_changes(before.branches, (id, _, _) => {
@@ -33,5 +48,37 @@ pub State is saved_state.Stored {
 
     kept_branches = checks.keeps_rule("everyone belongs to a branch", has_branch)
     proved require kept_branches
+
+    // Once someone is in it, another rule keeps them there.
+    all_enrolled = match (before.roll_call, roll_call) {
+      (_, none) => true
+      (none, some(_)) => staff.all().keys().all(id => roll.has(id))
+      else => staff.all_changes(before.staff, (id, _, _) => roll.has(id))
+    }
+
+    kept_enrolled = checks.keeps_rule("the open roll call has everyone on the list", all_enrolled)
+    proved require kept_enrolled
+
+    // A change to someone's entry bears on their own call, and on those that they have to make.
+    all_assigned = assignees.all_changes(before.assignees, (id, _, _) => after.is_well_assigned(id))
+      and roll.all_changes(before.roll, (id, _, _) => {
+        after.is_well_assigned(id)
+          and after.calls_of(id).all(other => after.is_well_assigned(other))
+      })
+
+    kept_assigned =
+      checks.keeps_rule("each missing person has one available caller or the planner", all_assigned)
+    proved require kept_assigned
+  }
+}
+
+// The table has one row for each person, so nobody can be assigned twice.
+fn State.is_well_assigned(self, id: Str) -> Bool {
+  is_missing = @roll.get(id) is some(person) and person.is_missing()
+  match @assignees.get(id) {
+    none => not is_missing
+    some(:planner) => is_missing
+    some(:caller(call)) =>
+      is_missing and @roll.get(call.caller_id) is some(caller) and caller.is_available_caller()
   }
 }

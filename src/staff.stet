@@ -35,13 +35,21 @@ export query list(planner: Staff, db: State) -> List<ListedEmployee> {
 export mutation add(_: Staff, edit db: State, edit tx: Tx, details: Details) -> Text {
   id = tx.new_id()
   save(edit db, id, details)
+  db.share_calls(tx.now)
   id
 }
 
-export mutation update(planner: Staff, edit db: State, id: Text, change: Edit<Details>) -> Details {
+export mutation update(
+  planner: Staff,
+  edit db: State,
+  edit tx: Tx,
+  id: Text,
+  change: Edit<Details>,
+) -> Details {
   saved = db.staff.get(id) else fail calls.not_found("That person has been removed from the list.")
   details = change.over(record_of(db, planner, id, saved).details)
   save(edit db, id, details)
+  db.share_calls(tx.now)
   details
 }
 
@@ -49,6 +57,12 @@ export mutation remove(planner: Staff, edit db: State, seen: Seen<Record>) {
   id = seen.value.id
   saved = db.staff.get(id) else return
   seen.check_unchanged(record_of(db, planner, id, saved))
+  if db.roll_call is not none {
+    fail calls.invalid(
+      "Everyone has to be accounted for. Remove them once the roll call has ended."
+    )
+  }
+
   db.staff.remove(id)
   db.phones.remove(id)
 }
@@ -84,11 +98,8 @@ pub fn save(edit db: State, id: Str, details: Details) {
     fail calls.invalid("Someone on the list already has that email address.", field: "email")
   }
 
-  db.staff.put(id, Employee {
-    name: details.name,
-    branch_id: details.branch_id,
-    email: details.email,
-  })
-
+  employee = Employee { name: details.name, branch_id: details.branch_id, email: details.email }
+  db.staff.put(id, employee)
+  db.enroll(id, employee)
   db.phones.put(id, Private(id, Phones { main: details.phone, other: details.other_phone }))
 }

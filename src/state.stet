@@ -1,7 +1,9 @@
 // What the server saves. Rows are held in memory, and each change is synced to a log on disk before
 // the reply is sent. rules.stet has what every change must follow.
+part roll
 part rules
 
+import calls
 import email { Email }
 import unicode
 import server/members
@@ -9,7 +11,9 @@ import server/private_rows { Private }
 import server/saved_state
 import server/store
 import ../share/phone { Phones }
+import ./entry { Entry }
 import ./roles { Role }
+import ./sharing { Assignee }
 
 // A form shows the message that follows each `where`.
 pub type Name = Text
@@ -54,6 +58,13 @@ pub type State {
   pub branches: store.Table<Text, Branch, store.InMemory, BranchIndexes> = store.Table(),
   pub staff: store.Table<Text, Employee, store.InMemory, StaffIndexes> = store.Table(),
   pub phones: store.Table<Text, Private<Phones>> = store.Table(),  // by employee id
+
+  // The roll call that's open, and its rows, which are by employee id.
+  pub roll_call: RollCall? = none,
+  pub roll: store.Table<Text, Entry> = store.Table(),
+  pub assignees: store.Table<Text, Assignee, store.InMemory, AssigneeIndexes> = store.Table(),
+
+  pub past: store.Table<Text, PastRollCall> = store.Table(),
 }
 
 pub State is store.Tables

@@ -1,6 +1,13 @@
 // These tests break each rule in rules.stet on purpose. The mutations never do, so nothing else
 // would notice if a rule were weakened or removed.
 
+import ../share/status { Condition }
+import ./entry { Answer }
+import ./sharing { Call }
+
+const now = Moment.epoch()
+
+// A drill is on. Ann is to phone Cy and Di, and Bo needs help.
 fn sample_state() -> State {
   var sample = State {}
   sample.branches.put("petone", Branch { name: "Petone", needed: 2 })
@@ -9,8 +16,34 @@ fn sample_state() -> State {
     sample.accounts.put(name, account(name))
   }
 
+  drill = RollCall {
+    id: "drill",
+    occasion: :drill,
+    message: "",
+    started_at: now,
+    started_by: "Pat",
+  }
+
+  sample.past.put("earlier", PastRollCall {
+    roll_call: drill,
+    ended_at: now,
+    branches: Map(),
+    roll: Map(),
+  })
+
+  sample.roll_call = drill
+  for name in ["ann", "bo", "cy", "di"] { sample.enroll(name, employee(name)) }
+  answer(edit sample, "ann", :can_work)
+  answer(edit sample, "bo", :needs_help)
   sample
 }
+
+fn answer(edit db: State, id: Str, condition: Condition, then_share: Bool = true) {
+  _ = db.roll.update(id, entry => entry.give_answer(Answer { condition, at: now }, true))
+  if then_share { db.share_calls(now) }
+}
+
+fn call_by(caller_id: Str) -> Assignee { :caller(Call { caller_id, due: now }) }
 
 fn account(name: Name) -> Account {
   Account { name, email: employee(name).email else panic("that's an address") }
@@ -24,7 +57,7 @@ fn employee(name: Name) -> Employee {
 fn broken_rule(user_id: Str, make_edit: fn(edit State)) -> Text {
   before = sample_state()
   role = if user_id == "pat" { Role.planner } else { Role.employee }
-  var after = copy before, tx = saved_state.fake_tx(user_id, Moment.epoch(), role.rank())
+  var after = copy before, tx = saved_state.fake_tx(user_id, now, role.rank())
   make_edit(edit after)
   saved_state.run_rules(before, after, edit tx)
   if tx.broken_rule is some(rule) { "{rule.text()}" } else { "" }
@@ -53,4 +86,38 @@ test "everyone belongs to a branch" {
     ..employee("cy"),
     branch_id: "gone",
   })) == rule
+}
+
+fn end_drill(edit db: State) {
+  db.roll_call = none
+  db.roll.clear()
+  db.assignees.clear()
+}
+
+test "only a planner starts or ends a roll call" {
+  expect broken_rule("pat", db => end_drill(edit db)) == ""
+  expect broken_rule("ann", db => end_drill(edit db)) == "only a planner starts or ends a roll call"
+}
+
+test "a roll call has everyone, and loses nobody" {
+  expect broken_rule("pat", db => db.staff.put("ed", employee("ed")))
+    == "the open roll call has everyone on the list"
+  expect broken_rule("pat", db => {
+    db.staff.remove("bo")
+    db.roll.remove("bo")
+  }) == "nobody drops out of a roll call"
+}
+
+test "each missing person has one available caller or the planner" {
+  rule = "each missing person has one available caller or the planner"
+  expect broken_rule("pat", db => db.assignees.put("cy", :planner)) == ""
+  expect broken_rule("pat", db => db.assignees.remove("cy")) == rule
+  expect broken_rule("pat", db => db.assignees.put("cy", call_by(each("bo", "cy", "di", "nobody"))))
+    == rule
+  expect broken_rule("pat", db => db.assignees.put("bo", call_by("ann"))) == rule
+  expect broken_rule("ann", db => answer(edit db, "ann", :needs_help, then_share: false)) == rule
+}
+
+test "the record is never rewritten" {
+  expect broken_rule("pat", db => db.past.remove("earlier")) == "the record is never rewritten"
 }

@@ -1,0 +1,92 @@
+// The rows of a roll call, and the changes to them that several mutations share.
+part of state
+
+pub type Occasion = earthquake | drill
+pub type Note = Text where it.char_count() <= 500, "Keep it to 500 characters."
+
+pub data RollCall {
+  id: Text,
+  occasion: Occasion,
+  message: Note,
+  started_at: Moment,
+  started_by: Text,
+}
+
+// It has its own copy of the branches and the names, since the staff list goes on changing.
+pub data PastRollCall {
+  roll_call: RollCall,
+  ended_at: Moment,
+  branches: Map<Text, Branch>,
+  roll: Map<Text, Entry>,
+}
+
+pub data AssigneeIndexes { caller: store.Index<Text> }
+
+pub AssigneeIndexes is store.Indexes<Text, Assignee> {
+  fn add_keys(edit self, _id: Text, assignee: Assignee) {
+    :caller(call) = assignee else return
+    @caller.add(call.caller_id)
+  }
+}
+
+// Each mutation says which roll call it's for, so that a late answer to a drill can't land in the
+// real thing.
+pub fn State.check_is_open(self, roll_call_id: Str) {
+  claim succeeds == (@roll_call is some(open) and open.id == roll_call_id)
+
+  if @roll_call?.id != roll_call_id {
+    fail calls.invalid("That roll call has ended, so this wasn't saved.")
+  }
+}
+
+// The ids of the people whom this caller has to phone.
+pub fn State.calls_of(self, caller_id: Str) -> List<Text> {
+  @assignees.all_with_key(it => it.caller, caller_id).keys()
+}
+
+// Every change to the roll ends with this.
+pub fn State.share_calls(edit self, now: Moment) {
+  claim every id: Text { @is_well_assigned(id) }
+
+  current = @assignees.all().to_map()
+  shared = sharing.share_out(@roll.all().to_map(), current, now)
+  for id, _ in current {
+    invariant every other: Text {
+      @assignees.row(other)
+        == if shared.has(other) or _rest.has(other) { current.get(other) } else { none }
+    }
+
+    if not shared.has(id) { @assignees.remove(id) }
+  }
+
+  for id, assignee in shared {
+    invariant every other: Text {
+      @assignees.row(other) == if _rest.has(other) { current.get(other) } else { shared.get(other) }
+    }
+
+    if current.get(id) != assignee { @assignees.put(id, assignee) }
+  }
+}
+
+// Brings the open roll call up to date with someone who has been added to the list, or edited.
+pub fn State.enroll(edit self, id: Str, employee: Employee) {
+  if @roll_call is none { return }
+  Employee { name, branch_id, .. } = employee
+  known = @roll.get(id) else Entry { name, branch_id }
+  @roll.put(id, Entry { ..known, name, branch_id })
+}
+
+pub fn State.enroll_everyone(edit self) {
+  claim every id: Text {
+    if @staff.has(id) { @roll.has(id) }
+  }
+
+  everyone = @staff.all().to_map()
+  for id, employee in everyone {
+    invariant every other: Text {
+      if everyone.has(other) and not _rest.has(other) { @roll.has(other) }
+    }
+
+    @roll.insert(id, Entry { name: employee.name, branch_id: employee.branch_id })
+  }
+}
