@@ -1,9 +1,13 @@
 // Phone numbers, which are kept as they were typed.
+import json { Json }
 
 pub type Phone = Text where is_phone(it), "Enter a phone number, such as +64 21 555 0134."
 
 // `other` is a second number to try, such as a landline or a partner's.
 pub data Phones { main: Phone, other: Phone? = none }
+
+// Whoever may see one of a person's numbers may see both.
+pub Phones is Json
 
 // No country's numbers have more than 15 digits.
 pub fn is_phone(text: Str) -> Bool {

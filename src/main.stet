@@ -18,7 +18,11 @@ import ./routes
 import ./state { database }
 
 // Only these functions can look inside a private row. That doesn't cover a copy of what's in it.
-claim never uses private_rows.read_as except [access.read_as_planner]
+claim never uses private_rows.read_as except [
+  access.read_as_planner,
+  access.phones,
+  access.own_notes,
+]
 
 fn main() {
   system.private_file_modes()  // so that this machine's other users can't read what it saves

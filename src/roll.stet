@@ -12,6 +12,9 @@ pub data RollCall {
   started_by: Text,
 }
 
+// Everyone who is in a roll call may see all of that.
+pub RollCall is Json
+
 // It has its own copy of the branches and the names, since the staff list goes on changing.
 pub data PastRollCall {
   roll_call: RollCall,
@@ -19,6 +22,11 @@ pub data PastRollCall {
   branches: Map<Text, Branch>,
   roll: Map<Text, Entry>,
 }
+
+pub type Happening = answered(Condition) | wrote
+
+// A line in someone's timeline. `by` is a name.
+pub data Event { at: Moment, by: Text, what: Happening, note: Note = "" }
 
 pub data AssigneeIndexes { caller: store.Index<Text> }
 
@@ -39,9 +47,33 @@ pub fn State.check_is_open(self, roll_call_id: Str) {
   }
 }
 
+pub fn State.entry_in(self, roll_call_id: Str, id: Str) -> Entry {
+  @check_is_open(roll_call_id)
+  @roll.get(id) else fail calls.not_found("That person isn't in this roll call.")
+}
+
+pub fn State.has_answered(self, id: Str) -> Bool {
+  @roll.get(id) is some(entry) and entry.answer is not none
+}
+
+// Adds a line to someone's timeline in the open roll call.
+pub fn State.log(edit self, edit tx: saved_state.Tx, id: Str, event: Event) {
+  roll_call_id = @roll_call?.id else panic("things only happen in an open roll call")
+  @timeline.insert((roll_call_id, id, tx.new_id()), Private(id, event))
+}
+
+pub fn State.timeline_of(self, roll_call_id: Str, id: Str) -> List<Private<Event>> {
+  @timeline.all().under((roll_call_id, id)).values()
+}
+
 // The ids of the people whom this caller has to phone.
 pub fn State.calls_of(self, caller_id: Str) -> List<Text> {
   @assignees.all_with_key(it => it.caller, caller_id).keys()
+}
+
+// The id of the caller who has to phone this person, if it isn't left to the planner.
+pub fn State.caller_of(self, id: Str) -> Text? {
+  if @assignees.get(id) is some(:caller(call)) { call.caller_id } else { none }
 }
 
 // Every change to the roll ends with this.

@@ -11,7 +11,7 @@ pub fn start_drill(planner: TestClient) -> Text {
   planner.send(Server.roll_calls.start(:drill, ""))
 }
 
-fn end_with(planner: TestClient, roll_call_id: Str, missing: Int) {
+pub fn end_with(planner: TestClient, roll_call_id: Str, missing: Int) {
   planner.send(Server.roll_calls.end(Seen.of(LooseEnds { roll_call_id, missing, urgent: 0 })))
 }
 

@@ -9,7 +9,8 @@ pub State is saved_state.Stored {
 
   fn rules(before: State, after: State, edit tx: saved_state.Tx) {
     // A new table won't compile until it's listed here.
-    State { accounts, branches, staff, phones, roll_call, roll, assignees: _, past } = after
+    State { accounts, branches, staff, phones, roll_call, roll, assignees: _, timeline, past } =
+      after
     is_planner = roles.is_planner(tx.role)
 
     only_own_account = accounts.all_changes(before.accounts, (id, _, _) => id == tx.user_id)
@@ -32,7 +33,28 @@ pub State is saved_state.Stored {
     kept_roll = tx.keeps_rule("nobody drops out of a roll call", nobody_dropped)
     proved require kept_roll
 
+    own_id = before.employee_of(tx.user_id)
+    answers_are_own = roll.all_changes(before.roll, (id, old_entry, new_entry) => {
+      entry = new_entry else return true
+      has_volunteered = entry.calling is :yes and old_entry?.calling != :yes
+      own_id == id or (entry.answer == old_entry?.answer and not has_volunteered)
+    })
+
+    kept_answers = tx.keeps_rule("only you can answer or volunteer for yourself", answers_are_own)
+    proved require kept_answers
+
+    addresses_stay = staff.all_changes(before.staff, (id, old_employee, employee) => {
+      old_employee is none
+        or employee is none
+        or old_employee?.email == employee?.email
+        or not before.has_answered(id)
+    })
+
+    kept_addresses = tx.keeps_rule("an answer stays with the account that gave it", addresses_stay)
+    proved require kept_addresses
+
     past_is_fixed = past.all_old_rows(before.past, _ => false)
+      and timeline.all_old_rows(before.timeline, _ => false)
     kept_past = tx.keeps_rule("the record is never rewritten", past_is_fixed)
     proved require kept_past
   }

@@ -48,6 +48,15 @@ export mutation update(
 ) -> Details {
   saved = db.staff.get(id) else fail calls.not_found("That person has been removed from the list.")
   details = change.over(record_of(db, planner, id, saved).details)
+
+  // Otherwise whoever has the new address could replace their answer.
+  if details.email != saved.email and db.has_answered(id) {
+    fail calls.invalid(
+      "They have answered from this address. Change it once the roll call has ended.",
+      field: "email",
+    )
+  }
+
   save(edit db, id, details)
   db.share_calls(tx.now)
   details

@@ -5,12 +5,14 @@ part rules
 
 import calls
 import email { Email }
+import json { Json }
 import unicode
 import server/members
 import server/private_rows { Private }
 import server/saved_state
 import server/store
 import ../share/phone { Phones }
+import ../share/status { Condition }
 import ./entry { Entry }
 import ./roles { Role }
 import ./sharing { Assignee }
@@ -64,6 +66,8 @@ pub type State {
   pub roll: store.Table<Text, Entry> = store.Table(),
   pub assignees: store.Table<Text, Assignee, store.InMemory, AssigneeIndexes> = store.Table(),
 
+  // By roll call, employee and the order in which things happened.
+  pub timeline: store.Table<(Text, Text, Text), Private<Event>> = store.Table(),
   pub past: store.Table<Text, PastRollCall> = store.Table(),
 }
 
@@ -94,6 +98,11 @@ pub fn State.branch_name(self, id: Str) -> Text {
 pub fn State.employee_at(self, address: Email) -> Text? {
   (id, _) = try @staff.find(it => it.email, "{address}")
   id
+}
+
+// Returns the id of the employee whose account this is.
+pub fn State.employee_of(self, account_id: Str) -> Text? {
+  @employee_at((try @accounts.get(account_id)).email)
 }
 
 pub fn State.has_joined(self, employee: Employee) -> Bool {

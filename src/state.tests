@@ -35,6 +35,12 @@ fn sample_state() -> State {
   for name in ["ann", "bo", "cy", "di"] { sample.enroll(name, employee(name)) }
   answer(edit sample, "ann", :can_work)
   answer(edit sample, "bo", :needs_help)
+  sample.timeline.put(("drill", "bo", "1"), Private("bo", Event {
+    at: now,
+    by: "bo",
+    what: :wrote,
+  }))
+
   sample
 }
 
@@ -120,4 +126,20 @@ test "each missing person has one available caller or the planner" {
 
 test "the record is never rewritten" {
   expect broken_rule("pat", db => db.past.remove("earlier")) == "the record is never rewritten"
+  expect broken_rule("pat", db => db.timeline.clear()) == "the record is never rewritten"
+}
+
+test "only you can answer or volunteer for yourself" {
+  rule = "only you can answer or volunteer for yourself"
+  expect broken_rule("bo", db => answer(edit db, "bo", :can_work)) == ""
+  other = each("ann", "pat", "")
+  expect broken_rule(other, db => answer(edit db, each("bo", "cy"), :can_work)) == rule
+  expect broken_rule(other, db => _ = db.roll.update("cy", entry => { entry.calling = :yes }))
+    == rule
+}
+
+test "an answer stays with the account that gave it" {
+  expect broken_rule("pat", db => db.staff.put("cy", employee("pat"))) == ""
+  expect broken_rule("pat", db => db.staff.put("bo", employee("pat")))
+    == "an answer stays with the account that gave it"
 }

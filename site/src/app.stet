@@ -1,9 +1,11 @@
 // The page. Each screen is a view with an address, in one of the files that's imported here.
 import calls { CallError }
+import router
 import site
 import ./layout { Brand, Layout, Shell }
 import ./account_screen
 import ./branches_screen
+import ./check_in_screen
 import ./people_screen
 import ./reset_screens
 import ./sign_in { SignInForm }
@@ -11,7 +13,9 @@ import ./staff_screen
 
 const config = site.Config {}
 
-view Home() at "/" in Shell { <main class="flow"><h1>"No roll call is open"</h1></main> }
+view Home() at "/" in Shell {
+  task forward { router.replace("/check-in") }
+}
 
 // This takes a screen's place if there's no such address, or if a query that the screen awaits is
 // refused.

@@ -1,0 +1,74 @@
+// What an employee says of themselves in a roll call.
+import calls
+import server/backend { Tx, User }
+import ../share/phone { Phones }
+import ../share/status { Condition }
+import ./access
+import ./entry { Answer, Calling }
+import ./state { Event, Note, RollCall, State }
+
+// How the staff list has them.
+pub data Listing { name: Text, branch: Text, phones: Phones }
+
+// `reported` is what others have said of them, and `notes` are what they've written themselves.
+pub data Standing {
+  roll_call: RollCall,
+  answer: Condition?,
+  reported: Condition?,
+  calling: Calling,
+  is_help_coming: Bool,
+  notes: List<Text>,
+}
+
+// This is none for someone who isn't on the list, such as a planner from outside the bank.
+export query listing(user: User, db: State) -> Listing? {
+  id = try db.employee_of(user.id)
+  employee = try db.staff.get(id)
+  Listing {
+    name: employee.name,
+    branch: db.branch_name(employee.branch_id),
+    phones: try access.phones(db, user, id),
+  }
+}
+
+// This is none unless they're in a roll call.
+export query standing(user: User, db: State) -> Standing? {
+  roll_call = try db.roll_call
+  entry = try db.roll.get(try db.employee_of(user.id))
+  Standing {
+    roll_call,
+    answer: entry.answer?.condition,
+    reported: entry.leading_report()?.condition,
+    calling: entry.calling,
+    is_help_coming: entry.is_help_coming,
+    notes: access.own_notes(db, user, roll_call.id),
+  }
+}
+
+export mutation answer(edit db: State, edit tx: Tx, roll_call_id: Text, condition: Condition) {
+  id = access.own_id(db, tx)
+  var entry = db.entry_in(roll_call_id, id)
+  entry.give_answer(Answer { condition, at: tx.now }, can_call: entry.calling is :yes)
+  db.roll.put(id, entry)
+  db.log(edit tx, id, Event { at: tx.now, by: entry.name, what: :answered(condition) })
+  db.share_calls(tx.now)
+}
+
+export mutation set_can_call(edit db: State, edit tx: Tx, roll_call_id: Text, can_call: Bool) {
+  id = access.own_id(db, tx)
+  var entry = db.entry_in(roll_call_id, id)
+  entry.calling = if can_call { :yes } else { :no }
+  if can_call and not entry.is_available_caller() {
+    fail calls.invalid("You can only make calls once you've said that you're safe.")
+  }
+
+  db.roll.put(id, entry)
+  db.share_calls(tx.now)
+}
+
+export mutation send_note(edit db: State, edit tx: Tx, roll_call_id: Text, note: Note) {
+  id = access.own_id(db, tx)
+  entry = db.entry_in(roll_call_id, id)
+  if note.is_blank() { fail calls.invalid("Write a note first.", field: "note") }
+  db.log(edit tx, id, Event { at: tx.now, by: entry.name, what: :wrote, note })
+}

@@ -1,0 +1,98 @@
+import calls { Edit, Seen }
+import email { Email }
+import test_tabs { css }
+import server/scenarios { TestClient, becomes_true, kill, start, wait }
+import ./account { joined, signed_in }
+import ./main { play }
+import ./roll_calls { end_with, start_drill }
+import ./staff { Details, record_for }
+
+with scenarios
+
+pub fn standing_of(employee: TestClient) -> Standing {
+  employee.send(Server.check_in.standing()) else panic("they're in a roll call")
+}
+
+test "an open page asks as soon as a roll call starts, and an answer can be changed"
+    with test_tabs {
+  play(() => {
+    tab = joined("ann").open_tab("/")
+    expect tab.is_visible("No roll call is open")
+    expect tab.texts(css("dd")) == ["Branch of ann", "021 555 0100"]
+
+    _ = signed_in("admin").send(Server.roll_calls.start(:earthquake, "Stay off the motorway."))
+    expect becomes_true(2s, () => tab.is_visible("Are you safe?"))
+    expect tab.is_visible("Earthquake roll call") and tab.is_visible("Stay off the motorway.")
+    wait(1s)
+    tab.click("I'm safe, but can't come in")
+    expect tab.texts(css("h1")) == ["I'm safe, but can't come in"]
+
+    tab.click("Change my answer")
+    tab.click("I need help")
+    expect tab.is_visible("You're on the planner's list for help.")
+    tab.type("Where are you, and what do you need?", "Stuck in the lift")
+    tab.click("Send note")
+    expect tab.texts(css(".sent-note span")) == ["Stuck in the lift"]
+  })
+}
+
+test "an answer and a note are saved once, through a bad network and a restart" with test_tabs {
+  play(() => {
+    ann = joined("ann")
+    _ = start_drill(signed_in("admin"))
+    tab = ann.open_tab("/check-in")
+    tab.set_network(:lost_request(1))
+    tab.click("I need help")
+    wait(10s)
+    tab.type("Where are you, and what do you need?", "At home")
+    tab.set_network(:lost_reply(1))
+    tab.click("Send note")
+    wait(10s)
+    kill()
+    start([])
+    expect standing_of(ann).answer == :needs_help and standing_of(ann).notes == ["At home"]
+  })
+}
+
+test "a late answer to the drill doesn't land in the earthquake" {
+  play(() => {
+    (planner, ann) = (signed_in("admin"), joined("ann"))
+    drill = start_drill(planner)
+    end_with(planner, drill, missing: 1)
+    _ = planner.send(Server.roll_calls.start(:earthquake, ""))
+    expect ann.send(Server.check_in.answer(drill, :can_work)) fails e
+      and e.message == "That roll call has ended, so this wasn't saved."
+    expect standing_of(ann).answer is none
+  })
+}
+
+test "only someone who has said that they're safe can volunteer" {
+  play(() => {
+    ann = joined("ann")
+    drill = start_drill(signed_in("admin"))
+    if each(false, true) { ann.send(Server.check_in.answer(drill, :needs_help)) }
+    expect ann.send(Server.check_in.set_can_call(drill, true)) fails e
+      and e.message == "You can only make calls once you've said that you're safe."
+  })
+}
+
+test "someone who has left the list sees no roll call, and can't answer" {
+  play(() => {
+    (planner, ann, _) = (signed_in("admin"), joined("ann"), joined("bo"))
+    planner.send(Server.staff.remove(Seen.of(record_for(planner, "ann"))))
+    drill = start_drill(planner)
+    expect ann.send(Server.check_in.standing()) is none
+    expect ann.send(Server.check_in.answer(drill, :can_work)) fails e and e.kind is :forbidden
+  })
+}
+
+test "a planner can't take over an answer by giving that person their own address" {
+  play(() => {
+    (planner, ann) = (signed_in("admin"), joined("ann"))
+    ann.send(Server.check_in.answer(start_drill(planner), :needs_help))
+    record = record_for(planner, "ann")
+    taken_over = Details { ..record.details, email: Email.read("admin@example.com") }
+    expect planner.send(Server.staff.update(record.id, Edit.of(record.details, taken_over))) fails e
+      and e.message.contains("have answered from this address")
+  })
+}
