@@ -17,5 +17,7 @@ pub fn is_phone(text: Str) -> Bool {
     and number.bytes.all(c => c is '0'..='9' | ' ' | '-' | '.' | '(' | ')')
 }
 
+pub fn digits(number: Str) -> Text { number.bytes.filter(c => c.is_digit()).utf8_lossy() }
+
 expect is_phone(each("+64 21 555 0134", "(04) 555-0134", " 555.0134 "))
 expect not is_phone(each("", "111", "ask Bo", "555+0134", "555 0134 x12", "1234567890123456"))

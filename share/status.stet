@@ -16,3 +16,11 @@ pub table Condition.status(self) -> Status {
   :cannot_work => :cannot_work
   :needs_help  => :needs_help
 }
+
+// How a phone call went.
+pub table Outcome | label: Str            | condition: Condition? {
+  can_work        | "Safe, can come in"   | some(:can_work)
+  cannot_work     | "Safe, can't come in" | some(:cannot_work)
+  needs_help      | "Needs help"          | some(:needs_help)
+  no_answer       | "No answer"           | none
+}

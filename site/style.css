@@ -16,7 +16,7 @@ fieldset[name=code] { display: contents }
 
 /* Each status has one color, wherever it's drawn. */
 .is-needs_help { --signal: light-dark(#c62828, #f87171) }
-.is-missing { --signal: light-dark(#d99a1c, #fbbf24) }
+.is-missing, .is-no_answer { --signal: light-dark(#d99a1c, #fbbf24) }
 .is-cannot_work { --signal: light-dark(#4a7fc1, #7fb0ee) }
 .is-can_work { --signal: light-dark(#1b8049, #4ade80) }
 

@@ -18,6 +18,17 @@ pub fn own_id(db: State, tx: Tx) -> Text {
   db.employee_of(tx.user_id) else fail calls.forbidden("You aren't on the staff list.")
 }
 
+// The same, once it's known that they were asked to phone this person, in a roll call that's open.
+pub fn caller_id(db: State, tx: Tx, roll_call_id: Str, person_id: Str) -> Text {
+  id = own_id(db, tx)
+  db.check_is_open(roll_call_id)
+  if not db.asked.has((id, person_id)) {
+    fail calls.forbidden("You haven't been asked to phone that person.")
+  }
+
+  id
+}
+
 // An employee sees their own numbers, and those of whoever is theirs to phone now.
 pub fn phones(db: State, user: User, id: Str) -> Phones? {
   claim if result is not none {

@@ -4,14 +4,11 @@ import ../share/status { Condition, Status }
 // What someone said of themselves.
 pub data Answer { condition: Condition, at: Moment }
 
-// What someone else learned of them. `reporter_id` is an account's.
-pub data Report {
-  condition: Condition,
-  at: Moment,
-  reporter_id: Text,
-  reporter_name: Text,
-  is_planners: Bool,
-}
+// `id` is an account's.
+pub data Reporter { id: Text, name: Text, is_planner: Bool }
+
+// What someone else learned of them.
+pub data Report { condition: Condition, at: Moment, by: Reporter }
 
 // Whether someone has offered to make calls. `taken_off` is for an offer that they didn't end
 // themselves.
@@ -40,7 +37,7 @@ pub fn Entry.status(self) -> Status {
 pub fn Entry.leading_report(self) -> Report? {
   claim (result is none) == @reports.is_empty()
 
-  decisive = @reports.last_where(report => report.is_planners or report.condition is :needs_help)
+  decisive = @reports.last_where(report => report.by.is_planner or report.condition is :needs_help)
   if decisive?.condition == :needs_help { decisive } else { @reports.last() }
 }
 
@@ -79,22 +76,26 @@ pub fn Entry.add_report(edit self, report: Report) {
   claim if @answer is not none { @status() == old @status() }
 
   // Without one, a call for help always counts, and so does what a planner has learned.
-  claim if @answer is none and (report.condition is :needs_help or report.is_planners) {
+  claim if @answer is none and (report.condition is :needs_help or report.by.is_planner) {
     @status() == report.condition.status()
   }
 
   // A call for help is never ignored, even when it can't count.
   claim if report.condition is :needs_help { @status() is :needs_help or @is_in_doubt() }
 
-  @take_back_report(report.reporter_id)
+  @take_back_report(report.by.id)
   @reports.push(report)
   if report.condition is :needs_help { @is_help_coming = false }
 }
 
 pub fn Entry.take_back_report(edit self, reporter_id: Str) {
-  @reports.retain(report => report.reporter_id != reporter_id)
+  @reports.retain(report => report.by.id != reporter_id)
 }
 
 pub fn Entry.report_by(self, reporter_id: Str) -> Report? {
-  @reports.first_where(report => report.reporter_id == reporter_id)
+  @reports.first_where(report => report.by.id == reporter_id)
+}
+
+pub fn Entry.add_try(edit self, caller_id: Str) {
+  if not @tried_by.has(caller_id) { @tried_by.push(caller_id) }
 }

@@ -1,16 +1,11 @@
-type Reporter = ann | bo | cy | planner
+type Somebody = ann | bo | cy | planner
 
-fn report(reporter: Reporter, condition: Condition) -> Report {
-  Report {
-    condition,
-    at: Moment.epoch(),
-    reporter_id: reporter.name,
-    reporter_name: reporter.name,
-    is_planners: reporter is :planner,
-  }
+fn report(reporter: Somebody, condition: Condition) -> Report {
+  by = Reporter { id: reporter.name, name: reporter.name, is_planner: reporter is :planner }
+  Report { condition, at: Moment.epoch(), by }
 }
 
-fn after_reports(reports: [(Reporter, Condition)], own: Condition? = none) -> Entry {
+fn after_reports(reports: [(Somebody, Condition)], own: Condition? = none) -> Entry {
   var entry = Entry { name: "Di", branch_id: "petone" }
   if own is some(condition) {
     entry.give_answer(Answer { condition, at: Moment.epoch() }, true)
@@ -25,18 +20,18 @@ expect after_reports([(:ann, :can_work), (:bo, :cannot_work)]).status() is :cann
 
 test "a person's own answer outlasts any reports" (
   own: Condition,
-  reports: List<(Reporter, Condition)>,
+  reports: List<(Somebody, Condition)>,
 ) {
   expect after_reports(reports, own).status().name == own.name
 }
 
-test "a report never makes someone a caller" (reports: List<(Reporter, Condition)>) {
+test "a report never makes someone a caller" (reports: List<(Somebody, Condition)>) {
   expect not after_reports(reports).is_available_caller()
 }
 
 test "no other colleague can hide Ann's call for help" (
-  earlier: List<(Reporter, Condition)>,
-  later: List<(Reporter, Condition)>,
+  earlier: List<(Somebody, Condition)>,
+  later: List<(Somebody, Condition)>,
 ) {
   var entry = after_reports(earlier)
   entry.add_report(report(:ann, :needs_help))

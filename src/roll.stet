@@ -23,7 +23,7 @@ pub data PastRollCall {
   roll: Map<Text, Entry>,
 }
 
-pub type Happening = answered(Condition) | wrote
+pub type Happening = answered(Condition) | wrote | phoned(Outcome) | took_back(reporter: Text)
 
 // A line in someone's timeline. `by` is a name.
 pub data Event { at: Moment, by: Text, what: Happening, note: Note = "" }
@@ -66,6 +66,37 @@ pub fn State.timeline_of(self, roll_call_id: Str, id: Str) -> List<Private<Event
   @timeline.all().under((roll_call_id, id)).values()
 }
 
+pub fn State.record_call(
+  edit self,
+  edit tx: saved_state.Tx,
+  id: Str,
+  by: Reporter,
+  outcome: Outcome,
+  note: Note,
+) {
+  at = tx.now
+  if outcome.condition is some(condition) {
+    _ = @roll.update(id, entry => entry.add_report(Report { condition, at, by }))
+  }
+
+  @log(edit tx, id, Event { at, by: by.name, what: :phoned(outcome), note })
+}
+
+pub fn State.take_back_report(
+  edit self,
+  edit tx: saved_state.Tx,
+  id: Str,
+  reporter_id: Str,
+  by: Str,
+) {
+  var entry = @roll.get(id) else fail calls.not_found()
+  report = entry.report_by(reporter_id)
+    else fail calls.invalid("That report has already been replaced or taken back.")
+  entry.take_back_report(reporter_id)
+  @roll.put(id, entry)
+  @log(edit tx, id, Event { at: tx.now, by, what: :took_back(report.by.name) })
+}
+
 // The ids of the people whom this caller has to phone.
 pub fn State.calls_of(self, caller_id: Str) -> List<Text> {
   @assignees.all_with_key(it => it.caller, caller_id).keys()
@@ -96,7 +127,10 @@ pub fn State.share_calls(edit self, now: Moment) {
       @assignees.row(other) == if _rest.has(other) { current.get(other) } else { shared.get(other) }
     }
 
-    if current.get(id) != assignee { @assignees.put(id, assignee) }
+    if current.get(id) != assignee {
+      @assignees.put(id, assignee)
+      if assignee is :caller(call) { @asked.put((call.caller_id, id), now) }
+    }
   }
 }
 

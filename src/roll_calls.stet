@@ -54,4 +54,5 @@ export mutation end(_: Staff, edit db: State, edit tx: Tx, seen: Seen<LooseEnds>
   db.roll_call = none
   db.roll.clear()
   db.assignees.clear()
+  db.asked.clear()
 }

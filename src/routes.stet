@@ -4,6 +4,7 @@ import server/http
 import ./account
 import ./account_mail
 import ./branches
+import ./calling
 import ./check_in
 import ./people
 import ./reset
@@ -22,6 +23,7 @@ pub fn config() -> http.Config {
 pub fn add(edit router: backend.Router) {
   account.add_routes(edit router)
   branches.add_routes(edit router)
+  calling.add_routes(edit router)
   check_in.add_routes(edit router)
   people.add_routes(edit router)
   reset.add_routes(edit router)

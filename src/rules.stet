@@ -9,8 +9,19 @@ pub State is saved_state.Stored {
 
   fn rules(before: State, after: State, edit tx: saved_state.Tx) {
     // A new table won't compile until it's listed here.
-    State { accounts, branches, staff, phones, roll_call, roll, assignees: _, timeline, past } =
-      after
+    State {
+      accounts,
+      branches,
+      staff,
+      phones,
+      roll_call,
+      roll,
+      assignees: _,
+      asked: _,
+      timeline,
+      past,
+    } = after
+
     is_planner = roles.is_planner(tx.role)
 
     only_own_account = accounts.all_changes(before.accounts, (id, _, _) => id == tx.user_id)
@@ -42,6 +53,16 @@ pub State is saved_state.Stored {
 
     kept_answers = tx.keeps_rule("only you can answer or volunteer for yourself", answers_are_own)
     proved require kept_answers
+
+    reports_are_asked_for = roll.all_changes(before.roll, (id, old_entry, entry) => {
+      is_planner
+        or old_entry?.reports == entry?.reports
+        or (own_id is some(own) and (own == id or before.asked.has((own, id))))
+    })
+
+    kept_reports =
+      tx.keeps_rule("only a planner or someone's caller reports on them", reports_are_asked_for)
+    proved require kept_reports
 
     addresses_stay = staff.all_changes(before.staff, (id, old_employee, employee) => {
       old_employee is none

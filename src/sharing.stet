@@ -35,6 +35,11 @@ pub fn share_out(
     if current.get(id) is some(:caller(call)) { plan.keep(id, person, call) }
   }
 
+  // Those who have no caller come first, which may even out the lists without moving anything.
+  var waiting = copy missing
+  waiting.retain((id, _) => not plan.calls.has(id))
+  _ = plan.improve(waiting, due_after(now))
+
   // One move can make room for another. Each adds a call or evens out two lists, so this ends.
   while plan.improve(missing, due_after(now)) {
     invariant every id, _ in plan.callers {

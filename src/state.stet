@@ -12,8 +12,8 @@ import server/private_rows { Private }
 import server/saved_state
 import server/store
 import ../share/phone { Phones }
-import ../share/status { Condition }
-import ./entry { Entry }
+import ../share/status { Condition, Outcome }
+import ./entry { Entry, Report, Reporter }
 import ./roles { Role }
 import ./sharing { Assignee }
 
@@ -65,6 +65,9 @@ pub type State {
   pub roll_call: RollCall? = none,
   pub roll: store.Table<Text, Entry> = store.Table(),
   pub assignees: store.Table<Text, Assignee, store.InMemory, AssigneeIndexes> = store.Table(),
+
+  // When each caller was last given each person. They may report on them even after the call moves.
+  pub asked: store.Table<(Text, Text), Moment> = store.Table(),
 
   // By roll call, employee and the order in which things happened.
   pub timeline: store.Table<(Text, Text, Text), Private<Event>> = store.Table(),

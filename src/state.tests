@@ -143,3 +143,15 @@ test "an answer stays with the account that gave it" {
   expect broken_rule("pat", db => db.staff.put("bo", employee("pat")))
     == "an answer stays with the account that gave it"
 }
+
+fn report_safe(edit db: State, id: Str) {
+  by = Reporter { id: "someone", name: "Someone", is_planner: false }
+  _ = db.roll.update(id, entry => entry.add_report(Report { condition: :can_work, at: now, by }))
+  db.share_calls(now)
+}
+
+test "only a planner or someone's caller reports on them" {
+  expect broken_rule(each("ann", "pat"), db => report_safe(edit db, "cy")) == ""
+  expect broken_rule(each("bo", "di", ""), db => report_safe(edit db, "cy"))
+    == "only a planner or someone's caller reports on them"
+}

@@ -4,6 +4,7 @@ import widgets/relative_time { RelativeTime }
 import ../../share/status { Condition }
 import ../../src/check_in { Listing, Standing }
 import ../../src/state { RollCall }
+import ./call_list { CallList }
 import ./layout { Shell }
 import ./words
 
@@ -53,7 +54,11 @@ view CheckIn(standing: Standing) {
       <h1>{own_words(answer)}</h1>
       <button aria-label="Change my answer" on.click={@is_changing = true}>"Change"</button>
     </div>
-    if answer is :needs_help { <HelpNews is_coming={standing.is_help_coming}/> }
+    if answer is :needs_help {
+      <HelpNews is_coming={standing.is_help_coming}/>
+    } else {
+      <CallList roll_call_id={standing.roll_call.id} offer={standing.calling}/>
+    }
     <Notes standing={standing} needs_help={answer is :needs_help}/>
   } else {
     <Question standing={standing} on.done={@is_changing = false}/>

@@ -1,0 +1,39 @@
+// What callers and planners both use to make a call and record it.
+import icons { Icon }
+import ../../share/phone { Phones }
+import ../../share/status { Outcome }
+
+pub view PhoneLinks(phones: Phones) {
+  <div class="row">
+    <PhoneLink number={phones.main}/>
+    if phones.other is some(other) { <PhoneLink number={other}/> }
+  </div>
+}
+
+view PhoneLink(number: Str) {
+  <a class="button dial" href={dial_link(number)}><Icon name={icons.phone}/>{number}</a>
+}
+
+// A plus sign in a hole would be escaped, which not every phone understands.
+fn dial_link(number: Str) -> Href {
+  digits = phone.digits(number)
+  if number.has('+') { "tel:+{digits}" } else { "tel:{digits}" }
+}
+
+// The fields `outcome` and `note`, for a form.
+pub view OutcomeFields() {
+  <fieldset class="outcomes">
+    <legend>"What did you learn?"</legend>
+    for outcome in Outcome.all {
+      <label class="outcome is-{outcome.name}">
+        <input type="radio" name="outcome" value={outcome.name} required/>{outcome.label}
+      </label>
+    }
+  </fieldset>
+  <div>
+    <label>
+      "Note (optional)"
+      <textarea name="note" rows="2" placeholder="Where they are, and what they need"></textarea>
+    </label>
+  </div>
+}

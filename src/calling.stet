@@ -1,0 +1,96 @@
+// A caller's list, and what they learn by phone.
+import calls
+import server/backend { Tx, User }
+import ../share/phone { Phones }
+import ../share/status { Condition, Outcome }
+import ./access
+import ./account
+import ./entry { Reporter }
+import ./sharing
+import ./state { Note, State }
+
+pub data ToPhone { key id: Text, name: Text, branch: Text, phones: Phones, tries: Int }
+
+// Someone who was on the caller's list. `reported` is what this caller said of them.
+pub data Earlier {
+  key id: Text,
+  name: Text,
+  reported: Condition?,
+  was_tried: Bool,
+  has_answered: Bool,
+}
+
+pub data CallList { to_phone: List<ToPhone> = [], earlier: List<Earlier> = [] }
+
+export query list(user: User, db: State) -> CallList {
+  var found = CallList {}
+  caller_id = db.employee_of(user.id) else return found
+  for (_, id) in db.asked.all().under(caller_id).keys() {
+    entry = db.roll.get(id) else panic("nobody drops out of a roll call")
+    if access.phones(db, user, id) is some(phones) {
+      branch = db.branch_name(entry.branch_id)
+      found.to_phone.push(ToPhone {
+        id,
+        name: entry.name,
+        branch,
+        phones,
+        tries: entry.tried_by.size,
+      })
+    } else {
+      found.earlier.push(Earlier {
+        id,
+        name: entry.name,
+        reported: entry.report_by(user.id)?.condition,
+        was_tried: entry.tried_by.has(caller_id),
+        has_answered: entry.answer is not none,
+      })
+    }
+  }
+
+  found
+}
+
+// The caller is about to dial, so the call should stay with them.
+export mutation open(edit db: State, edit tx: Tx, roll_call_id: Text, id: Text) {
+  caller_id = access.caller_id(db, tx, roll_call_id, id)
+  if db.caller_of(id) != caller_id { fail calls.invalid("That call is no longer on your list.") }
+  db.assignees.put(id, :caller(sharing.Call {
+    caller_id,
+    due: sharing.due_after(tx.now),
+    is_opened: true,
+  }))
+
+  extend_time(edit db, caller_id, tx.now)
+  db.share_calls(tx.now)
+}
+
+export mutation record(
+  edit db: State,
+  edit tx: Tx,
+  roll_call_id: Text,
+  id: Text,
+  outcome: Outcome,
+  note: Note,
+) {
+  caller_id = access.caller_id(db, tx, roll_call_id, id)
+  if outcome is :no_answer { _ = db.roll.update(id, entry => entry.add_try(caller_id)) }
+  reporter = Reporter { id: tx.user_id, name: account.name_of(db, tx.user_id), is_planner: false }
+  db.record_call(edit tx, id, reporter, outcome, note)
+  extend_time(edit db, caller_id, tx.now)
+  db.share_calls(tx.now)
+}
+
+export mutation take_back(edit db: State, edit tx: Tx, roll_call_id: Text, id: Text) {
+  _ = access.caller_id(db, tx, roll_call_id, id)
+  db.take_back_report(edit tx, id, copy tx.user_id, by: account.name_of(db, tx.user_id))
+  db.share_calls(tx.now)
+}
+
+// The caller has shown that they're still there.
+fn extend_time(edit db: State, caller_id: Str, now: Moment) {
+  for id in db.calls_of(caller_id) {
+    if db.assignees.get(id) is some(:caller(call)) {
+      db.assignees.put(id, :caller(sharing.Call { ..call, due: sharing.due_after(now) }))
+    }
+  }
+}

@@ -1,0 +1,105 @@
+import test_tabs { css }
+import server/scenarios { becomes_true, wait }
+import ./check_in { standing_of }
+import ./drill { Drill, calls_of }
+import ./main { play }
+
+with scenarios
+
+test "a volunteer phones their list, and corrects a mistake" with test_tabs {
+  play(() => {
+    tab = Drill().ann.open_tab("/check-in")
+    tab.click("I'm safe, but can't come in")
+    tab.click("I can make calls")
+    expect tab.texts(css(".to-phone strong")) == ["bo", "cy", "di", "ed"]
+
+    tab.click("Call di")
+    expect tab.attribute("+64 21 555 0144", "href") == "tel:+64215550144"
+    expect tab.attribute("(04) 555-0145", "href") == "tel:045550145"
+    tab.click("Safe, can come in")
+    tab.click("Record")
+    tab.click("Call ed")
+    tab.click("No answer")
+    tab.click("Record")
+    expect tab.texts(css(".to-phone strong")) == ["bo", "cy"]
+
+    tab.click("Earlier calls (2)")
+    expect tab.texts(css(".earlier small"))
+      == ["You said: Safe, can come in", "No answer, so it was passed on"]
+    tab.click("Take back my report on di")
+    expect tab.texts(css(".to-phone strong")) == ["bo", "cy", "di"]
+  })
+}
+
+test "someone who doesn't pick up goes to another caller, who is told so" with test_tabs {
+  play(() => {
+    drill = Drill()
+    drill.volunteer(drill.ann)
+    drill.record(drill.ann, "di", :no_answer)
+    drill.volunteer(drill.bo)
+    expect calls_of(drill.ann) == ["cy", "ed"] and calls_of(drill.bo) == ["di"]
+    expect drill.bo.open_tab("/check-in").is_visible("Karori · 1 colleague got no answer")
+  })
+}
+
+test "a caller who stops, or comes to need help, passes on all of their calls" with test_tabs {
+  play(() => {
+    drill = Drill()
+    drill.volunteer(drill.ann)
+    drill.volunteer(drill.bo)
+    tab = drill.ann.open_tab("/check-in")
+    if each(true, false) {
+      tab.click("Stop making calls")
+    } else {
+      tab.click("Change my answer")
+      tab.click("I need help")
+      expect not tab.is_visible("I can make calls")
+    }
+
+    expect calls_of(drill.ann).is_empty() and calls_of(drill.bo) == ["cy", "di", "ed"]
+  })
+}
+
+test "a call that has been opened stays with its caller when another volunteers" {
+  play(() => {
+    drill = Drill()
+    drill.volunteer(drill.ann)
+    drill.ann.send(Server.calling.open(drill.id, drill.id_of("cy")))
+    drill.volunteer(drill.bo)
+    expect calls_of(drill.ann) == ["cy", "ed"] and calls_of(drill.bo) == ["di"]
+    expect drill.ann.send(Server.calling.open(drill.id, drill.id_of("di"))) fails e
+      and e.message == "That call is no longer on your list."
+  })
+}
+
+test "someone who answers during a call to them keeps their own answer" with test_tabs {
+  play(() => {
+    drill = Drill()
+    drill.volunteer(drill.ann)
+    tab = drill.ann.open_tab("/check-in")
+    tab.click("Call bo")
+    drill.answer(drill.bo, :needs_help)
+    expect becomes_true(2s, () => tab.has_text(css("dialog"), "no longer on your list"))
+    wait(1s)
+    tab.click("Safe, can come in")
+    tab.click("Record")
+    tab.click("Earlier calls (1)")
+    expect tab.is_visible("You said: Safe, can come in. Their own answer stands.")
+    expect standing_of(drill.bo).answer == :needs_help
+  })
+}
+
+test "nobody reports on someone whom they weren't given, or takes back another's report" {
+  play(() => {
+    drill = Drill()
+    drill.volunteer(drill.ann)
+    expect drill.record(drill.bo, each("bo", "di"), :can_work) fails e
+      and e.message == "You haven't been asked to phone that person."
+
+    drill.volunteer(drill.bo)
+    drill.record(drill.bo, "cy", :needs_help)
+    expect drill.ann.send(Server.calling.take_back(drill.id, drill.id_of("cy"))) fails e
+      and e.kind is :invalid
+    expect standing_of(drill.cy).reported == :needs_help
+  })
+}
