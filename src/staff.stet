@@ -33,8 +33,7 @@ export query list(planner: Staff, db: State) -> List<ListedEmployee> {
 }
 
 export mutation add(_: Staff, edit db: State, edit tx: Tx, details: Details) -> Text {
-  id = tx.new_id()
-  save(edit db, id, details)
+  id = save_new(edit db, edit tx, details)
   db.share_calls(tx.now)
   id
 }
@@ -96,7 +95,14 @@ fn record_of(db: State, planner: Staff, id: Str, employee: Employee) -> Record {
   }
 }
 
-pub fn save(edit db: State, id: Str, details: Details) {
+pub fn save_new(edit db: State, edit tx: Tx, details: Details) -> Text {
+  id = tx.new_id()
+  if db.staff.has(id) { panic("a new id isn't in use") }
+  save(edit db, id, details)
+  id
+}
+
+fn save(edit db: State, id: Str, details: Details) {
   if not db.branches.has(details.branch_id) {
     fail calls.invalid("That branch has been deleted. Choose another.", field: "branch_id")
   }

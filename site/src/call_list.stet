@@ -138,6 +138,7 @@ fn summary(person: Earlier) -> Text {
 
 view CallDialog(roll_call_id: Text, call: OpenCall, has_moved: Bool, on.close) {
   <dialog.AlertDialog aria-label="Your call to {call.name}" on.close={on.close()}>
+    // allow(unchecked-edit): its fields start blank, and each report is a new one.
     <form
       key={call.id}
       on.submit={
