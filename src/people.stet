@@ -11,7 +11,7 @@ import ./account
 import ./account_mail
 import ./roles
 import ./roles { Role }
-import ./state { Account, database, Name, State }
+import ./state { Account, database, Event, Name, State }
 
 // If the role went to whoever joined first, a stranger could take over a new server. If no planner
 // can sign in, a new ADMIN_EMAIL adds another, who can then disable the old ones.
@@ -85,13 +85,17 @@ export mutation set_role(staff: Staff, edit _db: State, edit tx: Tx, id: Text, r
 // For someone who has left. They're signed out and can't sign in, and their rows stay.
 export mutation set_disabled(
   staff: Staff,
-  edit _db: State,
+  edit db: State,
   edit tx: Tx,
   id: Text,
   is_disabled: Bool,
 ) {
   if is_disabled {
     members.disable(edit tx, id, members.as_staff(staff), database)
+    if db.employee_of(id) is some(caller_id) {
+      reason = Event { at: tx.now, by: account.name_of(db, staff.id), what: :taken_off_calls }
+      db.take_off_calls(edit tx, caller_id, reason)
+    }
   } else {
     members.enable(edit tx, id, members.as_staff(staff), database)
   }

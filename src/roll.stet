@@ -23,17 +23,24 @@ pub data PastRollCall {
   roll: Map<Text, Entry>,
 }
 
-pub type Happening = answered(Condition) | wrote | phoned(Outcome) | took_back(reporter: Text)
+pub type Happening =
+  | answered(Condition)
+  | wrote
+  | phoned(Outcome)
+  | took_back(reporter: Text)
+  | went_quiet
+  | taken_off_calls
 
 // A line in someone's timeline. `by` is a name.
 pub data Event { at: Moment, by: Text, what: Happening, note: Note = "" }
 
-pub data AssigneeIndexes { caller: store.Index<Text> }
+pub data AssigneeIndexes { caller: store.Index<Text>, due: store.Due }
 
 pub AssigneeIndexes is store.Indexes<Text, Assignee> {
   fn add_keys(edit self, _id: Text, assignee: Assignee) {
     :caller(call) = assignee else return
     @caller.add(call.caller_id)
+    @due.add(call.due)
   }
 }
 
@@ -95,6 +102,15 @@ pub fn State.take_back_report(
   entry.take_back_report(reporter_id)
   @roll.put(id, entry)
   @log(edit tx, id, Event { at: tx.now, by, what: :took_back(report.by.name) })
+}
+
+// This does nothing to someone who isn't making calls.
+pub fn State.take_off_calls(edit self, edit tx: saved_state.Tx, id: Str, reason: Event) {
+  entry = @roll.get(id) else return
+  if entry.calling is not :yes { return }
+  @roll.put(id, Entry { ..entry, calling: :taken_off })
+  @log(edit tx, id, reason)
+  @share_calls(tx.now)
 }
 
 // The ids of the people whom this caller has to phone.

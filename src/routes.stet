@@ -7,6 +7,7 @@ import ./branches
 import ./calling
 import ./check_in
 import ./people
+import ./quiet_callers
 import ./reset
 import ./roll_calls
 import ./staff
@@ -32,6 +33,7 @@ pub fn add(edit router: backend.Router) {
   backend.add_sign_out(edit router, database)
   router.background(() => account_mail.send_codes(database))
   router.background(() => account_mail.send_links(database))
+  router.background(() => quiet_callers.watch())
 }
 
 // Says who sent each request.
