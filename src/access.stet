@@ -4,13 +4,17 @@ import calls
 import server/backend { Staff, Tx, User }
 import server/private_rows { Private }
 import ../share/phone { Phones }
-import ./state { State }
+import ./state { Event, State }
 
 // A planner may read every private row.
 pub fn read_as_planner<T>(_: Staff, stored: Private<T>) -> read T {
   from stored
 
   stored.read(private_rows.read_as(stored.owner)) else panic("it's read as its owner")
+}
+
+pub fn timeline(db: State, planner: Staff, roll_call_id: Str, id: Str) -> List<Event> {
+  db.timeline_of(roll_call_id, id).map(stored => copy read_as_planner(planner, stored))
 }
 
 // The id of the employee who is making this change.

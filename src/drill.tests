@@ -2,6 +2,7 @@
 import server/scenarios { TestClient }
 import ../share/status { Condition, Outcome }
 import ./account { joined_at, signed_in }
+import ./board { Board, Person }
 import ./branches { add_branch }
 import ./calling
 import ./check_in
@@ -40,6 +41,14 @@ pub fn Drill.volunteer(self, employee: TestClient) {
 
 pub fn Drill.record(self, caller: TestClient, name: Str, outcome: Outcome, note: Note = "") {
   caller.send(Server.calling.record(@id, @id_of(name), outcome, note))
+}
+
+pub fn Drill.board(self) -> Board {
+  @planner.send(Server.board.current()) else panic("the drill is open")
+}
+
+pub fn Drill.person(self, name: Str) -> Person {
+  @board().people.first_where(person => person.name == name) else panic("they're in the drill")
 }
 
 pub fn calls_of(caller: TestClient) -> List<Text> {
