@@ -22,3 +22,10 @@ fieldset[name=code] { display: contents }
 
 /* What someone typed, with its line breaks. */
 .written { white-space: pre-line; overflow-wrap: anywhere }
+
+/* Red is kept for the real thing. */
+.earthquake { --occasion: #9f1d1d }
+.drill { --occasion: #1d4f91 }
+
+.board-pane { display: grid; grid-template-columns: minmax(0, 1fr); gap: 2rem }
+.board-pane section { display: grid; grid-template-columns: minmax(0, 1fr); align-content: start; gap: .75rem; padding: 0; border: 0 }

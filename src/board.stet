@@ -64,7 +64,7 @@ pub fn draw_up(
     total: Tally(entries),
     branches: tally_branches(branches, entries),
     people,
-    loose_ends: LooseEnds(roll_call.id, entries),
+    loose_ends: LooseEnds(roll_call.id, roll),
   }
 }
 

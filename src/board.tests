@@ -1,5 +1,7 @@
 import tasks
-import server/scenarios
+import test_tabs { css }
+import server/scenarios { becomes_true, wait }
+import ./account { joined, signed_in }
 import ./calling
 import ./check_in
 import ./drill { Drill, calls_of }
@@ -58,5 +60,72 @@ test "a call is recorded once, even if the server crashes or its disk fails" {
     _ = simulate(() => same_call.post_call(no_answer))
     same_call.send(no_answer)
     expect drill.person("di").tries == 1 and drill.person("di").caller_id is none
+  })
+}
+
+// ## Through the page
+
+test "a new planner is sent to list the staff, and can then start a roll call" with test_tabs {
+  play(() => {
+    tab = signed_in("admin").open_tab("/")
+    expect tab.is_visible("Begin with your staff list")
+    ann = joined("ann")
+    tab.reload()
+    tab.click("Start an earthquake roll call")
+    tab.type("Message to everyone (optional)", "Stay home.")
+    tab.click("Start now")
+    expect tab.texts(css("h1")) == ["Earthquake roll call"]
+    expect ann.open_tab("/").is_visible("Stay home.")
+  })
+}
+
+test "the board follows the answers, in its totals, its branches and its table" with test_tabs {
+  play(() => {
+    drill = Drill()
+    tab = drill.planner.open_tab("/board")
+    expect tab.texts(css(".totals dd")) == ["0", "5", "0", "0"]
+    expect tab.texts(css(".branch .badge")) == ["Needs 1 more", "Needs 2 more"]
+
+    drill.volunteer(drill.ann)
+    drill.record(drill.ann, "bo", :can_work)
+    drill.record(drill.ann, "di", :needs_help)
+    expect becomes_true(2s, () => tab.texts(css(".totals dd")) == ["1", "2", "0", "2"])
+    drill.record(drill.ann, "ed", :cannot_work)
+    expect becomes_true(2s, () => tab.texts(css(".totals dd")) == ["1", "1", "1", "2"])
+    expect tab.texts(css(".progress span")) == ["4 of 5 accounted for", "1 of 2 branches can open"]
+    expect tab.texts(css(".branch .badge")) == ["Can't open", "Can open"]
+    expect tab.texts(css(".branch p")) == ["0 can come in, 1 needed", "2 can come in, 2 needed"]
+    expect tab.texts(css(".branch small"))
+      == ["1 needs help · 1 can't come in", "1 missing · 1 counted secondhand"]
+    expect tab.attribute(css(".totals + .bar .is-can_work"), "style") == "width: 40%;"
+    expect tab.attribute(css(".branch:first-child .bar i"), "style") == "inset-inline-start: 50%;"
+
+    tab.click("Everyone")
+    expect tab.texts(css("td.fact")).chunks(3).map(row => row.join(" | ")) == [
+      "di | Needs help | ann",
+      "cy | Missing | ",
+      "ed | Safe, can't come in | ann",
+      "ann | Safe, can come in | Own answer",
+      "bo | Safe, can come in | ann",
+    ]
+  })
+}
+
+test "a roll call isn't ended over a call for help that came while the planner was deciding"
+    with test_tabs {
+  play(() => {
+    drill = Drill()
+    tab = drill.planner.open_tab("/board")
+    tab.click("End roll call")
+    drill.answer(drill.bo, :needs_help)
+    wait(2s)
+    tab.click("End it")
+    expect tab.has_text(css("body"), "this has changed since you opened it")
+
+    tab.click("End roll call")
+    expect tab.has_text(css("dialog"), "4 people are still missing. 1 person may still need help.")
+    tab.click("End it")
+    expect tab.is_visible("No roll call is open")
+    expect tab.texts(css(".stats dd")) == ["2", "5", "3", "2"]
   })
 }

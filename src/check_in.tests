@@ -4,7 +4,7 @@ import test_tabs { css }
 import server/scenarios { TestClient, becomes_true, kill, start, wait }
 import ./account { joined, signed_in }
 import ./main { play }
-import ./roll_calls { end_with, start_drill }
+import ./roll_calls { end_roll_call, start_drill }
 import ./staff { Details, record_for }
 
 with scenarios
@@ -58,7 +58,7 @@ test "a late answer to the drill doesn't land in the earthquake" {
   play(() => {
     (planner, ann) = (signed_in("admin"), joined("ann"))
     drill = start_drill(planner)
-    end_with(planner, drill, missing: 1)
+    end_roll_call(planner, drill)
     _ = planner.send(Server.roll_calls.start(:earthquake, ""))
     expect ann.send(Server.check_in.answer(drill, :can_work)) fails e
       and e.message == "That roll call has ended, so this wasn't saved."

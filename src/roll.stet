@@ -1,7 +1,6 @@
 // The rows of a roll call, and the changes to them that several mutations share.
 part of state
 
-pub type Occasion = earthquake | drill
 pub type Note = Text where it.char_count() <= 500, "Keep it to 500 characters."
 
 pub data RollCall {

@@ -1,9 +1,20 @@
 // Starting a roll call, and ending it.
 import calls { Seen }
 import server/backend { Staff, Tx }
+import ../share/occasion { Occasion }
 import ./account
 import ./entry { Entry }
-import ./state { Note, Occasion, PastRollCall, RollCall, State }
+import ./state { Note, PastRollCall, RollCall, State }
+
+pub data Preparations { branch_count: Int, staff_count: Int, joined_count: Int }
+
+export query preparations(_: Staff, db: State) -> Preparations {
+  Preparations {
+    branch_count: db.branches.size(),
+    staff_count: db.staff.size(),
+    joined_count: db.staff.all().values().count(employee => db.has_joined(employee)),
+  }
+}
 
 export mutation start(
   planner: Staff,
@@ -28,26 +39,24 @@ export mutation start(
   id
 }
 
-// What a planner leaves unfinished by ending a roll call. `urgent` counts those who need help, or
-// may.
-pub data LooseEnds { roll_call_id: Text, missing: Int, urgent: Int }
+// Who needs help, or may, which a planner has to have seen before they end a roll call. It leaves
+// out who is missing, or a stream of good news could keep a drill from being ended.
+pub data LooseEnds { roll_call_id: Text, urgent_ids: List<Text> }
 
-pub fn LooseEnds.new(roll_call_id: Str, entries: [Entry]) -> LooseEnds {
-  LooseEnds {
-    roll_call_id,
-    missing: entries.count(entry => entry.is_missing()),
-    urgent: entries.count(entry => entry.is_urgent()),
+pub fn LooseEnds.new(roll_call_id: Str, roll: Map<Text, Entry>) -> LooseEnds {
+  var urgent_ids = List<Text>()
+  for id, entry in roll {
+    if entry.is_urgent() { urgent_ids.push(id) }
   }
+
+  LooseEnds { roll_call_id, urgent_ids }
 }
 
 export mutation end(_: Staff, edit db: State, edit tx: Tx, seen: Seen<LooseEnds>) {
   roll_call = db.roll_call else return
   db.check_is_open(seen.value.roll_call_id)
   roll = db.roll.all().to_map()
-  seen.check_unchanged(
-    LooseEnds(roll_call.id, roll.values()),
-    "There's news on the board. Look at it before you end the roll call.",
-  )
+  seen.check_unchanged(LooseEnds(roll_call.id, roll))
 
   branches = db.branches.all().to_map()
   db.past.insert(roll_call.id, PastRollCall { roll_call, ended_at: tx.now, branches, roll })

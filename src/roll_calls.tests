@@ -4,6 +4,8 @@ import ./account { joined, signed_in }
 import ./main { play }
 import ./people { invited }
 import ./staff { record_for }
+import ./board
+import ./check_in
 
 with scenarios
 
@@ -11,8 +13,8 @@ pub fn start_drill(planner: TestClient) -> Text {
   planner.send(Server.roll_calls.start(:drill, ""))
 }
 
-pub fn end_with(planner: TestClient, roll_call_id: Str, missing: Int) {
-  planner.send(Server.roll_calls.end(Seen.of(LooseEnds { roll_call_id, missing, urgent: 0 })))
+pub fn end_roll_call(planner: TestClient, roll_call_id: Str) {
+  planner.send(Server.roll_calls.end(Seen.of(LooseEnds { roll_call_id, urgent_ids: [] })))
 }
 
 test "a roll call needs a staff list" {
@@ -43,8 +45,8 @@ test "someone who is added during a roll call joins it, and nobody can be remove
     removal = Server.staff.remove(Seen.of(record_for(planner, "ann")))
     expect planner.send(removal) fails e and e.message.contains("once the roll call has ended")
 
-    expect end_with(planner, id, missing: 1) fails e and e.message.contains("There's news")
-    end_with(planner, id, missing: 2)
+    expect planner.send(Server.board.current())?.total.missing == 2
+    end_roll_call(planner, id)
     planner.send(removal)
   })
 }
@@ -53,8 +55,17 @@ test "a screen that still shows the drill can't end the next roll call" {
   play(() => {
     (planner, _) = (signed_in("admin"), joined("ann"))
     drill = start_drill(planner)
-    end_with(planner, drill, missing: 1)
+    end_roll_call(planner, drill)
     _ = planner.send(Server.roll_calls.start(:earthquake, ""))
-    expect end_with(planner, drill, missing: 1) fails e and e.message.contains("has ended")
+    expect end_roll_call(planner, drill) fails e and e.message.contains("has ended")
+  })
+}
+
+test "a screen that doesn't show a call for help can't end the roll call" {
+  play(() => {
+    (planner, ann) = (signed_in("admin"), joined("ann"))
+    drill = start_drill(planner)
+    ann.send(Server.check_in.answer(drill, :needs_help))
+    expect end_roll_call(planner, drill) fails e and e.code == "changed_elsewhere"
   })
 }

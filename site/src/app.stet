@@ -2,8 +2,10 @@
 import calls { CallError }
 import router
 import site
+import ../../src/account
 import ./layout { Brand, Layout, Shell }
 import ./account_screen
+import ./board_screen
 import ./branches_screen
 import ./check_in_screen
 import ./people_screen
@@ -14,7 +16,11 @@ import ./staff_screen
 const config = site.Config {}
 
 view Home() at "/" in Shell {
-  task forward { router.replace("/check-in") }
+  live me = await Server.account.me()
+
+  task forward {
+    router.replace(if @me.is_planner { "/board" } else { "/check-in" })
+  }
 }
 
 // This takes a screen's place if there's no such address, or if a query that the screen awaits is

@@ -1,6 +1,4 @@
-.announcement { display: grid; gap: .25rem; padding: .875rem 1rem; border-radius: var(--radius); color: #fff }
-.announcement.earthquake { background: #9f1d1d }
-.announcement.drill { background: #1d4f91 }
+.announcement { display: grid; gap: .25rem; padding: .875rem 1rem; border-radius: var(--radius); background: var(--occasion); color: #fff }
 .announcement small { color: inherit; opacity: .85 }
 
 .answer {

@@ -6,7 +6,6 @@ import ../../src/check_in { Listing, Standing }
 import ../../src/state { RollCall }
 import ./call_list { CallList }
 import ./layout { Shell }
-import ./words
 
 view CheckInScreen() at "/check-in" in Shell {
   live listing = await Server.check_in.listing()
@@ -68,7 +67,7 @@ view CheckIn(standing: Standing) {
 view Announcement(roll_call: RollCall) {
   <div class="announcement {roll_call.occasion.name}">
     <p class="row">
-      <strong>{words.occasion_title(roll_call.occasion)}</strong>
+      <strong>{roll_call.occasion.title}</strong>
       <small class="end"><RelativeTime at={roll_call.started_at} is_past={true}/></small>
     </p>
     if roll_call.occasion is :drill { <p>"This is practice. Answer as you would on the day."</p> }

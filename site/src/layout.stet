@@ -38,6 +38,7 @@ pub view Shell(children: view()) in Layout {
       <Brand/>
       if @me.is_planner {
         <nav>
+          <NavLink to="board"><Icon name={icons.gauge}/>"Board"</NavLink>
           <NavLink to="check-in"><Icon name={icons.hand}/>"Check in"</NavLink>
           <NavLink to="staff"><Icon name={icons.users}/>"Staff"</NavLink>
           <NavLink to="branches"><Icon name={icons.landmark}/>"Branches"</NavLink>

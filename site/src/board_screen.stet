@@ -1,0 +1,94 @@
+// The planner's view of the roll call that's open.
+import calls
+import widgets/dialog
+import widgets/relative_time { RelativeTime }
+import widgets/tabs
+import ../../src/board { Board }
+import ../../src/roll_calls { LooseEnds }
+import ./everyone_table { EveryoneTable }
+import ./layout { Shell }
+import ./standby { Standby }
+import ./tallies { Branches, Totals }
+
+view BoardScreen() at "/board" in Shell {
+  live current = await Server.board.current()
+  live preparations = await Server.roll_calls.preparations()
+
+  <title>"Board"</title>
+  <main class="flow">
+    if @current is some(current) {
+      <LiveBoard board={current} key={current.roll_call.id}/>
+    } else {
+      <Standby ready={@preparations}/>
+    }
+  </main>
+}
+
+table Pane | label: Str {
+  overview | "Overview"
+  everyone | "Everyone"
+}
+
+view LiveBoard(board: Board) {
+  live roll_call = board.roll_call
+  var pane = Pane.overview
+
+  <header>
+    <hgroup>
+      <h1>{@roll_call.occasion.title}</h1>
+      <p>
+        "Started by {@roll_call.started_by}, "
+        <RelativeTime at={@roll_call.started_at} is_past={true}/>
+      </p>
+    </hgroup>
+    <EndButton loose_ends={board.loose_ends} missing={board.total.missing}/>
+  </header>
+  <Totals board={board}/>
+  <tabs.Tabs
+    id="panes"
+    aria-label="Views"
+    items={Pane.all}
+    selected={@pane}
+    on.select={@pane = value}
+  >
+    view label(choice) { {choice.label} }
+  </tabs.Tabs>
+  <tabs.Panel id="panes" class="board-pane">
+    match @pane {
+      :overview => <Branches board={board}/>
+      :everyone => <EveryoneTable people={board.people}/>
+    }
+  </tabs.Panel>
+}
+
+view EndButton(loose_ends: LooseEnds, missing: Int) {
+  live decision = calls.deciding_on(loose_ends)
+
+  <button
+    on.click={
+      if await dialog.confirm(
+        "End the roll call?",
+        warning(missing, urgent: loose_ends.urgent_ids.size),
+        accept: "End it",
+        is_destructive: true,
+      ) {
+        await Server.roll_calls.end(@decision.seen)
+      }
+    }
+  >
+    "End roll call"
+  </button>
+}
+
+fn warning(missing: Int, urgent: Int) -> Text {
+  var text = ""
+  if missing > 0 {
+    text.add("{missing.with_noun("person is", "people are")} still missing. ")
+  }
+
+  if urgent > 0 {
+    text.add("{urgent.with_noun("person", "people")} may still need help. ")
+  }
+
+  "{text}Nobody will be able to answer or record calls, and it can't be reopened."
+}

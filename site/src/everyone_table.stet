@@ -1,0 +1,40 @@
+// Everyone in a roll call, with the most urgent first.
+import locale
+import extra/data_table { DataTable, FilterOption }
+import ../../share/status { Status }
+import ../../src/board { Person }
+
+pub view EveryoneTable(people: List<Person>) {
+  live statuses = Status.all.map(status => FilterOption { value: status.name, label: status.label })
+  live columns = [
+    data_table.column("name", "Name", cell_class: "fact"),
+    data_table.column("branch", "Branch", filter: true),
+    data_table.column("status", "Status", options: @statuses, cell_class: "fact"),
+    data_table.column("source", "Says who", cell_class: "fact"),
+    data_table.column("heard_at", "When"),
+    data_table.column("note", "Latest note", sortable: false, cell_class: "wrap"),
+  ]
+  live table = data_table.table(people, person => person.id, @columns, default_sort: "status,name")
+
+  <DataTable table={@table} label="Everyone">
+    view cell(person, field) {
+      match field {
+        "status" => <StatusBadge person={person}/>
+        "heard_at" => if person.heard_at is some(at) { {locale.date_time(at)} }
+        else => "{@table.cell_text(person, field)}"
+      }
+    }
+  </DataTable>
+}
+
+pub view StatusBadge(person: Person) {
+  <span class="badge {tone(person.status)}">{person.status.label}</span>
+  if person.is_in_doubt { " " <span class="badge danger">"In doubt"</span> }
+}
+
+table tone(status: Status) -> Literal {
+  :needs_help  => "danger"
+  :missing     => "warning"
+  :cannot_work => "primary"
+  :can_work    => "success"
+}

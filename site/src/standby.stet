@@ -1,0 +1,74 @@
+// The board between roll calls: how ready the bank is, and the buttons that start one.
+import icons { Icon }
+import widgets/dialog
+import ../../share/occasion { Occasion }
+import ../../src/roll_calls { Preparations }
+import ./layout { FormButtons }
+
+pub view Standby(ready: Preparations) {
+  var starting: Occasion? = none
+
+  <header>
+    <hgroup>
+      <h1>"No roll call is open"</h1>
+      <p>"Start one, and everyone on the staff list is asked whether they're safe."</p>
+    </hgroup>
+  </header>
+  if ready.staff_count == 0 {
+    <div class="empty">
+      <Icon name={icons.users}/>
+      <h2>"Begin with your staff list"</h2>
+      <p>"List each branch and its people. Then run a drill, before you need the real thing."</p>
+      <a class="button primary" href="/staff">"List your staff"</a>
+    </div>
+  } else {
+    <div class="columns">
+      <button
+        class="plain starter earthquake"
+        aria-label="Start an earthquake roll call"
+        on.click={@starting = :earthquake}
+      >
+        <Icon name={icons.activity}/>
+        <strong>"Start an earthquake roll call"</strong>
+        <span>"Find out who is safe, who needs help and which branches can open."</span>
+      </button>
+      <button class="plain starter drill" aria-label="Start a drill" on.click={@starting = :drill}>
+        <Icon name={icons.clipboard_check}/>
+        <strong>"Start a drill"</strong>
+        <span>"It works the same way, and is clearly marked as practice."</span>
+      </button>
+    </div>
+    <section>
+      <h2>"How ready you are"</h2>
+      <dl class="stats">
+        <div><dt>"Branches"</dt><dd>"{ready.branch_count}"</dd></div>
+        <div><dt>"People listed"</dt><dd>"{ready.staff_count}"</dd></div>
+        <div><dt>"Have an account"</dt><dd>"{ready.joined_count}"</dd></div>
+        <div>
+          <dt>"Would have to be phoned"</dt><dd>"{ready.staff_count - ready.joined_count}"</dd>
+        </div>
+      </dl>
+    </section>
+  }
+  if @starting is some(occasion) {
+    <StartDialog occasion={occasion} on.close={@starting = none}/>
+  }
+}
+
+view StartDialog(occasion: Occasion, on.close) {
+  <dialog.Dialog aria-label="Start a roll call" on.close={on.close()}>
+    <form on.submit={_ = await Server.roll_calls.start(occasion, form)}>
+      <h2>{occasion.title}</h2>
+      <div>
+        <label>
+          "Message to everyone (optional)"
+          <textarea
+            name="message"
+            placeholder="Stay out of the branches until they've been inspected."
+          ></textarea>
+        </label>
+      </div>
+      <FormButtons submit="Start now" on.cancel={on.close()}/>
+    </form>
+  </dialog.Dialog>
+}
