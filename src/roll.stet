@@ -29,6 +29,8 @@ pub type Happening =
   | took_back(reporter: Text)
   | went_quiet
   | taken_off_calls
+  | help_sent
+  | sent_round_again
 
 // A line in someone's timeline. `by` is a name.
 pub data Event { at: Moment, by: Text, what: Happening, note: Note = "" }

@@ -7,6 +7,7 @@ import ./board
 import ./branches
 import ./calling
 import ./check_in
+import ./follow_up
 import ./people
 import ./quiet_callers
 import ./reset
@@ -28,6 +29,7 @@ pub fn add(edit router: backend.Router) {
   branches.add_routes(edit router)
   calling.add_routes(edit router)
   check_in.add_routes(edit router)
+  follow_up.add_routes(edit router)
   people.add_routes(edit router)
   reset.add_routes(edit router)
   roll_calls.add_routes(edit router)
