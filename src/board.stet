@@ -14,7 +14,8 @@ pub data Person {
   name: Text,
   branch: Text,
   status: Status,
-  source: Text,  // whose word that is
+  has_answered: Bool,
+  source: Text,  // whose word their status rests on
   heard_at: Moment?,
   note: Text,  // the latest
   is_in_doubt: Bool,
@@ -94,6 +95,7 @@ fn describe(id: Str, entry: Entry, branch: Str, events: [state.Event]) -> Person
     name: entry.name,
     branch,
     status: entry.status(),
+    has_answered: entry.answer is not none,
     source: if entry.answer is none { report?.by.name else "" } else { "Own answer" },
     heard_at: if entry.answer is some(answer) { answer.at } else { report?.at },
     note: events.last_where(event => not event.note.is_blank())?.note else "",

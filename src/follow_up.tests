@@ -1,4 +1,6 @@
-import server/scenarios
+import test_tabs { css }
+import server/scenarios { becomes_true, wait }
+import ./check_in
 import ./drill { Drill, calls_of }
 import ./main { play }
 
@@ -82,5 +84,75 @@ test "the server refuses what the page doesn't offer, and refuses an employee al
       expect drill.planner.send(call) fails e and e.kind is :invalid
       expect drill.ann.send(call) fails e and e.kind is :forbidden
     }
+  })
+}
+
+// ## Through the page
+
+test "those who need help are listed by how long they've waited, and hear when it's sent"
+    with test_tabs {
+  play(() => {
+    drill = Drill()
+    drill.answer(drill.cy, :needs_help)
+    drill.cy.send(Server.check_in.send_note(drill.id, "Stuck in the lift"))
+    wait(1m)
+    drill.answer(drill.bo, :needs_help)
+    (tab, phone) = (drill.planner.open_tab("/board"), drill.cy.open_tab("/check-in"))
+    expect tab.texts(css(".urgent strong")) == ["cy", "bo"] and tab.is_visible("Stuck in the lift")
+
+    tab.click("Help cy")
+    tab.click("Say that help is on its way")
+    expect tab.texts(css(".timeline span")) == [
+      "Answered for themselves: Needs help",
+      "Sent a note",
+      "Planner said that help is on its way",
+    ]
+    tab.click("Close")
+    expect tab.texts(css(".urgent strong")) == ["bo", "cy"]
+    expect tab.texts(css(".urgent .badge")) == ["Waiting", "Help on its way"]
+    expect becomes_true(2s, () => phone.is_visible("A planner says that help is on its way."))
+  })
+}
+
+test "a report that contradicts a safe answer is raised with the planner, who checks"
+    with test_tabs {
+  play(() => {
+    drill = Drill()
+    drill.volunteer(drill.ann)
+    drill.answer(drill.bo, :can_work)
+    drill.record(drill.ann, "bo", :needs_help)
+    tab = drill.planner.open_tab("/board")
+    expect tab.texts(css(".urgent .badge")) == ["Check on them"]
+    expect tab.texts(css(".totals dd")) == ["0", "3", "0", "2"]
+
+    tab.click("Help bo")
+    tab.click(css("input[value=can_work]"))
+    tab.click("Record")
+    tab.click("Close")
+    expect not tab.is_visible("Who needs help")
+  })
+}
+
+test "the planner phones those whom no caller could reach" with test_tabs {
+  play(() => {
+    drill = Drill()
+    drill.volunteer(drill.ann)
+    drill.record(drill.ann, "ed", :no_answer, "Voicemail")
+    wait(2m)
+    drill.record(drill.ann, "di", :no_answer)
+    tab = drill.planner.open_tab("/board")
+    expect tab.texts(css(".planners-call strong")) == ["ed", "di"]
+    expect tab.texts(css(".planners-call small"))[0] == "Karori · 1 try, last 2 minutes ago"
+
+    tab.click("Call ed")
+    expect tab.is_visible("Voicemail") and tab.is_visible("021 555 0100")
+    tab.click(css("input[value=cannot_work]"))
+    tab.click("Record")
+    tab.click("Close")
+    expect tab.is_visible("Yours to phone (1)")
+
+    tab.click("Call di")
+    tab.click("Send round the callers again")
+    expect tab.is_visible("On ann's list to phone.")
   })
 }

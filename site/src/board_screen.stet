@@ -5,8 +5,10 @@ import widgets/relative_time { RelativeTime }
 import widgets/tabs
 import ../../src/board { Board }
 import ../../src/roll_calls { LooseEnds }
+import ./attention { NeedingHelp, PlannersCalls }
 import ./everyone_table { EveryoneTable }
 import ./layout { Shell }
+import ./person_sheet { PersonSheet }
 import ./standby { Standby }
 import ./tallies { Branches, Totals }
 
@@ -32,6 +34,7 @@ table Pane | label: Str {
 view LiveBoard(board: Board) {
   live roll_call = board.roll_call
   var pane = Pane.overview
+  var open_id: Text? = none
 
   <header>
     <hgroup>
@@ -55,10 +58,23 @@ view LiveBoard(board: Board) {
   </tabs.Tabs>
   <tabs.Panel id="panes" class="board-pane">
     match @pane {
-      :overview => <Branches board={board}/>
-      :everyone => <EveryoneTable people={board.people}/>
+      :overview => {
+        <NeedingHelp people={board.people} on.open={@open_id = value}/>
+        <Branches board={board}/>
+        <PlannersCalls people={board.people} on.open={@open_id = value}/>
+      }
+      :everyone => <EveryoneTable people={board.people} on.open={@open_id = value}/>
     }
   </tabs.Panel>
+  if board.people.first_where(it => it.id == @open_id) is some(person) {
+    caller = board.people.first_where(it => it.id == person.caller_id)?.name
+    <PersonSheet
+      roll_call_id={@roll_call.id}
+      person={person}
+      caller={caller}
+      on.close={@open_id = none}
+    />
+  }
 }
 
 view EndButton(loose_ends: LooseEnds, missing: Int) {

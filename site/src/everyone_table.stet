@@ -4,7 +4,7 @@ import extra/data_table { DataTable, FilterOption }
 import ../../share/status { Status }
 import ../../src/board { Person }
 
-pub view EveryoneTable(people: List<Person>) {
+pub view EveryoneTable(people: List<Person>, on.open: Text) {
   live statuses = Status.all.map(status => FilterOption { value: status.name, label: status.label })
   live columns = [
     data_table.column("name", "Name", cell_class: "fact"),
@@ -19,6 +19,7 @@ pub view EveryoneTable(people: List<Person>) {
   <DataTable table={@table} label="Everyone">
     view cell(person, field) {
       match field {
+        "name" => <button class="link" on.click={on.open(person.id)}>{person.name}</button>
         "status" => <StatusBadge person={person}/>
         "heard_at" => if person.heard_at is some(at) { {locale.date_time(at)} }
         else => "{@table.cell_text(person, field)}"

@@ -1,0 +1,98 @@
+// The two lists that a planner has to act on.
+import icons { Icon }
+import widgets/relative_time { RelativeTime }
+import ../../src/board { Person }
+
+// Those who are still waiting come first, and among them whoever has waited longest.
+pub view NeedingHelp(people: List<Person>, on.open: Text) {
+  live urgent = people
+    .filter(person => person.status is :needs_help or person.is_in_doubt)
+    .sorted_by(person => (person.is_help_coming, person.heard_at else Moment.epoch()))
+
+  if not @urgent.is_empty() {
+    <section>
+      <h2>"Who needs help"</h2>
+      <ul class="urgent-list">
+        for person in @urgent {
+          <UrgentCard person={person} on.open={on.open(person.id)}/>
+        }
+      </ul>
+    </section>
+  }
+}
+
+view UrgentCard(person: Person, on.open) {
+  <li>
+    <button
+      class="plain urgent is-needs_help"
+      class.is-handled={person.is_help_coming}
+      aria-label="Help {person.name}"
+      on.click={on.open()}
+    >
+      <span class="row">
+        <strong>{person.name}</strong>
+        if person.is_help_coming {
+          <span class="badge end">"Help on its way"</span>
+        } else if person.is_in_doubt {
+          <span class="badge warning end">"Check on them"</span>
+        } else {
+          <span class="badge danger end">"Waiting"</span>
+        }
+      </span>
+      <small class="muted">
+        "{person.branch} · "
+        if person.is_in_doubt {
+          "Said safe, then reported as needing help"
+        } else if person.heard_at is some(at) {
+          if person.has_answered { "Asked " } else { "Reported by {person.source} " }
+          <RelativeTime at={at} is_past={true}/>
+        }
+      </small>
+      if not person.note.is_empty() { <span class="written">{person.note}</span> }
+    </button>
+  </li>
+}
+
+const short_list_size = 8
+
+// Those whom the callers couldn't reach come first, since the rest will get a caller in time.
+pub view PlannersCalls(people: List<Person>, on.open: Text) {
+  live to_phone = people
+    .filter(person => person.status is :missing and person.caller_id is none)
+    .sorted_by(person => (person.tried_at is none, person.tried_at else Moment.epoch()))
+  var shows_all = false
+
+  <section>
+    <hgroup>
+      <h2>"Yours to phone ({@to_phone.size})"</h2>
+      <p>"No caller could reach these people, or has room for them."</p>
+    </hgroup>
+    if @to_phone.is_empty() { <p class="empty">"No calls are left to you."</p> }
+    <ul class="list">
+      for i, person in @to_phone if @shows_all or i < short_list_size {
+        <li class="planners-call">
+          <div>
+            <strong>{person.name}</strong>
+            <small>
+              "{person.branch} · "
+              if person.tried_at is some(at) {
+                "{person.tries.with_noun("try", "tries")}, last "
+                <RelativeTime at={at} is_past={true}/>
+              } else {
+                "Not tried yet"
+              }
+            </small>
+          </div>
+          <button aria-label="Call {person.name}" on.click={on.open(person.id)}>
+            <Icon name={icons.phone}/>"Call"
+          </button>
+        </li>
+      }
+    </ul>
+    if @to_phone.size > short_list_size {
+      <button class="ghost" on.click={@shows_all = not @shows_all}>
+        if @shows_all { "Show fewer" } else { "Show all {@to_phone.size}" }
+      </button>
+    }
+  </section>
+}
