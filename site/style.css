@@ -29,3 +29,4 @@ fieldset[name=code] { display: contents }
 
 .board-pane { display: grid; grid-template-columns: minmax(0, 1fr); gap: 2rem }
 .board-pane section { display: grid; grid-template-columns: minmax(0, 1fr); align-content: start; gap: .75rem; padding: 0; border: 0 }
+.pasted { min-height: 10rem; max-height: 40vh; white-space: pre }

@@ -13,6 +13,7 @@ import ./quiet_callers
 import ./reset
 import ./roll_calls
 import ./staff
+import ./staff_import
 import ./state { database }
 
 // To keep one user from filling the server, add `calls_per_tenant` (`stet doc OVERLOAD`).
@@ -34,6 +35,7 @@ pub fn add(edit router: backend.Router) {
   reset.add_routes(edit router)
   roll_calls.add_routes(edit router)
   staff.add_routes(edit router)
+  staff_import.add_routes(edit router)
   backend.add_sign_out(edit router, database)
   router.background(() => account_mail.send_codes(database))
   router.background(() => account_mail.send_links(database))

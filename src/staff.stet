@@ -75,6 +75,10 @@ export mutation remove(planner: Staff, edit db: State, seen: Seen<Record>) {
   db.phones.remove(id)
 }
 
+pub fn all_details(db: State, planner: Staff) -> List<Details> {
+  db.staff.all().map(row => record_of(db, planner, row.key(), row.value()).details)
+}
+
 fn sign_in_of(db: State, employee: Employee) -> SignIn {
   if employee.email is none { return :no_email }
   if db.has_joined(employee) { :joined } else { :not_joined }

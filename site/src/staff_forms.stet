@@ -1,8 +1,10 @@
-// The dialogs that add someone to the staff list, and edit them.
+// The dialogs that add people to the staff list, and edit them.
 import editing { Draft }
 import widgets/dialog
+import widgets/toasts
 import ../../src/branches { ListedBranch }
 import ../../src/staff { Details, Record }
+import ../../src/staff_import { Summary }
 import ./layout { Field, FormButtons }
 
 pub view NewEmployee(choices: List<ListedBranch>, on.close) {
@@ -70,4 +72,52 @@ view EmployeeFields(edit person: Draft<Details>, choices: List<ListedBranch>) {
   <small class="muted">
     "They sign in with this address. Without one, they can only be phoned."
   </small>
+}
+
+const example_rows = """
+  Name,Branch,Needed to open,Phone,Email
+  Ann Lee,Petone,4,+64 21 555 0134,ann@example.com
+  Bo Tan,Petone,,+64 21 555 0178,
+  """
+
+pub view PasteDialog(on.close) {
+  <dialog.Dialog aria-label="Paste staff" style.width="42rem" on.close={on.close()}>
+    <form
+      data-never-store=""
+      on.submit={
+        summary = await Server.staff_import.paste(form)
+        toasts.show(describe(summary), kind: :success)
+        on.close()
+      }
+    >
+      <h2>"Add people from a spreadsheet"</h2>
+      <p class="muted">
+        "Copy the rows with their headings: "
+        <b>"Name"</b> ", "
+        <b>"Branch"</b>
+        " and "
+        <b>"Phone"</b>
+        ", and if you have them, " <b>"Email"</b> " and " <b>"Other phone"</b>
+        ". For a new branch, put a number under " <b>"Needed to open"</b> " in its first row."
+      </p>
+      <div>
+        <textarea
+          name="rows"
+          class="pasted"
+          aria-label="Rows"
+          placeholder={example_rows}
+          required
+          autofocus
+        ></textarea>
+      </div>
+      <small class="muted">"People who are already on the list are left as they are."</small>
+      <FormButtons submit="Add them" on.cancel={on.close()}/>
+    </form>
+  </dialog.Dialog>
+}
+
+fn describe(summary: Summary) -> Text {
+  added: Text = "Added {summary.added.with_noun("person", "people")}."
+  if summary.already_listed == 0 { return added }
+  "{added} {summary.already_listed.with_noun("was", "were")} already listed."
 }

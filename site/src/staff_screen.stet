@@ -6,13 +6,14 @@ import widgets/dialog
 import ../../src/branches
 import ../../src/staff { ListedEmployee, Record, SignIn }
 import ./layout { Shell }
-import ./staff_forms { EmployeeEditor, NewEmployee }
+import ./staff_forms { EmployeeEditor, NewEmployee, PasteDialog }
 
 view StaffScreen() at "/staff" in Shell {
   live listed = await Server.staff.list()
   live all_branches = await Server.branches.list()
   live joined_count = @listed.count(it => it.sign_in is :joined)
   var is_adding = false
+  var is_pasting = false
   var editing_id: Text? = none
 
   <title>"Staff"</title>
@@ -24,6 +25,9 @@ view StaffScreen() at "/staff" in Shell {
           "{@listed.size.with_noun("person", "people")} listed, {@joined_count} with an account"
         </p>
       </hgroup>
+      <button on.click={@is_pasting = true}>
+        <Icon name={icons.clipboard_paste}/>"Paste a spreadsheet"
+      </button>
       <button class="primary" disabled={@all_branches.is_empty()} on.click={@is_adding = true}>
         <Icon name={icons.plus}/>"Add a person"
       </button>
@@ -32,13 +36,16 @@ view StaffScreen() at "/staff" in Shell {
       <div class="empty">
         <Icon name={icons.users}/>
         <h2>"Nobody is on the list yet"</h2>
-        <p>"Everyone whom you list is accounted for in each roll call."</p>
-        if @all_branches.is_empty() { <a href="/branches">"Add a branch first"</a> }
+        <p>"Paste everyone from a spreadsheet, or add them one at a time."</p>
+        if @all_branches.is_empty() {
+          <a href="/branches">"To add them one at a time, begin with a branch"</a>
+        }
       </div>
     } else {
       <StaffTable listed={@listed} on.edit={@editing_id = value}/>
     }
   </main>
+  if @is_pasting { <PasteDialog on.close={@is_pasting = false}/> }
   if @is_adding {
     <NewEmployee choices={@all_branches} on.close={@is_adding = false}/>
   }

@@ -1,0 +1,107 @@
+// Adds many people at once, from rows that were copied out of a spreadsheet.
+import calls
+import csv
+import email { Email }
+import unicode
+import server/backend { Staff, Tx }
+import ../share/phone { Phone }
+import ./staff { Details }
+import ./state { Branch, Headcount, Name, State }
+
+pub data Summary { added: Int = 0, already_listed: Int = 0 }
+
+// One wrong row refuses them all, so that nobody is left off the list unnoticed.
+export mutation paste(planner: Staff, edit db: State, edit tx: Tx, rows: Text) -> Summary {
+  var known = Set.of(staff.all_details(db, planner).flat_map(details => identities(details)))
+  var summary = Summary {}
+  for row in read_rows(rows) {
+    details = row.details(branch_for(edit db, edit tx, row))
+    if identities(details).any(identity => known.has(identity)) {
+      summary.already_listed += 1
+      continue
+    }
+
+    _ = staff.save_new(edit db, edit tx, details) catch refusal {
+      fail row.refusal(refusal.message)
+    }
+
+    for identity in identities(details) { known.add(identity) }
+    summary.added += 1
+  }
+
+  db.share_calls(tx.now)
+  summary
+}
+
+// Two people can share a name, so it takes a phone number or an address as well to be the same one.
+fn identities(details: Details) -> List<(Text, Text)> {
+  name = unicode.name_key(details.name)
+  var found: List<(Text, Text)> = [(name, phone.digits(details.phone))]
+  if details.email is some(address) { found.push((name, "{address}")) }
+  found
+}
+
+// Returns the id of the row's branch, which is added if the row says how many it needs.
+fn branch_for(edit db: State, edit tx: Tx, row: Row) -> Text {
+  name = Name.of(row.cell("branch")) else fail row.refusal("Give a branch of up to 100 characters.")
+  if db.branch_named(name) is some(id) { return id }
+
+  needed = Headcount.of(row.cell("needed to open").to_int() else 0)
+    else fail row.refusal("{name} is a new branch, so give its number under “Needed to open”.")
+  id = tx.new_id()
+  db.branches.insert(id, Branch { name, needed })
+  id
+}
+
+// `number` counts the headings as row 1, as a spreadsheet does. The cells are by heading.
+data Row { number: Int, cells: Map<Text, Text> }
+
+fn read_rows(text: Str) -> List<Row> {
+  lines = csv.rows(text, csv.guess_separator(text)) catch problem {
+    fail calls.invalid("That can't be read as a table: {problem}", field: "rows")
+  }
+
+  headings = (lines.first() else []).map(heading => unicode.trim(heading).lower_ascii())
+  if not ["name", "branch", "phone"].all(heading => headings.has(heading)) {
+    fail calls.invalid(
+      "Begin with a row of headings, which has Name, Branch and Phone.",
+      field: "rows",
+    )
+  }
+
+  var rows = List<Row>()
+  for i, line in lines {
+    if i == 0 or line.all(cell => cell.is_blank()) { continue }
+    var row = Row { number: i + 1, cells: Map() }
+    for column, heading in headings { row.cells[heading] = unicode.trim(line.get(column) else "") }
+    rows.push(row)
+  }
+
+  rows
+}
+
+fn Row.cell(self, heading: Str) -> Text { @cells.get(heading) else "" }
+
+fn Row.refusal(self, reason: Str) -> calls.CallError {
+  calls.invalid("Row {@number}: {reason} Nobody was added.", field: "rows")
+}
+
+fn Row.details(self, branch_id: Str) -> Details {
+  name = Name.of(@cell("name")) else fail @refusal("Give a name of up to 100 characters.")
+  main = @phone("phone") else fail @refusal("Give a phone number.")
+  Details { name, branch_id, phone: main, other_phone: @phone("other phone"), email: @address() }
+}
+
+fn Row.phone(self, heading: Str) -> Phone? {
+  typed = @cell(heading)
+  if typed.is_empty() { return none }
+  number = Phone.of(typed) else fail @refusal("“{typed}” isn't a phone number.")
+  number
+}
+
+fn Row.address(self) -> Email? {
+  typed = @cell("email")
+  if typed.is_empty() { return none }
+  address = Email.read(typed) else fail @refusal("“{typed}” isn't an email address.")
+  address
+}

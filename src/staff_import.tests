@@ -1,0 +1,75 @@
+import test_tabs { css }
+import server/scenarios
+import ./account { signed_in }
+import ./branches
+import ./drill { Drill, calls_of }
+import ./main { play }
+
+with scenarios
+
+const sheet = """
+  Name,Branch,Needed to open,Phone,Email
+  "Lee, Ann",Petone,2,021 555 0101,Ann@example.com
+  Bo Tan,petone,,021 555 0102,
+  Bo Tan,Karori,1,021 555 0103,
+  """
+
+test "a planner pastes a spreadsheet, and pasting it again adds nobody twice" with test_tabs {
+  play(() => {
+    tab = signed_in("admin").open_tab("/staff")
+    for result in ["Added 3 people.", "Added 0 people. 3 were already listed."] {
+      tab.click("Paste a spreadsheet")
+      tab.type("Rows", sheet)
+      tab.click("Add them")
+      expect tab.is_visible(result)
+    }
+
+    expect tab.texts(css("td.fact")).chunks(4).map(row => row.join("|")) == [
+      "Bo Tan|Petone|021 555 0102|",
+      "Bo Tan|Karori|021 555 0103|",
+      "Lee, Ann|Petone|021 555 0101|ann@example.com",
+    ]
+    tab.visit("/branches")
+    expect tab.texts(css("td.fact")) == ["Karori", "1", "1", "Petone", "2", "2"]
+  })
+}
+
+test "a wrong row is named, and nothing is saved" {
+  play(() => {
+    planner = signed_in("admin")
+    for (row, reason) in [
+      (",Petone,,021 555 0104,", "Give a name of up to 100 characters."),
+      ("Cy,Petone,,,", "Give a phone number."),
+      ("Cy,Petone,,soon,", "“soon” isn't a phone number."),
+      ("Cy,Petone,,021 555 0104,cy", "“cy” isn't an email address."),
+      (
+        "Cy,Petone,,021 555 0104,ann@example.com",
+        "Someone on the list already has that email address.",
+      ),
+      (
+        "Cy,Petoen,,021 555 0104,",
+        "Petoen is a new branch, so give its number under “Needed to open”.",
+      ),
+    ] {
+      expect planner.send(Server.staff_import.paste("{sheet}\n{row}")) fails e
+        and e.message == "Row 5: {reason} Nobody was added."
+    }
+
+    for text in ["", "Cy,Petone,021 555 0104", "Name,Branch,Phone\n\"Cy"] {
+      expect planner.send(Server.staff_import.paste(text)) fails e and e.kind is :invalid
+    }
+
+    expect planner.send(Server.branches.list()).is_empty()
+  })
+}
+
+test "rows with tabs are read too, and join the roll call that's open" {
+  play(() => {
+    drill = Drill()
+    drill.volunteer(drill.ann)
+    _ = drill.planner.send(
+      Server.staff_import.paste("Phone\tName\tBranch\r\n555 0106\tflo\tKarori\r\n\t\t\r\n")
+    )
+    expect calls_of(drill.ann) == ["bo", "cy", "di", "ed", "flo"]
+  })
+}
