@@ -129,3 +129,28 @@ test "a roll call isn't ended over a call for help that came while the planner w
     expect tab.texts(css(".stats dd")) == ["2", "5", "3", "2"]
   })
 }
+
+test "each missing person shows once, in the tree or on the planner's list" with test_tabs {
+  play(() => {
+    drill = Drill()
+    tab = drill.planner.open_tab("/board")
+    expect tab.is_visible("Nobody is available to make calls.")
+      and tab.is_visible("Yours to phone (5)")
+
+    drill.volunteer(drill.ann)
+    drill.record(drill.ann, "di", :no_answer)
+    drill.volunteer(drill.bo)
+    wait(2s)
+    expect tab.texts(css(".tree-name")) == ["ann", "cy", "ed", "bo", "di"]
+    expect tab.texts(css(".tree-detail"))
+      == ["2 calls", "Petone", "Karori", "1 call", "Karori · 1 try"]
+    expect tab.is_visible("2 callers have 3 people to phone.")
+      and tab.is_visible("Yours to phone (0)")
+
+    tab.click(css(".tree-name", text: "bo"))
+    tab.click("Take off calls")
+    tab.click("Close")
+    expect tab.texts(css(".tree-name")) == ["ann", "cy", "ed"]
+    expect tab.texts(css(".planners-call strong")) == ["di"]
+  })
+}

@@ -6,6 +6,7 @@ import widgets/tabs
 import ../../src/board { Board }
 import ../../src/roll_calls { LooseEnds }
 import ./attention { NeedingHelp, PlannersCalls }
+import ./calling_tree { CallingTree }
 import ./everyone_table { EveryoneTable }
 import ./layout { Shell }
 import ./person_sheet { PersonSheet }
@@ -61,7 +62,10 @@ view LiveBoard(board: Board) {
       :overview => {
         <NeedingHelp people={board.people} on.open={@open_id = value}/>
         <Branches board={board}/>
-        <PlannersCalls people={board.people} on.open={@open_id = value}/>
+        <div class="columns">
+          <PlannersCalls people={board.people} on.open={@open_id = value}/>
+          <CallingTree people={board.people} on.open={@open_id = value}/>
+        </div>
       }
       :everyone => <EveryoneTable people={board.people} on.open={@open_id = value}/>
     }
