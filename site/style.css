@@ -28,5 +28,6 @@ fieldset[name=code] { display: contents }
 .drill { --occasion: #1d4f91 }
 
 .board-pane { display: grid; grid-template-columns: minmax(0, 1fr); gap: 2rem }
+.board-pane > .columns { --gap: 2rem }
 .board-pane section { display: grid; grid-template-columns: minmax(0, 1fr); align-content: start; gap: .75rem; padding: 0; border: 0 }
 .pasted { min-height: 10rem; max-height: 40vh; white-space: pre }

@@ -44,6 +44,7 @@ view LiveBoard(board: Board) {
         "Started by {@roll_call.started_by}, "
         <RelativeTime at={@roll_call.started_at} is_past={true}/>
       </p>
+      if not @roll_call.message.is_blank() { <p><q class="written">{@roll_call.message}</q></p> }
     </hgroup>
     <EndButton loose_ends={board.loose_ends} missing={board.total.missing}/>
   </header>

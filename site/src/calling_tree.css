@@ -3,3 +3,4 @@
 .tree-name { overflow: hidden; text-overflow: ellipsis }
 .is-caller { font-weight: 600 }
 .tree-detail { margin-inline-start: auto }
+.twig { margin-inline-start: .75rem; color: var(--muted-foreground) }

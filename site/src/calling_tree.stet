@@ -1,5 +1,6 @@
 // Each caller, with the people whom they have to phone.
 import avatar { Avatar }
+import icons { Icon }
 import extra/tree_view { Item }
 import ../../src/board { Person }
 
@@ -32,7 +33,11 @@ pub view CallingTree(people: List<Person>, on.open: Text) {
         on.select={on.open(value)}
       >
         view text(row) {
-          if row.depth == 0 { <Avatar name={row.label}/> }
+          if row.depth == 0 {
+            <Avatar name={row.label}/>
+          } else {
+            <Icon name={icons.corner_down_right} class="twig"/>
+          }
           <span class="tree-name" class.is-caller={row.depth == 0}>{row.label}</span>
           <small class="muted tree-detail">{row.detail}</small>
         }
