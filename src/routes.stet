@@ -8,6 +8,7 @@ import ./branches
 import ./calling
 import ./check_in
 import ./follow_up
+import ./history
 import ./people
 import ./quiet_callers
 import ./reset
@@ -31,6 +32,7 @@ pub fn add(edit router: backend.Router) {
   calling.add_routes(edit router)
   check_in.add_routes(edit router)
   follow_up.add_routes(edit router)
+  history.add_routes(edit router)
   people.add_routes(edit router)
   reset.add_routes(edit router)
   roll_calls.add_routes(edit router)

@@ -8,6 +8,7 @@ import ./account_screen
 import ./board_screen
 import ./branches_screen
 import ./check_in_screen
+import ./history_screens
 import ./people_screen
 import ./reset_screens
 import ./sign_in { SignInForm }

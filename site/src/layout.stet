@@ -42,6 +42,7 @@ pub view Shell(children: view()) in Layout {
           <NavLink to="check-in"><Icon name={icons.hand}/>"Check in"</NavLink>
           <NavLink to="staff"><Icon name={icons.users}/>"Staff"</NavLink>
           <NavLink to="branches"><Icon name={icons.landmark}/>"Branches"</NavLink>
+          <NavLink to="history"><Icon name={icons.archive}/>"History"</NavLink>
         </nav>
       }
       <AccountMenu me={@me}/>
