@@ -48,8 +48,9 @@ fn set_up_users(name: Str) -> Customer {
     people: [user],
     staff: [copy admin],  // A planner may see every user's data.
     staff_only: [
-      "/_calls/people/*", "/_calls/branches/*", "/_calls/staff/*", "/_calls/history/*",
-      "/_calls/staff_import/*", "/_calls/follow_up/*", "/_calls/board/*", "/_calls/roll_calls/*",
+      "/_calls/people/*", "/_calls/branches/*", "/_calls/staff/*", "/_calls/staff_mail/*",
+      "/_calls/history/*", "/_calls/staff_import/*", "/_calls/follow_up/*", "/_calls/board/*",
+      "/_calls/roll_calls/*",
     ],
     refused: [(signed_out, "/_calls/account/me")],
     leavers: [(leaver, admin.new_call(Server.people.set_disabled(leaver_id, true)))],

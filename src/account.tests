@@ -26,13 +26,18 @@ fn post_join(name: Str, code: Text?) -> Reply {
 // Returns the code in the newest mail to them, which starts with that or with a link that ends in
 // it.
 pub fn mailed_code(name: Str, since: Checkpoint) -> Text {
-  to_them: Text = "MAIL {name.lower_ascii()}@example.com"
-  expect becomes_true(20s, () => not since.outgoing_calls(to_them).is_empty())
-  line = copy last_as_reply(since.outgoing_calls(to_them)).body.lines()[0]
+  expect becomes_true(20s, () => not account_mail_to(name, since).is_empty())
+  line = copy last_as_reply(account_mail_to(name, since)).body.lines()[0]
   Text(line.cut('#').1 else line)
 }
 
-// The settings in `play` add an admin, who is `signed_in("admin")`.
+// This leaves out the mail about roll calls.
+fn account_mail_to(name: Str, since: Checkpoint) -> List<scenarios.OutgoingCall> {
+  since.outgoing_calls("MAIL {name.lower_ascii()}@example.com")
+    .filter(it => not it.body.contains("/check-in"))
+}
+
+// The settings in `play` add a planner, who is `signed_in("admin")`.
 pub fn signed_in(name: Str) -> TestClient {
   signing_in = Server.account.sign_in("{name}@example.com", "a-password")
   as_user(name).with_login(anonymous().post_call(signing_in))

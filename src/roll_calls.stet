@@ -4,6 +4,7 @@ import server/backend { Staff, Tx }
 import ../share/occasion { Occasion }
 import ./account
 import ./entry { Entry }
+import ./staff_mail
 import ./state { Note, PastRollCall, RollCall, State }
 
 pub data Preparations { branch_count: Int, staff_count: Int, joined_count: Int }
@@ -36,6 +37,7 @@ export mutation start(
   db.roll_call = RollCall { id, occasion, message, started_at: tx.now, started_by }
   db.enroll_everyone()
   db.share_calls(tx.now)
+  for employee_id in db.staff.all().keys() { staff_mail.alert(edit tx, employee_id) }
   id
 }
 
@@ -64,4 +66,5 @@ export mutation end(_: Staff, edit db: State, edit tx: Tx, seen: Seen<LooseEnds>
   db.roll.clear()
   db.assignees.clear()
   db.asked.clear()
+  staff_mail.cancel_alerts(edit tx)
 }

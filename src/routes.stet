@@ -15,6 +15,7 @@ import ./reset
 import ./roll_calls
 import ./staff
 import ./staff_import
+import ./staff_mail
 import ./state { database }
 
 // To keep one user from filling the server, add `calls_per_tenant` (`stet doc OVERLOAD`).
@@ -38,10 +39,13 @@ pub fn add(edit router: backend.Router) {
   roll_calls.add_routes(edit router)
   staff.add_routes(edit router)
   staff_import.add_routes(edit router)
+  staff_mail.add_routes(edit router)
   backend.add_sign_out(edit router, database)
   router.background(() => account_mail.send_codes(database))
   router.background(() => account_mail.send_links(database))
   router.background(() => quiet_callers.watch())
+  router.background(() => staff_mail.send_alerts())
+  router.background(() => staff_mail.send_welcomes())
 }
 
 // Says who sent each request.

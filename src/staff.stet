@@ -7,6 +7,7 @@ import server/backend { Staff, Tx }
 import server/private_rows { Private }
 import ../share/phone { Phone, Phones }
 import ./access
+import ./staff_mail
 import ./state { Employee, Name, State }
 
 pub data Details { name: Name, branch_id: Text, phone: Phone, other_phone: Phone?, email: Email? }
@@ -57,6 +58,7 @@ export mutation update(
   }
 
   save(edit db, id, details)
+  if db.roll_call is not none and details.email != saved.email { staff_mail.alert(edit tx, id) }
   db.share_calls(tx.now)
   details
 }
@@ -103,6 +105,7 @@ pub fn save_new(edit db: State, edit tx: Tx, details: Details) -> Text {
   id = tx.new_id()
   if db.staff.has(id) { panic("a new id isn't in use") }
   save(edit db, id, details)
+  if db.roll_call is not none { staff_mail.alert(edit tx, id) }
   id
 }
 

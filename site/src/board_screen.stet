@@ -5,6 +5,7 @@ import widgets/relative_time { RelativeTime }
 import widgets/tabs
 import ../../src/board { Board }
 import ../../src/roll_calls { LooseEnds }
+import ../../src/staff_mail
 import ./attention { NeedingHelp, PlannersCalls }
 import ./calling_tree { CallingTree }
 import ./everyone_table { EveryoneTable }
@@ -16,9 +17,15 @@ import ./tallies { Branches, Totals }
 view BoardScreen() at "/board" in Shell {
   live current = await Server.board.current()
   live preparations = await Server.roll_calls.preparations()
+  live has_mail = await Server.staff_mail.is_set_up()
 
   <title>"Board"</title>
   <main class="flow">
+    if not @has_mail {
+      <p class="alert warning">
+        "This server can't send email, so staff can't join, and won't be told of a roll call. Ask whoever runs it to set that up."
+      </p>
+    }
     if @current is some(current) {
       <LiveBoard board={current} key={current.roll_call.id}/>
     } else {

@@ -1,8 +1,10 @@
 // The board between roll calls: how ready the bank is, and the buttons that start one.
 import icons { Icon }
 import widgets/dialog
+import widgets/toasts
 import ../../share/occasion { Occasion }
 import ../../src/roll_calls { Preparations }
+import ../../src/staff_mail
 import ./layout { FormButtons }
 
 pub view Standby(ready: Preparations) {
@@ -48,11 +50,28 @@ pub view Standby(ready: Preparations) {
           <dt>"Would have to be phoned"</dt><dd>"{ready.staff_count - ready.joined_count}"</dd>
         </div>
       </dl>
+      if ready.joined_count < ready.staff_count { <AskToJoin/> }
     </section>
   }
   if @starting is some(occasion) {
     <StartDialog occasion={occasion} on.close={@starting = none}/>
   }
+}
+
+view AskToJoin() {
+  <div class="row">
+    <button
+      on.click={
+        count = await Server.staff_mail.ask_to_join()
+        toasts.show("{count.with_noun("person", "people")} will get an email.")
+      }
+    >
+      <Icon name={icons.mail}/>"Email those who haven't joined"
+    </button>
+    <span class="muted">
+      "Only people with an account can answer for themselves, or make calls."
+    </span>
+  </div>
 }
 
 view StartDialog(occasion: Occasion, on.close) {
