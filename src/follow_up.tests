@@ -1,13 +1,17 @@
 import test_tabs { css }
-import server/scenarios { becomes_true, wait }
+import server/scenarios { TestClient, becomes_true, wait }
 import ./check_in
 import ./drill { Drill, calls_of }
 import ./main { play }
 
 with scenarios
 
-pub fn case_of(drill: Drill, name: Str) -> Seen<Case> {
-  Seen.of(drill.planner.send(Server.follow_up.file(drill.id, drill.id_of(name))).case)
+pub fn seen_case(planner: TestClient, roll_call_id: Str, id: Str) -> Seen<Case> {
+  Seen.of(planner.send(Server.follow_up.file(roll_call_id, id)).case)
+}
+
+fn case_of(drill: Drill, name: Str) -> Seen<Case> {
+  seen_case(drill.planner, drill.id, drill.id_of(name))
 }
 
 fn record_as_planner(drill: Drill, name: Str, outcome: Outcome) {

@@ -69,3 +69,11 @@ test "a screen that doesn't show a call for help can't end the roll call" {
     expect end_roll_call(planner, drill) fails e and e.code == "changed_elsewhere"
   })
 }
+
+test "an employee can't start or end a roll call" {
+  play(() => {
+    ann = joined("ann")
+    expect start_drill(ann) fails e and e.kind is :forbidden
+    expect end_roll_call(ann, start_drill(signed_in("admin"))) fails e and e.kind is :forbidden
+  })
+}
