@@ -83,6 +83,13 @@ pub fn Entry.add_report(edit self, report: Report) {
   // A call for help is never ignored, even when it can't count.
   claim if report.condition is :needs_help { @status() is :needs_help or @is_in_doubt() }
 
+  // A colleague's first report can't hide another's call for help.
+  claim if old @status() is :needs_help
+      and not report.by.is_planner
+      and old @report_by(report.by.id) is none {
+    @status() is :needs_help
+  }
+
   @take_back_report(report.by.id)
   @reports.push(report)
   if report.condition is :needs_help { @is_help_coming = false }

@@ -15,6 +15,10 @@ export mutation paste(planner: Staff, edit db: State, edit tx: Tx, rows: Text) -
   var known = Set.of(staff.all_details(db, planner).flat_map(details => identities(details)))
   var summary = Summary {}
   for row in read_rows(rows) {
+    invariant every id: Text {
+      if (old db.branches).has(id) { db.branches.has(id) }
+    }
+
     details = row.details(branch_for(edit db, edit tx, row))
     if identities(details).any(identity => known.has(identity)) {
       summary.already_listed += 1
