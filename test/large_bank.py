@@ -1,0 +1,114 @@
+#!/usr/bin/env python3
+"""Runs a roll call of 3,000 people through the built server, with callers who work at once."""
+import collections
+import http.client
+import json
+import os
+import re
+import subprocess
+import time
+import uuid
+from concurrent.futures import ThreadPoolExecutor
+
+STAFF, BRANCHES, CALLERS = 3000, 100, 60
+PASSWORD = "a-long-enough-password"
+
+
+def eventually(attempt):
+    for _ in range(600):
+        try:
+            if result := attempt():
+                return result
+        except ConnectionError:
+            pass
+        time.sleep(0.1)
+    raise TimeoutError("The server didn't get there within a minute.")
+
+
+class Client:
+    cookie = ""
+
+    def call(self, export, **arguments):
+        connection = http.client.HTTPConnection("127.0.0.1", int(os.environ["PORT"]), timeout=60)
+        headers = {
+            "content-type": "application/json",
+            "cookie": self.cookie,
+            "idempotency-key": str(uuid.uuid4()),
+        }
+        connection.request("POST", f"/_calls/{export}", json.dumps(arguments), headers)
+        reply = connection.getresponse()
+        body = reply.read()
+        connection.close()
+        assert reply.status == 200, (export, reply.status, body)
+        self.cookie = reply.getheader("set-cookie", self.cookie).split(";")[0]
+        return json.loads(body)
+
+
+def sign_in(email):
+    client = Client()
+    client.call("account/sign_in", email=email, password=PASSWORD)
+    return client
+
+
+def mailed_code(email):
+    with open("server.log") as log:
+        found = re.search(rf'"{email}": "Your code to join"\n.* (\S+)\n', log.read())
+    return found and found[1]
+
+
+def join(number):
+    client, email = Client(), f"person{number}@example.com"
+    client.call("account/join", email=email, password=PASSWORD, code=None)
+    code = eventually(lambda: mailed_code(email))
+    client.call("account/join", email=email, password=PASSWORD, code=code)
+    return client
+
+
+def volunteer(caller, drill):
+    caller.call("check_in/answer", roll_call_id=drill, condition="can_work")
+    caller.call("check_in/set_can_call", roll_call_id=drill, can_call=True)
+
+
+def make_calls(caller, drill):
+    outcomes = ["can_work", "can_work", "cannot_work", "needs_help", "no_answer"]
+    for person, outcome in zip(caller.call("calling/list")["to_phone"], outcomes):
+        caller.call("calling/record", roll_call_id=drill, id=person["id"], outcome=outcome, note="")
+
+
+def run_drill(pool):
+    planner = eventually(lambda: sign_in("planner@example.com"))
+    rows = ["Name,Branch,Needed to open,Phone,Email"] + [
+        f"Person {i},Branch {i % BRANCHES},5,021 555 {i:04},person{i}@example.com"
+        for i in range(STAFF)
+    ]
+    assert planner.call("staff_import/paste", rows="\n".join(rows))["added"] == STAFF
+    callers = list(pool.map(join, range(CALLERS)))
+
+    began = time.monotonic()
+    drill = planner.call("roll_calls/start", occasion="drill", message="")
+    list(pool.map(lambda caller: volunteer(caller, drill), callers))
+    list(pool.map(lambda caller: make_calls(caller, drill), callers))
+    print(f"{CALLERS * 7} changes took {time.monotonic() - began:.1f} s")
+
+    board = planner.call("board/current")
+    assert board["total"]["missing"] == STAFF - CALLERS * 5, board["total"]
+    assert board["total"]["needs_help"] == CALLERS, board["total"]
+    lists = collections.Counter(it["caller_id"] for it in board["people"] if it.get("caller_id"))
+    assert list(lists.values()) == [5] * CALLERS, lists
+    planner.call("roll_calls/end", seen=board["loose_ends"])
+    assert planner.call("history/list")[0]["size"] == STAFF
+
+
+settings = {
+    "ADMIN_EMAIL": "planner@example.com",
+    "ADMIN_PASSWORD": PASSWORD,
+    "SMTP": "log",
+    "DATA": "data",
+}
+with open("server.log", "w") as log, ThreadPoolExecutor(8) as pool:
+    server = subprocess.Popen([os.environ["PROGRAM"]], env=os.environ | settings, stdout=log, stderr=log)
+    try:
+        run_drill(pool)
+    finally:
+        server.terminate()
+        server.wait()
