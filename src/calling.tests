@@ -103,3 +103,15 @@ test "nobody reports on someone whom they weren't given, or takes back another's
     expect standing_of(drill.cy).reported == :needs_help
   })
 }
+
+test "a hidden tab keeps up with the caller's list" with test_tabs {
+  play(() => {
+    drill = Drill()
+    drill.volunteer(drill.ann)
+    tab = drill.ann.open_tab("/check-in")
+    tab.hide()
+    drill.answer(drill.bo, :can_work)
+    wait(40s)
+    expect tab.title() == "3 calls to make"
+  })
+}

@@ -3,9 +3,10 @@ import email { Email }
 import test_tabs { css }
 import server/scenarios { TestClient, becomes_true, kill, start, wait }
 import ./account { joined, signed_in }
+import ./branches { add_branch }
 import ./main { play }
 import ./roll_calls { end_roll_call, start_drill }
-import ./staff { Details, record_for }
+import ./staff { Details, details_for, record_for }
 
 with scenarios
 
@@ -94,5 +95,29 @@ test "a planner can't take over an answer by giving that person their own addres
     taken_over = Details { ..record.details, email: Email.read("admin@example.com") }
     expect planner.send(Server.staff.update(record.id, Edit.of(record.details, taken_over))) fails e
       and e.message.contains("have answered from this address")
+  })
+}
+
+test "an employee is still signed in, half a year after the last drill" {
+  play(() => {
+    ann = joined("ann")
+    kill()
+    wait(24h * 180)
+    start([])
+    expect ann.send(Server.check_in.listing())?.name == "ann"
+  })
+}
+
+test "a planner who is on the staff list is reminded to answer too" with test_tabs {
+  play(() => {
+    planner = signed_in("admin")
+    _ = planner.send(Server.staff.add(details_for("admin", add_branch(planner, "Petone", 1))))
+    _ = start_drill(planner)
+    tab = planner.open_tab("/board")
+    tab.click("You haven't answered for yourself yet.")
+    tab.click("I'm safe, and can come to work")
+    tab.click("Board")
+    expect tab.is_visible("Can open")
+      and not tab.is_visible("You haven't answered for yourself yet.")
   })
 }

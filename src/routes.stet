@@ -18,10 +18,10 @@ import ./staff_import
 import ./staff_mail
 import ./state { database }
 
-// To keep one user from filling the server, add `calls_per_tenant` (`stet doc OVERLOAD`).
 pub fn config() -> http.Config {
   http.Config {
     logged_params: ["id"],  // The log shows each mutation's id, so it mustn't be a secret.
+    calls_per_tenant: 64,   // so that one account can't fill the server
   }
 }
 

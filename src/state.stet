@@ -84,6 +84,9 @@ pub const store_options: saved_state.Options = saved_state.Options {
   members: members.Options {
     token_transport: :cookie,
     names: :confirmed_emails,
+    // Months pass between drills, and an earthquake is no time to look for a password.
+    lifetime: 24h * 365,
+    idle_timeout: 24h * 365,
     top_role: Role.planner.rank(),  // so that a planner who leaves can be removed by another
   },
 }

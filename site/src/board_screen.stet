@@ -4,6 +4,7 @@ import widgets/dialog
 import widgets/relative_time { RelativeTime }
 import widgets/tabs
 import ../../src/board { Board }
+import ../../src/check_in
 import ../../src/roll_calls { LooseEnds }
 import ../../src/staff_mail
 import ./attention { NeedingHelp, PlannersCalls }
@@ -18,6 +19,7 @@ view BoardScreen() at "/board" in Shell {
   live current = await Server.board.current()
   live preparations = await Server.roll_calls.preparations()
   live has_mail = await Server.staff_mail.is_set_up()
+  live own = await Server.check_in.standing()
 
   <title>"Board"</title>
   <main class="flow">
@@ -25,6 +27,9 @@ view BoardScreen() at "/board" in Shell {
       <p class="alert warning">
         "This server can't send email, so staff can't join, and won't be told of a roll call. Ask whoever runs it to set that up."
       </p>
+    }
+    if @own is some(own) and own.answer is none {
+      <p class="alert"><a href="/check-in">"You haven't answered for yourself yet."</a></p>
     }
     if @current is some(current) {
       <LiveBoard board={current} key={current.roll_call.id}/>

@@ -2,6 +2,7 @@
 import avatar { Avatar }
 import icons { Icon }
 import router
+import tab
 import widgets/dialog
 import widgets/menus
 import widgets/toasts
@@ -32,6 +33,16 @@ pub view Shell(children: view()) in Layout {
   live me = await Server.account.me()
 
   task live { await Server.follow_changes() }
+
+  // That rests while the tab is hidden, but its title should still count a caller's new calls.
+  task refresh_while_hidden {
+    run while not tab.visible
+
+    loop {
+      await sleep(30s)
+      Server.refresh()
+    }
+  }
 
   <div class="shell">
     <header>
