@@ -13,6 +13,7 @@ button.answer:hover { background: color-mix(in oklab, var(--signal) 20%, var(--c
 .answer > button { border: 1px solid var(--border); background: var(--card); font-size: var(--font-size) }
 .answer > :global(svg) { flex: none; width: 2rem; height: 2rem; color: var(--signal) }
 
-.facts { display: grid; grid-template-columns: auto 1fr; gap: .375rem 1.5rem }
+.facts { display: grid; grid-template-columns: auto 1fr; align-items: baseline; gap: .375rem 1.5rem }
 .facts dt { color: var(--muted-foreground) }
+.facts dd { margin: 0 }
 .sent-note { display: flex; align-items: baseline; gap: .75rem }

@@ -145,7 +145,7 @@ view Notes(standing: Standing, needs_help: Bool) {
       }
       <textarea name="note" required></textarea>
     </label>
-    <footer><button class.primary={needs_help}>"Send note"</button></footer>
+    <button class.primary={needs_help}>"Send note"</button>
     for i, note in standing.notes key i {
       <p class="sent-note written">
         <small class="status success">"Sent"</small><span>{note}</span>
