@@ -66,12 +66,7 @@ fn read_rows(text: Str) -> List<Row> {
   }
 
   headings = (lines.first() else []).map(heading => unicode.trim(heading).lower_ascii())
-  if not ["name", "branch", "phone"].all(heading => headings.has(heading)) {
-    fail calls.invalid(
-      "Begin with a row of headings, which has Name, Branch and Phone.",
-      field: "rows",
-    )
-  }
+  check_headings(headings)
 
   var rows = List<Row>()
   for i, line in lines {
@@ -82,6 +77,23 @@ fn read_rows(text: Str) -> List<Row> {
   }
 
   rows
+}
+
+// An unknown column is refused, since to skip "E-mail" would leave everyone unable to sign in.
+fn check_headings(headings: [Text]) {
+  if not ["name", "branch", "phone"].all(heading => headings.has(heading)) {
+    fail calls.invalid(
+      "Begin with a row of headings, which has Name, Branch and Phone.",
+      field: "rows",
+    )
+  }
+
+  for heading in headings {
+    if heading is not "name" | "branch" | "phone" | "other phone" | "email" | "needed to open"
+        | "" {
+      fail calls.invalid("Rename or leave out the column “{heading}”.", field: "rows")
+    }
+  }
 }
 
 fn Row.cell(self, heading: Str) -> Text { @cells.get(heading) else "" }

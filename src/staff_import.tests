@@ -59,6 +59,8 @@ test "a wrong row is named, and nothing is saved" {
       expect planner.send(Server.staff_import.paste(text)) fails e and e.kind is :invalid
     }
 
+    expect planner.send(Server.staff_import.paste(sheet.replace("Email", "E-mail"))) fails e
+      and e.message == "Rename or leave out the column “e-mail”."
     expect planner.send(Server.branches.list()).is_empty()
   })
 }
