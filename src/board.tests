@@ -85,11 +85,13 @@ test "the board follows the answers, in its totals, its branches and its table" 
     tab = drill.planner.open_tab("/board")
     expect tab.texts(css(".totals dd")) == ["0", "5", "0", "0"]
     expect tab.texts(css(".branch .badge")) == ["Needs 1 more", "Needs 2 more"]
+    expect tab.attribute(css(".totals + .bar .is-missing"), "style") == "width: 100%;"
 
     drill.volunteer(drill.ann)
     drill.record(drill.ann, "bo", :can_work)
     drill.record(drill.ann, "di", :needs_help)
     expect becomes_true(2s, () => tab.texts(css(".totals dd")) == ["1", "2", "0", "2"])
+    expect tab.attribute(css(".totals + .bar .is-needs_help"), "style") == "width: 20%;"
     drill.record(drill.ann, "ed", :cannot_work)
     expect becomes_true(2s, () => tab.texts(css(".totals dd")) == ["1", "1", "1", "2"])
     expect tab.texts(css(".progress span")) == ["4 of 5 accounted for", "1 of 2 branches can open"]
@@ -99,6 +101,7 @@ test "the board follows the answers, in its totals, its branches and its table" 
       == ["1 needs help · 1 can't come in", "1 missing · 1 counted secondhand"]
     expect tab.attribute(css(".totals + .bar .is-can_work"), "style") == "width: 40%;"
     expect tab.attribute(css(".branch:first-child .bar i"), "style") == "inset-inline-start: 50%;"
+    expect tab.attribute(css(".branch:first-child .is-cannot_work"), "style") == "width: 50%;"
 
     tab.click("Everyone")
     expect tab.texts(css("td.fact")).chunks(3).map(row => row.join(" | ")) == [

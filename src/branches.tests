@@ -1,6 +1,7 @@
 import test_tabs { css }
 import server/scenarios { TestClient }
 import ./account { signed_in }
+import ./drill { Drill }
 import ./main { play }
 
 with scenarios
@@ -57,5 +58,12 @@ test "a screen that's out of date can't overwrite or delete a branch" {
       and e.code == "changed_elsewhere"
     expect planner.send(Server.branches.delete(Seen.of(seen))) fails e
       and e.code == "changed_elsewhere"
+  })
+}
+
+test "a branch shows how many people it could do without" with test_tabs {
+  play(() => {
+    tab = Drill().planner.open_tab("/branches")
+    expect tab.texts(css("td .status")) == ["1 to spare", "1 to spare"]
   })
 }

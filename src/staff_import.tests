@@ -31,6 +31,7 @@ test "a planner pastes a spreadsheet, and pasting it again adds nobody twice" wi
     ]
     tab.visit("/branches")
     expect tab.texts(css("td.fact")) == ["Karori", "1", "1", "Petone", "2", "2"]
+    expect tab.texts(css("td .status")) == ["Needs everyone", "Needs everyone"]
   })
 }
 
