@@ -11,6 +11,7 @@
   secondhand too. The planner can note that help is on its way, and the person stays on the list.
 - **Who "can't be reached"?** We take it to mean both a person who doesn't pick up and a caller who
   goes quiet. Either way the calls are shared out again.
+- **Is email enough to raise the alarm?** It's all that the app sends. Whoever doesn't see it is phoned.
 
 ## Rules that always hold
 Who may see and do what:
@@ -18,7 +19,7 @@ Who may see and do what:
   and can record a call to anyone. There can be several, who share one list of calls.
 - An **employee** answers for themselves, and records calls to the people whom they've been given in
   this roll call. They see a colleague's phone numbers only while that colleague is theirs to phone.
-  They never see what a colleague has answered.
+  They may be told that a colleague has answered, but never what.
 - **Anyone else** sees nothing. Only an address on the staff list can join, unless a planner invites
   it as another planner.
 
@@ -44,15 +45,24 @@ The roll call:
 - After "No answer", the call goes to a caller who hasn't tried. When 3 have tried, or nobody else
   can, it goes to the planner, who can send it round again.
 - A caller who has calls and does nothing for 15 minutes is taken off calls. So is one whose account
-  is disabled, or whom a planner takes off. They can volunteer again.
+  is disabled, or whom a planner takes off. They can volunteer again. Time counts while the server is down.
 - A caller can still record what they learned after the call has moved on.
 - Of several reports the newest counts, except that "needs help" stands until its reporter changes it,
   a planner records something newer, or the person answers.
 - A report can be taken back by whoever made it, or by a planner.
-- "Help is on its way" is cleared by each new request or report for help, so that it's seen afresh.
+- "Help is on its way" is cleared by each new answer, or report of needing help, so that it's seen afresh.
 - Someone who is added during a roll call joins it. Nobody can be removed from the list during one, and
   the email address of someone who has answered can't be changed until it ends.
 - An account belongs to the person on the list who has its email address. Someone with no address can
   only be phoned.
 - A branch that has staff can't be deleted, and no two branches share a name.
 - A planner can end a roll call while people are missing or need help, after being told how many.
+  It's refused if who needs help has changed since they looked.
+- A planner's action on a person is refused if that person's timeline has a line that they haven't seen.
+- Someone who is added, or gets a new address, during a roll call is emailed too. Mail that's still unsent
+  when it ends is dropped.
+- A paste adds everyone or nobody. It skips a row that has a listed person's name, along with their phone
+  number or address. It refuses a column that it doesn't know, and never changes an existing branch.
+- Someone who is removed from the list keeps their account, which then shows nothing. A planner stays one
+  until they're demoted or disabled.
+- A sign-in lasts a year.
