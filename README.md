@@ -15,7 +15,7 @@ It needs Node 22.15 or later. To check it, run `stet prove --thorough` and `stet
 ## What's proved, and what's tested
 Proved for every change that the server can make (src/rules.stet), and also checked as each is saved:
 - Each missing person is assigned to exactly one available caller or to the planner, and nobody else is assigned. So nobody who needs help has calls to make, or is on a list.
-- Only the account that has a person's address can answer or volunteer for them, and that address can't be changed once they've answered. Until then, a planner is trusted to list the right one.
+- Only the account that has a person's address can answer or volunteer for them, and that address can't be changed once they've answered. Until then, a planner is trusted to list the right one. Finding the person from the account is only tested.
 - Only a planner, or someone who is on record as having been given the call, can report on another person. Keeping that record is only tested.
 - Everyone on the staff list is in the open roll call, and nobody drops out of it.
 - Only a planner changes the staff or the branches, or starts or ends a roll call.
