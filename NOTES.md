@@ -1,17 +1,7 @@
 # Notes
 
 ## Open questions
-- **Does everyone who is safe count toward opening a branch?** Someone can be safe and cut off by a
-  closed road. So each answer also says whether the person can come to work, and only those who can
-  are counted. A colleague's word for that counts, and the board says how many are secondhand.
-- **What if someone says that they're safe, and a colleague then hears that they need help?** The
-  brief says that their own answer stands, so it does. But the report may be the newer truth, so the
-  board asks the planner to check on them.
-- **Can a planner mark someone safe who asked for help themselves?** No, since a planner's word is
-  secondhand too. The planner can note that help is on its way, and the person stays on the list.
-- **Who "can't be reached"?** We take it to mean both a person who doesn't pick up and a caller who
-  goes quiet. Either way the calls are shared out again.
-- **Is email enough to raise the alarm?** It's all that the app sends. Whoever doesn't see it is phoned.
+None.
 
 ## Rules that always hold
 Who may see and do what:
@@ -28,7 +18,7 @@ The roll call:
    else is assigned to anyone.
 2. Nobody who needs help is given calls to make, or is on a caller's list.
 3. Nobody who needs help counts toward opening a branch.
-4. A secondhand report never overrides a person's own answer.
+4. A secondhand report never overrides a person's own answer, and a planner's word is secondhand too.
 5. Only you can give or change your own answer.
 6. One colleague's "safe" never hides another's "needs help".
 7. Everyone on the staff list is in the open roll call, and nobody drops out of it.
@@ -37,11 +27,19 @@ The roll call:
 
 ## Other rules
 - A person is unaccounted for, or "missing", until they answer or someone reports on them.
+- Each answer says whether the person can come to work, and only those who are safe and can come count
+  toward opening a branch. A colleague's word for that counts, and the board says how many are secondhand.
+- If someone says that they're safe, and a colleague then hears that they need help, their own answer
+  stands, and the board asks the planner to check on them.
+- A planner can't mark someone safe who asked for help themselves. The planner can note that help is on
+  its way, and the person stays on the list.
 - An available caller has said themselves that they're safe and can make calls, and hasn't been taken
   off calls since.
 - A caller has at most 5 calls at a time. The rest wait with the planner until someone has room.
 - A call goes to whoever has the fewest, and among those to someone from the same branch. It moves to
   even out the lists, but not once its caller has opened it.
+- "Can't be reached" means both a person who doesn't pick up and a caller who goes quiet. Either way the
+  calls are shared out again.
 - After "No answer", the call goes to a caller who hasn't tried. When 3 have tried, or nobody else
   can, it goes to the planner, who can send it round again.
 - A caller who has calls and does nothing for 15 minutes is taken off calls. So is one whose account
@@ -59,6 +57,7 @@ The roll call:
 - A planner can end a roll call while people are missing or need help, after being told how many.
   It's refused if who needs help has changed since they looked.
 - A planner's action on a person is refused if that person's timeline has a line that they haven't seen.
+- Email is the only alarm that the app sends. Whoever doesn't see it is phoned.
 - Someone who is added, or gets a new address, during a roll call is emailed too. Mail that's still unsent
   when it ends is dropped.
 - A paste adds everyone or nobody. It skips a row that has a listed person's name, along with their phone
