@@ -10,11 +10,11 @@ pub fn seen_case(planner: TestClient, roll_call_id: Str, id: Str) -> Seen<Case> 
   Seen.of(planner.send(Server.follow_up.file(roll_call_id, id)).case)
 }
 
-fn case_of(drill: Drill, name: Str) -> Seen<Case> {
+pub fn case_of(drill: Drill, name: Str) -> Seen<Case> {
   seen_case(drill.planner, drill.id, drill.id_of(name))
 }
 
-fn record_as_planner(drill: Drill, name: Str, outcome: Outcome) {
+pub fn record_as_planner(drill: Drill, name: Str, outcome: Outcome) {
   drill.planner.send(Server.follow_up.record(case_of(drill, name), outcome, ""))
 }
 

@@ -1,9 +1,16 @@
 import test_tabs { css }
 import server/scenarios { kill, start, wait }
+import ./account { joined_at, signed_in }
+import ./branches { add_branch }
 import ./drill { Drill, calls_of }
+import ./follow_up { record_as_planner }
 import ./main { play }
 import ./people { id_of }
+import ./roll_calls { start_drill }
+import ./staff { details_for, record_for }
+import ./state { Name }
 import ./calling
+import ./check_in
 
 with scenarios
 
@@ -48,5 +55,137 @@ test "a caller whose account is disabled loses their calls at once" {
     drill.volunteer(drill.bo)
     drill.planner.send(Server.people.set_disabled(id_of(drill.planner, "ann"), true))
     expect calls_of(drill.bo) == ["cy", "di", "ed"]
+  })
+}
+
+// ## A drill of seven
+const first_five: List<Text> = ["bo", "cy", "di", "ed", "fay"]
+
+// It starts at 9:00, when ann volunteers.
+fn drill_of_seven() -> Drill {
+  planner = signed_in("admin")
+  petone = add_branch(planner, "Petone", 2)
+  (ann, bo, cy) = (joined_at("ann", petone), joined_at("bo", petone), joined_at("cy", petone))
+  for name in ["di", "ed", "fay", "gus"] { _ = joined_at(name, petone) }
+  drill = Drill { id: start_drill(planner), planner, ann, bo, cy }
+  drill.volunteer(drill.ann)
+  expect calls_of(drill.ann) == first_five and planners_calls(drill) == ["gus"]
+  drill
+}
+
+// Waits until this long after 9:00.
+fn wait_until(drill: Drill, past_nine: Duration) {
+  wait(drill.board().roll_call.started_at + past_nine - Clock.now())
+}
+
+fn say_safe(drill: Drill, names: [Text]) {
+  for name in names { drill.answer(signed_in(name), :can_work) }
+}
+
+fn add_person(drill: Drill, name: Name) {
+  branch_id = record_for(drill.planner, "ann").details.branch_id
+  _ = drill.planner.send(Server.staff.add(details_for(name, branch_id)))
+}
+
+fn planners_calls(drill: Drill) -> List<Text> {
+  drill.board().people
+    .filter(it => it.status is :missing and it.caller_id is none)
+    .map(it => it.name)
+}
+
+// Whether they're off calls, and their timeline says this many times that they went quiet.
+fn went_quiet(drill: Drill, name: Str, times: Int = 1) -> Bool {
+  person = drill.person(name)
+  lines = drill.planner.send(Server.follow_up.file(drill.id, person.id)).timeline
+  not person.is_caller and lines.count(line => line.text.starts_with("Went quiet")) == times
+}
+
+test "a silent caller gets no more time from a new list, until they volunteer again" {
+  play(() => {
+    drill = drill_of_seven()
+    wait_until(drill, 14m)
+    say_safe(drill, first_five)
+    expect calls_of(drill.ann) == ["gus"]
+    if each(false, true) {
+      wait_until(drill, 14m + 30s)
+      kill()
+      start([])
+    }
+
+    wait_until(drill, 16m)
+    expect went_quiet(drill, "ann") and planners_calls(drill) == ["gus"]
+
+    wait_until(drill, 20m)
+    drill.ann.send(Server.check_in.set_can_call(drill.id, true))
+    wait_until(drill, 34m)
+    expect calls_of(drill.ann) == ["gus"]
+    wait_until(drill, 36m)
+    expect went_quiet(drill, "ann", times: 2)
+  })
+}
+
+test "whoever takes over from a silent caller has 15 minutes from then" {
+  play(() => {
+    drill = drill_of_seven()
+    wait_until(drill, 14m)
+    say_safe(drill, first_five)
+    drill.bo.send(Server.check_in.set_can_call(drill.id, true))
+    wait_until(drill, 14m + 55s)
+    expect calls_of(drill.ann) == ["gus"]
+    wait_until(drill, 15m + 5s)
+    expect calls_of(drill.bo) == ["gus"]
+    wait_until(drill, 29m + 30s)
+    expect calls_of(drill.bo) == ["gus"]
+    wait_until(drill, 31m)
+    expect went_quiet(drill, "bo") and planners_calls(drill) == ["gus"]
+  })
+}
+
+test "time doesn't run while a caller's list is empty" {
+  play(() => {
+    drill = drill_of_seven()
+    wait_until(drill, 5m)
+    say_safe(drill, first_five + ["gus"])
+    wait_until(drill, 40m)
+    expect drill.person("ann").is_caller and calls_of(drill.ann).is_empty()
+    add_person(drill, "hal")
+    wait_until(drill, 54m)
+    expect calls_of(drill.ann) == ["hal"]
+    wait_until(drill, 56m)
+    expect went_quiet(drill, "ann") and planners_calls(drill) == ["hal"]
+  })
+}
+
+test "an open page, a refusal and someone else's work give a caller no more time" with test_tabs {
+  play(() => {
+    drill = drill_of_seven()
+    tab = drill.ann.open_tab("/check-in")
+    wait_until(drill, 14m)
+    record_as_planner(drill, "bo", :can_work)
+    expect drill.ann.send(Server.calling.take_back(drill.id, drill.id_of("cy"))) fails e
+      and e.kind is :invalid
+    wait_until(drill, 16m)
+    expect went_quiet(drill, "ann") and planners_calls(drill) == ["cy", "di", "ed", "fay", "gus"]
+    expect tab.is_visible("Your calls were passed on, in case you'd lost touch.")
+  })
+}
+
+test "callers whose time runs out at the same moment are all taken off" {
+  play(() => {
+    drill = drill_of_seven()
+    say_safe(drill, ["bo", "cy"])
+    for name in calls_of(drill.ann) {
+      drill.ann.send(Server.calling.open(drill.id, drill.id_of(name)))
+    }
+
+    drill.volunteer(drill.bo)
+    drill.volunteer(drill.cy)
+
+    // Both lists began at 9:15, in the change that took ann off.
+    wait_until(drill, 29m + 55s)
+    expect calls_of(drill.bo) == ["di", "fay"] and calls_of(drill.cy) == ["ed", "gus"]
+    wait_until(drill, 30m + 5s)
+    expect went_quiet(drill, "bo") and went_quiet(drill, "cy")
+    expect planners_calls(drill) == ["di", "ed", "fay", "gus"]
   })
 }
