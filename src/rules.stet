@@ -16,7 +16,7 @@ pub State is saved_state.Stored {
       phones,
       roll_call,
       roll,
-      assignees: _,
+      assignees,
       asked: _,
       timeline,
       past,
@@ -63,6 +63,16 @@ pub State is saved_state.Stored {
     kept_reports =
       tx.keeps_rule("only a planner or someone's caller reports on them", reports_are_asked_for)
     proved require kept_reports
+
+    fresh_due = tx.now + 15m
+    time_runs_on = assignees.all_changes(before.assignees, (_, _, assignee) => {
+      some(:caller(call)) = assignee else return true
+      due = before.due_of(call.caller_id) else fresh_due
+      call.due == due or (own_id == call.caller_id and call.due == fresh_due)
+    })
+
+    kept_time = tx.keeps_rule("only an action or a first call starts a caller's time", time_runs_on)
+    proved require kept_time
 
     addresses_stay = staff.all_changes(before.staff, (id, old_employee, employee) => {
       old_employee is none
@@ -124,4 +134,13 @@ fn State.is_well_assigned(self, id: Str) -> Bool {
     some(:caller(call)) =>
       is_missing and @roll.get(call.caller_id) is some(caller) and caller.is_available_caller()
   }
+}
+
+// When this caller will be taken off as quiet, or none if they have no calls.
+fn State.due_of(self, caller_id: Str) -> Moment? {
+  @assignees
+    .all_with_key(it => it.caller, caller_id)
+    .values()
+    .filter_map(assignee => if assignee is :caller(call) { some(call.due) } else { none })
+    .min()
 }

@@ -49,7 +49,7 @@ fn answer(edit db: State, id: Str, condition: Condition, then_share: Bool = true
   if then_share { db.share_calls(now) }
 }
 
-fn call_by(caller_id: Str) -> Assignee { :caller(Call { caller_id, due: now }) }
+fn call_by(caller_id: Str, due: Moment = now + 15m) -> Assignee { :caller(Call { caller_id, due }) }
 
 fn account(name: Name) -> Account {
   Account { name, email: employee(name).email else panic("that's an address") }
@@ -60,10 +60,10 @@ fn employee(name: Name) -> Employee {
 }
 
 // Returns the first rule that this edit breaks, or "" if there's none. Pat is a planner.
-fn broken_rule(user_id: Str, make_edit: fn(edit State)) -> Text {
+fn broken_rule(user_id: Str, at: Moment = now, make_edit: fn(edit State)) -> Text {
   before = sample_state()
   role = if user_id == "pat" { Role.planner } else { Role.employee }
-  var after = copy before, tx = saved_state.fake_tx(user_id, now, role.rank())
+  var after = copy before, tx = saved_state.fake_tx(user_id, at, role.rank())
   make_edit(edit after)
   saved_state.run_rules(before, after, edit tx)
   if tx.broken_rule is some(rule) { "{rule.text()}" } else { "" }
@@ -154,4 +154,18 @@ test "only a planner or someone's caller reports on them" {
   expect broken_rule(each("ann", "pat"), db => report_safe(edit db, "cy")) == ""
   expect broken_rule(each("bo", "di", ""), db => report_safe(edit db, "cy"))
     == "only a planner or someone's caller reports on them"
+}
+
+test "only an action or a first call starts a caller's time" {
+  rule = "only an action or a first call starts a caller's time"
+  at = now + 14m
+  expect broken_rule("ann", at: at, db => give_calls(edit db, "ann", at + 15m)) == ""
+  expect broken_rule("ann", at: at, db => give_calls(edit db, "ann", at + each(14m, 16m))) == rule
+  expect broken_rule(each("bo", "pat", ""), at: at, db => give_calls(edit db, "ann", at + 15m))
+    == rule
+  expect broken_rule("pat", at: at, db => give_calls(edit db, "bo", at + each(1m, 16m))) == rule
+}
+
+fn give_calls(edit db: State, caller_id: Str, due: Moment) {
+  for id in ["cy", "di"] { db.assignees.put(id, call_by(caller_id, due: due)) }
 }
