@@ -24,6 +24,8 @@ The roll call:
 7. Everyone on the staff list is in the open roll call, and nobody drops out of it.
 8. Only one roll call is open at a time, and what was meant for one never lands in another.
 9. A roll call that has ended never changes, and nor does a line in anyone's timeline.
+10. No caller holds calls through more than 15 unbroken minutes of their own silence, however their
+    list changes.
 
 ## Other rules
 - A person is unaccounted for, or "missing", until they answer or someone reports on them.
@@ -44,6 +46,9 @@ The roll call:
   can, it goes to the planner, who can send it round again.
 - A caller who has calls and does nothing for 15 minutes is taken off calls. So is one whose account
   is disabled, or whom a planner takes off. They can volunteer again. Time counts while the server is down.
+- The 15 minutes run from the later of the caller's own last action, and when their list last stopped
+  being empty. Calls that join or leave it give no more time, and a list whose last call is replaced in
+  the same change was never empty. A caller with an empty list is never taken off for being quiet.
 - A caller can still record what they learned after the call has moved on.
 - Of several reports the newest counts, except that "needs help" stands until its reporter changes it,
   a planner records something newer, or the person answers.

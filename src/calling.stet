@@ -53,15 +53,14 @@ export query list(user: User, db: State) -> CallList {
 // The caller is about to dial, so the call should stay with them.
 export mutation open(edit db: State, edit tx: Tx, roll_call_id: Text, id: Text) {
   caller_id = access.caller_id(db, tx, roll_call_id, id)
+  db.share_calls(tx.now)
+  extend_time(edit db, caller_id, tx.now)
   if db.caller_of(id) != caller_id { fail calls.invalid("That call is no longer on your list.") }
   db.assignees.put(id, :caller(sharing.Call {
     caller_id,
     due: sharing.due_after(tx.now),
     is_opened: true,
   }))
-
-  extend_time(edit db, caller_id, tx.now)
-  db.share_calls(tx.now)
 }
 
 export mutation record(
@@ -76,8 +75,8 @@ export mutation record(
   if outcome is :no_answer { _ = db.roll.update(id, entry => entry.add_try(caller_id)) }
   reporter = Reporter { id: tx.user_id, name: account.name_of(db, tx.user_id), is_planner: false }
   db.record_call(edit tx, id, reporter, outcome, note)
-  extend_time(edit db, caller_id, tx.now)
   db.share_calls(tx.now)
+  extend_time(edit db, caller_id, tx.now)
 }
 
 export mutation take_back(edit db: State, edit tx: Tx, roll_call_id: Text, id: Text) {
@@ -88,6 +87,14 @@ export mutation take_back(edit db: State, edit tx: Tx, roll_call_id: Text, id: T
 
 // The caller has shown that they're still there.
 fn extend_time(edit db: State, caller_id: Str, now: Moment) {
+  claim every id: Text {
+    if (old db).assignees.row(id) is some(:caller(call)) and call.caller_id == caller_id {
+      db.assignees.row(id) == :caller(sharing.Call { ..call, due: sharing.due_after(now) })
+    } else {
+      db.assignees.row(id) == (old db).assignees.row(id)
+    }
+  }
+
   for id in db.calls_of(caller_id) {
     if db.assignees.get(id) is some(:caller(call)) {
       db.assignees.put(id, :caller(sharing.Call { ..call, due: sharing.due_after(now) }))

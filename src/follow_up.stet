@@ -96,6 +96,7 @@ export mutation take_off_calls(_: Staff, edit db: State, edit tx: Tx, seen: Seen
   (id, entry) = unchanged_entry(db, seen)
   if not entry.is_available_caller() { fail calls.invalid("They aren't making calls.") }
   db.take_off_calls(edit tx, id, by_planner(db, tx, :taken_off_calls))
+  db.share_calls(tx.now)
 }
 
 // Returns the person's id and entry, unless there's news of them that the planner hasn't seen.

@@ -95,6 +95,7 @@ export mutation set_disabled(
     if db.employee_of(id) is some(caller_id) {
       reason = Event { at: tx.now, by: account.name_of(db, staff.id), what: :taken_off_calls }
       db.take_off_calls(edit tx, caller_id, reason)
+      db.share_calls(tx.now)
     }
   } else {
     members.enable(edit tx, id, members.as_staff(staff), database)

@@ -9,8 +9,14 @@ pub fn watch() {
   jobs.when_due(database, db => db.assignees.times(it => it.due), pass_on)
 }
 
-// `id` is that of the person whose call is overdue.
-fn pass_on(edit db: State, edit tx: Tx, id: Str) {
-  caller_id = db.caller_of(id) else panic("only a caller's call can be due")
-  db.take_off_calls(edit tx, caller_id, Event { at: tx.now, by: "", what: :went_quiet })
+// Takes off everyone whose time is up, so that a call isn't passed from one of them to another. It
+// could then be due at the same moment as before, and `when_due` doesn't save such a step.
+fn pass_on(edit db: State, edit tx: Tx, _id: Str) {
+  for assignee in db.assignees.all().values() {
+    if assignee is :caller(call) and call.due <= tx.now {
+      db.take_off_calls(edit tx, call.caller_id, Event { at: tx.now, by: "", what: :went_quiet })
+    }
+  }
+
+  db.share_calls(tx.now)
 }

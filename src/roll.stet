@@ -111,11 +111,12 @@ pub fn State.take_off_calls(edit self, edit tx: saved_state.Tx, id: Str, reason:
   if entry.calling is not :yes { return }
   @roll.put(id, Entry { ..entry, calling: :taken_off })
   @log(edit tx, id, reason)
-  @share_calls(tx.now)
 }
 
 // The ids of the people whom this caller has to phone.
 pub fn State.calls_of(self, caller_id: Str) -> List<Text> {
+  claim every id: Text { result.has(id) == (@caller_of(id) == caller_id) }
+
   @assignees.all_with_key(it => it.caller, caller_id).keys()
 }
 
@@ -127,6 +128,11 @@ pub fn State.caller_of(self, id: Str) -> Text? {
 // Every change to the roll ends with this.
 pub fn State.share_calls(edit self, now: Moment) {
   claim every id: Text { @is_well_assigned(id) }
+  claim every id: Text {
+    if @assignees.row(id) is some(:caller(call)) {
+      call.due == ((old self).due_of(call.caller_id) else sharing.due_after(now))
+    }
+  }
 
   current = @assignees.all().to_map()
   shared = sharing.share_out(@roll.all().to_map(), current, now)

@@ -3,8 +3,9 @@
 import ../share/limits { max_calls_each, max_tries, quiet_minutes }
 import ./entry { Entry }
 
-// If its caller does nothing before `due`, they're taken off calls. Once they've opened it they may
-// be on the phone, so it isn't moved to even out the lists.
+// If its caller does nothing before `due`, they're taken off calls. That's the same for their whole
+// list. Once they've opened a call they may be on the phone, so it isn't moved to even out the
+// lists.
 pub data Call { caller_id: Text, due: Moment, is_opened: Bool = false }
 
 pub type Assignee = planner | caller(Call)
@@ -29,7 +30,12 @@ pub fn share_out(
     }
   }
 
-  var plan = Plan.for_callers(roll)
+  // Calls that join or leave a list give no more time.
+  claim every _, assignee in result {
+    if assignee is :caller(call) { keeps_time(current, call, now) }
+  }
+
+  var plan = Plan.for_callers(roll, running_dues(current), now)
   missing = missing_people(roll)
   for id, person in missing {
     if current.get(id) is some(:caller(call)) { plan.keep(id, person, call) }
@@ -38,10 +44,10 @@ pub fn share_out(
   // Those who have no caller come first, which may even out the lists without moving anything.
   var waiting = copy missing
   waiting.retain((id, _) => not plan.calls.has(id))
-  _ = plan.improve(waiting, due_after(now))
+  _ = plan.improve(waiting)
 
   // One move can make room for another. Each adds a call or evens out two lists, so this ends.
-  while plan.improve(missing, due_after(now)) {
+  while plan.improve(missing) {
     invariant every id, _ in plan.callers {
       roll.get(id) is some(person) and person.is_available_caller()
     }
@@ -55,26 +61,63 @@ pub fn share_out(
   assignees
 }
 
+// The call is due when its caller's list already was, or after the full time if they had none.
+spec fn keeps_time(current: Map<Text, Assignee>, call: Call, now: Moment) -> Bool {
+  is_soonest_due(current, call.caller_id, call.due)
+    or (is_soonest_due(current, call.caller_id, none) and call.due == due_after(now))
+}
+
+pub spec fn is_soonest_due(current: Map<Text, Assignee>, caller_id: Str, due: Moment?) -> Bool {
+  none_is_sooner = every _, assignee in current {
+    if assignee is :caller(call) and call.caller_id == caller_id {
+      due is some(at) and at <= call.due
+    }
+  }
+
+  none_is_sooner
+    and (due is none or any _, assignee in current {
+      assignee is :caller(call) and call.caller_id == caller_id and call.due == due
+    })
+}
+
 fn missing_people(roll: Map<Text, Entry>) -> Map<Text, Entry> {
   var missing = copy roll
   missing.retain((_, person) => person.is_missing())
   missing
 }
 
-data Caller { branch_id: Text, call_count: Int = 0 }
+// When each list is due, by caller. Calls that an earlier release saved may differ, and then the
+// soonest counts.
+fn running_dues(current: Map<Text, Assignee>) -> Map<Text, Moment> {
+  claim every caller_id: Text { is_soonest_due(current, caller_id, result.get(caller_id)) }
+
+  var dues = Map<Text, Moment>()
+  for _, assignee in current {
+    :caller(call) = assignee else continue
+    dues[call.caller_id] = min(call.due, dues.get(call.caller_id) else call.due)
+  }
+
+  dues
+}
+
+data Caller { branch_id: Text, due: Moment, call_count: Int = 0 }
 
 // `calls` is by the id of the person to phone. Whoever has none is left to the planner.
 type Plan { callers: Map<Text, Caller>, calls: Map<Text, Call> = Map() }
-  claim every _, call in @calls { @callers.has(call.caller_id) }
+  claim every _, call in @calls { @callers.get(call.caller_id)?.due == call.due }
 
-fn Plan.for_callers(roll: Map<Text, Entry>) -> Plan {
+fn Plan.for_callers(roll: Map<Text, Entry>, dues: Map<Text, Moment>, now: Moment) -> Plan {
   claim every id, _ in result.callers {
     roll.get(id) is some(person) and person.is_available_caller()
   }
 
+  claim every id, caller in result.callers { caller.due == (dues.get(id) else due_after(now)) }
+
   var callers = Map<Text, Caller>()
   for id, person in roll {
-    if person.is_available_caller() { callers[id] = Caller { branch_id: person.branch_id } }
+    if person.is_available_caller() {
+      callers[id] = Caller { branch_id: person.branch_id, due: dues.get(id) else due_after(now) }
+    }
   }
 
   Plan { callers }
@@ -88,18 +131,18 @@ fn may_phone(caller_id: Str, caller: Caller, person: Entry) -> Bool {
 
 fn Plan.keep(edit self, id: Str, person: Entry, call: Call) {
   if @callers.get(call.caller_id) is some(caller) and may_phone(call.caller_id, caller, person) {
-    @give(id, call)
+    @give(id, call.caller_id, is_opened: call.is_opened)
   }
 }
 
 // Returns whether any call was given out or moved.
-fn Plan.improve(edit self, missing: Map<Text, Entry>, due: Moment) -> Bool {
-  claim every id: Text { @callers.has(id) == (old @callers).has(id) }
+fn Plan.improve(edit self, missing: Map<Text, Entry>) -> Bool {
+  claim every id: Text { @callers.get(id)?.due == (old @callers).get(id)?.due }
 
   var has_changed = false
   for id, person in missing {
     caller_id = @best_caller(person, fewer_than: @worth_moving_below(id)) else continue
-    @give(id, Call { caller_id, due })
+    @give(id, caller_id)
     has_changed = true
   }
 
@@ -129,13 +172,12 @@ fn Plan.best_caller(self, person: Entry, fewer_than: Int) -> Text? {
   best
 }
 
-fn Plan.give(edit self, id: Str, call: Call) {
-  require @callers.has(call.caller_id)
-
+fn Plan.give(edit self, id: Str, caller_id: Str, is_opened: Bool = false) {
   if @calls.get(id) is some(earlier) {
     if edit @callers.get(earlier.caller_id) is some(holder) { holder.call_count -= 1 }
   }
 
-  if edit @callers.get(call.caller_id) is some(caller) { caller.call_count += 1 }
-  @calls[id] = call
+  edit caller = @callers.get(caller_id) else panic("a call only goes to a caller")
+  caller.call_count += 1
+  @calls[id] = Call { caller_id, due: caller.due, is_opened }
 }
