@@ -189,3 +189,36 @@ test "callers whose time runs out at the same moment are all taken off" {
     expect planners_calls(drill) == ["di", "ed", "fay", "gus"]
   })
 }
+
+test "taking back a report gives a caller another 15 minutes" {
+  play(() => {
+    drill = drill_of_seven()
+    wait_until(drill, 1m)
+    drill.record(drill.ann, "bo", :can_work)
+    wait_until(drill, 14m)
+    drill.ann.send(Server.calling.take_back(drill.id, drill.id_of("bo")))
+    expect planners_calls(drill) == ["bo"]
+    wait_until(drill, 28m)
+    expect calls_of(drill.ann) == ["cy", "di", "ed", "fay", "gus"]
+    wait_until(drill, 30m)
+    expect went_quiet(drill, "ann")
+  })
+}
+
+test "a note, a new answer or volunteering again gives a caller another 15 minutes" {
+  play(() => {
+    drill = drill_of_seven()
+    wait_until(drill, 14m)
+    drill.ann.send(
+      each(
+        Server.check_in.send_note(drill.id, "Still phoning"),
+        Server.check_in.answer(drill.id, :cannot_work),
+        Server.check_in.set_can_call(drill.id, true),
+      )
+    )
+    wait_until(drill, 28m)
+    expect calls_of(drill.ann) == first_five
+    wait_until(drill, 30m)
+    expect went_quiet(drill, "ann")
+  })
+}
