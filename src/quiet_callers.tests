@@ -1,5 +1,6 @@
 import test_tabs { css }
-import server/scenarios { kill, start, wait }
+import server/scenarios { kill, move_clock, start, wait }
+import ../share/status { Condition, Outcome }
 import ./account { joined_at, signed_in }
 import ./branches { add_branch }
 import ./drill { Drill, calls_of }
@@ -221,4 +222,93 @@ test "a note, a new answer or volunteering again gives a caller another 15 minut
     wait_until(drill, 30m)
     expect went_quiet(drill, "ann")
   })
+}
+
+// ## Against a model
+type Volunteer = ann | bo | cy
+type Colleague = di | ed | fay | gus
+
+type Action =
+  | answer(Condition)
+  | set_can_call(Bool)
+  | note(is_blank: Bool)
+  | open(Colleague)
+  | record(Colleague, Outcome)
+  | take_back(Colleague)
+
+type Step = act(Volunteer, Action) | planner_records(Colleague) | planner_adds | restart
+
+// Each step says whether five minutes pass before it.
+type Steps = List<(Bool, Step)> where it.size <= 12
+
+test "whatever happens, a caller is taken off after 15 silent minutes with calls, and only then" (
+  steps: Steps,
+) {
+  set_time_limit(10m)
+  play(() => {
+    drill = drill_of_seven()
+    drill.record(drill.ann, "di", :can_work)
+    drill.volunteer(drill.bo)
+    drill.volunteer(drill.cy)
+
+    var model = Model {}
+    model.follow_lists(drill)
+    for i, (is_later, step) in steps {
+      if is_later { model.pass_five_minutes(drill) }
+      match step {
+        :act(who, action) => if is_saved(drill, who, action) { model.silences[who.name] = 0m }
+        :planner_records(colleague) => record_as_planner(drill, colleague.name, :can_work)
+        :planner_adds => add_person(drill, "new{i}")
+        :restart => {
+          kill()
+          start([])
+        }
+      }
+
+      model.follow_lists(drill)
+    }
+
+    for _ in 0..3 { model.pass_five_minutes(drill) }
+  })
+}
+
+// How long each caller who has calls has been silent with them, by name.
+type Model { silences: Map<Text, Duration> = Map() }
+
+fn Model.follow_lists(edit self, drill: Drill) {
+  people = drill.board().people
+  busy = people.filter(caller => people.any(it => it.caller_id == caller.id))
+  @silences = Map.of(busy, caller => (caller.name, @silences.get(caller.name) else 0m))
+}
+
+fn Model.pass_five_minutes(edit self, drill: Drill) {
+  callers = drill.board().people.filter(it => it.is_caller)
+  move_clock(5m)
+  wait(3s)  // for the server to notice
+  for caller in callers {
+    is_time_up = @silences.get(caller.name) is some(silence) and silence + 5m >= 15m
+    expect drill.person(caller.name).is_caller == not is_time_up
+  }
+
+  for _, edit silence in @silences { silence += 5m }
+  @follow_lists(drill)
+}
+
+fn is_saved(drill: Drill, who: Volunteer, action: Action) -> Bool {
+  call = match action {
+    :answer(condition) => Server.check_in.answer(drill.id, condition)
+    :set_can_call(can_call) => Server.check_in.set_can_call(drill.id, can_call)
+    :note(is_blank) => Server.check_in.send_note(drill.id, if is_blank { "" } else { "Hello" })
+    :open(colleague) => Server.calling.open(drill.id, drill.id_of(colleague.name))
+    :record(colleague, outcome) =>
+      Server.calling.record(drill.id, drill.id_of(colleague.name), outcome, "")
+    :take_back(colleague) => Server.calling.take_back(drill.id, drill.id_of(colleague.name))
+  }
+
+  [drill.ann, drill.bo, drill.cy][Int(who)].send(call) catch refusal {
+    expect refusal.kind is :invalid | :forbidden
+    return false
+  }
+
+  true
 }

@@ -74,6 +74,28 @@ pub State is saved_state.Stored {
     kept_time = tx.keeps_rule("only an action or a first call starts a caller's time", time_runs_on)
     proved require kept_time
 
+    // This can't tell a planner's check-in from their work on the board, which isn't an action.
+    has_acted = tx.user_id != ""
+      and not is_planner
+      and not (roll.all_changes(before.roll, (_, _, _) => false)
+        and assignees.all_changes(before.assignees, (_, _, _) => false)
+        and timeline.all_changes(before.timeline, (_, _, _) => false))
+    is_short_of_time = own_id is some(own) and after.due_of(own) is some(due) and due < fresh_due
+    kept_actions = tx.keeps_rule(
+      "each action gives a caller their full time",
+      not (has_acted and is_short_of_time),
+    )
+    proved require kept_actions
+
+    stay_until_due = roll.all_changes(before.roll, (id, old_entry, entry) => {
+      is_taken_off = old_entry?.calling == :yes and entry?.calling != :yes and own_id != id
+      is_planner or not is_taken_off or (before.due_of(id) is some(due) and due <= tx.now)
+    })
+
+    kept_callers =
+      tx.keeps_rule("only a planner takes off a caller who isn't overdue", stay_until_due)
+    proved require kept_callers
+
     addresses_stay = staff.all_changes(before.staff, (id, old_employee, employee) => {
       old_employee is none
         or employee is none

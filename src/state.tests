@@ -169,3 +169,29 @@ test "only an action or a first call starts a caller's time" {
 fn give_calls(edit db: State, caller_id: Str, due: Moment) {
   for id in ["cy", "di"] { db.assignees.put(id, call_by(caller_id, due: due)) }
 }
+
+test "each action gives a caller their full time" {
+  rule = "each action gives a caller their full time"
+  at = now + 14m
+  note = Private("ann", Event { at, by: "ann", what: :wrote })
+  expect broken_rule("ann", at: at, db => db.timeline.put(("drill", "ann", "1"), note)) == rule
+  expect broken_rule("ann", at: at, db => answer(edit db, "ann", :cannot_work)) == rule
+  expect broken_rule("ann", at: at, db => db.assignees.put("cy", call_by("ann", due: at + 15m)))
+    == rule
+  expect broken_rule("ann", at: at, db => {
+    answer(edit db, "ann", :cannot_work)
+    give_calls(edit db, "ann", at + 15m)
+  }) == ""
+}
+
+fn take_off_ann(edit db: State) {
+  _ = db.roll.update("ann", entry => { entry.calling = :taken_off })
+  db.share_calls(now)
+}
+
+test "only a planner takes off a caller who isn't overdue" {
+  expect broken_rule("pat", db => take_off_ann(edit db)) == ""
+  expect broken_rule("", at: now + 15m, db => take_off_ann(edit db)) == ""
+  expect broken_rule(each("", "bo"), at: now + 15m - 1ms, db => take_off_ann(edit db))
+    == "only a planner takes off a caller who isn't overdue"
+}
