@@ -26,6 +26,7 @@ The roll call:
 9. A roll call that has ended never changes, and nor does a line in anyone's timeline.
 10. No caller holds calls through more than 15 unbroken minutes of their own silence, however their
     list changes.
+11. Nobody is taken off as quiet within 15 minutes of their own last action.
 
 ## Other rules
 - A person is unaccounted for, or "missing", until they answer or someone reports on them.
@@ -49,6 +50,9 @@ The roll call:
 - The 15 minutes run from the later of the caller's own last action, and when their list last stopped
   being empty. Calls that join or leave it give no more time, and a list whose last call is replaced in
   the same change was never empty. A caller with an empty list is never taken off for being quiet.
+- An action is anything that they save on their check-in page: volunteering, answering, sending a note,
+  opening a call, recording one, or taking back a report. Having the page open isn't one, nor is anything
+  that's refused, nor anything that someone else does, nor a planner's own work on the board.
 - A caller can still record what they learned after the call has moved on.
 - Of several reports the newest counts, except that "needs help" stands until its reporter changes it,
   a planner records something newer, or the person answers.

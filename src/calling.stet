@@ -53,8 +53,7 @@ export query list(user: User, db: State) -> CallList {
 // The caller is about to dial, so the call should stay with them.
 export mutation open(edit db: State, edit tx: Tx, roll_call_id: Text, id: Text) {
   caller_id = access.caller_id(db, tx, roll_call_id, id)
-  db.share_calls(tx.now)
-  extend_time(edit db, caller_id, tx.now)
+  db.hear_from(caller_id, tx.now)
   if db.caller_of(id) != caller_id { fail calls.invalid("That call is no longer on your list.") }
   db.assignees.put(id, :caller(sharing.Call {
     caller_id,
@@ -75,29 +74,11 @@ export mutation record(
   if outcome is :no_answer { _ = db.roll.update(id, entry => entry.add_try(caller_id)) }
   reporter = Reporter { id: tx.user_id, name: account.name_of(db, tx.user_id), is_planner: false }
   db.record_call(edit tx, id, reporter, outcome, note)
-  db.share_calls(tx.now)
-  extend_time(edit db, caller_id, tx.now)
+  db.hear_from(caller_id, tx.now)
 }
 
 export mutation take_back(edit db: State, edit tx: Tx, roll_call_id: Text, id: Text) {
-  _ = access.caller_id(db, tx, roll_call_id, id)
+  caller_id = access.caller_id(db, tx, roll_call_id, id)
   db.take_back_report(edit tx, id, copy tx.user_id, by: account.name_of(db, tx.user_id))
-  db.share_calls(tx.now)
-}
-
-// The caller has shown that they're still there.
-fn extend_time(edit db: State, caller_id: Str, now: Moment) {
-  claim every id: Text {
-    if (old db).assignees.row(id) is some(:caller(call)) and call.caller_id == caller_id {
-      db.assignees.row(id) == :caller(sharing.Call { ..call, due: sharing.due_after(now) })
-    } else {
-      db.assignees.row(id) == (old db).assignees.row(id)
-    }
-  }
-
-  for id in db.calls_of(caller_id) {
-    if db.assignees.get(id) is some(:caller(call)) {
-      db.assignees.put(id, :caller(sharing.Call { ..call, due: sharing.due_after(now) }))
-    }
-  }
+  db.hear_from(caller_id, tx.now)
 }

@@ -51,7 +51,7 @@ export mutation answer(edit db: State, edit tx: Tx, roll_call_id: Text, conditio
   entry.give_answer(Answer { condition, at: tx.now }, can_call: entry.calling is :yes)
   db.roll.put(id, entry)
   db.log(edit tx, id, Event { at: tx.now, by: entry.name, what: :answered(condition) })
-  db.share_calls(tx.now)
+  db.hear_from(id, tx.now)
 }
 
 export mutation set_can_call(edit db: State, edit tx: Tx, roll_call_id: Text, can_call: Bool) {
@@ -63,7 +63,7 @@ export mutation set_can_call(edit db: State, edit tx: Tx, roll_call_id: Text, ca
   }
 
   db.roll.put(id, entry)
-  db.share_calls(tx.now)
+  db.hear_from(id, tx.now)
 }
 
 export mutation send_note(edit db: State, edit tx: Tx, roll_call_id: Text, note: Note) {
@@ -71,4 +71,5 @@ export mutation send_note(edit db: State, edit tx: Tx, roll_call_id: Text, note:
   entry = db.entry_in(roll_call_id, id)
   if note.is_blank() { fail calls.invalid("Write a note first.", field: "note") }
   db.log(edit tx, id, Event { at: tx.now, by: entry.name, what: :wrote, note })
+  db.hear_from(id, tx.now)
 }

@@ -12,9 +12,9 @@ pub fn watch() {
 // Takes off everyone whose time is up, so that a call isn't passed from one of them to another. It
 // could then be due at the same moment as before, and `when_due` doesn't save such a step.
 fn pass_on(edit db: State, edit tx: Tx, _id: Str) {
-  for assignee in db.assignees.all().values() {
-    if assignee is :caller(call) and call.due <= tx.now {
-      db.take_off_calls(edit tx, call.caller_id, Event { at: tx.now, by: "", what: :went_quiet })
+  for id in db.roll.all().keys() {
+    if db.due_of(id) is some(due) and due <= tx.now {
+      db.take_off_calls(edit tx, id, Event { at: tx.now, by: "", what: :went_quiet })
     }
   }
 

@@ -224,6 +224,21 @@ test "a note, a new answer or volunteering again gives a caller another 15 minut
   })
 }
 
+test "a planner who makes calls gets more time from their check-in page, but not from the board" {
+  play(() => {
+    drill = drill_of_seven()
+    drill.planner.send(Server.people.set_role(id_of(drill.planner, "ann"), :planner))
+    ann = signed_in("ann")
+    wait_until(drill, 14m)
+    ann.send(Server.check_in.send_note(drill.id, "Still phoning"))
+    wait_until(drill, 28m)
+    record_as_planner(Drill { ..drill, planner: ann }, "gus", :can_work)
+    expect calls_of(ann) == first_five
+    wait_until(drill, 30m)
+    expect went_quiet(drill, "ann")
+  })
+}
+
 // ## Against a model
 type Volunteer = ann | bo | cy
 type Colleague = di | ed | fay | gus

@@ -125,7 +125,28 @@ pub fn State.caller_of(self, id: Str) -> Text? {
   if @assignees.get(id) is some(:caller(call)) { call.caller_id } else { none }
 }
 
-// Every change to the roll ends with this.
+// When this caller will be taken off as quiet, or none if they have no calls.
+pub fn State.due_of(self, caller_id: Str) -> Moment? {
+  claim sharing.is_soonest_due(@assignees.all().to_map(), caller_id, result)
+
+  var soonest: Moment? = none
+  ids = @calls_of(caller_id)
+  for done, id in ids {
+    invariant every i in 0..done {
+      @assignees.row(ids[i]) is some(:caller(call)) and soonest is some(due) and due <= call.due
+    }
+
+    invariant soonest is none or any i in 0..done {
+      @assignees.row(ids[i]) is some(:caller(call)) and call.due == soonest
+    }
+
+    if @assignees.get(id) is some(:caller(call)) { soonest = min(call.due, soonest else call.due) }
+  }
+
+  soonest
+}
+
+// Every change to the roll ends with this, or with `hear_from`.
 pub fn State.share_calls(edit self, now: Moment) {
   claim every id: Text { @is_well_assigned(id) }
   claim every id: Text {
@@ -153,6 +174,29 @@ pub fn State.share_calls(edit self, now: Moment) {
     if current.get(id) != assignee {
       @assignees.put(id, assignee)
       if assignee is :caller(call) { @asked.put((call.caller_id, id), now) }
+    }
+  }
+}
+
+// Whatever someone saves on their check-in page shows that they're still there. So this shares out
+// the calls, and gives them the full time for theirs.
+pub fn State.hear_from(edit self, id: Str, now: Moment) {
+  @share_calls(now)
+  @set_due(id, sharing.due_after(now))
+}
+
+fn State.set_due(edit self, caller_id: Str, due: Moment) {
+  claim every id: Text {
+    if old @assignees.row(id) is some(:caller(call)) and call.caller_id == caller_id {
+      @assignees.row(id) == :caller(sharing.Call { ..call, due })
+    } else {
+      @assignees.row(id) == old @assignees.row(id)
+    }
+  }
+
+  for id in @calls_of(caller_id) {
+    if @assignees.get(id) is some(:caller(call)) {
+      @assignees.put(id, :caller(sharing.Call { ..call, due }))
     }
   }
 }

@@ -157,24 +157,3 @@ fn State.is_well_assigned(self, id: Str) -> Bool {
       is_missing and @roll.get(call.caller_id) is some(caller) and caller.is_available_caller()
   }
 }
-
-// When this caller will be taken off as quiet, or none if they have no calls.
-fn State.due_of(self, caller_id: Str) -> Moment? {
-  claim sharing.is_soonest_due(@assignees.all().to_map(), caller_id, result)
-
-  var soonest: Moment? = none
-  ids = @calls_of(caller_id)
-  for done, id in ids {
-    invariant every i in 0..done {
-      @assignees.row(ids[i]) is some(:caller(call)) and soonest is some(due) and due <= call.due
-    }
-
-    invariant soonest is none or any i in 0..done {
-      @assignees.row(ids[i]) is some(:caller(call)) and call.due == soonest
-    }
-
-    if @assignees.get(id) is some(:caller(call)) { soonest = min(call.due, soonest else call.due) }
-  }
-
-  soonest
-}
