@@ -1,3 +1,4 @@
+import tasks
 import test_tabs { css }
 import server/scenarios { kill, move_clock, start, wait }
 import ../share/status { Condition, Outcome }
@@ -236,6 +237,31 @@ test "a planner who makes calls gets more time from their check-in page, but not
     expect calls_of(ann) == first_five
     wait_until(drill, 30m)
     expect went_quiet(drill, "ann")
+  })
+}
+
+test "time that ran out while the server was down counts, whatever reaches it first" {
+  play(() => {
+    drill = drill_of_seven()
+    late_action = each(
+      Server.check_in.send_note(drill.id, "Back again"),
+      Server.check_in.answer(drill.id, :cannot_work),
+      Server.calling.record(drill.id, drill.id_of("bo"), :can_work, ""),
+    )
+
+    kill()
+    wait(20m)
+    simulate(only: [], () => {
+      _ = tasks.all(
+        () => start([]),
+        () => {
+          while drill.ann.post_call(late_action).end is not :status(200) { wait(1ms) }
+        },
+      )
+
+      wait(5s)
+      expect went_quiet(drill, "ann")
+    })
   })
 }
 
