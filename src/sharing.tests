@@ -88,6 +88,18 @@ test "a caller who comes to need help loses even the calls that they've opened" 
   expect trial.list_of(none) == ["1", "2"]
 }
 
+test "a list that an earlier release saved with several deadlines keeps the soonest" {
+  var trial = Trial(4)
+  trial.answer("0")
+  for (id, left) in [("1", 9m), ("2", 3m), ("3", 12m)] {
+    trial.assignees[id] = :caller(Call { caller_id: "0", due: start + left })
+  }
+
+  trial.answer("2", can_call: false)
+  soonest = Assignee.caller(Call { caller_id: "0", due: start + 3m })
+  expect trial.assignees.values() == [soonest, soonest]
+}
+
 type Somebody = Int where 0 <= it < 16
 
 type Step =

@@ -72,7 +72,12 @@ def volunteer(caller, drill):
 def make_calls(caller, drill):
     outcomes = ["can_work", "can_work", "cannot_work", "needs_help", "no_answer"]
     for person, outcome in zip(caller.call("calling/list")["to_phone"], outcomes):
-        caller.call("calling/record", roll_call_id=drill, id=person["id"], outcome=outcome, note="")
+        call = {"roll_call_id": drill, "id": person["id"]}
+        caller.call("calling/open", **call)
+        caller.call("calling/record", **call, outcome="can_work", note="")
+        caller.call("calling/take_back", **call)
+        caller.call("calling/record", **call, outcome=outcome, note="")
+    caller.call("check_in/send_note", roll_call_id=drill, note="Still phoning")
 
 
 def run_drill(pool):
@@ -88,7 +93,7 @@ def run_drill(pool):
     drill = planner.call("roll_calls/start", occasion="drill", message="")
     list(pool.map(lambda caller: volunteer(caller, drill), callers))
     list(pool.map(lambda caller: make_calls(caller, drill), callers))
-    print(f"{CALLERS * 7} changes took {time.monotonic() - began:.1f} s")
+    print(f"{CALLERS * 23} changes took {time.monotonic() - began:.1f} s")
 
     board = planner.call("board/current")
     assert board["total"]["missing"] == STAFF - CALLERS * 5, board["total"]
