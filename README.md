@@ -17,6 +17,9 @@ Proved for every change that the server can make (src/rules.stet), and also chec
 - Each missing person is assigned to exactly one available caller or to the planner, and nobody else is assigned. So nobody who needs help has calls to make, or is on a list.
 - Only the account that has a person's address can answer or volunteer for them, and that address can't be changed once they've answered. Until then, a planner is trusted to list the right one. Finding the person from the account is only tested.
 - Only a planner, or someone who is on record as having been given the call, can report on another person. Keeping that record is only tested.
+- A caller's deadline is set to 15 minutes ahead when their list stops being empty. A call that joins the list later takes that deadline, and only a change that the caller makes can restart it.
+- A change that an employee makes to a roll call leaves them a full 15 minutes. That's only tested for a caller who is also a planner, and for volunteering when they already have.
+- Before a caller's deadline, or while their list is empty, only they or a planner can take them off calls. That they are taken off when it comes is only tested.
 - Everyone on the staff list is in the open roll call, and nobody drops out of it.
 - Only a planner changes the staff or the branches, or starts or ends a roll call.
 - A past roll call, or a line in a timeline, is never changed or removed.
@@ -28,7 +31,7 @@ Proved of the functions that decide (src/entry.stet, src/tally.stet and src/acce
 - The function that gives an employee phone numbers gives only their own, and those of people who are on their list now. The compiler checks that only it and two others in that file can open a private row.
 
 Only tested:
-- That calls do go to callers, evenly and at most five each, and move on after "No answer" or a quiet 15 minutes.
+- That calls do go to callers, evenly and at most five each, and move on after "No answer" or a quiet 15 minutes, even if those ran out while the server was down. Who goes quiet is also compared with a model, on generated drills.
 - That an employee isn't sent a colleague's answer, notes or address. A caller may still guess, from their list getting shorter, that someone has volunteered.
 - Screens that are out of date, late answers to a drill, people acting at once, lost replies, crashes and restarts.
 - Joining, mail, pasting, and all that the page shows.

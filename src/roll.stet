@@ -105,7 +105,7 @@ pub fn State.take_back_report(
   @log(edit tx, id, Event { at: tx.now, by, what: :took_back(report.by.name) })
 }
 
-// This does nothing to someone who isn't making calls.
+// This does nothing to someone who isn't making calls. Follow it with `share_calls`.
 pub fn State.take_off_calls(edit self, edit tx: saved_state.Tx, id: Str, reason: Event) {
   entry = @roll.get(id) else return
   if entry.calling is not :yes { return }
