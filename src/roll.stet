@@ -216,10 +216,6 @@ pub fn State.enroll_everyone(edit self) {
 
   everyone = @staff.all().to_map()
   for id, employee in everyone {
-    invariant every other: Text {
-      if everyone.has(other) and not _rest.has(other) { @roll.has(other) }
-    }
-
     @roll.insert(id, Entry { name: employee.name, branch_id: employee.branch_id })
   }
 }

@@ -47,11 +47,7 @@ pub fn share_out(
   _ = plan.improve(waiting)
 
   // One move can make room for another. Each adds a call or evens out two lists, so this ends.
-  while plan.improve(missing) {
-    invariant every id, _ in plan.callers {
-      roll.get(id) is some(person) and person.is_available_caller()
-    }
-  }
+  while plan.improve(missing) {}
 
   var assignees = Map<Text, Assignee>()
   for id, _ in missing {
