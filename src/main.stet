@@ -25,6 +25,9 @@ claim never uses private_rows.read_as except [
   access.own_notes,
 ]
 
+// No request gets in ahead of the callers whose time ran out while the server was down.
+claim before http.serve { quiet_callers.catch_up called }
+
 fn main() {
   system.private_file_modes()  // so that this machine's other users can't read what it saves
   host = settings.host("HOST") else "127.0.0.1"

@@ -39,6 +39,9 @@ pub data AssigneeIndexes { caller: store.Index<Text>, due: store.Due }
 
 pub AssigneeIndexes is store.Indexes<Text, Assignee> {
   fn add_keys(edit self, _id: Text, assignee: Assignee) {
+    // So that quiet_callers.watch wakes for every call.
+    claim if assignee is :caller(call) { @due.index.has(call.due) }
+
     :caller(call) = assignee else return
     @caller.add(call.caller_id)
     @due.add(call.due)
@@ -146,12 +149,24 @@ pub fn State.due_of(self, caller_id: Str) -> Moment? {
   soonest
 }
 
+spec fn State.has_call_due(self, caller_id: Str, due: Moment) -> Bool {
+  any _, assignee in @assignees.contents() {
+    assignee is :caller(call) and call.caller_id == caller_id and call.due == due
+  }
+}
+
 // Every change to the roll ends with this, or with `hear_from`.
 pub fn State.share_calls(edit self, now: Moment) {
   claim every id: Text { @is_well_assigned(id) }
   claim every id: Text {
     if @assignees.row(id) is some(:caller(call)) {
       call.due == ((old self).due_of(call.caller_id) else sharing.due_after(now))
+    }
+  }
+
+  claim every id: Text {
+    if @assignees.row(id) is some(:caller(call)) and call.due != sharing.due_after(now) {
+      (old self).has_call_due(call.caller_id, call.due)
     }
   }
 
