@@ -27,18 +27,52 @@ pub data Entry {
 pub fn Entry.status(self) -> Status {
   claim if @answer is some(own) { result == own.condition.status() }
   claim (result is :missing) == (@answer is none and @reports.is_empty())
+  claim (result is :needs_help) == @needs_help()
 
   if @answer is some(answer) { return answer.condition.status() }
   if @leading_report() is some(report) { report.condition.status() } else { :missing }
+}
+
+// They said so themselves, or they haven't answered and a report of it stands.
+pub spec fn Entry.needs_help(self) -> Bool {
+  if @answer is some(own) { own.condition is :needs_help } else { @has_call_for_help() }
+}
+
+pub spec fn Entry.has_call_for_help(self) -> Bool {
+  any i in 0..@reports.size { @is_call_for_help(i) }
+}
+
+// This report says "needs help", and no planner has since found otherwise.
+spec fn Entry.is_call_for_help(self, at: Int) -> Bool {
+  @reports[at].condition is :needs_help and every later in at..@reports.size {
+    not @reports[later].by.is_planner or @reports[later].condition is :needs_help
+  }
 }
 
 // The report that counts. A planner's settles those before it, which they have seen. Colleagues
 // can't see each other's, so among the rest a call for help comes first, and then the newest.
 pub fn Entry.leading_report(self) -> Report? {
   claim (result is none) == @reports.is_empty()
+  claim (result?.condition == :needs_help) == @has_call_for_help()
 
   decisive = @reports.last_where(report => report.by.is_planner or report.condition is :needs_help)
   if decisive?.condition == :needs_help { decisive } else { @reports.last() }
+}
+
+// Whether a call for help stands that someone other than this reporter made.
+pub fn Entry.has_call_for_help_besides(self, reporter_id: Str) -> Bool {
+  claim result
+    == any i in 0..@reports.size { @is_call_for_help(i) and @reports[i].by.id != reporter_id }
+
+  for report in reverse @reports {
+    if report.condition is :needs_help {
+      if report.by.id != reporter_id { return true }
+    } else if report.by.is_planner {
+      return false
+    }
+  }
+
+  false
 }
 
 pub fn Entry.is_missing(self) -> Bool {
@@ -58,7 +92,11 @@ pub fn Entry.is_in_doubt(self) -> Bool {
   @status() is not :needs_help and @leading_report()?.condition == :needs_help
 }
 
-pub fn Entry.is_urgent(self) -> Bool { @status() is :needs_help or @is_in_doubt() }
+pub fn Entry.is_urgent(self) -> Bool {
+  claim result == (@needs_help() or @has_call_for_help())
+
+  @status() is :needs_help or @is_in_doubt()
+}
 
 pub fn Entry.give_answer(edit self, answer: Answer, can_call: Bool) {
   claim @status() == answer.condition.status()
@@ -90,12 +128,24 @@ pub fn Entry.add_report(edit self, report: Report) {
     @status() is :needs_help
   }
 
+  // Nor can a later one, even if the person had said that they were safe.
+  claim if (old self).has_call_for_help_besides(report.by.id) and not report.by.is_planner {
+    @has_call_for_help_besides(report.by.id) and @is_urgent()
+  }
+
   @take_back_report(report.by.id)
   @reports.push(report)
   if report.condition is :needs_help { @is_help_coming = false }
 }
 
 pub fn Entry.take_back_report(edit self, reporter_id: Str) {
+  claim @reports == (old @reports).filter(report => report.by.id != reporter_id)
+
+  // Nobody else's call for help goes with it.
+  claim if (old self).has_call_for_help_besides(reporter_id) {
+    @has_call_for_help_besides(reporter_id) and @is_urgent()
+  }
+
   @reports.retain(report => report.by.id != reporter_id)
 }
 

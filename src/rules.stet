@@ -64,6 +64,16 @@ pub State is saved_state.Stored {
       tx.keeps_rule("only a planner or someone's caller reports on them", reports_are_asked_for)
     proved require kept_reports
 
+    help_stays_seen = roll.all_changes(before.roll, (id, old_entry, entry) => {
+      is_planner
+        or own_id == id
+        or old_entry?.has_call_for_help_besides(tx.user_id) != true
+        or entry?.is_urgent() == true
+    })
+
+    kept_help = tx.keeps_rule("no colleague hides another's call for help", help_stays_seen)
+    proved require kept_help
+
     fresh_due = tx.now + 15m
     time_runs_on = assignees.all_changes(before.assignees, (_, _, assignee) => {
       some(:caller(call)) = assignee else return true

@@ -60,8 +60,12 @@ fn employee(name: Name) -> Employee {
 }
 
 // Returns the first rule that this edit breaks, or "" if there's none. Pat is a planner.
-fn broken_rule(user_id: Str, at: Moment = now, make_edit: fn(edit State)) -> Text {
-  before = sample_state()
+fn broken_rule(
+  user_id: Str,
+  at: Moment = now,
+  before: State = sample_state(),
+  make_edit: fn(edit State),
+) -> Text {
   role = if user_id == "pat" { Role.planner } else { Role.employee }
   var after = copy before, tx = saved_state.fake_tx(user_id, at, role.rank())
   make_edit(edit after)
@@ -144,16 +148,46 @@ test "an answer stays with the account that gave it" {
     == "an answer stays with the account that gave it"
 }
 
-fn report_safe(edit db: State, id: Str) {
-  by = Reporter { id: "someone", name: "Someone", is_planner: false }
-  _ = db.roll.update(id, entry => entry.add_report(Report { condition: :can_work, at: now, by }))
+fn report_on_cy(edit db: State, reporter_id: Str, condition: Condition, is_planner: Bool = false) {
+  by = Reporter { id: reporter_id, name: reporter_id, is_planner }
+  _ = db.roll.update("cy", entry => entry.add_report(Report { condition, at: now, by }))
   db.share_calls(now)
 }
 
+fn take_back(edit db: State, reporter_id: Str) {
+  _ = db.roll.update("cy", entry => entry.take_back_report(reporter_id))
+  db.share_calls(now)
+}
+
+// The same drill, once these colleagues have reported on Cy.
+fn with_reports(reports: [(Str, Condition)]) -> State {
+  var sample = sample_state()
+  for (reporter_id, condition) in reports { report_on_cy(edit sample, reporter_id, condition) }
+  sample
+}
+
 test "only a planner or someone's caller reports on them" {
-  expect broken_rule(each("ann", "pat"), db => report_safe(edit db, "cy")) == ""
-  expect broken_rule(each("bo", "di", ""), db => report_safe(edit db, "cy"))
+  (asked, other) = (each("ann", "pat"), each("bo", "di", ""))
+  expect broken_rule(asked, db => report_on_cy(edit db, asked, :can_work)) == ""
+  expect broken_rule(other, db => report_on_cy(edit db, other, :can_work))
     == "only a planner or someone's caller reports on them"
+}
+
+test "no colleague hides another's call for help" {
+  rule = "no colleague hides another's call for help"
+  before = with_reports([("di", :needs_help), ("ann", each(:can_work, :needs_help))])
+  expect broken_rule("ann", before: before, db => report_on_cy(edit db, "ann", :cannot_work)) == ""
+  expect broken_rule("ann", before: before, db => take_back(edit db, "ann")) == ""
+  expect broken_rule("pat", before: before, db => take_back(edit db, "di")) == ""
+  expect broken_rule("cy", before: before, db => answer(edit db, "cy", :can_work)) == ""
+  expect broken_rule("ann", before: before, db => {
+    take_back(edit db, "di")
+    take_back(edit db, "ann")
+  }) == rule
+
+  expect broken_rule("ann", before: before, db => {
+    report_on_cy(edit db, "ann", :can_work, is_planner: true)
+  }) == rule
 }
 
 test "only an action or a first call starts a caller's time" {
