@@ -109,6 +109,11 @@ pub fn Entry.give_answer(edit self, answer: Answer, can_call: Bool) {
 }
 
 pub fn Entry.add_report(edit self, report: Report) {
+  // It replaces that reporter's earlier one, and no other.
+  claim @reports_besides(report.by.id) == (old self).reports_besides(report.by.id)
+  claim @reports.last() == report
+  claim every kept in @reports { kept == report or (old @reports).has(kept) }
+
   // A report never overrides the person's own answer.
   claim @answer == old @answer
   claim if @answer is not none { @status() == old @status() }
@@ -139,7 +144,8 @@ pub fn Entry.add_report(edit self, report: Report) {
 }
 
 pub fn Entry.take_back_report(edit self, reporter_id: Str) {
-  claim @reports == (old @reports).filter(report => report.by.id != reporter_id)
+  claim @reports == (old self).reports_besides(reporter_id)
+  claim @reports_besides(reporter_id) == (old self).reports_besides(reporter_id)
 
   // Nobody else's call for help goes with it.
   claim if (old self).has_call_for_help_besides(reporter_id) {
@@ -151,6 +157,10 @@ pub fn Entry.take_back_report(edit self, reporter_id: Str) {
 
 pub fn Entry.report_by(self, reporter_id: Str) -> Report? {
   @reports.first_where(report => report.by.id == reporter_id)
+}
+
+pub fn Entry.reports_besides(self, reporter_id: Str) -> List<Report> {
+  @reports.filter(report => report.by.id != reporter_id)
 }
 
 pub fn Entry.add_try(edit self, caller_id: Str) {

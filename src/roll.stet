@@ -155,6 +155,13 @@ spec fn State.has_call_due(self, caller_id: Str, due: Moment) -> Bool {
   }
 }
 
+spec fn State.is_newly_given(self, before: State, pair: (Text, Text)) -> Bool {
+  (caller_id, id) = pair
+  @assignees.row(id) is some(:caller(call))
+    and call.caller_id == caller_id
+    and before.assignees.row(id) != :caller(call)
+}
+
 // Every change to the roll ends with this, or with `hear_from`.
 pub fn State.share_calls(edit self, now: Moment) {
   claim every id: Text { @is_well_assigned(id) }
@@ -168,6 +175,12 @@ pub fn State.share_calls(edit self, now: Moment) {
     if @assignees.row(id) is some(:caller(call)) and call.due != sharing.due_after(now) {
       (old self).has_call_due(call.caller_id, call.due)
     }
+  }
+
+  // Whoever is given a call goes on record as asked, and nobody else does.
+  claim every pair: (Text, Text) {
+    @asked.row(pair)
+      == if @is_newly_given(old self, pair) { some(now) } else { old @asked.row(pair) }
   }
 
   current = @assignees.all().to_map()
@@ -184,6 +197,11 @@ pub fn State.share_calls(edit self, now: Moment) {
   for id, assignee in shared {
     invariant every other: Text {
       @assignees.row(other) == if _rest.has(other) { current.get(other) } else { shared.get(other) }
+    }
+
+    invariant every pair: (Text, Text) {
+      @asked.row(pair)
+        == if @is_newly_given(old self, pair) { some(now) } else { old @asked.row(pair) }
     }
 
     if current.get(id) != assignee {

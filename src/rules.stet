@@ -9,18 +9,8 @@ pub State is saved_state.Stored {
 
   fn rules(before: State, after: State, edit tx: saved_state.Tx) {
     // A new table won't compile until it's listed here.
-    State {
-      accounts,
-      branches,
-      staff,
-      phones,
-      roll_call,
-      roll,
-      assignees,
-      asked: _,
-      timeline,
-      past,
-    } = after
+    State { accounts, branches, staff, phones, roll_call, roll, assignees, asked, timeline, past } =
+      after
 
     is_planner = roles.is_planner(tx.role)
 
@@ -73,6 +63,45 @@ pub State is saved_state.Stored {
 
     kept_help = tx.keeps_rule("no colleague hides another's call for help", help_stays_seen)
     proved require kept_help
+
+    // A person's own answer clears the reports on them.
+    others_reports_stay = roll.all_changes(before.roll, (id, old_entry, new_entry) => {
+      entry = new_entry else return true
+      has_answered = own_id == id and entry.answer?.at == tx.now and entry.reports.is_empty()
+      is_planner
+        or has_answered
+        or old_entry?.reports == entry.reports
+        or old_entry?.reports_besides(tx.user_id) == entry.reports_besides(tx.user_id)
+    })
+
+    kept_others = tx.keeps_rule("only a planner changes someone else's report", others_reports_stay)
+    proved require kept_others
+
+    reports_are_signed = roll.all_changes(before.roll, (_, old_entry, new_entry) => {
+      entry = new_entry else return true
+      old_entry?.reports == entry.reports or entry.reports.all(report => {
+        (old_entry is some(earlier) and earlier.reports.has(report))
+          or (report.by.id == tx.user_id and (is_planner or not report.by.is_planner))
+      })
+    })
+
+    kept_signed = tx.keeps_rule("nobody reports as someone else", reports_are_signed)
+    proved require kept_signed
+
+    asked_were_given = asked.all_changes(before.asked, ((caller_id, id), _, at) => {
+      if at is none { roll_call is none } else { after.caller_of(id) == caller_id }
+    })
+
+    given_are_asked = assignees.all_changes(before.assignees, (id, _, _) => {
+      caller_id = after.caller_of(id) else return true
+      before.caller_of(id) == caller_id or asked.has((caller_id, id))
+    })
+
+    kept_asked = tx.keeps_rule(
+      "those on record as asked are those who were given the call",
+      asked_were_given and given_are_asked,
+    )
+    proved require kept_asked
 
     fresh_due = tx.now + 15m
     time_runs_on = assignees.all_changes(before.assignees, (_, _, assignee) => {

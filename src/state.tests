@@ -51,6 +51,11 @@ fn answer(edit db: State, id: Str, condition: Condition, then_share: Bool = true
 
 fn call_by(caller_id: Str, due: Moment = now + 15m) -> Assignee { :caller(Call { caller_id, due }) }
 
+fn give_call(edit db: State, id: Str, caller_id: Str, due: Moment = now + 15m) {
+  db.assignees.put(id, call_by(caller_id, due: due))
+  db.asked.put((caller_id, id), now)
+}
+
 fn account(name: Name) -> Account {
   Account { name, email: employee(name).email else panic("that's an address") }
 }
@@ -122,9 +127,9 @@ test "each missing person has one available caller or the planner" {
   rule = "each missing person has one available caller or the planner"
   expect broken_rule("pat", db => db.assignees.put("cy", :planner)) == ""
   expect broken_rule("pat", db => db.assignees.remove("cy")) == rule
-  expect broken_rule("pat", db => db.assignees.put("cy", call_by(each("bo", "cy", "di", "nobody"))))
+  expect broken_rule("pat", db => give_call(edit db, "cy", each("bo", "cy", "di", "nobody")))
     == rule
-  expect broken_rule("pat", db => db.assignees.put("bo", call_by("ann"))) == rule
+  expect broken_rule("pat", db => give_call(edit db, "bo", "ann")) == rule
   expect broken_rule("ann", db => answer(edit db, "ann", :needs_help, then_share: false)) == rule
 }
 
@@ -190,6 +195,37 @@ test "no colleague hides another's call for help" {
   }) == rule
 }
 
+test "only a planner changes someone else's report" {
+  rule = "only a planner changes someone else's report"
+  before = with_reports([("di", :cannot_work), ("ann", :can_work)])
+  expect broken_rule("ann", before: before, db => take_back(edit db, "ann")) == ""
+  expect broken_rule("pat", before: before, db => take_back(edit db, "di")) == ""
+  expect broken_rule("cy", before: before, db => answer(edit db, "cy", :can_work)) == ""
+  user_id = each("ann", "cy")
+  expect broken_rule(user_id, before: before, db => take_back(edit db, "di")) == rule
+  expect broken_rule(user_id, before: before, db => report_on_cy(edit db, "di", :can_work)) == rule
+}
+
+test "nobody reports as someone else" {
+  rule = "nobody reports as someone else"
+  expect broken_rule("pat", db => report_on_cy(edit db, "pat", :can_work, is_planner: true)) == ""
+  expect broken_rule("pat", db => report_on_cy(edit db, "ann", :can_work)) == rule
+  expect broken_rule("ann", db => report_on_cy(edit db, "ann", :can_work, is_planner: true)) == rule
+}
+
+test "those on record as asked are those who were given the call" {
+  rule = "those on record as asked are those who were given the call"
+  user_id = each("di", "pat", "")
+  expect broken_rule(user_id, db => db.asked.put(each(("di", "cy"), ("ann", "ann")), now)) == rule
+  expect broken_rule(user_id, db => db.asked.remove(("ann", "cy"))) == rule
+  expect broken_rule("di", db => answer(edit db, "di", :can_work)) == ""
+
+  var with_two_callers = sample_state()
+  answer(edit with_two_callers, "di", :can_work)
+  expect broken_rule("di", before: with_two_callers, db => db.assignees.put("cy", call_by("di")))
+    == rule
+}
+
 test "only an action or a first call starts a caller's time" {
   rule = "only an action or a first call starts a caller's time"
   at = now + 14m
@@ -201,7 +237,7 @@ test "only an action or a first call starts a caller's time" {
 }
 
 fn give_calls(edit db: State, caller_id: Str, due: Moment) {
-  for id in ["cy", "di"] { db.assignees.put(id, call_by(caller_id, due: due)) }
+  for id in ["cy", "di"] { give_call(edit db, id, caller_id, due: due) }
 }
 
 test "each action gives a caller their full time" {
