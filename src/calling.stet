@@ -6,7 +6,6 @@ import ../share/status { Condition, Outcome }
 import ./access
 import ./account
 import ./entry { Reporter }
-import ./sharing
 import ./state { Note, State }
 
 pub data ToPhone { key id: Text, name: Text, branch: Text, phones: Phones, tries: Int }
@@ -55,11 +54,7 @@ export mutation open(edit db: State, edit tx: Tx, roll_call_id: Text, id: Text) 
   caller_id = access.caller_id(db, tx, roll_call_id, id)
   db.hear_from(caller_id, tx.now)
   if db.caller_of(id) != caller_id { fail calls.invalid("That call is no longer on your list.") }
-  db.assignees.put(id, :caller(sharing.Call {
-    caller_id,
-    due: sharing.due_after(tx.now),
-    is_opened: true,
-  }))
+  db.open_call(id)
 }
 
 export mutation record(

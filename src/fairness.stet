@@ -5,6 +5,8 @@ import ./sharing { Assignee }
 
 // Both are by employee id.
 pub spec fn is_fair(roll: SpecMap<Text, Entry>, assignees: SpecMap<Text, Assignee>) -> Bool {
+  opaque
+
   every id, assignee in assignees {
     roll.get(id) is some(person) and is_fair_for(roll, assignees, person, assignee)
   }
@@ -55,6 +57,49 @@ pub spec fn list_size(assignees: SpecMap<Text, Assignee>, caller_id: Str) -> Int
 
 pub spec fn is_with(assignee: Assignee?, caller_id: Str) -> Bool {
   assignee is some(:caller(call)) and call.caller_id == caller_id
+}
+
+// A sharing stays fair when it's saved, when deadlines change, and when a call is opened.
+pub proof fn stays_fair(
+  roll: SpecMap<Text, Entry>,
+  assignees: SpecMap<Text, Assignee>,
+  same_roll: SpecMap<Text, Entry>,
+  later: SpecMap<Text, Assignee>,
+) {
+  require is_fair(roll, assignees)
+  require every id, person in roll { identical(same_roll.get(id), some(person)) }
+  require every id, person in same_roll { identical(roll.get(id), some(person)) }
+  require every id, assignee in assignees { is_same_call(assignee, later.get(id)) }
+  require every id, assignee in later { is_same_call(assignees.get(id), assignee) }
+  claim is_fair(same_roll, later)
+
+  prove every id, _ in roll { list_size(assignees, id) == list_size(later, id) } by {
+    counts_match(assignees, later, it => is_with(it, id), it => is_with(it, id))
+  }
+
+  prove every _, assignee in later {
+    if assignee is :caller(call) {
+      list_size(assignees, call.caller_id) == list_size(later, call.caller_id)
+    }
+  } by {
+    if assignee is :caller(call) {
+      counts_match(
+        assignees,
+        later,
+        it => is_with(it, call.caller_id),
+        it => is_with(it, call.caller_id),
+      )
+    }
+  }
+}
+
+pub spec fn is_same_call(earlier: Assignee?, later: Assignee?) -> Bool {
+  match (earlier, later) {
+    (some(:planner), some(:planner)) => true
+    (some(:caller(was)), some(:caller(call))) =>
+      call.caller_id == was.caller_id and (call.is_opened or not was.is_opened)
+    else => false
+  }
 }
 
 // Two maps count the same, if the same keys pass their tests.

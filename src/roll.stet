@@ -162,9 +162,14 @@ spec fn State.is_newly_given(self, before: State, pair: (Text, Text)) -> Bool {
     and before.assignees.row(id) != :caller(call)
 }
 
+spec fn State.is_shared_fairly(self) -> Bool {
+  fairness.is_fair(@roll.contents(), @assignees.contents())
+}
+
 // Every change to the roll ends with this, or with `hear_from`.
 pub fn State.share_calls(edit self, now: Moment) {
   claim every id: Text { @is_well_assigned(id) }
+  claim @is_shared_fairly()
   claim every id: Text {
     if @assignees.row(id) is some(:caller(call)) {
       call.due == ((old self).due_of(call.caller_id) else sharing.due_after(now))
@@ -184,7 +189,8 @@ pub fn State.share_calls(edit self, now: Moment) {
   }
 
   current = @assignees.all().to_map()
-  shared = sharing.share_out(@roll.all().to_map(), current, now)
+  roll = @roll.all().to_map()
+  shared = sharing.share_out(roll, current, now)
   for id, _ in current {
     invariant every other: Text {
       @assignees.row(other)
@@ -209,13 +215,39 @@ pub fn State.share_calls(edit self, now: Moment) {
       if assignee is :caller(call) { @asked.put((call.caller_id, id), now) }
     }
   }
+
+  proof fairness.stays_fair(
+    SpecMap.of(roll),
+    SpecMap.of(shared),
+    @roll.contents(),
+    @assignees.contents(),
+  )
 }
 
 // Whatever someone saves on their check-in page shows that they're still there. So this shares out
 // the calls, and gives them the full time for theirs.
 pub fn State.hear_from(edit self, id: Str, now: Moment) {
+  claim @is_shared_fairly()
+
   @share_calls(now)
+  spec shared = @assignees.contents()
   @set_due(id, sharing.due_after(now))
+  proof fairness.stays_fair(@roll.contents(), shared, @roll.contents(), @assignees.contents())
+}
+
+// Its caller may now be on the phone, so it won't be moved to even out the lists.
+pub fn State.open_call(edit self, id: Str) {
+  proved require @is_shared_fairly()
+  claim @is_shared_fairly()
+
+  some(:caller(call)) = @assignees.get(id) else return
+  @assignees.put(id, :caller(sharing.Call { ..call, is_opened: true }))
+  proof fairness.stays_fair(
+    @roll.contents(),
+    (old self).assignees.contents(),
+    @roll.contents(),
+    @assignees.contents(),
+  )
 }
 
 fn State.set_due(edit self, caller_id: Str, due: Moment) {

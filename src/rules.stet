@@ -103,6 +103,12 @@ pub State is saved_state.Stored {
     )
     proved require kept_asked
 
+    // This one is proved without being checked too, which would go through the whole roll again.
+    if not tx.skips_proof {
+      proved require after.is_shared_fairly()
+        or (identical(roll, before.roll) and identical(assignees, before.assignees))
+    }
+
     fresh_due = tx.now + 15m
     time_runs_on = assignees.all_changes(before.assignees, (_, _, assignee) => {
       some(:caller(call)) = assignee else return true

@@ -15,6 +15,7 @@ import ../share/occasion { Occasion }
 import ../share/phone { Phones }
 import ../share/status { Condition, Outcome }
 import ./entry { Entry, Report, Reporter }
+import ./fairness
 import ./roles { Role }
 import ./sharing { Assignee }
 
