@@ -51,6 +51,8 @@ export query list(user: User, db: State) -> CallList {
 
 // The caller is about to dial, so the call should stay with them.
 export mutation open(edit db: State, edit tx: Tx, roll_call_id: Text, id: Text) {
+  claim (old db).is_open(roll_call_id) or (fails and identical(db, old db))
+
   caller_id = access.caller_id(db, tx, roll_call_id, id)
   db.hear_from(caller_id, tx.now)
   if db.caller_of(id) != caller_id { fail calls.invalid("That call is no longer on your list.") }
@@ -65,6 +67,8 @@ export mutation record(
   outcome: Outcome,
   note: Note,
 ) {
+  claim (old db).is_open(roll_call_id) or (fails and identical(db, old db))
+
   caller_id = access.caller_id(db, tx, roll_call_id, id)
   if outcome is :no_answer { _ = db.roll.update(id, entry => entry.add_try(caller_id)) }
   reporter = Reporter { id: tx.user_id, name: account.name_of(db, tx.user_id), is_planner: false }
@@ -73,6 +77,8 @@ export mutation record(
 }
 
 export mutation take_back(edit db: State, edit tx: Tx, roll_call_id: Text, id: Text) {
+  claim (old db).is_open(roll_call_id) or (fails and identical(db, old db))
+
   caller_id = access.caller_id(db, tx, roll_call_id, id)
   db.take_back_report(edit tx, id, copy tx.user_id, by: account.name_of(db, tx.user_id))
   db.hear_from(caller_id, tx.now)

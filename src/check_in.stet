@@ -46,6 +46,8 @@ export query standing(user: User, db: State) -> Standing? {
 }
 
 export mutation answer(edit db: State, edit tx: Tx, roll_call_id: Text, condition: Condition) {
+  claim (old db).is_open(roll_call_id) or (fails and identical(db, old db))
+
   id = access.own_id(db, tx)
   var entry = db.entry_in(roll_call_id, id)
   entry.give_answer(Answer { condition, at: tx.now }, can_call: entry.calling is :yes)
@@ -55,6 +57,8 @@ export mutation answer(edit db: State, edit tx: Tx, roll_call_id: Text, conditio
 }
 
 export mutation set_can_call(edit db: State, edit tx: Tx, roll_call_id: Text, can_call: Bool) {
+  claim (old db).is_open(roll_call_id) or (fails and identical(db, old db))
+
   id = access.own_id(db, tx)
   var entry = db.entry_in(roll_call_id, id)
   entry.calling = if can_call { :yes } else { :no }
@@ -67,6 +71,8 @@ export mutation set_can_call(edit db: State, edit tx: Tx, roll_call_id: Text, ca
 }
 
 export mutation send_note(edit db: State, edit tx: Tx, roll_call_id: Text, note: Note) {
+  claim (old db).is_open(roll_call_id) or (fails and identical(db, old db))
+
   id = access.own_id(db, tx)
   entry = db.entry_in(roll_call_id, id)
   if note.is_blank() { fail calls.invalid("Write a note first.", field: "note") }

@@ -4,6 +4,7 @@ import test_tabs { css }
 import server/scenarios { TestClient, becomes_true, kill, start, wait }
 import ./account { joined, signed_in }
 import ./branches { add_branch }
+import ./drill { Drill }
 import ./main { play }
 import ./roll_calls { end_roll_call, start_drill }
 import ./staff { Details, details_for, record_for }
@@ -64,6 +65,28 @@ test "a late answer to the drill doesn't land in the earthquake" {
     expect ann.send(Server.check_in.answer(drill, :can_work)) fails e
       and e.message == "That roll call has ended, so this wasn't saved."
     expect standing_of(ann).answer is none
+  })
+}
+
+test "a call that was open on the page in the drill isn't recorded in the earthquake"
+    with test_tabs {
+  play(() => {
+    var drill = Drill()
+    drill.volunteer(drill.ann)
+    tab = drill.ann.open_tab("/check-in")
+    tab.click("Call di")
+    tab.click("Safe, can come in")
+
+    // The page misses the time between the two.
+    tab.set_network(:offline)
+    end_roll_call(drill.planner, drill.id)
+    drill.id = drill.planner.send(Server.roll_calls.start(:earthquake, ""))
+    drill.volunteer(drill.ann)
+    if each(false, true) { tab.click("Record") }
+    tab.set_network(:ok)
+    expect becomes_true(1m, () => tab.is_visible("Earthquake roll call"))
+    wait(1m)
+    expect not tab.is_visible("Record") and drill.person("di").status is :missing
   })
 }
 

@@ -59,6 +59,8 @@ export mutation record(
   outcome: Outcome,
   note: Note,
 ) {
+  claim (old db).is_open(seen.value.roll_call_id) or (fails and identical(db, old db))
+
   (id, _) = unchanged_entry(db, seen)
   reporter = Reporter { id: tx.user_id, name: account.name_of(db, tx.user_id), is_planner: true }
   db.record_call(edit tx, id, reporter, outcome, note)
@@ -66,6 +68,8 @@ export mutation record(
 }
 
 export mutation take_back(_: Staff, edit db: State, edit tx: Tx, seen: Seen<Case>) {
+  claim (old db).is_open(seen.value.roll_call_id) or (fails and identical(db, old db))
+
   (id, entry) = unchanged_entry(db, seen)
   report = entry.leading_report() else fail calls.invalid("There's no report to take back.")
   db.take_back_report(edit tx, id, report.by.id, by: account.name_of(db, tx.user_id))
@@ -73,6 +77,8 @@ export mutation take_back(_: Staff, edit db: State, edit tx: Tx, seen: Seen<Case
 }
 
 export mutation send_help(_: Staff, edit db: State, edit tx: Tx, seen: Seen<Case>) {
+  claim (old db).is_open(seen.value.roll_call_id) or (fails and identical(db, old db))
+
   (id, entry) = unchanged_entry(db, seen)
   if not entry.is_urgent() { fail calls.invalid("Nobody has said that they need help.") }
   db.roll.put(id, Entry { ..entry, is_help_coming: true })
@@ -82,6 +88,8 @@ export mutation send_help(_: Staff, edit db: State, edit tx: Tx, seen: Seen<Case
 
 // Lets the callers who got no answer try again, as when the phone network has come back.
 export mutation send_round(_: Staff, edit db: State, edit tx: Tx, seen: Seen<Case>) {
+  claim (old db).is_open(seen.value.roll_call_id) or (fails and identical(db, old db))
+
   (id, entry) = unchanged_entry(db, seen)
   if not entry.is_missing() or entry.tried_by.is_empty() {
     fail calls.invalid("That's only for someone who is missing, and whom a caller has tried.")
@@ -93,6 +101,8 @@ export mutation send_round(_: Staff, edit db: State, edit tx: Tx, seen: Seen<Cas
 }
 
 export mutation take_off_calls(_: Staff, edit db: State, edit tx: Tx, seen: Seen<Case>) {
+  claim (old db).is_open(seen.value.roll_call_id) or (fails and identical(db, old db))
+
   (id, entry) = unchanged_entry(db, seen)
   if not entry.is_available_caller() { fail calls.invalid("They aren't making calls.") }
   db.take_off_calls(edit tx, id, by_planner(db, tx, :taken_off_calls))

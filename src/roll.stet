@@ -48,6 +48,10 @@ pub AssigneeIndexes is store.Indexes<Text, Assignee> {
   }
 }
 
+pub fn State.is_open(self, roll_call_id: Str) -> Bool {
+  @roll_call is some(open) and open.id == roll_call_id
+}
+
 // Each mutation says which roll call it's for, so that a late answer to a drill can't land in the
 // real thing.
 pub fn State.check_is_open(self, roll_call_id: Str) {
@@ -131,6 +135,11 @@ pub fn State.caller_of(self, id: Str) -> Text? {
 // When this caller will be taken off as quiet, or none if they have no calls.
 pub fn State.due_of(self, caller_id: Str) -> Moment? {
   claim sharing.is_soonest_due(@assignees.all().to_map(), caller_id, result)
+  claim every _, assignee in @assignees.contents() {
+    if assignee is :caller(call) and call.caller_id == caller_id {
+      result is some(due) and due <= call.due
+    }
+  }
 
   var soonest: Moment? = none
   ids = @calls_of(caller_id)

@@ -33,6 +33,7 @@ export mutation start(
   }
 
   id = tx.new_id()
+  if db.past.has(id) { panic("a new id isn't in use") }
   started_by = account.name_of(db, planner.id)
   db.roll_call = RollCall { id, occasion, message, started_at: tx.now, started_by }
   db.enroll_everyone()
@@ -55,6 +56,8 @@ pub fn LooseEnds.new(roll_call_id: Str, roll: Map<Text, Entry>) -> LooseEnds {
 }
 
 export mutation end(_: Staff, edit db: State, edit tx: Tx, seen: Seen<LooseEnds>) {
+  claim (old db).is_open(seen.value.roll_call_id) or identical(db, old db)
+
   roll_call = db.roll_call else return
   db.check_is_open(seen.value.roll_call_id)
   roll = db.roll.all().to_map()

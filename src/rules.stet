@@ -28,6 +28,39 @@ pub State is saved_state.Stored {
       tx.keeps_rule("only a planner starts or ends a roll call", is_planner or is_same_roll_call)
     proved require kept_start
 
+    one_at_a_time = match (before.roll_call, roll_call) {
+      (none, some(started)) => not past.has(started.id)
+      (some(ended), none) => past.get(ended.id)?.roll_call == ended
+      else => is_same_roll_call
+    }
+
+    kept_turns = tx.keeps_rule("a roll call is new, and the last one has ended", one_at_a_time)
+    proved require kept_turns
+
+    only_open_is_written = timeline.all_changes(before.timeline, ((id, _, _), _, line) => {
+      line is none or (before.is_open(id) and after.is_open(id))
+    })
+
+    only_ended_is_filed = past.all_changes(before.past, (id, _, filed) => {
+      filed is none
+        or (before.is_open(id) and roll_call is none and filed?.roll == before.roll.all().to_map())
+    })
+
+    kept_apart = tx.keeps_rule(
+      "only the open roll call is added to the record",
+      only_open_is_written and only_ended_is_filed,
+    )
+    proved require kept_apart
+
+    starts_blank = before.roll_call is not none
+      or roll.all_changes(before.roll, (_, _, new_entry) => {
+        entry = new_entry else return true
+        entry == Entry { name: entry.name, branch_id: entry.branch_id }
+      })
+
+    kept_blank = tx.keeps_rule("a roll call starts with nothing known", starts_blank)
+    proved require kept_blank
+
     nobody_dropped = roll_call is none
       or (roll.all_changes(before.roll, (_, _, entry) => entry is not none)
         and staff.all_changes(before.staff, (_, _, employee) => employee is not none))
@@ -169,6 +202,12 @@ pub State is saved_state.Stored {
     kept_branches = checks.keeps_rule("everyone belongs to a branch", has_branch)
     proved require kept_branches
 
+    kept_cleared = checks.keeps_rule(
+      "nothing is left over for the next roll call",
+      before.has_leftovers() or not after.has_leftovers(),
+    )
+    proved require kept_cleared
+
     // Once someone is in it, another rule keeps them there.
     all_enrolled = match (before.roll_call, roll_call) {
       (_, none) => true
@@ -201,4 +240,8 @@ fn State.is_well_assigned(self, id: Str) -> Bool {
     some(:caller(call)) =>
       is_missing and @roll.get(call.caller_id) is some(caller) and caller.is_available_caller()
   }
+}
+
+fn State.has_leftovers(self) -> Bool {
+  @roll_call is none and (@roll.size() > 0 or @assignees.size() > 0 or @asked.size() > 0)
 }

@@ -104,14 +104,86 @@ test "everyone belongs to a branch" {
 }
 
 fn end_drill(edit db: State) {
+  roll_call = db.roll_call else panic("the drill is open")
+  roll = db.roll.all().to_map()
+  db.past.put("drill", PastRollCall { roll_call, ended_at: now, branches: Map(), roll })
   db.roll_call = none
   db.roll.clear()
   db.assignees.clear()
+  db.asked.clear()
+}
+
+fn after_drill() -> State {
+  var sample = sample_state()
+  end_drill(edit sample)
+  sample
+}
+
+fn start(edit db: State, id: Str) {
+  db.roll_call = RollCall {
+    id,
+    occasion: :earthquake,
+    message: "",
+    started_at: now,
+    started_by: "Pat",
+  }
+
+  for name in ["ann", "bo", "cy", "di"] { db.enroll(name, employee(name)) }
+  db.share_calls(now)
 }
 
 test "only a planner starts or ends a roll call" {
   expect broken_rule("pat", db => end_drill(edit db)) == ""
   expect broken_rule("ann", db => end_drill(edit db)) == "only a planner starts or ends a roll call"
+}
+
+test "a roll call is new, and the last one has ended" {
+  rule = "a roll call is new, and the last one has ended"
+  expect broken_rule("pat", before: after_drill(), db => start(edit db, "quake")) == ""
+  expect broken_rule("pat", before: after_drill(), db => start(edit db, "drill")) == rule
+  expect broken_rule("pat", db => start(edit db, "quake")) == rule
+  expect broken_rule("pat", db => {
+    end_drill(edit db)
+    db.past.remove("drill")
+  }) == rule
+}
+
+test "only the open roll call is added to the record" {
+  rule = "only the open roll call is added to the record"
+  line = Private("cy", Event { at: now, by: "Pat", what: :help_sent })
+  expect broken_rule("pat", db => db.timeline.put(("drill", "cy", "2"), line)) == ""
+  expect broken_rule("pat", db => db.timeline.put((each("earlier", "next"), "cy", "2"), line))
+    == rule
+  expect broken_rule(
+    "pat",
+    before: after_drill(),
+    db => db.timeline.put(("drill", "cy", "2"), line),
+  ) == rule
+
+  earlier = sample_state().past.get("earlier") else panic("there's an earlier one")
+  expect broken_rule("pat", db => db.past.put(each("drill", "made up"), earlier)) == rule
+  expect broken_rule("pat", db => {
+    answer(edit db, "bo", :can_work)
+    end_drill(edit db)
+  }) == rule
+}
+
+test "a roll call starts with nothing known" {
+  expect broken_rule("pat", before: after_drill(), db => {
+    start(edit db, "quake")
+    report_on_cy(edit db, "pat", :can_work, is_planner: true)
+  }) == "a roll call starts with nothing known"
+}
+
+test "nothing is left over for the next roll call" {
+  expect broken_rule("pat", db => {
+    end_drill(edit db)
+    if each(true, false) {
+      db.asked.put(("ann", "cy"), now)
+    } else {
+      db.roll.put("bo", sample_state().roll.get("bo") else panic("Bo is in the drill"))
+    }
+  }) == "nothing is left over for the next roll call"
 }
 
 test "a roll call has everyone, and loses nobody" {
