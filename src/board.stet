@@ -39,6 +39,11 @@ pub data Board {
 }
 
 export query current(planner: Staff, db: State) -> Board? {
+  claim succeeds and (result is none) == (db.roll_call is none)
+  claim if succeeds and result is some(shown) {
+    are_tallied(shown.branches, db.branches.all().to_map(), db.roll.all().to_map().values())
+  }
+
   roll_call = try db.roll_call
   var board = draw_up(db, planner, roll_call, db.branches.all().to_map(), db.roll.all().to_map())
   for edit person in board.people { person.caller_id = db.caller_of(person.id) }
@@ -52,6 +57,8 @@ pub fn draw_up(
   branches: Map<Text, Branch>,
   roll: Map<Text, Entry>,
 ) -> Board {
+  claim are_tallied(result.branches, branches, roll.values())
+
   var people = List<Person>()
   for id, entry in roll {
     branch = branches.get(entry.branch_id) else panic("everyone belongs to a branch")
@@ -69,22 +76,49 @@ pub fn draw_up(
   }
 }
 
+// Each branch is shown once, with the figures for its own people.
+pub spec fn are_tallied(
+  shown: [BranchTally],
+  branches: Map<Text, Branch>,
+  entries: [Entry],
+) -> Bool {
+  is_permutation(shown.map(it => it.id), branches.keys()) and every it in shown {
+    branches.get(it.id) is some(branch) and is_tally_of(it, branch, entries)
+  }
+}
+
+pub spec fn is_tally_of(shown: BranchTally, branch: Branch, entries: [Entry]) -> Bool {
+  size = entries.count(it => it.branch_id == shown.id)
+  can_come_in = entries.count(it => it.branch_id == shown.id and it.can_come_in())
+  need_help = entries.count(it => it.branch_id == shown.id and it.needs_help())
+  shown.name == branch.name
+    and shown.needed == branch.needed
+    and shown.tally.can_work == can_come_in
+    and shown.tally.needs_help == need_help
+    and (shown.readiness is :can_open) == (can_come_in >= branch.needed)
+    // So it never opens thanks to someone who needs help.
+    and (shown.readiness is not :can_open or size - need_help >= branch.needed)
+}
+
 pub fn tally_branches(branches: Map<Text, Branch>, entries: [Entry]) -> List<BranchTally> {
-  var tallies = List<BranchTally>()
-  for id, branch in branches {
-    Branch { name, needed } = branch
-    own = entries.filter(entry => entry.branch_id == id)
-    tallies.push(BranchTally {
-      id,
-      name,
-      needed,
-      tally: Tally(own),
-      readiness: tally.readiness(own, needed),
-    })
+  claim are_tallied(result, branches, entries)
+
+  var tallies = branches.map((id, branch) => tally_branch(id, branch, entries))
+  prove tallies.map(it => it.id) == branches.keys()
+  prove every it in tallies {
+    branches.get(it.id) is some(branch) and is_tally_of(it, branch, entries)
   }
 
-  text_order.sort_by(edit tallies, branch => branch.name)
+  tallies.sort_by(branch => text_order.sort_key(branch.name))
   tallies
+}
+
+fn tally_branch(id: Str, branch: Branch, entries: [Entry]) -> BranchTally {
+  claim result.id == id and is_tally_of(result, branch, entries)
+
+  Branch { name, needed } = branch
+  own = entries.filter(entry => entry.branch_id == id)
+  BranchTally { id, name, needed, tally: Tally(own), readiness: tally.readiness(own, needed) }
 }
 
 fn describe(id: Str, entry: Entry, branch: Str, events: [state.Event]) -> Person {

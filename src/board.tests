@@ -1,11 +1,14 @@
+import calls { Edit }
 import tasks
 import test_tabs { css }
 import server/scenarios { becomes_true, wait }
 import ./account { joined, signed_in }
+import ./branches { add_branch }
 import ./calling
 import ./check_in
 import ./drill { Drill, calls_of }
 import ./main { play }
+import ./staff { Details, record_for }
 
 with scenarios
 
@@ -22,6 +25,19 @@ test "a branch opens on people who are safe and can come in, and on nobody else"
     expect petone(drill) is :cannot_open
     drill.record(drill.ann, "di", :can_work)
     expect drill.board().branches.map(it => it.readiness) == [:can_open, :cannot_open]
+  })
+}
+
+test "someone who is moved during a roll call counts at their new branch alone" {
+  play(() => {
+    drill = Drill()
+    drill.answer(drill.ann, :can_work)
+    _ = add_branch(drill.planner, "Porirua 10", 1)
+    record = record_for(drill.planner, "ann")
+    moved = Details { ..record.details, branch_id: add_branch(drill.planner, "Porirua 9", 1) }
+    _ = drill.planner.send(Server.staff.update(record.id, Edit.of(record.details, moved)))
+    expect drill.board().branches.map(it => "{it.name}: {it.tally.can_work} of {it.tally.size}")
+      == ["Karori: 0 of 2", "Petone: 0 of 2", "Porirua 9: 1 of 1", "Porirua 10: 0 of 0"]
   })
 }
 

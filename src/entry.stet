@@ -28,6 +28,7 @@ pub fn Entry.status(self) -> Status {
   claim if @answer is some(own) { result == own.condition.status() }
   claim (result is :missing) == (@answer is none and @reports.is_empty())
   claim (result is :needs_help) == @needs_help()
+  claim (result is :can_work) == @can_come_in()
 
   if @answer is some(answer) { return answer.condition.status() }
   if @leading_report() is some(report) { report.condition.status() } else { :missing }
@@ -36,6 +37,12 @@ pub fn Entry.status(self) -> Status {
 // They said so themselves, or they haven't answered and a report of it stands.
 pub spec fn Entry.needs_help(self) -> Bool {
   if @answer is some(own) { own.condition is :needs_help } else { @has_call_for_help() }
+}
+
+// They said so themselves, or else the newest report does, and no call for help stands.
+pub spec fn Entry.can_come_in(self) -> Bool {
+  if @answer is some(own) { return own.condition is :can_work }
+  not @has_call_for_help() and @reports.last()?.condition == :can_work
 }
 
 pub spec fn Entry.has_call_for_help(self) -> Bool {
@@ -54,6 +61,7 @@ spec fn Entry.is_call_for_help(self, at: Int) -> Bool {
 pub fn Entry.leading_report(self) -> Report? {
   claim (result is none) == @reports.is_empty()
   claim (result?.condition == :needs_help) == @has_call_for_help()
+  claim @has_call_for_help() or result == @reports.last()
 
   decisive = @reports.last_where(report => report.by.is_planner or report.condition is :needs_help)
   if decisive?.condition == :needs_help { decisive } else { @reports.last() }

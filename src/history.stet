@@ -29,6 +29,11 @@ export query list(_: Staff, db: State) -> List<Summary> {
 }
 
 export query one(planner: Staff, db: State, id: Text) -> PastBoard {
+  claim if succeeds {
+    db.past.row(id) is some(filed)
+      and board.are_tallied(result.board.branches, filed.branches, filed.roll.values())
+  }
+
   past = db.past.get(id) else fail calls.not_found("There's no such roll call.")
   PastBoard {
     board: board.draw_up(db, planner, past.roll_call, past.branches, past.roll),

@@ -218,6 +218,18 @@ pub State is saved_state.Stored {
     kept_enrolled = checks.keeps_rule("the open roll call has everyone on the list", all_enrolled)
     proved require kept_enrolled
 
+    // The board picks out a branch's people by their entries.
+    at_own_branch = roll.all_changes(before.roll, (id, old_entry, entry) => {
+      old_entry?.branch_id == entry?.branch_id or after.is_at_own_branch(id)
+    })
+      and staff.all_changes(
+        before.staff,
+        (id, _, _) => roll_call is none or after.is_at_own_branch(id),
+      )
+
+    kept_places = checks.keeps_rule("everyone is counted at their own branch", at_own_branch)
+    proved require kept_places
+
     // A change to someone's entry bears on their own call, and on those that they have to make.
     all_assigned = assignees.all_changes(before.assignees, (id, _, _) => after.is_well_assigned(id))
       and roll.all_changes(before.roll, (id, _, _) => {
@@ -244,4 +256,9 @@ fn State.is_well_assigned(self, id: Str) -> Bool {
 
 fn State.has_leftovers(self) -> Bool {
   @roll_call is none and (@roll.size() > 0 or @assignees.size() > 0 or @asked.size() > 0)
+}
+
+fn State.is_at_own_branch(self, id: Str) -> Bool {
+  entry = @roll.get(id) else return true
+  @staff.get(id)?.branch_id == entry.branch_id
 }

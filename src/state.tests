@@ -195,6 +195,19 @@ test "a roll call has everyone, and loses nobody" {
   }) == "nobody drops out of a roll call"
 }
 
+test "everyone is counted at their own branch" {
+  rule = "everyone is counted at their own branch"
+  var before = sample_state()
+  before.branches.put("karori", Branch { name: "Karori", needed: 1 })
+  moved = Employee { ..employee("bo"), branch_id: "karori" }
+  expect broken_rule("pat", before: before, db => db.staff.put("bo", moved)) == rule
+  expect broken_rule(each("bo", "pat"), before: before, db => db.enroll("bo", moved)) == rule
+  expect broken_rule("pat", before: before, db => {
+    db.staff.put("bo", moved)
+    db.enroll("bo", moved)
+  }) == ""
+}
+
 test "each missing person has one available caller or the planner" {
   rule = "each missing person has one available caller or the planner"
   expect broken_rule("pat", db => db.assignees.put("cy", :planner)) == ""
