@@ -69,6 +69,20 @@ export mutation record(
 ) {
   claim (old db).is_open(roll_call_id) or (fails and identical(db, old db))
 
+  // Whoever was asked is heard, even if the call has moved on.
+  claim succeeds
+    == ((old db).is_open(roll_call_id)
+      and (old db).employee_of(tx.user_id) is some(own)
+      and (old db).asked.has((own, id)))
+  claim if succeeds and outcome is :needs_help and db.roll.row(id) is some(entry) {
+    entry.is_urgent()
+  }
+
+  // After "No answer", the call leaves their list.
+  claim if succeeds and outcome is :no_answer and (old db).employee_of(tx.user_id) is some(own) {
+    db.caller_of(id) != own
+  }
+
   caller_id = access.caller_id(db, tx, roll_call_id, id)
   if outcome is :no_answer { _ = db.roll.update(id, entry => entry.add_try(caller_id)) }
   reporter = Reporter { id: tx.user_id, name: account.name_of(db, tx.user_id), is_planner: false }

@@ -48,6 +48,13 @@ export query standing(user: User, db: State) -> Standing? {
 export mutation answer(edit db: State, edit tx: Tx, roll_call_id: Text, condition: Condition) {
   claim (old db).is_open(roll_call_id) or (fails and identical(db, old db))
 
+  // Anyone in the open roll call can answer, and what they say is what's saved.
+  claim if (old db).is_open(roll_call_id)
+      and (old db).employee_of(tx.user_id) is some(own)
+      and (old db).roll.has(own) {
+    succeeds and db.roll.row(own)?.answer == Answer { condition, at: tx.now }
+  }
+
   id = access.own_id(db, tx)
   var entry = db.entry_in(roll_call_id, id)
   entry.give_answer(Answer { condition, at: tx.now }, can_call: entry.calling is :yes)

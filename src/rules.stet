@@ -121,6 +121,14 @@ pub State is saved_state.Stored {
     kept_signed = tx.keeps_rule("nobody reports as someone else", reports_are_signed)
     proved require kept_signed
 
+    tries_stay = roll.all_changes(before.roll, (_, old_entry, entry) => {
+      (earlier, tried_by) = (old_entry?.tried_by else [], entry?.tried_by else [])
+      is_planner or tried_by == earlier or (own_id is some(own) and tried_by == earlier + [own])
+    })
+
+    kept_tries = tx.keeps_rule("a caller adds only their own try, and clears none", tries_stay)
+    proved require kept_tries
+
     asked_were_given = asked.all_changes(before.asked, ((caller_id, id), _, at) => {
       if at is none { roll_call is none } else { after.caller_of(id) == caller_id }
     })

@@ -298,6 +298,23 @@ test "nobody reports as someone else" {
   expect broken_rule("ann", db => report_on_cy(edit db, "ann", :can_work, is_planner: true)) == rule
 }
 
+fn set_tries(edit db: State, tried_by: List<Text>) {
+  _ = db.roll.update("cy", entry => { entry.tried_by = tried_by })
+  db.share_calls(now)
+}
+
+test "a caller adds only their own try, and clears none" {
+  var before = sample_state()
+  set_tries(edit before, ["di"])
+  expect broken_rule("ann", before: before, db => set_tries(edit db, ["di", "ann"])) == ""
+  expect broken_rule("pat", before: before, db => set_tries(edit db, [])) == ""
+  expect broken_rule(
+    "ann",
+    before: before,
+    db => set_tries(edit db, each([], ["ann"], ["di", "bo"])),
+  ) == "a caller adds only their own try, and clears none"
+}
+
 test "those on record as asked are those who were given the call" {
   rule = "those on record as asked are those who were given the call"
   user_id = each("di", "pat", "")
