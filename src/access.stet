@@ -2,7 +2,7 @@
 // who the caller is belongs here, and so does every way into a private row.
 import calls
 import server/backend { Staff, Tx, User }
-import server/private_rows { Private }
+import server/private_rows { Private, Reader }
 import ../share/phone { Phones }
 import ./state { Event, State }
 
@@ -48,9 +48,12 @@ pub fn phones(db: State, user: User, id: Str) -> Phones? {
 // Of their timeline, an employee sees only the notes that they wrote.
 pub fn own_notes(db: State, user: User, roll_call_id: Str) -> List<Text> {
   id = db.employee_of(user.id) else return []
-  reader = private_rows.read_as(id)
+  notes_among(db.timeline_of(roll_call_id, id), private_rows.read_as(id))
+}
+
+fn notes_among(lines: [Private<Event>], reader: Reader) -> List<Text> {
   var notes = List<Text>()
-  for stored in db.timeline_of(roll_call_id, id) {
+  for stored in lines {
     if stored.read(reader) is some(event) and event.what is :wrote { notes.push(event.note) }
   }
 

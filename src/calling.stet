@@ -22,27 +22,36 @@ pub data Earlier {
 pub data CallList { to_phone: List<ToPhone> = [], earlier: List<Earlier> = [] }
 
 export query list(user: User, db: State) -> CallList {
+  caller_id = db.employee_of(user.id) else return CallList {}
+  keys = db.asked.all().under(caller_id).keys()
+  listed = keys.map(((_, id)) => describe(user, db, caller_id, id))
+  split(listed)
+}
+
+type Listed = to_phone(ToPhone) | earlier(Earlier)
+
+fn describe(user: User, db: State, caller_id: Str, id: Str) -> Listed {
+  entry = db.roll.get(id) else panic("nobody drops out of a roll call")
+  if access.phones(db, user, id) is some(phones) {
+    branch = db.branch_name(entry.branch_id)
+    return :to_phone(ToPhone { id, name: entry.name, branch, phones, tries: entry.tried_by.size })
+  }
+
+  :earlier(Earlier {
+    id,
+    name: entry.name,
+    reported: entry.report_by(user.id)?.condition,
+    was_tried: entry.tried_by.has(caller_id),
+    has_answered: entry.answer is not none,
+  })
+}
+
+fn split(listed: [Listed]) -> CallList {
   var found = CallList {}
-  caller_id = db.employee_of(user.id) else return found
-  for (_, id) in db.asked.all().under(caller_id).keys() {
-    entry = db.roll.get(id) else panic("nobody drops out of a roll call")
-    if access.phones(db, user, id) is some(phones) {
-      branch = db.branch_name(entry.branch_id)
-      found.to_phone.push(ToPhone {
-        id,
-        name: entry.name,
-        branch,
-        phones,
-        tries: entry.tried_by.size,
-      })
-    } else {
-      found.earlier.push(Earlier {
-        id,
-        name: entry.name,
-        reported: entry.report_by(user.id)?.condition,
-        was_tried: entry.tried_by.has(caller_id),
-        has_answered: entry.answer is not none,
-      })
+  for person in listed {
+    match person {
+      :to_phone(call) => found.to_phone.push(call)
+      :earlier(call) => found.earlier.push(call)
     }
   }
 

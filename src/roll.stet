@@ -78,7 +78,18 @@ pub fn State.log(edit self, edit tx: saved_state.Tx, id: Str, event: Event) {
 }
 
 pub fn State.timeline_of(self, roll_call_id: Str, id: Str) -> List<Private<Event>> {
-  @timeline.all().under((roll_call_id, id)).values()
+  claim identical(result, @lines_of(roll_call_id, id))
+
+  rows = @timeline.all().under((roll_call_id, id)).to_list()
+  spec wanted = @timeline.entries().filter(it => it.0.0 == roll_call_id and it.0.1 == id)
+  prove rows.strictly_sorted((a, b) => a.0 < b.0)
+  prove wanted.strictly_sorted((a, b) => a.0 < b.0)
+  proof same_members_sorted(rows, wanted, (a, b) => a.0 < b.0)
+  rows.map(it => it.1)
+}
+
+pub spec fn State.lines_of(self, roll_call_id: Str, id: Str) -> List<Private<Event>> {
+  @timeline.entries().filter(it => it.0.0 == roll_call_id and it.0.1 == id).map(it => it.1)
 }
 
 pub fn State.record_call(

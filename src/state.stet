@@ -104,6 +104,10 @@ pub fn State.branch_name(self, id: Str) -> Text {
 
 // Returns the id of the employee who has this address.
 pub fn State.employee_at(self, address: Email) -> Text? {
+  claim every id: Text {
+    (result == id) == (@staff.row(id)?.email is some(listed) and "{listed}" == "{address}")
+  }
+
   (id, _) = try @staff.find(it => it.email, "{address}")
   id
 }
