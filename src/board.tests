@@ -1,13 +1,13 @@
-import calls { Edit }
-import tasks
+import calls { Edit, ExportCall }
 import test_tabs { css }
-import server/scenarios { becomes_true, wait }
+import server/scenarios { Reply, TestClient, becomes_true, wait }
 import ./account { joined, signed_in }
 import ./branches { add_branch }
 import ./calling
 import ./check_in
 import ./drill { Drill, calls_of }
 import ./main { play }
+import ./races { at_once, in_each_order }
 import ./staff { Details, record_for }
 
 with scenarios
@@ -46,24 +46,36 @@ fn petone(drill: Drill) -> Readiness { drill.board().branches[1].readiness }
 test "in whatever order they arrive, own answers stand and each missing person has one caller" {
   play(() => {
     drill = Drill()
-    drill.volunteer(drill.ann)
-    drill.answer(drill.cy, :can_work)
-    (bo, di) = (drill.id_of("bo"), drill.id_of("di"))
-    simulate(only: [], () => {
-      replies = tasks.map_index(5, i => match i {
-        0 => drill.ann.post_call(Server.calling.record(drill.id, bo, :can_work, ""))
-        1 => drill.bo.post_call(Server.check_in.answer(drill.id, :needs_help))
-        2 => drill.cy.post_call(Server.check_in.set_can_call(drill.id, true))
-        3 => drill.ann.post_call(Server.calling.record(drill.id, di, :no_answer, ""))
-        else => drill.ann.post_call(Server.check_in.answer(drill.id, :needs_help))
-      })
-
-      expect replies.all(reply => reply.status() == 200)
-    })
-
-    expect drill.person("bo").status is :needs_help
-    expect calls_of(drill.ann).is_empty() and calls_of(drill.cy) == ["di", "ed"]
+    changes = five_changes(drill)
+    expect_outcome(drill, in_each_order(5, i => changes[i].0.post_call(changes[i].1)))
   })
+}
+
+test "when they arrive at once, own answers stand and each missing person has one caller" {
+  play(() => {
+    drill = Drill()
+    changes = five_changes(drill)
+    expect_outcome(drill, at_once(5, i => changes[i].0.post_call(changes[i].1)))
+  })
+}
+
+// Sets the drill up for them, and returns who is to send each.
+fn five_changes(drill: Drill) -> List<(TestClient, ExportCall<()>)> {
+  drill.volunteer(drill.ann)
+  drill.answer(drill.cy, :can_work)
+  [
+    (drill.ann, Server.calling.record(drill.id, drill.id_of("bo"), :can_work, "")),
+    (drill.bo, Server.check_in.answer(drill.id, :needs_help)),
+    (drill.cy, Server.check_in.set_can_call(drill.id, true)),
+    (drill.ann, Server.calling.record(drill.id, drill.id_of("di"), :no_answer, "")),
+    (drill.ann, Server.check_in.answer(drill.id, :needs_help)),
+  ]
+}
+
+fn expect_outcome(drill: Drill, replies: [Reply]) {
+  expect replies.all(reply => reply.status() == 200)
+  expect drill.person("bo").status is :needs_help
+  expect calls_of(drill.ann).is_empty() and calls_of(drill.cy) == ["di", "ed"]
 }
 
 test "a call is recorded once, even if the server crashes or its disk fails" {

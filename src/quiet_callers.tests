@@ -251,11 +251,12 @@ test "time that ran out while the server was down counts, whatever reaches it fi
 
     kill()
     wait(20m)
+    between_tries = each(1ms, 2ms, 3ms, 5ms)
     simulate(only: [], () => {
       _ = tasks.all(
         () => start([]),
         () => {
-          while drill.ann.post_call(late_action).end is not :status(200) { wait(1ms) }
+          while drill.ann.post_call(late_action).end is not :status(200) { wait(between_tries) }
         },
       )
 

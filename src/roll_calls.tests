@@ -1,8 +1,8 @@
-import tasks
 import server/scenarios { TestClient }
 import ./account { joined, signed_in }
 import ./main { play }
 import ./people { invited }
+import ./races { at_once }
 import ./staff { record_for }
 import ./board
 import ./check_in
@@ -28,12 +28,9 @@ test "of two planners who start a roll call at once, one succeeds" {
   play(() => {
     _ = joined("ann")
     planners = [signed_in("admin"), invited("pat").0]
-    simulate(only: [], () => {
-      replies =
-        tasks.map_index(2, i => planners[i].post_call(Server.roll_calls.start(:earthquake, "")))
-      expect replies.count(reply => reply.status() == 200) == 1
-      expect replies.count(reply => reply.contains("has already started a roll call")) == 1
-    })
+    replies = at_once(2, i => planners[i].post_call(Server.roll_calls.start(:earthquake, "")))
+    expect replies.count(reply => reply.status() == 200) == 1
+    expect replies.count(reply => reply.contains("has already started a roll call")) == 1
   })
 }
 

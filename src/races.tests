@@ -1,0 +1,95 @@
+// People acting at once. A scene is too long for `simulate` to try more than a dozen or so orders,
+// but it tries that many for each choice of `each`. So these choose who is late, and by how much.
+import calls { Seen }
+import tasks
+import server/scenarios { Reply, move_clock, wait }
+import ./calling
+import ./check_in
+import ./drill { Drill, calls_of }
+import ./follow_up { case_of }
+import ./history
+import ./main { play }
+import ./roll_calls { start_drill }
+
+with scenarios
+
+// Makes `count` calls at the same time, and returns their replies.
+pub fn at_once(count: Int, send: concurrent fn(Int) -> Reply) -> List<Reply> {
+  (late, delay) = (each(0..count), each(0ms, 2ms, 8ms))
+  simulate(only: [], () => tasks.map_index(count, i => {
+    if i == late { wait(delay) }
+    send(i)
+  }))
+}
+
+// Makes them one after another. Changes are saved one at a time, so every race ends as one of these
+// orders does.
+pub fn in_each_order(count: Int, send: fn(Int) -> Reply) -> List<Reply> {
+  var left = List.filled_by(count, i => i), replies = List<Reply>()
+  while not left.is_empty() { replies.push(send(left.remove(each(0..left.size)))) }
+  replies
+}
+
+test "a call for help that races with the end of the drill either stops it, or is refused" {
+  play(() => {
+    drill = Drill()
+    seen = Seen.of(drill.board().loose_ends)
+    replies = at_once(3, i => match i {
+      0 => drill.bo.post_call(Server.check_in.answer(drill.id, :needs_help))
+      1 => drill.planner.post_call(Server.roll_calls.end(seen))
+      else => drill.planner.post_call(Server.roll_calls.start(:earthquake, ""))
+    })
+
+    if replies[0].status() == 200 {
+      expect replies[1].contains("changed_elsewhere") and replies[2].contains("already started")
+      expect drill.board().roll_call.id == drill.id and drill.person("bo").status is :needs_help
+    } else {
+      expect replies[0].contains("That roll call has ended") and replies[1].status() == 200
+      if replies[2].status() != 200 { _ = start_drill(drill.planner) }
+      expect drill.board().total.missing == 5
+      expect drill.planner.send(Server.history.one(drill.id)).board.total.missing == 5
+    }
+  })
+}
+
+test "a call for help outlasts a colleague's and a planner's “safe” that race with it" {
+  play(() => {
+    drill = Drill()
+    drill.volunteer(drill.ann)
+    drill.volunteer(drill.bo)
+    drill.record(drill.bo, "cy", :cannot_work)
+    (cy, seen) = (drill.id_of("cy"), case_of(drill, "cy"))
+    replies = at_once(3, i => match i {
+      0 => drill.ann.post_call(Server.calling.record(drill.id, cy, :needs_help, ""))
+      1 => drill.bo.post_call(Server.calling.record(drill.id, cy, :can_work, ""))
+      else => drill.planner.post_call(Server.follow_up.record(seen, :can_work, ""))
+    })
+
+    expect replies[0].status() == 200 and replies[1].status() == 200
+    expect replies[2].status() == 200 or replies[2].contains("changed_elsewhere")
+    expect drill.person("cy").status is :needs_help and drill.person("cy").source == "ann"
+  })
+}
+
+test "a caller who acts just as their time runs out is either kept on in full, or taken off" {
+  play(() => {
+    drill = Drill()
+    drill.volunteer(drill.ann)
+    move_clock(15m - 5s)
+    wait(5s - each(5ms, 8ms, 10ms, 12ms, 15ms, 20ms, 30ms))
+    simulate(only: [], () => drill.ann.send(Server.check_in.send_note(drill.id, "Still here")))
+    wait(5s)
+
+    lines = drill.planner.send(Server.follow_up.file(drill.id, drill.id_of("ann"))).timeline
+    if drill.person("ann").is_caller {
+      expect lines[1..].map(it => it.text) == ["Sent a note"]
+      move_clock(14m + 45s)
+      wait(3s)
+      expect calls_of(drill.ann) == ["bo", "cy", "di", "ed"]
+    } else {
+      expect lines[1..].map(it => it.text)
+        == ["Went quiet, so their calls were passed on", "Sent a note"]
+      expect calls_of(drill.ann).is_empty()
+    }
+  })
+}
