@@ -1,9 +1,9 @@
 import test_tabs
-import server/scenarios { Checkpoint, checkpoint, wait }
+import server/scenarios { Checkpoint, checkpoint, set_peer, wait }
 import ./account { joined, signed_in }
 import ./drill { Drill }
 import ./main { play }
-import ./roll_calls { end_roll_call }
+import ./roll_calls { end_roll_call, start_drill }
 
 with scenarios
 
@@ -30,6 +30,22 @@ test "the mail for an earthquake has the planner's message, and doesn't say that
     _ = joined("ann")
     since = checkpoint()
     _ = signed_in("admin").send(Server.roll_calls.start(:earthquake, "Stay home."))
+    expect mail_counts(since, ["ann"]) == [1]
+    expect since.outgoing_calls("MAIL ann@example.com")[0].body.starts_with("Stay home.")
+  })
+}
+
+test "mail that couldn't be sent in the drill is dropped, and isn't sent in the earthquake" {
+  play(() => {
+    (planner, _) = (signed_in("admin"), joined("ann"))
+    set_peer("smtp", :down)
+    drill = start_drill(planner)
+    wait(10s)
+    end_roll_call(planner, drill)
+    _ = planner.send(Server.roll_calls.start(:earthquake, "Stay home."))
+    since = checkpoint()
+    set_peer("smtp", :ok)
+    wait(15m)
     expect mail_counts(since, ["ann"]) == [1]
     expect since.outgoing_calls("MAIL ann@example.com")[0].body.starts_with("Stay home.")
   })
