@@ -10,7 +10,7 @@ import ./account { Me }
 import ./calling { CallList }
 import ./check_in { Listing, Standing }
 import ./entry { Answer, Calling, Entry, Report }
-import ./state { Account, Employee, Event, State }
+import ./state { Account, Employee, Event, is_same_address, State }
 
 // Add a field for each new query that an employee may call.
 data Replies { me: Me, listing: Listing?, standing: Standing?, calls: CallList }
@@ -121,8 +121,4 @@ pub fn account_is_hidden(edit db: State, user: User, id: Text, other: Account) -
 
   after = replies(user, db)
   proof_only(identical(before, after))
-}
-
-fn is_same_address(a: Email?, b: Email?) -> Bool {
-  a is some(first) and b is some(second) and "{first}" == "{second}"
 }

@@ -17,6 +17,13 @@ pub State is saved_state.Stored {
     only_own_account = accounts.all_changes(before.accounts, (id, _, _) => id == tx.user_id)
     tx.guard_rule("only a planner sets up someone else's account", is_planner or only_own_account)
 
+    // Its address says which employee an account can answer for.
+    same_address = accounts.all_changes(before.accounts, (_, old_account, account) => {
+      old_account is none or account is none or old_account?.email == account?.email
+    })
+
+    tx.guard_rule("an account keeps its address", same_address)
+
     list_is_planners = branches.all_changes(before.branches, (_, _, _) => is_planner)
       and staff.all_changes(before.staff, (_, _, _) => is_planner)
       and phones.all_changes(before.phones, (_, _, _) => is_planner)

@@ -102,10 +102,14 @@ pub fn State.branch_name(self, id: Str) -> Text {
   @branches.get(id)?.name else panic("a branch that has staff isn't deleted")
 }
 
+pub fn is_same_address(a: Email?, b: Email?) -> Bool {
+  a is some(first) and b is some(second) and "{first}" == "{second}"
+}
+
 // Returns the id of the employee who has this address.
 pub fn State.employee_at(self, address: Email) -> Text? {
   claim every id: Text {
-    (result == id) == (@staff.row(id)?.email is some(listed) and "{listed}" == "{address}")
+    (result == id) == is_same_address(@staff.row(id)?.email, address)
   }
 
   (id, _) = try @staff.find(it => it.email, "{address}")
@@ -114,6 +118,10 @@ pub fn State.employee_at(self, address: Email) -> Text? {
 
 // Returns the id of the employee whose account this is.
 pub fn State.employee_of(self, account_id: Str) -> Text? {
+  claim every id: Text {
+    (result == id) == is_same_address(@staff.row(id)?.email, @accounts.row(account_id)?.email)
+  }
+
   @employee_at((try @accounts.get(account_id)).email)
 }
 

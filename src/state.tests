@@ -84,6 +84,13 @@ test "only a planner sets up someone else's account" {
     == "only a planner sets up someone else's account"
 }
 
+test "an account keeps its address" {
+  renamed = Account { ..account("ann"), name: "Annie" }
+  expect broken_rule("ann", db => db.accounts.put("ann", renamed)) == ""
+  expect broken_rule(each("ann", "pat"), db => db.accounts.put("ann", account("bo")))
+    == "an account keeps its address"
+}
+
 test "only a planner changes the branches or the staff" {
   rule = "only a planner changes the branches or the staff"
   smaller = Branch { name: "Petone", needed: 1 }
