@@ -7,7 +7,7 @@ import ./calling
 import ./check_in
 import ./drill { Drill, calls_of }
 import ./main { play }
-import ./races { at_once, in_each_order }
+import ./orders { at_once, in_each_order }
 import ./staff { Details, record_for }
 
 with scenarios

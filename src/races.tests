@@ -1,34 +1,16 @@
-// People acting at once. A scene is too long for `simulate` to try more than a dozen or so orders,
-// but it tries that many for each choice of `each`. So these choose who is late, and by how much.
+// People acting at once. board.tests, roll_calls.tests and quiet_callers.tests have more.
 import calls { Seen }
-import tasks
-import server/scenarios { Reply, move_clock, wait }
+import server/scenarios { move_clock, wait }
 import ./calling
 import ./check_in
 import ./drill { Drill, calls_of }
 import ./follow_up { case_of }
 import ./history
 import ./main { play }
+import ./orders { at_once }
 import ./roll_calls { start_drill }
 
 with scenarios
-
-// Makes `count` calls at the same time, and returns their replies.
-pub fn at_once(count: Int, send: concurrent fn(Int) -> Reply) -> List<Reply> {
-  (late, delay) = (each(0..count), each(0ms, 2ms, 8ms))
-  simulate(only: [], () => tasks.map_index(count, i => {
-    if i == late { wait(delay) }
-    send(i)
-  }))
-}
-
-// Makes them one after another. Changes are saved one at a time, so every race ends as one of these
-// orders does.
-pub fn in_each_order(count: Int, send: fn(Int) -> Reply) -> List<Reply> {
-  var left = List.filled_by(count, i => i), replies = List<Reply>()
-  while not left.is_empty() { replies.push(send(left.remove(each(0..left.size)))) }
-  replies
-}
 
 test "a call for help that races with the end of the drill either stops it, or is refused" {
   play(() => {

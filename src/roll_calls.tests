@@ -1,8 +1,8 @@
 import server/scenarios { TestClient }
 import ./account { joined, signed_in }
 import ./main { play }
+import ./orders { at_once }
 import ./people { invited }
-import ./races { at_once }
 import ./staff { record_for }
 import ./board
 import ./check_in
