@@ -87,6 +87,8 @@ export mutation record(
     entry.is_urgent()
   }
 
+  claim if succeeds { keeps_others_calls_for_help(old db, db, id, tx.user_id) }
+
   // After "No answer", the call leaves their list.
   claim if succeeds and outcome is :no_answer and (old db).employee_of(tx.user_id) is some(own) {
     db.caller_of(id) != own
@@ -101,8 +103,15 @@ export mutation record(
 
 export mutation take_back(edit db: State, edit tx: Tx, roll_call_id: Text, id: Text) {
   claim (old db).is_open(roll_call_id) or (fails and identical(db, old db))
+  claim if succeeds { keeps_others_calls_for_help(old db, db, id, tx.user_id) }
 
   caller_id = access.caller_id(db, tx, roll_call_id, id)
   db.take_back_report(edit tx, id, copy tx.user_id, by: account.name_of(db, tx.user_id))
   db.hear_from(caller_id, tx.now)
+}
+
+// The rule for every change has to let a planner off, but on this page they're a colleague too.
+spec fn keeps_others_calls_for_help(before: State, after: State, id: Str, user_id: Str) -> Bool {
+  before.roll.row(id)?.has_call_for_help_besides(user_id) != true
+    or after.roll.row(id)?.is_urgent() == true
 }
