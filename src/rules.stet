@@ -1,5 +1,5 @@
 // The rules that every change has to follow, whichever mutation, job or sign-up made it. If one is
-// broken, nothing is saved. state.tests breaks each on purpose.
+// broken, nothing is saved. state.tests breaks on purpose each one that has a name.
 part of state
 
 pub State is saved_state.Stored {
@@ -14,6 +14,7 @@ pub State is saved_state.Stored {
 
     is_planner = roles.is_planner(tx.role)
 
+    // ## Accounts and the staff list
     only_own_account = accounts.all_changes(before.accounts, (id, _, _) => id == tx.user_id)
     tx.guard_rule("only a planner sets up someone else's account", is_planner or only_own_account)
 
@@ -30,6 +31,7 @@ pub State is saved_state.Stored {
     kept_list = tx.keeps_rule("only a planner changes the branches or the staff", list_is_planners)
     proved require kept_list
 
+    // ## Starting and ending a roll call
     is_same_roll_call = roll_call == before.roll_call
     kept_start =
       tx.keeps_rule("only a planner starts or ends a roll call", is_planner or is_same_roll_call)
@@ -74,6 +76,7 @@ pub State is saved_state.Stored {
     kept_roll = tx.keeps_rule("nobody drops out of a roll call", nobody_dropped)
     proved require kept_roll
 
+    // ## Whose word counts
     own_id = before.employee_of(tx.user_id)
     answers_are_own = roll.all_changes(before.roll, (id, old_entry, new_entry) => {
       entry = new_entry else return true
@@ -128,6 +131,7 @@ pub State is saved_state.Stored {
     kept_signed = tx.keeps_rule("nobody reports as someone else", reports_are_signed)
     proved require kept_signed
 
+    // ## Who phones whom
     tries_stay = roll.all_changes(before.roll, (_, old_entry, entry) => {
       (earlier, tried_by) = (old_entry?.tried_by else [], entry?.tried_by else [])
       is_planner or tried_by == earlier or (own_id is some(own) and tried_by == earlier + [own])
@@ -157,6 +161,7 @@ pub State is saved_state.Stored {
         or (identical(roll, before.roll) and identical(assignees, before.assignees))
     }
 
+    // ## A caller's time
     fresh_due = tx.now + 15m
     time_runs_on = assignees.all_changes(before.assignees, (_, _, assignee) => {
       some(:caller(call)) = assignee else return true
@@ -189,6 +194,7 @@ pub State is saved_state.Stored {
       tx.keeps_rule("only a planner takes off a caller who isn't overdue", stay_until_due)
     proved require kept_callers
 
+    // ## What stays as it is
     addresses_stay = staff.all_changes(before.staff, (id, old_employee, employee) => {
       old_employee is none
         or employee is none
@@ -234,15 +240,14 @@ pub State is saved_state.Stored {
     proved require kept_enrolled
 
     // The board picks out a branch's people by their entries.
-    at_own_branch = roll.all_changes(before.roll, (id, old_entry, entry) => {
+    entries_match = roll.all_changes(before.roll, (id, old_entry, entry) => {
       old_entry?.branch_id == entry?.branch_id or after.is_at_own_branch(id)
     })
-      and staff.all_changes(
-        before.staff,
-        (id, _, _) => roll_call is none or after.is_at_own_branch(id),
-      )
 
-    kept_places = checks.keeps_rule("everyone is counted at their own branch", at_own_branch)
+    staff_match =
+      roll_call is none or staff.all_changes(before.staff, (id, _, _) => after.is_at_own_branch(id))
+    kept_places =
+      checks.keeps_rule("everyone is counted at their own branch", entries_match and staff_match)
     proved require kept_places
 
     // A change to someone's entry bears on their own call, and on those that they have to make.
