@@ -146,6 +146,7 @@ pub fn State.caller_of(self, id: Str) -> Text? {
 // When this caller will be taken off as quiet, or none if they have no calls.
 pub fn State.due_of(self, caller_id: Str) -> Moment? {
   claim sharing.is_soonest_due(@assignees.all().to_map(), caller_id, result)
+  claim if result is some(due) { @has_call_due(caller_id, due) }
   claim every _, assignee in @assignees.contents() {
     if assignee is :caller(call) and call.caller_id == caller_id {
       result is some(due) and due <= call.due
@@ -248,6 +249,9 @@ pub fn State.share_calls(edit self, now: Moment) {
 // the calls, and gives them the full time for theirs.
 pub fn State.hear_from(edit self, id: Str, now: Moment) {
   claim @is_shared_fairly()
+  claim every _, assignee in @assignees.contents() {
+    if assignee is :caller(call) and call.caller_id == id { call.due == sharing.due_after(now) }
+  }
 
   @share_calls(now)
   spec shared = @assignees.contents()
