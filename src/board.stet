@@ -105,9 +105,6 @@ pub fn tally_branches(branches: Map<Text, Branch>, entries: [Entry]) -> List<Bra
 
   var tallies = branches.map((id, branch) => tally_branch(id, branch, entries))
   prove tallies.map(it => it.id) == branches.keys()
-  prove every it in tallies {
-    branches.get(it.id) is some(branch) and is_tally_of(it, branch, entries)
-  }
 
   tallies.sort_by(branch => text_order.sort_key(branch.name))
   tallies

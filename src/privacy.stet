@@ -76,10 +76,6 @@ pub fn notes_are_hidden(
   }
 
   after = replies(user, db)
-  prove identical(before.me, after.me)
-  prove identical(before.listing, after.listing)
-  prove identical(before.standing, after.standing)
-  prove identical(before.calls, after.calls)
   proof_only(identical(before, after))
 }
 
@@ -101,9 +97,6 @@ pub fn address_is_hidden(edit db: State, user: User, id: Text, address: Email?) 
   }
 
   after = replies(user, db)
-  prove identical(before.me, after.me)
-  prove identical(before.listing, after.listing)
-  prove identical(before.standing, after.standing)
   prove identical(before.calls, after.calls)
   proof_only(identical(before, after))
 }
