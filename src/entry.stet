@@ -90,7 +90,8 @@ pub fn Entry.is_missing(self) -> Bool {
 }
 
 pub fn Entry.is_available_caller(self) -> Bool {
-  claim if result { @calling is :yes and @status() is :can_work | :cannot_work }
+  claim result
+    == (@calling is :yes and @answer is not none and @status() is :can_work | :cannot_work)
 
   @calling is :yes and @answer is some(answer) and answer.condition is not :needs_help
 }

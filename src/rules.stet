@@ -134,7 +134,9 @@ pub State is saved_state.Stored {
     // ## Who phones whom
     tries_stay = roll.all_changes(before.roll, (_, old_entry, entry) => {
       (earlier, tried_by) = (old_entry?.tried_by else [], entry?.tried_by else [])
-      is_planner or tried_by == earlier or (own_id is some(own) and tried_by == earlier + [own])
+      is_planner
+        or tried_by == earlier
+        or (own_id is some(own) and not earlier.has(own) and tried_by == earlier + [own])
     })
 
     kept_tries = tx.keeps_rule("a caller adds only their own try, and clears none", tries_stay)

@@ -124,7 +124,6 @@ fn Plan.for_callers(roll: Map<Text, Entry>, dues: Map<Text, Moment>, now: Moment
   }
 
   claim result.calls.is_empty()
-
   claim every id, caller in result.callers { caller.due == (dues.get(id) else due_after(now)) }
 
   var callers = Map<Text, Caller>()
@@ -288,6 +287,7 @@ fn Plan.assignees(self, missing: Map<Text, Entry>) -> Map<Text, Assignee> {
   assignees
 }
 
+// If no call is worth giving out or moving, then they're fairly shared.
 proof fn settled_is_fair(
   plan: Plan,
   roll: Map<Text, Entry>,

@@ -313,13 +313,15 @@ fn set_tries(edit db: State, tried_by: List<Text>) {
 test "a caller adds only their own try, and clears none" {
   var before = sample_state()
   set_tries(edit before, ["di"])
+  rule = "a caller adds only their own try, and clears none"
+  expect broken_rule("di", before: before, db => set_tries(edit db, ["di", "di"])) == rule
   expect broken_rule("ann", before: before, db => set_tries(edit db, ["di", "ann"])) == ""
   expect broken_rule("pat", before: before, db => set_tries(edit db, [])) == ""
   expect broken_rule(
     "ann",
     before: before,
     db => set_tries(edit db, each([], ["ann"], ["di", "bo"])),
-  ) == "a caller adds only their own try, and clears none"
+  ) == rule
 }
 
 test "those on record as asked are those who were given the call" {
