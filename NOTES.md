@@ -60,8 +60,8 @@ The roll call:
 - "Help is on its way" is cleared by each new answer, or report of needing help, so that it's seen afresh.
 - Someone who is added during a roll call joins it. Nobody can be removed from the list during one, and
   the email address of someone who has answered can't be changed until it ends.
-- An account belongs to the person on the list who has its email address. Someone with no address can
-  only be phoned.
+- An account belongs to the person on the list who has its email address, and an account's address never
+  changes. Someone with no address can only be phoned.
 - A branch that has staff can't be deleted, and no two branches share a name.
 - A planner can end a roll call while people are missing or need help, after being told how many.
   It's refused if who needs help has changed since they looked.

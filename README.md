@@ -13,32 +13,48 @@ A staff roll call for a bank. A planner lists the staff by branch, and starts a 
 It needs Node 22.15 or later. To check it, run `stet prove --thorough` and `stet test --thorough --scripts`, which also use Chromium and Python.
 
 ## What's proved, and what's tested
-Proved for every change that the server can make (src/rules.stet), and also checked as each is saved:
+The proofs are about calls that return, and take the store's and the server library's word for what they do. None is about the page.
+
+### Proved for every change that the server can make
+These are in src/rules.stet. All but the second are also checked as each change is saved.
 - Each missing person is assigned to exactly one available caller or to the planner, and nobody else is assigned. So nobody who needs help has calls to make, or is on a list.
-- Only the account that has a person's address can answer or volunteer for them, and that address can't be changed once they've answered. Until then, a planner is trusted to list the right one. Finding the person from the account is only tested.
-- Only a planner, or someone who is on record as having been given the call, can report on another person. Keeping that record is only tested.
+- Every change to the roll or the lists leaves the calls fairly shared (src/fairness.stet). Nobody has more than five. None is with a caller who has tried that person, or with any caller once three have. The planner has only those that no caller can take, and an unopened call isn't on a list that's two longer than another it could join.
+- A caller adds only their own try, and only a planner clears tries.
+- Only the account that has a person's address can answer or volunteer for them, and that address can't be changed once they've answered. Until then, a planner is trusted to list the right one.
+- Only a planner, or someone on record as asked, can report on another person. A caller goes on that record when they're given the call and at no other time, and stays on it until the roll call ends.
+- Nobody can report as someone else, or as a planner if they aren't one. Only a planner can remove another's report, apart from the person's own answer, which clears them all.
+- No colleague's change hides another's call for help, whether it's a first report, a later one or taking one back.
 - A caller's deadline is set to 15 minutes ahead when their list stops being empty. A call that joins the list later takes that deadline, and only a change that the caller makes can restart it.
 - A change that an employee makes to a roll call leaves them a full 15 minutes. That's only tested for a caller who is also a planner, and for volunteering when they already have.
-- Before a caller's deadline, or while their list is empty, only they or a planner can take them off calls. That they are taken off when it comes is only tested.
-- Everyone on the staff list is in the open roll call, and nobody drops out of it.
+- Before a caller's deadline, or while their list is empty, only they or a planner can take them off calls.
+- Everyone on the staff list is in the open roll call, at the branch that the list gives, and nobody drops out of it.
 - Only a planner changes the staff or the branches, or starts or ends a roll call.
-- A past roll call, or a line in a timeline, is never changed or removed.
+- A roll call starts only once the last has ended, with an id of its own and nothing known of anyone. It's filed with everyone's entry as it stood.
+- A past roll call, or a line in a timeline, is never changed or removed. Lines are only added to the open roll call.
 
-Proved of the functions that decide (src/entry.stet, src/tally.stet and src/access.stet):
-- Whoever has answered has the status that they gave, whatever is reported.
-- A new report that someone needs help either counts, or puts their own answer in doubt. Another colleague's first report can't undo one that counts. That their later ones can't is only tested.
-- A branch can open exactly when enough people are safe and can come in, and never thanks to someone who needs help or is missing. Picking out each branch's people is only tested.
-- The function that gives an employee phone numbers gives only their own, and those of people who are on their list now. The compiler checks that only it and two others in that file can open a private row.
+### Proved of today's functions
+A query or a mutation that's added later needs its own claims.
+- **Whose word counts** (src/entry.stet). Whoever has answered has the status that they gave, whatever is reported. A report of needing help either counts or puts their own answer in doubt, until its reporter, a planner or a new answer ends it. A planner who is making calls can't hide one from their check-in page.
+- **Valid requests are accepted** (src/check_in.stet, src/calling.stet). Anyone in the open roll call can answer, and that answer is saved. Whoever was asked can record a call. After "Needs help" the person is marked urgent, and after "No answer" the call leaves that caller. That other requests are accepted is only tested.
+- **Roll calls are kept apart.** Each mutation that names a roll call changes nothing unless that one is open. That the page names the one that it showed, and that an ended one's mail is dropped, are only tested.
+- **The board** (src/board.stet, src/history.stet). Open or past, it lists each branch once, and counts that branch's own people who can come in and who need help. It says "can open" exactly when enough can come in, so never thanks to someone who needs help or is missing. Its other figures, and those in the list of past roll calls, are only tested.
+- **Quiet callers** (src/quiet_callers.stet). One step takes off every overdue caller and nobody else, and leaves no call past its deadline. The server runs it before it takes requests, and every call's deadline is in the index that wakes it. That it does wake on time is only tested. An action that lands just after a deadline, before the step has run, keeps its caller on.
+- **Secrets** (src/privacy.stet). The four queries that are open to employees give the same reply whatever a colleague answered, whatever others reported or noted of them, and whatever their address is. That leaves the lists of calls as they are: a caller may still guess, from theirs changing, that someone has volunteered or stopped. That no other query lets an employee in, and that a mutation's refusal gives nothing away, are only tested.
+- **Phone numbers** (src/access.stet). The function that gives an employee phone numbers gives only their own, and those of people who are on their list now. The compiler checks that only it and two others in that file can open a private row.
 
-Only tested:
-- That calls do go to callers, evenly and at most five each, and move on after "No answer" or a quiet 15 minutes, even if those ran out while the server was down. Who goes quiet is also compared with a model, on generated drills.
-- That an employee isn't sent a colleague's answer, notes or address. A caller may still guess, from their list getting shorter, that someone has volunteered.
-- Screens that are out of date, late answers to a drill, people acting at once, lost replies, crashes and restarts.
+### Only checked as each change is saved
+- Only a planner sets up someone else's account, and an account's address never changes.
+
+### Only tested
+- That a call stays with a caller who has opened it, that the same branch is preferred, and that sharing out always finishes.
+- That calls move on after a quiet 15 minutes, even if those ran out while the server was down. Who goes quiet is also compared with a model, on generated drills.
+- People acting at once. Six races are each simulated about 80 to 180 times, which is a sample of their orders. Five changes that bear on each other are also sent in all 120 orders.
+- Screens that are out of date, lost replies, crashes and restarts.
 - Joining, mail, pasting, and all that the page shows.
 - A roll call of 3,000 people and 60 callers on the built server (test/large_bank.py). Thousands of open pages haven't been tried.
 
 ## The code
-Start at src/entry.stet, which says whose word counts, and src/sharing.stet, which shares out the calls. src/state.stet and its parts have what's saved. The other files in src/ export what the screens in site/src/ call.
+Start at src/entry.stet, which says whose word counts, and src/sharing.stet, which shares out the calls. src/state.stet and its parts have what's saved. src/fairness.stet and src/privacy.stet are only for proofs. The other files in src/ export what the screens in site/src/ call.
 
 The page uses Stet's look, data_table, tree_view, dialog, tabs, menus, toasts and icons. It leaves out uploads, since a staff list is pasted and no file is kept, and combobox, since a plain select is enough to pick a branch.
 
