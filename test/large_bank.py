@@ -51,8 +51,11 @@ def sign_in(email):
 
 
 def mailed_code(email):
+    # A mail is logged a line at a time, and another core's lines, such as the audit's, can come
+    # between them. So this reads only the mail's own lines, and only those that are complete.
     with open("server.log") as log:
-        found = re.search(rf'"{email}": "Your code to join"\n.* (\S+)\n', log.read())
+        mail = "".join(re.findall(r"^\S+ mail: (.*\n)", log.read(), re.MULTILINE))
+    found = re.search(rf'"{re.escape(email)}": "Your code to join"\n +(\S+)\n', mail)
     return found and found[1]
 
 
