@@ -51,6 +51,19 @@ test "mail that couldn't be sent in the drill is dropped, and isn't sent in the 
   })
 }
 
+test "however the relay fails or refuses, the alarm is sent once it takes mail again" {
+  play(() => {
+    (planner, _) = (signed_in("admin"), joined("ann"))
+    set_peer("smtp", each(:down, :drop, :status(451), :status(550), :status(552), :status(554)))
+    _ = planner.send(Server.roll_calls.start(:earthquake, ""))
+    wait(10s)
+    since = checkpoint()
+    set_peer("smtp", :ok)
+    wait(15m)
+    expect mail_counts(since, ["ann"]) == [1]
+  })
+}
+
 test "a planner asks those who haven't joined to do so" with test_tabs {
   play(() => {
     drill = Drill()
