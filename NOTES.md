@@ -67,8 +67,8 @@ The roll call:
   It's refused if who needs help has changed since they looked.
 - A planner's action on a person is refused if that person's timeline has a line that they haven't seen.
 - Email is the only alarm that the app sends. Whoever doesn't see it is phoned.
-- Someone who is added, or gets a new address, during a roll call is emailed too. Mail that's still unsent
-  when it ends is dropped.
+- Someone who is added, or gets a new address, during a roll call is emailed too. Mail that fails or is
+  refused is tried again until the roll call ends, and is then dropped.
 - A paste adds everyone or nobody. It skips a row that has a listed person's name, along with their phone
   number or address. It refuses a column that it doesn't know, and never changes an existing branch.
 - Someone who is removed from the list keeps their account, which then shows nothing. A planner stays one

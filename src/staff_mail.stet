@@ -58,7 +58,9 @@ pub fn send_alerts() {
     return
   }
 
-  Alerts {}.run_calls(database, :one_peer, job => {
+  // A relay may word a sending limit or a full mailbox as a final refusal. So an alarm is tried
+  // until its roll call ends.
+  Alerts {}.run_calls(database, :one_peer, options: jobs.Options { give_up: :not_ever }, job => {
     roll_call = database.state().roll_call else return
     send(mailer, job.value, alert_letter(roll_call, "{site_url}/check-in"))
   })
