@@ -1,6 +1,6 @@
 import tasks
 import test_tabs { css }
-import server/scenarios { kill, move_clock, start, wait }
+import server/scenarios { kill, move_clock, set_disk_fault, start, wait }
 import ../share/status { Condition, Outcome }
 import ./account { joined_at, signed_in }
 import ./branches { add_branch }
@@ -263,6 +263,33 @@ test "time that ran out while the server was down counts, whatever reaches it fi
       wait(5s)
       expect went_quiet(drill, "ann")
     })
+  })
+}
+
+test "time that ran out counts, even if the caller's action gets in ahead of the job" {
+  play(() => {
+    drill = drill_of_seven()
+    drill.record(drill.ann, "bo", :can_work)
+    late_action = each(
+      Server.check_in.send_note(drill.id, "Back again"),
+      Server.check_in.answer(drill.id, :cannot_work),
+      Server.calling.record(drill.id, drill.id_of("cy"), :can_work, ""),
+      Server.calling.take_back(drill.id, drill.id_of("bo")),
+    )
+
+    // The job is late if the machine was paused, or if its step couldn't be saved.
+    if each(true, false) {
+      move_clock(40m)
+    } else {
+      wait(14m)
+      set_disk_fault(:full)
+      wait(2m)
+      set_disk_fault(:ok)
+    }
+
+    drill.ann.send(late_action)
+    wait(5s)
+    expect went_quiet(drill, "ann") and calls_of(drill.ann).is_empty()
   })
 }
 
