@@ -174,6 +174,16 @@ pub State is saved_state.Stored {
     kept_time = tx.keeps_rule("only an action or a first call starts a caller's time", time_runs_on)
     proved require kept_time
 
+    // The job that takes a caller off may be late, so this doesn't count on it.
+    time_stays_up = assignees.all_changes(before.assignees, (_, _, assignee) => {
+      some(:caller(call)) = assignee else return true
+      due = before.due_of(call.caller_id) else return true
+      due > tx.now or call.due == due
+    })
+
+    kept_up = tx.keeps_rule("a caller whose time is up gets no more", time_stays_up)
+    proved require kept_up
+
     // This can't tell a planner's check-in from their work on the board, which isn't an action.
     has_acted = tx.user_id != ""
       and not is_planner

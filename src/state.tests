@@ -347,6 +347,14 @@ test "only an action or a first call starts a caller's time" {
   expect broken_rule("pat", at: at, db => give_calls(edit db, "bo", at + each(1m, 16m))) == rule
 }
 
+test "a caller whose time is up gets no more" {
+  (in_time, late) = (now + 15m - 1ms, now + each(15m, 40m))
+  expect broken_rule("ann", at: in_time, db => give_calls(edit db, "ann", in_time + 15m)) == ""
+  expect broken_rule("ann", at: late, db => take_off_ann(edit db)) == ""
+  expect broken_rule("ann", at: late, db => give_calls(edit db, "ann", late + 15m))
+    == "a caller whose time is up gets no more"
+}
+
 fn give_calls(edit db: State, caller_id: Str, due: Moment) {
   for id in ["cy", "di"] { give_call(edit db, id, caller_id, due: due) }
 }
