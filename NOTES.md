@@ -50,6 +50,8 @@ The roll call:
 - The 15 minutes run from the later of the caller's own last action, and when their list last stopped
   being empty. Calls that join or leave it give no more time, and a list whose last call is replaced in
   the same change was never empty. A caller with an empty list is never taken off for being quiet.
+- An action that comes after the 15 minutes doesn't keep a caller on. What they answer or report is
+  still saved.
 - An action is anything that they save on their check-in page: volunteering, answering, sending a note,
   opening a call, recording one, or taking back a report. Having the page open isn't one, nor is anything
   that's refused, nor anything that someone else does, nor a planner's own work on the board.

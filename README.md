@@ -24,7 +24,7 @@ These are in src/rules.stet. All but the second are also checked as each change 
 - Only a planner, or someone on record as asked, can report on another person. A caller goes on that record when they're given the call and at no other time, and stays on it until the roll call ends.
 - Nobody can report as someone else, or as a planner if they aren't one. Only a planner can remove another's report, apart from the person's own answer, which clears them all.
 - No colleague's change hides another's call for help, whether it's a first report, a later one or taking one back.
-- A caller's deadline is set to 15 minutes ahead when their list stops being empty. A call that joins the list later takes that deadline, and only a change that the caller makes can restart it.
+- A caller's deadline is set to 15 minutes ahead when their list stops being empty. A call that joins the list later takes that deadline, and only a change that the caller makes before it can restart it.
 - A change that an employee makes to a roll call leaves them a full 15 minutes. That's only tested for a caller who is also a planner, and for volunteering when they already have.
 - Before a caller's deadline, or while their list is empty, only they or a planner can take them off calls.
 - Everyone on the staff list is in the open roll call, at the branch that the list gives, and nobody drops out of it.
@@ -38,7 +38,7 @@ A query or a mutation that's added later needs its own claims.
 - **Valid requests are accepted** (src/check_in.stet, src/calling.stet). Anyone in the open roll call can answer, and that answer is saved. Whoever was asked can record a call. After "Needs help" the person is marked urgent, and after "No answer" the call leaves that caller. That other requests are accepted is only tested.
 - **Roll calls are kept apart.** Each mutation that names a roll call changes nothing unless that one is open. That the page names the one that it showed, and that an ended one's mail is dropped, are only tested.
 - **The board** (src/board.stet, src/history.stet). Open or past, it lists each branch once, and counts that branch's own people who can come in and who need help. It says "can open" exactly when enough can come in, so never thanks to someone who needs help or is missing. Its other figures, and those in the list of past roll calls, are only tested.
-- **Quiet callers** (src/quiet_callers.stet). One step takes off every overdue caller and nobody else, and leaves no call past its deadline. The server runs it before it takes requests, and every call's deadline is in the index that wakes it. That it does wake on time is only tested. An action that lands just after a deadline, before the step has run, keeps its caller on.
+- **Quiet callers** (src/quiet_callers.stet). One step takes off every overdue caller and nobody else, and leaves no call past its deadline. The server runs it before it takes requests, and every call's deadline is in the index that wakes it. That it does wake on time is only tested.
 - **Secrets** (src/privacy.stet). The four queries that are open to employees give the same reply whatever a colleague answered, whatever others reported or noted of them, and whatever their address is. That leaves the lists of calls as they are: a caller may still guess, from theirs changing, that someone has volunteered or stopped. That no other query lets an employee in, and that a mutation's refusal gives nothing away, are only tested.
 - **Phone numbers** (src/access.stet). The function that gives an employee phone numbers gives only their own, and those of people who are on their list now. The compiler checks that only it and two others in that file can open a private row.
 

@@ -63,6 +63,7 @@ export mutation open(edit db: State, edit tx: Tx, roll_call_id: Text, id: Text) 
   claim (old db).is_open(roll_call_id) or (fails and identical(db, old db))
 
   caller_id = access.caller_id(db, tx, roll_call_id, id)
+  db.take_off_if_quiet(edit tx, caller_id)
   db.hear_from(caller_id, tx.now)
   if db.caller_of(id) != caller_id { fail calls.invalid("That call is no longer on your list.") }
   db.open_call(id)
@@ -95,6 +96,7 @@ export mutation record(
   }
 
   caller_id = access.caller_id(db, tx, roll_call_id, id)
+  db.take_off_if_quiet(edit tx, caller_id)
   if outcome is :no_answer { _ = db.roll.update(id, entry => entry.add_try(caller_id)) }
   reporter = Reporter { id: tx.user_id, name: account.name_of(db, tx.user_id), is_planner: false }
   db.record_call(edit tx, id, reporter, outcome, note)
@@ -106,6 +108,7 @@ export mutation take_back(edit db: State, edit tx: Tx, roll_call_id: Text, id: T
   claim if succeeds { keeps_others_calls_for_help(old db, db, id, tx.user_id) }
 
   caller_id = access.caller_id(db, tx, roll_call_id, id)
+  db.take_off_if_quiet(edit tx, caller_id)
   db.take_back_report(edit tx, id, copy tx.user_id, by: account.name_of(db, tx.user_id))
   db.hear_from(caller_id, tx.now)
 }

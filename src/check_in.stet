@@ -55,7 +55,7 @@ export mutation answer(edit db: State, edit tx: Tx, roll_call_id: Text, conditio
     succeeds and db.roll.row(own)?.answer == Answer { condition, at: tx.now }
   }
 
-  id = access.own_id(db, tx)
+  id = begin_action(edit db, edit tx, roll_call_id)
   var entry = db.entry_in(roll_call_id, id)
   entry.give_answer(Answer { condition, at: tx.now }, can_call: entry.calling is :yes)
   db.roll.put(id, entry)
@@ -66,7 +66,11 @@ export mutation answer(edit db: State, edit tx: Tx, roll_call_id: Text, conditio
 export mutation set_can_call(edit db: State, edit tx: Tx, roll_call_id: Text, can_call: Bool) {
   claim (old db).is_open(roll_call_id) or (fails and identical(db, old db))
 
-  id = access.own_id(db, tx)
+  id = begin_action(edit db, edit tx, roll_call_id)
+  if can_call and db.is_out_of_time(id, tx.now) {
+    fail calls.invalid("Your calls are being passed on. Try again in a moment.")
+  }
+
   var entry = db.entry_in(roll_call_id, id)
   entry.calling = if can_call { :yes } else { :no }
   if can_call and not entry.is_available_caller() {
@@ -80,9 +84,17 @@ export mutation set_can_call(edit db: State, edit tx: Tx, roll_call_id: Text, ca
 export mutation send_note(edit db: State, edit tx: Tx, roll_call_id: Text, note: Note) {
   claim (old db).is_open(roll_call_id) or (fails and identical(db, old db))
 
-  id = access.own_id(db, tx)
+  id = begin_action(edit db, edit tx, roll_call_id)
   entry = db.entry_in(roll_call_id, id)
   if note.is_blank() { fail calls.invalid("Write a note first.", field: "note") }
   db.log(edit tx, id, Event { at: tx.now, by: entry.name, what: :wrote, note })
   db.hear_from(id, tx.now)
+}
+
+// Returns the id of the employee who is acting.
+fn begin_action(edit db: State, edit tx: Tx, roll_call_id: Str) -> Text {
+  id = access.own_id(db, tx)
+  db.check_is_open(roll_call_id)
+  db.take_off_if_quiet(edit tx, id)
+  id
 }

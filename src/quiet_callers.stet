@@ -4,10 +4,10 @@ import server/jobs
 import server/rules
 import server/saved_state { Tx }
 import ./entry { Entry }
-import ./state { database, Event, State }
+import ./state { database, State }
 
-// Time counts while the server is down. This runs before it takes requests, or one could get in
-// ahead of `watch`.
+// Time counts while the server is down. This runs before it takes requests, so that nobody is shown
+// a list whose time has run out.
 pub fn catch_up() {
   database.change(rules.no_caller(), pass_on) catch e {
     Log.line("quiet callers weren't taken off at the start, and will be tried again: {e}")
@@ -56,9 +56,7 @@ fn take_off_overdue(edit db: State, edit tx: Tx) {
         }
     }
 
-    if db.due_of(id) is some(due) and due <= tx.now {
-      db.take_off_calls(edit tx, id, Event { at: tx.now, by: "", what: :went_quiet })
-    }
+    db.take_off_if_quiet(edit tx, id)
   }
 }
 

@@ -293,6 +293,22 @@ test "time that ran out counts, even if the caller's action gets in ahead of the
   })
 }
 
+test "a caller whose time ran out can't keep their calls by opening one, or volunteering again" {
+  play(() => {
+    drill = drill_of_seven()
+    late_action = each(
+      Server.calling.open(drill.id, drill.id_of("cy")),
+      Server.check_in.set_can_call(drill.id, true),
+    )
+    move_clock(40m)
+    expect drill.ann.send(late_action) fails e and e.kind is :invalid
+    wait(5s)
+    expect went_quiet(drill, "ann")
+    drill.ann.send(Server.check_in.set_can_call(drill.id, true))
+    expect calls_of(drill.ann) == first_five
+  })
+}
+
 // ## Against a model
 type Volunteer = ann | bo | cy
 type Colleague = di | ed | fay | gus

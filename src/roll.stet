@@ -131,6 +131,17 @@ pub fn State.take_off_calls(edit self, edit tx: saved_state.Tx, id: Str, reason:
   @log(edit tx, id, reason)
 }
 
+pub fn State.is_out_of_time(self, id: Str, now: Moment) -> Bool {
+  @due_of(id) is some(due) and due <= now
+}
+
+// The job that does this may be late, so each action on the check-in page begins with it too.
+pub fn State.take_off_if_quiet(edit self, edit tx: saved_state.Tx, id: Str) {
+  if @is_out_of_time(id, tx.now) {
+    @take_off_calls(edit tx, id, Event { at: tx.now, by: "", what: :went_quiet })
+  }
+}
+
 // The ids of the people whom this caller has to phone.
 pub fn State.calls_of(self, caller_id: Str) -> List<Text> {
   claim every id: Text { result.has(id) == (@caller_of(id) == caller_id) }
