@@ -118,6 +118,28 @@ test "those who need help are listed by how long they've waited, and hear when i
   })
 }
 
+test "a second call for help doesn't send someone to the back of the list" with test_tabs {
+  play(() => {
+    drill = Drill()
+    drill.volunteer(drill.ann)
+    drill.answer(drill.bo, :can_work)
+    for name in ["cy", "di", "bo"] {
+      wait(2m)
+      drill.record(drill.ann, name, :needs_help)
+    }
+
+    wait(2m)
+    if each(true, false) {
+      drill.answer(drill.cy, :needs_help)
+    } else {
+      record_as_planner(drill, "cy", :needs_help)
+    }
+
+    tab = drill.planner.open_tab("/board")
+    expect tab.texts(css(".urgent strong")) == ["cy", "di", "bo"]
+  })
+}
+
 test "a report that contradicts a safe answer is raised with the planner, who checks"
     with test_tabs {
   play(() => {
