@@ -19,6 +19,7 @@ pub data Person {
   heard_at: Moment?,
   note: Text,  // the latest
   is_in_doubt: Bool,
+  waiting_since: Moment?,  // for help
   is_help_coming: Bool,
   tries: Int,  // how many calls to them got no answer
   tried_at: Moment?,
@@ -131,6 +132,7 @@ fn describe(id: Str, entry: Entry, branch: Str, events: [state.Event]) -> Person
     heard_at: if entry.answer is some(answer) { answer.at } else { report?.at },
     note: events.last_where(event => not event.note.is_blank())?.note else "",
     is_in_doubt: entry.is_in_doubt(),
+    waiting_since: entry.waiting_since(),
     is_help_coming: entry.is_help_coming,
     tries: unanswered.size,
     tried_at: unanswered.last()?.at,

@@ -107,9 +107,24 @@ pub fn Entry.is_urgent(self) -> Bool {
   @status() is :needs_help or @is_in_doubt()
 }
 
+// When they came onto the planner's list for help, if they're on it.
+pub fn Entry.waiting_since(self) -> Moment? {
+  claim (result is not none) == @is_urgent()
+
+  if not @is_urgent() { return none }
+  if @answer is some(own) { own.at } else { @leading_report()?.at }
+}
+
+// Whoever stays on that list keeps their place, and whoever joins it waits from `joined_at`.
+spec fn Entry.waits_in_turn(self, before: Entry, joined_at: Moment?) -> Bool {
+  not @is_urgent()
+    or @waiting_since() == if before.is_urgent() { before.waiting_since() } else { joined_at }
+}
+
 pub fn Entry.give_answer(edit self, answer: Answer, can_call: Bool) {
   claim @status() == answer.condition.status()
   claim @is_available_caller() == (can_call and answer.condition is not :needs_help)
+  claim @waits_in_turn(old self, answer.at)
 
   @answer = answer
   @reports.clear()
@@ -147,6 +162,10 @@ pub fn Entry.add_report(edit self, report: Report) {
     @has_call_for_help_besides(report.by.id) and @is_urgent()
   }
 
+  claim if report.condition is :needs_help or old @is_urgent() {
+    @waits_in_turn(old self, report.at)
+  }
+
   @take_back_report(report.by.id)
   @reports.push(report)
   if report.condition is :needs_help { @is_help_coming = false }
@@ -160,6 +179,8 @@ pub fn Entry.take_back_report(edit self, reporter_id: Str) {
   claim if (old self).has_call_for_help_besides(reporter_id) {
     @has_call_for_help_besides(reporter_id) and @is_urgent()
   }
+
+  claim if old @is_urgent() { @waits_in_turn(old self, none) }
 
   @reports.retain(report => report.by.id != reporter_id)
 }

@@ -7,7 +7,7 @@ import ../../src/board { Person }
 pub view NeedingHelp(people: List<Person>, on.open: Text) {
   live urgent = people
     .filter(person => person.status is :needs_help or person.is_in_doubt)
-    .sorted_by(person => (person.is_help_coming, person.heard_at else Moment.epoch()))
+    .sorted_by(person => (person.is_help_coming, person.waiting_since else Moment.epoch()))
 
   if not @urgent.is_empty() {
     <section>
