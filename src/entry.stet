@@ -22,6 +22,7 @@ pub data Entry {
   tried_by: List<Text> = [],   // the callers who got no answer
   calling: Calling = :no,
   is_help_coming: Bool = false,
+  was_waiting_since: Moment? = none,  // `waiting_since`, before the latest answer or report
 }
 
 pub fn Entry.status(self) -> Status {
@@ -112,7 +113,8 @@ pub fn Entry.waiting_since(self) -> Moment? {
   claim (result is not none) == @is_urgent()
 
   if not @is_urgent() { return none }
-  if @answer is some(own) { own.at } else { @leading_report()?.at }
+  if @was_waiting_since is some(at) { return at }
+  if @answer is some(own) and own.condition is :needs_help { own.at } else { @leading_report()?.at }
 }
 
 // Whoever stays on that list keeps their place, and whoever joins it waits from `joined_at`.
@@ -126,6 +128,7 @@ pub fn Entry.give_answer(edit self, answer: Answer, can_call: Bool) {
   claim @is_available_caller() == (can_call and answer.condition is not :needs_help)
   claim @waits_in_turn(old self, answer.at)
 
+  @was_waiting_since = @waiting_since()
   @answer = answer
   @reports.clear()
   @calling = if can_call and answer.condition is not :needs_help { :yes } else { :no }
@@ -162,6 +165,7 @@ pub fn Entry.add_report(edit self, report: Report) {
     @has_call_for_help_besides(report.by.id) and @is_urgent()
   }
 
+  // A second call for help doesn't send them to the back of the planner's list.
   claim if report.condition is :needs_help or old @is_urgent() {
     @waits_in_turn(old self, report.at)
   }
@@ -182,6 +186,7 @@ pub fn Entry.take_back_report(edit self, reporter_id: Str) {
 
   claim if old @is_urgent() { @waits_in_turn(old self, none) }
 
+  @was_waiting_since = @waiting_since()
   @reports.retain(report => report.by.id != reporter_id)
 }
 

@@ -137,6 +137,7 @@ test "a second call for help doesn't send someone to the back of the list" with 
 
     tab = drill.planner.open_tab("/board")
     expect tab.texts(css(".urgent strong")) == ["cy", "di", "bo"]
+    expect tab.texts(css(".urgent small"))[0].ends_with("now · first raised 6 minutes ago")
   })
 }
 

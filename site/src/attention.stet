@@ -47,6 +47,9 @@ view UrgentCard(person: Person, on.open) {
           if person.has_answered { "Asked " } else { "Reported by {person.source} " }
           <RelativeTime at={at} is_past={true}/>
         }
+        if person.waiting_since is some(at) and at != person.heard_at {
+          " · first raised " <RelativeTime at={at} is_past={true}/>
+        }
       </small>
       if not person.note.is_empty() { <span class="written">{person.note}</span> }
     </button>
