@@ -141,6 +141,20 @@ test "a second call for help doesn't send someone to the back of the list" with 
   })
 }
 
+test "a colleague's note doesn't pass for the words of someone who needs help" with test_tabs {
+  play(() => {
+    drill = Drill()
+    drill.volunteer(drill.ann)
+    drill.answer(drill.cy, :needs_help)
+    drill.cy.send(Server.check_in.send_note(drill.id, "Stuck in the lift"))
+    drill.record(drill.ann, "cy", :can_work, "Fine, at home")
+    tab = drill.planner.open_tab("/board")
+    expect tab.texts(css(".urgent .written")) == ["Stuck in the lift"]
+    tab.click("Everyone")
+    expect tab.is_visible("ann: Fine, at home")
+  })
+}
+
 test "a report that contradicts a safe answer is raised with the planner, who checks"
     with test_tabs {
   play(() => {
