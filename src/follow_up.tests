@@ -3,6 +3,7 @@ import server/scenarios { TestClient, becomes_true, wait }
 import ./check_in
 import ./drill { Drill, calls_of }
 import ./main { play }
+import ./calling
 
 with scenarios
 
@@ -152,6 +153,37 @@ test "a colleague's note doesn't pass for the words of someone who needs help" w
     expect tab.texts(css(".urgent .written")) == ["Stuck in the lift"]
     tab.click("Everyone")
     expect tab.is_visible("ann: Fine, at home")
+  })
+}
+
+test "whatever is said before or after, a call for help shows its own notes, and says whose"
+    with test_tabs {
+  set_time_limit(3m)
+  play(() => {
+    drill = Drill()
+    drill.volunteer(drill.ann)
+    drill.answer(drill.cy, :can_work)
+    drill.cy.send(Server.check_in.send_note(drill.id, "All fine"))
+    drill.record(drill.ann, "cy", :needs_help, "Wrong person")
+    drill.ann.send(Server.calling.take_back(drill.id, drill.id_of("cy")))
+
+    var expected: List<Text> = ["Before this: All fine"]
+    if each(true, false) {
+      drill.answer(drill.cy, :needs_help)
+    } else {
+      drill.planner.send(Server.follow_up.record(case_of(drill, "cy"), :needs_help, "Hurt"))
+      expected.push("Planner: Hurt")
+    }
+
+    if each(true, false) {
+      drill.cy.send(Server.check_in.send_note(drill.id, "In the lift"))
+      expected[0] = "In the lift"
+    }
+
+    outcome = each(Outcome.can_work, :cannot_work, :needs_help, :no_answer)
+    drill.record(drill.ann, "cy", outcome, "Later news")
+    if outcome is :needs_help { expected.push("ann: Later news") }
+    expect drill.planner.open_tab("/board").texts(css(".urgent .written")) == expected
   })
 }
 
