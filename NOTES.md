@@ -61,6 +61,8 @@ The roll call:
 - A report can be taken back by whoever made it, or by a planner.
 - Those who need help are listed with the longest wait first, and asking again keeps their place. Those who
   have help on its way come last.
+- A card for help shows the person's own latest note, and each reporter's latest that came with "Needs help".
+  The other notes are in their timeline.
 - "Help is on its way" is cleared by each new answer, or report of needing help, so that it's seen afresh.
 - Someone who is added during a roll call joins it. Nobody can be removed from the list during one, and
   the email address of someone who has answered can't be changed until it ends.

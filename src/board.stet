@@ -6,7 +6,7 @@ import ../share/status { Status }
 import ./access
 import ./entry { Entry }
 import ./roll_calls { LooseEnds }
-import ./state { Branch, RollCall, State }
+import ./state { Branch, Event, RollCall, State }
 import ./tally { Readiness, Tally }
 
 pub data Person {
@@ -20,6 +20,7 @@ pub data Person {
   note: Text,  // the latest
   is_in_doubt: Bool,
   waiting_since: Moment?,  // for help
+  help_notes: List<Text>,
   is_help_coming: Bool,
   tries: Int,  // how many calls to them got no answer
   tried_at: Moment?,
@@ -119,8 +120,9 @@ fn tally_branch(id: Str, branch: Branch, entries: [Entry]) -> BranchTally {
   BranchTally { id, name, needed, tally: Tally(own), readiness: tally.readiness(own, needed) }
 }
 
-fn describe(id: Str, entry: Entry, branch: Str, events: [state.Event]) -> Person {
+fn describe(id: Str, entry: Entry, branch: Str, events: [Event]) -> Person {
   report = entry.leading_report()
+  waiting_since = entry.waiting_since()
   unanswered = events.filter(event => event.what is :phoned(:no_answer))
   Person {
     id,
@@ -130,12 +132,35 @@ fn describe(id: Str, entry: Entry, branch: Str, events: [state.Event]) -> Person
     has_answered: entry.answer is not none,
     source: if entry.answer is none { report?.by.name else "" } else { "Own answer" },
     heard_at: if entry.answer is some(answer) { answer.at } else { report?.at },
-    note: events.last_where(event => not event.note.is_blank())?.note else "",
+    note: events.last_where(event => not event.note.is_blank()).map(it => signed_note(it)) else "",
     is_in_doubt: entry.is_in_doubt(),
-    waiting_since: entry.waiting_since(),
+    waiting_since,
+    help_notes: if waiting_since is some(since) { help_notes(events, since) } else { [] },
     is_help_coming: entry.is_help_coming,
     tries: unanswered.size,
     tried_at: unanswered.last()?.at,
     is_caller: entry.is_available_caller(),
   }
+}
+
+// The latest note of their own, and of each person who has reported that they need help. A note
+// that came with any other news would read as if the danger had passed.
+fn help_notes(events: [Event], since: Moment) -> List<Text> {
+  var own = List<Text>(), reported = Map<Text, Text>()
+  for event in events {
+    if event.what is :took_back(reporter) { reported.retain((name, _) => name != reporter) }
+    if event.note.is_blank() { continue }
+    if event.what is :wrote {
+      own = [if event.at < since { "Before this: {event.note}" } else { event.note }]
+    } else if event.what is :phoned(:needs_help) and event.at >= since {
+      reported[event.by] = signed_note(event)
+    }
+  }
+
+  own + reported.values()
+}
+
+// Anyone else's note has their name, so that it isn't taken for the person's own words.
+fn signed_note(event: Event) -> Text {
+  if event.what is :wrote { event.note } else { "{event.by}: {event.note}" }
 }

@@ -51,7 +51,7 @@ view UrgentCard(person: Person, on.open) {
           " · first raised " <RelativeTime at={at} is_past={true}/>
         }
       </small>
-      if not person.note.is_empty() { <span class="written">{person.note}</span> }
+      for i, note in person.help_notes key i { <span class="written">{note}</span> }
     </button>
   </li>
 }
