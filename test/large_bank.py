@@ -107,16 +107,21 @@ def run_drill(pool):
     assert planner.call("history/list")[0]["size"] == STAFF
 
 
-settings = {
-    "ADMIN_EMAIL": "planner@example.com",
-    "ADMIN_PASSWORD": PASSWORD,
-    "SMTP": "log",
-    "DATA": "data",
-}
-with open("server.log", "w") as log, ThreadPoolExecutor(8) as pool:
-    server = subprocess.Popen([os.environ["PROGRAM"]], env=os.environ | settings, stdout=log, stderr=log)
-    try:
-        run_drill(pool)
-    finally:
-        server.terminate()
-        server.wait()
+def play(scene):
+    settings = {
+        "ADMIN_EMAIL": "planner@example.com",
+        "ADMIN_PASSWORD": PASSWORD,
+        "SMTP": "log",
+        "DATA": "data",
+    }
+    with open("server.log", "w") as log, ThreadPoolExecutor(8) as pool:
+        server = subprocess.Popen([os.environ["PROGRAM"]], env=os.environ | settings, stdout=log, stderr=log)
+        try:
+            scene(pool)
+        finally:
+            server.terminate()
+            server.wait()
+
+
+if __name__ == "__main__":
+    play(run_drill)
