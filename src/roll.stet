@@ -78,6 +78,8 @@ pub fn State.log(edit self, edit tx: saved_state.Tx, id: Str, event: Event) {
 }
 
 pub fn State.timeline_of(self, roll_call_id: Str, id: Str) -> List<Private<Event>> {
+  // However much has been written, no screen or change has to hold more than this.
+  claim result.size <= 1_000
   claim identical(result, @lines_of(roll_call_id, id))
 
   rows = @timeline.all().under((roll_call_id, id)).to_list()
