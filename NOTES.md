@@ -71,6 +71,7 @@ The roll call:
 - A branch that has staff can't be deleted, and no two branches share a name.
 - A planner can end a roll call while people are missing or need help, after being told how many.
   It's refused if who needs help has changed since they looked.
+- Only the newest 1,000 lines of a person's timeline are shown, or used for their notes and tries.
 - A planner's action on a person is refused if that person's timeline has a line that they haven't seen.
 - Email is the only alarm that the app sends. Whoever doesn't see it is phoned.
 - Someone who is added, or gets a new address, during a roll call is emailed too. Mail that fails or is

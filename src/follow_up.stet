@@ -30,7 +30,7 @@ export query file(planner: Staff, db: State, roll_call_id: Text, id: Text) -> Fi
   entry = if is_open { db.roll.get(id) } else { none }
   stored = if is_open { db.phones.get(id) } else { none }
   File {
-    case: Case { roll_call_id, id, line_count: events.size },
+    case: Case { roll_call_id, id, line_count: db.line_count(roll_call_id, id) },
     phones: stored.map(it => copy access.read_as_planner(planner, it)),
     timeline: events.map(event => Line { at: event.at, text: describe(event), note: event.note }),
     reporter: entry?.leading_report()?.by.name,
@@ -113,7 +113,7 @@ export mutation take_off_calls(_: Staff, edit db: State, edit tx: Tx, seen: Seen
 fn unchanged_entry(db: State, seen: Seen<Case>) -> (Text, Entry) {
   Case { roll_call_id, id, .. } = seen.value
   entry = db.entry_in(roll_call_id, id)
-  seen.check_unchanged(Case { roll_call_id, id, line_count: db.timeline_of(roll_call_id, id).size })
+  seen.check_unchanged(Case { roll_call_id, id, line_count: db.line_count(roll_call_id, id) })
   (id, entry)
 }
 

@@ -206,6 +206,29 @@ test "a report that contradicts a safe answer is raised with the planner, who ch
   })
 }
 
+test "a very long timeline shows its newest lines, and news of that person is still noticed"
+    with test_tabs {
+  set_time_limit(5m)
+  play(() => {
+    drill = Drill()
+    drill.answer(drill.bo, :needs_help)
+    for i in 0..1_000 {
+      drill.bo.send(Server.check_in.send_note(drill.id, "Note {i}"))
+    }
+
+    out_of_date = case_of(drill, "bo")
+    drill.bo.send(Server.check_in.send_note(drill.id, "The last"))
+    expect drill.planner.send(Server.follow_up.send_help(out_of_date)) fails e
+      and e.code == "changed_elsewhere"
+
+    tab = drill.planner.open_tab("/board")
+    tab.click("Help bo")
+    notes = tab.texts(css(".timeline q"))
+    expect notes.size == 1_000 and notes.first() == "Note 1" and notes.last() == "The last"
+    expect tab.is_visible("2 earlier lines aren't shown.")
+  })
+}
+
 test "the planner phones those whom no caller could reach" with test_tabs {
   play(() => {
     drill = Drill()

@@ -4,7 +4,7 @@ import icons { Icon }
 import locale
 import widgets/dialog
 import ../../src/board { Person }
-import ../../src/follow_up { File, Line }
+import ../../src/follow_up { File }
 import ./call_parts { OutcomeFields, PhoneLinks }
 import ./everyone_table { StatusBadge }
 
@@ -30,10 +30,10 @@ pub view PersonSheet(roll_call_id: Text, person: Person, caller: Text? = none, o
         if file.phones is some(phones) {
           <Advice person={person} caller={caller}/>
           <PhoneLinks phones={phones}/>
-          <Timeline lines={file.timeline}/>
+          <Timeline file={file}/>
           <Actions person={person} file={file}/>
         } else {
-          <Timeline lines={file.timeline}/>
+          <Timeline file={file}/>
         }
       }
     </div>
@@ -56,8 +56,14 @@ view Advice(person: Person, caller: Text?) {
   }
 }
 
-view Timeline(lines: List<Line>) {
+view Timeline(file: File) {
+  lines = file.timeline
+  left_out = file.case.line_count - lines.size
+
   if lines.is_empty() { <p class="muted">"Nothing has been heard."</p> }
+  if left_out > 0 {
+    <p class="alert warning">"{left_out.with_noun("earlier line isn't", "earlier lines aren't")} shown."</p>
+  }
   <ol class="timeline">
     for i, line in lines key i {
       <li>
