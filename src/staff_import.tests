@@ -66,6 +66,28 @@ test "a wrong row is named, and nothing is saved" {
   })
 }
 
+test "a cell that would be dropped refuses the paste" {
+  play(() => {
+    planner = signed_in("admin")
+    no_heading = "Row 2: “cy@example.com” has no heading. Nobody was added."
+    (more_headings, more_cells, reason) = each(
+      (",Phone", ",555 0105", "Two columns are headed “phone”. Rename or leave out one."),
+      (",", ",cy@example.com", no_heading),
+      ("", ",cy@example.com", no_heading),
+    )
+
+    rows = "Name,Branch,Needed to open,Phone{more_headings}\nCy,Petone,1,555 0104{more_cells}"
+    expect planner.send(Server.staff_import.paste(rows)) fails e and e.message == reason
+  })
+}
+
+test "a wrong row is named by its number in the spreadsheet, which counts blank rows" {
+  play(() => {
+    expect signed_in("admin").send(Server.staff_import.paste("{sheet}\n\n\nCy,Petone")) fails e
+      and e.message == "Row 7: Give a phone number. Nobody was added."
+  })
+}
+
 test "rows with tabs are read too, and join the roll call that's open" {
   play(() => {
     drill = Drill()
