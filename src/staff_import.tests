@@ -98,3 +98,39 @@ test "rows with tabs are read too, and join the roll call that's open" {
     expect calls_of(drill.ann) == ["bo", "cy", "di", "ed", "flo"]
   })
 }
+
+table Heading | text: Str {
+  phone       | "Phone"
+  other_phone | "Other phone"
+  email       | "EMAIL"
+  blank       | ""
+}
+
+// Each row says which of its cells have something in them.
+test "every cell is read under its own heading and row, or else the paste is refused" (
+  more_headings: List<Heading>,
+  filled: List<List<Bool>>,
+) {
+  headings = ["Name", "Branch", "Phone"] + more_headings.map(it => Text(it.text))
+  var text = headings.join("\t"), cells = List<(Int, Text, Text)>()
+  for i, row in filled {
+    text.add("\n")
+    for column, is_filled in row {
+      if column > 0 { text.add("\t") }
+      if not is_filled { continue }
+      text.add("{i}x{column}")
+      cells.push((i + 2, (headings.get(column) else "").lower_ascii(), "{i}x{column}"))
+    }
+  }
+
+  is_clear = cells.all(cell => cell.1 != "")
+    and headings.all(it => it == "" or headings.count(other => other == it) == 1)
+  if is_clear {
+    rows = read_rows(text)
+    for (number, heading, cell) in cells {
+      expect rows.first_where(it => it.number == number)?.cell(heading) == cell
+    }
+  } else {
+    expect read_rows(text) fails _
+  }
+}
