@@ -77,7 +77,8 @@ The roll call:
 - Someone who is added, or gets a new address, during a roll call is emailed too. Mail that fails or is
   refused is tried again until the roll call ends, and is then dropped.
 - A paste adds everyone or nobody. It skips a row that has a listed person's name, along with their phone
-  number or address. It refuses a column that it doesn't know, and never changes an existing branch.
+  number or address. It refuses a column that it doesn't know, a heading that's there twice and a cell with
+  no heading. It never changes an existing branch.
 - Someone who is removed from the list keeps their account, which then shows nothing. A planner stays one
   until they're demoted or disabled.
 - A sign-in lasts a year.

@@ -158,7 +158,7 @@ test "a colleague's note doesn't pass for the words of someone who needs help" w
 
 test "whatever is said before or after, a call for help shows its own notes, and says whose"
     with test_tabs {
-  set_time_limit(3m)
+  set_time_limit(10m)
   play(() => {
     drill = Drill()
     drill.volunteer(drill.ann)

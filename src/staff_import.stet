@@ -57,26 +57,38 @@ fn branch_for(edit db: State, edit tx: Tx, row: Row) -> Text {
   id
 }
 
-// `number` counts the headings as row 1, as a spreadsheet does. The cells are by heading.
+// `number` counts the headings and blank rows, as a spreadsheet does. The cells are by heading.
 data Row { number: Int, cells: Map<Text, Text> }
 
 fn read_rows(text: Str) -> List<Row> {
-  lines = csv.rows(text, csv.guess_separator(text)) catch problem {
+  lines = numbered_lines(text) catch problem {
     fail calls.invalid("That can't be read as a table: {problem}", field: "rows")
   }
 
-  headings = (lines.first() else []).map(heading => unicode.trim(heading).lower_ascii())
+  headings = (lines.first()?.1 else []).map(heading => unicode.trim(heading).lower_ascii())
   check_headings(headings)
 
   var rows = List<Row>()
-  for i, line in lines {
-    if i == 0 or line.all(cell => cell.is_blank()) { continue }
-    var row = Row { number: i + 1, cells: Map() }
-    for column, heading in headings { row.cells[heading] = unicode.trim(line.get(column) else "") }
-    rows.push(row)
+  for (number, line) in lines[1..] {
+    var row = Row { number, cells: Map() }
+    for column, untrimmed in line {
+      cell = unicode.trim(untrimmed)
+      if cell.is_empty() { continue }
+      heading = headings.get(column) else ""
+      if heading.is_empty() { fail row.refusal("“{cell}” has no heading.") }
+      row.cells[heading] = cell
+    }
+
+    if not row.cells.is_empty() { rows.push(row) }
   }
 
   rows
+}
+
+fn numbered_lines(text: Str) -> List<(Int, List<Text>)> {
+  var reader = csv.reader(text, csv.guess_separator(text)), lines = List<(Int, List<Text>)>()
+  while reader.next() { lines.push((reader.row_number, reader.row)) }
+  lines
 }
 
 // An unknown column is refused, since to skip "E-mail" would leave everyone unable to sign in.
@@ -92,6 +104,13 @@ fn check_headings(headings: [Text]) {
     if heading is not "name" | "branch" | "phone" | "other phone" | "email" | "needed to open"
         | "" {
       fail calls.invalid("Rename or leave out the column “{heading}”.", field: "rows")
+    }
+
+    if heading != "" and headings.count(other => other == heading) > 1 {
+      fail calls.invalid(
+        "Two columns are headed “{heading}”. Rename or leave out one.",
+        field: "rows",
+      )
     }
   }
 }
