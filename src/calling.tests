@@ -1,8 +1,10 @@
+import calls { Edit }
 import test_tabs { css }
 import server/scenarios { becomes_true, wait }
 import ./check_in { standing_of }
 import ./drill { Drill, calls_of }
 import ./main { play }
+import ./staff { Details, record_for }
 
 with scenarios
 
@@ -28,6 +30,27 @@ test "a volunteer phones their list, and corrects a mistake" with test_tabs {
       == ["You said: Safe, can come in", "No answer, so it was passed on"]
     tab.click("Take back my report on di")
     expect tab.texts(css(".to-phone strong")) == ["bo", "cy", "di"]
+  })
+}
+
+test "a number's link dials it, however it's written" with test_tabs {
+  play(() => {
+    (written, dialed) = each(
+      ("+64 (0)21 555 0144", "+64215550144"),
+      (" +64(0) 4-555-0144", "+6445550144"),
+      ("(0)4 555 0144", "045550144"),
+      ("+39 (06) 555 0144", "+39065550144"),  // Italy keeps its zero.
+      ("+1 (202) 555.0100", "+12025550100"),
+    )
+
+    drill = Drill()
+    record = record_for(drill.planner, "ed")
+    change = Edit.of(record.details, Details { ..record.details, phone: written })
+    _ = drill.planner.send(Server.staff.update(record.id, change))
+    drill.volunteer(drill.ann)
+    tab = drill.ann.open_tab("/check-in")
+    tab.click("Call ed")
+    expect tab.attribute(css(".dial"), "href") == "tel:{dialed}"
   })
 }
 
