@@ -16,8 +16,10 @@ view PhoneLink(number: Str) {
 
 // A plus sign in a hole would be escaped, which not every phone understands.
 fn dial_link(number: Str) -> Href {
-  digits = phone.digits(number)
-  if number.has('+') { "tel:+{digits}" } else { "tel:{digits}" }
+  if not number.has('+') { return "tel:{phone.digits(number)}" }
+
+  // In +64 (0)21, the zero is only dialed in place of the country's code.
+  "tel:+{phone.digits(number.replace("(0)", ""))}"
 }
 
 // The fields `outcome` and `note`, for a form.
