@@ -20,9 +20,10 @@ These are in src/rules.stet. All but the second are also checked as each change 
 - Each missing person is assigned to exactly one available caller or to the planner, and nobody else is assigned. So nobody who needs help has calls to make, or is on a list.
 - Every change to the roll or the lists leaves the calls fairly shared (src/fairness.stet). Nobody has more than five. None is with a caller who has tried that person, or with any caller once three have. The planner has only those that no caller can take, and an unopened call isn't on a list that's two longer than another it could join.
 - A caller adds only their own try, and only a planner clears tries.
-- Only the account that has a person's address can answer or volunteer for them, and that address can't be changed once they've answered. Until then, a planner is trusted to list the right one.
+- Only the account that has a person's address can answer or volunteer for them, and that address can't be changed once they've answered. Until then, a planner is trusted to list the right one, and could give their own (see NOTES.md). An account's own address never changes.
 - Only a planner, or someone on record as asked, can report on another person. A caller goes on that record when they're given the call and at no other time, and stays on it until the roll call ends.
 - Nobody can report as someone else, or as a planner if they aren't one. Only a planner can remove another's report, apart from the person's own answer, which clears them all.
+- No answer or report is added, changed or removed without a new line in that person's timeline, even by a planner. So an edit to the staff list can't wipe out a call for help.
 - No colleague's change hides another's call for help, whether it's a first report, a later one or taking one back.
 - A caller's deadline is set to 15 minutes ahead when their list stops being empty. A call that joins the list later takes that deadline, and only a change that the caller makes before it can restart it.
 - A change that an employee makes to a roll call leaves them a full 15 minutes. That's only tested for a caller who is also a planner, and for volunteering when they already have.
@@ -43,7 +44,7 @@ A query or a mutation that's added later needs its own claims.
 - **Phone numbers** (src/access.stet). The function that gives an employee phone numbers gives only their own, and those of people who are on their list now. The compiler checks that only it and two others in that file can open a private row.
 
 ### Only checked as each change is saved
-- Only a planner sets up someone else's account, and an account's address never changes.
+- Only a planner sets up someone else's account.
 
 ### Only tested
 - That a call stays with a caller who has opened it, that the same branch is preferred, and that sharing out always finishes.

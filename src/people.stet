@@ -68,7 +68,8 @@ Invitation is backend.Change {
   fn save(self, staff: Staff, edit db: State, edit tx: Tx) {
     member = password_reset.invite(edit tx, @email, members.as_staff(staff), database)
     members.set_role(edit tx, member.id, Role.planner.rank(), members.as_staff(staff), database)
-    db.accounts.put(member.id, Account { name: @name, email: account.read_address(member.name) })
+    address = db.accounts.get(member.id)?.email else account.read_address(member.name)
+    db.accounts.put(member.id, Account { name: @name, email: address })
   }
 }
 

@@ -91,7 +91,10 @@ pub fn State.timeline_of(self, roll_call_id: Str, id: Str) -> List<Private<Event
   rows = @timeline.all().under((roll_call_id, id)).reversed().limit(max_lines_read).to_list()
   spec wanted = @timeline.entries().filter(it => it.0.0 == roll_call_id and it.0.1 == id)
   proof are_last_rows(rows, wanted, rows.size)
-  prove rows.size == max_lines_read or every other in wanted { any row in rows { row.0 == other.0 } }
+  prove rows.size == max_lines_read or every other in wanted {
+    any row in rows { row.0 == other.0 }
+  }
+
   prove if rows.size < wanted.size {
     wanted.has(wanted[0]) and every i in 0..rows.size { wanted[0].0 < rows[i].0 }
   }
@@ -112,7 +115,10 @@ spec fn newest(lines: [Private<Event>]) -> [Private<Event>] {
 proof fn are_last_rows(rows: [Row], all: [Row], count: Int) {
   require 0 <= count <= rows.size
   require rows.strictly_sorted((a, b) => b.0 < a.0), all.strictly_sorted((a, b) => a.0 < b.0)
-  require every row in rows { any other in all { identical(row, other) } }
+  require every row in rows {
+    any other in all { identical(row, other) }
+  }
+
   require every other in all {
     (any row in rows { row.0 == other.0 }) or every row in rows { other.0 < row.0 }
   }

@@ -23,7 +23,8 @@ pub State is saved_state.Stored {
       old_account is none or account is none or old_account?.email == account?.email
     })
 
-    tx.guard_rule("an account keeps its address", same_address)
+    kept_address = tx.keeps_rule("an account keeps its address", same_address)
+    proved require kept_address
 
     list_is_planners = branches.all_changes(before.branches, (_, _, _) => is_planner)
       and staff.all_changes(before.staff, (_, _, _) => is_planner)
@@ -130,6 +131,17 @@ pub State is saved_state.Stored {
 
     kept_signed = tx.keeps_rule("nobody reports as someone else", reports_are_signed)
     proved require kept_signed
+
+    // The rules above let a planner off, so without this an edit to the staff list could wipe out a
+    // call for help. It's also how a planner's decision is known to be out of date.
+    news_is_logged = roll.all_changes(before.roll, (id, old_entry, new_entry) => {
+      (some(earlier), some(entry)) = (old_entry, new_entry) else return true
+      (earlier.answer == entry.answer and earlier.reports == entry.reports)
+        or not timeline.all_changes(before.timeline, ((_, about, _), _, _) => about != id)
+    })
+
+    kept_news = tx.keeps_rule("news of someone is in their timeline", news_is_logged)
+    proved require kept_news
 
     // ## Who phones whom
     tries_stay = roll.all_changes(before.roll, (_, old_entry, entry) => {

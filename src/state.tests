@@ -46,7 +46,14 @@ fn sample_state() -> State {
 
 fn answer(edit db: State, id: Str, condition: Condition, then_share: Bool = true) {
   _ = db.roll.update(id, entry => entry.give_answer(Answer { condition, at: now }, true))
+  add_line(edit db, id)
   if then_share { db.share_calls(now) }
+}
+
+fn add_line(edit db: State, id: Str) {
+  if not db.is_open("drill") { return }
+  line = Private(id, Event { at: now, by: "", what: :wrote })
+  db.timeline.insert(("drill", id, "line {db.timeline.size()}"), line)
 }
 
 fn call_by(caller_id: Str, due: Moment = now + 15m) -> Assignee { :caller(Call { caller_id, due }) }
@@ -248,11 +255,13 @@ test "an answer stays with the account that gave it" {
 fn report_on_cy(edit db: State, reporter_id: Str, condition: Condition, is_planner: Bool = false) {
   by = Reporter { id: reporter_id, name: reporter_id, is_planner }
   _ = db.roll.update("cy", entry => entry.add_report(Report { condition, at: now, by }))
+  add_line(edit db, "cy")
   db.share_calls(now)
 }
 
 fn take_back(edit db: State, reporter_id: Str) {
   _ = db.roll.update("cy", entry => entry.take_back_report(reporter_id))
+  add_line(edit db, "cy")
   db.share_calls(now)
 }
 
@@ -303,6 +312,19 @@ test "nobody reports as someone else" {
   expect broken_rule("pat", db => report_on_cy(edit db, "pat", :can_work, is_planner: true)) == ""
   expect broken_rule("pat", db => report_on_cy(edit db, "ann", :can_work)) == rule
   expect broken_rule("ann", db => report_on_cy(edit db, "ann", :can_work, is_planner: true)) == rule
+}
+
+test "news of someone is in their timeline" {
+  rule = "news of someone is in their timeline"
+  expect broken_rule("pat", before: with_reports([("ann", :needs_help)]), db => {
+    db.roll.put("cy", Entry { name: "Cyril", branch_id: "petone" })
+    db.share_calls(now)
+    if each(false, true) { add_line(edit db, "di") }
+  }) == rule
+
+  safe = Answer { condition: :can_work, at: now }
+  expect broken_rule("bo", db => _ = db.roll.update("bo", entry => entry.give_answer(safe, false)))
+    == rule
 }
 
 fn set_tries(edit db: State, tried_by: List<Text>) {

@@ -62,7 +62,9 @@ view Timeline(file: File) {
 
   if lines.is_empty() { <p class="muted">"Nothing has been heard."</p> }
   if left_out > 0 {
-    <p class="alert warning">"{left_out.with_noun("earlier line isn't", "earlier lines aren't")} shown."</p>
+    <p class="alert warning">
+      "{left_out.with_noun("earlier line isn't", "earlier lines aren't")} shown."
+    </p>
   }
   <ol class="timeline">
     for i, line in lines key i {
