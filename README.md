@@ -36,8 +36,9 @@ These are in src/rules.stet. All but the second are also checked as each change 
 ### Proved of today's functions
 A query or a mutation that's added later needs its own claims.
 - **Whose word counts** (src/entry.stet). Whoever has answered has the status that they gave, whatever is reported. A report of needing help either counts or puts their own answer in doubt, until its reporter, a planner or a new answer ends it. A planner who is making calls can't hide one from their check-in page.
-- **Valid requests are accepted** (src/check_in.stet, src/calling.stet). Anyone in the open roll call can answer, and that answer is saved. Whoever was asked can record a call. After "Needs help" the person is marked urgent, and after "No answer" the call leaves that caller. That other requests are accepted is only tested.
+- **Valid requests are accepted** (src/check_in.stet, src/calling.stet). Anyone in the open roll call can answer, and that answer is saved. Whoever was asked can record a call. What a caller or a planner records is saved as they chose it, and "No answer" reports nothing. After a caller's "Needs help" the person is marked urgent, and after their "No answer" the call leaves them. That other requests are accepted is only tested.
 - **Roll calls are kept apart.** Each mutation that names a roll call changes nothing unless that one is open. That the page names the one that it showed, and that an ended one's mail is dropped, are only tested.
+- **Ending** (src/roll_calls.stet). A roll call doesn't end while someone needs help whom the planner's request doesn't list.
 - **The board** (src/board.stet, src/history.stet). Open or past, it lists each branch once, and counts that branch's own people who can come in and who need help. It says "can open" exactly when enough can come in, so never thanks to someone who needs help or is missing. Its other figures, and those in the list of past roll calls, are only tested.
 - **Quiet callers** (src/quiet_callers.stet). One step takes off every overdue caller and nobody else, and leaves no call past its deadline. The server runs it before it takes requests, and every call's deadline is in the index that wakes it. That it does wake on time is only tested.
 - **Secrets** (src/privacy.stet). The four queries that are open to employees give the same reply whatever a colleague answered, whatever others reported or noted of them, and whatever their address is. That leaves the lists of calls as they are: a caller may still guess, from theirs changing, that someone has volunteered or stopped. That no other query lets an employee in, and that a mutation's refusal gives nothing away, are only tested.

@@ -89,6 +89,7 @@ export mutation record(
   }
 
   claim if succeeds { keeps_others_calls_for_help(old db, db, id, tx.user_id) }
+  claim if succeeds { db.is_recorded(old db, id, outcome) }
 
   // After "No answer", the call leaves their list.
   claim if succeeds and outcome is :no_answer and (old db).employee_of(tx.user_id) is some(own) {

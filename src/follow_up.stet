@@ -60,6 +60,7 @@ export mutation record(
   note: Note,
 ) {
   claim (old db).is_open(seen.value.roll_call_id) or (fails and identical(db, old db))
+  claim if succeeds { db.is_recorded(old db, seen.value.id, outcome) }
 
   (id, _) = unchanged_entry(db, seen)
   reporter = Reporter { id: tx.user_id, name: account.name_of(db, tx.user_id), is_planner: true }

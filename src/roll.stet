@@ -148,6 +148,17 @@ pub fn State.record_call(
   @log(edit tx, id, Event { at, by: by.name, what: :phoned(outcome), note })
 }
 
+// The newest report says what the caller learned, and "No answer" reports nothing.
+pub spec fn State.is_recorded(self, before: State, id: Str, outcome: Outcome) -> Bool {
+  entry = @roll.row(id) else return true
+  match outcome {
+    :can_work => entry.reports.last()?.condition == :can_work
+    :cannot_work => entry.reports.last()?.condition == :cannot_work
+    :needs_help => entry.reports.last()?.condition == :needs_help
+    :no_answer => entry.reports == before.roll.row(id)?.reports
+  }
+}
+
 pub fn State.take_back_report(
   edit self,
   edit tx: saved_state.Tx,

@@ -47,6 +47,10 @@ export mutation start(
 pub data LooseEnds { roll_call_id: Text, urgent_ids: List<Text> }
 
 pub fn LooseEnds.new(roll_call_id: Str, roll: Map<Text, Entry>) -> LooseEnds {
+  claim every id, entry in roll {
+    if entry.is_urgent() { result.urgent_ids.has(id) }
+  }
+
   var urgent_ids = List<Text>()
   for id, entry in roll {
     if entry.is_urgent() { urgent_ids.push(id) }
@@ -57,6 +61,11 @@ pub fn LooseEnds.new(roll_call_id: Str, roll: Map<Text, Entry>) -> LooseEnds {
 
 export mutation end(_: Staff, edit db: State, edit tx: Tx, seen: Seen<LooseEnds>) {
   claim (old db).is_open(seen.value.roll_call_id) or identical(db, old db)
+
+  // It never ends with someone needing help whom the planner's screen didn't list.
+  claim every id, entry in (old db).roll.contents() {
+    if entry.is_urgent() and not db.roll.has(id) { seen.value.urgent_ids.has(id) }
+  }
 
   roll_call = db.roll_call else return
   db.check_is_open(seen.value.roll_call_id)
