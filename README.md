@@ -34,7 +34,7 @@ These are in src/rules.stet. All but the second are also checked as each change 
 - A past roll call, or a line in a timeline, is never changed or removed. Lines are only added to the open roll call.
 
 ### Proved of today's functions
-A query or a mutation that's added later needs its own claims.
+A query or a mutation that's added later needs its own claims. A test notices a new one that employees may call.
 - **Whose word counts** (src/entry.stet). Whoever has answered has the status that they gave, whatever is reported. A report of needing help either counts or puts their own answer in doubt, until its reporter, a planner or a new answer ends it. A planner who is making calls can't hide one from their check-in page.
 - **Valid requests are accepted** (src/check_in.stet, src/calling.stet). Anyone in the open roll call can answer, and that answer is saved. Whoever was asked can record a call. What a caller or a planner records is saved as they chose it, and "No answer" reports nothing. After a caller's "Needs help" the person is marked urgent, and after their "No answer" the call leaves them. That other requests are accepted is only tested.
 - **Roll calls are kept apart.** Each mutation that names a roll call changes nothing unless that one is open. That the page names the one that it showed, and that an ended one's mail is dropped, are only tested.

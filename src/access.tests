@@ -39,6 +39,26 @@ const only_for_planners = """
   /_calls/session /_calls/sign_out
   """
 
+// Two kinds of proof have to be told of each export, so this notices a new one. Before you list it,
+// add a query to privacy.stet, or give a mutation in a roll call its `is_open` claim.
+test "the proofs know of each export that's for employees, or is about a person in a roll call"
+    with scenarios {
+  play(() => {
+    exports = scenarios.served_routes()
+      .filter_map(((_, path)) => path.strip_prefix("/_calls/").map(it => Text(it)))
+    for (file, names) in [
+      ("account/", "change_password join me sign_in"),
+      ("calling/", "list open record take_back"),
+      ("check_in/", "answer listing send_note set_can_call standing"),
+      ("follow_up/", "file record send_help send_round take_back take_off_calls"),
+      ("reset/", "send_link set_password"),
+    ] {
+      expect exports.filter(it => it.starts_with(file)).sorted().join(" ").replace(file, "")
+        == names
+    }
+  })
+}
+
 // This is called for each of two users, on one server.
 fn set_up_users(name: Str) -> Customer {
   (user, signed_out, planner) = (joined(name), joined("old-{name}"), signed_in("admin"))
