@@ -56,6 +56,25 @@ test "an answer and a note are saved once, through a bad network and a restart" 
   })
 }
 
+test "a half-written note outlasts whatever else is pressed on the page" with test_tabs {
+  play(() => {
+    tab = Drill().ann.open_tab("/check-in")
+    tab.click("I'm safe, and can come to work")
+    tab.type("Anything that the planner should know?", "A wall came down")
+    presses: List<Text> = each(
+      ["Change my answer", "I need help"],
+      ["Change my answer", "I'm safe, but can't come in"],
+      ["Change my answer", "Keep my answer"],
+      ["I can make calls", "Call di", "No answer", "Record", "Stop making calls"],
+    )
+
+    for label in presses { tab.click(label) }
+    expect tab.value(css("textarea")) == "A wall came down"
+    tab.click("Send note")
+    expect tab.texts(css(".sent-note span")) == ["A wall came down"]
+  })
+}
+
 test "a late answer to the drill doesn't land in the earthquake" {
   play(() => {
     (planner, ann) = (signed_in("admin"), joined("ann"))
