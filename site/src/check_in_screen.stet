@@ -58,9 +58,13 @@ view CheckIn(standing: Standing) {
     } else {
       <CallList roll_call_id={standing.roll_call.id} offer={standing.calling}/>
     }
-    <Notes standing={standing} needs_help={answer is :needs_help}/>
   } else {
     <Question standing={standing} on.done={@is_changing = false}/>
+  }
+
+  // This stays while they change their answer, so that what they've typed isn't lost.
+  if standing.answer is some(answer) {
+    <Notes standing={standing} needs_help={answer is :needs_help}/>
   }
 }
 
