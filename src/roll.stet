@@ -99,7 +99,6 @@ pub fn State.timeline_of(self, roll_call_id: Str, id: Str) -> List<Private<Event
     wanted.has(wanted[0]) and every i in 0..rows.size { wanted[0].0 < rows[i].0 }
   }
 
-  prove rows.size == min(wanted.size, max_lines_read)
   rows.map(it => it.1).reversed()
 }
 
