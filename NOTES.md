@@ -1,7 +1,33 @@
 # Notes
 
 ## Open questions
-None.
+The first three let a harm through that the spec or the rules below are there to prevent, so settle them
+before a release.
+
+1. **May a planner move the address of someone who has an account, during a roll call?** They can until that
+   person answers, which helps someone who is locked out. But a planner who puts in their own address can give
+   that person's "own answer". The real person's "I need help" is then refused, and the address can't be put
+   back until the roll call ends. The alternative is to refuse the change, and phone whoever is locked out.
+2. **Should a "safe" that's in doubt still count?** Someone who said that they could come in, and is then
+   reported as needing help, still counts toward opening their branch and keeps their calls, since their own
+   answer stands. The alternative is to leave them out of both until a planner has checked.
+3. **Should removing someone from the list disable their account?** It doesn't. So if their address is given
+   to a new employee, the leaver can answer as that person and make their calls, until the password is reset.
+4. **Should a fresh call for help stop a roll call from being ended?** It doesn't if that person was already
+   on the list, even when help had been sent. The alternative is to make the planner look again.
+5. **Should taking back a report bring back that reporter's earlier one?** It doesn't. After "Needs help", a
+   mistaken "Safe" and "Take back", the person is missing, or has their own answer with no doubt on it.
+6. **Is a pasted row with a listed name and phone number, but another address, a second person?** It's
+   counted as already listed, so two namesakes who give their branch's number become one. The alternative is to
+   refuse the paste and name the row.
+7. **Should a disabled account, or an invitation that hasn't been accepted, count as joined?** Each does, so
+   "Would have to be phoned" is too low by that many.
+8. **Should the page keep trying to send an answer?** After 30 seconds with no network it says that it
+   couldn't, and the person has to press again. If it kept trying, an old "safe" could arrive after newer news.
+9. **May a caller be able to guess who has volunteered?** Their list changes when a colleague starts or stops,
+   which in a small bank can show that the colleague is safe. To hide that, lists couldn't be evened out at once.
+10. **How large is the bank, and should an account's notes be limited?** README.md gives the sizes that were
+    tried. Nothing is ever deleted, and one account's script can add about 200 MB of notes a day.
 
 ## Rules that always hold
 Who may see and do what:

@@ -10,14 +10,14 @@ A staff roll call for a bank. A planner lists the staff by branch, and starts a 
 3. In another browser, choose "Create an account" with an address from the list. `stet run` prints the mail that has the code.
 4. Start a drill from the board.
 
-It needs Node 22.15 or later. To check it, run `stet prove --thorough` and `stet test --thorough --scripts`, which also use Chromium and Python.
+It needs Node 22.15 or later. To check it, run `stet prove --thorough` and `stet test --thorough --scripts`, which also use Chromium and Python. slow/flood.py is run by hand, after `stet build`.
 
 ## What's proved, and what's tested
 The proofs are about calls that return, and take the store's and the server library's word for what they do. None is about the page.
 
 ### Proved for every change that the server can make
 These are in src/rules.stet. All but the second are also checked as each change is saved.
-- Each missing person is assigned to exactly one available caller or to the planner, and nobody else is assigned. So nobody who needs help has calls to make, or is on a list.
+- Each missing person is assigned to exactly one available caller or to the planner, and nobody else is assigned. So nobody whose status is "Needs help" has calls to make, or is on a list.
 - Every change to the roll or the lists leaves the calls fairly shared (src/fairness.stet). Nobody has more than five. None is with a caller who has tried that person, or with any caller once three have. The planner has only those that no caller can take, and an unopened call isn't on a list that's two longer than another it could join.
 - A caller adds only their own try, and only a planner clears tries.
 - Only the account that has a person's address can answer or volunteer for them, and that address can't be changed once they've answered. Until then, a planner is trusted to list the right one, and could give their own (see NOTES.md). An account's own address never changes.
@@ -36,10 +36,12 @@ These are in src/rules.stet. All but the second are also checked as each change 
 ### Proved of today's functions
 A query or a mutation that's added later needs its own claims. A test notices a new one that employees may call.
 - **Whose word counts** (src/entry.stet). Whoever has answered has the status that they gave, whatever is reported. A report of needing help either counts or puts their own answer in doubt, until its reporter, a planner or a new answer ends it. A planner who is making calls can't hide one from their check-in page.
+- **The wait for help** (src/entry.stet). It starts at the call for help, and no answer or report restarts it while the person stays on the list. That the page sorts by it, and which notes it shows, are only tested.
+- **Long timelines** (src/roll.stet). The function that reads a timeline gives its newest 1,000 lines. That the board and the person's own page outlast a flood of notes is only tested (slow/flood.py).
 - **Valid requests are accepted** (src/check_in.stet, src/calling.stet). Anyone in the open roll call can answer, and that answer is saved. Whoever was asked can record a call. What a caller or a planner records is saved as they chose it, and "No answer" reports nothing. After a caller's "Needs help" the person is marked urgent, and after their "No answer" the call leaves them. That other requests are accepted is only tested.
 - **Roll calls are kept apart.** Each mutation that names a roll call changes nothing unless that one is open. That the page names the one that it showed, and that an ended one's mail is dropped, are only tested.
 - **Ending** (src/roll_calls.stet). A roll call doesn't end while someone needs help whom the planner's request doesn't list.
-- **The board** (src/board.stet, src/history.stet). Open or past, it lists each branch once, and counts that branch's own people who can come in and who need help. It says "can open" exactly when enough can come in, so never thanks to someone who needs help or is missing. Its other figures, and those in the list of past roll calls, are only tested.
+- **The board** (src/board.stet, src/history.stet). Open or past, it lists each branch once, and counts that branch's own people who can come in and who need help. It says "can open" exactly when enough can come in, so never thanks to someone whose status is "Needs help" or "Missing". A "safe" that's in doubt still counts. Its other figures, and those in the list of past roll calls, are only tested.
 - **Quiet callers** (src/quiet_callers.stet). One step takes off every overdue caller and nobody else, and leaves no call past its deadline. The server runs it before it takes requests, and every call's deadline is in the index that wakes it. That it does wake on time is only tested.
 - **Secrets** (src/privacy.stet). The four queries that are open to employees give the same reply whatever a colleague answered, whatever others reported or noted of them, and whatever their address is. That leaves the lists of calls as they are: a caller may still guess, from theirs changing, that someone has volunteered or stopped. That no other query lets an employee in, and that a mutation's refusal gives nothing away, are only tested.
 - **Phone numbers** (src/access.stet). The function that gives an employee phone numbers gives only their own, and those of people who are on their list now. The compiler checks that only it and two others in that file can open a private row.
@@ -53,7 +55,10 @@ A query or a mutation that's added later needs its own claims. A test notices a 
 - People acting at once. Six races are each simulated about 80 to 180 times, which is a sample of their orders. Five changes that bear on each other are also sent in all 120 orders.
 - Screens that are out of date, lost replies, crashes and restarts.
 - Joining, mail, pasting, and all that the page shows.
-- A roll call of 3,000 people and 60 callers on the built server (test/large_bank.py). Thousands of open pages haven't been tried.
+- A roll call of 3,000 people and 60 callers on the built server (test/large_bank.py).
+
+### Tried by hand
+On eight cores, with 3,000 people, 2,400 answered in a minute and half of those volunteered. Each kept a simulated page open, and no reply took a second. With 10,000 people and 8,000 answers in two minutes, the server fell behind and refused nearly half with 503, since each change shares out the whole roll.
 
 ## The code
 Start at src/entry.stet, which says whose word counts, and src/sharing.stet, which shares out the calls. src/state.stet and its parts have what's saved. src/fairness.stet and src/privacy.stet are only for proofs. The other files in src/ export what the screens in site/src/ call.
