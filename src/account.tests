@@ -14,13 +14,18 @@ pub fn joined(name: Str) -> TestClient {
 
 pub fn joined_at(name: Str, branch_id: Str) -> TestClient {
   _ = signed_in("admin").send(Server.staff.add(details_for(name, branch_id)))
-  since = checkpoint()
-  _ = post_join(name, none)
-  as_user(name).with_login(post_join(name, mailed_code(name, since)))
+  joined_by_code(name)
 }
 
-fn post_join(name: Str, code: Text?) -> Reply {
-  anonymous().post_call(Server.account.join("{name}@example.com", "a-password", code))
+// Has someone join whose address is already on the list.
+pub fn joined_by_code(name: Str, password: Str = "a-password") -> TestClient {
+  since = checkpoint()
+  _ = post_join(name, none, password)
+  as_user(name).with_login(post_join(name, mailed_code(name, since), password))
+}
+
+fn post_join(name: Str, code: Text?, password: Str = "a-password") -> Reply {
+  anonymous().post_call(Server.account.join("{name}@example.com", password, code))
 }
 
 // Returns the code in the newest mail to them, which starts with that or with a link that ends in

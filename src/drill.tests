@@ -1,5 +1,5 @@
 // A drill for scenes to start from.
-import server/scenarios { TestClient }
+import server/scenarios { TestClient, anonymous }
 import ../share/status { Condition, Outcome }
 import ./account { joined_at, signed_in }
 import ./board { Board, Person }
@@ -27,6 +27,18 @@ pub fn Drill.new() -> Drill {
   _ = planner.send(Server.staff.add(Details { ..details_for("ed", karori), email: none }))
   Drill { id: start_drill(planner), planner, ann, bo, cy }
 }
+
+// Petone alone, which needs two of ann, bo, cy and di. Cy and di haven't joined, and no roll call
+// is open until `start`.
+pub fn Drill.at_petone() -> Drill {
+  planner = signed_in("admin")
+  petone = add_branch(planner, "Petone", 2)
+  (ann, bo) = (joined_at("ann", petone), joined_at("bo", petone))
+  for name in ["cy", "di"] { _ = planner.send(Server.staff.add(details_for(name, petone))) }
+  Drill { id: "", planner, ann, bo, cy: anonymous() }
+}
+
+pub fn Drill.start(self) -> Drill { Drill { ..self, id: start_drill(@planner) } }
 
 pub fn Drill.id_of(self, name: Str) -> Text { record_for(@planner, name).id }
 
