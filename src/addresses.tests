@@ -1,5 +1,5 @@
 // An address on the staff list says whose account answers for that person. These change who has it.
-import calls { Edit, Seen }
+import calls { CallError, Edit, Seen }
 import email { Email }
 import server/scenarios { TestClient, anonymous, checkpoint }
 import ./account { joined_by_code, mailed_code, signed_in }
@@ -10,9 +10,11 @@ import ./history
 import ./main { play }
 import ./people { id_of, invited }
 import ./reset
+import ./roles { Role }
 import ./roll_calls { end_roll_call }
 import ./staff { Details, details_for, record_for, SignIn }
 import ./staff_import
+import ./state { Name }
 
 with scenarios
 
@@ -160,4 +162,124 @@ test "past roll calls keep the name of someone whose account was closed" {
 
 fn timeline(drill: Drill, name: Str) -> List<Text> {
   drill.planner.send(Server.follow_up.file(drill.id, drill.id_of(name))).timeline.map(it => it.text)
+}
+
+// ## Against a model
+type Mailbox = ann | bo | eve
+
+// Each of these is about whoever is listed under the mailbox, or else about its account.
+type Action =
+  | add
+  | paste(has_wrong_row: Bool)
+  | move_to(Mailbox?)
+  | remove
+  | join
+  | set_disabled(Bool)
+  | set_role(Role)
+
+type Steps = List<(Mailbox, Action)> where it.size <= 16
+
+test "whatever is done to the list, each sign-in shows its own person or nobody" (steps: Steps) {
+  set_time_limit(10m)
+  play(() => {
+    drill = Drill.at_petone()
+    var model = Model { planner: drill.planner }
+    for (mailbox, client) in [(Mailbox.ann, drill.ann), (Mailbox.bo, drill.bo)] {
+      model.names[mailbox] = mailbox.name
+      model.logins[mailbox] = Login { client, owner: mailbox.name }
+    }
+
+    // Bo leaves first, so that even a short run has an account that's left over.
+    for i, (mailbox, action) in [(Mailbox.bo, Action.remove)] + steps {
+      model.take_step(mailbox, action, new_name: Name.of("new{i}") else panic("that's a name"))
+      model.check_sign_ins()
+    }
+  })
+}
+
+// `owner` is the name of whoever joined.
+data Login {
+  client: TestClient,
+  owner: Text,
+  is_planner: Bool = false,
+  was_ever_planner: Bool = false,
+  is_disabled: Bool = false,
+}
+
+type Model {
+  planner: TestClient,
+  names: Map<Mailbox, Text> = Map(),
+  logins: Map<Mailbox, Login> = Map(),
+  closed: List<TestClient> = [],
+}
+
+fn Model.take_step(edit self, mailbox: Mailbox, action: Action, new_name: Name) {
+  (listed, address) = (copy @names.get(mailbox), "{mailbox.name}@example.com")
+  match action {
+    :add | :paste(_) => {
+      is_saved = is_accepted(() => if action is :paste(has_wrong_row) {
+        last_row = if has_wrong_row { "flo" } else { "" }
+        _ = paste(@planner, "{new_name},Petone,555 0100,{address}\n{last_row}")
+      } else {
+        details = details_for(new_name, record_for(@planner, "di").details.branch_id)
+        _ = @planner.send(Server.staff.add(Details { ..details, email: Email.read(address) }))
+      })
+
+      expect is_saved == (listed is none and action != :paste(true))
+      if is_saved { @give(mailbox, new_name) }
+    }
+    :move_to(target) => if listed is some(name) {
+      is_saved = is_accepted(() => set_address(@planner, name, target?.name))
+      if target == mailbox {
+        expect is_saved
+        return
+      }
+
+      expect is_saved == (target is not some(it) or not @names.has(it))
+      if not is_saved { return }
+      _ = @names.swap_remove(mailbox)
+      if target is some(other) { @give(other, name) }
+    }
+    :remove => if @names.swap_remove(mailbox) is some(name) { remove(@planner, name) }
+    :join => if listed is some(owner) and not @logins.has(mailbox) {
+      @logins[mailbox] = Login { client: joined_by_code(mailbox.name), owner }
+    }
+    :set_disabled(is_disabled) => if edit @logins.get(mailbox) is some(login) {
+      @planner.send(Server.people.set_disabled(id_of(@planner, mailbox.name), is_disabled))
+      if login.is_disabled and not is_disabled { login.client = signed_in(mailbox.name) }
+      login.is_disabled = is_disabled
+    }
+    :set_role(role) => if edit @logins.get(mailbox) is some(login) {
+      @planner.send(Server.people.set_role(id_of(@planner, mailbox.name), role))
+      login.is_planner = role is :planner
+      if login.is_planner { login.was_ever_planner = true }
+    }
+  }
+}
+
+fn Model.give(edit self, mailbox: Mailbox, name: Text) {
+  @names[mailbox] = name
+  if @logins.get(mailbox) is some(login) and (login.is_disabled or not login.is_planner) {
+    @closed.push(login.client)
+    _ = @logins.swap_remove(mailbox)
+  }
+}
+
+fn Model.check_sign_ins(self) {
+  for client in @closed { expect is_signed_out(client) }
+  for mailbox, login in @logins {
+    if login.is_disabled { continue }
+    shown = login.client.send(Server.check_in.listing())?.name
+    expect shown is none or shown == login.owner or login.was_ever_planner
+    expect shown == @names.get(mailbox)
+  }
+}
+
+fn is_accepted(change: fn() fails CallError) -> Bool {
+  change() catch refusal {
+    expect refusal.kind is :invalid
+    return false
+  }
+
+  true
 }

@@ -32,6 +32,16 @@ pub State is saved_state.Stored {
     kept_list = tx.keeps_rule("only a planner changes the branches or the staff", list_is_planners)
     proved require kept_list
 
+    // Whoever has an account at someone's address is taken for them.
+    no_account_passes = staff.all_changes(before.staff, (_, old_employee, employee) => {
+      address = employee?.email else return true
+      old_employee?.email == address
+        or after.accounts_at(address).all(it => roles.is_planners_account(tx.members, it))
+    })
+
+    kept_owners = tx.keeps_rule("only a planner's account passes to someone", no_account_passes)
+    proved require kept_owners
+
     // ## Starting and ending a roll call
     is_same_roll_call = roll_call == before.roll_call
     kept_start =

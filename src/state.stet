@@ -125,6 +125,15 @@ pub fn State.employee_of(self, account_id: Str) -> Text? {
   @employee_at((try @accounts.get(account_id)).email)
 }
 
+// Returns the ids of the accounts that have this address.
+pub fn State.accounts_at(self, address: Email) -> List<Text> {
+  claim every id: Text {
+    result.has(id) == is_same_address(@accounts.row(id)?.email, address)
+  }
+
+  @accounts.all_with_key(it => it.email, "{address}").keys()
+}
+
 pub fn State.has_joined(self, employee: Employee) -> Bool {
   employee.email is some(address) and @accounts.count_by(it => it.email, "{address}") > 0
 }

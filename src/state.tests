@@ -98,6 +98,17 @@ test "an account keeps its address" {
     == "an account keeps its address"
 }
 
+test "only a planner's account passes to someone" {
+  var before = after_drill()
+  before.staff.remove("bo")
+  expect broken_rule("pat", before: before, db => db.staff.put(each("cy", "eve"), employee("bo")))
+    == "only a planner's account passes to someone"
+  expect broken_rule("pat", before: before, db => {
+    db.staff.put(each("cy", "eve"), employee("bo"))
+    db.accounts.remove("bo")
+  }) == ""
+}
+
 test "only a planner changes the branches or the staff" {
   rule = "only a planner changes the branches or the staff"
   smaller = Branch { name: "Petone", needed: 1 }
