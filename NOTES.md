@@ -11,8 +11,6 @@ before a release.
 2. **Should a "safe" that's in doubt still count?** Someone who said that they could come in, and is then
    reported as needing help, still counts toward opening their branch and keeps their calls, since their own
    answer stands. The alternative is to leave them out of both until a planner has checked.
-3. **Should removing someone from the list disable their account?** It doesn't. So if their address is given
-   to a new employee, the leaver can answer as that person and make their calls, until the password is reset.
 4. **Should a fresh call for help stop a roll call from being ended?** It doesn't if that person was already
    on the list, even when help had been sent. The alternative is to make the planner look again.
 5. **Should taking back a report bring back that reporter's earlier one?** It doesn't. After "Needs help", a
@@ -38,6 +36,7 @@ Who may see and do what:
   They may be told that a colleague has answered, but never what.
 - **Anyone else** sees nothing. Only an address on the staff list can join, unless a planner invites
   it as another planner.
+- Planners apart, nobody's password or sign-in passes to another person on the list.
 
 The roll call:
 1. Every unaccounted person is assigned to exactly one available caller, or to the planner. Nobody
@@ -105,6 +104,9 @@ The roll call:
 - A paste adds everyone or nobody. It skips a row that has a listed person's name, along with their phone
   number or address. It refuses a column that it doesn't know, a heading that's there twice and a cell with
   no heading. It never changes an existing branch.
-- Someone who is removed from the list keeps their account, which then shows nothing. A planner stays one
-  until they're demoted or disabled.
+- Someone who is removed from the list, or gets a new address, keeps their account, which then shows nothing.
+- When adding, editing or pasting gives someone an address that they didn't have, any account at it is closed,
+  even one that was once their own. Its sign-ins, password and mailed codes stop working, and they join by a
+  new code. Only a planner's account is left alone. A refused change closes nothing, nor does a skipped row.
+- A planner is one from when they're invited until they're demoted or disabled.
 - A sign-in lasts a year.

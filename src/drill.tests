@@ -34,7 +34,10 @@ pub fn Drill.at_petone() -> Drill {
   planner = signed_in("admin")
   petone = add_branch(planner, "Petone", 2)
   (ann, bo) = (joined_at("ann", petone), joined_at("bo", petone))
-  for name in ["cy", "di"] { _ = planner.send(Server.staff.add(details_for(name, petone))) }
+  for name in ["cy", "di"] {
+    _ = planner.send(Server.staff.add(details_for(name, petone)))
+  }
+
   Drill { id: "", planner, ann, bo, cy: anonymous() }
 }
 

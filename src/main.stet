@@ -10,6 +10,7 @@ import server/compression
 import server/config
 import server/earlier_pages
 import server/http
+import server/members
 import server/private_rows
 import server/saved_state
 import ./access
@@ -25,6 +26,9 @@ claim never uses private_rows.read_as except [
   access.phones,
   access.own_notes,
 ]
+
+// Nothing else can end an account that someone has joined with.
+claim never uses members.remove_account except [people.close_leftovers]
 
 // No request gets in ahead of the callers whose time ran out while the server was down.
 claim before http.serve { quiet_callers.catch_up called }

@@ -3,15 +3,17 @@
 //
 // Nothing here sets a password or an address, since whoever can do that can sign in as anyone, and
 // read what's private to them. People choose their own passwords, by a link that's mailed to them.
+import email { Email }
 import fields
 import server/backend { After, Staff, Tx }
+import server/email_codes
 import server/members
 import server/password_reset
 import ./account
 import ./account_mail
 import ./roles
 import ./roles { Role }
-import ./state { Account, database, Event, Name, State }
+import ./state { Account, database, Event, is_same_address, Name, State }
 
 // If the role went to whoever joined first, a stranger could take over a new server. If no planner
 // can sign in, a new ADMIN_EMAIL adds another, who can then disable the old ones.
@@ -100,5 +102,31 @@ export mutation set_disabled(
     }
   } else {
     members.enable(edit tx, id, members.as_staff(staff), database)
+  }
+}
+
+// Call this as an address is given to someone, or whoever had it before would be taken for them.
+// Only a planner keeps their account, since they may be listing themselves.
+pub fn close_leftovers(staff: Staff, edit db: State, edit tx: Tx, address: Email) {
+  claim if succeeds {
+    every id: Text {
+      is_left_over = is_same_address((old db).accounts.row(id)?.email, address)
+        and not roles.is_planners_account((old tx).members, id)
+      db.accounts.row(id) == if is_left_over { none } else { (old db).accounts.row(id) }
+    }
+  }
+
+  leftovers = db.accounts_at(address).filter(id => not roles.is_planners_account(tx.members, id))
+  for done, id in leftovers {
+    invariant every other: Text {
+      db.accounts.row(other)
+        == if leftovers[..done].has(other) { none } else { (old db).accounts.row(other) }
+    }
+
+    // A disabled planner still has the rank, which keeps another from removing them.
+    members.set_role(edit tx, id, Role.employee.rank(), members.as_staff(staff), database)
+    members.remove_account(edit tx, id, members.as_staff(staff), database)
+    email_codes.end_all(edit tx, "{address}", database)
+    db.accounts.remove(id)
   }
 }

@@ -39,8 +39,16 @@ pub State is saved_state.Stored {
         or after.accounts_at(address).all(it => roles.is_planners_account(tx.members, it))
     })
 
-    kept_owners = tx.keeps_rule("only a planner's account passes to someone", no_account_passes)
-    proved require kept_owners
+    tx.guard_rule("only a planner's account passes to someone", no_account_passes)
+
+    // An invitation can be withdrawn, but that leaves the list alone.
+    only_leftovers_close = staff.all_changes(before.staff, (_, _, _) => false)
+      or accounts.all_changes(before.accounts, (id, _, account) => {
+        account is not none or before.employee_of(id) is none
+      })
+
+    kept_open = tx.keeps_rule("the list closes no listed person's account", only_leftovers_close)
+    proved require kept_open
 
     // ## Starting and ending a roll call
     is_same_roll_call = roll_call == before.roll_call

@@ -7,6 +7,7 @@ import server/backend { Staff, Tx }
 import server/private_rows { Private }
 import ../share/phone { Phone, Phones }
 import ./access
+import ./people
 import ./staff_mail
 import ./state { Employee, Name, State }
 
@@ -33,8 +34,8 @@ export query list(planner: Staff, db: State) -> List<ListedEmployee> {
   listed
 }
 
-export mutation add(_: Staff, edit db: State, edit tx: Tx, details: Details) -> Text {
-  id = save_new(edit db, edit tx, details)
+export mutation add(planner: Staff, edit db: State, edit tx: Tx, details: Details) -> Text {
+  id = save_new(planner, edit db, edit tx, details)
   db.share_calls(tx.now)
   id
 }
@@ -57,7 +58,7 @@ export mutation update(
     )
   }
 
-  save(edit db, id, details)
+  save(planner, edit db, edit tx, id, details)
   if db.roll_call is not none and details.email != saved.email { staff_mail.alert(edit tx, id) }
   db.share_calls(tx.now)
   details
@@ -101,23 +102,27 @@ fn record_of(db: State, planner: Staff, id: Str, employee: Employee) -> Record {
   }
 }
 
-pub fn save_new(edit db: State, edit tx: Tx, details: Details) -> Text {
+pub fn save_new(planner: Staff, edit db: State, edit tx: Tx, details: Details) -> Text {
+  claim db.keeps_listed_accounts(old db)
+
   id = tx.new_id()
   if db.staff.has(id) { panic("a new id isn't in use") }
-  save(edit db, id, details)
+  save(planner, edit db, edit tx, id, details)
   if db.roll_call is not none { staff_mail.alert(edit tx, id) }
   id
 }
 
-fn save(edit db: State, id: Str, details: Details) {
+fn save(planner: Staff, edit db: State, edit tx: Tx, id: Str, details: Details) {
   if not db.branches.has(details.branch_id) {
     fail calls.invalid("That branch has been deleted. Choose another.", field: "branch_id")
   }
 
-  if details.email is some(address)
-      and db.employee_at(address) is some(other_id)
-      and other_id != id {
-    fail calls.invalid("Someone on the list already has that email address.", field: "email")
+  if details.email is some(address) and db.employee_at(address) != id {
+    if db.employee_at(address) is not none {
+      fail calls.invalid("Someone on the list already has that email address.", field: "email")
+    }
+
+    people.close_leftovers(planner, edit db, edit tx, address)
   }
 
   employee = Employee { name: details.name, branch_id: details.branch_id, email: details.email }

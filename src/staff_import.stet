@@ -19,13 +19,16 @@ export mutation paste(planner: Staff, edit db: State, edit tx: Tx, rows: Text) -
       if (old db.branches).has(id) { db.branches.has(id) }
     }
 
+    invariant every id, employee in (old db).staff.contents() { db.staff.row(id) == employee }
+    invariant db.keeps_listed_accounts(old db)
+
     details = row.details(branch_for(edit db, edit tx, row))
     if identities(details).any(identity => known.has(identity)) {
       summary.already_listed += 1
       continue
     }
 
-    _ = staff.save_new(edit db, edit tx, details) catch refusal {
+    _ = staff.save_new(planner, edit db, edit tx, details) catch calls.CallError(refusal) {
       fail row.refusal(refusal.message)
     }
 

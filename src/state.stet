@@ -134,6 +134,15 @@ pub fn State.accounts_at(self, address: Email) -> List<Text> {
   @accounts.all_with_key(it => it.email, "{address}").keys()
 }
 
+// Everyone who was on the list before still has their account.
+pub spec fn State.keeps_listed_accounts(self, before: State) -> Bool {
+  every id: Text, employee_id: Text {
+    if is_same_address(before.staff.row(employee_id)?.email, before.accounts.row(id)?.email) {
+      @accounts.row(id) == before.accounts.row(id)
+    }
+  }
+}
+
 pub fn State.has_joined(self, employee: Employee) -> Bool {
   employee.email is some(address) and @accounts.count_by(it => it.email, "{address}") > 0
 }

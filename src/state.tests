@@ -109,6 +109,13 @@ test "only a planner's account passes to someone" {
   }) == ""
 }
 
+test "the list closes no listed person's account" {
+  expect broken_rule("pat", before: after_drill(), db => {
+    db.staff.put("bo", Employee { ..employee("bo"), name: "Bo Tan" })
+    db.accounts.remove(each("bo", "cy"))
+  }) == "the list closes no listed person's account"
+}
+
 test "only a planner changes the branches or the staff" {
   rule = "only a planner changes the branches or the staff"
   smaller = Branch { name: "Petone", needed: 1 }
