@@ -1,7 +1,8 @@
 // An address on the staff list says whose account answers for that person. These change who has it.
 import calls { CallError, Edit, Seen }
 import email { Email }
-import server/scenarios { TestClient, anonymous, checkpoint }
+import test_tabs { css }
+import server/scenarios { TestClient, anonymous, checkpoint, wait }
 import ./account { joined_by_code, mailed_code, signed_in }
 import ./check_in
 import ./drill { Drill }
@@ -162,6 +163,79 @@ test "past roll calls keep the name of someone whose account was closed" {
 
 fn timeline(drill: Drill, name: Str) -> List<Text> {
   drill.planner.send(Server.follow_up.file(drill.id, drill.id_of(name))).timeline.map(it => it.text)
+}
+
+// ## During a roll call
+const has_account = "This address has an account. Change it once the roll call has ended."
+const is_planners = "That's a planner's address. Give it to them once the roll call has ended."
+
+test "a planner can't answer as someone who has joined, or keep them from answering" {
+  play(() => {
+    drill = Drill.at_petone().start()
+    planner = drill.planner
+    for mailbox in [some("new"), none, some("admin")] {
+      expect set_address(planner, "bo", mailbox) fails e and e.message == has_account
+    }
+
+    expect set_address(planner, "cy", "ADMIN") fails e and e.message == is_planners
+    bo = record_for(planner, "bo")
+    new_number = Details { ..bo.details, phone: "021 555 0199" }
+    _ = planner.send(Server.staff.update(bo.id, Edit.of(bo.details, new_number)))
+    expect drill.bo.send(Server.check_in.listing())?.phones.main == "021 555 0199"
+
+    drill.answer(drill.bo, :needs_help)
+    expect drill.person("bo").status is :needs_help and drill.person("bo").source == "Own answer"
+    expect timeline(drill, "bo") == ["Answered for themselves: Needs help"]
+    expect timeline(drill, "cy").is_empty()
+  })
+}
+
+test "an address stays while its account is disabled, or its invitation hasn't been withdrawn" {
+  play(() => {
+    planner = Drill.at_petone().start().planner
+    planner.send(Server.people.set_disabled(id_of(planner, "bo"), true))
+    planner.send(Server.people.invite("cy", "cy@example.com"))
+    for name in ["bo", "cy"] {
+      expect set_address(planner, name, "new") fails e and e.message == has_account
+    }
+
+    planner.send(Server.people.withdraw(id_of(planner, "cy")))
+    set_address(planner, "cy", "new")
+  })
+}
+
+test "any planner's address is refused, but a planner can still be added under their own" {
+  play(() => {
+    drill = Drill.at_petone().start()
+    (planner, _) = (drill.planner, invited("pat"))
+    planner.send(Server.people.invite("quinn", "quinn@example.com"))
+    for mailbox in ["pat", "quinn"] {
+      expect set_address(planner, "cy", mailbox) fails e and e.message == is_planners
+    }
+
+    petone = record_for(planner, "cy").details.branch_id
+    _ = planner.send(Server.staff.add(details_for("admin", petone)))
+    drill.answer(planner, :can_work)
+    expect drill.person("admin").has_answered
+  })
+}
+
+test "an address with no account is corrected, and the timeline says by whom" with test_tabs {
+  play(() => {
+    drill = Drill.at_petone().start()
+    ((pat, _), since) = (invited("pat"), checkpoint())
+    set_address(pat, "cy", "cyril")
+    set_address(drill.planner, "di", none)
+    wait(10s)
+    expect since.outgoing_calls("MAIL cyril@example.com")[0].body.starts_with("This is a drill.")
+    drill.answer(joined_by_code("cyril"), :needs_help)
+
+    tab = drill.planner.open_tab("/board")
+    tab.click("Help cy")
+    expect tab.texts(css(".timeline span"))
+      == ["pat changed their email address", "Answered for themselves: Needs help"]
+    expect timeline(drill, "di") == ["Planner changed their email address"]
+  })
 }
 
 // ## Against a model
