@@ -16,6 +16,7 @@ import ./roll_calls { end_roll_call }
 import ./staff { Details, details_for, record_for, SignIn }
 import ./staff_import
 import ./state { Name }
+import ./board
 
 with scenarios
 
@@ -253,7 +254,10 @@ type Action =
 
 type Steps = List<(Mailbox, Action)> where it.size <= 16
 
-test "whatever is done to the list, each sign-in shows its own person or nobody" (steps: Steps) {
+test "whatever is done to the list, each sign-in stays with its own person" (
+  is_in_drill: Bool,
+  steps: Steps,
+) {
   set_time_limit(10m)
   play(() => {
     drill = Drill.at_petone()
@@ -264,10 +268,14 @@ test "whatever is done to the list, each sign-in shows its own person or nobody"
     }
 
     // Bo leaves first, so that even a short run has an account that's left over.
-    for i, (mailbox, action) in [(Mailbox.bo, Action.remove)] + steps {
+    model.take_step(:bo, :remove, new_name: "nobody")
+    if is_in_drill { model.drill_id = drill.start().id }
+    for i, (mailbox, action) in steps {
       model.take_step(mailbox, action, new_name: Name.of("new{i}") else panic("that's a name"))
       model.check_sign_ins()
     }
+
+    model.check_answers()
   })
 }
 
@@ -285,6 +293,7 @@ type Model {
   names: Map<Mailbox, Text> = Map(),
   logins: Map<Mailbox, Login> = Map(),
   closed: List<TestClient> = [],
+  drill_id: Text? = none,
 }
 
 fn Model.take_step(edit self, mailbox: Mailbox, action: Action, new_name: Name) {
@@ -309,12 +318,16 @@ fn Model.take_step(edit self, mailbox: Mailbox, action: Action, new_name: Name) 
         return
       }
 
-      expect is_saved == (target is not some(it) or not @names.has(it))
+      is_taken = target is some(it) and @names.has(it)
+      is_held = @logins.has(mailbox) or (target is some(it) and @is_planners(it))
+      expect is_saved == not (is_taken or (@drill_id is not none and is_held))
       if not is_saved { return }
       _ = @names.swap_remove(mailbox)
       if target is some(other) { @give(other, name) }
     }
-    :remove => if @names.swap_remove(mailbox) is some(name) { remove(@planner, name) }
+    :remove => if @drill_id is none and @names.swap_remove(mailbox) is some(name) {
+      remove(@planner, name)
+    }
     :join => if listed is some(owner) and not @logins.has(mailbox) {
       @logins[mailbox] = Login { client: joined_by_code(mailbox.name), owner }
     }
@@ -333,9 +346,24 @@ fn Model.take_step(edit self, mailbox: Mailbox, action: Action, new_name: Name) 
 
 fn Model.give(edit self, mailbox: Mailbox, name: Text) {
   @names[mailbox] = name
-  if @logins.get(mailbox) is some(login) and (login.is_disabled or not login.is_planner) {
+  if not @is_planners(mailbox) and @logins.swap_remove(mailbox) is some(login) {
     @closed.push(login.client)
-    _ = @logins.swap_remove(mailbox)
+  }
+}
+
+fn Model.is_planners(self, mailbox: Mailbox) -> Bool {
+  @logins.get(mailbox) is some(login) and login.is_planner and not login.is_disabled
+}
+
+// Whoever has joined can still answer, and it's taken as their own.
+fn Model.check_answers(self) {
+  drill_id = @drill_id else return
+  for mailbox, login in @logins {
+    name = @names.get(mailbox) else continue
+    if login.is_disabled { continue }
+    login.client.send(Server.check_in.answer(drill_id, :needs_help))
+    people = @planner.send(Server.board.current())?.people else []
+    expect people.any(it => it.name == name and it.has_answered)
   }
 }
 

@@ -236,7 +236,7 @@ pub State is saved_state.Stored {
       tx.keeps_rule("only a planner takes off a caller who isn't overdue", stay_until_due)
     proved require kept_callers
 
-    // ## What stays as it is
+    // ## Addresses in a roll call
     addresses_stay = staff.all_changes(before.staff, (id, old_employee, employee) => {
       old_employee is none
         or employee is none
@@ -247,6 +247,36 @@ pub State is saved_state.Stored {
     kept_addresses = tx.keeps_rule("an answer stays with the account that gave it", addresses_stay)
     proved require kept_addresses
 
+    joined_stay = before.roll_call is none
+      or staff.all_changes(before.staff, (_, old_employee, employee) => {
+        address = old_employee?.email else return true
+        employee?.email == address or before.accounts_at(address).is_empty()
+      })
+
+    kept_joined = tx.keeps_rule("nobody in a roll call is parted from their account", joined_stay)
+    proved require kept_joined
+
+    // Whoever has the new address has to join, so even a planner's account doesn't pass.
+    none_taken_over = before.roll_call is none
+      or staff.all_changes(before.staff, (_, old_employee, employee) => {
+        (some(earlier), some(address)) = (old_employee, employee?.email) else return true
+        earlier.email == address or after.accounts_at(address).is_empty()
+      })
+
+    kept_own = tx.keeps_rule("no account takes over someone in a roll call", none_taken_over)
+    proved require kept_own
+
+    changes_are_logged = before.roll_call is none
+      or staff.all_changes(before.staff, (id, old_employee, employee) => {
+        old_employee is none
+          or old_employee?.email == employee?.email
+          or not timeline.all_changes(before.timeline, ((_, about, _), _, _) => about != id)
+      })
+
+    kept_changes = tx.keeps_rule("a change of address is in their timeline", changes_are_logged)
+    proved require kept_changes
+
+    // ## What stays as it is
     past_is_fixed = past.all_old_rows(before.past, _ => false)
       and timeline.all_old_rows(before.timeline, _ => false)
     kept_past = tx.keeps_rule("the record is never rewritten", past_is_fixed)

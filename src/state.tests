@@ -265,9 +265,48 @@ test "only you can answer or volunteer for yourself" {
 }
 
 test "an answer stays with the account that gave it" {
-  expect broken_rule("pat", db => db.staff.put("cy", employee("pat"))) == ""
   expect broken_rule("pat", db => db.staff.put("bo", employee("pat")))
     == "an answer stays with the account that gave it"
+}
+
+fn readdress_cy(edit db: State, email: Email?) {
+  db.staff.put("cy", Employee { ..employee("cy"), email })
+  add_line(edit db, "cy")
+}
+
+fn before_cy_joins() -> State {
+  var sample = sample_state()
+  sample.accounts.remove("cy")
+  sample
+}
+
+test "nobody in a roll call is parted from their account" {
+  address = each(employee("new").email, none)
+  expect broken_rule("pat", before: before_cy_joins(), db => readdress_cy(edit db, address)) == ""
+  expect broken_rule("pat", before: after_drill(), db => readdress_cy(edit db, address)) == ""
+  expect broken_rule("pat", db => readdress_cy(edit db, address))
+    == "nobody in a roll call is parted from their account"
+}
+
+test "a change of address is in their timeline" {
+  expect broken_rule("pat", before: before_cy_joins(), db => {
+    db.staff.put("cy", employee("new"))
+    if each(false, true) { add_line(edit db, "di") }
+  }) == "a change of address is in their timeline"
+}
+
+// An employee's account would break an earlier rule, so this needs a real planner's.
+test "no account takes over someone in a roll call" {
+  var before = before_cy_joins(), tx = saved_state.fake_tx("pat", now, Role.planner.rank())
+  pat = members.add_account(edit tx, "pat@example.com", members.no_password(), database)
+  members.set_role(edit tx, pat.id, Role.planner.rank(), members.allowed_by_app(), database)
+  before.accounts.put(pat.id, account("pat"))
+
+  var after = copy before
+  readdress_cy(edit after, employee("pat").email)
+  saved_state.run_rules(before, after, edit tx)
+  expect tx.broken_rule.map(rule => "{rule.text()}")
+    == "no account takes over someone in a roll call"
 }
 
 fn report_on_cy(edit db: State, reporter_id: Str, condition: Condition, is_planner: Bool = false) {
