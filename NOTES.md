@@ -4,10 +4,6 @@
 The first three let a harm through that the spec or the rules below are there to prevent, so settle them
 before a release.
 
-1. **May a planner move the address of someone who has an account, during a roll call?** They can until that
-   person answers, which helps someone who is locked out. But a planner who puts in their own address can give
-   that person's "own answer". The real person's "I need help" is then refused, and the address can't be put
-   back until the roll call ends. The alternative is to refuse the change, and phone whoever is locked out.
 2. **Should a "safe" that's in doubt still count?** Someone who said that they could come in, and is then
    reported as needing help, still counts toward opening their branch and keeps their calls, since their own
    answer stands. The alternative is to leave them out of both until a planner has checked.
@@ -52,6 +48,7 @@ The roll call:
 10. No caller holds calls through more than 15 unbroken minutes of their own silence, however their
     list changes.
 11. Nobody is taken off as quiet within 15 minutes of their own last action.
+12. Whoever has joined can answer for themselves until the roll call ends, unless their account is disabled.
 
 ## Other rules
 - A person is unaccounted for, or "missing", until they answer or someone reports on them.
@@ -89,8 +86,10 @@ The roll call:
 - A card for help shows the person's own latest note, and each reporter's latest that came with "Needs help".
   The other notes are in their timeline.
 - "Help is on its way" is cleared by each new answer, or report of needing help, so that it's seen afresh.
-- Someone who is added during a roll call joins it. Nobody can be removed from the list during one, and
-  the email address of someone who has answered can't be changed until it ends.
+- Someone who is added during a roll call joins it. Nobody can be removed from the list during one.
+- During a roll call, an address that has an account can't be changed or cleared, even if that's disabled, or
+  is only an invitation. Nobody who is already in the roll call can be given a planner's address. Any other
+  change of address is allowed, and the person's timeline names the planner who made it.
 - An account belongs to the person on the list who has its email address, and an account's address never
   changes. Someone with no address can only be phoned.
 - A branch that has staff can't be deleted, and no two branches share a name.

@@ -48,6 +48,7 @@ fn describe(event: Event) -> Text {
     :taken_off_calls => "{event.by} took them off calls"
     :help_sent => "{event.by} said that help is on its way"
     :sent_round_again => "{event.by} sent the call round again"
+    :changed_address => "{event.by} changed their email address"
   }
 }
 

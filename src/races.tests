@@ -1,6 +1,7 @@
 // People acting at once. board.tests, roll_calls.tests and quiet_callers.tests have more.
-import calls { Seen }
-import server/scenarios { move_clock, wait }
+import calls { Edit, Seen }
+import server/scenarios { anonymous, checkpoint, move_clock, wait }
+import ./account { mailed_code, signed_in }
 import ./calling
 import ./check_in
 import ./drill { Drill, calls_of }
@@ -9,6 +10,7 @@ import ./history
 import ./main { play }
 import ./orders { at_once }
 import ./roll_calls { start_drill }
+import ./staff { Details, record_for }
 
 with scenarios
 
@@ -72,6 +74,27 @@ test "a caller who acts just as their time runs out is either kept on in full, o
       expect lines[1..].map(it => it.text)
         == ["Went quiet, so their calls were passed on", "Sent a note"]
       expect calls_of(drill.ann).is_empty()
+    }
+  })
+}
+
+test "someone who joins as their address is changed either keeps it, or doesn't join" {
+  play(() => {
+    drill = Drill.at_petone().start()
+    (cy, since) = (record_for(drill.planner, "cy"), checkpoint())
+    anonymous().send(Server.account.join("cy@example.com", "a-password", none))
+    joining = Server.account.join("cy@example.com", "a-password", mailed_code("cy", since))
+    cleared = Edit.of(cy.details, Details { ..cy.details, email: none })
+    replies = at_once(2, i => match i {
+      0 => anonymous().post_call(joining)
+      else => drill.planner.post_call(Server.staff.update(cy.id, cleared))
+    })
+
+    if replies[0].status() == 200 {
+      expect replies[1].contains("This address has an account")
+      drill.answer(signed_in("cy"), :needs_help)
+    } else {
+      expect replies[0].contains("isn't on the staff list") and replies[1].status() == 200
     }
   })
 }

@@ -31,6 +31,7 @@ pub type Happening =
   | taken_off_calls
   | help_sent
   | sent_round_again
+  | changed_address
 
 // A line in someone's timeline. `by` is a name.
 pub data Event { at: Moment, by: Text, what: Happening, note: Note = "" }

@@ -7,9 +7,11 @@ import server/backend { Staff, Tx }
 import server/private_rows { Private }
 import ../share/phone { Phone, Phones }
 import ./access
+import ./account
 import ./people
+import ./roles
 import ./staff_mail
-import ./state { Employee, Name, State }
+import ./state { Employee, Event, Name, State }
 
 pub data Details { name: Name, branch_id: Text, phone: Phone, other_phone: Phone?, email: Email? }
 pub data Record { id: Text, details: Details }
@@ -49,19 +51,42 @@ export mutation update(
 ) -> Details {
   saved = db.staff.get(id) else fail calls.not_found("That person has been removed from the list.")
   details = change.over(record_of(db, planner, id, saved).details)
-
-  // Otherwise whoever has the new address could replace their answer.
-  if details.email != saved.email and db.has_answered(id) {
-    fail calls.invalid(
-      "They have answered from this address. Change it once the roll call has ended.",
-      field: "email",
-    )
+  has_new_address = details.email != saved.email
+  if has_new_address {
+    check_may_change_address(db, tx, id, saved.email, details.email)
   }
 
   save(planner, edit db, edit tx, id, details)
-  if db.roll_call is not none and details.email != saved.email { staff_mail.alert(edit tx, id) }
+  if has_new_address and db.roll_call is not none {
+    by = account.name_of(db, tx.user_id)
+    db.log(edit tx, id, Event { at: tx.now, by, what: :changed_address })
+    staff_mail.alert(edit tx, id)
+  }
+
   db.share_calls(tx.now)
   details
+}
+
+// In a roll call, a new address could lock someone out, or let another answer in their place.
+fn check_may_change_address(db: State, tx: Tx, id: Str, current: Email?, wanted: Email?) {
+  if db.has_answered(id) {
+    fail too_soon("They have answered from this address. Change it")
+  }
+
+  if db.roll_call is none { return }
+
+  if current is some(address) and not db.accounts_at(address).is_empty() {
+    fail too_soon("This address has an account. Change it")
+  }
+
+  if wanted is some(address)
+      and db.accounts_at(address).any(it => roles.is_planners_account(tx.members, it)) {
+    fail too_soon("That's a planner's address. Give it to them")
+  }
+}
+
+fn too_soon(advice: Str) -> calls.CallError {
+  calls.invalid("{advice} once the roll call has ended.", field: "email")
 }
 
 export mutation remove(planner: Staff, edit db: State, seen: Seen<Record>) {

@@ -131,6 +131,9 @@ pub fn State.accounts_at(self, address: Email) -> List<Text> {
     result.has(id) == is_same_address(@accounts.row(id)?.email, address)
   }
 
+  claim result.is_empty()
+    == every id: Text { not is_same_address(@accounts.row(id)?.email, address) }
+
   @accounts.all_with_key(it => it.email, "{address}").keys()
 }
 
