@@ -1,5 +1,8 @@
-import server/scenarios { TestClient }
+import test_tabs { css }
+import server/scenarios { TestClient, wait }
 import ./account { joined, signed_in }
+import ./drill { Drill }
+import ./follow_up { case_of, record_as_planner }
 import ./main { play }
 import ./orders { at_once }
 import ./people { invited }
@@ -64,6 +67,59 @@ test "a screen that doesn't show a call for help can't end the roll call" {
     drill = start_drill(planner)
     ann.send(Server.check_in.answer(drill, :needs_help))
     expect end_roll_call(planner, drill) fails e and e.code == "changed_elsewhere"
+  })
+}
+
+fn end_as_seen(drill: Drill, seen: LooseEnds) {
+  drill.planner.send(Server.roll_calls.end(Seen.of(seen)))
+}
+
+test "a fresh call for help stops the end, though that person was on the list, and good news doesn't" {
+  play(() => {
+    drill = Drill.at_petone().start()
+    drill.answer(drill.bo, :needs_help)
+    drill.planner.send(Server.follow_up.send_help(case_of(drill, "bo")))
+    first_look = drill.board().loose_ends
+    drill.answer(drill.bo, :needs_help)
+    expect end_as_seen(drill, first_look) fails e and e.code == "changed_elsewhere"
+
+    second_look = drill.board().loose_ends
+    drill.answer(drill.ann, :can_work)
+    end_as_seen(drill, second_look)
+    expect drill.planner.send(Server.board.current()) is none
+  })
+}
+
+test "a call for help stops the end, even if it's over by then" {
+  play(() => {
+    drill = Drill.at_petone().start()
+    look = drill.board().loose_ends
+    drill.answer(drill.bo, :needs_help)
+    drill.answer(drill.bo, :can_work)
+    expect end_as_seen(drill, look) fails e and e.code == "changed_elsewhere"
+  })
+}
+
+test "the page doesn't end it over someone in doubt who asks for help while the planner decides"
+    with test_tabs {
+  play(() => {
+    drill = Drill.at_petone().start()
+    drill.answer(drill.bo, :can_work)
+    record_as_planner(drill, "bo", :needs_help)
+    drill.planner.send(Server.follow_up.send_help(case_of(drill, "bo")))
+    tab = drill.planner.open_tab("/board")
+    tab.click("End roll call")
+    drill.answer(drill.bo, :needs_help)
+    wait(2s)
+    tab.click("End it")
+    expect tab.has_text(css("body"), "this has changed since you opened it")
+    expect tab.texts(css(".urgent .badge")) == ["Waiting"]
+
+    tab.click("End roll call")
+    drill.answer(drill.ann, :can_work)
+    wait(2s)
+    tab.click("End it")
+    expect tab.is_visible("No roll call is open")
   })
 }
 
