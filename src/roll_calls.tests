@@ -1,5 +1,6 @@
 import test_tabs { css }
 import server/scenarios { TestClient, wait }
+import ../share/status { Condition, Outcome }
 import ./account { joined, signed_in }
 import ./drill { Drill }
 import ./follow_up { case_of, record_as_planner }
@@ -9,6 +10,7 @@ import ./people { invited }
 import ./staff { record_for }
 import ./board
 import ./check_in
+import ./calling
 
 with scenarios
 
@@ -129,4 +131,63 @@ test "an employee can't start or end a roll call" {
     expect start_drill(ann) fails e and e.kind is :forbidden
     expect end_roll_call(ann, start_drill(signed_in("admin"))) fails e and e.kind is :forbidden
   })
+}
+
+// ## Any news, before and after the planner looks
+type News =
+  | bo_answers(Condition)
+  | bo_writes
+  | ann_phones(is_bo: Bool, outcome: Outcome)
+  | ann_takes_back(is_bo: Bool)
+  | planner_phones(is_bo: Bool, outcome: Outcome)
+  | planner_sends_help(is_bo: Bool)
+
+type SomeNews = List<News> where it.size <= 5
+
+test "the end is refused just if there's been a call for help, or who needs help has changed" (
+  before: SomeNews,
+  after: SomeNews,
+) {
+  set_time_limit(10m)
+  play(() => {
+    drill = Drill.at_petone().start()
+    drill.volunteer(drill.ann)
+    for news in before { bring(drill, news) }
+    look = drill.board()
+    for news in after { bring(drill, news) }
+
+    if after.any(is_call_for_help) or urgent_names(drill.board()) != urgent_names(look) {
+      expect end_as_seen(drill, look.loose_ends) fails e and e.code == "changed_elsewhere"
+    } else {
+      expect end_as_seen(drill, look.loose_ends) succeeds
+    }
+  })
+}
+
+fn is_call_for_help(news: News) -> Bool {
+  news is :bo_answers(:needs_help) | :ann_phones(_, :needs_help) | :planner_phones(_, :needs_help)
+}
+
+fn urgent_names(shown: board.Board) -> List<Text> {
+  shown.people.filter(it => it.status is :needs_help or it.is_in_doubt).map(it => it.name)
+}
+
+// There may be no report to take back, or nobody to send help to, so those two can be refused.
+fn bring(drill: Drill, news: News) {
+  match news {
+    :bo_answers(condition) => drill.answer(drill.bo, condition)
+    :bo_writes => drill.bo.send(Server.check_in.send_note(drill.id, "Hello"))
+    :ann_phones(is_bo, outcome) => drill.record(drill.ann, bo_or_cy(is_bo), outcome)
+    :ann_takes_back(is_bo) => {
+      _ = drill.ann.post_call(Server.calling.take_back(drill.id, drill.id_of(bo_or_cy(is_bo))))
+    }
+    :planner_phones(is_bo, outcome) => record_as_planner(drill, bo_or_cy(is_bo), outcome)
+    :planner_sends_help(is_bo) => {
+      _ = drill.planner.post_call(Server.follow_up.send_help(case_of(drill, bo_or_cy(is_bo))))
+    }
+  }
+}
+
+fn bo_or_cy(is_bo: Bool) -> Text {
+  if is_bo { "bo" } else { "cy" }
 }
