@@ -7,8 +7,6 @@ before a release.
 2. **Should a "safe" that's in doubt still count?** Someone who said that they could come in, and is then
    reported as needing help, still counts toward opening their branch and keeps their calls, since their own
    answer stands. The alternative is to leave them out of both until a planner has checked.
-4. **Should a fresh call for help stop a roll call from being ended?** It doesn't if that person was already
-   on the list, even when help had been sent. The alternative is to make the planner look again.
 5. **Should taking back a report bring back that reporter's earlier one?** It doesn't. After "Needs help", a
    mistaken "Safe" and "Take back", the person is missing, or has their own answer with no doubt on it.
 6. **Is a pasted row with a listed name and phone number, but another address, a second person?** It's
@@ -49,6 +47,7 @@ The roll call:
     list changes.
 11. Nobody is taken off as quiet within 15 minutes of their own last action.
 12. Whoever has joined can answer for themselves until the roll call ends, unless their account is disabled.
+13. A roll call never ends over a call for help that the planner hasn't seen.
 
 ## Other rules
 - A person is unaccounted for, or "missing", until they answer or someone reports on them.
@@ -94,7 +93,8 @@ The roll call:
   changes. Someone with no address can only be phoned.
 - A branch that has staff can't be deleted, and no two branches share a name.
 - A planner can end a roll call while people are missing or need help, after being told how many.
-  It's refused if who needs help has changed since they looked.
+  It's refused if, since they looked, who needs help has changed, or anyone has asked for help or been
+  reported as needing it. That holds even if they were already on the list, or have since said that they're safe.
 - Only the newest 1,000 lines of a person's timeline are shown, or used for their notes and tries.
 - A planner's action on a person is refused if that person's timeline has a line that they haven't seen.
 - Email is the only alarm that the app sends. Whoever doesn't see it is phoned.

@@ -23,6 +23,7 @@ pub data Entry {
   calling: Calling = :no,
   is_help_coming: Bool = false,
   was_waiting_since: Moment? = none,  // `waiting_since`, before the latest answer or report
+  calls_for_help: Int = 0,  // how many answers and reports have said so, even if they've since gone
 }
 
 pub fn Entry.status(self) -> Status {
@@ -128,6 +129,7 @@ pub fn Entry.give_answer(edit self, answer: Answer, can_call: Bool) {
   claim @is_available_caller() == (can_call and answer.condition is not :needs_help)
   claim @waits_in_turn(old self, answer.at)
 
+  if answer.condition is :needs_help { @calls_for_help += 1 }
   @was_waiting_since = @waiting_since()
   @answer = answer
   @reports.clear()
@@ -172,7 +174,10 @@ pub fn Entry.add_report(edit self, report: Report) {
 
   @take_back_report(report.by.id)
   @reports.push(report)
-  if report.condition is :needs_help { @is_help_coming = false }
+  if report.condition is :needs_help {
+    @is_help_coming = false
+    @calls_for_help += 1
+  }
 }
 
 pub fn Entry.take_back_report(edit self, reporter_id: Str) {

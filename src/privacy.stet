@@ -34,25 +34,33 @@ pub fn answer_is_hidden(
   answer: Answer,
   offer: Calling,
   is_help_coming: Bool,
+  calls_for_help: Int,
 ) -> ProofOnly<Bool> {
   claim succeeds and result
 
   entry = db.roll.get(id) else return proof_only(true)
   if entry.answer is none or db.employee_of(user.id) == id { return proof_only(true) }
   before = replies(user, db)
-  db.roll.put(id, Entry { ..entry, answer, calling: offer, is_help_coming })
+  db.roll.put(id, Entry { ..entry, answer, calling: offer, is_help_coming, calls_for_help })
   after = replies(user, db)
   proof_only(identical(before, after))
 }
 
 // Nor what anyone else has reported of a colleague.
-pub fn reports_are_hidden(edit db: State, user: User, id: Text, report: Report) -> ProofOnly<Bool> {
+pub fn reports_are_hidden(
+  edit db: State,
+  user: User,
+  id: Text,
+  report: Report,
+  calls_for_help: Int,
+) -> ProofOnly<Bool> {
   claim succeeds and result
 
   var entry = db.roll.get(id) else return proof_only(true)
   if report.by.id == user.id or db.employee_of(user.id) == id { return proof_only(true) }
   before = replies(user, db)
   entry.reports.push(report)
+  entry.calls_for_help = calls_for_help
   db.roll.put(id, entry)
   after = replies(user, db)
   proof_only(identical(before, after))

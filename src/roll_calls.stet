@@ -43,8 +43,9 @@ export mutation start(
 }
 
 // Who needs help, or may, which a planner has to have seen before they end a roll call. It leaves
-// out who is missing, or a stream of good news could keep a drill from being ended.
-pub data LooseEnds { roll_call_id: Text, urgent_ids: List<Text> }
+// out who is missing, or a stream of good news could keep a drill from being ended. A call
+// for help may leave the list as it was, so those are counted too.
+pub data LooseEnds { roll_call_id: Text, urgent_ids: List<Text>, calls_for_help: Int }
 
 pub fn LooseEnds.new(roll_call_id: Str, roll: Map<Text, Entry>) -> LooseEnds {
   claim every id, entry in roll {
@@ -56,7 +57,7 @@ pub fn LooseEnds.new(roll_call_id: Str, roll: Map<Text, Entry>) -> LooseEnds {
     if entry.is_urgent() { urgent_ids.push(id) }
   }
 
-  LooseEnds { roll_call_id, urgent_ids }
+  LooseEnds { roll_call_id, urgent_ids, calls_for_help: roll.values().sum(it => it.calls_for_help) }
 }
 
 export mutation end(_: Staff, edit db: State, edit tx: Tx, seen: Seen<LooseEnds>) {
@@ -65,6 +66,11 @@ export mutation end(_: Staff, edit db: State, edit tx: Tx, seen: Seen<LooseEnds>
   // It never ends with someone needing help whom the planner's screen didn't list.
   claim every id, entry in (old db).roll.contents() {
     if entry.is_urgent() and not db.roll.has(id) { seen.value.urgent_ids.has(id) }
+  }
+
+  // Nor over a call for help that came since. A rule says that each adds to its person's count.
+  claim if db.roll_call != (old db).roll_call {
+    seen.value.calls_for_help == (old db).roll.all().to_map().values().sum(it => it.calls_for_help)
   }
 
   roll_call = db.roll_call else return

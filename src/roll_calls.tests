@@ -19,7 +19,8 @@ pub fn start_drill(planner: TestClient) -> Text {
 }
 
 pub fn end_roll_call(planner: TestClient, roll_call_id: Str) {
-  planner.send(Server.roll_calls.end(Seen.of(LooseEnds { roll_call_id, urgent_ids: [] })))
+  nothing = LooseEnds { roll_call_id, urgent_ids: [], calls_for_help: 0 }
+  planner.send(Server.roll_calls.end(Seen.of(nothing)))
 }
 
 test "a roll call needs a staff list" {

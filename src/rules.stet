@@ -161,6 +161,19 @@ pub State is saved_state.Stored {
     kept_news = tx.keeps_rule("news of someone is in their timeline", news_is_logged)
     proved require kept_news
 
+    // A roll call only ends if the planner has seen these counts as they are.
+    help_is_counted = roll.all_changes(before.roll, (_, old_entry, new_entry) => {
+      (some(earlier), some(entry)) = (old_entry, new_entry) else return true
+      has_asked = entry.answer != earlier.answer and entry.answer?.condition == :needs_help
+      is_reported =
+        entry.reports.any(it => it.condition is :needs_help and not earlier.reports.has(it))
+      entry.calls_for_help > earlier.calls_for_help
+        or (entry.calls_for_help == earlier.calls_for_help and not has_asked and not is_reported)
+    })
+
+    kept_count = tx.keeps_rule("each call for help is counted", help_is_counted)
+    proved require kept_count
+
     // ## Who phones whom
     tries_stay = roll.all_changes(before.roll, (_, old_entry, entry) => {
       (earlier, tried_by) = (old_entry?.tried_by else [], entry?.tried_by else [])

@@ -384,6 +384,26 @@ test "news of someone is in their timeline" {
     == rule
 }
 
+test "each call for help is counted" {
+  rule = "each call for help is counted"
+  expect broken_rule("ann", db => report_on_cy(edit db, "ann", :needs_help)) == ""
+  expect broken_rule("ann", db => {
+    report_on_cy(edit db, "ann", :needs_help)
+    set_count(edit db, "cy", 0)
+  }) == rule
+
+  expect broken_rule("cy", db => {
+    answer(edit db, "cy", :needs_help)
+    set_count(edit db, "cy", 0)
+  }) == rule
+
+  expect broken_rule(each("bo", "pat"), db => set_count(edit db, "bo", 0)) == rule
+}
+
+fn set_count(edit db: State, id: Str, count: Int) {
+  _ = db.roll.update(id, entry => { entry.calls_for_help = count })
+}
+
 fn set_tries(edit db: State, tried_by: List<Text>) {
   _ = db.roll.update("cy", entry => { entry.tried_by = tried_by })
   db.share_calls(now)
