@@ -1,5 +1,5 @@
 import test_tabs { css }
-import server/scenarios
+import server/scenarios { TestClient }
 import ./account { signed_in }
 import ./branches
 import ./drill { Drill, calls_of }
@@ -99,6 +99,47 @@ test "rows with tabs are read too, and join the roll call that's open" {
   })
 }
 
+// ## Namesakes
+const namesake = "Another Sam Lee has that phone number and a different email address. Add or edit this person by hand."
+
+const two_sams = """
+  Name,Branch,Phone,Email
+  Sam Lee,Petone,04 555 0200,sam1@example.com
+  Sam Lee,Petone,04 555 0200,sam2@example.com
+  """
+
+fn add_sam(planner: TestClient, branch_id: Str, address: Str) {
+  sam = Details { ..staff.details_for("Sam Lee", branch_id), phone: "(04) 555-0200" }
+  _ = planner.send(Server.staff.add(Details { ..sam, email: Email.read(address) }))
+}
+
+test "two rows with one name and number but different addresses have to be added by hand" {
+  play(() => {
+    planner = signed_in("admin")
+    petone = branches.add_branch(planner, "Petone", 2)
+    for listed, address in ["sam1@example.com", "sam2@example.com"] {
+      expect planner.send(Server.staff_import.paste(two_sams)) fails e
+        and e.message == "Row 3: {namesake} Nobody was added."
+      expect planner.send(Server.staff.list()).size == listed
+      add_sam(planner, petone, address)
+    }
+
+    expect planner.send(Server.staff_import.paste(two_sams)) == Summary { already_listed: 2 }
+  })
+}
+
+test "a listed namesake with no address doesn't stand for two rows that have one each" {
+  play(() => {
+    planner = signed_in("admin")
+    add_sam(planner, branches.add_branch(planner, "Petone", 2), "")
+    expect planner.send(Server.staff_import.paste(two_sams)) fails e
+      and e.message == "Row 3: {namesake} Nobody was added."
+    expect planner.send(Server.staff_import.paste(two_sams.replace("sam2@example.com", "")))
+      == Summary { already_listed: 2 }
+  })
+}
+
+// ## Cells
 table Heading | text: Str {
   phone       | "Phone"
   other_phone | "Other phone"
