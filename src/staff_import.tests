@@ -139,6 +139,77 @@ test "a listed namesake with no address doesn't stand for two rows that have one
   })
 }
 
+// Each address has its own name, so that no paste is refused for an address that's taken.
+data Someone { is_sam: Bool, has_own_phone: Bool, mailbox: Mailbox? }
+type Mailbox = first | second | third
+type People = List<Someone> where it.size <= 5
+
+fn Someone.details(self, branch_id: Str) -> Details {
+  name: Name = if @is_sam { "Sam" } else { "Tui" }
+  Details {
+    ..staff.details_for(name, branch_id),
+    phone: if @has_own_phone { "021 555 0201" } else { "04 555 0200" },
+    email: if @mailbox is some(it) { Email.read("{name}.{it.name}@example.com") } else { none },
+  }
+}
+
+fn Someone.has_address_of(self, other: Someone) -> Bool {
+  @is_sam == other.is_sam and @mailbox is not none and @mailbox == other.mailbox
+}
+
+fn Someone.has_number_of(self, other: Someone) -> Bool {
+  @is_sam == other.is_sam and @has_own_phone == other.has_own_phone
+}
+
+// Returns the number of the row that's refused, or else none and who is then on the list.
+fn model_paste(listed_before: [Someone], rows: [Someone]) -> (Int?, List<Someone>) {
+  var listed = listed_before.map(it => it)
+  for i, row in rows {
+    if listed.any(it => it.has_address_of(row)) { continue }
+    alike = (listed + rows[..i]).filter(it => it.has_number_of(row))
+    if row.mailbox is some(own) and alike.any(it => it.mailbox is some(other) and other != own) {
+      return (i + 2, [])
+    }
+
+    if alike.is_empty() { listed.push(row) }
+  }
+
+  (none, listed)
+}
+
+test "each row is added, skipped or refused as a plain model says" (by_hand: People, rows: People) {
+  set_time_limit(10m)
+  play(() => {
+    planner = signed_in("admin")
+    petone = branches.add_branch(planner, "Petone", 2)
+    var listed = List<Someone>(), text = "Name,Branch,Phone,Email"
+    for person in by_hand {
+      if listed.any(it => it.has_address_of(person)) { continue }
+      _ = planner.send(Server.staff.add(person.details(petone)))
+      listed.push(person)
+    }
+
+    for row in rows {
+      Details { name, phone, email, .. } = row.details(petone)
+      text.add("\n{name},Petone,{phone},{email.map(it => "{it}") else ""}")
+    }
+
+    (refused_row, expected) = model_paste(listed, rows)
+    if refused_row is some(number) {
+      expect planner.send(Server.staff_import.paste(text)) fails e
+        and e.message.starts_with("Row {number}: Another ")
+      expect planner.send(Server.staff.list()).size == listed.size
+      return
+    }
+
+    added = expected.size - listed.size
+    expect planner.send(Server.staff_import.paste(text))
+      == Summary { added, already_listed: rows.size - added }
+    saved = planner.send(Server.staff.list()).map(it => it.record.details)
+    expect saved.size == expected.size and expected.all(it => saved.has(it.details(petone)))
+  })
+}
+
 // ## Cells
 table Heading | text: Str {
   phone       | "Phone"
