@@ -9,9 +9,6 @@ before a release.
    answer stands. The alternative is to leave them out of both until a planner has checked.
 5. **Should taking back a report bring back that reporter's earlier one?** It doesn't. After "Needs help", a
    mistaken "Safe" and "Take back", the person is missing, or has their own answer with no doubt on it.
-6. **Is a pasted row with a listed name and phone number, but another address, a second person?** It's
-   counted as already listed, so two namesakes who give their branch's number become one. The alternative is to
-   refuse the paste and name the row.
 7. **Should a disabled account, or an invitation that hasn't been accepted, count as joined?** Each does, so
    "Would have to be phoned" is too low by that many.
 8. **Should the page keep trying to send an answer?** After 30 seconds with no network it says that it
@@ -100,9 +97,12 @@ The roll call:
 - Email is the only alarm that the app sends. Whoever doesn't see it is phoned.
 - Someone who is added, or gets a new address, during a roll call is emailed too. Mail that fails or is
   refused is tried again until the roll call ends, and is then dropped.
-- A paste adds everyone or nobody. It skips a row that has a listed person's name, along with their phone
-  number or address. It refuses a column that it doesn't know, a heading that's there twice and a cell with
-  no heading. It never changes an existing branch.
+- A paste adds everyone or nobody. It refuses a column that it doesn't know, a heading that's there twice and
+  a cell with no heading. It never changes an existing branch.
+- A paste skips a row that has a listed person's name and address. Any other row is compared with each listed
+  person and earlier row, even a skipped one, that has its name and phone number. If any has a different
+  address, the paste is refused, and that person has to be added or edited by hand. Otherwise the row is
+  skipped, as when either has no address.
 - Someone who is removed from the list, or gets a new address, keeps their account, which then shows nothing.
 - When adding, editing or pasting gives someone an address that they didn't have, any account at it is closed,
   even one that was once their own. Its sign-ins, password and mailed codes stop working, and they join by a

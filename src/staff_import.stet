@@ -12,7 +12,9 @@ pub data Summary { added: Int = 0, already_listed: Int = 0 }
 
 // One wrong row refuses them all, so that nobody is left off the list unnoticed.
 export mutation paste(planner: Staff, edit db: State, edit tx: Tx, rows: Text) -> Summary {
-  var known = Set.of(staff.all_details(db, planner).flat_map(details => identities(details)))
+  var known = Known {}
+  for details in staff.all_details(db, planner) { known.add(details, is_listed: true) }
+
   var summary = Summary {}
   for row in read_rows(rows) {
     invariant every id: Text {
@@ -23,7 +25,15 @@ export mutation paste(planner: Staff, edit db: State, edit tx: Tx, rows: Text) -
     invariant db.keeps_listed_accounts(old db)
 
     details = row.details(branch_for(edit db, edit tx, row))
-    if identities(details).any(identity => known.has(identity)) {
+    likeness = known.compare(details)
+    if likeness is :namesake {
+      fail row.refusal(
+        "Another {details.name} has that phone number and a different email address. Add or edit this person by hand."
+      )
+    }
+
+    known.add(details, is_listed: likeness is :new)
+    if likeness is :same {
       summary.already_listed += 1
       continue
     }
@@ -32,7 +42,6 @@ export mutation paste(planner: Staff, edit db: State, edit tx: Tx, rows: Text) -
       fail row.refusal(refusal.message)
     }
 
-    for identity in identities(details) { known.add(identity) }
     summary.added += 1
   }
 
@@ -41,11 +50,30 @@ export mutation paste(planner: Staff, edit db: State, edit tx: Tx, rows: Text) -
 }
 
 // Two people can share a name, so it takes a phone number or an address as well to be the same one.
-fn identities(details: Details) -> List<(Text, Text)> {
+type Known {
+  listed: Set<(Text, Text)> = Set(),  // each listed person's name and address
+
+  // The addresses that go with each name and phone number, on the list or in an earlier row.
+  addresses: Map<(Text, Text), Set<Text>> = Map(),
+}
+
+// A `namesake` may be a second person who gave the branch's number, or one with a new address.
+type Likeness = new | same | namesake
+
+fn Known.compare(self, details: Details) -> Likeness {
   name = unicode.name_key(details.name)
-  var found: List<(Text, Text)> = [(name, phone.digits(details.phone))]
-  if details.email is some(address) { found.push((name, "{address}")) }
-  found
+  if details.email is some(address) and @listed.has((name, "{address}")) { return :same }
+  others = @addresses.get((name, phone.digits(details.phone))) else return :new
+  address = details.email else return :same
+  if others.any(other => other != "{address}") { :namesake } else { :same }
+}
+
+fn Known.add(edit self, details: Details, is_listed: Bool) {
+  name = unicode.name_key(details.name)
+  edit others = @addresses.get_or_insert((name, phone.digits(details.phone)), Set())
+  address = details.email else return
+  others.add("{address}")
+  if is_listed { @listed.add((name, "{address}")) }
 }
 
 // Returns the id of the row's branch, which is added if the row says how many it needs.
