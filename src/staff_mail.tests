@@ -8,7 +8,7 @@ import ./roll_calls { end_roll_call, start_drill }
 with scenarios
 
 // How many of our mails have gone to each of them. Ed has no address.
-fn mail_counts(since: Checkpoint, names: [Str]) -> List<Int> {
+pub fn mail_counts(since: Checkpoint, names: [Str]) -> List<Int> {
   wait(10s)
   names.map(
     name => since.outgoing_calls("MAIL {name}@example.com")
