@@ -1,11 +1,14 @@
 // Who counts as having joined, and so wouldn't have to be phoned.
 import test_tabs { BrowserTab, css }
-import server/scenarios { anonymous, checkpoint, wait }
-import ./account { mailed_code }
+import server/scenarios { TestClient, anonymous, checkpoint, wait }
+import ./account { joined_by_code, mailed_code }
 import ./drill { Drill }
 import ./main { play }
 import ./people { id_of }
 import ./reset
+import ./roles { Role }
+import ./roll_calls
+import ./staff { SignIn }
 import ./staff_mail
 
 with scenarios
@@ -48,4 +51,45 @@ test "a disabled account and an invitation get the alarm, and aren't asked to jo
     _ = drill.start()
     expect staff_mail.mail_counts(since, ["ann", "bo", "cy", "di"]) == [1, 1, 1, 2]
   })
+}
+
+type Step = join | invite | accept | withdraw | set_disabled(Bool) | set_role(Role)
+type Steps = List<Step> where it.size <= 4
+
+test "whatever is done to their account, someone has joined just if they can sign in" (
+  steps: Steps,
+) {
+  set_time_limit(10m)
+  play(() => {
+    planner = Drill.at_petone().planner
+    for step in steps { take_step(planner, step) }
+
+    signing_in = Server.account.sign_in("cy@example.com", "a-password")
+    can_sign_in = anonymous().post_call(signing_in).status() == 200
+    expect planner.send(Server.staff.list())[2].sign_in
+      == if can_sign_in { SignIn.joined } else { SignIn.not_joined }
+    expect planner.send(Server.roll_calls.preparations()).joined_count
+      == if can_sign_in { 3 } else { 2 }
+  })
+}
+
+// Each step is about Cy, and does nothing if his account isn't ready for it.
+fn take_step(planner: TestClient, step: Step) {
+  cy = planner.send(Server.people.list()).first_where(it => it.email == "cy@example.com") else {
+    if step is :join { _ = joined_by_code("cy") }
+    if step is :invite { planner.send(Server.people.invite("cy", "cy@example.com")) }
+    return
+  }
+
+  match step {
+    :join | :invite => {}
+    :accept => if cy.is_invited and not cy.is_disabled {
+      since = checkpoint()
+      planner.send(Server.people.invite("cy", "cy@example.com"))
+      anonymous().send(Server.reset.set_password(mailed_code("cy", since), "a-password"))
+    }
+    :withdraw => if cy.is_invited { planner.send(Server.people.withdraw(cy.id)) }
+    :set_disabled(is_disabled) => planner.send(Server.people.set_disabled(cy.id, is_disabled))
+    :set_role(role) => planner.send(Server.people.set_role(cy.id, role))
+  }
 }
