@@ -9,8 +9,6 @@ before a release.
    answer stands. The alternative is to leave them out of both until a planner has checked.
 5. **Should taking back a report bring back that reporter's earlier one?** It doesn't. After "Needs help", a
    mistaken "Safe" and "Take back", the person is missing, or has their own answer with no doubt on it.
-7. **Should a disabled account, or an invitation that hasn't been accepted, count as joined?** Each does, so
-   "Would have to be phoned" is too low by that many.
 8. **Should the page keep trying to send an answer?** After 30 seconds with no network it says that it
    couldn't, and the person has to press again. If it kept trying, an old "safe" could arrive after newer news.
 9. **May a caller be able to guess who has volunteered?** Their list changes when a colleague starts or stops,
@@ -88,6 +86,8 @@ The roll call:
   change of address is allowed, and the person's timeline names the planner who made it.
 - An account belongs to the person on the list who has its email address, and an account's address never
   changes. Someone with no address can only be phoned.
+- Someone whose account is disabled, or who hasn't accepted their invitation, shows as not joined and counts
+  under "Would have to be phoned". They get the alarm, but not the mail that asks people to join.
 - A branch that has staff can't be deleted, and no two branches share a name.
 - A planner can end a roll call while people are missing or need help, after being told how many.
   It's refused if, since they looked, who needs help has changed, or anyone has asked for help or been

@@ -17,6 +17,6 @@ pub fn with_rank(rank: Int) -> Role {
 }
 
 // A planner stays one until they're demoted or disabled.
-pub fn is_planners_account(all: Members, id: Str) -> Bool {
-  all.get(id) is some(member) and is_planner(member.role) and not member.disabled
+pub fn is_planners_account(everyone: Members, id: Str) -> Bool {
+  everyone.get(id) is some(member) and is_planner(member.role) and not member.disabled
 }

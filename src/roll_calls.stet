@@ -1,20 +1,22 @@
 // Starting a roll call, and ending it.
 import calls { Seen }
 import server/backend { Staff, Tx }
+import server/http { Request }
 import ../share/occasion { Occasion }
 import ./account
 import ./entry { Entry }
 import ./staff_mail
-import ./state { Note, PastRollCall, RollCall, State }
+import ./state { database, Note, PastRollCall, RollCall, State }
 
 pub data Preparations { branch_count: Int, staff_count: Int, joined_count: Int }
 
-export query preparations(_: Staff, db: State) -> Preparations {
-  Preparations {
+export query preparations(_: Staff, request: Request) -> Preparations {
+  everyone = database.members()
+  database.read(request, db => Preparations {
     branch_count: db.branches.size(),
     staff_count: db.staff.size(),
-    joined_count: db.staff.all().values().count(employee => db.has_joined(employee)),
-  }
+    joined_count: db.staff.all().values().count(employee => db.has_joined(everyone, employee)),
+  })
 }
 
 export mutation start(

@@ -4,6 +4,8 @@ import email { Email }
 import fields
 import extra/text_order
 import server/backend { Staff, Tx }
+import server/http { Request }
+import server/members { Members }
 import server/private_rows { Private }
 import ../share/phone { Phone, Phones }
 import ./access
@@ -11,7 +13,7 @@ import ./account
 import ./people
 import ./roles
 import ./staff_mail
-import ./state { Employee, Event, Name, State }
+import ./state { database, Employee, Event, Name, State }
 
 pub data Details { name: Name, branch_id: Text, phone: Phone, other_phone: Phone?, email: Email? }
 pub data Record { id: Text, details: Details }
@@ -25,11 +27,16 @@ pub Details is fields.Fields
 pub Record is fields.Fields
 pub ListedEmployee is fields.Fields
 
-export query list(planner: Staff, db: State) -> List<ListedEmployee> {
+export query list(planner: Staff, request: Request) -> List<ListedEmployee> {
+  everyone = database.members()
+  database.read(request, db => list_by_name(db, everyone, planner))
+}
+
+fn list_by_name(db: State, everyone: Members, planner: Staff) -> List<ListedEmployee> {
   var listed = db.staff.all().map(row => ListedEmployee {
     record: record_of(db, planner, row.key(), row.value()),
     branch: db.branch_name(row.value().branch_id),
-    sign_in: sign_in_of(db, row.value()),
+    sign_in: sign_in_of(db, everyone, row.value()),
   })
 
   text_order.sort_by(edit listed, employee => employee.record.details.name)
@@ -107,9 +114,9 @@ pub fn all_details(db: State, planner: Staff) -> List<Details> {
   db.staff.all().map(row => record_of(db, planner, row.key(), row.value()).details)
 }
 
-fn sign_in_of(db: State, employee: Employee) -> SignIn {
+fn sign_in_of(db: State, everyone: Members, employee: Employee) -> SignIn {
   if employee.email is none { return :no_email }
-  if db.has_joined(employee) { :joined } else { :not_joined }
+  if db.has_joined(everyone, employee) { :joined } else { :not_joined }
 }
 
 fn record_of(db: State, planner: Staff, id: Str, employee: Employee) -> Record {

@@ -40,7 +40,7 @@ Mailing is backend.Change {
     Welcomes {}.remove_for(edit tx, everyone)
     var count = 0
     for id, employee in db.staff.all().to_map() {
-      if employee.email is none or db.has_joined(employee) { continue }
+      if employee.email is none or db.has_account(employee) { continue }
       Welcomes {}.add(edit tx, everyone, id)
       count += 1
     }

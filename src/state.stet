@@ -146,6 +146,13 @@ pub spec fn State.keeps_listed_accounts(self, before: State) -> Bool {
   }
 }
 
-pub fn State.has_joined(self, employee: Employee) -> Bool {
+// It may be disabled, or only an invitation.
+pub fn State.has_account(self, employee: Employee) -> Bool {
   employee.email is some(address) and @accounts.count_by(it => it.email, "{address}") > 0
+}
+
+// Whether they can sign in, and so answer for themselves.
+pub fn State.has_joined(self, everyone: members.Members, employee: Employee) -> Bool {
+  address = employee.email else return false
+  @accounts_at(address).any(id => everyone.get(id) is some(it) and not it.disabled and not it.invited)
 }
