@@ -4,9 +4,6 @@
 The first three let a harm through that the spec or the rules below are there to prevent, so settle them
 before a release.
 
-2. **Should a "safe" that's in doubt still count?** Someone who said that they could come in, and is then
-   reported as needing help, still counts toward opening their branch and keeps their calls, since their own
-   answer stands. The alternative is to leave them out of both until a planner has checked.
 5. **Should taking back a report bring back that reporter's earlier one?** It doesn't. After "Needs help", a
    mistaken "Safe" and "Take back", the person is missing, or has their own answer with no doubt on it.
 8. **Should the page keep trying to send an answer?** After 30 seconds with no network it says that it
@@ -49,7 +46,10 @@ The roll call:
 - Each answer says whether the person can come to work, and only those who are safe and can come count
   toward opening a branch. A colleague's word for that counts, and the board says how many are secondhand.
 - If someone says that they're safe, and a colleague then hears that they need help, their own answer
-  stands, and the board asks the planner to check on them.
+  stands, so they still count and keep their calls. They're **in doubt**, and the board asks the planner to
+  check on them.
+- Each branch, in past roll calls too, says how many of those who can come in are in doubt. If it would be
+  short without them, it warns the planner to check before opening, even if it's short with them too.
 - A planner can't mark someone safe who asked for help themselves. The planner can note that help is on
   its way, and the person stays on the list.
 - An available caller has said themselves that they're safe and can make calls, and hasn't been taken

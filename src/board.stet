@@ -30,7 +30,14 @@ pub data Person {
 
 pub Person is fields.Fields
 
-pub data BranchTally { key id: Text, name: Text, needed: Int, tally: Tally, readiness: Readiness }
+pub data BranchTally {
+  key id: Text,
+  name: Text,
+  needed: Int,
+  tally: Tally,
+  readiness: Readiness,
+  rests_on_doubt: Bool,  // Some are in doubt, and it would be short without them.
+}
 
 pub data Board {
   roll_call: RollCall,
@@ -93,6 +100,11 @@ pub spec fn is_tally_of(shown: BranchTally, branch: Branch, entries: [Entry]) ->
   size = entries.count(it => it.branch_id == shown.id)
   can_come_in = entries.count(it => it.branch_id == shown.id and it.can_come_in())
   need_help = entries.count(it => it.branch_id == shown.id and it.needs_help())
+  in_doubt =
+    entries.count(it => it.branch_id == shown.id and it.can_come_in() and it.has_call_for_help())
+  beyond_doubt = entries.count(
+    it => it.branch_id == shown.id and it.can_come_in() and not it.has_call_for_help()
+  )
   shown.name == branch.name
     and shown.needed == branch.needed
     and shown.tally.can_work == can_come_in
@@ -100,6 +112,10 @@ pub spec fn is_tally_of(shown: BranchTally, branch: Branch, entries: [Entry]) ->
     and (shown.readiness is :can_open) == (can_come_in >= branch.needed)
     // So it never opens thanks to someone who needs help.
     and (shown.readiness is not :can_open or size - need_help >= branch.needed)
+    and shown.tally.in_doubt == in_doubt
+    and shown.rests_on_doubt == (in_doubt > 0 and beyond_doubt < branch.needed)
+    // So without a warning, it never opens thanks to someone who is said to need help.
+    and (shown.readiness is not :can_open or shown.rests_on_doubt or beyond_doubt >= branch.needed)
 }
 
 pub fn tally_branches(branches: Map<Text, Branch>, entries: [Entry]) -> List<BranchTally> {
@@ -117,7 +133,17 @@ fn tally_branch(id: Str, branch: Branch, entries: [Entry]) -> BranchTally {
 
   Branch { name, needed } = branch
   own = entries.filter(entry => entry.branch_id == id)
-  BranchTally { id, name, needed, tally: Tally(own), readiness: tally.readiness(own, needed) }
+  counts = Tally(own)
+  prove counts.can_work - counts.in_doubt
+    == own.count(it => it.can_come_in() and not it.has_call_for_help())
+  BranchTally {
+    id,
+    name,
+    needed,
+    tally: counts,
+    readiness: tally.readiness(own, needed),
+    rests_on_doubt: counts.in_doubt > 0 and counts.can_work - counts.in_doubt < needed,
+  }
 }
 
 fn describe(id: Str, entry: Entry, branch: Str, events: [Event]) -> Person {

@@ -1,11 +1,12 @@
-import calls { Edit, ExportCall }
-import test_tabs { css }
+import calls { Edit, ExportCall, Seen }
+import test_tabs { BrowserTab, css }
 import server/scenarios { Reply, TestClient, becomes_true, wait }
 import ./account { joined, signed_in }
 import ./branches { add_branch }
 import ./calling
 import ./check_in
 import ./drill { Drill, calls_of }
+import ./follow_up { record_as_planner }
 import ./main { play }
 import ./orders { at_once, in_each_order }
 import ./staff { Details, record_for }
@@ -139,6 +140,59 @@ test "the board follows the answers, in its totals, its branches and its table" 
       "ann | Safe, can come in | Own answer",
       "bo | Safe, can come in | ann",
     ]
+  })
+}
+
+const check_first = "Short without those in doubt. Check on them before opening."
+
+// Ann and Bo say that they can come in, and then she reports that he needs help.
+fn drill_with_bo_in_doubt() -> Drill {
+  drill = Drill.at_petone().start()
+  drill.volunteer(drill.ann)
+  drill.volunteer(drill.bo)
+  drill.record(drill.ann, "bo", :needs_help)
+  drill
+}
+
+fn branch_card(tab: BrowserTab) -> List<Text> {
+  wait(2s)
+  tab.texts(css(".branch .badge, .branch p"))
+}
+
+test "a branch says how many are in doubt, and warns if it would be short without them"
+    with test_tabs {
+  play(() => {
+    drill = drill_with_bo_in_doubt()
+    tab = drill.planner.open_tab("/board")
+    expect branch_card(tab) == ["Can open", "2 can come in (1 in doubt), 2 needed", check_first]
+    expect calls_of(drill.bo) == ["cy"]
+
+    drill.record(drill.bo, "cy", :can_work)
+    expect branch_card(tab) == ["Can open", "3 can come in (1 in doubt), 2 needed"]
+    drill.answer(drill.bo, :can_work)
+    expect branch_card(tab) == ["Can open", "3 can come in, 2 needed"]
+  })
+}
+
+test "only doubts about those who can come in are counted, even at a branch that's short"
+    with test_tabs {
+  play(() => {
+    drill = drill_with_bo_in_doubt()
+    drill.answer(drill.ann, :cannot_work)
+    record_as_planner(drill, "ann", :needs_help)
+    tab = drill.planner.open_tab("/board")
+    expect branch_card(tab) == ["Needs 1 more", "1 can come in (1 in doubt), 2 needed", check_first]
+    record_as_planner(drill, "bo", :can_work)
+    expect branch_card(tab) == ["Needs 1 more", "1 can come in, 2 needed"]
+  })
+}
+
+test "a past roll call shows a branch's doubts too" with test_tabs {
+  play(() => {
+    drill = drill_with_bo_in_doubt()
+    drill.planner.send(Server.roll_calls.end(Seen.of(drill.board().loose_ends)))
+    expect branch_card(drill.planner.open_tab("/history/{drill.id}"))
+      == ["Can open", "2 can come in (1 in doubt), 2 needed", check_first]
   })
 }
 

@@ -154,5 +154,6 @@ pub fn State.has_account(self, employee: Employee) -> Bool {
 // Whether they can sign in, and so answer for themselves.
 pub fn State.has_joined(self, everyone: members.Members, employee: Employee) -> Bool {
   address = employee.email else return false
-  @accounts_at(address).any(id => everyone.get(id) is some(it) and not it.disabled and not it.invited)
+  @accounts_at(address)
+    .any(id => everyone.get(id) is some(it) and not it.disabled and not it.invited)
 }

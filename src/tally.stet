@@ -1,7 +1,8 @@
 // Counts a roll call, and decides which branches can open.
 import ./entry { Entry }
 
-// `secondhand` is how many of `can_work` rest on someone else's word.
+// `secondhand` is how many of `can_work` rest on someone else's word, and `in_doubt` how many of
+// them said so themselves and have since been reported as needing help.
 pub data Tally {
   size: Int,
   can_work: Int,
@@ -9,11 +10,13 @@ pub data Tally {
   needs_help: Int,
   missing: Int,
   secondhand: Int,
+  in_doubt: Int,
 }
 
 pub fn Tally.new(entries: [Entry]) -> Tally {
   // Everyone is counted exactly once.
   claim result.can_work + result.cannot_work + result.needs_help + result.missing == entries.size
+  claim result.in_doubt == entries.count(it => it.can_come_in() and it.has_call_for_help())
 
   Tally {
     size: entries.size,
@@ -22,6 +25,7 @@ pub fn Tally.new(entries: [Entry]) -> Tally {
     needs_help: entries.count(entry => entry.status() is :needs_help),
     missing: entries.count(entry => entry.status() is :missing),
     secondhand: entries.count(entry => entry.status() is :can_work and entry.answer is none),
+    in_doubt: entries.count(entry => entry.status() is :can_work and entry.is_in_doubt()),
   }
 }
 

@@ -64,9 +64,17 @@ view BranchCard(branch: BranchTally) {
         :cannot_open => <span class="badge danger end">"Can't open"</span>
       }
     </div>
-    <p><strong>"{tally.can_work}"</strong>" can come in, {branch.needed} needed"</p>
+    <p>
+      <strong>"{tally.can_work}"</strong>
+      " can come in"
+      if tally.in_doubt > 0 { " ({tally.in_doubt} in doubt)" }
+      ", {branch.needed} needed"
+    </p>
     <Bar tally={tally} scale={max(tally.size, branch.needed)} needed={branch.needed}/>
     <small class="muted">{caveats(tally)}</small>
+    if branch.rests_on_doubt {
+      <p class="alert warning">"Short without those in doubt. Check on them before opening."</p>
+    }
   </li>
 }
 
