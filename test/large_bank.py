@@ -90,7 +90,14 @@ def run_drill(pool):
         for i in range(STAFF)
     ]
     assert planner.call("staff_import/paste", rows="\n".join(rows))["added"] == STAFF
-    callers = list(pool.map(join, range(CALLERS)))
+    _, *callers = pool.map(join, range(CALLERS + 1))
+
+    # The first one leaves, and the list is pasted again with someone new at their address.
+    leaver = planner.call("staff/list")[0]["record"]
+    planner.call("staff/remove", seen=leaver)
+    again = "\n".join(rows).replace("Person 0,", "Newcomer,")
+    assert planner.call("staff_import/paste", rows=again) == {"added": 1, "already_listed": STAFF - 1}
+    assert planner.call("roll_calls/preparations")["joined_count"] == CALLERS
 
     began = time.monotonic()
     drill = planner.call("roll_calls/start", occasion="drill", message="")
