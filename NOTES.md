@@ -1,17 +1,9 @@
 # Notes
 
 ## Open questions
-The first three let a harm through that the spec or the rules below are there to prevent, so settle them
-before a release.
-
-5. **Should taking back a report bring back that reporter's earlier one?** It doesn't. After "Needs help", a
-   mistaken "Safe" and "Take back", the person is missing, or has their own answer with no doubt on it.
-8. **Should the page keep trying to send an answer?** After 30 seconds with no network it says that it
-   couldn't, and the person has to press again. If it kept trying, an old "safe" could arrive after newer news.
-9. **May a caller be able to guess who has volunteered?** Their list changes when a colleague starts or stops,
-   which in a small bank can show that the colleague is safe. To hide that, lists couldn't be evened out at once.
-10. **How large is the bank, and should an account's notes be limited?** README.md gives the sizes that were
-    tried. Nothing is ever deleted, and one account's script can add about 200 MB of notes a day.
+- **Should a new name close the account, if the address stays?** It doesn't, since it may be a correction or a
+  marriage. So a planner who types a new employee over a leaver's row hands her the leaver's account. The
+  alternative is to ask, when a name changes, whether it's the same person.
 
 ## Rules that always hold
 Who may see and do what:
@@ -56,7 +48,8 @@ The roll call:
   off calls since.
 - A caller has at most 5 calls at a time. The rest wait with the planner until someone has room.
 - A call goes to whoever has the fewest, and among those to someone from the same branch. It moves to
-  even out the lists, but not once its caller has opened it.
+  even out the lists, but not once its caller has opened it. So a caller may guess, from their list changing,
+  that a colleague has volunteered or stopped.
 - "Can't be reached" means both a person who doesn't pick up and a caller who goes quiet. Either way the
   calls are shared out again.
 - After "No answer", the call goes to a caller who hasn't tried. When 3 have tried, or nobody else
@@ -74,7 +67,8 @@ The roll call:
 - A caller can still record what they learned after the call has moved on.
 - Of several reports the newest counts, except that "needs help" stands until its reporter changes it,
   a planner records something newer, or the person answers.
-- A report can be taken back by whoever made it, or by a planner.
+- A report can be taken back by whoever made it, or by a planner. That doesn't bring back the same
+  reporter's earlier one.
 - Those who need help are listed with the longest wait first, and asking again keeps their place. Those who
   have help on its way come last.
 - A card for help shows the person's own latest note, and each reporter's latest that came with "Needs help".
@@ -91,7 +85,7 @@ The roll call:
 - A branch that has staff can't be deleted, and no two branches share a name.
 - A planner can end a roll call while people are missing or need help, after being told how many.
   It's refused if, since they looked, who needs help has changed, or anyone has asked for help or been
-  reported as needing it. That holds even if they were already on the list, or have since said that they're safe.
+  reported as needing it. That holds even if they were already on the list, or have since said they're safe.
 - Only the newest 1,000 lines of a person's timeline are shown, or used for their notes and tries.
 - A planner's action on a person is refused if that person's timeline has a line that they haven't seen.
 - Email is the only alarm that the app sends. Whoever doesn't see it is phoned.
@@ -109,3 +103,6 @@ The roll call:
   new code. Only a planner's account is left alone. A refused change closes nothing, nor does a skipped row.
 - A planner is one from when they're invited until they're demoted or disabled.
 - A sign-in lasts a year.
+- After 30 seconds with no network, the page says that it couldn't send an answer, and the person has to press
+  again. So an old "safe" can't arrive long after newer news.
+- The bank has up to 3,000 staff, though nothing refuses more. Notes are unlimited, and none is ever deleted.

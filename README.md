@@ -12,6 +12,13 @@ A staff roll call for a bank. A planner lists the staff by branch, and starts a 
 
 It needs Node 22.15 or later. To check it, run `stet prove --thorough` and `stet test --thorough --scripts`, which also use Chromium and Python. slow/flood.py is run by hand, after `stet build`.
 
+## What planners are trusted with
+An account belongs to whoever is listed under its address, and the app can't tell who reads a mailbox.
+- **A planner could list a mailbox that they control,** join with it, and give that person's "own answer". During a roll call that only works on someone who has no account, and their timeline names the planner. Between roll calls it works on anyone, and leaves no such line.
+- **A planner's account is never closed by giving its address to someone.** So disable a planner who leaves before their address is reused.
+- **Remove a leaver, and add the new person.** Typing a new name over the old row keeps its account, if the address stays.
+- **An earlier release let a leaver's account pass to whoever was given their address,** and those can't be told from the rest. To close one, clear that address and put it back, between roll calls.
+
 ## What's proved, and what's tested
 The proofs are about calls that return, and take the store's and the server library's word for what they do. None is about the page.
 
@@ -20,10 +27,13 @@ These are in src/rules.stet. All but the second are also checked as each change 
 - Each missing person is assigned to exactly one available caller or to the planner, and nobody else is assigned. So nobody whose status is "Needs help" has calls to make, or is on a list.
 - Every change to the roll or the lists leaves the calls fairly shared (src/fairness.stet). Nobody has more than five. None is with a caller who has tried that person, or with any caller once three have. The planner has only those that no caller can take, and an unopened call isn't on a list that's two longer than another it could join.
 - A caller adds only their own try, and only a planner clears tries.
-- Only the account that has a person's address can answer or volunteer for them, and that address can't be changed once they've answered. Until then, a planner is trusted to list the right one, and could give their own (see NOTES.md). An account's own address never changes.
+- Only the account that has a person's address can answer or volunteer for them, and that address can't be changed once they've answered. An account's own address never changes.
+- During a roll call, an address that has an account is never changed or cleared. Nobody who is already in it gets a new address that still has an account, even a planner's. Any change of address adds a line to that person's timeline. That the line names the planner is only tested.
+- No change to the staff list closes the account of someone who was on it.
 - Only a planner, or someone on record as asked, can report on another person. A caller goes on that record when they're given the call and at no other time, and stays on it until the roll call ends.
 - Nobody can report as someone else, or as a planner if they aren't one. Only a planner can remove another's report, apart from the person's own answer, which clears them all.
 - No answer or report is added, changed or removed without a new line in that person's timeline, even by a planner. So an edit to the staff list can't wipe out a call for help.
+- Each new answer or report that says "Needs help" raises that person's count of calls for help, and nothing lowers it.
 - No colleague's change hides another's call for help, whether it's a first report, a later one or taking one back.
 - A caller's deadline is set to 15 minutes ahead when their list stops being empty. A call that joins the list later takes that deadline, and only a change that the caller makes before it can restart it.
 - A change that an employee makes to a roll call leaves them a full 15 minutes. That's only tested for a caller who is also a planner, and for volunteering when they already have.
@@ -40,25 +50,27 @@ A query or a mutation that's added later needs its own claims. A test notices a 
 - **Long timelines** (src/roll.stet). The function that reads a timeline gives its newest 1,000 lines. That the board and the person's own page outlast a flood of notes is only tested (slow/flood.py).
 - **Valid requests are accepted** (src/check_in.stet, src/calling.stet). Anyone in the open roll call can answer, and that answer is saved. Whoever was asked can record a call. What a caller or a planner records is saved as they chose it, and "No answer" reports nothing. After a caller's "Needs help" the person is marked urgent, and after their "No answer" the call leaves them. That other requests are accepted is only tested.
 - **Roll calls are kept apart.** Each mutation that names a roll call changes nothing unless that one is open. That the page names the one that it showed, and that an ended one's mail is dropped, are only tested.
-- **Ending** (src/roll_calls.stet). A roll call doesn't end while someone needs help whom the planner's request doesn't list.
-- **The board** (src/board.stet, src/history.stet). Open or past, it lists each branch once, and counts that branch's own people who can come in and who need help. It says "can open" exactly when enough can come in, so never thanks to someone whose status is "Needs help" or "Missing". A "safe" that's in doubt still counts. Its other figures, and those in the list of past roll calls, are only tested.
+- **Ending** (src/roll_calls.stet). A roll call doesn't end while someone needs help whom the planner's request doesn't list, or unless that request has the current total of calls for help. That the page sends what it showed, and that other news doesn't stop it, are only tested.
+- **Closing accounts** (src/people.stet). The function that closes accounts at an address unlinks all of them from the list, apart from those of planners who aren't disabled, and no others. The compiler checks that only it calls the library to remove an account, apart from withdrawing an invitation. That their sign-ins, password and codes then stop working is only tested.
+- **The board** (src/board.stet, src/history.stet). Open or past, it lists each branch once, and counts that branch's own people who can come in and who need help. It says "can open" exactly when enough can come in, so never thanks to someone whose status is "Needs help" or "Missing". A "safe" that's in doubt still counts. It gives the number of those, and marks the branch exactly when it has some and would be short without them. That the page then warns, its other figures, and those in the list of past roll calls, are only tested.
 - **Quiet callers** (src/quiet_callers.stet). One step takes off every overdue caller and nobody else, and leaves no call past its deadline. The server runs it before it takes requests, and every call's deadline is in the index that wakes it. That it does wake on time is only tested.
 - **Secrets** (src/privacy.stet). The four queries that are open to employees give the same reply whatever a colleague answered, whatever others reported or noted of them, and whatever their address is. That leaves the lists of calls as they are: a caller may still guess, from theirs changing, that someone has volunteered or stopped. That no other query lets an employee in, and that a mutation's refusal gives nothing away, are only tested.
 - **Phone numbers** (src/access.stet). The function that gives an employee phone numbers gives only their own, and those of people who are on their list now. The compiler checks that only it and two others in that file can open a private row.
 
 ### Only checked as each change is saved
 - Only a planner sets up someone else's account.
+- When someone is given an address, no account is left at it, unless it's that of a planner who isn't disabled.
 
 ### Only tested
 - That a call stays with a caller who has opened it, that the same branch is preferred, and that sharing out always finishes.
 - That calls move on after a quiet 15 minutes, even if those ran out while the server was down. Who goes quiet is also compared with a model, on generated drills.
-- People acting at once. Six races are each simulated about 80 to 180 times, which is a sample of their orders. Five changes that bear on each other are also sent in all 120 orders.
+- People acting at once. Seven races are each simulated about 80 to 180 times, which is a sample of their orders. Five changes that bear on each other are also sent in all 120 orders.
 - Screens that are out of date, lost replies, crashes and restarts.
-- Joining, mail, pasting, and all that the page shows.
+- Joining, mail, pasting, and all that the page shows. Generated cases check whose account is whose, who counts as joined, which pasted rows are skipped or refused, and when ending is refused.
 - A roll call of 3,000 people and 60 callers on the built server (test/large_bank.py).
 
 ### Tried by hand
-On eight cores, with 3,000 people, 2,400 answered in a minute and half of those volunteered. Each kept a simulated page open, and no reply took a second. With 10,000 people and 8,000 answers in two minutes, the server fell behind and refused nearly half with 503, since each change shares out the whole roll.
+On eight cores, with 3,000 people, 2,400 answered in a minute and half of those volunteered. Each kept a simulated page open, and no reply took a second. A paste of 3,000 people that closed 3,000 accounts took 0.2 seconds. The bank is no larger than that. With 10,000 people and 8,000 answers in two minutes, the server fell behind and refused nearly half with 503, since each change shares out the whole roll.
 
 ## The code
 Start at src/entry.stet, which says whose word counts, and src/sharing.stet, which shares out the calls. src/state.stet and its parts have what's saved. src/fairness.stet and src/privacy.stet are only for proofs. The other files in src/ export what the screens in site/src/ call.
