@@ -51,7 +51,7 @@ A query or a mutation that's added later needs its own claims. A test notices a 
 - **Valid requests are accepted** (src/check_in.stet, src/calling.stet). Anyone in the open roll call can answer, and that answer is saved. Whoever was asked can record a call. What a caller or a planner records is saved as they chose it, and "No answer" reports nothing. After a caller's "Needs help" the person is marked urgent, and after their "No answer" the call leaves them. That other requests are accepted is only tested.
 - **Roll calls are kept apart.** Each mutation that names a roll call changes nothing unless that one is open. That the page names the one that it showed, and that an ended one's mail is dropped, are only tested.
 - **Ending** (src/roll_calls.stet). A roll call doesn't end while someone needs help whom the planner's request doesn't list, or unless that request has the current total of calls for help. That the page sends what it showed, and that other news doesn't stop it, are only tested.
-- **Closing accounts** (src/people.stet). The function that closes accounts at an address unlinks all of them from the list, apart from those of planners who aren't disabled, and no others. The compiler checks that only it calls the library to remove an account, apart from withdrawing an invitation. That their sign-ins, password and codes then stop working is only tested.
+- **Closing accounts** (src/people.stet). The function that closes accounts at an address unlinks all of them from the list, apart from those of planners who aren't disabled, and no others. The compiler checks that only it calls the library to remove an account, apart from withdrawing an invitation. Telling which are planners', and that a closed account's sign-ins, password and codes stop working, are only tested.
 - **The board** (src/board.stet, src/history.stet). Open or past, it lists each branch once, and counts that branch's own people who can come in and who need help. It says "can open" exactly when enough can come in, so never thanks to someone whose status is "Needs help" or "Missing". A "safe" that's in doubt still counts. It gives the number of those, and marks the branch exactly when it has some and would be short without them. That the page then warns, its other figures, and those in the list of past roll calls, are only tested.
 - **Quiet callers** (src/quiet_callers.stet). One step takes off every overdue caller and nobody else, and leaves no call past its deadline. The server runs it before it takes requests, and every call's deadline is in the index that wakes it. That it does wake on time is only tested.
 - **Secrets** (src/privacy.stet). The four queries that are open to employees give the same reply whatever a colleague answered, whatever others reported or noted of them, and whatever their address is. That leaves the lists of calls as they are: a caller may still guess, from theirs changing, that someone has volunteered or stopped. That no other query lets an employee in, and that a mutation's refusal gives nothing away, are only tested.

@@ -134,8 +134,12 @@ fn tally_branch(id: Str, branch: Branch, entries: [Entry]) -> BranchTally {
   Branch { name, needed } = branch
   own = entries.filter(entry => entry.branch_id == id)
   counts = Tally(own)
+  prove counts.can_work == entries.count(it => it.branch_id == id and it.can_come_in())
+  prove counts.in_doubt
+    == entries.count(it => it.branch_id == id and it.can_come_in() and it.has_call_for_help())
   prove counts.can_work - counts.in_doubt
-    == own.count(it => it.can_come_in() and not it.has_call_for_help())
+    == entries.count(it => it.branch_id == id and it.can_come_in() and not it.has_call_for_help())
+
   BranchTally {
     id,
     name,

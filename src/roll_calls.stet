@@ -45,8 +45,8 @@ export mutation start(
 }
 
 // Who needs help, or may, which a planner has to have seen before they end a roll call. It leaves
-// out who is missing, or a stream of good news could keep a drill from being ended. A call
-// for help may leave the list as it was, so those are counted too.
+// out who is missing, or a stream of good news could keep a drill from being ended. A call for
+// help may leave the list as it was, so those are counted too.
 pub data LooseEnds { roll_call_id: Text, urgent_ids: List<Text>, calls_for_help: Int }
 
 pub fn LooseEnds.new(roll_call_id: Str, roll: Map<Text, Entry>) -> LooseEnds {
