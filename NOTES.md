@@ -1,13 +1,12 @@
 # Notes
 
 ## Open questions
-- **Should a new name close the account, if the address stays?** It doesn't, since it may be a correction or a
-  marriage. So a planner who types a new employee over a leaver's row hands her the leaver's account. The
-  alternative is to ask, when a name changes, whether it's the same person.
+- **Should a ticked branch that has no staff be deletable during its roll call?** It isn't, since that would take it
+  out, and a branch that's made again under its name wouldn't be covered. In a roll call of the whole bank it still is.
 
 ## Rules that always hold
 Who may see and do what:
-- A **planner** keeps the branches and the staff list, starts and ends roll calls, sees everything,
+- A **planner** keeps the branches and the staff list, starts, widens and ends roll calls, sees everything,
   and can record a call to anyone. There can be several, who share one list of calls.
 - An **employee** answers for themselves, and records calls to the people whom they've been given in
   this roll call. They see a colleague's phone numbers only while that colleague is theirs to phone.
@@ -24,17 +23,33 @@ The roll call:
 4. A secondhand report never overrides a person's own answer, and a planner's word is secondhand too.
 5. Only you can give or change your own answer.
 6. One colleague's "safe" never hides another's "needs help".
-7. Everyone on the staff list is in the open roll call, and nobody drops out of it.
+7. Everyone at a covered branch is in the open roll call, and nobody drops out of it. Nobody else enters it,
+   except by their own answer or a planner's choice.
 8. Only one roll call is open at a time, and what was meant for one never lands in another.
 9. A roll call that has ended never changes, and nor does a line in anyone's timeline.
 10. No caller holds calls through more than 15 unbroken minutes of their own silence, however their
     list changes.
 11. Nobody is taken off as quiet within 15 minutes of their own last action.
-12. Whoever has joined can answer for themselves until the roll call ends, unless their account is disabled.
+12. Whoever is on the list and has joined can answer for themselves until the roll call ends, whatever their
+    branch, unless their account is disabled. If they ask for help, the planner sees it.
 13. A roll call never ends over a call for help that the planner hasn't seen.
+14. Bringing in a branch or a person never changes what's known of anyone who is already in the roll call.
 
 ## Other rules
-- A person is unaccounted for, or "missing", until they answer or someone reports on them.
+- A roll call **covers** the whole bank, or the branches that the planner ticks, who is told how many people that
+  is. A choice that has no staff is refused. Roll calls from before there was a choice cover the whole bank.
+- Whoever isn't in the roll call isn't missing, gets no alarm and is on nobody's list. Their check-in page says that
+  their branch isn't being asked. Answering brings them in, and only then can they volunteer or send a note.
+- A planner can add branches, even empty ones, or bring in one person. Those who are new to the roll call are missing
+  and get the alarm. The rest keep their calls and deadlines, and aren't mailed. Doing it twice changes nothing.
+- No branch can be taken out, so a ticked one can't be deleted until the roll call ends.
+- A new branch is covered at once only in a roll call of the whole bank. Ticking every branch isn't the same.
+- A planner can ask for callers, which emails everyone who has joined and isn't in the roll call, and brings nobody
+  in. Asking again mails them again. A mail that hasn't gone yet is dropped if its person comes in.
+- Only covered branches get a card and a verdict, or count in "can open". Everyone else in the roll call is in the
+  totals and the lists, and on one card, "From other branches". They count toward opening only their own branch,
+  once it's covered.
+- A person in the roll call is unaccounted for, or "missing", until they answer or someone reports on them.
 - Each answer says whether the person can come to work, and only those who are safe and can come count
   toward opening a branch. A colleague's word for that counts, and the board says how many are secondhand.
 - If someone says that they're safe, and a colleague then hears that they need help, their own answer
@@ -47,6 +62,11 @@ The roll call:
 - An available caller has said themselves that they're safe and can make calls, and hasn't been taken
   off calls since.
 - A caller has at most 5 calls at a time. The rest wait with the planner until someone has room.
+- Someone is **waiting** if they're missing and on no caller's list, even if no caller can take them. Calls are given
+  out one at a time. Of the waiting people whom a caller can take, the next is from the branch where the largest share
+  is waiting, out of its people in the roll call. No call is taken back for this.
+- For that, a branch that isn't covered counts as a branch of its own. A tie goes to the first branch by name, in the
+  board's order, so "Porirua 9" is before "Porirua 10". Within a branch, whoever was listed first goes first.
 - A call goes to whoever has the fewest, and among those to someone from the same branch. It moves to
   even out the lists, but not once its caller has opened it. So a caller may guess, from their list changing,
   that a colleague has volunteered or stopped.
@@ -74,12 +94,15 @@ The roll call:
 - A card for help shows the person's own latest note, and each reporter's latest that came with "Needs help".
   The other notes are in their timeline.
 - "Help is on its way" is cleared by each new answer, or report of needing help, so that it's seen afresh.
-- Someone who is added during a roll call joins it. Nobody can be removed from the list during one.
+- Someone who is added, pasted or moved to a covered branch is brought in, and someone who is moved out of one stays
+  in. Nobody can be removed from the list during a roll call, even if they aren't in it.
 - During a roll call, an address that has an account can't be changed or cleared, even if that's disabled, or
-  is only an invitation. Nobody who is already in the roll call can be given a planner's address. Any other
-  change of address is allowed, and the person's timeline names the planner who made it.
+  is only an invitation. Nobody who is already on the list can be given a planner's address. Any other
+  change of address is allowed, and the person's timeline names the planner who made it. All of that holds for
+  those who aren't in the roll call too.
 - An account belongs to the person on the list who has its email address, and an account's address never
   changes. Someone with no address can only be phoned.
+- A new name keeps the account, if the address stays, since it may be a correction or a marriage.
 - Someone whose account is disabled, or who hasn't accepted their invitation, shows as not joined and counts
   under "Would have to be phoned". They get the alarm, but not the mail that asks people to join.
 - A branch that has staff can't be deleted, and no two branches share a name.
@@ -89,8 +112,9 @@ The roll call:
 - Only the newest 1,000 lines of a person's timeline are shown, or used for their notes and tries.
 - A planner's action on a person is refused if that person's timeline has a line that they haven't seen.
 - Email is the only alarm that the app sends. Whoever doesn't see it is phoned.
-- Someone who is added, or gets a new address, during a roll call is emailed too. Mail that fails or is
-  refused is tried again until the roll call ends, and is then dropped.
+- Someone who is brought in by a change to the list, or gets a new address while they're in the roll call, gets the
+  alarm too. An alarm or a request for callers says if it's a drill. If it fails or is refused, it's tried again
+  until the roll call ends, and is then dropped.
 - A paste adds everyone or nobody. It refuses a column that it doesn't know, a heading that's there twice and
   a cell with no heading. It never changes an existing branch.
 - A paste skips a row that has a listed person's name and address. Any other row is compared with each listed
