@@ -43,6 +43,10 @@ export mutation delete(_: Staff, edit db: State, seen: Seen<ListedBranch>) {
     fail calls.invalid("Move or remove its staff first.")
   }
 
+  if db.roll_call?.coverage is some(:ticked(ids)) and ids.has(id) {
+    fail calls.invalid("It was ticked for this roll call. Delete it once that has ended.")
+  }
+
   db.branches.remove(id)
 }
 

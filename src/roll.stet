@@ -9,9 +9,10 @@ pub data RollCall {
   message: Note,
   started_at: Moment,
   started_by: Text,
+  coverage: Coverage = :whole_bank,
 }
 
-// Everyone who is in a roll call may see all of that.
+// Everyone on the staff list may see all of that.
 pub RollCall is Json
 
 // It has its own copy of the branches and the names, since the staff list goes on changing.
@@ -352,21 +353,28 @@ fn State.set_due(edit self, caller_id: Str, due: Moment) {
   }
 }
 
+// Whether the open roll call asks everyone at this branch.
+pub fn State.covers(self, branch_id: Str) -> Bool {
+  @roll_call is some(open) and open.coverage.has(branch_id)
+}
+
 // Brings the open roll call up to date with someone who has been added to the list, or edited.
 pub fn State.enroll(edit self, id: Str, employee: Employee) {
-  if @roll_call is none { return }
   Employee { name, branch_id, .. } = employee
+  if not @roll.has(id) and not @covers(branch_id) { return }
   known = @roll.get(id) else Entry { name, branch_id }
   @roll.put(id, Entry { ..known, name, branch_id })
 }
 
-pub fn State.enroll_everyone(edit self) {
-  claim every id: Text {
-    if @staff.has(id) { @roll.has(id) }
-  }
-
+// Brings in everyone at a covered branch who isn't in the roll call yet, and returns their ids.
+pub fn State.enroll_covered(edit self) -> List<Text> {
+  var added = List<Text>()
   everyone = @staff.all().to_map()
   for id, employee in everyone {
+    if @roll.has(id) or not @covers(employee.branch_id) { continue }
     @roll.insert(id, Entry { name: employee.name, branch_id: employee.branch_id })
+    added.push(id)
   }
+
+  added
 }

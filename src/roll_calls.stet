@@ -2,6 +2,7 @@
 import calls { Seen }
 import server/backend { Staff, Tx }
 import server/http { Request }
+import ../share/coverage { Coverage }
 import ../share/occasion { Occasion }
 import ./account
 import ./entry { Entry }
@@ -25,6 +26,7 @@ export mutation start(
   edit tx: Tx,
   occasion: Occasion,
   message: Note,
+  coverage: Coverage = :whole_bank,
 ) -> Text {
   if db.roll_call is some(open) {
     fail calls.invalid("{open.started_by} has already started a roll call. End that one first.")
@@ -34,14 +36,26 @@ export mutation start(
     fail calls.invalid("Put some people on the staff list first.")
   }
 
+  if coverage is :ticked(branch_ids) {
+    check_branches_exist(db, branch_ids)
+    if branch_ids.all(branch_id => db.staff.count_by(it => it.branch, branch_id) == 0) {
+      fail calls.invalid("Tick at least one branch that has staff.")
+    }
+  }
+
   id = tx.new_id()
   if db.past.has(id) { panic("a new id isn't in use") }
   started_by = account.name_of(db, planner.id)
-  db.roll_call = RollCall { id, occasion, message, started_at: tx.now, started_by }
-  db.enroll_everyone()
+  db.roll_call = RollCall { id, occasion, message, started_at: tx.now, started_by, coverage }
+  for employee_id in db.enroll_covered() { staff_mail.alert(edit tx, employee_id) }
   db.share_calls(tx.now)
-  for employee_id in db.staff.all().keys() { staff_mail.alert(edit tx, employee_id) }
   id
+}
+
+fn check_branches_exist(db: State, branch_ids: [Text]) {
+  if not branch_ids.all(id => db.branches.has(id)) {
+    fail calls.invalid("One of those branches has been deleted. Choose again.")
+  }
 }
 
 // Who needs help, or may, which a planner has to have seen before they end a roll call. It leaves

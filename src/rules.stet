@@ -315,13 +315,14 @@ pub State is saved_state.Stored {
     proved require kept_cleared
 
     // Once someone is in it, another rule keeps them there.
-    all_enrolled = match (before.roll_call, roll_call) {
-      (_, none) => true
-      (none, some(_)) => staff.all().keys().all(id => roll.has(id))
-      else => staff.all_changes(before.staff, (id, _, _) => roll.has(id))
+    all_enrolled = if roll_call?.coverage == before.roll_call?.coverage {
+      staff.all_changes(before.staff, (id, _, _) => not after.is_left_out(id))
+    } else {
+      staff.all().keys().all(id => not after.is_left_out(id))
     }
 
-    kept_enrolled = checks.keeps_rule("the open roll call has everyone on the list", all_enrolled)
+    kept_enrolled =
+      checks.keeps_rule("the open roll call has everyone at a covered branch", all_enrolled)
     proved require kept_enrolled
 
     // The board picks out a branch's people by their entries.
@@ -357,6 +358,12 @@ fn State.is_well_assigned(self, id: Str) -> Bool {
     some(:caller(call)) =>
       is_missing and @roll.get(call.caller_id) is some(caller) and caller.is_available_caller()
   }
+}
+
+fn State.is_left_out(self, id: Str) -> Bool {
+  (some(open), some(employee)) = (@roll_call, @staff.get(id)) else return false
+  if open.coverage is :ticked(ids) and not ids.has(employee.branch_id) { return false }
+  not @roll.has(id)
 }
 
 fn State.has_leftovers(self) -> Bool {

@@ -63,13 +63,14 @@ export mutation update(
     check_may_change_address(db, tx, id, saved.email, details.email)
   }
 
+  was_in_roll_call = db.roll.has(id)
   save(planner, edit db, edit tx, id, details)
   if has_new_address and db.roll_call is not none {
     by = account.name_of(db, tx.user_id)
     db.log(edit tx, id, Event { at: tx.now, by, what: :changed_address })
-    staff_mail.alert(edit tx, id)
   }
 
+  if db.roll.has(id) and (has_new_address or not was_in_roll_call) { staff_mail.alert(edit tx, id) }
   db.share_calls(tx.now)
   details
 }
@@ -140,7 +141,7 @@ pub fn save_new(planner: Staff, edit db: State, edit tx: Tx, details: Details) -
   id = tx.new_id()
   if db.staff.has(id) { panic("a new id isn't in use") }
   save(planner, edit db, edit tx, id, details)
-  if db.roll_call is not none { staff_mail.alert(edit tx, id) }
+  if db.roll.has(id) { staff_mail.alert(edit tx, id) }
   id
 }
 

@@ -62,6 +62,9 @@ pub fn send_alerts() {
   // until its roll call ends.
   Alerts {}.run_calls(database, :one_peer, options: jobs.Options { give_up: :not_ever }, job => {
     roll_call = database.state().roll_call else return
+
+    // A job that had begun can outlast its roll call, and the next may be for other branches.
+    if not database.state().roll.has(job.value) { return }
     send(mailer, job.value, alert_letter(roll_call, "{site_url}/check-in"))
   })
 }

@@ -11,6 +11,7 @@ import server/members
 import server/private_rows { Private }
 import server/saved_state
 import server/store
+import ../share/coverage { Coverage }
 import ../share/occasion { Occasion }
 import ../share/phone { Phones }
 import ../share/status { Condition, Outcome }

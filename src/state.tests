@@ -220,11 +220,38 @@ test "nothing is left over for the next roll call" {
 
 test "a roll call has everyone, and loses nobody" {
   expect broken_rule("pat", db => db.staff.put("ed", employee("ed")))
-    == "the open roll call has everyone on the list"
+    == "the open roll call has everyone at a covered branch"
   expect broken_rule("pat", db => {
     db.staff.remove("bo")
     db.roll.remove("bo")
   }) == "nobody drops out of a roll call"
+}
+
+// The same drill, of Petone alone. Fay and Gus work at Nelson, and aren't in it.
+fn drill_of_petone() -> State {
+  var sample = sample_state()
+  cover(edit sample, :ticked(["petone"]))
+  sample.branches.put("nelson", Branch { name: "Nelson", needed: 1 })
+  for name in ["fay", "gus"] {
+    sample.staff.put(name, at_nelson(name))
+    sample.accounts.put(name, account(name))
+  }
+
+  sample
+}
+
+fn at_nelson(name: Name) -> Employee { Employee { ..employee(name), branch_id: "nelson" } }
+
+fn cover(edit db: State, coverage: Coverage) {
+  if edit db.roll_call is some(open) { open.coverage = coverage }
+}
+
+test "a roll call of some branches has everyone at those" {
+  rule = "the open roll call has everyone at a covered branch"
+  before = drill_of_petone()
+  expect broken_rule("pat", before: before, db => db.staff.put("hal", at_nelson("hal"))) == ""
+  expect broken_rule("pat", before: before, db => db.staff.put("hal", employee("hal"))) == rule
+  expect broken_rule("pat", before: before, db => db.staff.put("fay", employee("fay"))) == rule
 }
 
 test "everyone is counted at their own branch" {

@@ -1,0 +1,9 @@
+// Which branches a roll call asks. The whole bank takes in any that are added while it's open.
+pub type Coverage = whole_bank | ticked(branch_ids: List<Text>)
+
+pub fn Coverage.has(self, branch_id: Str) -> Bool {
+  match self {
+    :whole_bank => true
+    :ticked(ids) => ids.has(branch_id)
+  }
+}

@@ -1,0 +1,117 @@
+// Who is in a roll call that covers only some branches.
+import calls { Seen }
+import server/scenarios
+import ./branches { add_branch }
+import ./drill { calls_of }
+import ./follow_up
+import ./main { play }
+import ./region { Region }
+import ./roll_calls { end_roll_call }
+import ./staff { record_for }
+import ./staff_import
+
+with scenarios
+
+test "only the staff of a covered branch are missing, get the alarm or are phoned" {
+  play(() => {
+    region = Region.in_drill_of_petone()
+    expect region.mailed() == "ann bo cy" and region.missing() == "ann bo cy"
+    region.drill.volunteer(region.drill.ann)
+    expect calls_of(region.drill.ann) == ["bo", "cy"]
+  })
+}
+
+test "a choice that has no staff is refused, and so is a branch that has been deleted" {
+  play(() => {
+    region = Region()
+    otaki = add_branch(region.drill.planner, "Otaki", 1)
+    for ids in [List<Text>(), [otaki]] {
+      expect region.start(:ticked(ids)) fails e
+        and e.message == "Tick at least one branch that has staff."
+    }
+
+    expect region.start(:ticked([region.petone, "gone"])) fails e
+      and e.message == "One of those branches has been deleted. Choose again."
+    expect region.start(:ticked([otaki, region.nelson, region.nelson])).mailed() == "fay gus"
+  })
+}
+
+test "moving to a covered branch brings someone in, and moving out of one leaves them in" {
+  play(() => {
+    region = Region.in_drill_of_petone()
+    region.change("cy", branch_id: region.nelson)
+    region.change("ed", branch_id: region.petone)
+    region.change("di", branch_id: region.nelson)
+    region.change("cy", branch_id: region.petone)
+    region.add("hal", region.nelson)
+    region.add("new", region.petone)
+    expect region.missing() == "ann bo cy ed new" and region.mailed() == "ann bo cy ed new"
+  })
+}
+
+test "a new address gets one alarm if its person is in the roll call, and otherwise none" {
+  play(() => {
+    region = Region.in_drill_of_petone()
+    region.change("ed", mailbox: "hal")
+    expect region.mailed() == "ann bo cy"
+    region.change("ed", branch_id: region.petone, mailbox: "new")
+    expect region.mailed() == "ann bo cy new"
+
+    file =
+      region.drill.planner.send(Server.follow_up.file(region.drill.id, region.drill.id_of("ed")))
+    expect file.timeline.map(it => it.text) == List.filled(2, "Planner changed their email address")
+  })
+}
+
+test "the limits on removing people and changing addresses apply to the whole list" {
+  play(() => {
+    region = Region.in_drill_of_petone()
+    planner = region.drill.planner
+    expect planner.send(Server.staff.remove(Seen.of(record_for(planner, "gus")))) fails e
+      and e.message.contains("Remove them once the roll call has ended")
+    expect region.change("gus", mailbox: "new") fails e
+      and e.message.contains("This address has an account")
+    expect region.change("ed", mailbox: "admin") fails e
+      and e.message.contains("That's a planner's address")
+  })
+}
+
+const hal_at_otaki =
+  "Name,Branch,Needed to open,Phone,Email\nhal,Otaki,1,021 555 0188,hal@example.com"
+
+test "a new branch is covered at once in a roll call of the whole bank" {
+  play(() => {
+    region = Region().start(:whole_bank)
+    _ = region.drill.planner.send(Server.staff_import.paste(hal_at_otaki))
+    expect region.missing() == "ann bo cy di ed fay gus hal"
+    expect region.mailed() == "ann bo cy di ed fay gus hal"
+    expect region.drill.board().branches.map(it => it.name)
+      == ["Karori", "Nelson", "Otaki", "Petone"]
+  })
+}
+
+test "a new branch isn't covered otherwise, even if all the others were ticked" {
+  play(() => {
+    bank = Region()
+    region = bank.start(:ticked(each([bank.petone], [bank.petone, bank.karori, bank.nelson])))
+    (board, mailed) = (region.drill.board(), region.mailed())
+    _ = region.drill.planner.send(Server.staff_import.paste(hal_at_otaki))
+    expect record_for(region.drill.planner, "hal").details.phone == "021 555 0188"
+    expect region.drill.board().people == board.people and region.mailed() == mailed
+  })
+}
+
+test "a ticked branch can't be taken out by deleting it" {
+  play(() => {
+    bank = Region()
+    planner = bank.drill.planner
+    (aro, _) = (add_branch(planner, "Aro", 1), add_branch(planner, "Brooklyn", 1))
+    region = bank.start(:ticked([bank.petone, aro]))
+    listed = planner.send(Server.branches.list())
+    expect planner.send(Server.branches.delete(Seen.of(listed[0]))) fails e
+      and e.message == "It was ticked for this roll call. Delete it once that has ended."
+    planner.send(Server.branches.delete(Seen.of(listed[1])))
+    end_roll_call(planner, region.drill.id)
+    planner.send(Server.branches.delete(Seen.of(listed[0])))
+  })
+}
