@@ -7,3 +7,8 @@ pub fn Coverage.has(self, branch_id: Str) -> Bool {
     :ticked(ids) => ids.has(branch_id)
   }
 }
+
+// `names` are those of the branches that it has.
+pub fn Coverage.describe(self, names: [Text]) -> Text {
+  if self is :whole_bank { "The whole bank" } else { names.join(", ") }
+}

@@ -2,6 +2,7 @@
 import fields
 import extra/text_order
 import server/backend { Staff }
+import ../share/coverage { Coverage }
 import ../share/status { Status }
 import ./access
 import ./entry { Entry }
@@ -13,6 +14,7 @@ pub data Person {
   key id: Text,
   name: Text,
   branch: Text,
+  is_from_other_branch: Bool,  // one that isn't covered
   status: Status,
   has_answered: Bool,
   source: Text,  // whose word their status rests on
@@ -42,7 +44,8 @@ pub data BranchTally {
 pub data Board {
   roll_call: RollCall,
   total: Tally,
-  branches: List<BranchTally>,
+  branches: List<BranchTally>,  // those that are covered
+  from_other_branches: Tally,
   people: List<Person>,
   loose_ends: LooseEnds,
 }
@@ -50,7 +53,8 @@ pub data Board {
 export query current(planner: Staff, db: State) -> Board? {
   claim succeeds and (result is none) == (db.roll_call is none)
   claim if succeeds and result is some(shown) {
-    are_tallied(shown.branches, db.branches.all().to_map(), db.roll.all().to_map().values())
+    shown.roll_call == db.roll_call
+      and is_board_of(shown, db.branches.all().to_map(), db.roll.all().to_map().values())
   }
 
   roll_call = try db.roll_call
@@ -66,12 +70,14 @@ pub fn draw_up(
   branches: Map<Text, Branch>,
   roll: Map<Text, Entry>,
 ) -> Board {
-  claim are_tallied(result.branches, branches, roll.values())
+  claim result.roll_call == roll_call and is_board_of(result, branches, roll.values())
 
+  coverage = roll_call.coverage
   var people = List<Person>()
   for id, entry in roll {
     branch = branches.get(entry.branch_id) else panic("everyone belongs to a branch")
-    people.push(describe(id, entry, branch.name, access.timeline(db, planner, roll_call.id, id)))
+    events = access.timeline(db, planner, roll_call.id, id)
+    people.push(describe(id, entry, branch.name, coverage, events))
   }
 
   text_order.sort_by(edit people, person => person.name)
@@ -79,19 +85,31 @@ pub fn draw_up(
   Board {
     roll_call,
     total: Tally(entries),
-    branches: tally_branches(branches, entries),
+    branches: tally_branches(branches, coverage, entries),
+    from_other_branches: Tally(entries.filter(entry => not coverage.has(entry.branch_id))),
     people,
     loose_ends: LooseEnds(roll_call.id, roll),
   }
 }
 
-// Each branch is shown once, with the figures for its own people.
+// People from branches that aren't covered are in the totals, and share one tally.
+pub spec fn is_board_of(shown: Board, branches: Map<Text, Branch>, entries: [Entry]) -> Bool {
+  coverage = shown.roll_call.coverage
+  are_tallied(shown.branches, branches, coverage, entries)
+    and shown.total.size == entries.size
+    and shown.total.needs_help == entries.count(it => it.needs_help())
+    and shown.from_other_branches.size == entries.count(it => not coverage.has(it.branch_id))
+}
+
+// Each covered branch is shown once, with the figures for its own people, and no other is shown.
 pub spec fn are_tallied(
   shown: [BranchTally],
   branches: Map<Text, Branch>,
+  coverage: Coverage,
   entries: [Entry],
 ) -> Bool {
-  is_permutation(shown.map(it => it.id), branches.keys()) and every it in shown {
+  covered_ids = branches.keys().filter(id => coverage.has(id))
+  is_permutation(shown.map(it => it.id), covered_ids) and every it in shown {
     branches.get(it.id) is some(branch) and is_tally_of(it, branch, entries)
   }
 }
@@ -118,11 +136,16 @@ pub spec fn is_tally_of(shown: BranchTally, branch: Branch, entries: [Entry]) ->
     and (shown.readiness is not :can_open or shown.rests_on_doubt or beyond_doubt >= branch.needed)
 }
 
-pub fn tally_branches(branches: Map<Text, Branch>, entries: [Entry]) -> List<BranchTally> {
-  claim are_tallied(result, branches, entries)
+pub fn tally_branches(
+  branches: Map<Text, Branch>,
+  coverage: Coverage,
+  entries: [Entry],
+) -> List<BranchTally> {
+  claim are_tallied(result, branches, coverage, entries)
 
-  var tallies = branches.map((id, branch) => tally_branch(id, branch, entries))
-  prove tallies.map(it => it.id) == branches.keys()
+  covered_ids = branches.keys().filter(id => coverage.has(id))
+  var tallies = covered_ids.map(id => tally_branch(id, branches[id], entries))
+  prove tallies.map(it => it.id) == covered_ids
 
   tallies.sort_by(branch => text_order.sort_key(branch.name))
   tallies
@@ -150,7 +173,7 @@ fn tally_branch(id: Str, branch: Branch, entries: [Entry]) -> BranchTally {
   }
 }
 
-fn describe(id: Str, entry: Entry, branch: Str, events: [Event]) -> Person {
+fn describe(id: Str, entry: Entry, branch: Str, coverage: Coverage, events: [Event]) -> Person {
   report = entry.leading_report()
   waiting_since = entry.waiting_since()
   unanswered = events.filter(event => event.what is :phoned(:no_answer))
@@ -158,6 +181,7 @@ fn describe(id: Str, entry: Entry, branch: Str, events: [Event]) -> Person {
     id,
     name: entry.name,
     branch,
+    is_from_other_branch: not coverage.has(entry.branch_id),
     status: entry.status(),
     has_answered: entry.answer is not none,
     source: if entry.answer is none { report?.by.name else "" } else { "Own answer" },

@@ -1,6 +1,7 @@
 // Who is in a roll call that covers only some branches.
 import calls { Seen }
-import server/scenarios
+import test_tabs { BrowserTab, css }
+import server/scenarios { wait }
 import ./branches { add_branch }
 import ./drill { calls_of }
 import ./follow_up
@@ -97,7 +98,7 @@ test "a new branch isn't covered otherwise, even if all the others were ticked" 
     (board, mailed) = (region.drill.board(), region.mailed())
     _ = region.drill.planner.send(Server.staff_import.paste(hal_at_otaki))
     expect record_for(region.drill.planner, "hal").details.phone == "021 555 0188"
-    expect region.drill.board().people == board.people and region.mailed() == mailed
+    expect region.drill.board() == board and region.mailed() == mailed
   })
 }
 
@@ -113,5 +114,71 @@ test "a ticked branch can't be taken out by deleting it" {
     planner.send(Server.branches.delete(Seen.of(listed[1])))
     end_roll_call(planner, region.drill.id)
     planner.send(Server.branches.delete(Seen.of(listed[0])))
+  })
+}
+
+// ## The board and history
+
+// What it says is covered, the totals, and each card's heading and verdict.
+pub fn overview(tab: BrowserTab) -> List<Text> {
+  wait(2s)
+  [
+    tab.texts(css(".covered")).join(""),
+    tab.texts(css(".totals dd")).join(" "),
+    tab.texts(css(".progress span")).join(", "),
+    tab.texts(css(".branch h3, .branch > .row > .badge")).join(", "),
+  ]
+}
+
+pub fn from_other_branches(tab: BrowserTab) -> List<Text> {
+  tab.texts(
+    css(".other-branches > p, .other-branches > small, .other-name, .other-branches .badge")
+  )
+}
+
+test "only covered branches get a card, and anyone else opens no branch" with test_tabs {
+  play(() => {
+    region = Region.in_drill_of_petone()
+    drill = region.drill
+    tab = drill.planner.open_tab("/board")
+    expect overview(tab) == [
+      "Covered: Petone",
+      "0 3 0 0",
+      "0 of 3 accounted for, 0 of 1 branch can open",
+      "Petone, Needs 2 more",
+    ]
+
+    drill.answer(drill.ann, :can_work)
+    drill.answer(drill.bo, :can_work)
+    for name in ["bo", "cy"] { region.change(name, branch_id: region.nelson) }
+    shown: List<Text> = [
+      "Covered: Petone",
+      "0 1 0 2",
+      "2 of 3 accounted for, 0 of 1 branch can open",
+      "Petone, Can't open, From other branches",
+    ]
+    others: List<Text> = ["2 people", "1 missing", "cy", "Missing", "bo", "Safe, can come in"]
+    expect overview(tab) == shown and from_other_branches(tab) == others
+
+    end_roll_call(drill.planner, drill.id)
+    tab.visit("/history")
+    expect tab.texts(css("td.wrap")) == ["Petone"]
+    expect tab.texts(css("td.fact"))[2..] == ["2 of 3", "0", "0 of 1"]
+    tab.click("Drill")
+    expect overview(tab) == shown and from_other_branches(tab) == others
+  })
+}
+
+test "the board and history say that it's the whole bank, or name the branches" with test_tabs {
+  play(() => {
+    bank = Region()
+    (planner, is_whole) = (bank.drill.planner, each(true, false))
+    region = bank.start(if is_whole { :whole_bank } else { :ticked([bank.petone, bank.karori]) })
+    covered = if is_whole { "The whole bank" } else { "Karori, Petone" }
+    tab = planner.open_tab("/board")
+    expect tab.is_visible("Covered: {covered}") and not tab.is_visible("From other branches")
+    end_roll_call(planner, region.drill.id)
+    tab.visit("/history")
+    expect tab.texts(css("td.wrap")) == [covered]
   })
 }

@@ -11,6 +11,7 @@ import ./tally { Tally }
 pub data Summary {
   id: Text,
   occasion: Occasion,
+  covered: Text,
   started_at: Moment,
   length: time.Milliseconds,
   size: Int,
@@ -31,7 +32,8 @@ export query list(_: Staff, db: State) -> List<Summary> {
 export query one(planner: Staff, db: State, id: Text) -> PastBoard {
   claim if succeeds {
     db.past.row(id) is some(filed)
-      and board.are_tallied(result.board.branches, filed.branches, filed.roll.values())
+      and result.board.roll_call == filed.roll_call
+      and board.is_board_of(result.board, filed.branches, filed.roll.values())
   }
 
   past = db.past.get(id) else fail calls.not_found("There's no such roll call.")
@@ -44,10 +46,11 @@ export query one(planner: Staff, db: State, id: Text) -> PastBoard {
 fn summarize(past: PastRollCall) -> Summary {
   entries = past.roll.values()
   total = Tally(entries)
-  branches = board.tally_branches(past.branches, entries)
+  branches = board.tally_branches(past.branches, past.roll_call.coverage, entries)
   Summary {
     id: past.roll_call.id,
     occasion: past.roll_call.occasion,
+    covered: past.roll_call.coverage.describe(branches.map(branch => branch.name)),
     started_at: past.roll_call.started_at,
     length: past.ended_at - past.roll_call.started_at,
     size: total.size,

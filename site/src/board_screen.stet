@@ -13,7 +13,7 @@ import ./everyone_table { EveryoneTable }
 import ./layout { Shell }
 import ./person_sheet { PersonSheet }
 import ./standby { Standby }
-import ./tallies { Branches, Totals }
+import ./tallies { Branches, Covered, Totals }
 
 view BoardScreen() at "/board" in Shell {
   live current = await Server.board.current()
@@ -56,6 +56,7 @@ view LiveBoard(board: Board) {
         "Started by {@roll_call.started_by}, "
         <RelativeTime at={@roll_call.started_at} is_past={true}/>
       </p>
+      <Covered board={board}/>
       if not @roll_call.message.is_blank() { <p><q class="written">{@roll_call.message}</q></p> }
     </hgroup>
     <EndButton loose_ends={board.loose_ends} missing={board.total.missing}/>

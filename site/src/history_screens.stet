@@ -6,7 +6,7 @@ import ../../src/history { Summary }
 import ./everyone_table { EveryoneTable }
 import ./layout { Shell }
 import ./person_sheet { PersonSheet }
-import ./tallies { Branches, Totals }
+import ./tallies { Branches, Covered, Totals }
 
 view HistoryScreen() at "/history" in Shell {
   live past = await Server.history.list()
@@ -27,6 +27,7 @@ view HistoryScreen() at "/history" in Shell {
 view HistoryTable(past: List<Summary>) {
   live columns = [
     data_table.column("occasion", "Roll call", cell_class: "fact"),
+    data_table.column("covered", "Covered", cell_class: "wrap"),
     data_table.column("started_at", "Started"),
     data_table.column("length", "Lasted", cell_class: "fact"),
     data_table.column("missing", "Accounted for", cell_class: "fact"),
@@ -63,6 +64,7 @@ view PastRollCall(id: Text) at "/history/{id}" in Shell {
         <p>
           "From {locale.date_time(@roll_call.started_at)} until {locale.date_time(@past.ended_at)}"
         </p>
+        <Covered board={@past.board}/>
       </hgroup>
       <span class="badge">"Ended"</span>
     </header>

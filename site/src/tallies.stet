@@ -1,7 +1,14 @@
-// The counts of a roll call, for the whole bank and for each branch.
+// The counts of a roll call, in all and for each branch that it covers.
 import ../../share/status { Status }
-import ../../src/board { Board, BranchTally }
+import ../../src/board { Board, BranchTally, Person }
 import ../../src/tally { Tally }
+import ./everyone_table { StatusBadge }
+
+pub view Covered(board: Board) {
+  names = board.branches.map(branch => branch.name)
+
+  <p class="covered">"Covered: {board.roll_call.coverage.describe(names)}"</p>
+}
 
 pub view Totals(board: Board) {
   total = board.total
@@ -46,6 +53,9 @@ pub view Branches(board: Board) {
     <h2>"Branches"</h2>
     <ul class="branches">
       for branch in board.branches { <BranchCard branch={branch}/> }
+      if board.from_other_branches.size > 0 {
+        <OtherBranchesCard tally={board.from_other_branches} people={board.people}/>
+      }
     </ul>
   </section>
 }
@@ -74,6 +84,31 @@ view BranchCard(branch: BranchTally) {
     <small class="muted">{caveats(tally)}</small>
     if branch.rests_on_doubt {
       <p class="alert warning">"Short without those in doubt. Check on them before opening."</p>
+    }
+  </li>
+}
+
+const short_list_size = 5
+
+// It has no verdict, since these people open no covered branch. The most urgent are named first.
+view OtherBranchesCard(tally: Tally, people: List<Person>) {
+  live others = people.filter(it => it.is_from_other_branch).sorted_by(it => Int(it.status))
+  var shows_all = false
+
+  <li class="card branch other-branches">
+    <h3>"From other branches"</h3>
+    <p><strong>"{tally.size}"</strong> if tally.size == 1 { " person" } else { " people" }</p>
+    <Bar tally={tally} scale={tally.size}/>
+    <small class="muted">{caveats(tally)}</small>
+    <ul class="list">
+      for i, person in @others if @shows_all or i < short_list_size {
+        <li><div><span class="other-name">{person.name}</span><small>{person.branch}</small></div><StatusBadge person={person}/></li>
+      }
+    </ul>
+    if @others.size > short_list_size {
+      <button class="ghost" on.click={@shows_all = not @shows_all}>
+        if @shows_all { "Name fewer" } else { "Name all {@others.size}" }
+      </button>
     }
   </li>
 }
