@@ -117,6 +117,57 @@ test "a ticked branch can't be taken out by deleting it" {
   })
 }
 
+// ## Choosing on the page
+
+pub fn tick(tab: BrowserTab, name: Str) { tab.click(css(".choice-name", text: name)) }
+
+test "the planner ticks Petone, and is told how many people will be asked" with test_tabs {
+  play(() => {
+    region = Region()
+    tab = region.drill.planner.open_tab("/board")
+    tab.click("Start a drill")
+    expect tab.is_checked("The whole bank") and tab.is_visible("7 people will be asked.")
+    tab.click("Some branches")
+    expect tab.is_visible("0 people will be asked.")
+    tab.click("Start now")
+    expect tab.is_visible("Tick at least one branch that has staff.")
+
+    tick(tab, "Petone")
+    tick(tab, "Nelson")
+    expect tab.is_visible("Ticked: Nelson, Petone") and tab.is_visible("5 people will be asked.")
+    tick(tab, "Nelson")
+    expect tab.is_visible("3 people will be asked.")
+    tab.click("Start now")
+    expect overview(tab)[0] == "Covered: Petone" and region.mailed() == "ann bo cy"
+  })
+}
+
+test "branches are found by typing, and Enter in the search never starts a roll call"
+    with test_tabs {
+  play(() => {
+    region = Region()
+    _ = add_branch(region.drill.planner, "Ōtaki", 1)
+    tab = region.drill.planner.open_tab("/board")
+    tab.click("Start a drill")
+    tab.click("Some branches")
+    for typed in ["ota", "KAR ", "Napier"] {
+      tab.type("Find a branch", typed)
+      tab.press_in("Find a branch", "enter")
+    }
+
+    expect tab.is_visible("Ticked: Karori, Ōtaki") and tab.is_visible("No roll call is open")
+    tab.type("Find a branch", "on")
+    tick(tab, "Nelson")
+    expect tab.texts(css(".choice-name")) == ["Nelson", "Petone"]
+    tick(tab, "Petone")
+    expect tab.value("Find a branch") == "" and tab.count(css(".choice-name")) == 4
+
+    tab.click("The whole bank")
+    tab.click("Start now")
+    expect overview(tab)[0] == "Covered: The whole bank"
+  })
+}
+
 // ## The board and history
 
 // What it says is covered, the totals, and each card's heading and verdict.

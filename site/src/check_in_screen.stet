@@ -30,7 +30,9 @@ view AllQuiet(listing: Listing) {
   <div class="empty">
     <Icon name={icons.shield_check}/>
     <h1>"No roll call is open"</h1>
-    <p>"When one starts, you'll get an email, and this page will ask whether you're safe."</p>
+    <p>
+      "When one starts, this page will ask whether you're safe. You'll get an email if it covers your branch."
+    </p>
   </div>
   <div class="card stack">
     <h2>"How colleagues would reach you"</h2>

@@ -2,9 +2,13 @@
 import icons { Icon }
 import widgets/dialog
 import widgets/toasts
+import ../../share/coverage { Coverage }
 import ../../share/occasion { Occasion }
+import ../../src/branches
 import ../../src/roll_calls { Preparations }
 import ../../src/staff_mail
+import ../../src/state { Note }
+import ./branch_picker { BranchPicker }
 import ./layout { FormButtons }
 
 pub view Standby(ready: Preparations) {
@@ -13,7 +17,9 @@ pub view Standby(ready: Preparations) {
   <header>
     <hgroup>
       <h1>"No roll call is open"</h1>
-      <p>"Start one, and everyone on the staff list is asked whether they're safe."</p>
+      <p>
+        "Start one for the whole bank or a few branches, and their staff are asked whether they're safe."
+      </p>
     </hgroup>
   </header>
   if ready.staff_count == 0 {
@@ -54,7 +60,7 @@ pub view Standby(ready: Preparations) {
     </section>
   }
   if @starting is some(occasion) {
-    <StartDialog occasion={occasion} on.close={@starting = none}/>
+    <StartDialog occasion={occasion} staff_count={ready.staff_count} on.close={@starting = none}/>
   }
 }
 
@@ -74,10 +80,53 @@ view AskToJoin() {
   </div>
 }
 
-view StartDialog(occasion: Occasion, on.close) {
+view StartDialog(occasion: Occasion, staff_count: Int, on.close) {
+  var is_whole_bank = true
+  var ticked: List<Text> = []
+  live listed = Server.branches.list()
+  live choices = @listed else []
+  live chosen = @choices.filter(branch => @ticked.has(branch.id))
+  live coverage: Coverage = if @is_whole_bank {
+    :whole_bank
+  } else {
+    :ticked(@chosen.map(it => it.id))
+  }
+
+  live asked_count = if @is_whole_bank { staff_count } else { @chosen.sum(it => it.staff_count) }
+
+  fn start(message: Note) {
+    _ = await Server.roll_calls.start(occasion, message, @coverage)
+  }
+
   <dialog.Dialog aria-label="Start a roll call" on.close={on.close()}>
-    <form on.submit={_ = await Server.roll_calls.start(occasion, form)}>
+    // allow(unchecked-edit): it starts a new roll call, and shows nothing that's saved.
+    <form on.submit={await start(form)}>
       <h2>{occasion.title}</h2>
+      <fieldset class="row">
+        <legend>"Who is asked"</legend>
+        <label>
+          <input
+            type="radio"
+            name="who"
+            checked={@is_whole_bank}
+            on.change={@is_whole_bank = true}
+          />
+          "The whole bank"
+        </label>
+        <label>
+          <input
+            type="radio"
+            name="who"
+            checked={not @is_whole_bank}
+            on.change={@is_whole_bank = false}
+          />
+          "Some branches"
+        </label>
+      </fieldset>
+      if not @is_whole_bank { <BranchPicker choices={@choices} ticked={edit @ticked}/> }
+      <p role="status">
+        <strong>"{@asked_count.with_noun("person", "people")} will be asked."</strong>
+      </p>
       <div>
         <label>
           "Message to everyone (optional)"

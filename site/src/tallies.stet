@@ -97,12 +97,17 @@ view OtherBranchesCard(tally: Tally, people: List<Person>) {
 
   <li class="card branch other-branches">
     <h3>"From other branches"</h3>
-    <p><strong>"{tally.size}"</strong> if tally.size == 1 { " person" } else { " people" }</p>
+    <p>
+      <strong>"{tally.size}"</strong> if tally.size == 1 { " person" } else { " people" }
+    </p>
     <Bar tally={tally} scale={tally.size}/>
     <small class="muted">{caveats(tally)}</small>
     <ul class="list">
       for i, person in @others if @shows_all or i < short_list_size {
-        <li><div><span class="other-name">{person.name}</span><small>{person.branch}</small></div><StatusBadge person={person}/></li>
+        <li>
+          <div><span class="other-name">{person.name}</span><small>{person.branch}</small></div>
+          <StatusBadge person={person}/>
+        </li>
       }
     </ul>
     if @others.size > short_list_size {
