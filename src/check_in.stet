@@ -13,6 +13,7 @@ pub data Listing { name: Text, branch: Text, phones: Phones }
 // `reported` is what others have said of them, and `notes` are what they've written themselves.
 pub data Standing {
   roll_call: RollCall,
+  is_in_roll_call: Bool,
   answer: Condition?,
   reported: Condition?,
   calling: Calling,
@@ -31,12 +32,16 @@ export query listing(user: User, db: State) -> Listing? {
   }
 }
 
-// This is none unless they're in a roll call.
 export query standing(user: User, db: State) -> Standing? {
+  // Everyone on the list is shown the open roll call, whatever their branch.
+  claim succeeds and (result is none) == (db.roll_call is none or db.employee_of(user.id) is none)
+
   roll_call = try db.roll_call
-  entry = try db.roll.get(try db.employee_of(user.id))
+  id = try db.employee_of(user.id)
+  entry = try db.entry_or_blank(id)
   Standing {
     roll_call,
+    is_in_roll_call: db.roll.has(id),
     answer: entry.answer?.condition,
     reported: entry.leading_report()?.condition,
     calling: entry.calling,
@@ -48,15 +53,13 @@ export query standing(user: User, db: State) -> Standing? {
 export mutation answer(edit db: State, edit tx: Tx, roll_call_id: Text, condition: Condition) {
   claim (old db).is_open(roll_call_id) or (fails and identical(db, old db))
 
-  // Anyone in the open roll call can answer, and what they say is what's saved.
-  claim if (old db).is_open(roll_call_id)
-      and (old db).employee_of(tx.user_id) is some(own)
-      and (old db).roll.has(own) {
+  // Anyone on the list can answer, whatever their branch, and what they say is what's saved.
+  claim if (old db).is_open(roll_call_id) and (old db).employee_of(tx.user_id) is some(own) {
     succeeds and db.roll.row(own)?.answer == Answer { condition, at: tx.now }
   }
 
   id = begin_action(edit db, edit tx, roll_call_id)
-  var entry = db.entry_in(roll_call_id, id)
+  var entry = db.entry_or_blank(id) else panic("they're on the list")
   entry.give_answer(Answer { condition, at: tx.now }, can_call: entry.calling is :yes)
   db.roll.put(id, entry)
   db.log(edit tx, id, Event { at: tx.now, by: entry.name, what: :answered(condition) })

@@ -4,6 +4,7 @@ import test_tabs { BrowserTab, css }
 import server/scenarios { wait }
 import ./branches { add_branch }
 import ./drill { calls_of }
+import ./check_in
 import ./follow_up
 import ./main { play }
 import ./region { Region }
@@ -231,5 +232,90 @@ test "the board and history say that it's the whole bank, or name the branches" 
     end_roll_call(planner, region.drill.id)
     tab.visit("/history")
     expect tab.texts(css("td.wrap")) == [covered]
+  })
+}
+
+// ## Everyone else
+
+const nelson_is_not_asked = "Nelson isn't being asked, so you don't have to answer. Do answer if you need help, or would like to phone colleagues."
+
+test "someone whose branch isn't asked can answer, volunteer and be given calls" with test_tabs {
+  play(() => {
+    region = Region.in_drill_of_petone()
+    drill = region.drill
+    expect drill.ann.open_tab("/check-in").count(css(".alert")) == 0
+    fay = region.fay.open_tab("/check-in")
+    expect fay.is_visible("Drill") and fay.is_visible(nelson_is_not_asked)
+    expect drill.board().total.size == 3
+    fay.click("I'm safe, and can come to work")
+    expect not fay.is_visible(nelson_is_not_asked)
+    fay.click("I can make calls")
+    expect fay.texts(css(".to-phone strong")) == ["ann", "bo", "cy"]
+    fay.type("Anything that the planner should know?", "I'm free all day")
+    fay.click("Send note")
+    expect drill.person("fay").note == "I'm free all day" and region.mailed() == "ann bo cy"
+
+    tab = drill.planner.open_tab("/board")
+    for page in ["board", "history"] {
+      if page == "history" {
+        end_roll_call(drill.planner, drill.id)
+        tab.visit("/history/{drill.id}")
+        expect tab.texts(css("td .link")) == ["ann", "bo", "cy", "fay"]
+      }
+
+      expect overview(tab) == [
+        "Covered: Petone",
+        "0 3 0 1",
+        "1 of 4 accounted for, 0 of 1 branch can open",
+        "Petone, Needs 2 more, From other branches",
+      ]
+      expect tab.is_visible("0 can come in, 2 needed") and not tab.screen().contains("gus")
+      expect from_other_branches(tab)
+        == ["1 person", "Everyone has answered", "fay", "Safe, can come in"]
+    }
+  })
+}
+
+test "a call for help from a branch that isn't asked is seen, and stops the end" with test_tabs {
+  play(() => {
+    region = Region.in_drill_of_petone()
+    drill = region.drill
+    look = Seen.of(drill.board().loose_ends)
+    drill.answer(region.gus, :needs_help)
+    expect drill.planner.send(Server.roll_calls.end(look)) fails e and e.code == "changed_elsewhere"
+    expect region.gus.send(Server.check_in.set_can_call(drill.id, true)) fails e
+      and e.message == "You can only make calls once you've said that you're safe."
+
+    tab = drill.planner.open_tab("/board")
+    expect tab.is_visible("Who needs help") and tab.texts(css(".urgent strong")) == ["gus"]
+    tab.click("Help gus")
+    tab.click("Say that help is on its way")
+    expect region.gus.open_tab("/check-in").is_visible("A planner says that help is on its way.")
+  })
+}
+
+test "nothing but an answer brings an employee in" {
+  play(() => {
+    region = Region.in_drill_of_petone()
+    id = region.drill.id
+    call = each(
+      Server.check_in.set_can_call(id, true),
+      Server.check_in.set_can_call(id, false),
+      Server.check_in.send_note(id, "Hello"),
+    )
+    expect region.fay.send(call) fails e and e.message == "That person isn't in this roll call."
+    expect region.drill.board().total.size == 3
+  })
+}
+
+test "a planner whose branch isn't asked isn't reminded to answer" with test_tabs {
+  play(() => {
+    region = Region.in_drill_of_petone()
+    region.add("admin", region.nelson)
+    tab = region.drill.planner.open_tab("/board")
+    expect not tab.is_visible("You haven't answered for yourself yet.")
+    region.change("admin", branch_id: region.petone)
+    wait(2s)
+    expect tab.is_visible("You haven't answered for yourself yet.")
   })
 }

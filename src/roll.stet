@@ -69,6 +69,13 @@ pub fn State.entry_in(self, roll_call_id: Str, id: Str) -> Entry {
   @roll.get(id) else fail calls.not_found("That person isn't in this roll call.")
 }
 
+// For someone on the list who isn't in the roll call, this is the entry that they'd come in with.
+pub fn State.entry_or_blank(self, id: Str) -> Entry? {
+  if @roll.get(id) is some(entry) { return entry }
+  employee = try @staff.get(id)
+  Entry { name: employee.name, branch_id: employee.branch_id }
+}
+
 pub fn State.has_answered(self, id: Str) -> Bool {
   @roll.get(id) is some(entry) and entry.answer is not none
 }

@@ -83,7 +83,7 @@ pub State is saved_state.Stored {
     starts_blank = before.roll_call is not none
       or roll.all_changes(before.roll, (_, _, new_entry) => {
         entry = new_entry else return true
-        entry == Entry { name: entry.name, branch_id: entry.branch_id }
+        entry == blank(entry)
       })
 
     kept_blank = tx.keeps_rule("a roll call starts with nothing known", starts_blank)
@@ -95,8 +95,18 @@ pub State is saved_state.Stored {
     kept_roll = tx.keeps_rule("nobody drops out of a roll call", nobody_dropped)
     proved require kept_roll
 
-    // ## Whose word counts
+    // ## Coming into a roll call
     own_id = before.employee_of(tx.user_id)
+    entries_are_chosen = roll.all_changes(before.roll, (id, old_entry, new_entry) => {
+      (none, some(entry)) = (old_entry, new_entry) else return true
+      (own_id == id and entry.answer is not none) or (is_planner and entry == blank(entry))
+    })
+
+    kept_entries =
+      tx.keeps_rule("only their own answer or a planner brings someone in", entries_are_chosen)
+    proved require kept_entries
+
+    // ## Whose word counts
     answers_are_own = roll.all_changes(before.roll, (id, old_entry, new_entry) => {
       entry = new_entry else return true
       has_volunteered = entry.calling is :yes and old_entry?.calling != :yes
@@ -153,7 +163,8 @@ pub State is saved_state.Stored {
     // The rules above let a planner off, so without this an edit to the staff list could wipe out a
     // call for help. It's also how a planner's decision is known to be out of date.
     news_is_logged = roll.all_changes(before.roll, (id, old_entry, new_entry) => {
-      (some(earlier), some(entry)) = (old_entry, new_entry) else return true
+      entry = new_entry else return true
+      earlier = old_entry else blank(entry)
       (earlier.answer == entry.answer and earlier.reports == entry.reports)
         or not timeline.all_changes(before.timeline, ((_, about, _), _, _) => about != id)
     })
@@ -163,7 +174,8 @@ pub State is saved_state.Stored {
 
     // A roll call only ends if the planner has seen these counts as they are.
     help_is_counted = roll.all_changes(before.roll, (_, old_entry, new_entry) => {
-      (some(earlier), some(entry)) = (old_entry, new_entry) else return true
+      entry = new_entry else return true
+      earlier = old_entry else blank(entry)
       has_asked = entry.answer != earlier.answer and entry.answer?.condition == :needs_help
       is_reported =
         entry.reports.any(it => it.condition is :needs_help and not earlier.reports.has(it))
@@ -348,6 +360,9 @@ pub State is saved_state.Stored {
     proved require kept_assigned
   }
 }
+
+// The same person, with nothing known of them.
+fn blank(entry: Entry) -> Entry { Entry { name: entry.name, branch_id: entry.branch_id } }
 
 // The table has one row for each person, so nobody can be assigned twice.
 fn State.is_well_assigned(self, id: Str) -> Bool {

@@ -254,6 +254,40 @@ test "a roll call of some branches has everyone at those" {
   expect broken_rule("pat", before: before, db => db.staff.put("fay", employee("fay"))) == rule
 }
 
+fn bring_in(edit db: State, name: Name) {
+  db.roll.put(name, Entry { name, branch_id: "nelson" })
+  db.share_calls(now)
+}
+
+test "only their own answer or a planner brings someone in" {
+  rule = "only their own answer or a planner brings someone in"
+  before = drill_of_petone()
+  expect broken_rule("pat", before: before, db => bring_in(edit db, "fay")) == ""
+  expect broken_rule(each("ann", "fay", "gus", ""), before: before, db => bring_in(edit db, "fay"))
+    == rule
+
+  user_id = each("fay", "gus", "pat")
+  expect broken_rule(user_id, before: before, db => {
+    db.roll.put("fay", Entry { name: "fay", branch_id: "nelson" })
+    answer(edit db, "fay", :needs_help)
+  }) == if user_id == "fay" { "" } else { rule }
+}
+
+test "a call for help that brings someone in is logged and counted, like any other" {
+  asking = Entry {
+    name: "gus",
+    branch_id: "nelson",
+    answer: Answer { condition: :needs_help, at: now },
+  }
+
+  expect broken_rule("gus", before: drill_of_petone(), db => db.roll.put("gus", asking))
+    == "news of someone is in their timeline"
+  expect broken_rule("gus", before: drill_of_petone(), db => {
+    db.roll.put("gus", asking)
+    add_line(edit db, "gus")
+  }) == "each call for help is counted"
+}
+
 test "everyone is counted at their own branch" {
   rule = "everyone is counted at their own branch"
   var before = sample_state()

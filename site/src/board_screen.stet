@@ -28,7 +28,7 @@ view BoardScreen() at "/board" in Shell {
         "This server can't send email, so staff can't join, and won't be told of a roll call. Ask whoever runs it to set that up."
       </p>
     }
-    if @own is some(own) and own.answer is none {
+    if @own is some(own) and own.is_in_roll_call and own.answer is none {
       <p class="alert"><a href="/check-in">"You haven't answered for yourself yet."</a></p>
     }
     if @current is some(current) {

@@ -14,7 +14,7 @@ view CheckInScreen() at "/check-in" in Shell {
   <title>"Check in"</title>
   <main class="flow narrow">
     if @standing is some(standing) {
-      <CheckIn standing={standing} key={standing.roll_call.id}/>
+      <CheckIn standing={standing} branch={@listing?.branch} key={standing.roll_call.id}/>
     } else if @listing is some(listing) {
       <AllQuiet listing={listing}/>
     } else {
@@ -45,10 +45,15 @@ view AllQuiet(listing: Listing) {
   </div>
 }
 
-view CheckIn(standing: Standing) {
+view CheckIn(standing: Standing, branch: Text?) {
   var is_changing = false
 
   <Announcement roll_call={standing.roll_call}/>
+  if not standing.is_in_roll_call and branch is some(name) {
+    <p class="alert">
+      "{name} isn't being asked, so you don't have to answer. Do answer if you need help, or would like to phone colleagues."
+    </p>
+  }
   if standing.answer is some(answer) and not @is_changing {
     <div class="answer is-{answer.name}">
       <ConditionIcon condition={answer}/>
