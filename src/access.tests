@@ -52,6 +52,7 @@ test "the proofs know of each export that's for employees, or is about a person 
       ("check_in/", "answer listing send_note set_can_call standing"),
       ("follow_up/", "file record send_help send_round take_back take_off_calls"),
       ("reset/", "send_link set_password"),
+      ("widening/", "add_branches bring_in"),
     ] {
       expect exports.filter(it => it.starts_with(file)).sorted().join(" ").replace(file, "")
         == names

@@ -52,7 +52,7 @@ export mutation start(
   id
 }
 
-fn check_branches_exist(db: State, branch_ids: [Text]) {
+pub fn check_branches_exist(db: State, branch_ids: [Text]) {
   if not branch_ids.all(id => db.branches.has(id)) {
     fail calls.invalid("One of those branches has been deleted. Choose again.")
   }

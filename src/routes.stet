@@ -17,6 +17,7 @@ import ./staff
 import ./staff_import
 import ./staff_mail
 import ./state { database }
+import ./widening
 
 pub fn config() -> http.Config {
   http.Config {
@@ -40,6 +41,7 @@ pub fn add(edit router: backend.Router) {
   staff.add_routes(edit router)
   staff_import.add_routes(edit router)
   staff_mail.add_routes(edit router)
+  widening.add_routes(edit router)
   backend.add_sign_out(edit router, database)
   router.background(() => account_mail.send_codes(database))
   router.background(() => account_mail.send_links(database))

@@ -50,20 +50,33 @@ pub State is saved_state.Stored {
     kept_open = tx.keeps_rule("the list closes no listed person's account", only_leftovers_close)
     proved require kept_open
 
-    // ## Starting and ending a roll call
+    // ## Starting, widening and ending a roll call
     is_same_roll_call = roll_call == before.roll_call
-    kept_start =
-      tx.keeps_rule("only a planner starts or ends a roll call", is_planner or is_same_roll_call)
+    kept_start = tx.keeps_rule(
+      "only a planner starts, widens or ends a roll call",
+      is_planner or is_same_roll_call,
+    )
     proved require kept_start
 
     one_at_a_time = match (before.roll_call, roll_call) {
       (none, some(started)) => not past.has(started.id)
       (some(ended), none) => past.get(ended.id)?.roll_call == ended
-      else => is_same_roll_call
+      (some(earlier), some(open)) => open == RollCall { ..earlier, coverage: open.coverage }
+      (none, none) => true
     }
 
     kept_turns = tx.keeps_rule("a roll call is new, and the last one has ended", one_at_a_time)
     proved require kept_turns
+
+    only_widens = match (before.roll_call?.coverage, roll_call?.coverage) {
+      (some(:ticked(earlier)), some(:ticked(ids))) =>
+        is_same_roll_call or earlier.all(id => ids.has(id))
+      (some(:whole_bank), some(:ticked(_))) => false
+      else => true
+    }
+
+    kept_wide = tx.keeps_rule("no branch is taken out of a roll call", only_widens)
+    proved require kept_wide
 
     only_open_is_written = timeline.all_changes(before.timeline, ((id, _, _), _, line) => {
       line is none or (before.is_open(id) and after.is_open(id))
@@ -105,6 +118,18 @@ pub State is saved_state.Stored {
     kept_entries =
       tx.keeps_rule("only their own answer or a planner brings someone in", entries_are_chosen)
     proved require kept_entries
+
+    brings_nobody_in = roll_call is none
+      or (is_same_roll_call
+        and roll.all_changes(before.roll, (_, old_entry, _) => old_entry is not none))
+    known_stays = brings_nobody_in
+      or roll.all_changes(
+        before.roll,
+        (_, old_entry, entry) => old_entry is none or old_entry == entry,
+      )
+    kept_known =
+      tx.keeps_rule("bringing people in changes nothing of those who were in", known_stays)
+    proved require kept_known
 
     // ## Whose word counts
     answers_are_own = roll.all_changes(before.roll, (id, old_entry, new_entry) => {

@@ -164,9 +164,10 @@ fn start(edit db: State, id: Str) {
   db.share_calls(now)
 }
 
-test "only a planner starts or ends a roll call" {
+test "only a planner starts, widens or ends a roll call" {
   expect broken_rule("pat", db => end_drill(edit db)) == ""
-  expect broken_rule("ann", db => end_drill(edit db)) == "only a planner starts or ends a roll call"
+  expect broken_rule("ann", db => end_drill(edit db))
+    == "only a planner starts, widens or ends a roll call"
 }
 
 test "a roll call is new, and the last one has ended" {
@@ -271,6 +272,38 @@ test "only their own answer or a planner brings someone in" {
     db.roll.put("fay", Entry { name: "fay", branch_id: "nelson" })
     answer(edit db, "fay", :needs_help)
   }) == if user_id == "fay" { "" } else { rule }
+}
+
+fn add_nelson(edit db: State) {
+  cover(edit db, :ticked(["petone", "nelson"]))
+  for name in ["fay", "gus"] { bring_in(edit db, name) }
+}
+
+test "a planner can add a branch, with all its staff, and can't take one out" {
+  before = drill_of_petone()
+  expect broken_rule("pat", before: before, db => add_nelson(edit db)) == ""
+  expect broken_rule("fay", before: before, db => add_nelson(edit db))
+    == "only a planner starts, widens or ends a roll call"
+  expect broken_rule("pat", before: before, db => {
+    cover(edit db, :ticked(["petone", "nelson"]))
+    bring_in(edit db, "fay")
+  }) == "the open roll call has everyone at a covered branch"
+
+  rule = "no branch is taken out of a roll call"
+  expect broken_rule("pat", before: before, db => cover(edit db, :ticked(["nelson"]))) == rule
+  expect broken_rule("pat", db => cover(edit db, :ticked(["petone"]))) == rule
+}
+
+test "bringing people in changes nothing of those who were in" {
+  expect broken_rule("pat", before: drill_of_petone(), db => {
+    if each(false, true) {
+      bring_in(edit db, "fay")
+    } else {
+      cover(edit db, :ticked(["petone", "aro"]))
+    }
+
+    take_off_ann(edit db)
+  }) == "bringing people in changes nothing of those who were in"
 }
 
 test "a call for help that brings someone in is logged and counted, like any other" {

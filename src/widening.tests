@@ -1,0 +1,130 @@
+import calls { Seen }
+import server/scenarios { wait }
+import ./board { Person }
+import ./branches { add_branch }
+import ./drill { calls_of }
+import ./main { play }
+import ./region { Region }
+import ./roll_calls { end_roll_call }
+import ./staff { record_for }
+
+with scenarios
+
+pub fn add_branch_to(region: Region, branch_id: Text) {
+  region.drill.planner.send(Server.widening.add_branches(region.drill.id, [branch_id]))
+}
+
+pub fn bring_into(region: Region, name: Str) {
+  region.drill.planner.send(Server.widening.bring_in(region.drill.id, region.drill.id_of(name)))
+}
+
+test "adding a branch asks the rest of its staff, and a caller there gets no mail and no more time" {
+  play(() => {
+    region = Region.in_drill_of_petone()
+    drill = region.drill
+    drill.volunteer(region.fay)
+    wait(10m)
+    add_branch_to(region, region.nelson)
+    expect region.missing() == "ann bo cy gus" and region.mailed() == "ann bo cy gus"
+    expect calls_of(region.fay) == ["ann", "bo", "cy", "gus"]
+    board = drill.board()
+    expect board.branches.map(it => "{it.name}: {it.readiness.name}")
+      == ["Nelson: can_open", "Petone: waiting"]
+    expect board.from_other_branches.size == 0
+
+    add_branch_to(region, region.nelson)
+    expect drill.board() == board and region.mailed() == "ann bo cy gus"
+
+    // Each look at the mail took 10 seconds.
+    wait(5m - 20s - 2s)
+    expect drill.person("fay").is_caller
+    wait(4s)
+    expect not drill.person("fay").is_caller and calls_of(region.fay).is_empty()
+  })
+}
+
+test "one person is brought in without their branch, and changes to the list follow the coverage" {
+  play(() => {
+    region = Region.in_drill_of_petone()
+    (drill, planner) = (region.drill, region.drill.planner)
+    for _ in 0..2 { bring_into(region, "di") }
+    expect region.missing() == "ann bo cy di" and region.mailed() == "ann bo cy di"
+
+    region.change("cy", branch_id: region.nelson)
+    region.change("ed", branch_id: region.petone)
+    region.add("hal", region.nelson)
+    board = drill.board()
+    expect region.missing() == "ann bo cy di ed" and region.mailed() == "ann bo cy di ed"
+    expect board.total.missing == 5
+      and board.branches.map(it => "{it.name}: {it.tally.missing}") == ["Petone: 3"]
+    expect board.people.filter(it => it.is_from_other_branch).map(it => it.name) == ["cy", "di"]
+    expect planner.send(Server.staff.remove(Seen.of(record_for(planner, "gus")))) fails e
+      and e.message.contains("once the roll call has ended")
+    expect region.change("gus", mailbox: "new") fails e and e.message.contains("has an account")
+  })
+}
+
+test "bringing in someone who has asked for help, or their branch, changes nothing of theirs" {
+  play(() => {
+    region = Region.in_drill_of_petone()
+    region.drill.answer(region.gus, :needs_help)
+    gus = region.drill.person("gus")
+    bring_into(region, "gus")
+    expect region.drill.person("gus") == gus
+    add_branch_to(region, region.nelson)
+    expect region.drill.person("gus") == Person { ..gus, is_from_other_branch: false }
+    expect region.mailed() == "ann bo cy fay"
+  })
+}
+
+test "a roll call of the whole bank stays one when a branch is added" {
+  play(() => {
+    region = Region().start(:whole_bank)
+    board = region.drill.board()
+    add_branch_to(region, region.nelson)
+    expect region.drill.board() == board
+  })
+}
+
+test "an empty branch can be added, and then brings in whoever is put there" {
+  play(() => {
+    region = Region.in_drill_of_petone()
+    otaki = add_branch(region.drill.planner, "Otaki", 1)
+    add_branch_to(region, otaki)
+    region.add("hal", otaki)
+    expect region.missing() == "ann bo cy hal"
+  })
+}
+
+test "widening is refused for what doesn't exist, and what was meant for an earlier roll call" {
+  play(() => {
+    region = Region.in_drill_of_petone()
+    (planner, id) = (region.drill.planner, region.drill.id)
+    expect add_branch_to(region, "gone") fails e and e.message.contains("has been deleted")
+    expect planner.send(Server.widening.add_branches(id, [])) fails e
+      and e.message == "Tick at least one branch."
+    expect planner.send(Server.widening.bring_in(id, "gone")) fails e and e.kind is :not_found
+
+    end_roll_call(planner, id)
+    _ = region.start(:ticked([region.petone]))
+    expect add_branch_to(region, region.nelson) fails e and e.message.contains("has ended")
+    expect bring_into(region, "di") fails e and e.message.contains("has ended")
+    expect region.missing() == "ann bo cy"
+  })
+}
+
+test "an employee can't add a branch or bring in a colleague" {
+  play(() => {
+    region = Region.in_drill_of_petone()
+    drill = region.drill
+    call = each(
+      Server.widening.add_branches(drill.id, [region.nelson]),
+      Server.widening.bring_in(drill.id, drill.id_of("gus")),
+    )
+    for employee in [drill.ann, region.fay] {
+      expect employee.send(call) fails e and e.kind is :forbidden
+    }
+
+    expect region.missing() == "ann bo cy"
+  })
+}
