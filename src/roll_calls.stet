@@ -100,5 +100,5 @@ export mutation end(_: Staff, edit db: State, edit tx: Tx, seen: Seen<LooseEnds>
   db.roll.clear()
   db.assignees.clear()
   db.asked.clear()
-  staff_mail.cancel_alerts(edit tx)
+  staff_mail.cancel_roll_call_mail(edit tx)
 }

@@ -47,6 +47,7 @@ pub fn add(edit router: backend.Router) {
   router.background(() => account_mail.send_links(database))
   router.background(() => quiet_callers.watch())
   router.background(() => staff_mail.send_alerts())
+  router.background(() => staff_mail.send_appeals())
   router.background(() => staff_mail.send_welcomes())
 }
 

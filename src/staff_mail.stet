@@ -1,5 +1,5 @@
-// The mail that tells staff of a roll call, and that asks them to join beforehand. Each job holds
-// an employee's id, and the rest is looked up as it's sent.
+// The mail that tells staff of a roll call, that asks the rest to make calls, and that asks them
+// all to join beforehand. Each job holds an employee's id, and the rest is looked up as it's sent.
 import logging
 import smtp
 import server/backend { After, Staff, Tx }
@@ -12,6 +12,10 @@ import ./state { database, RollCall, State }
 data Alerts {}
 Alerts is jobs.Queue { name = "alerts" }
 
+// These have their own queue, so that a later alarm doesn't wait behind thousands of them.
+data Appeals {}
+Appeals is jobs.Queue { name = "appeals" }
+
 data Welcomes {}
 Welcomes is jobs.Queue { name = "welcomes" }
 
@@ -20,7 +24,10 @@ const everyone = "staff"
 
 pub fn alert(edit tx: Tx, id: Str) { Alerts {}.add(edit tx, everyone, id) }
 
-pub fn cancel_alerts(edit tx: Tx) { Alerts {}.remove_for(edit tx, everyone) }
+pub fn cancel_roll_call_mail(edit tx: Tx) {
+  Alerts {}.remove_for(edit tx, everyone)
+  Appeals {}.remove_for(edit tx, everyone)
+}
 
 export query is_set_up(_: Staff) -> Bool {
   account_mail.check_can_send() catch _ { return false }
@@ -49,9 +56,35 @@ Mailing is backend.Change {
   }
 }
 
+// Mails everyone who has joined and isn't in the roll call, and returns how many that is.
+export mutation ask_for_callers(_: Staff, roll_call_id: Text) -> After<Appeal, Int> {
+  account_mail.check_can_send()
+  After(Appeal { roll_call_id })
+}
+
+data Appeal { roll_call_id: Text }
+
+Appeal is backend.Change {
+  fn save(self, _: Staff, edit db: State, edit tx: Tx) -> Int {
+    claim succeeds == (old db).is_open(@roll_call_id)
+    claim identical(db, old db)  // It brings nobody in.
+
+    db.check_is_open(@roll_call_id)
+    Appeals {}.remove_for(edit tx, everyone)
+    var count = 0
+    for id, employee in db.staff.all().to_map() {
+      if db.roll.has(id) or not db.has_joined(tx.members, employee) { continue }
+      Appeals {}.add(edit tx, everyone, id)
+      count += 1
+    }
+
+    count
+  }
+}
+
 data Letter { subject: Text, text: Text }
 
-// These two send what's queued, until the server stops.
+// These three send what's queued, until the server stops.
 pub fn send_alerts() {
   (mailer, site_url) = account_mail.read_settings() catch e {
     logging.warn("staff won't be told of a roll call, since mail can't be sent: {e}")
@@ -69,6 +102,17 @@ pub fn send_alerts() {
   })
 }
 
+pub fn send_appeals() {
+  (mailer, site_url) = account_mail.read_settings() catch _ { return }
+  Appeals {}.run_calls(database, :one_peer, options: jobs.Options { give_up: :not_ever }, job => {
+    roll_call = database.state().roll_call else return
+
+    // If they've come in since, it would be wrong to tell them that they needn't answer.
+    if database.state().roll.has(job.value) { return }
+    send(mailer, job.value, appeal_letter(roll_call, "{site_url}/check-in"))
+  })
+}
+
 pub fn send_welcomes() {
   (mailer, site_url) = account_mail.read_settings() catch _ { return }
   Welcomes {}.run_calls(database, :one_peer, job => {
@@ -79,13 +123,24 @@ pub fn send_welcomes() {
 const how_to_join = "choose “Create an account”, and use this email address.\n"
 
 fn alert_letter(roll_call: RollCall, link: Href) -> Letter {
+  Letter {
+    subject: "{roll_call.occasion.title}: are you safe?",
+    text: "{opening(roll_call)}Please tell us whether you're safe:\n{link}\n\nIf you've never signed in, {how_to_join}",
+  }
+}
+
+fn appeal_letter(roll_call: RollCall, link: Href) -> Letter {
+  Letter {
+    subject: "{roll_call.occasion.title}: can you phone colleagues?",
+    text: "{opening(roll_call)}Your branch isn't being asked, but we need callers to reach colleagues at other branches. If you can help, say that you're safe, and then choose “I can make calls”:\n{link}\n",
+  }
+}
+
+fn opening(roll_call: RollCall) -> Text {
   var text = ""
   if roll_call.occasion is :drill { text.add("This is a drill.\n\n") }
   if not roll_call.message.is_blank() { text.add("{roll_call.message}\n\n") }
-  text.add(
-    "Please tell us whether you're safe:\n{link}\n\nIf you've never signed in, {how_to_join}"
-  )
-  Letter { subject: "{roll_call.occasion.title}: are you safe?", text }
+  text
 }
 
 fn welcome_letter(link: Href) -> Letter {

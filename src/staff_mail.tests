@@ -3,7 +3,10 @@ import server/scenarios { Checkpoint, checkpoint, set_peer, wait }
 import ./account { joined, signed_in }
 import ./drill { Drill }
 import ./main { play }
+import ./people { id_of }
+import ./region { Region }
 import ./roll_calls { end_roll_call, start_drill }
+import ./widening { bring_into }
 
 with scenarios
 
@@ -82,5 +85,74 @@ test "a planner is warned if the server can't send mail" with test_tabs {
   ]
   scenarios.run(main.main, settings: settings, () => {
     expect signed_in("admin").open_tab("/board").screen().contains("This server can't send email")
+  })
+}
+
+// ## Asking for callers
+
+pub fn ask_for_callers_in(region: Region) -> Int {
+  region.drill.planner.send(Server.staff_mail.ask_for_callers(region.drill.id))
+}
+
+test "asking for callers mails those who have joined and aren't in it, and brings nobody in" {
+  play(() => {
+    region = Region.in_drill_of_petone()
+    region.drill.answer(region.fay, :can_work)
+    board = region.drill.board()
+    for employee in [region.drill.ann, region.fay, region.gus] {
+      expect employee.send(Server.staff_mail.ask_for_callers(region.drill.id)) fails e
+        and e.kind is :forbidden
+    }
+
+    expect region.mailed() == "ann bo cy"
+    expect ask_for_callers_in(region) == 2 and region.mailed() == "ann bo cy di gus"
+    expect region.drill.board() == board and board.total.size == 4
+    expect region.since.outgoing_calls("MAIL gus@example.com")[0].body
+      .starts_with("This is a drill.\n\nYour branch isn't being asked, but we need callers")
+  })
+}
+
+test "a disabled account isn't asked to make calls, and an earthquake isn't called a drill" {
+  play(() => {
+    region = Region()
+    planner = region.drill.planner
+    planner.send(Server.people.set_disabled(id_of(planner, "di"), true))
+    id = planner.send(Server.roll_calls.start(:earthquake, "", :ticked([region.petone])))
+    expect planner.send(Server.staff_mail.ask_for_callers(id)) == 2
+    expect region.mailed() == "ann bo cy fay gus"
+    expect region.since.outgoing_calls("MAIL gus@example.com")[0].body.starts_with("Your branch")
+  })
+}
+
+test "a request for callers outlasts the relay, and goes once to those who are still outside" {
+  play(() => {
+    region = Region.in_drill_of_petone()
+    wait(10s)
+    set_peer("smtp", each(:down, :status(550)))
+    for _ in 0..2 { _ = ask_for_callers_in(region) }
+    region.drill.answer(region.fay, :can_work)
+    bring_into(region, "di")
+    wait(10s)
+    later = Region { ..region, since: checkpoint() }
+    set_peer("smtp", :ok)
+    wait(15m)
+    expect later.mailed() == "di gus"
+    expect later.since.outgoing_calls("MAIL di@example.com")[0].body.contains("whether you're safe")
+  })
+}
+
+test "a request for callers is dropped at the end, and can't be made for an earlier roll call" {
+  play(() => {
+    region = Region.in_drill_of_petone()
+    wait(10s)
+    set_peer("smtp", :down)
+    _ = ask_for_callers_in(region)
+    wait(10s)
+    end_roll_call(region.drill.planner, region.drill.id)
+    next = Region { ..region.start(:ticked([region.petone])), since: checkpoint() }
+    set_peer("smtp", :ok)
+    expect ask_for_callers_in(region) fails e and e.message.contains("has ended")
+    wait(15m)
+    expect next.mailed() == "ann bo cy"
   })
 }
