@@ -1,7 +1,9 @@
 import calls { Seen }
+import test_tabs { css }
 import server/scenarios { wait }
 import ./board { Person }
 import ./branches { add_branch }
+import ./coverage { from_other_branches, overview, tick }
 import ./drill { calls_of }
 import ./main { play }
 import ./region { Region }
@@ -126,5 +128,56 @@ test "an employee can't add a branch or bring in a colleague" {
     }
 
     expect region.missing() == "ann bo cy"
+  })
+}
+
+// ## Through the page
+
+test "the planner adds a branch, and is told how many more people that asks" with test_tabs {
+  play(() => {
+    region = Region.in_drill_of_petone()
+    region.drill.answer(region.fay, :can_work)
+    tab = region.drill.planner.open_tab("/board")
+    tab.click("Add branches")
+    expect tab.texts(css(".choice-name")) == ["Karori", "Nelson"]
+    tick(tab, "Nelson")
+    expect tab.is_visible("1 more person will be asked.")
+    tab.click("Add them")
+    expect overview(tab) == [
+      "Covered: Nelson, Petone",
+      "0 4 0 1",
+      "1 of 5 accounted for, 1 of 2 branches can open",
+      "Nelson, Can open, Petone, Needs 2 more",
+    ]
+  })
+}
+
+test "the planner finds a visitor among those who aren't in it, and asks for callers"
+    with test_tabs {
+  play(() => {
+    region = Region.in_drill_of_petone()
+    region.drill.answer(region.fay, :can_work)
+    tab = region.drill.planner.open_tab("/board")
+    tab.click("Bring in a person")
+    tab.type("Find a person", "nel")
+    expect tab.texts(css("[role=option]")) == ["gus · Nelson · gus@example.com"]
+    tab.type("Find a person", "Di")
+    tab.click("di · Karori · di@example.com")
+    tab.click("Bring them in")
+    expect overview(tab)[3] == "Petone, Needs 2 more, From other branches"
+    expect from_other_branches(tab)
+      == ["2 people", "1 missing", "di", "Missing", "fay", "Safe, can come in"]
+    expect tab.texts(css(".planners-call strong")) == ["ann", "bo", "cy", "di"]
+
+    tab.click("Ask for callers")
+    tab.click("Email them")
+    expect tab.is_visible("1 person will get an email.") and region.mailed() == "ann bo cy di gus"
+  })
+}
+
+test "a roll call of the whole bank offers no way to widen it" with test_tabs {
+  play(() => {
+    tab = Region().start(:whole_bank).drill.planner.open_tab("/board")
+    expect not tab.is_visible(each("Add branches", "Bring in a person", "Ask for callers"))
   })
 }

@@ -14,6 +14,7 @@ import ./layout { Shell }
 import ./person_sheet { PersonSheet }
 import ./standby { Standby }
 import ./tallies { Branches, Covered, Totals }
+import ./widening_forms { WideningButtons }
 
 view BoardScreen() at "/board" in Shell {
   live current = await Server.board.current()
@@ -62,6 +63,7 @@ view LiveBoard(board: Board) {
     <EndButton loose_ends={board.loose_ends} missing={board.total.missing}/>
   </header>
   <Totals board={board}/>
+  if @roll_call.coverage is :ticked(_) { <WideningButtons board={board}/> }
   <tabs.Tabs
     id="panes"
     aria-label="Views"
