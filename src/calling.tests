@@ -1,10 +1,14 @@
 import calls { Edit }
 import test_tabs { css }
-import server/scenarios { becomes_true, wait }
+import server/scenarios { TestClient, becomes_true, wait }
+import ./account { joined_at, signed_in }
+import ./branches { add_branch }
 import ./check_in { standing_of }
 import ./drill { Drill, calls_of }
 import ./main { play }
-import ./staff { Details, record_for }
+import ./staff { Details, details_for, record_for }
+import ./state { Name }
+import ./roll_calls
 
 with scenarios
 
@@ -136,5 +140,32 @@ test "a hidden tab keeps up with the caller's list" with test_tabs {
     drill.answer(drill.bo, :can_work)
     wait(40s)
     expect tab.title() == "3 calls to make"
+  })
+}
+
+test "the most silent branch is phoned first, and a tie goes to the first by name" {
+  play(() => {
+    planner = signed_in("admin")
+    var covered = List<Text>(), at_aro = List<TestClient>()
+    for branch in [Name("Churton"), "Brooklyn", "Aro"] {
+      covered.push(add_branch(planner, branch, 1))
+      for i in 0..10 {
+        (name, branch_id) = (Name("{branch}{i}"), covered[covered.size - 1])
+        if branch == "Aro" and i < 6 {
+          at_aro.push(joined_at(name, branch_id))
+        } else {
+          _ = planner.send(Server.staff.add(details_for(name, branch_id)))
+        }
+      }
+    }
+
+    fay = joined_at("fay", add_branch(planner, "Nelson", 1))
+    id = planner.send(Server.roll_calls.start(:drill, "", :ticked(covered)))
+    drill = Drill { id, planner, ann: at_aro[0], bo: at_aro[1], cy: at_aro[2] }
+    for employee in at_aro { drill.answer(employee, :can_work) }
+    drill.volunteer(fay)
+    expect calls_of(fay) == ["Churton0", "Churton1", "Brooklyn0", "Brooklyn1", "Brooklyn2"]
+    drill.record(fay, "Brooklyn0", :can_work)
+    expect calls_of(fay) == ["Churton0", "Churton1", "Churton2", "Brooklyn1", "Brooklyn2"]
   })
 }

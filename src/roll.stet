@@ -281,7 +281,8 @@ pub fn State.share_calls(edit self, now: Moment) {
 
   current = @assignees.all().to_map()
   roll = @roll.all().to_map()
-  shared = sharing.share_out(roll, current, now)
+  branch_names = Map.of(@branches.all().to_list(), ((id, branch)) => (id, Text(branch.name)))
+  shared = sharing.share_out(roll, branch_names, current, now)
   for id, _ in current {
     invariant every other: Text {
       @assignees.row(other)

@@ -3,6 +3,7 @@
 import ../share/limits { max_calls_each, max_tries, quiet_minutes }
 import ./entry { Entry }
 import ./fairness { is_fair, is_with, list_size, may_try }
+import ./waiting { Lines }
 
 // If its caller does nothing before `due`, they're taken off calls. That's the same for their whole
 // list. Once they've opened a call they may be on the phone, so it isn't moved to even out the
@@ -13,9 +14,10 @@ pub type Assignee = planner | caller(Call)
 
 pub fn due_after(now: Moment) -> Moment { now + 1m * quiet_minutes }
 
-// `roll`, `current` and the result are all by employee id.
+// `roll`, `current` and the result are all by employee id, and `branch_names` is by branch id.
 pub fn share_out(
   roll: Map<Text, Entry>,
+  branch_names: Map<Text, Text>,
   current: Map<Text, Assignee>,
   now: Moment,
 ) -> Map<Text, Assignee> {
@@ -41,7 +43,7 @@ pub fn share_out(
 
   var plan = Plan.for_callers(roll, running_dues(current), now)
   missing = missing_people(roll)
-  plan.settle(missing, current)
+  plan.settle(roll, branch_names, missing, current)
   assignees = plan.assignees(missing)
   proof settled_is_fair(plan, roll, missing, assignees)
   assignees
@@ -143,7 +145,13 @@ fn may_phone(caller_id: Str, caller: Caller, person: Entry) -> Bool {
 }
 
 // Keeps the calls that can stay where they are, and then hands out and evens out the rest.
-fn Plan.settle(edit self, missing: Map<Text, Entry>, current: Map<Text, Assignee>) {
+fn Plan.settle(
+  edit self,
+  roll: Map<Text, Entry>,
+  branch_names: Map<Text, Text>,
+  missing: Map<Text, Entry>,
+  current: Map<Text, Assignee>,
+) {
   proved require @calls.is_empty()
   claim every id: Text { @callers.get(id)?.due == (old @callers).get(id)?.due }
   claim @suits(missing) and @is_settled(missing)
@@ -155,13 +163,14 @@ fn Plan.settle(edit self, missing: Map<Text, Entry>, current: Map<Text, Assignee
   }
 
   // Those who have no caller come first, which may even out the lists without moving anything.
-  var waiting = copy missing
-  waiting.retain((id, _) => not @calls.has(id))
-  _ = @improve(waiting)
+  @hand_out(roll, branch_names, missing)
 
-  // One move can make room for another. Each adds a call or evens out two lists, so this ends.
-  while @improve(missing) {
+  // A move can make room for another, or for someone who is waiting. Each round adds a call or
+  // evens out two lists, so this ends.
+  while @even_out(missing) {
     invariant @suits(missing)
+
+    @hand_out(roll, branch_names, missing)
   }
 }
 
@@ -171,18 +180,44 @@ fn Plan.keep(edit self, id: Str, person: Entry, call: Call) {
   }
 }
 
-// Returns whether any call was given out or moved.
-fn Plan.improve(edit self, missing: Map<Text, Entry>) -> Bool {
+// Gives out calls one at a time, until no caller can take anyone who is waiting. Lists only grow
+// here, so someone whom nobody can take needn't be offered again.
+fn Plan.hand_out(
+  edit self,
+  roll: Map<Text, Entry>,
+  branch_names: Map<Text, Text>,
+  missing: Map<Text, Entry>,
+) {
+  if not @has_room() { return }
+  var lines = Lines(roll, branch_names, id => @calls.has(id))
+  while @has_room() {
+    id = lines.take_next() else return
+    person = missing.get(id) else panic("only the missing are in line")
+    caller_id = @best_caller(person, fewer_than: max_calls_each) else continue
+    @give(id, caller_id)
+    lines.count_call(person.branch_id)
+  }
+}
+
+fn Plan.has_room(self) -> Bool {
+  @callers.any((_, caller) => caller.call_count < max_calls_each)
+}
+
+// Returns whether any call was moved.
+fn Plan.even_out(edit self, missing: Map<Text, Entry>) -> Bool {
   claim every id: Text { @callers.get(id)?.due == (old @callers).get(id)?.due }
   claim every id, call in @calls {
     (old @calls).get(id) == call
       or (missing.get(id) is some(person) and may_try(call.caller_id, person))
   }
 
-  claim result or every id, person in missing { @has_none_below(person, @worth_moving_below(id)) }
+  claim result or every id, person in missing {
+    if @calls.has(id) { @has_none_below(person, @worth_moving_below(id)) }
+  }
 
   var has_changed = false
   for id, person in missing {
+    if not @calls.has(id) { continue }
     caller_id = @best_caller(person, fewer_than: @worth_moving_below(id)) else continue
     @give(id, caller_id)
     has_changed = true
