@@ -145,6 +145,7 @@ test "once a call has moved on, its caller can't learn that person's answer, not
 // These are the calls that two_worlds can't make up by itself.
 fn try_guesses(outsider: TestClient, id: Str, details: Details) {
   expect outsider.send(Server.people.withdraw(id)) fails _
+  expect end_roll_call(outsider, id) fails _
   expect outsider.send(Server.staff.update(id, Edit.of(details, details))) fails _
   expect outsider.send(
     Server.staff_import.paste("Name,Branch,Phone\nann,Branch of bo,021 555 0100")

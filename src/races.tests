@@ -9,8 +9,10 @@ import ./follow_up { case_of }
 import ./history
 import ./main { play }
 import ./orders { at_once }
+import ./region { Region }
 import ./roll_calls { start_drill }
 import ./staff { Details, record_for }
+import ./widening
 
 with scenarios
 
@@ -96,5 +98,28 @@ test "someone who joins as their address is changed either keeps it, or doesn't 
     } else {
       expect replies[0].contains("isn't on the staff list") and replies[1].status() == 200
     }
+  })
+}
+
+test "a call for help outlasts the planners who bring in that person and their branch at once" {
+  play(() => {
+    region = Region.in_drill_of_petone()
+    (drill, gus) = (region.drill, region.drill.id_of("gus"))
+    replies = at_once(4, i => match i {
+      0 => region.gus.post_call(Server.check_in.answer(drill.id, :needs_help))
+      1 => drill.planner.post_call(Server.widening.bring_in(drill.id, gus))
+      2 => drill.planner.post_call(Server.widening.add_branches(drill.id, [region.nelson]))
+      else => drill.planner.post_call(Server.widening.add_branches(drill.id, [
+        region.karori,
+        region.nelson,
+      ]))
+    })
+
+    expect replies.all(reply => reply.status() == 200)
+    expect drill.person("gus").status is :needs_help and region.missing() == "ann bo cy di ed fay"
+    expect drill.board().branches.size == 3
+
+    // Gus gets the alarm only if he was brought in before he answered.
+    expect region.mailed() is "ann bo cy di ed fay" | "ann bo cy di ed fay gus"
   })
 }

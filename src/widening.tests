@@ -1,7 +1,8 @@
 import calls { Seen }
 import test_tabs { css }
-import server/scenarios { wait }
+import server/scenarios { kill, start, wait }
 import ./board { Person }
+import ../share/status { Condition, Status }
 import ./branches { add_branch }
 import ./coverage { from_other_branches, overview, tick }
 import ./drill { calls_of }
@@ -9,6 +10,7 @@ import ./main { play }
 import ./region { Region }
 import ./roll_calls { end_roll_call }
 import ./staff { record_for }
+import ./staff_mail { ask_for_callers_in, mail_counts }
 
 with scenarios
 
@@ -180,4 +182,95 @@ test "a roll call of the whole bank offers no way to widen it" with test_tabs {
     tab = Region().start(:whole_bank).drill.planner.open_tab("/board")
     expect not tab.is_visible(each("Add branches", "Bring in a person", "Ask for callers"))
   })
+}
+
+// ## Any steps, against a model
+type Place = petone | karori | nelson
+type Who = ann | bo | cy | di | ed | fay | gus
+
+type Step =
+  | ann_answers(Condition)
+  | di_answers(Condition)
+  | fay_answers(Condition)
+  | add_branch(Place)
+  | bring_in(Who)
+  | move(Who, Place)
+  | ask_for_callers
+  | restart
+
+type Steps = List<Step> where it.size <= 8
+
+// `status` is none for someone who isn't in the roll call.
+data Modeled { place: Place, status: Status? = none, mails: Int = 0 }
+
+test "whatever happens, just those who should be are in it, are mailed and count at a branch" (
+  first: Place,
+  steps: Steps,
+) {
+  set_time_limit(10m)
+  play(() => {
+    bank = Region()
+    ids = [bank.petone, bank.karori, bank.nelson]
+    region = bank.start(:ticked([ids[Int(first)]]))
+    places: [Place] = [:petone, :petone, :petone, :karori, :karori, :nelson, :nelson]
+    var people = places.map(place => Modeled { place }), covered = Set<Place>()
+    for step in [Step.add_branch(first)] + steps {
+      take_step(region, ids, step)
+      for i, who in Who.all {
+        edit person = people[i]
+        follow(edit person, who, step, edit covered)
+      }
+
+      expect_same(region, people, covered)
+    }
+  })
+}
+
+fn take_step(region: Region, ids: [Text], step: Step) {
+  match step {
+    :ann_answers(condition) => region.drill.answer(region.drill.ann, condition)
+    :di_answers(condition) => region.drill.answer(region.di, condition)
+    :fay_answers(condition) => region.drill.answer(region.fay, condition)
+    :add_branch(place) => add_branch_to(region, ids[Int(place)])
+    :bring_in(who) => bring_into(region, who.name)
+    :move(who, place) => region.change(who.name, branch_id: ids[Int(place)])
+    :ask_for_callers => _ = ask_for_callers_in(region)
+    :restart => {
+      kill()
+      start([])
+    }
+  }
+}
+
+fn follow(edit person: Modeled, who: Who, step: Step, edit covered: Set<Place>) {
+  match (who, step) {
+    (:ann, :ann_answers(said)) | (:di, :di_answers(said)) | (:fay, :fay_answers(said)) =>
+      person.status = said.status()
+    (_, :add_branch(place)) => _ = covered.add(place)
+    (_, :move(moved, place)) if moved == who => person.place = place
+    (_, :ask_for_callers) if person.status is none and who is not :ed => person.mails += 1
+    else => {}
+  }
+
+  if person.status is none and (covered.has(person.place) or step == :bring_in(who)) {
+    person.status = :missing
+    person.mails += 1
+  }
+}
+
+fn expect_same(region: Region, people: [Modeled], covered: Set<Place>) {
+  expect mail_counts(region.since, Who.all.map(who => who.name)) == people.map(it => it.mails)
+  board = region.drill.board()
+  for i, who in Who.all {
+    expect board.people.first_where(it => it.name == who.name)?.status == people[i].status
+  }
+
+  for place in Place.all {
+    can_work = people.count(it => it.place == place and it.status == :can_work)
+    card = board.branches.first_where(it => it.name.lower_ascii() == place.name)
+    expect card?.tally.can_work == if covered.has(place) { some(can_work) } else { none }
+  }
+
+  expect board.from_other_branches.size
+    == people.count(it => it.status is not none and not covered.has(it.place))
 }

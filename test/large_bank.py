@@ -1,5 +1,5 @@
 #!/usr/bin/env python3
-"""Runs a roll call of 3,000 people through the built server, with callers who work at once."""
+"""Runs roll calls in a bank of 3,000 through the built server, with callers who work at once."""
 import collections
 import http.client
 import json
@@ -112,6 +112,36 @@ def run_drill(pool):
     assert list(lists.values()) == [5] * CALLERS, lists
     planner.call("roll_calls/end", seen=board["loose_ends"])
     assert planner.call("history/list")[0]["size"] == STAFF
+    run_regional_drill(pool, planner, callers)
+
+
+def run_regional_drill(pool, planner, callers):
+    """Four branches are hit, and the callers work elsewhere. Then it's widened to all of them."""
+    branches = [it["id"] for it in planner.call("branches/list")]
+    hit = {"ticked": branches[-4:]}
+    drill = planner.call("roll_calls/start", occasion="drill", message="", coverage=hit)
+    assert planner.call("staff_mail/ask_for_callers", roll_call_id=drill) == CALLERS
+    list(pool.map(lambda caller: volunteer(caller, drill), callers[:20]))
+    board = planner.call("board/current")
+    assert (board["total"]["missing"], board["from_other_branches"]["size"]) == (120, 20), board["total"]
+    assert calls_by_branch(board) == {f"Branch {i}": 25 for i in range(96, 100)}
+
+    began = time.monotonic()
+    planner.call("widening/add_branches", roll_call_id=drill, branch_ids=branches)
+    print(f"adding {BRANCHES - 4} branches took {time.monotonic() - began:.2f} s")
+
+    # The next 200 calls go to the branches where nobody has been phoned yet.
+    list(pool.map(lambda caller: caller.call("check_in/answer", roll_call_id=drill, condition="can_work"), callers))
+    list(pool.map(lambda caller: volunteer(caller, drill), callers[20:]))
+    board = planner.call("board/current")
+    assert (board["total"]["missing"], len(board["branches"])) == (STAFF - CALLERS, BRANCHES)
+    calls = calls_by_branch(board)
+    assert [calls.pop(f"Branch {i}") for i in range(96, 100)] == [25] * 4
+    assert len(calls) == BRANCHES - 4 and sum(calls.values()) == 200 and max(calls.values()) == 3, calls
+
+
+def calls_by_branch(board):
+    return collections.Counter(it["branch"] for it in board["people"] if it.get("caller_id"))
 
 
 def play(scene):
