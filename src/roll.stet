@@ -366,8 +366,24 @@ pub fn State.covers(self, branch_id: Str) -> Bool {
   @roll_call is some(open) and open.coverage.has(branch_id)
 }
 
+// Whoever was in the roll call still is, and the only others are those at a covered branch.
+pub spec fn State.adds_only_covered(self, before: State) -> Bool {
+  every id: Text {
+    @roll.has(id) == (before.roll.has(id) or (@staff.row(id) is some(it) and @covers(it.branch_id)))
+  }
+}
+
+// Each entry is as it was, or else is new and has nothing known.
+pub spec fn State.only_adds_blanks(self, before: State) -> Bool {
+  (every id, entry in before.roll.contents() { identical(@roll.row(id), some(entry)) })
+    and every id, entry in @roll.contents() {
+      before.roll.has(id) or identical(entry, blank(entry))
+    }
+}
+
 // Brings the open roll call up to date with someone who has been added to the list, or edited.
 pub fn State.enroll(edit self, id: Str, employee: Employee) {
+  if @roll_call is none { return }
   Employee { name, branch_id, .. } = employee
   if not @roll.has(id) and not @covers(branch_id) { return }
   known = @roll.get(id) else Entry { name, branch_id }
@@ -376,9 +392,23 @@ pub fn State.enroll(edit self, id: Str, employee: Employee) {
 
 // Brings in everyone at a covered branch who isn't in the roll call yet, and returns their ids.
 pub fn State.enroll_covered(edit self) -> List<Text> {
+  claim every id: Text { result.has(id) == (old self).is_left_out(id) }
+  claim every id: Text {
+    @roll.row(id) == if result.has(id) { (old self).entry_or_blank(id) } else { old @roll.row(id) }
+  }
+
   var added = List<Text>()
   everyone = @staff.all().to_map()
   for id, employee in everyone {
+    invariant every other: Text {
+      added.has(other) == ((old self).is_left_out(other) and not _rest.has(other))
+    }
+
+    invariant every other: Text {
+      @roll.row(other)
+        == if added.has(other) { (old self).entry_or_blank(other) } else { old @roll.row(other) }
+    }
+
     if @roll.has(id) or not @covers(employee.branch_id) { continue }
     @roll.insert(id, Entry { name: employee.name, branch_id: employee.branch_id })
     added.push(id)

@@ -28,6 +28,10 @@ export mutation start(
   message: Note,
   coverage: Coverage = :whole_bank,
 ) -> Text {
+  claim if succeeds {
+    db.roll_call?.coverage == coverage and db.adds_only_covered(old db)
+  }
+
   if db.roll_call is some(open) {
     fail calls.invalid("{open.started_by} has already started a roll call. End that one first.")
   }

@@ -400,6 +400,7 @@ fn State.is_well_assigned(self, id: Str) -> Bool {
   }
 }
 
+// They work at a covered branch, and aren't in the roll call.
 fn State.is_left_out(self, id: Str) -> Bool {
   (some(open), some(employee)) = (@roll_call, @staff.get(id)) else return false
   if open.coverage is :ticked(ids) and not ids.has(employee.branch_id) { return false }

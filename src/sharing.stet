@@ -153,6 +153,7 @@ fn Plan.settle(
   current: Map<Text, Assignee>,
 ) {
   proved require @calls.is_empty()
+  proved require every id, person in missing { roll.get(id) == person and person.is_missing() }
   claim every id: Text { @callers.get(id)?.due == (old @callers).get(id)?.due }
   claim @suits(missing) and @is_settled(missing)
 
@@ -169,6 +170,9 @@ fn Plan.settle(
   // evens out two lists, so this ends.
   while @even_out(missing) {
     invariant @suits(missing)
+    invariant every id, person in missing {
+      @calls.has(id) or @has_none_below(person, max_calls_each)
+    }
 
     @hand_out(roll, branch_names, missing)
   }
@@ -188,10 +192,27 @@ fn Plan.hand_out(
   branch_names: Map<Text, Text>,
   missing: Map<Text, Entry>,
 ) {
+  proved require @suits(missing)
+  proved require every id, person in missing { roll.get(id) == person and person.is_missing() }
+  claim every id: Text { @callers.get(id)?.due == (old @callers).get(id)?.due }
+  claim @suits(missing)
+  claim every id, person in missing { @calls.has(id) or @has_none_below(person, max_calls_each) }
+
+  // No call is taken back.
+  claim every id, call in old @calls { @calls.get(id) == call }
+
   if not @has_room() { return }
   var lines = Lines(roll, branch_names, id => @calls.has(id))
   while @has_room() {
+    invariant every id: Text { @callers.get(id)?.due == (old @callers).get(id)?.due }
+    invariant every id, call in old @calls { @calls.get(id) == call }
+    invariant @suits(missing)
+    invariant every id, person in missing {
+      @calls.has(id) or lines.has(person.branch_id, id) or @has_none_below(person, max_calls_each)
+    }
+
     id = lines.take_next() else return
+    if @calls.has(id) { panic("nobody who has a caller is in line") }
     person = missing.get(id) else panic("only the missing are in line")
     caller_id = @best_caller(person, fewer_than: max_calls_each) else continue
     @give(id, caller_id)
@@ -211,6 +232,7 @@ fn Plan.even_out(edit self, missing: Map<Text, Entry>) -> Bool {
       or (missing.get(id) is some(person) and may_try(call.caller_id, person))
   }
 
+  claim result or identical(self, old self)
   claim result or every id, person in missing {
     if @calls.has(id) { @has_none_below(person, @worth_moving_below(id)) }
   }

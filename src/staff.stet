@@ -137,15 +137,25 @@ fn record_of(db: State, planner: Staff, id: Str, employee: Employee) -> Record {
 
 pub fn save_new(planner: Staff, edit db: State, edit tx: Tx, details: Details) -> Text {
   claim db.keeps_listed_accounts(old db)
+  claim db.only_adds_blanks(old db)
+  claim every id, employee in (old db).staff.contents() { db.staff.row(id) == employee }
 
   id = tx.new_id()
-  if db.staff.has(id) { panic("a new id isn't in use") }
+  if db.staff.has(id) or db.roll.has(id) { panic("a new id isn't in use") }
   save(planner, edit db, edit tx, id, details)
   if db.roll.has(id) { staff_mail.alert(edit tx, id) }
   id
 }
 
 fn save(planner: Staff, edit db: State, edit tx: Tx, id: Str, details: Details) {
+  // Saving someone brings them into the roll call just if their branch is covered.
+  claim if succeeds {
+    every other: Text {
+      db.roll.has(other)
+        == ((old db).roll.has(other) or (other == id and db.covers(details.branch_id)))
+    }
+  }
+
   if not db.branches.has(details.branch_id) {
     fail calls.invalid("That branch has been deleted. Choose another.", field: "branch_id")
   }

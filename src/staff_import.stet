@@ -23,6 +23,7 @@ export mutation paste(planner: Staff, edit db: State, edit tx: Tx, rows: Text) -
 
     invariant every id, employee in (old db).staff.contents() { db.staff.row(id) == employee }
     invariant db.keeps_listed_accounts(old db)
+    invariant db.only_adds_blanks(old db)
 
     details = row.details(branch_for(edit db, edit tx, row))
     likeness = known.compare(details)

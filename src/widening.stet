@@ -13,6 +13,10 @@ export mutation add_branches(
   branch_ids: List<Text>,
 ) {
   claim (old db).is_open(roll_call_id) or (fails and identical(db, old db))
+  claim if succeeds { db.adds_only_covered(old db) }
+  claim if succeeds {
+    every id: Text { db.covers(id) == ((old db).covers(id) or branch_ids.has(id)) }
+  }
 
   db.check_is_open(roll_call_id)
   if branch_ids.is_empty() { fail calls.invalid("Tick at least one branch.") }
@@ -24,6 +28,12 @@ export mutation add_branches(
 
 export mutation bring_in(_: Staff, edit db: State, edit tx: Tx, roll_call_id: Text, id: Text) {
   claim (old db).is_open(roll_call_id) or (fails and identical(db, old db))
+  claim if (old db).roll.has(id) { identical(db, old db) }
+  claim if succeeds {
+    db.roll_call == (old db).roll_call and every other: Text {
+      db.roll.has(other) == ((old db).roll.has(other) or other == id)
+    }
+  }
 
   db.check_is_open(roll_call_id)
   if db.roll.has(id) { return }
