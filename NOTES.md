@@ -3,6 +3,8 @@
 ## Open questions
 - **Should a ticked branch that has no staff be deletable during its roll call?** It isn't, since that would take it
   out, and a branch that's made again under its name wouldn't be covered. In a roll call of the whole bank it still is.
+- **Should a roll call of some branches widen to the whole bank in one press?** It doesn't, so the planner ticks each
+  branch that they add.
 
 ## Rules that always hold
 Who may see and do what:

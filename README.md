@@ -1,6 +1,6 @@
 # Earthquake Calling Tree
 
-A staff roll call for a bank. A planner lists the staff by branch, and starts a roll call after an earthquake or as a drill. Everyone gets an email, and says with one press whether they're safe. Those who volunteer are each given a few missing colleagues to phone, and the calls are shared out again when someone doesn't pick up or a caller goes quiet. The planner's board shows, as it happens, who needs help, who is missing and which branches can open. NOTES.md has the rules and the open questions.
+A staff roll call for a bank. A planner lists the staff by branch, and starts a roll call after an earthquake or as a drill, for the whole bank or the branches that were hit. Their staff get an email, and say with one press whether they're safe. Anyone else can answer too, to ask for help or to make calls, and the planner can add branches or people as news comes in. Those who volunteer are each given a few missing colleagues to phone, from the most silent branch first, and the calls are shared out again when someone doesn't pick up or a caller goes quiet. The planner's board shows, as it happens, who needs help, who is missing and which branches can open. NOTES.md has the rules and the open questions.
 
 ## Starting it
     ADMIN_EMAIL=you@example.com ADMIN_PASSWORD=… stet run --watch
@@ -28,7 +28,7 @@ These are in src/rules.stet. All but the second are also checked as each change 
 - Every change to the roll or the lists leaves the calls fairly shared (src/fairness.stet). Nobody has more than five. None is with a caller who has tried that person, or with any caller once three have. The planner has only those that no caller can take, and an unopened call isn't on a list that's two longer than another it could join.
 - A caller adds only their own try, and only a planner clears tries.
 - Only the account that has a person's address can answer or volunteer for them, and that address can't be changed once they've answered. An account's own address never changes.
-- During a roll call, an address that has an account is never changed or cleared. Nobody who is already in it gets a new address that still has an account, even a planner's. Any change of address adds a line to that person's timeline. That the line names the planner is only tested.
+- During a roll call, an address that has an account is never changed or cleared. Nobody who is already on the list gets a new address that still has an account, even a planner's. Any change of address adds a line to that person's timeline. That the line names the planner is only tested.
 - No change to the staff list closes the account of someone who was on it.
 - Only a planner, or someone on record as asked, can report on another person. A caller goes on that record when they're given the call and at no other time, and stays on it until the roll call ends.
 - Nobody can report as someone else, or as a planner if they aren't one. Only a planner can remove another's report, apart from the person's own answer, which clears them all.
@@ -38,8 +38,10 @@ These are in src/rules.stet. All but the second are also checked as each change 
 - A caller's deadline is set to 15 minutes ahead when their list stops being empty. A call that joins the list later takes that deadline, and only a change that the caller makes before it can restart it.
 - A change that an employee makes to a roll call leaves them a full 15 minutes. That's only tested for a caller who is also a planner, and for volunteering when they already have.
 - Before a caller's deadline, or while their list is empty, only they or a planner can take them off calls.
-- Everyone on the staff list is in the open roll call, at the branch that the list gives, and nobody drops out of it.
-- Only a planner changes the staff or the branches, or starts or ends a roll call.
+- Everyone at a covered branch is in the open roll call, and nobody drops out of it. Each is in it at the branch that the list gives. Nobody else comes in except with their own answer, or by a planner's change, with nothing known of them.
+- No branch is taken off those that were ticked, and a roll call of the whole bank stays one. That a ticked branch can't be deleted is only tested.
+- A change that adds a branch or a person to a roll call leaves everyone who was in it with their answer, reports, tries and offer to call. That their calls stay with them is only tested, with generated cases too.
+- Only a planner changes the staff or the branches, or starts, widens or ends a roll call.
 - A roll call starts only once the last has ended, with an id of its own and nothing known of anyone. It's filed with everyone's entry as it stood.
 - A past roll call, or a line in a timeline, is never changed or removed. Lines are only added to the open roll call.
 
@@ -48,11 +50,13 @@ A query or a mutation that's added later needs its own claims. A test notices a 
 - **Whose word counts** (src/entry.stet). Whoever has answered has the status that they gave, whatever is reported. A report of needing help either counts or puts their own answer in doubt, until its reporter, a planner or a new answer ends it. A planner who is making calls can't hide one from their check-in page.
 - **The wait for help** (src/entry.stet). It starts at the call for help, and no answer or report restarts it while the person stays on the list. That the page sorts by it, and which notes it shows, are only tested.
 - **Long timelines** (src/roll.stet). The function that reads a timeline gives its newest 1,000 lines. That the board and the person's own page outlast a flood of notes is only tested (slow/flood.py).
-- **Valid requests are accepted** (src/check_in.stet, src/calling.stet). Anyone in the open roll call can answer, and that answer is saved. Whoever was asked can record a call. What a caller or a planner records is saved as they chose it, and "No answer" reports nothing. After a caller's "Needs help" the person is marked urgent, and after their "No answer" the call leaves them. That other requests are accepted is only tested.
+- **Valid requests are accepted** (src/check_in.stet, src/calling.stet). Anyone on the list is sent the open roll call and can answer, whatever their branch, and that answer is saved. Whoever was asked can record a call. What a caller or a planner records is saved as they chose it, and "No answer" reports nothing. After a caller's "Needs help" the person is marked urgent, and after their "No answer" the call leaves them. That other requests are accepted is only tested.
+- **Who is brought in** (src/roll_calls.stet, src/widening.stet, src/staff.stet). Starting covers what the planner chose, and adding branches covers just those besides. Each brings in only the staff of covered branches. Bringing in a person adds only them, and changes nothing if they were in. The function that saves someone on the list brings them in just if their branch is covered. Asking for callers brings nobody in. Who is mailed, and that adding a branch twice changes nothing, are only tested.
+- **Who is phoned first** (src/waiting.stet, src/sharing.stet). Each branch's share starts as its people who are waiting, out of its people in the roll call. Among the branches with someone left to offer, the next person comes from the one with the largest share. Giving out a call takes none back. That a tie goes by name, and that the shares keep up as calls go out, are only tested, against a slow model of the whole order.
 - **Roll calls are kept apart.** Each mutation that names a roll call changes nothing unless that one is open. That the page names the one that it showed, and that an ended one's mail is dropped, are only tested.
 - **Ending** (src/roll_calls.stet). A roll call doesn't end while someone needs help whom the planner's request doesn't list, or unless that request has the current total of calls for help. That the page sends what it showed, and that other news doesn't stop it, are only tested.
 - **Closing accounts** (src/people.stet). The function that closes accounts at an address unlinks all of them from the list, apart from those of planners who aren't disabled, and no others. The compiler checks that only it calls the library to remove an account, apart from withdrawing an invitation. Telling which are planners', and that a closed account's sign-ins, password and codes stop working, are only tested.
-- **The board** (src/board.stet, src/history.stet). Open or past, it lists each branch once, and counts that branch's own people who can come in and who need help. It says "can open" exactly when enough can come in, so never thanks to someone whose status is "Needs help" or "Missing". A "safe" that's in doubt still counts. It gives the number of those, and marks the branch exactly when it has some and would be short without them. That the page then warns, its other figures, and those in the list of past roll calls, are only tested.
+- **The board** (src/board.stet, src/history.stet). Open or past, it lists each covered branch once and no other, and counts that branch's own people who can come in and who need help. Its totals of people and of those who need help take in everyone in the roll call, and it says how many are from other branches. It says "can open" exactly when enough can come in, so never thanks to someone whose status is "Needs help" or "Missing". A "safe" that's in doubt still counts. It gives the number of those, and marks the branch exactly when it has some and would be short without them. That the page then warns, its other figures, and those in the list of past roll calls, are only tested.
 - **Quiet callers** (src/quiet_callers.stet). One step takes off every overdue caller and nobody else, and leaves no call past its deadline. The server runs it before it takes requests, and every call's deadline is in the index that wakes it. That it does wake on time is only tested.
 - **Secrets** (src/privacy.stet). The four queries that are open to employees give the same reply whatever a colleague answered, whatever others reported or noted of them, and whatever their address is. That leaves the lists of calls as they are: a caller may still guess, from theirs changing, that someone has volunteered or stopped. That no other query lets an employee in, and that a mutation's refusal gives nothing away, are only tested.
 - **Phone numbers** (src/access.stet). The function that gives an employee phone numbers gives only their own, and those of people who are on their list now. The compiler checks that only it and two others in that file can open a private row.
@@ -64,18 +68,18 @@ A query or a mutation that's added later needs its own claims. A test notices a 
 ### Only tested
 - That a call stays with a caller who has opened it, that the same branch is preferred, and that sharing out always finishes.
 - That calls move on after a quiet 15 minutes, even if those ran out while the server was down. Who goes quiet is also compared with a model, on generated drills.
-- People acting at once. Seven races are each simulated about 80 to 180 times, which is a sample of their orders. Five changes that bear on each other are also sent in all 120 orders.
+- People acting at once. Eight races are each simulated about 80 to 180 times, which is a sample of their orders. Five changes that bear on each other are also sent in all 120 orders.
 - Screens that are out of date, lost replies, crashes and restarts.
-- Joining, mail, pasting, and all that the page shows. Generated cases check whose account is whose, who counts as joined, which pasted rows are skipped or refused, and when ending is refused.
-- A roll call of 3,000 people and 60 callers on the built server (test/large_bank.py).
+- Joining, mail, pasting, and all that the page shows. Generated cases check who is in a roll call and is mailed, whose account is whose, who counts as joined, which pasted rows are skipped or refused, and when ending is refused.
+- A roll call of 3,000 people and 60 callers on the built server, and one of four branches that's widened to all 100 (test/large_bank.py).
 
 ### Tried by hand
-On eight cores, with 3,000 people, 2,400 answered in a minute and half of those volunteered. Each kept a simulated page open, and no reply took a second. A paste of 3,000 people that closed 3,000 accounts took 0.2 seconds. The bank is no larger than that. With 10,000 people and 8,000 answers in two minutes, the server fell behind and refused nearly half with 503, since each change shares out the whole roll.
+On eight cores, with 3,000 people, 2,400 answered in a minute and half of those volunteered. Each kept a simulated page open, and no reply took a second. A paste of 3,000 people that closed 3,000 accounts took 0.2 seconds, and widening four branches to all 100, with 500 callers, took 0.1. The bank is no larger than that. With 10,000 people and 8,000 answers in two minutes, the server fell behind and refused nearly half with 503, since each change shares out the whole roll.
 
 ## The code
-Start at src/entry.stet, which says whose word counts, and src/sharing.stet, which shares out the calls. src/state.stet and its parts have what's saved. src/fairness.stet and src/privacy.stet are only for proofs. The other files in src/ export what the screens in site/src/ call.
+Start at src/entry.stet, which says whose word counts, and src/sharing.stet, which shares out the calls in the order that src/waiting.stet gives. src/state.stet and its parts have what's saved. src/fairness.stet and src/privacy.stet are only for proofs. The other files in src/ export what the screens in site/src/ call.
 
-The page uses Stet's look, data_table, tree_view, dialog, tabs, menus, toasts and icons. It leaves out uploads, since a staff list is pasted and no file is kept, and combobox, since a plain select is enough to pick a branch.
+The page uses Stet's look, data_table, tree_view, dialog, tabs, menus, toasts, combobox and icons. It leaves out uploads, since a staff list is pasted and no file is kept. Branches are ticked in a Combobox and not a MultiSelect, so that the list stays in view with its ticks and head counts.
 
 ## Putting it online
 Run it, and its mail relay, somewhere that the same earthquake won't reach. Stet's pages are experimental.
