@@ -77,11 +77,12 @@ view BringIn(board: Board, on.close) {
     >
       <h2>"Bring someone into this roll call"</h2>
       <p class="muted">"They'll be missing until there's news of them, and will get the alarm."</p>
-      <div class="stack">
+      <div>
         <combobox.SearchableSelect
           name="id"
           aria-label="Find a person"
           placeholder="Find a person"
+          style.width="100%"
           required
           autofocus
           options={if @listed is none { none } else { @found[..min(@found.size, max_offered)] }}
