@@ -1,10 +1,9 @@
 # Notes
 
 ## Open questions
-- **Should a ticked branch that has no staff be deletable during its roll call?** It isn't, since that would take it
-  out, and a branch that's made again under its name wouldn't be covered. In a roll call of the whole bank it still is.
-- **Should a roll call of some branches widen to the whole bank in one press?** It doesn't, so the planner ticks each
-  branch that they add.
+- **In "Record for several", should someone who needs help, or is in doubt, start ticked like the rest?** They don't,
+  though a call about the whole branch should need no ticking. A planner's report settles a colleague's call for help,
+  so a manager's "we're all fine" would take them off the list for help unnoticed (rule 6). The planner can tick them.
 
 ## Rules that always hold
 Who may see and do what:
@@ -36,6 +35,8 @@ The roll call:
     branch, unless their account is disabled. If they ask for help, the planner sees it.
 13. A roll call never ends over a call for help that the planner hasn't seen.
 14. Bringing in a branch or a person never changes what's known of anyone who is already in the roll call.
+15. Once a record for several is saved, nobody who was ticked is missing or on a caller's list.
+16. A record for several changes nothing that's known of anyone who wasn't ticked.
 
 ## Other rules
 - A roll call **covers** the whole bank, or the branches that the planner ticks, who is told how many people that
@@ -44,7 +45,8 @@ The roll call:
   their branch isn't being asked. Answering brings them in, and only then can they volunteer or send a note.
 - A planner can add branches, even empty ones, or bring in one person. Those who are new to the roll call are missing
   and get the alarm. The rest keep their calls and deadlines, and aren't mailed. Doing it twice changes nothing.
-- No branch can be taken out, so a ticked one can't be deleted until the roll call ends.
+- Widening is by ticking branches, and no one press widens a roll call to the whole bank.
+- No branch can be taken out, so a ticked one can't be deleted until the roll call ends, even if it has no staff.
 - A new branch is covered at once only in a roll call of the whole bank. Ticking every branch isn't the same.
 - A planner can ask for callers, which emails everyone who has joined and isn't in the roll call, and brings nobody
   in. Asking again mails them again. A mail that hasn't gone yet is dropped if its person comes in.
@@ -112,7 +114,16 @@ The roll call:
   It's refused if, since they looked, who needs help has changed, or anyone has asked for help or been
   reported as needing it. That holds even if they were already on the list, or have since said they're safe.
 - Only the newest 1,000 lines of a person's timeline are shown, or used for their notes and tries.
-- A planner's action on a person is refused if that person's timeline has a line that they haven't seen.
+- A planner's action on one person is refused if that person's timeline has a line that they haven't seen.
+- Each covered branch's card on the open board has **Record for several**, which saves "Safe, can come in" or "Safe,
+  can't come in" as the planner's report on each person who is ticked. Each gets a line in their timeline, with the
+  note, and each report is taken back by itself. Nobody is mailed, and it's refused if nobody is ticked.
+- Its form lists those who were at the branch when it opened, even if they then move away, and nobody who comes later.
+  All start ticked, apart from those who need help or are in doubt, whom the planner has to tick by hand.
+- The planner is told how many people were recorded. That includes those who have answered, whose own answer stands.
+- A call for help that comes while the form is open unticks its person, and the form says so. If the save gets there
+  before the form has heard, and they still need help or are in doubt, nothing is saved, and the form keeps what was
+  filled in. No other news of a person stops it.
 - Email is the only alarm that the app sends. Whoever doesn't see it is phoned.
 - Someone who is brought in by a change to the list, or gets a new address while they're in the roll call, gets the
   alarm too. An alarm or a request for callers says if it's a drill. If it fails or is refused, it's tried again
