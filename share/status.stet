@@ -24,3 +24,7 @@ pub table Outcome | label: Str            | condition: Condition? {
   needs_help      | "Needs help"          | some(:needs_help)
   no_answer       | "No answer"           | none
 }
+
+// What a planner can record for several people at once.
+pub type SafeOutcome = Outcome
+  where it is :can_work | :cannot_work, "Choose whether they can come in."

@@ -4,6 +4,7 @@ import server/access_test { Customer }
 import server/scenarios { TestClient, anonymous }
 import server/two_worlds
 import ./account { joined, signed_in }
+import ./branch_call { Tick }
 import ./calling
 import ./check_in { standing_of }
 import ./follow_up { seen_case }
@@ -48,6 +49,7 @@ test "the proofs know of each export that's for employees, or is about a person 
       .filter_map(((_, path)) => path.strip_prefix("/_calls/").map(it => Text(it)))
     for (file, names) in [
       ("account/", "change_password join me sign_in"),
+      ("branch_call/", "record"),
       ("calling/", "list open record take_back"),
       ("check_in/", "answer listing send_note set_can_call standing"),
       ("follow_up/", "file record send_help send_round take_back take_off_calls"),
@@ -95,6 +97,11 @@ fn take_part(user: TestClient, own_id: Str, planner: TestClient, note: Text) {
   planner.send(Server.follow_up.take_back(seen_case(planner, drill, colleague)))
   planner.send(Server.follow_up.send_help(seen_case(planner, drill, colleague)))
   planner.send(Server.follow_up.take_off_calls(seen_case(planner, drill, own_id)))
+  _ = planner.send(Server.branch_call.record(drill, only(own_id), :can_work, ""))
+}
+
+fn only(id: Text) -> Map<Text, Tick> {
+  Map.of([id], it => (it, Tick { was_urgent: false, calls_for_help: 0 }))
 }
 
 // ## Secrets
@@ -146,6 +153,7 @@ test "once a call has moved on, its caller can't learn that person's answer, not
 fn try_guesses(outsider: TestClient, id: Str, details: Details) {
   expect outsider.send(Server.people.withdraw(id)) fails _
   expect end_roll_call(outsider, id) fails _
+  expect outsider.send(Server.branch_call.record(id, only(id), :can_work, "")) fails _
   expect outsider.send(Server.staff.update(id, Edit.of(details, details))) fails _
   expect outsider.send(
     Server.staff_import.paste("Name,Branch,Phone\nann,Branch of bo,021 555 0100")

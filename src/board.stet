@@ -22,6 +22,7 @@ pub data Person {
   note: Text,  // the latest
   is_in_doubt: Bool,
   waiting_since: Moment?,  // for help
+  calls_for_help: Int,     // how many there have been
   help_notes: List<Text>,
   is_help_coming: Bool,
   tries: Int,  // how many calls to them got no answer
@@ -189,6 +190,7 @@ fn describe(id: Str, entry: Entry, branch: Str, coverage: Coverage, events: [Eve
     note: events.last_where(event => not event.note.is_blank()).map(it => signed_note(it)) else "",
     is_in_doubt: entry.is_in_doubt(),
     waiting_since,
+    calls_for_help: entry.calls_for_help,
     help_notes: if waiting_since is some(since) { help_notes(events, since) } else { [] },
     is_help_coming: entry.is_help_coming,
     tries: unanswered.size,

@@ -4,6 +4,7 @@ import server/http
 import ./account
 import ./account_mail
 import ./board
+import ./branch_call
 import ./branches
 import ./calling
 import ./check_in
@@ -30,6 +31,7 @@ pub fn config() -> http.Config {
 pub fn add(edit router: backend.Router) {
   account.add_routes(edit router)
   board.add_routes(edit router)
+  branch_call.add_routes(edit router)
   branches.add_routes(edit router)
   calling.add_routes(edit router)
   check_in.add_routes(edit router)
