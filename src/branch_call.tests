@@ -1,4 +1,6 @@
-import server/scenarios { TestClient, checkpoint, wait }
+import calls { Edit }
+import test_tabs { BrowserTab, css }
+import server/scenarios { TestClient, becomes_true, checkpoint, wait }
 import ../share/status { Condition }
 import ./account { joined_at, signed_in }
 import ./branches { add_branch }
@@ -6,7 +8,11 @@ import ./drill { Drill, calls_of }
 import ./follow_up { case_of, record_as_planner }
 import ./history
 import ./main { play }
+import ./people { invited }
 import ./roll_calls { end_roll_call }
+import ./staff { Details, details_for, record_for }
+import ./staff_mail { mail_counts }
+import ./calling
 
 with scenarios
 
@@ -165,5 +171,229 @@ test "a call for help doesn't stop it if its person isn't ticked, or has since s
     drill.answer(drill.bo, :needs_help)
     drill.answer(drill.bo, :can_work)
     expect save(drill, ticks) == 2 and drill.person("cy").status is :needs_help
+  })
+}
+
+// ## Through the page
+
+fn open_form(drill: Drill) -> BrowserTab {
+  tab = drill.planner.open_tab("/board")
+  tab.click("Record for several at Petone")
+  tab
+}
+
+fn choose(tab: BrowserTab, outcome: SafeOutcome) { tab.click(css("input[value={outcome.name}]")) }
+
+fn ticked_names(tab: BrowserTab) -> Text {
+  tab.texts(css(".tick strong")).filter(name => tab.is_checked(name)).join(" ")
+}
+
+// The verdict and figures on Karori's card, and then those on Petone's.
+fn cards(tab: BrowserTab) -> List<Text> {
+  tab.texts(css(".branch .badge, .branch > p, .branch > small"))
+}
+
+test "a call about the whole branch needs no ticking, and mails nobody" with test_tabs {
+  play(() => {
+    drill = Bank().drill
+    wait(1m)
+    (since, tab) = (checkpoint(), open_form(drill))
+    expect ticked_names(tab) == all_of_petone
+    expect tab.texts(css(".outcome")) == ["Safe, can come in", "Safe, can't come in"]
+    choose(tab, :can_work)
+    tab.type("Note (optional)", "At the assembly point")
+    tab.click("Save for 5 of 5")
+    expect tab.is_visible("5 people were recorded.") and tab.count(css("dialog")) == 0
+    expect cards(tab)[3..] == ["Can open", "5 can come in, 3 needed", "5 counted secondhand"]
+    expect tab.texts(css(".totals dd")) == ["0", "3", "0", "5"]
+    for name in all_of_petone.words() {
+      expect timeline_of(drill, name)
+        == ["Planner phoned: Safe, can come in (At the assembly point)"]
+    }
+
+    wait(1m)
+    expect since.outgoing_calls("MAIL").is_empty()
+  })
+}
+
+test "someone who is unticked is still missing, and nothing is said of them" with test_tabs {
+  play(() => {
+    drill = Bank().drill
+    tab = open_form(drill)
+    tab.click("ed")
+    choose(tab, :cannot_work)
+    tab.click("Save for 4 of 5")
+    expect tab.is_visible("4 people were recorded.")
+    expect drill.person("ed").status is :missing and timeline_of(drill, "ed").is_empty()
+    expect cards(tab)[3..]
+      == ["Can't open", "0 can come in, 3 needed", "1 missing · 4 can't come in"]
+  })
+}
+
+test "answers, tries and moves while the form is open don't stop the first press" with test_tabs {
+  play(() => {
+    Bank { drill, fay, petone, karori, .. } = Bank()
+    drill.volunteer(fay)
+    tab = open_form(drill)
+    choose(tab, :can_work)
+
+    // The news comes either before the press, or while the save is on its way.
+    is_overtaken = each(true, false)
+    if is_overtaken {
+      tab.set_network(:late_request(5s))
+      tab.click("Save for 5 of 5")
+    }
+
+    drill.answer(drill.bo, :can_work)
+    drill.record(fay, "cy", :no_answer)
+    _ = drill.planner.send(Server.staff.add(details_for("jo", petone)))
+    ed = record_for(drill.planner, "ed")
+    moved = Edit.of(ed.details, Details { ..ed.details, branch_id: karori })
+    _ = drill.planner.send(Server.staff.update(ed.id, moved))
+    expect drill.person("ann").status is :missing
+    wait(6s)
+    if not is_overtaken { tab.click("Save for 5 of 5") }
+
+    expect tab.is_visible("5 people were recorded.")
+    expect drill.person("jo").status is :missing
+    expect drill.board().branches.map(it => "{it.name}: {it.tally.can_work}")
+      == ["Karori: 2", "Petone: 4"]
+  })
+}
+
+test "the form says who has moved or answered, and isn't saved without an outcome or a tick"
+    with test_tabs {
+  play(() => {
+    Bank { drill, karori, .. } = Bank()
+    tab = open_form(drill)
+    drill.answer(drill.bo, :cannot_work)
+    ed = record_for(drill.planner, "ed")
+    moved = Edit.of(ed.details, Details { ..ed.details, branch_id: karori })
+    _ = drill.planner.send(Server.staff.update(ed.id, moved))
+    wait(2s)
+    expect tab.texts(css(".tick small")) == ["Their own answer stands", "Now at Karori"]
+
+    board = drill.board()
+    tab.click("Save for 5 of 5")
+    for name in all_of_petone.words() { tab.click(name) }
+    choose(tab, :can_work)
+    tab.click("Save for 0 of 5")
+    expect tab.is_visible("Tick at least one person.") and drill.board() == board
+  })
+}
+
+test "only covered branches have the button, and only on the open board" with test_tabs {
+  play(() => {
+    Bank { drill, ida, .. } = Bank()
+    drill.answer(ida, :can_work)
+    tab = drill.planner.open_tab("/board")
+    expect tab.texts(css(".branch h3")) == ["Karori", "Petone", "From other branches"]
+    expect tab.texts(css(".branch button")) == List.filled(2, "Record for several")
+    expect tab.count(css(".other-branches button")) == 0
+
+    end_roll_call(drill.planner, drill.id)
+    tab.visit("/history/{drill.id}")
+    expect tab.count(css(".branch")) == 3 and tab.count(css(".branch button")) == 0
+  })
+}
+
+test "a form goes with its drill, and the next drill's starts blank" with test_tabs {
+  play(() => {
+    Bank { drill, petone, .. } = Bank()
+    (other_planner, tab) = (invited("pat").0, open_form(drill))
+    tab.click("ed")
+    choose(tab, :can_work)
+    tab.type("Note (optional)", "At the assembly point")
+    end_roll_call(other_planner, drill.id)
+    _ = other_planner.send(Server.roll_calls.start(:drill, "", :ticked([petone])))
+    wait(2s)
+    expect tab.count(css("dialog")) == 0 and drill.board().total.missing == 5
+
+    tab.click("Record for several at Petone")
+    expect ticked_names(tab) == all_of_petone and tab.value("Note (optional)") == ""
+    expect tab.count(css(".outcome :checked")) == 0
+  })
+}
+
+test "whoever needs help or is in doubt starts unticked, and can be ticked by hand" with test_tabs {
+  play(() => {
+    Bank { drill, fay, .. } = Bank()
+    drill.volunteer(fay)
+    drill.record(fay, "ann", :needs_help, "Under a desk")
+    drill.answer(drill.bo, :can_work)
+    drill.record(fay, "bo", :needs_help)
+    drill.answer(drill.cy, :needs_help)
+    tab = open_form(drill)
+    expect ticked_names(tab) == "di ed"
+    expect tab.texts(css(".tick .written")) == ["fay: Under a desk"]
+    expect tab.is_visible("Not ticked, because of a call for help: ann, bo, cy")
+
+    choose(tab, :can_work)
+    if each(true, false) {
+      tab.click("Save for 2 of 5")
+      expect tab.texts(css(".urgent strong")) == ["ann", "bo", "cy"]
+    } else {
+      tab.click("ann")
+      tab.click("Save for 3 of 5")
+      expect tab.texts(css(".urgent strong")) == ["bo", "cy"]
+    }
+  })
+}
+
+test "a call for help while the form is open unticks its person, and the rest is kept"
+    with test_tabs {
+  play(() => {
+    Bank { drill, fay, .. } = Bank()
+    drill.volunteer(fay)
+    tab = open_form(drill)
+    tab.click("ed")
+    choose(tab, :can_work)
+    tab.type("Note (optional)", "Outside")
+    if each(true, false) {
+      tab.set_network(:late_request(5s))
+      tab.click("Save for 4 of 5")
+      drill.record(fay, "cy", :needs_help)
+      wait(6s)
+      expect tab.screen().contains("cy may need help, so nothing was saved.")
+    } else {
+      drill.record(fay, "cy", :needs_help)
+    }
+
+    wait(2s)
+    expect ticked_names(tab) == "ann bo di"
+    expect tab.is_visible("Not ticked, because of a call for help: cy")
+    tab.click("Save for 3 of 5")
+    expect tab.is_visible("3 people were recorded.") and drill.person("cy").status is :needs_help
+    expect timeline_of(drill, "di") == ["Planner phoned: Safe, can come in (Outside)"]
+  })
+}
+
+test "no tick comes back by itself when a call for help is taken back" with test_tabs {
+  play(() => {
+    Bank { drill, fay, .. } = Bank()
+    drill.volunteer(fay)
+    drill.record(fay, "ann", :needs_help)
+    tab = open_form(drill)
+    drill.record(fay, "bo", :needs_help)
+    for name in ["ann", "bo"] {
+      fay.send(Server.calling.take_back(drill.id, drill.id_of(name)))
+    }
+
+    wait(2s)
+    expect ticked_names(tab) == "cy di ed"
+    tab.click("bo")
+    expect ticked_names(tab) == "bo cy di ed"
+  })
+}
+
+test "a save whose reply is lost is recorded once" with test_tabs {
+  play(() => {
+    drill = Drill()
+    tab = open_form(drill)
+    choose(tab, :can_work)
+    tab.set_network(:lost_reply(1))
+    tab.click("Save for 3 of 3")
+    expect becomes_true(10s, () => tab.is_visible("3 people were recorded."))
+    expect timeline_of(drill, "ann") == ["Planner phoned: Safe, can come in"]
   })
 }

@@ -8,6 +8,7 @@ import ../../src/check_in
 import ../../src/roll_calls { LooseEnds }
 import ../../src/staff_mail
 import ./attention { NeedingHelp, PlannersCalls }
+import ./branch_call_form { BranchCallForm, Roster }
 import ./calling_tree { CallingTree }
 import ./everyone_table { EveryoneTable }
 import ./layout { Shell }
@@ -49,6 +50,7 @@ view LiveBoard(board: Board) {
   live roll_call = board.roll_call
   var pane = Pane.overview
   var open_id: Text? = none
+  var roster: Roster? = none
 
   <header>
     <hgroup>
@@ -77,7 +79,16 @@ view LiveBoard(board: Board) {
     match @pane {
       :overview => {
         <NeedingHelp people={board.people} on.open={@open_id = value}/>
-        <Branches board={board}/>
+        <Branches board={board}>
+          view actions(branch) {
+            <button
+              aria-label="Record for several at {branch.name}"
+              on.click={@roster = Roster(board, branch.name)}
+            >
+              "Record for several"
+            </button>
+          }
+        </Branches>
         <div class="columns">
           <PlannersCalls people={board.people} on.open={@open_id = value}/>
           <CallingTree people={board.people} on.open={@open_id = value}/>
@@ -94,6 +105,9 @@ view LiveBoard(board: Board) {
       caller={caller}
       on.close={@open_id = none}
     />
+  }
+  if @roster is some(roster) {
+    <BranchCallForm board={board} roster={roster} on.close={@roster = none}/>
   }
 }
 

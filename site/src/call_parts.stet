@@ -23,10 +23,13 @@ fn dial_link(number: Str) -> Href {
 }
 
 // The fields `outcome` and `note`, for a form.
-pub view OutcomeFields() {
+pub view OutcomeFields(
+  outcomes: [Outcome] = Outcome.all,
+  hint: Str = "Where they are, and what they need",
+) {
   <fieldset class="outcomes">
     <legend>"What did you learn?"</legend>
-    for outcome in Outcome.all {
+    for outcome in outcomes {
       <label class="outcome is-{outcome.name}">
         <input type="radio" name="outcome" value={outcome.name} required/>{outcome.label}
       </label>
@@ -35,7 +38,7 @@ pub view OutcomeFields() {
   <div>
     <label>
       "Note (optional)"
-      <textarea name="note" rows="2" placeholder="Where they are, and what they need"></textarea>
+      <textarea name="note" rows="2" placeholder={hint}></textarea>
     </label>
   </div>
 }

@@ -48,11 +48,12 @@ view Bar(tally: Tally, scale: Int, needed: Int? = none) {
 
 fn percent(count: Int, whole: Int) -> F64 { 100.0 * F64(count) / F64(max(whole, 1)) }
 
-pub view Branches(board: Board) {
+// `actions` is drawn at the foot of each covered branch's card.
+pub view Branches(board: Board, actions: view(BranchTally)) {
   <section>
     <h2>"Branches"</h2>
     <ul class="branches">
-      for branch in board.branches { <BranchCard branch={branch}/> }
+      for branch in board.branches { <BranchCard branch={branch}>actions(branch)</BranchCard> }
       if board.from_other_branches.size > 0 {
         <OtherBranchesCard tally={board.from_other_branches} people={board.people}/>
       }
@@ -60,7 +61,7 @@ pub view Branches(board: Board) {
   </section>
 }
 
-view BranchCard(branch: BranchTally) {
+view BranchCard(branch: BranchTally, children: view()) {
   tally = branch.tally
 
   <li class="card branch">
@@ -85,6 +86,7 @@ view BranchCard(branch: BranchTally) {
     if branch.rests_on_doubt {
       <p class="alert warning">"Short without those in doubt. Check on them before opening."</p>
     }
+    children()
   </li>
 }
 
