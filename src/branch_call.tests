@@ -41,7 +41,7 @@ pub fn ticks_for(drill: Drill, names: Str) -> Map<Text, Tick> {
   })
 }
 
-pub fn save(drill: Drill, ticks: Map<Text, Tick>, outcome: SafeOutcome = :can_work) -> Int {
+pub fn save_ticks(drill: Drill, ticks: Map<Text, Tick>, outcome: SafeOutcome = :can_work) -> Int {
   drill.planner.send(Server.branch_call.record(drill.id, ticks, outcome, ""))
 }
 
@@ -59,10 +59,10 @@ test "the calls move on, and a caller gets no more time for those that take thei
     expect calls_of(fay) == ["ann", "bo", "cy", "di", "gus"]
     wait(10m)
     if each(true, false) {
-      expect save(drill, ticks_for(drill, all_of_petone)) == 5
+      expect save_ticks(drill, ticks_for(drill, all_of_petone)) == 5
       expect calls_of(fay) == ["gus", "hal"]
     } else {
-      expect save(drill, ticks_for(drill, "ann bo cy di gus")) == 5
+      expect save_ticks(drill, ticks_for(drill, "ann bo cy di gus")) == 5
       expect calls_of(fay) == ["ed", "hal"]
     }
 
@@ -79,10 +79,10 @@ test "it brings earlier reports up to date, and is taken back for one person at 
     drill.volunteer(fay)
     drill.record(fay, "ann", :cannot_work)
     if each(true, false) {
-      _ = save(drill, ticks_for(drill, all_of_petone), :cannot_work)
+      _ = save_ticks(drill, ticks_for(drill, all_of_petone), :cannot_work)
     }
 
-    _ = save(drill, ticks_for(drill, all_of_petone))
+    _ = save_ticks(drill, ticks_for(drill, all_of_petone))
     expect drill.board().branches[1].tally.can_work == 5
 
     drill.planner.send(Server.follow_up.take_back(case_of(drill, "bo")))
@@ -95,7 +95,7 @@ test "someone's own answer stands, though they're recorded with the rest" {
     drill = Drill()
     condition = each(Condition.cannot_work, :needs_help)
     drill.answer(drill.bo, condition)
-    expect save(drill, ticks_for(drill, "ann bo")) == 2
+    expect save_ticks(drill, ticks_for(drill, "ann bo")) == 2
     expect drill.person("bo").status == condition.status()
     expect timeline_of(drill, "bo").last() == "Planner phoned: Safe, can come in"
   })
@@ -105,13 +105,14 @@ test "it's refused with nobody ticked, with someone who isn't in it, or from an 
   play(() => {
     drill = Bank().drill
     (board, ticks) = (drill.board(), ticks_for(drill, all_of_petone))
-    expect save(drill, Map()) fails e and e.message == "Tick at least one person."
+    expect save_ticks(drill, Map()) fails e and e.message == "Tick at least one person."
     request = Server.branch_call.record(drill.id, ticks, :can_work, "At the assembly point")
     expect drill.ann.send(request) fails e and e.kind is :forbidden
 
     var with_ida = copy ticks
     with_ida[drill.id_of("ida")] = Tick { was_urgent: false, calls_for_help: 0 }
-    expect save(drill, with_ida) fails e and e.message == "That person isn't in this roll call."
+    expect save_ticks(drill, with_ida) fails e
+      and e.message == "That person isn't in this roll call."
     expect drill.board() == board and timeline_of(drill, "ann").is_empty()
   })
 }
@@ -122,7 +123,7 @@ test "what was meant for one drill lands in neither once that has ended" {
     ticks = ticks_for(drill, all_of_petone)
     end_roll_call(drill.planner, drill.id)
     _ = drill.planner.send(Server.roll_calls.start(:drill, "", :ticked([petone])))
-    expect save(drill, ticks) fails e and e.message.contains("That roll call has ended")
+    expect save_ticks(drill, ticks) fails e and e.message.contains("That roll call has ended")
     expect drill.board().total.missing == 5
     expect drill.planner.send(Server.history.one(drill.id)).board.total.missing == 8
   })
@@ -143,10 +144,10 @@ test "a call for help that came after its person was ticked stops the save, unti
     ticks = ticks_for(drill, "bo cy")
     drill.record(drill.ann, "cy", :needs_help)
     board = drill.board()
-    expect save(drill, ticks) fails e and e.message.starts_with("cy may need help")
+    expect save_ticks(drill, ticks) fails e and e.message.starts_with("cy may need help")
     expect drill.board() == board
 
-    expect save(drill, ticks_for(drill, "bo cy")) == 2
+    expect save_ticks(drill, ticks_for(drill, "bo cy")) == 2
     expect drill.board().loose_ends.urgent_ids.is_empty()
   })
 }
@@ -159,7 +160,7 @@ test "so does an old call for help that's back, because what settled it was take
     record_as_planner(drill, "cy", :can_work)
     ticks = ticks_for(drill, "bo cy")
     drill.planner.send(Server.follow_up.take_back(case_of(drill, "cy")))
-    expect save(drill, ticks) fails e and e.message.starts_with("cy may need help")
+    expect save_ticks(drill, ticks) fails e and e.message.starts_with("cy may need help")
   })
 }
 
@@ -170,7 +171,7 @@ test "a call for help doesn't stop it if its person isn't ticked, or has since s
     drill.answer(drill.cy, :needs_help)
     drill.answer(drill.bo, :needs_help)
     drill.answer(drill.bo, :can_work)
-    expect save(drill, ticks) == 2 and drill.person("cy").status is :needs_help
+    expect save_ticks(drill, ticks) == 2 and drill.person("cy").status is :needs_help
   })
 }
 

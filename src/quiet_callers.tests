@@ -11,6 +11,7 @@ import ./people { id_of }
 import ./roll_calls { start_drill }
 import ./staff { details_for, record_for }
 import ./state { Name }
+import ./branch_call { save_ticks, ticks_for }
 import ./calling
 import ./check_in
 
@@ -321,7 +322,12 @@ type Action =
   | record(Colleague, Outcome)
   | take_back(Colleague)
 
-type Step = act(Volunteer, Action) | planner_records(Colleague) | planner_adds | restart
+type Step =
+  | act(Volunteer, Action)
+  | planner_records(Colleague)
+  | planner_records_all_but(Colleague)
+  | planner_adds
+  | restart
 
 // Each step says whether five minutes pass before it.
 type Steps = List<(Bool, Step)> where it.size <= 12
@@ -343,6 +349,10 @@ test "whatever happens, a caller is taken off after 15 silent minutes with calls
       match step {
         :act(who, action) => if is_saved(drill, who, action) { model.silences[who.name] = 0m }
         :planner_records(colleague) => record_as_planner(drill, colleague.name, :can_work)
+        :planner_records_all_but(colleague) => {
+          others = drill.board().people.map(it => it.name).filter(name => name != colleague.name)
+          _ = save_ticks(drill, ticks_for(drill, others.join(" ")))
+        }
         :planner_adds => add_person(drill, "new{i}")
         :restart => {
           kill()

@@ -2,6 +2,7 @@
 import calls { Edit, Seen }
 import server/scenarios { anonymous, checkpoint, move_clock, wait }
 import ./account { mailed_code, signed_in }
+import ./branch_call { ticks_for }
 import ./calling
 import ./check_in
 import ./drill { Drill, calls_of }
@@ -54,6 +55,27 @@ test "a call for help outlasts a colleague's and a planner's “safe” that rac
     expect replies[0].status() == 200 and replies[1].status() == 200
     expect replies[2].status() == 200 or replies[2].contains("changed_elsewhere")
     expect drill.person("cy").status is :needs_help and drill.person("cy").source == "ann"
+  })
+}
+
+test "a call for help outlasts a record for several that races with it, which is all or nothing" {
+  play(() => {
+    drill = Drill()
+    drill.volunteer(drill.ann)
+    (cy, ticks) = (drill.id_of("cy"), ticks_for(drill, "bo cy di"))
+    replies = at_once(3, i => match i {
+      0 => drill.ann.post_call(Server.calling.record(drill.id, cy, :needs_help, ""))
+      1 => drill.bo.post_call(Server.check_in.answer(drill.id, :cannot_work))
+      else => drill.planner.post_call(Server.branch_call.record(drill.id, ticks, :can_work, ""))
+    })
+
+    expect replies[0].status() == 200 and replies[1].status() == 200
+    expect drill.person("cy").status is :needs_help and drill.person("bo").status is :cannot_work
+    if replies[2].status() == 200 {
+      expect drill.person("di").status is :can_work and calls_of(drill.ann) == ["ed"]
+    } else {
+      expect replies[2].contains("cy may need help") and calls_of(drill.ann) == ["di", "ed"]
+    }
   })
 }
 

@@ -138,6 +138,20 @@ def run_regional_drill(pool, planner, callers):
     calls = calls_by_branch(board)
     assert [calls.pop(f"Branch {i}") for i in range(96, 100)] == [25] * 4
     assert len(calls) == BRANCHES - 4 and sum(calls.values()) == 200 and max(calls.values()) == 3, calls
+    record_for_several(planner, drill, board)
+
+
+def record_for_several(planner, drill, board):
+    """One branch is recorded at once. Then the whole bank is, with the longest note."""
+    one_branch = [it for it in board["people"] if it["branch"] == "Branch 99"]
+    for people, note in [(one_branch, ""), (board["people"], "😀" * 500)]:
+        ticks = {it["id"]: {"was_urgent": False, "calls_for_help": 0} for it in people}
+        began = time.monotonic()
+        count = planner.call("branch_call/record", roll_call_id=drill, ticks=ticks, outcome="can_work", note=note)
+        print(f"recording {count} people took {time.monotonic() - began:.2f} s")
+        recorded = [it for it in planner.call("board/current")["people"] if it["id"] in ticks]
+        assert count == len(recorded) == len(people)
+        assert all(it["status"] == "can_work" and not it.get("caller_id") for it in recorded)
 
 
 def calls_by_branch(board):
