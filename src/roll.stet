@@ -137,7 +137,7 @@ proof fn are_last_rows(rows: [Row], all: [Row], count: Int) {
 }
 
 pub fn State.line_count(self, roll_call_id: Str, id: Str) -> Int {
-  @timeline.all().under((roll_call_id, id)).count()
+  @timeline.count_under((roll_call_id, id))
 }
 
 pub fn State.record_call(

@@ -191,7 +191,8 @@ pub State is saved_state.Stored {
       entry = new_entry else return true
       earlier = old_entry else blank(entry)
       (earlier.answer == entry.answer and earlier.reports == entry.reports)
-        or not timeline.all_changes(before.timeline, ((_, about, _), _, _) => about != id)
+        or (roll_call is some(open)
+          and after.line_count(open.id, id) > before.line_count(open.id, id))
     })
 
     kept_news = tx.keeps_rule("news of someone is in their timeline", news_is_logged)
