@@ -11,7 +11,6 @@ import ./main { play }
 import ./people { invited }
 import ./roll_calls { end_roll_call }
 import ./staff { Details, details_for, record_for }
-import ./staff_mail { mail_counts }
 import ./calling
 
 with scenarios
