@@ -1,6 +1,6 @@
 # Earthquake Calling Tree
 
-A staff roll call for a bank. A planner lists the staff by branch, and starts a roll call after an earthquake or as a drill, for the whole bank or the branches that were hit. Their staff get an email, and say with one press whether they're safe. Anyone else can answer too, to ask for help or to make calls, and the planner can add branches or people as news comes in. Those who volunteer are each given a few missing colleagues to phone, from the most silent branch first, and the calls are shared out again when someone doesn't pick up or a caller goes quiet. The planner's board shows, as it happens, who needs help, who is missing and which branches can open. NOTES.md has the rules and the open questions.
+A staff roll call for a bank. A planner lists the staff by branch, and starts a roll call after an earthquake or as a drill, for the whole bank or the branches that were hit. Their staff get an email, and say with one press whether they're safe. Anyone else can answer too, to ask for help or to make calls, and the planner can add branches or people as news comes in. Those who volunteer are each given a few missing colleagues to phone, from the most silent branch first, and the calls are shared out again when someone doesn't pick up or a caller goes quiet. When a branch's manager rings, the planner records all of its people at once. The planner's board shows, as it happens, who needs help, who is missing and which branches can open. NOTES.md has the rules and the open questions.
 
 ## Starting it
     ADMIN_EMAIL=you@example.com ADMIN_PASSWORD=… stet run --watch
@@ -51,6 +51,7 @@ A query or a mutation that's added later needs its own claims. A test notices a 
 - **The wait for help** (src/entry.stet). It starts at the call for help, and no answer or report restarts it while the person stays on the list. That the page sorts by it, and which notes it shows, are only tested.
 - **Long timelines** (src/roll.stet). The function that reads a timeline gives its newest 1,000 lines. That the board and the person's own page outlast a flood of notes is only tested (slow/flood.py).
 - **Valid requests are accepted** (src/check_in.stet, src/calling.stet). Anyone on the list is sent the open roll call and can answer, whatever their branch, and that answer is saved. Whoever was asked can record a call. What a caller or a planner records is saved as they chose it, and "No answer" reports nothing. After a caller's "Needs help" the person is marked urgent, and after their "No answer" the call leaves them. That other requests are accepted is only tested.
+- **Recording several people** (src/branch_call.stet). Each person who is ticked gets the planner's report, which gives their status unless they've answered, and one line in their timeline. They're then neither missing nor on anyone's list. The number that's returned is how many were ticked. Nobody else's answer, reports, tries or timeline changes. Nobody comes off the list for help unless the request says that they were on it, and has their current count of calls for help. It's refused just if the roll call has ended, nobody is ticked, or someone ticked isn't in it or has a call for help that the request doesn't show as seen. Who the form lists and ticks, that it sends what it showed, what the line says, and that nobody is mailed, are only tested.
 - **Who is brought in** (src/roll_calls.stet, src/widening.stet, src/staff.stet). Starting covers what the planner chose, and adding branches covers just those besides. Each brings in only the staff of covered branches. Bringing in a person adds only them, and changes nothing if they were in. The function that saves someone on the list brings them in just if their branch is covered. Asking for callers brings nobody in. Who is mailed, and that adding a branch twice changes nothing, are only tested.
 - **Who is phoned first** (src/waiting.stet, src/sharing.stet). Each branch's share starts as its people who are waiting, out of its people in the roll call. Among the branches with someone left to offer, the next person comes from the one with the largest share. Giving out a call takes none back. That a tie goes by name, and that the shares keep up as calls go out, are only tested, against a slow model of the whole order.
 - **Roll calls are kept apart.** Each mutation that names a roll call changes nothing unless that one is open. That the page names the one that it showed, and that an ended one's mail is dropped, are only tested.
@@ -68,18 +69,18 @@ A query or a mutation that's added later needs its own claims. A test notices a 
 ### Only tested
 - That a call stays with a caller who has opened it, that the same branch is preferred, and that sharing out always finishes.
 - That calls move on after a quiet 15 minutes, even if those ran out while the server was down. Who goes quiet is also compared with a model, on generated drills.
-- People acting at once. Eight races are each simulated about 80 to 180 times, which is a sample of their orders. Five changes that bear on each other are also sent in all 120 orders.
+- People acting at once. Nine races are each simulated about 80 to 180 times, which is a sample of their orders. Five changes that bear on each other are also sent in all 120 orders.
 - Screens that are out of date, lost replies, crashes and restarts.
 - Joining, mail, pasting, and all that the page shows. Generated cases check who is in a roll call and is mailed, whose account is whose, who counts as joined, which pasted rows are skipped or refused, and when ending is refused.
-- A roll call of 3,000 people and 60 callers on the built server, and one of four branches that's widened to all 100 (test/large_bank.py).
+- A roll call of 3,000 people and 60 callers on the built server, and one of four branches that's widened to all 100, whose people are then all recorded at once (test/large_bank.py).
 
 ### Tried by hand
-On eight cores, with 3,000 people, 2,400 answered in a minute and half of those volunteered. Each kept a simulated page open, and no reply took a second. A paste of 3,000 people that closed 3,000 accounts took 0.2 seconds, and widening four branches to all 100, with 500 callers, took 0.1. The bank is no larger than that. With 10,000 people and 8,000 answers in two minutes, the server fell behind and refused nearly half with 503, since each change shares out the whole roll.
+On eight cores, with 3,000 people, 2,400 answered in a minute and half of those volunteered. Each kept a simulated page open, and no reply took a second. A paste of 3,000 people that closed 3,000 accounts took 0.2 seconds, and widening four branches to all 100, with 500 callers, took 0.1. So did recording all 3,000 at once. The bank is no larger than that. With 10,000 people and 8,000 answers in two minutes, the server fell behind and refused nearly half with 503, since each change shares out the whole roll.
 
 ## The code
 Start at src/entry.stet, which says whose word counts, and src/sharing.stet, which shares out the calls in the order that src/waiting.stet gives. src/state.stet and its parts have what's saved. src/fairness.stet and src/privacy.stet are only for proofs. The other files in src/ export what the screens in site/src/ call.
 
-The page uses Stet's look, data_table, tree_view, dialog, tabs, menus, toasts, combobox and icons. It leaves out uploads, since a staff list is pasted and no file is kept. Branches are ticked in a Combobox and not a MultiSelect, so that the list stays in view with its ticks and head counts.
+The page uses Stet's look, data_table, tree_view, dialog, tabs, menus, toasts, combobox and icons. It leaves out uploads, since a staff list is pasted and no file is kept. Branches are ticked in a Combobox and not a MultiSelect, so that the list stays in view with its ticks and head counts. "Record for several" has plain checkboxes. A data_table's select-all would tick those who need help, and a MultiSelect's 30 chips would have no room for each person's status.
 
 ## Putting it online
 Run it, and its mail relay, somewhere that the same earthquake won't reach. Stet's pages are experimental.
