@@ -1,0 +1,73 @@
+# Reviews
+
+## 2027-01-08, at a587c5c
+I read the spec, the notes, the server and the page. Scenes in a scratch copy tried "Record for several" with
+reloads, late saves and a branch of 1,000, taking reports back, ending, an offline board, and answers over a bad
+network. On the built server I tried odd pastes, a stranger's and an employee's requests, 160 roll calls of 3,000
+people, a mail relay that refuses up to 300 addresses, and a kill while alarms were going out. Everyone whose address
+worked got the alarm, and the history of those 160 loaded in a second. I found no way to break the sharing of calls,
+to override someone's own answer with a report, or to read a colleague's data.
+
+### Bugs, worst first
+Each was seen in the program as committed. The names are those of `Bank` in src/branch_call.tests.
+
+**1. An old "I'm safe" that arrives late wipes out a newer "I need help".**
+- Input: Ann presses "I'm safe, and can come to work", and the network holds that request for five minutes
+  (`tab.set_network(:late_request(5m))`). She closes the tab, opens the check-in page on another device, and presses
+  "I need help", which is saved.
+- Right: she stays on the list for help, since that's the last thing that she said. NOTES.md says that an old "safe"
+  can't arrive long after newer news, and the spec that someone who needs help doesn't count toward opening.
+- Seen: her timeline has "Needs help" at 09:00:02 and "Safe, can come in" at 09:05:01. She's then off the list for
+  help and counts as able to come in, with no doubt shown.
+- It also happens in one browser, if the first tab stays open and she asks for help in a second, which is what the
+  mail's link opens. The "safe" then landed a second after the call for help. One tab alone kept the order, even
+  across a reload.
+
+**2. A paste with ditto marks drops one person, and gives their phone and address to another.**
+- Input, with a tab between the cells:
+
+      Name  Branch  Needed to open  Phone         Email
+      Ann   Petone  2               021 555 0001  ann@example.com
+      Bo    Petone  "               021 555 0002  bo@example.com
+      Cy    Petone  "               021 555 0003  cy@example.com
+
+- Right: all three are added, or the paste is refused. NOTES.md says that a paste adds everyone or nobody.
+- Seen: "Added 2 people." Cy isn't listed, so no roll call would miss Cy. Bo is listed with 021 555 0003 and
+  cy@example.com, and Cy, on joining, is signed in as Bo.
+
+**3. Taking back a planner's "safe" loses a standing call for help's note, and its place in the list.**
+- Input: Fay and Bo have both been given Ann. Fay reports that she needs help, with the note "Trapped at 12 Jackson
+  St". Two minutes later Cy asks for help, and two minutes after that Bo reports that Ann needs help, with no note.
+  The planner records Ann as safe by mistake, alone or in "Record for several", and takes that report back.
+- Right: both reports stand again, so Ann's card is as it was, ahead of Cy's and with Fay's note. NOTES.md says that
+  the longest wait comes first, and that a card shows each reporter's latest note that came with "Needs help".
+- Seen: Ann is behind Cy, and her card has no note. If Bo then takes his report back, it reads "Reported by fay
+  4 minutes ago · first raised now", still with no note. The note is only in her timeline.
+
+**4. A reporter's note vanishes from a card for help if another reporter has the same name.**
+- Input: two callers are both named Wei Chen, and both have been given Cy. One reports "Needs help" with "Trapped at
+  12 Jackson St". The other reports "Needs help" with "Sounded scared", and then takes that back.
+- Right: the card has both notes, and then just the first, by the same rule as in 3.
+- Seen: it has only "Sounded scared", and then no note at all, though the first report stands.
+
+### For the owner to decide
+README.md or NOTES.md allows each of these. I tried them, and each could hurt someone.
+- **A note is never a call for help.** Bo answers that he's safe, and then sends the note "Wall just came down, I'm
+  trapped". The board's overview doesn't show it, and the roll call ended over it at the first press. A new note
+  from someone who has help on its way shows, but leaves them marked as handled.
+- **Taking back a record for several isn't an undo.** A planner records that Ann needs help, later ticks her by
+  mistake, and takes that back. She's then missing, and isn't on the list for help.
+- **A record for several overrides newer news that the planner hasn't seen.** Fay reports that Ann can't come in
+  while the save is on its way, and Ann then counts as able to come in.
+- **A paste skips a namesake who has the same number, even at another branch.** Of Wei Chen at Petone and Wei Chen at
+  Karori, who both gave the bank's 0800 number, the second is counted as "already listed" unless both have addresses.
+- **A name such as `Ann "Annie" Lee` refuses a whole paste,** unless it's quoted as in a CSV file.
+- **Someone who is in doubt still has calls to make, and can be why a branch opens.** The branch's card warns of it,
+  but the totals say "Needs help 0" and "1 of 2 branches can open".
+- **1,000 lines in a timeline hide the notes before them.** After a caller's script recorded "No answer" that often,
+  the person's card for help had lost their own note of where they were.
+- **An expired invitation keeps a listed person from joining.** The alarm tells them to create an account, which is
+  refused until a planner invites them again or withdraws it.
+- **What planners are trusted with is as README.md says.** Between roll calls, one moved Ann to a mailbox of their
+  own, and then gave her "Own answer" with no trace in her timeline. Ann's own call for help was refused. A planner's
+  account, or the account under a row that's renamed, passes to whoever is then listed there.
