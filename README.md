@@ -20,21 +20,27 @@ An account belongs to whoever is listed under its address, and the app can't tel
 - **An earlier release let a leaver's account pass to whoever was given their address,** and those can't be told from the rest. To close one, clear that address and put it back, between roll calls.
 
 ## What's proved, and what's tested
-The proofs are about calls that return, and take the store's and the server library's word for what they do. None is about the page.
+The proofs are about requests that the server finishes, and they trust the store and the server library. Several share these gaps:
+- **The page.** What it shows, and that it sends what it showed, are only tested.
+- **Notes.** That a note is saved and shown, and what a line in a timeline says, are only tested.
+- **The order of requests.** "Newest" means the last to reach the server, which may not be the last that was pressed.
+- **Covered branches.** The proofs about who is brought in, and which branches the board lists, trust the few lines that say whether a branch is covered (share/coverage.stet). Those are only tested.
+
+REVIEWS.md lists the known bugs.
 
 ### Proved for every change that the server can make
 These are in src/rules.stet. All but the second are also checked as each change is saved.
 - Each missing person is assigned to exactly one available caller or to the planner, and nobody else is assigned. So nobody whose status is "Needs help" has calls to make, or is on a list.
-- Every change to the roll or the lists leaves the calls fairly shared (src/fairness.stet). Nobody has more than five. None is with a caller who has tried that person, or with any caller once three have. The planner has only those that no caller can take, and an unopened call isn't on a list that's two longer than another it could join.
-- A caller adds only their own try, and only a planner clears tries.
-- Only the account that has a person's address can answer or volunteer for them, and that address can't be changed once they've answered. An account's own address never changes.
-- During a roll call, an address that has an account is never changed or cleared. Nobody who is already on the list gets a new address that still has an account, even a planner's. Any change of address adds a line to that person's timeline. That the line names the planner is only tested.
+- The calls are always fairly shared (src/fairness.stet). No caller has more than five. Nobody is given a person whom they've tried, or whom three callers have. The planner has only the calls that no caller can take. A call that hasn't been opened doesn't stay on a list that's two or more longer than another that it could join.
+- A caller can mark a person as tried only by themselves, and not by another caller. Only a planner clears tries.
+- Only the account that has a person's address can answer or volunteer for them, and once they've answered, that address stays until the roll call ends. An account's own address never changes.
+- During a roll call, an address that has an account is never changed or cleared. Nobody who is already on the list gets a new address that still has an account, even a planner's. Any change of address adds a line to that person's timeline.
 - No change to the staff list closes the account of someone who was on it.
-- Only a planner, or someone on record as asked, can report on another person. A caller goes on that record when they're given the call and at no other time, and stays on it until the roll call ends.
+- Only a planner, or a caller who has been given that person in this roll call, can report on someone else. The caller still may after the call has moved on.
 - Nobody can report as someone else, or as a planner if they aren't one. Only a planner can remove another's report, apart from the person's own answer, which clears them all.
-- No answer or report is added, changed or removed without a new line in that person's timeline, even by a planner. So an edit to the staff list can't wipe out a call for help.
+- No answer or report is added, changed or removed without a new line in that person's timeline, even by a planner. That doesn't prove that an edit to the staff list keeps every report, since a change of address adds a line anyway.
 - Each new answer or report that says "Needs help" raises that person's count of calls for help, and nothing lowers it.
-- No colleague's change hides another's call for help, whether it's a first report, a later one or taking one back.
+- While one colleague's call for help stands, no other colleague can take that person off the list for help, whether by a report or by taking one back. A planner can, and so can the person's own answer.
 - A caller's deadline is set to 15 minutes ahead when their list stops being empty. A call that joins the list later takes that deadline, and only a change that the caller makes before it can restart it.
 - A change that an employee makes to a roll call leaves them a full 15 minutes. That's only tested for a caller who is also a planner, and for volunteering when they already have.
 - Before a caller's deadline, or while their list is empty, only they or a planner can take them off calls.
@@ -42,24 +48,33 @@ These are in src/rules.stet. All but the second are also checked as each change 
 - No branch is taken off those that were ticked, and a roll call of the whole bank stays one. That a ticked branch can't be deleted is only tested.
 - A change that adds a branch or a person to a roll call leaves everyone who was in it with their answer, reports, tries and offer to call. That their calls stay with them is only tested, with generated cases too.
 - Only a planner changes the staff or the branches, or starts, widens or ends a roll call.
-- A roll call starts only once the last has ended, with an id of its own and nothing known of anyone. It's filed with everyone's entry as it stood.
+- A roll call starts only once the last has ended, with an id of its own and nothing known of anyone. When it ends, what's known of each person goes into the history unchanged.
 - A past roll call, or a line in a timeline, is never changed or removed. Lines are only added to the open roll call.
 
 ### Proved of today's functions
 A query or a mutation that's added later needs its own claims. A test notices a new one that employees may call.
 - **Whose word counts** (src/entry.stet). Whoever has answered has the status that they gave, whatever is reported. A report of needing help either counts or puts their own answer in doubt, until its reporter, a planner or a new answer ends it. A planner who is making calls can't hide one from their check-in page.
-- **The wait for help** (src/entry.stet). It starts at the call for help, and no answer or report restarts it while the person stays on the list. That the page sorts by it, and which notes it shows, are only tested.
+- **The wait for help** (src/entry.stet). It starts at the call for help that puts someone on the list, and no answer or report restarts it while they stay there. Nothing is proved of the wait of someone who comes back onto the list because a planner's report was taken back.
 - **Long timelines** (src/roll.stet). The function that reads a timeline gives its newest 1,000 lines. That the board and the person's own page outlast a flood of notes is only tested (slow/flood.py).
-- **Valid requests are accepted** (src/check_in.stet, src/calling.stet). Anyone on the list is sent the open roll call and can answer, whatever their branch, and that answer is saved. Whoever was asked can record a call. What a caller or a planner records is saved as they chose it, and "No answer" reports nothing. After a caller's "Needs help" the person is marked urgent, and after their "No answer" the call leaves them. That other requests are accepted is only tested.
-- **Recording several people** (src/branch_call.stet). Each person who is ticked gets the planner's report, which gives their status unless they've answered, and one line in their timeline. They're then neither missing nor on anyone's list. The number that's returned is how many were ticked. Nobody else's answer, reports, tries or timeline changes. Nobody comes off the list for help unless the request says that they were on it, and has their current count of calls for help. It's refused just if the roll call has ended, nobody is ticked, or someone ticked isn't in it or has a call for help that the request doesn't show as seen. Who the form lists and ticks, that it sends what it showed, what the line says, and that nobody is mailed, are only tested.
+- **Valid requests are accepted** (src/check_in.stet, src/calling.stet). Anyone on the list who is signed in is sent the open roll call and can answer, whatever their branch, and that answer is saved. Whoever was given a call can record it. The outcome that a caller or a planner chooses is the one that's saved, and "No answer" reports nothing. After a caller's "Needs help" the person is on the list for help, and after their "No answer" the call leaves them. That other requests are accepted is only tested.
+- **Recording several people** (src/branch_call.stet).
+  - Each person who is ticked gets the planner's report and one line in their timeline, and is then neither missing nor on a caller's list. The report gives their status, unless they've answered. The count that's returned is how many were ticked.
+  - Nobody else's answer, reports, tries or timeline changes.
+  - Nobody comes off the list for help unless the request shows that the planner saw them there, after their latest call for help.
+  - A planner's request is accepted if the roll call is open, at least one person is ticked, and all who are ticked are in it and aren't on the list for help. That someone on that list can be ticked by hand and recorded, and that nobody is mailed, are only tested.
 - **Who is brought in** (src/roll_calls.stet, src/widening.stet, src/staff.stet). Starting covers what the planner chose, and adding branches covers just those besides. Each brings in only the staff of covered branches. Bringing in a person adds only them, and changes nothing if they were in. The function that saves someone on the list brings them in just if their branch is covered. Asking for callers brings nobody in. Who is mailed, and that adding a branch twice changes nothing, are only tested.
-- **Who is phoned first** (src/waiting.stet, src/sharing.stet). Each branch's share starts as its people who are waiting, out of its people in the roll call. Among the branches with someone left to offer, the next person comes from the one with the largest share. Giving out a call takes none back. That a tie goes by name, and that the shares keep up as calls go out, are only tested, against a slow model of the whole order.
-- **Roll calls are kept apart.** Each mutation that names a roll call changes nothing unless that one is open. That the page names the one that it showed, and that an ended one's mail is dropped, are only tested.
-- **Ending** (src/roll_calls.stet). A roll call doesn't end while someone needs help whom the planner's request doesn't list, or unless that request has the current total of calls for help. That the page sends what it showed, and that other news doesn't stop it, are only tested.
+- **Who is phoned first** (src/waiting.stet, src/sharing.stet). The function that picks the next person takes them from the branch with the largest share waiting, among those that have someone left to offer. Those shares are right when it starts, and giving out a call takes none back. That they keep up as calls go out, that a tie goes by name, and so the whole order, are only tested, against a slow model.
+- **Roll calls are kept apart.** A request that names a roll call changes nothing unless that one is open. That an ended one's mail is dropped is only tested.
+- **Ending** (src/roll_calls.stet). A roll call ends only if the planner's request lists everyone who needs help or is in doubt, and counts every call for help so far. A note isn't a call for help, whatever it says. That other news doesn't stop the end is only tested.
 - **Closing accounts** (src/people.stet). The function that closes accounts at an address unlinks all of them from the list, apart from those of planners who aren't disabled, and no others. The compiler checks that only it calls the library to remove an account, apart from withdrawing an invitation. Telling which are planners', and that a closed account's sign-ins, password and codes stop working, are only tested.
-- **The board** (src/board.stet, src/history.stet). Open or past, it lists each covered branch once and no other, and counts that branch's own people who can come in and who need help. Its totals of people and of those who need help take in everyone in the roll call, and it says how many are from other branches. It says "can open" exactly when enough can come in, so never thanks to someone whose status is "Needs help" or "Missing". A "safe" that's in doubt still counts. It gives the number of those, and marks the branch exactly when it has some and would be short without them. That the page then warns, its other figures, and those in the list of past roll calls, are only tested.
-- **Quiet callers** (src/quiet_callers.stet). One step takes off every overdue caller and nobody else, and leaves no call past its deadline. The server runs it before it takes requests, and every call's deadline is in the index that wakes it. That it does wake on time is only tested.
-- **Secrets** (src/privacy.stet). The four queries that are open to employees give the same reply whatever a colleague answered, whatever others reported or noted of them, and whatever their address is. That leaves the lists of calls as they are: a caller may still guess, from theirs changing, that someone has volunteered or stopped. That no other query lets an employee in, and that a mutation's refusal gives nothing away, are only tested.
+- **The board** (src/board.stet, src/history.stet), open or past.
+  - It lists each covered branch once and no other, and counts that branch's own people who can come in and who need help.
+  - Its totals of people, and of those who need help, take in everyone in the roll call. It says how many are from other branches.
+  - It says "can open" exactly when enough can come in, so never thanks to someone whose status is "Needs help" or "Missing".
+  - A "safe" that's in doubt still counts. It gives the number of those, and marks a branch exactly when it has some and would be short without them.
+  - Its lists of names are only tested: who needs help, who is missing and who is phoning whom. So are its other figures, such as how many are missing, and those in the list of past roll calls.
+- **Quiet callers** (src/quiet_callers.stet). The step that passes on calls takes off every overdue caller and nobody else, and leaves no call past its deadline. That the server runs that step, as it starts and at each deadline, is only tested.
+- **Secrets** (src/privacy.stet). The four queries that are open to employees give the same reply whatever a colleague answered, whatever others reported or noted of them, and whatever their address is. They may say that a colleague has answered. The proof leaves out who is given which calls, so a caller may still guess, from their list changing, that someone has volunteered or stopped. That no other query lets an employee in, and that a mutation's refusal gives nothing away, are only tested.
 - **Phone numbers** (src/access.stet). The function that gives an employee phone numbers gives only their own, and those of people who are on their list now. The compiler checks that only it and two others in that file can open a private row.
 
 ### Only checked as each change is saved
@@ -71,7 +86,7 @@ A query or a mutation that's added later needs its own claims. A test notices a 
 - That calls move on after a quiet 15 minutes, even if those ran out while the server was down. Who goes quiet is also compared with a model, on generated drills.
 - People acting at once. Nine races are each simulated about 80 to 180 times, which is a sample of their orders. Five changes that bear on each other are also sent in all 120 orders.
 - Screens that are out of date, lost replies, crashes and restarts.
-- Joining, mail, pasting, and all that the page shows. Generated cases check who is in a roll call and is mailed, whose account is whose, who counts as joined, which pasted rows are skipped or refused, and when ending is refused.
+- Joining, mail and pasting. Generated cases check who is in a roll call and is mailed, whose account is whose, who counts as joined, which pasted rows are skipped or refused, and when ending is refused.
 - A roll call of 3,000 people and 60 callers on the built server, and one of four branches that's widened to all 100, whose people are then all recorded at once (test/large_bank.py).
 
 ### Tried by hand
