@@ -71,3 +71,73 @@ README.md or NOTES.md allows each of these. I tried them, and each could hurt so
 - **What planners are trusted with is as README.md says.** Between roll calls, one moved Ann to a mailbox of their
   own, and then gave her "Own answer" with no trace in her timeline. Ann's own call for help was refused. A planner's
   account, or the account under a row that's renamed, passes to whoever is then listed there.
+
+## 2027-01-08, at b999d0c
+The code is as it was for the review above, so I looked elsewhere, and its four bugs still stand. I drove the built
+server from Chromium, at a phone's size and a desktop's, with a mail relay of my own, and ran scenes in a scratch copy.
+These all held:
+- Double presses, a caller's page through an outage, a drill's unsent note in the next roll call, and a clock set back.
+- Ending over a call for help that comes while the planner's own save is delayed or lost.
+- 29 odd addresses, control characters in the alarm, joining again when disabled, a new ADMIN_EMAIL, and two planners
+  demoting each other at once.
+- An upgrade from c65dc83 in the middle of a drill, a kill, a second server on the same data, and a data file cut short.
+- A board of 3,000 in a slowed browser, which was about a second behind as 500 answers came in.
+
+### Bugs, worst first
+Each was seen on the built server, and on its page in Chromium.
+
+**1. A stray space makes a second branch of the same name, whose people are left out of that branch's roll call.**
+- Input: this paste, with a tab between the cells, and two spaces inside Cy's branch. The planner then starts an
+  earthquake roll call of some branches, types "Lower Hutt", and ticks what's found.
+
+      Name  Branch       Needed to open  Phone         Email
+      Ann   Lower Hutt   2               021 555 0001  ann@example.com
+      Bo    Lower Hutt   2               021 555 0002  bo@example.com
+      Cy    Lower  Hutt  2               021 555 0003  cy@example.com
+
+- Right: one branch of three, or the paste is refused. NOTES.md says that no two branches share a name, and that
+  everyone at a covered branch is in the roll call.
+- Seen: "Added 3 people", and the Branches screen has two rows that both read "Lower Hutt". The search finds only the
+  branch of two. The board says "Covered: Lower Hutt" and "0 of 2 accounted for". Cy isn't missing, gets no alarm and
+  is nobody's to phone. A no-break space also makes a second branch, though the search finds that one.
+
+**2. A roll call ends with hundreds missing, on a question that warns of none.**
+- Input: a roll call of one branch of 30, who are all safe. A planner presses "End roll call". While the question is
+  open, another planner adds ten branches, which have 300 people. Four seconds later, the first presses "End it".
+- Right: they're told that 300 are missing before it ends. NOTES.md lets a planner end with people missing "after
+  being told how many", and it can't be reopened.
+- Seen: the question still mentioned nobody missing, and it ended at that press, with 300 of 330 missing. The relay
+  took a quarter of a second for each mail, so 96 of them got the alarm, and the other 204 alarms were dropped.
+
+**3. A planner's "safe" from their own check-in page brings back a call for help that they had settled.**
+- Input: Fay is a planner who also makes calls. She's given Ann and gets no answer. Bo is given Ann next, and reports
+  "Needs help" with "Trapped". On the board, Fay records "Safe, can't come in". Later, under "Earlier calls" on her
+  check-in page, she updates Ann to "Safe, can come in".
+- Right: Ann can come in. NOTES.md says that the newest report counts, and that "needs help" stands only until a
+  planner records something newer. Nothing was taken back.
+- Seen: Ann needs help again, and no longer counts as safe. Her card reads "Waiting", with Bo's report and "Trapped",
+  though the last two lines of her timeline both say that she's safe.
+
+**4. The link for a number such as `0064 (0)21 555 0002` dials a digit too many.**
+- Input: list someone with that number, start a roll call, and press "Call" beside them.
+- Right: `tel:0064215550002`. The zero in brackets isn't dialed after a country's code, and the link for
+  `+64 (0)21 …` leaves it out.
+- Seen: `tel:00640215550002`. The number is shown as it was typed, so it can still be dialed by hand.
+
+### For the owner to decide
+The documents allow each of these, or don't say. I tried them, and each could hurt someone.
+- **One employee can collect every phone number, and mark the whole bank safe.** A volunteer's script recorded each
+  call as it came, and had done all 2,999 colleagues in 20 seconds. Disabling the account left those reports
+  counting, and a planner can only take them back one at a time.
+- **The board doesn't say that the alarm isn't going out.** With the relay down for the first 20 minutes of a roll
+  call, it showed no warning. Once the relay was back, the alarms waited another seven minutes.
+- **Only 600 people can join in an hour from one network address,** such as the bank's own. The rest are told to try
+  later. That's the server library's default, and the alarm asks everyone who hasn't joined to do so at once.
+- **A caller who asks for help loses "Earlier calls",** so they can't record what they last heard, or take back a
+  wrong "safe". They can only send a note.
+- **A paste doesn't know `021 555 0009` and `+64 21 555 0009` for one number.** Someone with no address is then listed
+  twice, and so could count twice toward opening.
+- **A skipped row still adds its branch.** A paste that said "Added 0 people" added an empty "Petone Central", from
+  the row of someone who stayed listed at Petone.
+- **A pasted branch takes the first of its rows' numbers under "Needed to open".** Rows that said 1 and 12 gave a
+  branch that opens with one person, and no warning.
