@@ -1,0 +1,72 @@
+// Answers that the network holds up, so that they arrive in another order than they were pressed.
+import test_tabs { BrowserTab, css }
+import server/scenarios { TestClient, wait }
+import ./branch_call { Bank, timeline_of }
+import ./follow_up { record_as_planner }
+import ./main { play }
+
+with scenarios, test_tabs
+
+const can_work = "I'm safe, and can come to work"
+const cannot_work = "I'm safe, but can't come in"
+const needs_help = "I need help"
+const not_saved = "Your “safe” wasn't saved"
+
+fn press_held(employee: TestClient, answer: Str, delay: Duration) -> BrowserTab {
+  tab = employee.open_tab("/check-in")
+  tab.set_network(:late_request(delay))
+  tab.click(answer)
+  tab
+}
+
+test "a “safe” that's overtaken by a call for help isn't saved, and pressing again works" {
+  play(() => {
+    drill = Bank().drill
+    tab = press_held(drill.ann, each(can_work, cannot_work), 5s)
+    wait(1s)
+    drill.ann.open_tab("/check-in").click(needs_help)
+    wait(1m)
+    expect drill.person("ann").status is :needs_help
+    expect drill.board().branches[1].tally.can_work == 0
+    expect timeline_of(drill, "ann") == ["Answered for themselves: Needs help"]
+    expect tab.has_text(css("body"), not_saved) and tab.texts(css("h1")) == [needs_help]
+
+    tab.click("Change my answer")
+    tab.click(cannot_work)
+    expect drill.person("ann").status is :cannot_work and tab.texts(css("h1")) == [cannot_work]
+    expect not tab.has_text(css("body"), not_saved)
+  })
+}
+
+test "a call for help outlasts a “safe” from a tab that was closed five minutes ago" {
+  play(() => {
+    drill = Bank().drill
+    press_held(drill.ann, can_work, 5m).close()
+    drill.ann.open_tab("/check-in", browser: "phone").click(needs_help)
+    wait(6m)
+    expect drill.person("ann").status is :needs_help
+    expect timeline_of(drill, "ann") == ["Answered for themselves: Needs help"]
+  })
+}
+
+test "a late call for help is saved, though they've since said that they're safe" {
+  play(() => {
+    drill = Bank().drill
+    _ = press_held(drill.bo, needs_help, 5s)
+    drill.bo.open_tab("/check-in").click(can_work)
+    expect drill.person("bo").status is :can_work
+    wait(1m)
+    expect drill.person("bo").status is :needs_help
+  })
+}
+
+test "a late “safe” is saved, though a planner has since recorded that they need help" {
+  play(() => {
+    drill = Bank().drill
+    _ = press_held(drill.cy, can_work, 5s)
+    record_as_planner(drill, "cy", :needs_help)
+    expect drill.person("cy").status is :needs_help
+    wait(1m)
+    expect drill.person("cy").status is :can_work and not drill.person("cy").is_in_doubt
+  })
+}
