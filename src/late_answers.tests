@@ -1,7 +1,9 @@
 // Answers that the network holds up, so that they arrive in another order than they were pressed.
 import test_tabs { BrowserTab, css }
 import server/scenarios { TestClient, wait }
+import ../share/status { Condition, Outcome }
 import ./branch_call { Bank, timeline_of }
+import ./drill { Drill }
 import ./follow_up { record_as_planner }
 import ./main { play }
 
@@ -69,4 +71,63 @@ test "a late “safe” is saved, though a planner has since recorded that they 
     wait(1m)
     expect drill.person("cy").status is :can_work and not drill.person("cy").is_in_doubt
   })
+}
+
+// ## Any answers, in any order
+// A step is taken each minute, so no two answers arrive together.
+table Hold | delay: Duration {
+  not_held | 0s
+  brief    | 30s
+  long     | 100s
+  longest  | 170s
+}
+
+type Step = press(Condition, Hold) | planner_phones(Outcome)
+type Steps = List<Step> where 2 <= it.size <= 6
+
+data Press { condition: Condition, at: Duration, arrives_at: Duration }
+
+test "the last answer to arrive counts, unless it's a “safe” that a call for help overtook" (
+  steps: Steps,
+) {
+  set_time_limit(10m)
+  play(() => {
+    drill = Drill.at_petone().start()
+    var presses = List<Press>()
+    for i, step in steps {
+      match step {
+        :press(condition, hold) => {
+          press_and_close(drill.ann, "device{i}", condition, hold.delay)
+          presses.push(Press { condition, at: 1m * i, arrives_at: 1m * i + hold.delay })
+        }
+        :planner_phones(outcome) => record_as_planner(drill, "ann", outcome)
+      }
+
+      wait(1m)
+    }
+
+    wait(3m)
+    saved = presses.filter(it => not is_overtaken(it, presses)).sorted_by(it => it.arrives_at)
+    expect timeline_of(drill, "ann").filter(line => line.starts_with("Answered"))
+      == saved.map(it => "Answered for themselves: {it.condition.status().label}")
+    if saved.last() is some(last) { expect drill.person("ann").status == last.condition.status() }
+
+    // Nobody comes off the list for help by a "safe" that they pressed before they last asked.
+    if presses.last()?.condition == :needs_help { expect drill.person("ann").status is :needs_help }
+  })
+}
+
+fn press_and_close(employee: TestClient, device: Str, condition: Condition, delay: Duration) {
+  tab = employee.open_tab("/check-in", browser: device)
+  if tab.is_visible("Change my answer") { tab.click("Change my answer") }
+  if delay > 0s { tab.set_network(:late_request(delay)) }
+  tab.click(css("button.is-{condition.name}"))
+  tab.close()
+}
+
+fn is_overtaken(press: Press, presses: [Press]) -> Bool {
+  press.condition is not :needs_help
+    and presses.any(
+      it => it.condition is :needs_help and press.at < it.arrives_at < press.arrives_at
+    )
 }
