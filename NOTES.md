@@ -32,11 +32,13 @@ The roll call:
     list changes.
 11. Nobody is taken off as quiet within 15 minutes of their own last action.
 12. Whoever is on the list and has joined can answer for themselves until the roll call ends, whatever their
-    branch, unless their account is disabled. If they ask for help, the planner sees it.
+    branch, unless their account is disabled. If they ask for help, the planner sees it. Rule 17 may make them
+    press "safe" twice.
 13. A roll call never ends over a call for help that the planner hasn't seen.
 14. Bringing in a branch or a person never changes what's known of anyone who is already in the roll call.
 15. Once a record for several is saved, nobody who was ticked is missing or on a caller's list.
 16. A record for several changes nothing that's known of anyone who wasn't ticked.
+17. Nobody comes off the list for help by a "safe" that they pressed before they last asked for help.
 
 ## Other rules
 - A roll call **covers** the whole bank, or the branches that the planner ticks, who is told how many people that
@@ -141,5 +143,9 @@ The roll call:
 - A planner is one from when they're invited until they're demoted or disabled.
 - A sign-in lasts a year.
 - After 30 seconds with no network, the page says that it couldn't send an answer, and the person has to press
-  again. So an old "safe" can't arrive long after newer news.
+  again.
+- Neither "safe" answer is saved if, when it was pressed, its page hadn't heard that the person's latest "I need help"
+  was saved. The page says so, and pressing again works, though a page from before this rule has to be reloaded first.
+  "I need help" is never refused as out of date, and nothing that others report stops an answer.
+- Someone who has asked for help is told so while they change their answer.
 - The bank has up to 3,000 staff, though nothing refuses more. Notes are unlimited, and none is ever deleted.

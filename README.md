@@ -23,7 +23,7 @@ An account belongs to whoever is listed under its address, and the app can't tel
 The proofs are about requests that the server finishes, and they trust the store and the server library. Several share these gaps:
 - **The page.** What it shows, and that it sends what it showed, are only tested.
 - **Notes.** That a note is saved and shown, and what a line in a timeline says, are only tested.
-- **The order of requests.** "Newest" means the last to reach the server, which may not be the last that was pressed.
+- **The order of requests.** "Newest" means the last to reach the server, which may not be the last that was pressed. So a late "I need help" replaces a newer "safe", one late "safe" replaces the other, and a late answer clears newer reports. The exception is a "safe" whose page didn't know of the person's latest "I need help", which isn't saved.
 - **Covered branches.** The proofs about who is brought in, and which branches the board lists, trust the few lines that say whether a branch is covered (share/coverage.stet). Those are only tested.
 
 REVIEWS.md lists the known bugs.
@@ -39,7 +39,7 @@ These are in src/rules.stet. All but the second are also checked as each change 
 - Only a planner, or a caller who has been given that person in this roll call, can report on someone else. The caller still may after the call has moved on.
 - Nobody can report as someone else, or as a planner if they aren't one. Only a planner can remove another's report, apart from the person's own answer, which clears them all.
 - No answer or report is added, changed or removed without a new line in that person's timeline, even by a planner. That doesn't prove that an edit to the staff list keeps every report, since a change of address adds a line anyway.
-- Each new answer or report that says "Needs help" raises that person's count of calls for help, and nothing lowers it.
+- Each new answer or report that says "Needs help" raises that person's count of calls for help, and nothing lowers it. The same goes for the count of their own such answers.
 - While one colleague's call for help stands, no other colleague can take that person off the list for help, whether by a report or by taking one back. A planner can, and so can the person's own answer.
 - A caller's deadline is set to 15 minutes ahead when their list stops being empty. A call that joins the list later takes that deadline, and only a change that the caller makes before it can restart it.
 - A change that an employee makes to a roll call leaves them a full 15 minutes. That's only tested for a caller who is also a planner, and for volunteering when they already have.
@@ -54,9 +54,10 @@ These are in src/rules.stet. All but the second are also checked as each change 
 ### Proved of today's functions
 A query or a mutation that's added later needs its own claims. A test notices a new one that employees may call.
 - **Whose word counts** (src/entry.stet). Whoever has answered has the status that they gave, whatever is reported. A report of needing help either counts or puts their own answer in doubt, until its reporter, a planner or a new answer ends it. A planner who is making calls can't hide one from their check-in page.
+- **A late "safe"** (src/check_in.stet). The page is sent how often its person has asked for help, and each "I need help" raises that. A "safe" is saved exactly when it comes with that count as it now is, and "I need help" is saved whatever it comes with. That the page sends the count that it had at the press is only tested, with generated cases too.
 - **The wait for help** (src/entry.stet). It starts at the call for help that puts someone on the list, and no answer or report restarts it while they stay there. Nothing is proved of the wait of someone who comes back onto the list because a planner's report was taken back.
 - **Long timelines** (src/roll.stet). The function that reads a timeline gives its newest 1,000 lines. That the board and the person's own page outlast a flood of notes is only tested (slow/flood.py).
-- **Valid requests are accepted** (src/check_in.stet, src/calling.stet). Anyone on the list who is signed in is sent the open roll call and can answer, whatever their branch, and that answer is saved. Whoever was given a call can record it. The outcome that a caller or a planner chooses is the one that's saved, and "No answer" reports nothing. After a caller's "Needs help" the person is on the list for help, and after their "No answer" the call leaves them. That other requests are accepted is only tested.
+- **Valid requests are accepted** (src/check_in.stet, src/calling.stet). Anyone on the list who is signed in is sent the open roll call and can answer, whatever their branch, and that answer is saved, unless it's a late "safe". Whoever was given a call can record it. The outcome that a caller or a planner chooses is the one that's saved, and "No answer" reports nothing. After a caller's "Needs help" the person is on the list for help, and after their "No answer" the call leaves them. That other requests are accepted is only tested.
 - **Recording several people** (src/branch_call.stet).
   - Each person who is ticked gets the planner's report and one line in their timeline, and is then neither missing nor on a caller's list. The report gives their status, unless they've answered. The count that's returned is how many were ticked.
   - Nobody else's answer, reports, tries or timeline changes.
@@ -84,7 +85,7 @@ A query or a mutation that's added later needs its own claims. A test notices a 
 ### Only tested
 - That a call stays with a caller who has opened it, that the same branch is preferred, and that sharing out always finishes.
 - That calls move on after a quiet 15 minutes, even if those ran out while the server was down. Who goes quiet is also compared with a model, on generated drills.
-- People acting at once. Nine races are each simulated about 80 to 180 times, which is a sample of their orders. Five changes that bear on each other are also sent in all 120 orders.
+- People acting at once. Ten races are each simulated about 80 to 180 times, which is a sample of their orders. Five changes that bear on each other are also sent in all 120 orders.
 - Screens that are out of date, lost replies, crashes and restarts.
 - Joining, mail and pasting. Generated cases check who is in a roll call and is mailed, whose account is whose, who counts as joined, which pasted rows are skipped or refused, and when ending is refused.
 - A roll call of 3,000 people and 60 callers on the built server, and one of four branches that's widened to all 100, whose people are then all recorded at once (test/large_bank.py).

@@ -11,18 +11,6 @@ to override someone's own answer with a report, or to read a colleague's data.
 ### Bugs, worst first
 Each was seen in the program as committed. The names are those of `Bank` in src/branch_call.tests.
 
-**1. An old "I'm safe" that arrives late wipes out a newer "I need help".**
-- Input: Ann presses "I'm safe, and can come to work", and the network holds that request for five minutes
-  (`tab.set_network(:late_request(5m))`). She closes the tab, opens the check-in page on another device, and presses
-  "I need help", which is saved.
-- Right: she stays on the list for help, since that's the last thing that she said. NOTES.md says that an old "safe"
-  can't arrive long after newer news, and the spec that someone who needs help doesn't count toward opening.
-- Seen: her timeline has "Needs help" at 09:00:02 and "Safe, can come in" at 09:05:01. She's then off the list for
-  help and counts as able to come in, with no doubt shown.
-- It also happens in one browser, if the first tab stays open and she asks for help in a second, which is what the
-  mail's link opens. The "safe" then landed a second after the call for help. One tab alone kept the order, even
-  across a reload.
-
 **2. A paste with ditto marks drops one person, and gives their phone and address to another.**
 - Input, with a tab between the cells:
 

@@ -11,10 +11,12 @@ import ./state { Event, Note, RollCall, State }
 pub data Listing { name: Text, branch: Text, phones: Phones }
 
 // `reported` is what others have said of them, and `notes` are what they've written themselves.
+// The page sends `times_asked` back with an answer.
 pub data Standing {
   roll_call: RollCall,
   is_in_roll_call: Bool,
   answer: Condition?,
+  times_asked: Int,
   reported: Condition?,
   calling: Calling,
   is_help_coming: Bool,
@@ -35,6 +37,9 @@ export query listing(user: User, db: State) -> Listing? {
 export query standing(user: User, db: State) -> Standing? {
   // Everyone on the list is shown the open roll call, whatever their branch.
   claim succeeds and (result is none) == (db.roll_call is none or db.employee_of(user.id) is none)
+  claim if succeeds and result is some(shown) and db.employee_of(user.id) is some(own) {
+    shown.times_asked == db.entry_or_blank(own)?.times_asked()
+  }
 
   roll_call = try db.roll_call
   id = try db.employee_of(user.id)
@@ -43,6 +48,7 @@ export query standing(user: User, db: State) -> Standing? {
     roll_call,
     is_in_roll_call: db.roll.has(id),
     answer: entry.answer?.condition,
+    times_asked: entry.times_asked(),
     reported: entry.leading_report()?.condition,
     calling: entry.calling,
     is_help_coming: entry.is_help_coming,
@@ -50,16 +56,42 @@ export query standing(user: User, db: State) -> Standing? {
   }
 }
 
-export mutation answer(edit db: State, edit tx: Tx, roll_call_id: Text, condition: Condition) {
+// `times_asked` is how many of their calls for help the page knew of when this was pressed. It has
+// a default so that a page from an earlier release can still ask for help.
+export mutation answer(
+  edit db: State,
+  edit tx: Tx,
+  roll_call_id: Text,
+  condition: Condition,
+  times_asked: Int = 0,
+) {
   claim (old db).is_open(roll_call_id) or (fails and identical(db, old db))
 
-  // Anyone on the list can answer, whatever their branch, and what they say is what's saved.
+  // Anyone on the list can answer, whatever their branch, and what they say is what's saved. Only
+  // a "safe" is ever refused, and only for a call for help of their own.
   claim if (old db).is_open(roll_call_id) and (old db).employee_of(tx.user_id) is some(own) {
-    succeeds and db.roll.row(own)?.answer == Answer { condition, at: tx.now }
+    if condition is :needs_help or (old db).entry_or_blank(own)?.times_asked() == times_asked {
+      succeeds and db.roll.row(own)?.answer == Answer { condition, at: tx.now }
+    } else {
+      fails
+    }
+  }
+
+  // Once they've asked for help, no number that a page was sent before then lets a "safe" through.
+  claim if succeeds and condition is :needs_help and (old db).employee_of(tx.user_id) is some(own) {
+    (old db).entry_or_blank(own) is some(earlier)
+      and db.roll.row(own) is some(entry)
+      and entry.times_asked() > earlier.times_asked()
   }
 
   id = begin_action(edit db, edit tx, roll_call_id)
   var entry = db.entry_or_blank(id) else panic("they're on the list")
+  if condition is not :needs_help and times_asked != entry.times_asked() {
+    fail calls.invalid(
+      "Your “safe” wasn't saved, because you also asked for help. If you're safe now, answer again."
+    )
+  }
+
   entry.give_answer(Answer { condition, at: tx.now }, can_call: entry.calling is :yes)
   db.roll.put(id, entry)
   db.log(edit tx, id, Event { at: tx.now, by: entry.name, what: :answered(condition) })

@@ -1,4 +1,5 @@
 // A drill for scenes to start from.
+import calls { ExportCall }
 import server/scenarios { TestClient, anonymous }
 import ../share/status { Condition, Outcome }
 import ./account { joined_at, signed_in }
@@ -46,7 +47,12 @@ pub fn Drill.start(self) -> Drill { Drill { ..self, id: start_drill(@planner) } 
 pub fn Drill.id_of(self, name: Str) -> Text { record_for(@planner, name).id }
 
 pub fn Drill.answer(self, employee: TestClient, condition: Condition) {
-  employee.send(Server.check_in.answer(@id, condition))
+  employee.send(@answering(employee, condition))
+}
+
+// The call that their page would make, if it was up to date.
+pub fn Drill.answering(self, employee: TestClient, condition: Condition) -> ExportCall<()> {
+  Server.check_in.answer(@id, condition, check_in.standing_of(employee).times_asked)
 }
 
 pub fn Drill.volunteer(self, employee: TestClient) {

@@ -24,6 +24,7 @@ pub data Entry {
   is_help_coming: Bool = false,
   was_waiting_since: Moment? = none,  // `waiting_since`, before the latest answer or report
   calls_for_help: Int = 0,  // how many answers and reports have said so, even if they've since gone
+  own_calls_for_help: Int = 0,  // how many of those were answers. Read it by `times_asked`.
 }
 
 pub fn Entry.status(self) -> Status {
@@ -109,6 +110,12 @@ pub fn Entry.is_urgent(self) -> Bool {
   @status() is :needs_help or @is_in_doubt()
 }
 
+// How often they've answered "I need help". One that stands may be from a release that didn't
+// count.
+pub fn Entry.times_asked(self) -> Int {
+  max(@own_calls_for_help, if @answer?.condition == :needs_help { 1 } else { 0 })
+}
+
 // When they came onto the planner's list for help, if they're on it.
 pub fn Entry.waiting_since(self) -> Moment? {
   claim (result is not none) == @is_urgent()
@@ -129,7 +136,9 @@ pub fn Entry.give_answer(edit self, answer: Answer, can_call: Bool) {
   claim @is_available_caller() == (can_call and answer.condition is not :needs_help)
   claim @waits_in_turn(old self, answer.at)
 
-  if answer.condition is :needs_help { @calls_for_help += 1 }
+  new_calls = if answer.condition is :needs_help { 1 } else { 0 }
+  @calls_for_help += new_calls
+  @own_calls_for_help = @times_asked() + new_calls
   @was_waiting_since = @waiting_since()
   @answer = answer
   @reports.clear()

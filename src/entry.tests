@@ -66,3 +66,13 @@ test "a later call for help puts a safe answer in doubt, until someone checks" {
 
   expect not entry.is_in_doubt()
 }
+
+test "a call for help that an earlier release saved counts as one, and the count goes on from it" {
+  asking = Answer { condition: :needs_help, at: Moment.epoch() }
+  var entry = Entry { name: "Di", branch_id: "petone", answer: asking }
+  expect entry.times_asked() == 1
+  entry.give_answer(Answer { ..asking, condition: :can_work }, false)
+  expect entry.times_asked() == 1
+  entry.give_answer(asking, false)
+  expect entry.times_asked() == 2
+}

@@ -51,6 +51,23 @@ test "a call for help outlasts a “safe” from a tab that was closed five minu
   })
 }
 
+test "asking again stops a “safe” too, and the page that was changing the answer shows why" {
+  play(() => {
+    drill = Bank().drill
+    drill.answer(drill.ann, each(:can_work, :needs_help))
+    tab = drill.ann.open_tab("/check-in")
+    tab.click("Change my answer")
+    tab.set_network(:late_request(5s))
+    tab.click(cannot_work)
+    drill.answer(drill.ann, :needs_help)
+    wait(1m)
+    expect drill.person("ann").status is :needs_help and tab.has_text(css("body"), not_saved)
+    expect tab.is_visible("You've asked for help. Saying that you're safe takes that back.")
+    tab.click(cannot_work)
+    expect drill.person("ann").status is :cannot_work
+  })
+}
+
 test "a late call for help is saved, though they've since said that they're safe" {
   play(() => {
     drill = Bank().drill

@@ -35,13 +35,22 @@ pub fn answer_is_hidden(
   offer: Calling,
   is_help_coming: Bool,
   calls_for_help: Int,
+  own_calls_for_help: Int,
 ) -> ProofOnly<Bool> {
   claim succeeds and result
 
   entry = db.roll.get(id) else return proof_only(true)
   if entry.answer is none or db.employee_of(user.id) == id { return proof_only(true) }
   before = replies(user, db)
-  db.roll.put(id, Entry { ..entry, answer, calling: offer, is_help_coming, calls_for_help })
+  db.roll.put(id, Entry {
+    ..entry,
+    answer,
+    calling: offer,
+    is_help_coming,
+    calls_for_help,
+    own_calls_for_help,
+  })
+
   after = replies(user, db)
   proof_only(identical(before, after))
 }

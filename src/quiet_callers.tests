@@ -390,8 +390,9 @@ fn Model.pass_five_minutes(edit self, drill: Drill) {
 }
 
 fn is_saved(drill: Drill, who: Volunteer, action: Action) -> Bool {
+  caller = [drill.ann, drill.bo, drill.cy][Int(who)]
   call = match action {
-    :answer(condition) => Server.check_in.answer(drill.id, condition)
+    :answer(condition) => drill.answering(caller, condition)
     :set_can_call(can_call) => Server.check_in.set_can_call(drill.id, can_call)
     :note(is_blank) => Server.check_in.send_note(drill.id, if is_blank { "" } else { "Hello" })
     :open(colleague) => Server.calling.open(drill.id, drill.id_of(colleague.name))
@@ -400,7 +401,7 @@ fn is_saved(drill: Drill, who: Volunteer, action: Action) -> Bool {
     :take_back(colleague) => Server.calling.take_back(drill.id, drill.id_of(colleague.name))
   }
 
-  [drill.ann, drill.bo, drill.cy][Int(who)].send(call) catch refusal {
+  caller.send(call) catch refusal {
     expect refusal.kind is :invalid | :forbidden
     return false
   }

@@ -58,6 +58,16 @@ test "a call for help outlasts a colleague's and a planner's “safe” that rac
   })
 }
 
+test "a call for help outlasts the person's own “safe” that races with it" {
+  play(() => {
+    drill = Drill()
+    answers = [drill.answering(drill.bo, :needs_help), drill.answering(drill.bo, :can_work)]
+    replies = at_once(2, i => drill.bo.post_call(answers[i]))
+    expect replies[0].status() == 200 and drill.person("bo").status is :needs_help
+    expect replies[1].status() == 200 or replies[1].contains("you also asked for help")
+  })
+}
+
 test "a call for help outlasts a record for several that races with it, which is all or nothing" {
   play(() => {
     drill = Drill()

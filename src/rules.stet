@@ -212,6 +212,18 @@ pub State is saved_state.Stored {
     kept_count = tx.keeps_rule("each call for help is counted", help_is_counted)
     proved require kept_count
 
+    // So a page that has this count as it is knows of their latest "I need help".
+    asking_is_counted = roll.all_changes(before.roll, (_, old_entry, new_entry) => {
+      entry = new_entry else return true
+      earlier = old_entry else blank(entry)
+      has_asked = entry.answer != earlier.answer and entry.answer?.condition == :needs_help
+      entry.times_asked() > earlier.times_asked()
+        or (entry.times_asked() == earlier.times_asked() and not has_asked)
+    })
+
+    kept_asking = tx.keeps_rule("each answer that asks for help is counted", asking_is_counted)
+    proved require kept_asking
+
     // ## Who phones whom
     tries_stay = roll.all_changes(before.roll, (_, old_entry, entry) => {
       (earlier, tried_by) = (old_entry?.tried_by else [], entry?.tried_by else [])

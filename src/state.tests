@@ -494,6 +494,22 @@ test "each call for help is counted" {
   expect broken_rule(each("bo", "pat"), db => set_count(edit db, "bo", 0)) == rule
 }
 
+test "each answer that asks for help is counted" {
+  rule = "each answer that asks for help is counted"
+  expect broken_rule("bo", db => answer(edit db, "bo", each(:needs_help, :can_work))) == ""
+  expect broken_rule("bo", db => {
+    answer(edit db, "bo", :can_work)
+    _ = db.roll.update("bo", entry => { entry.own_calls_for_help = 0 })
+  }) == rule
+
+  asking_again = Answer { condition: :needs_help, at: now + 1s }
+  expect broken_rule("bo", db => {
+    _ = db.roll.update("bo", entry => { entry.answer = asking_again })
+    set_count(edit db, "bo", 2)
+    add_line(edit db, "bo")
+  }) == rule
+}
+
 fn set_count(edit db: State, id: Str, count: Int) {
   _ = db.roll.update(id, entry => { entry.calls_for_help = count })
 }

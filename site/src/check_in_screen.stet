@@ -88,6 +88,11 @@ view Announcement(roll_call: RollCall) {
 
 view Question(standing: Standing, on.done) {
   <h1>"Are you safe?"</h1>
+
+  // They may have asked on another device since they pressed Change.
+  if standing.answer == :needs_help {
+    <p class="alert warning">"You've asked for help. Saying that you're safe takes that back."</p>
+  }
   if standing.answer is none and standing.reported is some(reported) {
     <p class="muted">
       "A colleague has put you down as “{reported.status().label}”. Your own answer will replace that."
@@ -98,7 +103,7 @@ view Question(standing: Standing, on.done) {
       <button
         class="plain answer is-{condition.name}"
         on.click={
-          await Server.check_in.answer(standing.roll_call.id, condition)
+          await Server.check_in.answer(standing.roll_call.id, condition, standing.times_asked)
           await on.done()
         }
       >
