@@ -210,6 +210,92 @@ test "each row is added, skipped or refused as a plain model says" (by_hand: Peo
   })
 }
 
+// ## Ditto marks and new branches
+// Each row is written with a bar between its cells.
+pub fn paste_rows(planner: TestClient, rows: [Text]) -> Summary {
+  text = "Name|Branch|Needed to open|Phone|Email\n{rows.join("\n")}"
+  planner.send(Server.staff_import.paste(text.replace("|", "\t")))
+}
+
+// Each branch's name, how many it needs and how many it has.
+pub fn branches_of(planner: TestClient) -> List<Text> {
+  listed = planner.send(Server.branches.list())
+  listed.map(it => "{it.details.name}|{it.details.needed}|{it.staff_count}")
+}
+
+fn contacts_of(planner: TestClient) -> List<Text> {
+  planner.send(Server.staff.list()).map(listed => {
+    Details { name, phone, email, .. } = listed.record.details
+    "{name}|{phone}|{email.map(it => "{it}") else ""}"
+  })
+}
+
+const ann_row = "Ann|Petone|2|021 555 0001|ann@example.com"
+
+const runs_on = "A cell is a ditto mark, or runs over more than one line. Write it out on one line."
+
+test "ditto marks refuse a paste, which adds everyone once they're gone" {
+  play(() => {
+    planner = signed_in("admin")
+    rows_with = [`Petone|"`, `"|2`, "Petone|"].map(cells => [
+      Text(ann_row),
+      "Bo|{cells}|021 555 0002|bo@example.com",
+      "Cy|{cells}|021 555 0003|cy@example.com",
+    ])
+
+    expect paste_rows(planner, rows_with[each(0, 1)]) fails e
+      and e.message == "Row 3: {runs_on} Nobody was added."
+    expect contacts_of(planner).is_empty() and branches_of(planner).is_empty()
+
+    expect paste_rows(planner, rows_with[2]) == Summary { added: 3 }
+    expect contacts_of(planner) == [
+      "Ann|021 555 0001|ann@example.com",
+      "Bo|021 555 0002|bo@example.com",
+      "Cy|021 555 0003|cy@example.com",
+    ]
+  })
+}
+
+test "two ditto marks in one row don't swallow the address between them" {
+  play(() => {
+    planner = signed_in("admin")
+    _ = branches.add_branch(planner, "Petone", 2)
+    headings = "Name,Branch,Phone,Needed to open,Email,Other phone"
+    row = `Bo,Petone,021 555 0002,",bo@example.com,"`
+    expect planner.send(Server.staff_import.paste("{headings}\n{row}")) fails e
+      and e.message == "Row 2: {runs_on} Nobody was added."
+  })
+}
+
+test "rows that disagree on how many a new branch needs are refused" {
+  play(() => {
+    planner = signed_in("admin")
+    other = each("12", "twelve")
+    rows: List<Text> = ["Ann|Petone|1|021 555 0001", "Bo|petone|{other}|021 555 0002"]
+    expect paste_rows(planner, rows) fails e
+      and e.message
+        == "Row 3: Petone has both 1 and {other} under “Needed to open”. Nobody was added."
+    expect contacts_of(planner).is_empty() and branches_of(planner).is_empty()
+
+    expect paste_rows(planner, [ann_row, "Bo|Petone|2|021 555 0002"]) == Summary { added: 2 }
+    expect paste_rows(planner, rows) == Summary { already_listed: 2 }
+    expect branches_of(planner) == ["Petone|2|2"]
+  })
+}
+
+test "a skipped row adds no branch, but gives its number to one that a later row adds" {
+  play(() => {
+    planner = signed_in("admin")
+    _ = paste_rows(planner, [ann_row])
+    moved = ann_row.replace("Petone", "Petone Central")
+    expect paste_rows(planner, [moved]) == Summary { already_listed: 1 }
+    expect branches_of(planner) == ["Petone|2|1"]
+
+    _ = paste_rows(planner, [moved, "Bo|Petone Central||021 555 0002"])
+    expect branches_of(planner) == ["Petone|2|1", "Petone Central|2|1"]
+  })
+}
+
 // ## Cells
 table Heading | text: Str {
   phone       | "Phone"
