@@ -332,3 +332,92 @@ test "every cell is read under its own heading and row, or else the paste is ref
     expect read_rows(text) fails _
   }
 }
+
+// `read` is none for a cell that can't be taken as it's written.
+table Cell      | written: Str | read: Str? {
+  plain         | "a"          | some("a")
+  blank         | ""           | some("")
+  quoted        | `"a, ""b"""` | some(`a, "b"`)
+  ditto         | `"`          | none
+  two_lines     | "\"a\nb\""   | none
+  with_return   | "\"a\rb\""   | none
+  ends_in_break | "\"a\r\n\""  | none
+}
+
+type Cells = List<Cell> where it.size <= 4
+
+test "each line is read as a row of its own, or else the first that can't be is named" (
+  lines: List<Cells>,
+  has_tabs: Bool,
+  has_returns: Bool,
+) {
+  (separator, ending) = (if has_tabs { "\t" } else { "," }, if has_returns { "\r\n" } else { "\n" })
+  headings: [Str] = ["name", "branch", "phone", "email"]
+  written =
+    [headings.join(separator)] + lines.map(line => line.map(it => it.written).join(separator))
+  text = written.join(ending)
+  if lines.find_where(line => line.any(it => it.read is none)) is some(i) {
+    // A ditto mark and a later quote on its own line are refused as a table that can't be read.
+    expect read_rows(text) fails e
+      and (e.message == "Row {i + 2}: {runs_on} Nobody was added."
+        or (has_quote_after_ditto(lines[i]) and e.message.contains("on line {i + 2} ")))
+    return
+  }
+
+  rows = read_rows(text)
+  expect rows.size == lines.count(line => line.any(it => it is not :blank))
+  for row in rows {
+    for column, heading in headings {
+      expect row.cell(heading) == (lines[row.number - 2].get(column) else Cell.blank).read
+    }
+  }
+}
+
+fn has_quote_after_ditto(line: [Cell]) -> Bool {
+  at = line.find(:ditto) else return false
+  line[at + 1..].any(it => it is not :plain | :blank | :ditto)
+}
+
+// ## Branches
+// Petone is there already, needs 3, and has person 0.
+type Place = petone | aro | karori
+data Posting { person: Person, place: Place, needs_twelve: Bool? }
+type Person = Int where 0 <= it <= 3
+type Postings = List<Posting> where it.size <= 6
+
+fn Posting.needed(self) -> Text {
+  @needs_twelve.map(it => if it { "12" } else { "1" }) else ""
+}
+
+test "a paste adds just the branches that gain someone, with the one number that their rows give" (
+  rows: Postings,
+) {
+  set_time_limit(10m)
+  play(() => {
+    planner = signed_in("admin")
+    _ = paste_rows(planner, ["P0|petone|3|021 555 0000"])
+    written = rows.map(it => "P{it.person}|{it.place.name}|{it.needed()}|021 555 0000")
+    var added = List<Posting>()
+    for row in rows {
+      if row.person != 0 and added.all(it => it.person != row.person) { added.push(row) }
+    }
+
+    var expected = List<Text>()
+    for place in [Place.aro, :karori] {
+      numbers = rows.filter(it => it.place == place).map(it => it.needed())
+      if numbers.first() == "" or numbers.any(it => it != "" and it != numbers[0]) {
+        expect paste_rows(planner, written) fails e and e.message.contains("“Needed to open”")
+        expect branches_of(planner) == ["petone|3|1"]
+        return
+      }
+
+      size = added.count(it => it.place == place)
+      if size > 0 { expected.push("{place.name}|{numbers[0]}|{size}") }
+    }
+
+    expect paste_rows(planner, written)
+      == Summary { added: added.size, already_listed: rows.size - added.size }
+    expect branches_of(planner)
+      == expected + ["petone|3|{1 + added.count(it => it.place is :petone)}"]
+  })
+}
