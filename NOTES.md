@@ -39,6 +39,7 @@ The roll call:
 15. Once a record for several is saved, nobody who was ticked is missing or on a caller's list.
 16. A record for several changes nothing that's known of anyone who wasn't ticked.
 17. Nobody comes off the list for help by a "safe" that they pressed before they last asked for help.
+18. Every row of an accepted paste is added with its own details, or counted as already listed.
 
 ## Other rules
 - A roll call **covers** the whole bank, or the branches that the planner ticks, who is told how many people that
@@ -132,6 +133,12 @@ The roll call:
   until the roll call ends, and is then dropped.
 - A paste adds everyone or nobody. It refuses a column that it doesn't know, a heading that's there twice and
   a cell with no heading. It never changes an existing branch.
+- A paste never guesses what a ditto mark means. It refuses a cell that runs over more than one line, and names the row
+  where that starts. It also refuses a quoted cell that begins and ends with the separator, since that's how two ditto
+  marks in one row are read (rule 18).
+- A new branch's first row gives its number under "Needed to open". A later row may repeat that or leave it blank, and
+  anything else refuses the paste, with the branch and both values named. Skipped rows count for this, but the branch is
+  added only if someone is added there.
 - A paste skips a row that has a listed person's name and address. Any other row is compared with each listed
   person and earlier row, even a skipped one, that has its name and phone number. If any has a different
   address, the paste is refused, and that person has to be added or edited by hand. Otherwise the row is

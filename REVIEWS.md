@@ -11,18 +11,6 @@ to override someone's own answer with a report, or to read a colleague's data.
 ### Bugs, worst first
 Each was seen in the program as committed. The names are those of `Bank` in src/branch_call.tests.
 
-**2. A paste with ditto marks drops one person, and gives their phone and address to another.**
-- Input, with a tab between the cells:
-
-      Name  Branch  Needed to open  Phone         Email
-      Ann   Petone  2               021 555 0001  ann@example.com
-      Bo    Petone  "               021 555 0002  bo@example.com
-      Cy    Petone  "               021 555 0003  cy@example.com
-
-- Right: all three are added, or the paste is refused. NOTES.md says that a paste adds everyone or nobody.
-- Seen: "Added 2 people." Cy isn't listed, so no roll call would miss Cy. Bo is listed with 021 555 0003 and
-  cy@example.com, and Cy, on joining, is signed in as Bo.
-
 **3. Taking back a planner's "safe" loses a standing call for help's note, and its place in the list.**
 - Input: Fay and Bo have both been given Ann. Fay reports that she needs help, with the note "Trapped at 12 Jackson
   St". Two minutes later Cy asks for help, and two minutes after that Bo reports that Ann needs help, with no note.
@@ -125,7 +113,3 @@ The documents allow each of these, or don't say. I tried them, and each could hu
   wrong "safe". They can only send a note.
 - **A paste doesn't know `021 555 0009` and `+64 21 555 0009` for one number.** Someone with no address is then listed
   twice, and so could count twice toward opening.
-- **A skipped row still adds its branch.** A paste that said "Added 0 people" added an empty "Petone Central", from
-  the row of someone who stayed listed at Petone.
-- **A pasted branch takes the first of its rows' numbers under "Needed to open".** Rows that said 1 and 12 gave a
-  branch that opens with one person, and no warning.

@@ -15,7 +15,7 @@ export mutation paste(planner: Staff, edit db: State, edit tx: Tx, rows: Text) -
   var known = Known {}
   for details in staff.all_details(db, planner) { known.add(details, is_listed: true) }
 
-  var summary = Summary {}
+  var summary = Summary {}, new_branches = Map<Text, Branch>()
   for row in read_rows(rows) {
     invariant every id: Text {
       if (old db.branches).has(id) { db.branches.has(id) }
@@ -25,7 +25,7 @@ export mutation paste(planner: Staff, edit db: State, edit tx: Tx, rows: Text) -
     invariant db.keeps_listed_accounts(old db)
     invariant db.only_adds_blanks(old db)
 
-    details = row.details(branch_for(edit db, edit tx, row))
+    details = row.details(branch_for(edit db, edit tx, edit new_branches, row))
     likeness = known.compare(details)
     if likeness is :namesake {
       fail row.refusal(
@@ -44,6 +44,11 @@ export mutation paste(planner: Staff, edit db: State, edit tx: Tx, rows: Text) -
     }
 
     summary.added += 1
+  }
+
+  // A branch may be named only by rows that were skipped.
+  for id, _ in new_branches {
+    if db.staff.count_by(it => it.branch, id) == 0 { db.branches.remove(id) }
   }
 
   db.share_calls(tx.now)
@@ -78,14 +83,23 @@ fn Known.add(edit self, details: Details, is_listed: Bool) {
 }
 
 // Returns the id of the row's branch, which is added if the row says how many it needs.
-fn branch_for(edit db: State, edit tx: Tx, row: Row) -> Text {
+// `new_branches` has those that earlier rows have added, by id.
+fn branch_for(edit db: State, edit tx: Tx, edit new_branches: Map<Text, Branch>, row: Row) -> Text {
   name = Name.of(row.cell("branch")) else fail row.refusal("Give a branch of up to 100 characters.")
-  if db.branch_named(name) is some(id) { return id }
+  typed = row.cell("needed to open")
+  if db.branch_named(name) is some(id) {
+    if new_branches.get(id) is some(added) and typed != "" and typed.to_int() != added.needed {
+      fail row.refusal("{added.name} has both {added.needed} and {typed} under “Needed to open”.")
+    }
 
-  needed = Headcount.of(row.cell("needed to open").to_int() else 0)
+    return id
+  }
+
+  needed = Headcount.of(typed.to_int() else 0)
     else fail row.refusal("{name} is a new branch, so give its number under “Needed to open”.")
   id = tx.new_id()
   db.branches.insert(id, Branch { name, needed })
+  new_branches[id] = Branch { name, needed }
   id
 }
 
@@ -93,10 +107,7 @@ fn branch_for(edit db: State, edit tx: Tx, row: Row) -> Text {
 data Row { number: Int, cells: Map<Text, Text> }
 
 fn read_rows(text: Str) -> List<Row> {
-  lines = numbered_lines(text) catch problem {
-    fail calls.invalid("That can't be read as a table: {problem}", field: "rows")
-  }
-
+  lines = numbered_lines(text)
   headings = (lines.first()?.1 else []).map(heading => unicode.trim(heading).lower_ascii())
   check_headings(headings)
 
@@ -117,10 +128,37 @@ fn read_rows(text: Str) -> List<Row> {
   rows
 }
 
+// A ditto mark opens a quoted cell, which takes in everything up to the next quote.
 fn numbered_lines(text: Str) -> List<(Int, List<Text>)> {
-  var reader = csv.reader(text, csv.guess_separator(text)), lines = List<(Int, List<Text>)>()
-  while reader.next() { lines.push((reader.row_number, reader.row)) }
-  lines
+  // A stray quote can spoil the guess, so it's made from the headings without theirs.
+  headings = text.lines().first_where(line => not line.is_blank()) else ""
+  separator = csv.guess_separator(headings.replace("\"", ""))
+  var reader = csv.reader(text, separator), lines = List<(Int, List<Text>)>()
+  loop {
+    has_row = reader.next() catch problem {
+      if problem.kind is :unclosed_quote or problem.line > reader.line {
+        fail refusal_of_row(reader.row_number, write_it_out)
+      }
+
+      fail calls.invalid("That can't be read as a table: {problem}", field: "rows")
+    }
+
+    if not has_row { return lines }
+    if reader.row.any(cell => is_run_together(cell, separator)) {
+      fail refusal_of_row(reader.row_number, write_it_out)
+    }
+
+    lines.push((reader.row_number, reader.row))
+  }
+}
+
+const write_it_out =
+  "A cell is a ditto mark, or runs over more than one line. Write it out on one line."
+
+// What's between two ditto marks on one line begins and ends with the separator.
+fn is_run_together(cell: Str, separator: csv.Separator) -> Bool {
+  marks = cell.bytes.filter(c => c != ' ')
+  cell.has('\n') or cell.has('\r') or (marks.first() == separator and marks.last() == separator)
 }
 
 // An unknown column is refused, since to skip "E-mail" would leave everyone unable to sign in.
@@ -149,8 +187,10 @@ fn check_headings(headings: [Text]) {
 
 fn Row.cell(self, heading: Str) -> Text { @cells.get(heading) else "" }
 
-fn Row.refusal(self, reason: Str) -> calls.CallError {
-  calls.invalid("Row {@number}: {reason} Nobody was added.", field: "rows")
+fn Row.refusal(self, reason: Str) -> calls.CallError { refusal_of_row(@number, reason) }
+
+fn refusal_of_row(number: Int, reason: Str) -> calls.CallError {
+  calls.invalid("Row {number}: {reason} Nobody was added.", field: "rows")
 }
 
 fn Row.details(self, branch_id: Str) -> Details {

@@ -373,6 +373,14 @@ test "each line is read as a row of its own, or else the first that can't be is 
   }
 }
 
+test "each separator is found, and a heading that runs over two lines is named as a row" {
+  separator = each(",", ";", "\t", "|")
+  text = "\n\"Name\"/Branch/Phone\n\"Lee, Ann\"/Petone/555 0101".replace("/", separator)
+  expect read_rows(text).map(row => row.cell("name")) == ["Lee, Ann"]
+  expect read_rows(text.replace("Phone", "\"Other\nphone\"")) fails e
+    and e.message == "Row 2: {runs_on} Nobody was added."
+}
+
 fn has_quote_after_ditto(line: [Cell]) -> Bool {
   at = line.find(:ditto) else return false
   line[at + 1..].any(it => it is not :plain | :blank | :ditto)
