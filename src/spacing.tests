@@ -2,13 +2,16 @@
 import calls { Edit }
 import test_tabs { css }
 import server/scenarios { checkpoint }
+import ../share/phone
 import ./account { signed_in }
 import ./branches { Details, add_branch }
 import ./coverage { tick }
 import ./main { play }
 import ./staff_import { branches_of, paste_rows }
 import ./staff_mail { mail_counts }
+import ./state { Name }
 import ./board
+import ./roll_calls
 
 with scenarios
 
@@ -47,4 +50,66 @@ test "a name that differs only by its spaces is taken, for a new branch or a ren
     expect planner.send(Server.branches.update(other, renaming)) fails e
       and e.message == name_is_taken
   })
+}
+
+// ## Any run of spaces
+table Space | text: Str {
+  plain     | " "
+  no_break  | "\u{a0}"
+  narrow    | "\u{202f}"
+  figure    | "\u{2007}"
+}
+
+type Gap = List<Space> where 1 <= it.size <= 3
+
+fn with_gaps(text: Str, gap: Gap) -> Name {
+  Name.of(text.replace(" ", gap.map(it => it.text).join(""))) else panic("it's short")
+}
+
+test "however a name is spaced, it's one branch, which each search finds" (
+  first: Gap,
+  second: Gap,
+  typed: Gap,
+  is_pasted: Bool,
+) with test_tabs {
+  set_time_limit(10m)
+  play(() => {
+    planner = signed_in("admin")
+    (name, twin) = (with_gaps("Te Aro North", first), with_gaps(" te aro north ", second))
+    if is_pasted {
+      _ = paste_rows(planner, ["Ann|{name}|2|555 0001"])
+    } else {
+      _ = add_branch(planner, name, 2)
+    }
+
+    // Without its spaces, it's another name.
+    other = Details { name: "TeAro North", needed: 1 }
+    other_id = planner.send(Server.branches.add(other))
+    _ = paste_rows(planner, [
+      "Ann|{twin}||555 0001",
+      "Bo|{twin}||555 0002",
+      "Cy|{other.name}||555 0003",
+    ])
+    expect add_branch(planner, twin, 1) fails e and e.message == name_is_taken
+    renaming = Edit.of(other, Details { ..other, name: twin })
+    expect planner.send(Server.branches.update(other_id, renaming)) fails e
+      and e.message == name_is_taken
+    expect branches_of(planner).sorted() == ["Te Aro North|2|2", "TeAro North|1|1"]
+
+    _ = planner.send(Server.roll_calls.start(:drill, "", :ticked([other_id])))
+    tab = planner.open_tab("/board")
+    tab.click("Add branches")
+    tab.type("Find a branch", with_gaps("Te Aro N ", typed))
+    expect tab.texts(css(".choice-name")) == ["Te Aro North"]
+    tab.click("Cancel")
+    tab.click("Bring in a person")
+    tab.type("Find a person", with_gaps("Te Aro N ", typed))
+    expect tab.count(css("[role=option]")) == 2
+  })
+}
+
+test "a phone number is as good with one kind of space as with another" (space: Space, text: Text) {
+  for number in [text, " +64 21 555 0003", "0 0 6 4 2 1 5 5 5 0 0 0 3", "555 0134 x12", "1 1 1"] {
+    expect phone.is_phone(number.replace(" ", space.text)) == phone.is_phone(number)
+  }
 }
