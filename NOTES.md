@@ -112,7 +112,11 @@ The roll call:
 - A new name keeps the account, if the address stays, since it may be a correction or a marriage.
 - Someone whose account is disabled, or who hasn't accepted their invitation, shows as not joined and counts
   under "Would have to be phoned". They get the alarm, but not the mail that asks people to join.
-- A branch that has staff can't be deleted, and no two branches share a name.
+- A branch that has staff can't be deleted, and no branch can be given another's name.
+- In a branch's name, and in a search for it, any run of spaces counts as one, no-break ones too, and it's saved as one.
+  Look-alikes that an earlier release saved keep their names and people, and their numbers can still be changed. A
+  search finds both, and a paste that names them is refused until one is renamed or deleted.
+- A phone number may have a no-break space wherever it may have a plain one.
 - A planner can end a roll call while people are missing or need help, after being told how many.
   It's refused if, since they looked, who needs help has changed, or anyone has asked for help or been
   reported as needing it. That holds even if they were already on the list, or have since said they're safe.

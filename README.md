@@ -80,6 +80,7 @@ A query or a mutation that's added later needs its own claims. A test notices a 
 
 ### Only checked as each change is saved
 - Only a planner sets up someone else's account.
+- No branch is given a name that differs from another's only by capitals or spaces.
 - When someone is given an address, no account is left at it, unless it's that of a planner who isn't disabled.
 
 ### Only tested
@@ -87,7 +88,7 @@ A query or a mutation that's added later needs its own claims. A test notices a 
 - That calls move on after a quiet 15 minutes, even if those ran out while the server was down. Who goes quiet is also compared with a model, on generated drills.
 - People acting at once. Ten races are each simulated about 80 to 180 times, which is a sample of their orders. Five changes that bear on each other are also sent in all 120 orders.
 - Screens that are out of date, lost replies, crashes and restarts.
-- Joining, mail and pasting. Generated cases check who is in a roll call and is mailed, whose account is whose, who counts as joined, how pasted cells are read, which rows are skipped or refused, which branches a paste adds, and when ending is refused.
+- Joining, mail and pasting. Generated cases check who is in a roll call and is mailed, whose account is whose, who counts as joined, how pasted cells are read, which rows are skipped or refused, which branches a paste adds, names with stray spaces, and when ending is refused.
 - A roll call of 3,000 people and 60 callers on the built server, and one of four branches that's widened to all 100, whose people are then all recorded at once (test/large_bank.py).
 
 ### Tried by hand

@@ -62,21 +62,6 @@ These all held:
 ### Bugs, worst first
 Each was seen on the built server, and on its page in Chromium.
 
-**1. A stray space makes a second branch of the same name, whose people are left out of that branch's roll call.**
-- Input: this paste, with a tab between the cells, and two spaces inside Cy's branch. The planner then starts an
-  earthquake roll call of some branches, types "Lower Hutt", and ticks what's found.
-
-      Name  Branch       Needed to open  Phone         Email
-      Ann   Lower Hutt   2               021 555 0001  ann@example.com
-      Bo    Lower Hutt   2               021 555 0002  bo@example.com
-      Cy    Lower  Hutt  2               021 555 0003  cy@example.com
-
-- Right: one branch of three, or the paste is refused. NOTES.md says that no two branches share a name, and that
-  everyone at a covered branch is in the roll call.
-- Seen: "Added 3 people", and the Branches screen has two rows that both read "Lower Hutt". The search finds only the
-  branch of two. The board says "Covered: Lower Hutt" and "0 of 2 accounted for". Cy isn't missing, gets no alarm and
-  is nobody's to phone. A no-break space also makes a second branch, though the search finds that one.
-
 **2. A roll call ends with hundreds missing, on a question that warns of none.**
 - Input: a roll call of one branch of 30, who are all safe. A planner presses "End roll call". While the question is
   open, another planner adds ten branches, which have 300 people. Four seconds later, the first presses "End it".

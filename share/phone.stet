@@ -10,7 +10,9 @@ pub data Phones { main: Phone, other: Phone? = none }
 pub Phones is Json
 
 // No country's numbers have more than 15 digits.
-pub fn is_phone(text: Str) -> Bool {
+pub fn is_phone(typed: Str) -> Bool {
+  // Unicode has three no-break spaces.
+  text = typed.replace("\u{a0}", " ").replace("\u{2007}", " ").replace("\u{202f}", " ")
   number = text.trim().strip_prefix("+") else text.trim()
   text.size <= 30
     and 5 <= number.bytes.count(c => c.is_digit()) <= 15

@@ -1,9 +1,9 @@
 // The bank's branches, and how many people each needs to open.
 import calls { Edit, Seen }
 import fields
-import unicode
 import extra/text_order
 import server/backend { Staff, Tx }
+import ../share/spacing
 import ./state { Branch, Headcount, Name, State }
 
 pub data Details { name: Name, needed: Headcount }
@@ -52,11 +52,19 @@ export mutation delete(_: Staff, edit db: State, seen: Seen<ListedBranch>) {
 
 // Returns the details as they were saved.
 fn save(edit db: State, id: Str, details: Details) -> Details {
-  name = Name.of(unicode.trim(details.name)) else fail calls.invalid("Enter a name.", field: "name")
-  if db.branch_named(name) is some(other_id) and other_id != id {
+  // A look-alike that an earlier release saved can still have its number changed.
+  is_same_name = db.branches.get(id)?.name == details.name
+  name = if is_same_name { details.name } else { new_name(db, id, details.name) }
+  db.branches.put(id, Branch { name, needed: details.needed })
+  Details { ..details, name }
+}
+
+fn new_name(db: State, id: Str, typed: Str) -> Name {
+  name =
+    Name.of(spacing.single_spaced(typed)) else fail calls.invalid("Enter a name.", field: "name")
+  if db.branches_named(name).any(other_id => other_id != id) {
     fail calls.invalid("There's already a branch with that name.", field: "name")
   }
 
-  db.branches.put(id, Branch { name, needed: details.needed })
-  Details { ..details, name }
+  name
 }

@@ -43,6 +43,23 @@ test "no two branches share a name, however it's typed" {
   })
 }
 
+// As an earlier release could leave them.
+pub fn with_look_alikes() -> State {
+  var db = State {}
+  db.branches.put("hutt", Branch { name: "Lower Hutt", needed: 2 })
+  db.branches.put("twin", Branch { name: "Lower  Hutt", needed: 2 })
+  db
+}
+
+test "a look-alike that's already saved can get a new number, or a name of its own" {
+  var db = with_look_alikes()
+  renumbered = Details { name: "Lower  Hutt", needed: 5 }
+  expect save(edit db, "twin", renumbered) == renumbered
+  expect save(edit db, "twin", Details { name: "Lower Hutt", needed: 5 }) fails e
+    and e.message == "There's already a branch with that name."
+  expect save(edit db, "twin", Details { name: "Upper  Hutt", needed: 5 }).name == "Upper Hutt"
+}
+
 test "a screen that's out of date can't overwrite or delete a branch" {
   play(() => {
     planner = signed_in("admin")

@@ -32,6 +32,13 @@ pub State is saved_state.Stored {
     kept_list = tx.keeps_rule("only a planner changes the branches or the staff", list_is_planners)
     proved require kept_list
 
+    names_are_free = branches.all_changes(before.branches, (_, old_branch, branch) => {
+      name = branch?.name else return true
+      old_branch?.name == name or after.branches_named(name).size == 1
+    })
+
+    tx.guard_rule("no branch is given another's name", names_are_free)
+
     // Whoever has an account at someone's address is taken for them.
     no_account_passes = staff.all_changes(before.staff, (_, old_employee, employee) => {
       address = employee?.email else return true

@@ -1,12 +1,13 @@
 // Branch names and phone numbers that are written with odd spaces.
 import calls { Edit }
 import test_tabs { css }
-import server/scenarios { checkpoint }
+import server/scenarios { checkpoint, wait }
 import ../share/phone
 import ./account { signed_in }
 import ./branches { Details, add_branch }
 import ./coverage { tick }
 import ./main { play }
+import ./staff { record_for }
 import ./staff_import { branches_of, paste_rows }
 import ./staff_mail { mail_counts }
 import ./state { Name }
@@ -105,6 +106,22 @@ test "however a name is spaced, it's one branch, which each search finds" (
     tab.click("Bring in a person")
     tab.type("Find a person", with_gaps("Te Aro N ", typed))
     expect tab.count(css("[role=option]")) == 2
+  })
+}
+
+test "the staff table's search takes any space too, and so does a number that's typed in"
+    with test_tabs {
+  play(() => {
+    planner = signed_in("admin")
+    _ = paste_rows(planner, ["Ann|Lower Hutt|2|555 0001", "Bo|Petone|2|555 0002"])
+    tab = planner.open_tab("/staff")
+    tab.type(css("input[type=search]"), each("Lower  Hutt", "Lower\u{a0}Hutt"))
+    wait(1s)
+    expect tab.is_visible("Ann") and not tab.is_visible("Bo")
+    tab.click("Edit Ann")
+    tab.type("Phone number", "555\u{a0}0009")
+    tab.click("Save")
+    expect record_for(planner, "Ann").details.phone == "555\u{a0}0009"
   })
 }
 

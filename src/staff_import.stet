@@ -5,6 +5,7 @@ import email { Email }
 import unicode
 import server/backend { Staff, Tx }
 import ../share/phone { Phone }
+import ../share/spacing
 import ./staff { Details }
 import ./state { Branch, Headcount, Name, State }
 
@@ -85,9 +86,15 @@ fn Known.add(edit self, details: Details, is_listed: Bool) {
 // Returns the id of the row's branch, which is added if the row says how many it needs.
 // `new_branches` has those that earlier rows have added, by id.
 fn branch_for(edit db: State, edit tx: Tx, edit new_branches: Map<Text, Branch>, row: Row) -> Text {
-  name = Name.of(row.cell("branch")) else fail row.refusal("Give a branch of up to 100 characters.")
+  name = Name.of(spacing.single_spaced(row.cell("branch")))
+    else fail row.refusal("Give a branch of up to 100 characters.")
   typed = row.cell("needed to open")
-  if db.branch_named(name) is some(id) {
+  ids = db.branches_named(name)
+  if ids.size > 1 {
+    fail row.refusal("More than one branch is called {name}. Rename or delete one first.")
+  }
+
+  if ids.first() is some(id) {
     if new_branches.get(id) is some(added) and typed != "" and typed.to_int() != added.needed {
       fail row.refusal("{added.name} has both {added.needed} and {typed} under “Needed to open”.")
     }

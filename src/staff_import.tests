@@ -1,4 +1,5 @@
 import test_tabs { css }
+import server/saved_state
 import server/scenarios { TestClient }
 import ./account { signed_in }
 import ./branches
@@ -294,6 +295,24 @@ test "a skipped row adds no branch, but gives its number to one that a later row
     _ = paste_rows(planner, [moved, "Bo|Petone Central||021 555 0002"])
     expect branches_of(planner) == ["Petone|2|1", "Petone Central|2|1"]
   })
+}
+
+test "a row can't name look-alike branches, until one is renamed or deleted" {
+  var db = branches.with_look_alikes(), added = Map<Text, Branch>()
+  var tx = saved_state.fake_tx("pat", Moment.epoch(), 0)
+  name = each("Lower Hutt", "Lower  Hutt")
+  row = copy read_rows("Name,Branch,Phone\nAnn,{name},555 0001")[0]
+  expect branch_for(edit db, edit tx, edit added, row) fails e
+    and e.message
+      == "Row 2: More than one branch is called Lower Hutt. Rename or delete one first. Nobody was added."
+
+  if each(true, false) {
+    db.branches.put("hutt", Branch { name: "Upper Hutt", needed: 2 })
+  } else {
+    db.branches.remove("hutt")
+  }
+
+  expect branch_for(edit db, edit tx, edit added, row) == "twin"
 }
 
 // ## Cells

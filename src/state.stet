@@ -14,6 +14,7 @@ import server/store
 import ../share/coverage { Coverage }
 import ../share/occasion { Occasion }
 import ../share/phone { Phones }
+import ../share/spacing
 import ../share/status { Condition, Outcome }
 import ./entry { Entry, Report, Reporter }
 import ./fairness
@@ -33,9 +34,12 @@ pub data BranchIndexes { name: store.Index<Text> }
 
 pub BranchIndexes is store.Indexes<Text, Branch> {
   fn add_keys(edit self, _id: Text, branch: Branch) {
-    @name.add_unique(unicode.name_key(branch.name))
+    // This can't be unique, since an earlier release saved names that differ only by their spaces.
+    @name.add(branch_key(branch.name))
   }
 }
+
+fn branch_key(name: Str) -> Text { unicode.name_key(spacing.single_spaced(name)) }
 
 // Someone on the staff list, who may or may not have an account.
 pub data Employee { name: Name, branch_id: Text, email: Email? }
@@ -93,10 +97,10 @@ pub const store_options: saved_state.Options = saved_state.Options {
   },
 }
 
-// Returns the id of the branch that has this name, however it's capitalized or spaced.
-pub fn State.branch_named(self, name: Str) -> Text? {
-  (id, _) = try @branches.find(it => it.name, unicode.name_key(name))
-  id
+// Returns the ids of the branches that have this name, however it's capitalized or spaced. There's
+// only more than one if an earlier release saved them.
+pub fn State.branches_named(self, name: Str) -> List<Text> {
+  @branches.all_with_key(it => it.name, branch_key(name)).keys()
 }
 
 pub fn State.branch_name(self, id: Str) -> Text {

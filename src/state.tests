@@ -91,6 +91,20 @@ test "only a planner sets up someone else's account" {
     == "only a planner sets up someone else's account"
 }
 
+test "no branch is given another's name" {
+  var before = sample_state()
+  before.branches.put("hutt", Branch { name: "Lower Hutt", needed: 1 })
+  before.branches.put("twin", Branch { name: "Lower  Hutt", needed: 1 })
+  id = each("petone", "new")
+  expect broken_rule("pat", before: before, db => {
+    db.branches.put(id, Branch { name: "lower\u{a0}hutt", needed: 1 })
+  }) == "no branch is given another's name"
+
+  expect broken_rule("pat", before: before, db => {
+    db.branches.put("twin", Branch { name: each("Lower  Hutt", "Upper Hutt"), needed: 2 })
+  }) == ""
+}
+
 test "an account keeps its address" {
   renamed = Account { ..account("ann"), name: "Annie" }
   expect broken_rule("ann", db => db.accounts.put("ann", renamed)) == ""

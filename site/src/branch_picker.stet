@@ -1,12 +1,12 @@
 // Ticks a few branches among many, by typing part of each name.
 import icons { Icon }
-import text_search
 import widgets/combobox
+import ../../share/spacing
 import ../../src/branches { ListedBranch }
 
 pub view BranchPicker(choices: List<ListedBranch>, edit ticked: List<Text>) {
   var typed = ""
-  live found = choices.filter(branch => text_search.contains(branch.details.name, @typed.trim()))
+  live found = choices.filter(branch => spacing.is_found(branch.details.name, @typed))
   live chosen = choices.filter(branch => @ticked.has(branch.id))
 
   fn toggle(branch_id: Text) {

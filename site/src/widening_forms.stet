@@ -1,9 +1,9 @@
 // What a planner can do about the rest of the bank, in a roll call of only some branches.
 import icons { Icon }
-import text_search
 import widgets/combobox { Option }
 import widgets/dialog
 import widgets/toasts
+import ../../share/spacing
 import ../../src/board { Board }
 import ../../src/branches
 import ../../src/staff { ListedEmployee }
@@ -65,7 +65,7 @@ view BringIn(board: Board, on.close) {
   live listed = Server.staff.list()
   live already_in = Set.of(board.people.map(person => person.id))
   live outside = (@listed else []).filter(it => not @already_in.has(it.record.id)).map(option_for)
-  live found = @outside.filter(option => text_search.contains(option.label, @typed.trim()))
+  live found = @outside.filter(option => spacing.is_found(option.label, @typed))
 
   <dialog.Dialog aria-label="One more person" on.close={on.close()}>
     // allow(unchecked-edit): its field starts blank, and replaces nothing.
