@@ -7,7 +7,9 @@ import ./drill { Drill }
 import ./follow_up { case_of, record_as_planner }
 import ./main { play }
 import ./people { invited }
+import ./region { Region }
 import ./staff { record_for }
+import ./state { Name }
 import ./board
 import ./widening
 
@@ -76,4 +78,57 @@ test "a report that's taken back stops the end too, and good news doesn't" {
     tab.click("End it")
     expect not is_open(drill)
   })
+}
+
+// ## Any change to who is missing
+type Colleague = ann | bo | fay
+
+type Change =
+  | answers(Colleague)
+  | is_reported(Colleague)
+  | is_taken_back(Colleague)
+  | is_brought_in(Colleague)
+  | is_moved_in(Colleague)
+  | branch_is_added
+  | person_is_added
+
+type Changes = List<Change> where it.size <= 4
+
+test "whatever changes, it ends just if no more are missing than the question said" (
+  before: Changes,
+  after: Changes,
+) {
+  set_time_limit(10m)
+  play(() => {
+    region = Region.in_drill_of_petone()
+    record_as_planner(region.drill, "ann", :can_work)
+    for i, change in before { make(region, change, "early{i}") }
+    tab = region.drill.planner.open_tab("/board")
+    told = ask_to_end(tab)
+    expect told == region.missing().words().list().size
+    for i, change in after { make(region, change, "late{i}") }
+    missing = region.missing().words().list().size
+    wait(2s)
+    tab.click("End it")
+    expect is_open(region.drill) == (missing > told)
+    expect tab.has_text(css("body"), more_missing) == (missing > told)
+  })
+}
+
+// Someone may not be in the roll call, or have no report, so a planner's news can be refused.
+fn make(region: Region, change: Change, new_name: Name) {
+  (drill, planner) = (region.drill, region.drill.planner)
+  match change {
+    :answers(who) => drill.answer(signed_in(who.name), :can_work)
+    :is_reported(who) => {
+      _ = planner.post_call(Server.follow_up.record(case_of(drill, who.name), :can_work, ""))
+    }
+    :is_taken_back(who) => {
+      _ = planner.post_call(Server.follow_up.take_back(case_of(drill, who.name)))
+    }
+    :is_brought_in(who) => planner.send(Server.widening.bring_in(drill.id, drill.id_of(who.name)))
+    :is_moved_in(who) => region.change(who.name, branch_id: region.petone)
+    :branch_is_added => planner.send(Server.widening.add_branches(drill.id, [region.karori]))
+    :person_is_added => region.add(new_name, region.petone)
+  }
 }
