@@ -40,6 +40,7 @@ The roll call:
 16. A record for several changes nothing that's known of anyone who wasn't ticked.
 17. Nobody comes off the list for help by a "safe" that they pressed before they last asked for help.
 18. Every row of an accepted paste is added with its own details, or counted as already listed.
+19. A roll call never ends with more people missing than the planner was told.
 
 ## Other rules
 - A roll call **covers** the whole bank, or the branches that the planner ticks, who is told how many people that
@@ -120,6 +121,8 @@ The roll call:
 - A planner can end a roll call while people are missing or need help, after being told how many.
   It's refused if, since they looked, who needs help has changed, or anyone has asked for help or been
   reported as needing it. That holds even if they were already on the list, or have since said they're safe.
+  It's also refused if more are missing than the question said, and asking again gives the new number. The same number
+  or fewer doesn't stop it, even if they're other people.
 - Only the newest 1,000 lines of a person's timeline are shown, or used for their notes and tries.
 - A planner's action on one person is refused if that person's timeline has a line that they haven't seen.
 - Each covered branch's card on the open board has **Record for several**, which saves "Safe, can come in" or "Safe,

@@ -66,14 +66,14 @@ A query or a mutation that's added later needs its own claims. A test notices a 
 - **Who is brought in** (src/roll_calls.stet, src/widening.stet, src/staff.stet). Starting covers what the planner chose, and adding branches covers just those besides. Each brings in only the staff of covered branches. Bringing in a person adds only them, and changes nothing if they were in. The function that saves someone on the list brings them in just if their branch is covered. Asking for callers brings nobody in. Who is mailed, and that adding a branch twice changes nothing, are only tested.
 - **Who is phoned first** (src/waiting.stet, src/sharing.stet). The function that picks the next person takes them from the branch with the largest share waiting, among those that have someone left to offer. Those shares are right when it starts, and giving out a call takes none back. That they keep up as calls go out, that a tie goes by name, and so the whole order, are only tested, against a slow model.
 - **Roll calls are kept apart.** A request that names a roll call changes nothing unless that one is open. That an ended one's mail is dropped is only tested.
-- **Ending** (src/roll_calls.stet). A roll call ends only if the planner's request lists everyone who needs help or is in doubt, and counts every call for help so far. A note isn't a call for help, whatever it says. That other news doesn't stop the end is only tested.
+- **Ending** (src/roll_calls.stet). A roll call ends only if the planner's request lists everyone who needs help or is in doubt, counts every call for help so far, and gives at least the number who are missing. A note isn't a call for help, whatever it says. That the request has the number that the question gave, and that other news doesn't stop the end, are only tested.
 - **Closing accounts** (src/people.stet). The function that closes accounts at an address unlinks all of them from the list, apart from those of planners who aren't disabled, and no others. The compiler checks that only it calls the library to remove an account, apart from withdrawing an invitation. Telling which are planners', and that a closed account's sign-ins, password and codes stop working, are only tested.
 - **The board** (src/board.stet, src/history.stet), open or past.
   - It lists each covered branch once and no other, and counts that branch's own people who can come in and who need help.
-  - Its totals of people, and of those who need help, take in everyone in the roll call. It says how many are from other branches.
+  - Its totals of people, of those who need help and of those who are missing take in everyone in the roll call. It says how many are from other branches.
   - It says "can open" exactly when enough can come in, so never thanks to someone whose status is "Needs help" or "Missing".
   - A "safe" that's in doubt still counts. It gives the number of those, and marks a branch exactly when it has some and would be short without them.
-  - Its lists of names are only tested: who needs help, who is missing and who is phoning whom. So are its other figures, such as how many are missing, and those in the list of past roll calls.
+  - Its lists of names are only tested: who needs help, who is missing and who is phoning whom. So are its other figures, such as how many are missing at each branch, and those in the list of past roll calls.
 - **Quiet callers** (src/quiet_callers.stet). The step that passes on calls takes off every overdue caller and nobody else, and leaves no call past its deadline. That the server runs that step, as it starts and at each deadline, is only tested.
 - **Secrets** (src/privacy.stet). The four queries that are open to employees give the same reply whatever a colleague answered, whatever others reported or noted of them, and whatever their address is. They may say that a colleague has answered. The proof leaves out who is given which calls, so a caller may still guess, from their list changing, that someone has volunteered or stopped. That no other query lets an employee in, and that a mutation's refusal gives nothing away, are only tested.
 - **Phone numbers** (src/access.stet). The function that gives an employee phone numbers gives only their own, and those of people who are on their list now. The compiler checks that only it and two others in that file can open a private row.
@@ -86,7 +86,7 @@ A query or a mutation that's added later needs its own claims. A test notices a 
 ### Only tested
 - That a call stays with a caller who has opened it, that the same branch is preferred, and that sharing out always finishes.
 - That calls move on after a quiet 15 minutes, even if those ran out while the server was down. Who goes quiet is also compared with a model, on generated drills.
-- People acting at once. Ten races are each simulated about 80 to 180 times, which is a sample of their orders. Five changes that bear on each other are also sent in all 120 orders.
+- People acting at once. Eleven races are each simulated about 80 to 180 times, which is a sample of their orders. Five changes that bear on each other are also sent in all 120 orders.
 - Screens that are out of date, lost replies, crashes and restarts.
 - Joining, mail and pasting. Generated cases check who is in a roll call and is mailed, whose account is whose, who counts as joined, how pasted cells are read, which rows are skipped or refused, which branches a paste adds, names with stray spaces, and when ending is refused.
 - A roll call of 3,000 people and 60 callers on the built server, and one of four branches that's widened to all 100, whose people are then all recorded at once (test/large_bank.py).

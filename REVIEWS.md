@@ -62,14 +62,6 @@ These all held:
 ### Bugs, worst first
 Each was seen on the built server, and on its page in Chromium.
 
-**2. A roll call ends with hundreds missing, on a question that warns of none.**
-- Input: a roll call of one branch of 30, who are all safe. A planner presses "End roll call". While the question is
-  open, another planner adds ten branches, which have 300 people. Four seconds later, the first presses "End it".
-- Right: they're told that 300 are missing before it ends. NOTES.md lets a planner end with people missing "after
-  being told how many", and it can't be reopened.
-- Seen: the question still mentioned nobody missing, and it ended at that press, with 300 of 330 missing. The relay
-  took a quarter of a second for each mail, so 96 of them got the alarm, and the other 204 alarms were dropped.
-
 **3. A planner's "safe" from their own check-in page brings back a call for help that they had settled.**
 - Input: Fay is a planner who also makes calls. She's given Ann and gets no answer. Bo is given Ann next, and reports
   "Needs help" with "Trapped". On the board, Fay records "Safe, can't come in". Later, under "Earlier calls" on her

@@ -32,7 +32,7 @@ def flood(pool):
     bo.call("check_in/answer", roll_call_id=drill, condition="needs_help")
     assert planner.call("board/current")["total"]["needs_help"] == 1
     planner.call("follow_up/send_help", seen=planner.call("follow_up/file", **call)["case"])
-    planner.call("roll_calls/end", seen=planner.call("board/current")["loose_ends"])
+    planner.call("roll_calls/end", seen=planner.call("board/current")["loose_ends"], told_missing=0)
     assert planner.call("history/one", id=drill)["board"]["total"]["needs_help"] == 1
 
 

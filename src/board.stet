@@ -99,6 +99,7 @@ pub spec fn is_board_of(shown: Board, branches: Map<Text, Branch>, entries: [Ent
   are_tallied(shown.branches, branches, coverage, entries)
     and shown.total.size == entries.size
     and shown.total.needs_help == entries.count(it => it.needs_help())
+    and shown.total.missing == entries.count(it => it.status() is :missing)
     and shown.from_other_branches.size == entries.count(it => not coverage.has(it.branch_id))
 }
 

@@ -190,7 +190,7 @@ test "only doubts about those who can come in are counted, even at a branch that
 test "a past roll call shows a branch's doubts too" with test_tabs {
   play(() => {
     drill = drill_with_bo_in_doubt()
-    drill.planner.send(Server.roll_calls.end(Seen.of(drill.board().loose_ends)))
+    roll_calls.end_as_seen(drill, drill.board())
     expect branch_card(drill.planner.open_tab("/history/{drill.id}"))
       == ["Can open", "2 can come in (1 in doubt), 2 needed", check_first]
   })

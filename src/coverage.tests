@@ -280,9 +280,9 @@ test "a call for help from a branch that isn't asked is seen, and stops the end"
   play(() => {
     region = Region.in_drill_of_petone()
     drill = region.drill
-    look = Seen.of(drill.board().loose_ends)
+    look = drill.board()
     drill.answer(region.gus, :needs_help)
-    expect drill.planner.send(Server.roll_calls.end(look)) fails e and e.code == "changed_elsewhere"
+    expect roll_calls.end_as_seen(drill, look) fails e and e.code == "changed_elsewhere"
     expect region.gus.send(Server.check_in.set_can_call(drill.id, true)) fails e
       and e.message == "You can only make calls once you've said that you're safe."
 

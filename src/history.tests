@@ -19,7 +19,7 @@ test "a past roll call stays as it ended, though the staff and the branches chan
     drill.record(drill.ann, "di", :can_work, "At her sister's")
     drill.answer(drill.bo, :needs_help)
     wait(2h)
-    planner.send(Server.roll_calls.end(Seen.of(drill.board().loose_ends)))
+    roll_calls.end_as_seen(drill, drill.board())
 
     planner.send(Server.staff.remove(Seen.of(record_for(planner, "di"))))
     karori = copy planner.send(Server.branches.list())[0]

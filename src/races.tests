@@ -23,7 +23,7 @@ test "a call for help that races with the end of the drill either stops it, or i
     seen = Seen.of(drill.board().loose_ends)
     replies = at_once(3, i => match i {
       0 => drill.bo.post_call(Server.check_in.answer(drill.id, :needs_help))
-      1 => drill.planner.post_call(Server.roll_calls.end(seen))
+      1 => drill.planner.post_call(Server.roll_calls.end(seen, 5))
       else => drill.planner.post_call(Server.roll_calls.start(:earthquake, ""))
     })
 
@@ -35,6 +35,25 @@ test "a call for help that races with the end of the drill either stops it, or i
       if replies[2].status() != 200 { _ = start_drill(drill.planner) }
       expect drill.board().total.missing == 5
       expect drill.planner.send(Server.history.one(drill.id)).board.total.missing == 5
+    }
+  })
+}
+
+test "a branch that's added as the drill ends either stops that, or is refused" {
+  play(() => {
+    region = Region.in_drill_of_petone()
+    drill = region.drill
+    seen = Seen.of(drill.board().loose_ends)
+    replies = at_once(2, i => match i {
+      0 => drill.planner.post_call(Server.widening.add_branches(drill.id, [region.nelson]))
+      else => drill.planner.post_call(Server.roll_calls.end(seen, 3))
+    })
+
+    if replies[0].status() == 200 {
+      expect replies[1].contains("More people are missing") and drill.board().total.missing == 5
+    } else {
+      expect replies[0].contains("That roll call has ended") and replies[1].status() == 200
+      expect drill.planner.send(Server.history.one(drill.id)).board.total.missing == 3
     }
   })
 }

@@ -80,7 +80,14 @@ pub fn LooseEnds.new(roll_call_id: Str, roll: Map<Text, Entry>) -> LooseEnds {
   LooseEnds { roll_call_id, urgent_ids, calls_for_help: roll.values().sum(it => it.calls_for_help) }
 }
 
-export mutation end(_: Staff, edit db: State, edit tx: Tx, seen: Seen<LooseEnds>) {
+// `told_missing` is how many the planner's question said were missing.
+export mutation end(
+  _: Staff,
+  edit db: State,
+  edit tx: Tx,
+  seen: Seen<LooseEnds>,
+  told_missing: Int,
+) {
   claim (old db).is_open(seen.value.roll_call_id) or identical(db, old db)
 
   // It never ends with someone needing help whom the planner's screen didn't list.
@@ -93,10 +100,20 @@ export mutation end(_: Staff, edit db: State, edit tx: Tx, seen: Seen<LooseEnds>
     seen.value.calls_for_help == (old db).roll.all().to_map().values().sum(it => it.calls_for_help)
   }
 
+  // Nor with more people missing than the planner was told.
+  claim if db.roll_call != (old db).roll_call {
+    (old db).roll.all().to_map().values().count(it => it.status() is :missing) <= told_missing
+  }
+
   roll_call = db.roll_call else return
   db.check_is_open(seen.value.roll_call_id)
   roll = db.roll.all().to_map()
   seen.check_unchanged(LooseEnds(roll_call.id, roll))
+  if roll.values().count(entry => entry.is_missing()) > told_missing {
+    fail calls.invalid(
+      "More people are missing than you were told, so the roll call is still open."
+    )
+  }
 
   branches = db.branches.all().to_map()
   db.past.insert(roll_call.id, PastRollCall { roll_call, ended_at: tx.now, branches, roll })

@@ -18,9 +18,10 @@ pub fn start_drill(planner: TestClient) -> Text {
   planner.send(Server.roll_calls.start(:drill, ""))
 }
 
+// As a planner who has seen no call for help, and doesn't mind if the whole bank is missing.
 pub fn end_roll_call(planner: TestClient, roll_call_id: Str) {
   nothing = LooseEnds { roll_call_id, urgent_ids: [], calls_for_help: 0 }
-  planner.send(Server.roll_calls.end(Seen.of(nothing)))
+  planner.send(Server.roll_calls.end(Seen.of(nothing), 3_000))
 }
 
 test "a roll call needs a staff list" {
@@ -73,8 +74,8 @@ test "a screen that doesn't show a call for help can't end the roll call" {
   })
 }
 
-fn end_as_seen(drill: Drill, seen: LooseEnds) {
-  drill.planner.send(Server.roll_calls.end(Seen.of(seen)))
+pub fn end_as_seen(drill: Drill, look: board.Board) {
+  drill.planner.send(Server.roll_calls.end(Seen.of(look.loose_ends), look.total.missing))
 }
 
 test "a fresh call for help stops the end, though that person was on the list, and good news doesn't" {
@@ -82,11 +83,11 @@ test "a fresh call for help stops the end, though that person was on the list, a
     drill = Drill.at_petone().start()
     drill.answer(drill.bo, :needs_help)
     drill.planner.send(Server.follow_up.send_help(case_of(drill, "bo")))
-    first_look = drill.board().loose_ends
+    first_look = drill.board()
     drill.answer(drill.bo, :needs_help)
     expect end_as_seen(drill, first_look) fails e and e.code == "changed_elsewhere"
 
-    second_look = drill.board().loose_ends
+    second_look = drill.board()
     drill.answer(drill.ann, :can_work)
     end_as_seen(drill, second_look)
     expect drill.planner.send(Server.board.current()) is none
@@ -96,7 +97,7 @@ test "a fresh call for help stops the end, though that person was on the list, a
 test "a call for help stops the end, even if it's over by then" {
   play(() => {
     drill = Drill.at_petone().start()
-    look = drill.board().loose_ends
+    look = drill.board()
     drill.answer(drill.bo, :needs_help)
     drill.answer(drill.bo, :can_work)
     expect end_as_seen(drill, look) fails e and e.code == "changed_elsewhere"
@@ -145,7 +146,7 @@ type News =
 
 type SomeNews = List<News> where it.size <= 5
 
-test "the end is refused just if there's been a call for help, or who needs help has changed" (
+test "the end is refused just if there's been a call for help, who needs help has changed, or more are missing" (
   before: SomeNews,
   after: SomeNews,
 ) {
@@ -158,9 +159,11 @@ test "the end is refused just if there's been a call for help, or who needs help
     for news in after { bring(drill, news) }
 
     if after.any(is_call_for_help) or urgent_names(drill.board()) != urgent_names(look) {
-      expect end_as_seen(drill, look.loose_ends) fails e and e.code == "changed_elsewhere"
+      expect end_as_seen(drill, look) fails e and e.code == "changed_elsewhere"
+    } else if drill.board().total.missing > look.total.missing {
+      expect end_as_seen(drill, look) fails e and e.message.starts_with("More people are missing")
     } else {
-      expect end_as_seen(drill, look.loose_ends) succeeds
+      expect end_as_seen(drill, look) succeeds
     }
   })
 }

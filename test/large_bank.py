@@ -110,7 +110,7 @@ def run_drill(pool):
     assert board["total"]["needs_help"] == CALLERS, board["total"]
     lists = collections.Counter(it["caller_id"] for it in board["people"] if it.get("caller_id"))
     assert list(lists.values()) == [5] * CALLERS, lists
-    planner.call("roll_calls/end", seen=board["loose_ends"])
+    planner.call("roll_calls/end", seen=board["loose_ends"], told_missing=board["total"]["missing"])
     assert planner.call("history/list")[0]["size"] == STAFF
     run_regional_drill(pool, planner, callers)
 

@@ -116,13 +116,15 @@ view EndButton(loose_ends: LooseEnds, missing: Int) {
 
   <button
     on.click={
+      // The board goes on changing while the question is open, and the question doesn't.
+      told_missing = missing
       if await dialog.confirm(
         "End the roll call?",
-        warning(missing, urgent: loose_ends.urgent_ids.size),
+        warning(told_missing, urgent: loose_ends.urgent_ids.size),
         accept: "End it",
         is_destructive: true,
       ) {
-        await Server.roll_calls.end(@decision.seen)
+        await Server.roll_calls.end(@decision.seen, told_missing)
       }
     }
   >
