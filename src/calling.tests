@@ -2,10 +2,13 @@ import calls { Edit }
 import test_tabs { css }
 import server/scenarios { TestClient, becomes_true, wait }
 import ./account { joined_at, signed_in }
+import ./branch_call { Bank }
 import ./branches { add_branch }
 import ./check_in { standing_of }
 import ./drill { Drill, calls_of }
+import ./follow_up { case_of, record_as_planner }
 import ./main { play }
+import ./people { id_of }
 import ./staff { Details, details_for, record_for }
 import ./state { Name }
 import ./roll_calls
@@ -128,6 +131,54 @@ test "nobody reports on someone whom they weren't given, or takes back another's
     expect drill.ann.send(Server.calling.take_back(drill.id, drill.id_of("cy"))) fails e
       and e.kind is :invalid
     expect standing_of(drill.cy).reported == :needs_help
+  })
+}
+
+// Fay is a planner too. She gets no answer from Ann, and then settles Bo's call for help on the
+// board.
+fn settled_by_fay() -> (Drill, TestClient) {
+  drill = Bank().drill
+  drill.planner.send(Server.people.set_role(id_of(drill.planner, "fay"), :planner))
+  fay = signed_in("fay")
+  drill.volunteer(fay)
+  drill.record(fay, "ann", :no_answer)
+  drill.volunteer(drill.bo)
+  drill.record(drill.bo, "ann", :needs_help, "Trapped")
+  record_as_planner(Drill { ..drill, planner: fay }, "ann", :cannot_work)
+  (drill, fay)
+}
+
+test "a planner's second “safe” leaves a call for help settled, and settles no new one"
+    with test_tabs {
+  play(() => {
+    (drill, fay) = settled_by_fay()
+    tab = fay.open_tab("/check-in")
+    tab.click(css("details summary"))
+    tab.click("Update ann")
+    tab.click("Safe, can come in")
+    tab.click("Record")
+    expect drill.person("ann").status is :can_work
+      and drill.board().loose_ends.urgent_ids.is_empty()
+    expect tab.is_visible("You said: Safe, can come in")
+
+    drill.record(drill.bo, "ann", :needs_help)
+    drill.record(fay, "ann", :can_work)
+    expect drill.person("ann").status is :needs_help
+  })
+}
+
+test "taking back a planner's second “safe” brings back the call for help that they had settled" {
+  play(() => {
+    (drill, fay) = settled_by_fay()
+    drill.record(fay, "ann", :can_work)
+    expect drill.person("ann").status is :can_work
+    if each(true, false) {
+      fay.send(Server.calling.take_back(drill.id, drill.id_of("ann")))
+    } else {
+      drill.planner.send(Server.follow_up.take_back(case_of(drill, "ann")))
+    }
+
+    expect drill.person("ann").status is :needs_help and drill.person("ann").source == "bo"
   })
 }
 
