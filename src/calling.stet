@@ -91,6 +91,11 @@ export mutation record(
   claim if succeeds { keeps_others_calls_for_help(old db, db, id, tx.user_id) }
   claim if succeeds { db.is_recorded(old db, id, outcome) }
 
+  // No other news puts anyone on the list for help.
+  claim if succeeds and outcome is not :needs_help and db.roll.row(id)?.is_urgent() == true {
+    (old db).roll.row(id)?.is_urgent() == true
+  }
+
   // After "No answer", the call leaves their list.
   claim if succeeds and outcome is :no_answer and (old db).employee_of(tx.user_id) is some(own) {
     db.caller_of(id) != own

@@ -176,6 +176,11 @@ pub fn Entry.add_report(edit self, report: Report) {
     @has_call_for_help_besides(report.by.id) and @is_urgent()
   }
 
+  // Nor does a colleague's report bring back one that was settled.
+  claim if not (old self).has_call_for_help_besides(report.by.id) and not report.by.is_planner {
+    not @has_call_for_help_besides(report.by.id)
+  }
+
   // A second call for help doesn't send them to the back of the planner's list.
   claim if report.condition is :needs_help or old @is_urgent() {
     @waits_in_turn(old self, report.at)

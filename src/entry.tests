@@ -76,3 +76,62 @@ test "a call for help that an earlier release saved counts as one, and the count
   entry.give_answer(asking, false)
   expect entry.times_asked() == 2
 }
+
+// ## Planners who also make calls
+// Each may report from the board or from their check-in page.
+type Caller = ann | bo | cy
+type Step = reports(Caller, Condition, is_on_board: Bool) | takes_back(Caller)
+
+// Whether a later step takes back this caller's report, or replaces it.
+fn is_undone(caller: Caller, later: [Step], by_board_only: Bool = false) -> Bool {
+  later.any(step => match step {
+    :reports(who, _, is_on_board) => who == caller and (is_on_board or not by_board_only)
+    :takes_back(who) => who == caller
+  })
+}
+
+// Whether one of these steps is a "safe" from the board, which only the board can replace.
+fn settles(steps: [Step]) -> Bool {
+  for i, step in steps {
+    if step is :reports(who, :can_work | :cannot_work, true)
+        and not is_undone(who, steps[i + 1..], by_board_only: true) {
+      return true
+    }
+  }
+
+  false
+}
+
+fn model_status(steps: [Step]) -> Status {
+  var status = Status.missing
+  for i, step in steps {
+    :reports(who, condition, _) = step else continue
+    later = steps[i + 1..]
+    if is_undone(who, later) { continue }
+    if condition is not :needs_help {
+      status = condition.status()
+    } else if not settles(later) {
+      return :needs_help
+    }
+  }
+
+  status
+}
+
+test "a call for help stands until the board settles it, and no check-in page unsettles it" (
+  steps: List<Step>,
+) {
+  var entry = Entry { name: "Di", branch_id: "petone" }
+  for i, step in steps {
+    match step {
+      :reports(who, condition, is_on_board) => {
+        by = Reporter { id: who.name, name: who.name, is_planner: is_on_board }
+        entry.add_report(Report { condition, at: Moment.epoch(), by })
+        expect entry.report_by(who.name)?.condition == condition
+      }
+      :takes_back(who) => entry.take_back_report(who.name)
+    }
+
+    expect entry.status() == model_status(steps[..i + 1])
+  }
+}
