@@ -95,6 +95,9 @@ The roll call:
 - A caller can still record what they learned after the call has moved on.
 - Of several reports the newest counts, except that "needs help" stands until its reporter changes it,
   a planner records something newer, or the person answers.
+- On their check-in page a planner reports as a colleague, so they can't settle a call for help there. What their
+  "safe" on the board has settled stays settled, whatever they report there. It comes back if their report is taken back,
+  or if they record "Needs help" on the board.
 - A report can be taken back by whoever made it, or by a planner. That doesn't bring back the same
   reporter's earlier one.
 - Those who need help are listed with the longest wait first, and asking again keeps their place. Those who

@@ -62,15 +62,6 @@ These all held:
 ### Bugs, worst first
 Each was seen on the built server, and on its page in Chromium.
 
-**3. A planner's "safe" from their own check-in page brings back a call for help that they had settled.**
-- Input: Fay is a planner who also makes calls. She's given Ann and gets no answer. Bo is given Ann next, and reports
-  "Needs help" with "Trapped". On the board, Fay records "Safe, can't come in". Later, under "Earlier calls" on her
-  check-in page, she updates Ann to "Safe, can come in".
-- Right: Ann can come in. NOTES.md says that the newest report counts, and that "needs help" stands only until a
-  planner records something newer. Nothing was taken back.
-- Seen: Ann needs help again, and no longer counts as safe. Her card reads "Waiting", with Bo's report and "Trapped",
-  though the last two lines of her timeline both say that she's safe.
-
 **4. The link for a number such as `0064 (0)21 555 0002` dials a digit too many.**
 - Input: list someone with that number, start a roll call, and press "Call" beside them.
 - Right: `tel:0064215550002`. The zero in brackets isn't dialed after a country's code, and the link for

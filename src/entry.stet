@@ -10,6 +10,13 @@ pub data Reporter { id: Text, name: Text, is_planner: Bool }
 // What someone else learned of them.
 pub data Report { condition: Condition, at: Moment, by: Reporter }
 
+// A planner's "safe" from the board outlasts what they report from their check-in page, where they
+// count as a colleague. It keeps its place, so it settles just the calls for help that it did.
+fn Report.replaces(self, earlier: Report) -> Bool {
+  earlier.by.id == @by.id
+    and (@by.is_planner or not earlier.by.is_planner or earlier.condition is :needs_help)
+}
+
 // Whether someone has offered to make calls. `taken_off` is for an offer that they didn't end
 // themselves.
 pub type Calling = no | yes | taken_off
@@ -18,7 +25,7 @@ pub data Entry {
   name: Text,
   branch_id: Text,
   answer: Answer? = none,
-  reports: List<Report> = [],  // each reporter's latest since that answer, oldest first
+  reports: List<Report> = [],  // those since that answer that haven't been replaced, oldest first
   tried_by: List<Text> = [],   // the callers who got no answer
   calling: Calling = :no,
   is_help_coming: Bool = false,
@@ -147,7 +154,7 @@ pub fn Entry.give_answer(edit self, answer: Answer, can_call: Bool) {
 }
 
 pub fn Entry.add_report(edit self, report: Report) {
-  // It replaces that reporter's earlier one, and no other.
+  // It replaces no other reporter's.
   claim @reports_besides(report.by.id) == (old self).reports_besides(report.by.id)
   claim @reports.last() == report
   claim every kept in @reports { kept == report or (old @reports).has(kept) }
@@ -182,16 +189,29 @@ pub fn Entry.add_report(edit self, report: Report) {
   }
 
   // A second call for help doesn't send them to the back of the planner's list.
-  claim if report.condition is :needs_help or old @is_urgent() {
-    @waits_in_turn(old self, report.at)
+  claim @waits_in_turn(old self, report.at)
+
+  @was_waiting_since = @waiting_since()
+  @reports.retain(earlier => not report.replaces(earlier))
+  proof keeps_others((old self).reports, report)
+  prove if (old self).has_call_for_help_besides(report.by.id) {
+    @has_call_for_help_besides(report.by.id)
   }
 
-  @take_back_report(report.by.id)
   @reports.push(report)
   if report.condition is :needs_help {
     @is_help_coming = false
     @calls_for_help += 1
   }
+}
+
+proof fn keeps_others(reports: [Report], report: Report) {
+  claim identical(
+    reports.filter(it => not report.replaces(it)).filter(it => it.by.id != report.by.id),
+    reports.filter(it => it.by.id != report.by.id),
+  )
+
+  if reports.size > 0 { keeps_others(reports[..reports.size - 1], report) }
 }
 
 pub fn Entry.take_back_report(edit self, reporter_id: Str) {
@@ -210,7 +230,7 @@ pub fn Entry.take_back_report(edit self, reporter_id: Str) {
 }
 
 pub fn Entry.report_by(self, reporter_id: Str) -> Report? {
-  @reports.first_where(report => report.by.id == reporter_id)
+  @reports.last_where(report => report.by.id == reporter_id)
 }
 
 pub fn Entry.reports_besides(self, reporter_id: Str) -> List<Report> {
