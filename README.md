@@ -64,6 +64,7 @@ A query or a mutation that's added later needs its own claims. A test notices a 
   - Nobody comes off the list for help unless the request shows that the planner saw them there, after their latest call for help.
   - A planner's request is accepted if the roll call is open, at least one person is ticked, and all who are ticked are in it and aren't on the list for help. That someone on that list can be ticked by hand and recorded, and that nobody is mailed, are only tested.
 - **Who is brought in** (src/roll_calls.stet, src/widening.stet, src/staff.stet). Starting covers what the planner chose, and adding branches covers just those besides. Each brings in only the staff of covered branches. Bringing in a person adds only them, and changes nothing if they were in. The function that saves someone on the list brings them in just if their branch is covered. Asking for callers brings nobody in. Who is mailed, and that adding a branch twice changes nothing, are only tested.
+- **Pasted branches** (src/staff_import.stet). A paste changes no branch that was there, and adds none without staff. That each row is added with its own details, at the right branch, is only tested.
 - **Who is phoned first** (src/waiting.stet, src/sharing.stet). The function that picks the next person takes them from the branch with the largest share waiting, among those that have someone left to offer. Those shares are right when it starts, and giving out a call takes none back. That they keep up as calls go out, that a tie goes by name, and so the whole order, are only tested, against a slow model.
 - **Roll calls are kept apart.** A request that names a roll call changes nothing unless that one is open. That an ended one's mail is dropped is only tested.
 - **Ending** (src/roll_calls.stet). A roll call ends only if the planner's request lists everyone who needs help or is in doubt, counts every call for help so far, and gives at least the number who are missing. A note isn't a call for help, whatever it says. That the request has the number that the question gave, and that other news doesn't stop the end, are only tested.

@@ -381,6 +381,11 @@ pub spec fn State.only_adds_blanks(self, before: State) -> Bool {
     }
 }
 
+pub proof fn blanks_add_up(first: State, second: State, third: State) {
+  require second.only_adds_blanks(first), third.only_adds_blanks(second)
+  claim third.only_adds_blanks(first)
+}
+
 // Brings the open roll call up to date with someone who has been added to the list, or edited.
 pub fn State.enroll(edit self, id: Str, employee: Employee) {
   if @roll_call is none { return }

@@ -13,13 +13,28 @@ pub data Summary { added: Int = 0, already_listed: Int = 0 }
 
 // One wrong row refuses them all, so that nobody is left off the list unnoticed.
 export mutation paste(planner: Staff, edit db: State, edit tx: Tx, rows: Text) -> Summary {
+  // It changes no branch that was there, and adds none without staff.
+  claim if succeeds {
+    every id: Text {
+      if (old db).branches.has(id) {
+        db.branches.row(id) == (old db).branches.row(id)
+      } else {
+        not db.branches.has(id) or db.staff.count_by(it => it.branch, id) > 0
+      }
+    }
+  }
+
   var known = Known {}
   for details in staff.all_details(db, planner) { known.add(details, is_listed: true) }
 
   var summary = Summary {}, new_branches = Map<Text, Branch>()
   for row in read_rows(rows) {
     invariant every id: Text {
-      if (old db.branches).has(id) { db.branches.has(id) }
+      if new_branches.has(id) {
+        not (old db).branches.has(id)
+      } else {
+        db.branches.row(id) == (old db).branches.row(id)
+      }
     }
 
     invariant every id, employee in (old db).staff.contents() { db.staff.row(id) == employee }
@@ -40,20 +55,30 @@ export mutation paste(planner: Staff, edit db: State, edit tx: Tx, rows: Text) -
       continue
     }
 
+    spec before = db
     _ = staff.save_new(planner, edit db, edit tx, details) catch calls.CallError(refusal) {
       fail row.refusal(refusal.message)
     }
 
+    proof state.blanks_add_up(old db, before, db)
     summary.added += 1
   }
 
-  // A branch may be named only by rows that were skipped.
+  remove_unstaffed(edit db, new_branches)
+  db.share_calls(tx.now)
+  summary
+}
+
+// A new branch may be named only by rows that were skipped.
+fn remove_unstaffed(edit db: State, new_branches: Map<Text, Branch>) {
+  claim every id: Text {
+    is_unstaffed = new_branches.has(id) and db.staff.count_by(it => it.branch, id) == 0
+    db.branches.row(id) == if is_unstaffed { none } else { (old db).branches.row(id) }
+  }
+
   for id, _ in new_branches {
     if db.staff.count_by(it => it.branch, id) == 0 { db.branches.remove(id) }
   }
-
-  db.share_calls(tx.now)
-  summary
 }
 
 // Two people can share a name, so it takes a phone number or an address as well to be the same one.
