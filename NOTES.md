@@ -1,9 +1,7 @@
 # Notes
 
 ## Open questions
-- **In "Record for several", should someone who needs help, or is in doubt, start ticked like the rest?** They don't,
-  though a call about the whole branch should need no ticking. A planner's report settles a colleague's call for help,
-  so a manager's "we're all fine" would take them off the list for help unnoticed (rule 6). The planner can tick them.
+None.
 
 ## Rules that always hold
 Who may see and do what:

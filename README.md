@@ -53,7 +53,7 @@ These are in src/rules.stet. All but the second are also checked as each change 
 
 ### Proved of today's functions
 A query or a mutation that's added later needs its own claims. A test notices a new one that employees may call.
-- **Whose word counts** (src/entry.stet). Whoever has answered has the status that they gave, whatever is reported. A report of needing help either counts or puts their own answer in doubt, until its reporter, a planner or a new answer ends it. A planner who is making calls can't hide one from their check-in page, and nothing that's recorded on that page but "Needs help" puts anyone on the list for help. That taking back a planner's report brings back what it had settled is only tested, against a model too.
+- **Whose word counts** (src/entry.stet). Whoever has answered has the status that they gave, whatever is reported. A report of needing help either counts or puts their own answer in doubt, until its reporter, a planner or a new answer ends it. A planner who is making calls can't hide one from their check-in page, and nothing that's recorded on that page but "Needs help" puts a person on the list for help. That taking back a planner's report brings back what it had settled is only tested, against a model too.
 - **A late "safe"** (src/check_in.stet). The page is sent how often its person has asked for help, and each "I need help" raises that. A "safe" is saved exactly when it comes with that count as it now is, and "I need help" is saved whatever it comes with. That the page sends the count that it had at the press is only tested, with generated cases too.
 - **The wait for help** (src/entry.stet). It starts at the call for help that puts someone on the list, and no answer or report restarts it while they stay there. Nothing is proved of the wait of someone who comes back onto the list because a planner's report was taken back.
 - **Long timelines** (src/roll.stet). The function that reads a timeline gives its newest 1,000 lines. That the board and the person's own page outlast a flood of notes is only tested (slow/flood.py).

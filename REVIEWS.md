@@ -1,4 +1,5 @@
 # Reviews
+What has been fixed is taken out, and the bugs that are left keep their numbers.
 
 ## 2027-01-08, at a587c5c
 I read the spec, the notes, the server and the page. Scenes in a scratch copy tried "Record for several" with
@@ -49,7 +50,7 @@ README.md or NOTES.md allows each of these. I tried them, and each could hurt so
   account, or the account under a row that's renamed, passes to whoever is then listed there.
 
 ## 2027-01-08, at b999d0c
-The code is as it was for the review above, so I looked elsewhere, and its four bugs still stand. I drove the built
+The code is as it was for the review above, so I looked elsewhere, and its bugs still stand. I drove the built
 server from Chromium, at a phone's size and a desktop's, with a mail relay of my own, and ran scenes in a scratch copy.
 These all held:
 - Double presses, a caller's page through an outage, a drill's unsent note in the next roll call, and a clock set back.
