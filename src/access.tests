@@ -3,16 +3,17 @@ import email { Email }
 import server/access_test { Customer }
 import server/scenarios { TestClient, anonymous }
 import server/two_worlds
-import ./account { joined, signed_in }
 import ./branch_call { Tick }
 import ./calling
-import ./check_in { standing_of }
-import ./follow_up { seen_case }
+import ./check_in
+import ./follow_up
 import ./main { play }
-import ./people { invited }
-import ./roll_calls { end_roll_call, start_drill }
-import ./staff { Details, details_for, record_for }
+import ./people
+import ./staff { Details }
 import ./staff_import
+import ./scenes/accounts { invited, joined, signed_in }
+import ./scenes/drill { end_roll_call, seen_case, standing_of, start_drill }
+import ./scenes/staff_list { details_for, record_for }
 
 // This fails if a user can see or change what's another's, or use what's only for planners. It
 // finds each export by itself.

@@ -1,52 +1,9 @@
-// Scenes get their employees from `joined` and `joined_at`, and their planner from `signed_in`.
 import test_tabs { BrowserTab, css, open_tab }
-import server/scenarios {
-  Checkpoint, Reply, TestClient, anonymous, as_user, becomes_true, checkpoint, last_as_reply,
-}
-import ./branches { add_branch }
+import server/scenarios { anonymous, becomes_true, checkpoint }
 import ./main { play }
-import ./staff { details_for }
-
-// Puts someone on the staff list, in a branch of their own, and has them join.
-pub fn joined(name: Str) -> TestClient {
-  joined_at(name, add_branch(signed_in("admin"), "Branch of {name}", 1))
-}
-
-pub fn joined_at(name: Str, branch_id: Str) -> TestClient {
-  _ = signed_in("admin").send(Server.staff.add(details_for(name, branch_id)))
-  joined_by_code(name)
-}
-
-// Has someone join whose address is already on the list.
-pub fn joined_by_code(name: Str, password: Str = "a-password") -> TestClient {
-  since = checkpoint()
-  _ = post_join(name, none, password)
-  as_user(name).with_login(post_join(name, mailed_code(name, since), password))
-}
-
-fn post_join(name: Str, code: Text?, password: Str = "a-password") -> Reply {
-  anonymous().post_call(Server.account.join("{name}@example.com", password, code))
-}
-
-// Returns the code in the newest mail to them, which starts with that or with a link that ends in
-// it.
-pub fn mailed_code(name: Str, since: Checkpoint) -> Text {
-  expect becomes_true(20s, () => not account_mail_to(name, since).is_empty())
-  line = copy last_as_reply(account_mail_to(name, since)).body.lines()[0]
-  Text(line.cut('#').1 else line)
-}
-
-// This leaves out the mail about roll calls.
-fn account_mail_to(name: Str, since: Checkpoint) -> List<scenarios.OutgoingCall> {
-  since.outgoing_calls("MAIL {name.lower_ascii()}@example.com")
-    .filter(it => not it.body.contains("/check-in"))
-}
-
-// The settings in `play` add a planner, who is `signed_in("admin")`.
-pub fn signed_in(name: Str) -> TestClient {
-  signing_in = Server.account.sign_in("{name}@example.com", "a-password")
-  as_user(name).with_login(anonymous().post_call(signing_in))
-}
+import ./staff
+import ./scenes/accounts { joined, mailed_code, post_join, sign_in_by_form, signed_in }
+import ./scenes/staff_list { add_branch, details_for }
 
 fn join_by_form(tab: BrowserTab, name: Str) {
   tab.click("Create an account")
@@ -56,12 +13,6 @@ fn join_by_form(tab: BrowserTab, name: Str) {
   tab.click("Join")
   tab.type("Code", mailed_code(name, since))
   tab.click("Join")
-}
-
-pub fn sign_in_by_form(tab: BrowserTab, name: Str, password: Str) {
-  tab.type("Email", "{name}@example.com")
-  tab.type("Password", password)
-  tab.click("Sign in")
 }
 
 test "signing in takes the right password, which its owner can change" with scenarios, test_tabs {

@@ -3,20 +3,21 @@ import calls { CallError, Edit, Seen }
 import email { Email }
 import test_tabs { css }
 import server/scenarios { TestClient, anonymous, checkpoint, wait }
-import ./account { joined_by_code, mailed_code, signed_in }
+import ./account
+import ./board
 import ./check_in
-import ./drill { Drill }
 import ./follow_up
 import ./history
 import ./main { play }
-import ./people { id_of, invited }
+import ./people
 import ./reset
 import ./roles { Role }
-import ./roll_calls { end_roll_call }
-import ./staff { Details, details_for, record_for, SignIn }
+import ./staff { Details, SignIn }
 import ./staff_import
 import ./state { Name }
-import ./board
+import ./scenes/accounts { id_of, invited, joined_by_code, mailed_code, signed_in }
+import ./scenes/drill { Drill, end_roll_call }
+import ./scenes/staff_list { details_for, record_for }
 
 with scenarios
 

@@ -1,15 +1,14 @@
-import calls { Edit, ExportCall, Seen }
+import calls { Edit, ExportCall }
 import test_tabs { BrowserTab, css }
 import server/scenarios { Reply, TestClient, becomes_true, wait }
-import ./account { joined, signed_in }
-import ./branches { add_branch }
 import ./calling
 import ./check_in
-import ./drill { Drill, calls_of }
-import ./follow_up { record_as_planner }
 import ./main { play }
-import ./orders { at_once, in_each_order }
-import ./staff { Details, record_for }
+import ./staff { Details }
+import ./scenes/accounts { joined, signed_in }
+import ./scenes/drill { Drill, calls_of, end_as_seen, record_as_planner }
+import ./scenes/orders { at_once, in_each_order }
+import ./scenes/staff_list { add_branch, record_for }
 
 with scenarios
 
@@ -190,7 +189,7 @@ test "only doubts about those who can come in are counted, even at a branch that
 test "a past roll call shows a branch's doubts too" with test_tabs {
   play(() => {
     drill = drill_with_bo_in_doubt()
-    roll_calls.end_as_seen(drill, drill.board())
+    end_as_seen(drill, drill.board())
     expect branch_card(drill.planner.open_tab("/history/{drill.id}"))
       == ["Can open", "2 can come in (1 in doubt), 2 needed", check_first]
   })

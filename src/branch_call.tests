@@ -1,53 +1,21 @@
 import calls { Edit }
 import test_tabs { BrowserTab, css }
-import server/scenarios { TestClient, becomes_true, checkpoint, wait }
+import server/scenarios { becomes_true, checkpoint, wait }
 import ../share/status { Condition }
-import ./account { joined_at, signed_in }
-import ./branches { add_branch }
-import ./drill { Drill, calls_of }
-import ./follow_up { case_of, record_as_planner }
+import ./calling
+import ./follow_up
 import ./history
 import ./main { play }
-import ./people { invited }
-import ./roll_calls { end_roll_call }
-import ./staff { Details, details_for, record_for }
-import ./calling
+import ./roll_calls
+import ./staff { Details }
+import ./scenes/accounts { invited }
+import ./scenes/drill {
+  Drill, calls_of, case_of, end_roll_call, record_as_planner, save_ticks, ticks_for, timeline_of,
+}
+import ./scenes/region { Bank }
+import ./scenes/staff_list { details_for, record_for }
 
 with scenarios
-
-pub data Bank { drill: Drill, fay: TestClient, ida: TestClient, petone: Text, karori: Text }
-
-// A drill of Petone, which needs three of ann, bo, cy, di and ed, and of Karori, which needs one of
-// fay, gus and hal. Nelson has ida. All have joined.
-pub fn Bank.new() -> Bank {
-  planner = signed_in("admin")
-  (petone, karori) = (add_branch(planner, "Petone", 3), add_branch(planner, "Karori", 1))
-  (ann, bo, cy) = (joined_at("ann", petone), joined_at("bo", petone), joined_at("cy", petone))
-  for name in ["di", "ed"] { _ = joined_at(name, petone) }
-  fay = joined_at("fay", karori)
-  for name in ["gus", "hal"] { _ = joined_at(name, karori) }
-  ida = joined_at("ida", add_branch(planner, "Nelson", 1))
-  id = planner.send(Server.roll_calls.start(:drill, "", :ticked([petone, karori])))
-  Bank { drill: Drill { id, planner, ann, bo, cy }, fay, ida, petone, karori }
-}
-
-// Ticks these people, as the board has them now.
-pub fn ticks_for(drill: Drill, names: Str) -> Map<Text, Tick> {
-  people = drill.board().people.filter(person => names.words().list().has(person.name))
-  Map.of(people, person => {
-    was_urgent = person.status is :needs_help or person.is_in_doubt
-    (person.id, Tick { was_urgent, calls_for_help: person.calls_for_help })
-  })
-}
-
-pub fn save_ticks(drill: Drill, ticks: Map<Text, Tick>, outcome: SafeOutcome = :can_work) -> Int {
-  drill.planner.send(Server.branch_call.record(drill.id, ticks, outcome, ""))
-}
-
-pub fn timeline_of(drill: Drill, name: Str) -> List<Text> {
-  file = drill.planner.send(Server.follow_up.file(drill.id, drill.id_of(name)))
-  file.timeline.map(line => if line.note == "" { line.text } else { "{line.text} ({line.note})" })
-}
 
 const all_of_petone = "ann bo cy di ed"
 

@@ -1,14 +1,11 @@
 import test_tabs { css }
-import server/scenarios { TestClient }
-import ./account { signed_in }
-import ./drill { Drill }
+import server/scenarios
 import ./main { play }
+import ./scenes/accounts { signed_in }
+import ./scenes/drill { Drill }
+import ./scenes/staff_list { add_branch, with_look_alikes }
 
 with scenarios
-
-pub fn add_branch(planner: TestClient, name: Name, needed: Headcount) -> Text {
-  planner.send(Server.branches.add(Details { name, needed }))
-}
 
 test "a planner adds, edits and deletes branches" with test_tabs {
   play(() => {
@@ -41,14 +38,6 @@ test "no two branches share a name, however it's typed" {
     expect add_branch(planner, " PETONE ", 1) fails e
       and e.message == "There's already a branch with that name."
   })
-}
-
-// As an earlier release could leave them.
-pub fn with_look_alikes() -> State {
-  var db = State {}
-  db.branches.put("hutt", Branch { name: "Lower Hutt", needed: 2 })
-  db.branches.put("twin", Branch { name: "Lower  Hutt", needed: 2 })
-  db
 }
 
 test "a look-alike that's already saved can get a new number, or a name of its own" {

@@ -1,17 +1,16 @@
 import calls { Edit }
 import test_tabs { css }
 import server/scenarios { TestClient, becomes_true, wait }
-import ./account { joined_at, signed_in }
-import ./branch_call { Bank }
-import ./branches { add_branch }
-import ./check_in { standing_of }
-import ./drill { Drill, calls_of }
-import ./follow_up { case_of, record_as_planner }
+import ./follow_up
 import ./main { play }
-import ./people { id_of }
-import ./staff { Details, details_for, record_for }
-import ./state { Name }
+import ./people
 import ./roll_calls
+import ./staff { Details }
+import ./state { Name }
+import ./scenes/accounts { id_of, joined_at, signed_in }
+import ./scenes/drill { Drill, calls_of, case_of, record_as_planner, standing_of }
+import ./scenes/region { Bank }
+import ./scenes/staff_list { add_branch, details_for, record_for }
 
 with scenarios
 

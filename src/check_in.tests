@@ -1,19 +1,15 @@
 import calls { Edit, Seen }
 import email { Email }
 import test_tabs { css }
-import server/scenarios { TestClient, becomes_true, kill, start, wait }
-import ./account { joined, signed_in }
-import ./branches { add_branch }
-import ./drill { Drill }
+import server/scenarios { becomes_true, kill, start, wait }
 import ./main { play }
-import ./roll_calls { end_roll_call, start_drill }
-import ./staff { Details, details_for, record_for }
+import ./roll_calls
+import ./staff { Details }
+import ./scenes/accounts { joined, signed_in }
+import ./scenes/drill { Drill, end_roll_call, standing_of, start_drill }
+import ./scenes/staff_list { add_branch, details_for, record_for }
 
 with scenarios
-
-pub fn standing_of(employee: TestClient) -> Standing {
-  employee.send(Server.check_in.standing()) else panic("they're in a roll call")
-}
 
 test "an open page asks as soon as a roll call starts, and an answer can be changed"
     with test_tabs {

@@ -1,16 +1,17 @@
 // Who is in a roll call that covers only some branches.
 import calls { Seen }
-import test_tabs { BrowserTab, css }
+import test_tabs { css }
 import server/scenarios { wait }
-import ./branches { add_branch }
-import ./drill { calls_of }
+import ./branches
 import ./check_in
 import ./follow_up
 import ./main { play }
-import ./region { Region }
-import ./roll_calls { end_roll_call }
-import ./staff { record_for }
+import ./staff
 import ./staff_import
+import ./scenes/drill { Drill, calls_of, end_as_seen, end_roll_call }
+import ./scenes/region { Region }
+import ./scenes/screens { from_other_branches, overview, tick }
+import ./scenes/staff_list { add_branch, record_for }
 
 with scenarios
 
@@ -120,8 +121,6 @@ test "a ticked branch can't be taken out by deleting it" {
 
 // ## Choosing on the page
 
-pub fn tick(tab: BrowserTab, name: Str) { tab.click(css(".choice-name", text: name)) }
-
 test "the planner ticks Petone, and is told how many people will be asked" with test_tabs {
   play(() => {
     region = Region()
@@ -170,23 +169,6 @@ test "branches are found by typing, and Enter in the search never starts a roll 
 }
 
 // ## The board and history
-
-// What it says is covered, the totals, and each card's heading and verdict.
-pub fn overview(tab: BrowserTab) -> List<Text> {
-  wait(2s)
-  [
-    tab.texts(css(".covered")).join(""),
-    tab.texts(css(".totals dd")).join(" "),
-    tab.texts(css(".progress span")).join(", "),
-    tab.texts(css(".branch h3, .branch > .row > .badge")).join(", "),
-  ]
-}
-
-pub fn from_other_branches(tab: BrowserTab) -> List<Text> {
-  tab.texts(
-    css(".other-branches > p, .other-branches > small, .other-name, .other-branches .badge")
-  )
-}
 
 test "only covered branches get a card, and anyone else opens no branch" with test_tabs {
   play(() => {
@@ -282,7 +264,7 @@ test "a call for help from a branch that isn't asked is seen, and stops the end"
     drill = region.drill
     look = drill.board()
     drill.answer(region.gus, :needs_help)
-    expect roll_calls.end_as_seen(drill, look) fails e and e.code == "changed_elsewhere"
+    expect end_as_seen(drill, look) fails e and e.code == "changed_elsewhere"
     expect region.gus.send(Server.check_in.set_can_call(drill.id, true)) fails e
       and e.message == "You can only make calls once you've said that you're safe."
 

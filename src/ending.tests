@@ -1,17 +1,15 @@
 // The question that a planner is asked before a roll call ends, and how many it says are missing.
 import test_tabs { BrowserTab, css }
 import server/scenarios { wait }
-import ./account { signed_in }
-import ./branch_call { Bank }
-import ./drill { Drill }
-import ./follow_up { case_of, record_as_planner }
-import ./main { play }
-import ./people { invited }
-import ./region { Region }
-import ./staff { record_for }
-import ./state { Name }
 import ./board
+import ./follow_up
+import ./main { play }
+import ./state { Name }
 import ./widening
+import ./scenes/accounts { invited, signed_in }
+import ./scenes/drill { Drill, case_of, record_as_planner }
+import ./scenes/region { Bank, Region }
+import ./scenes/staff_list { record_for }
 
 with scenarios, test_tabs
 

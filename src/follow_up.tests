@@ -1,23 +1,11 @@
 import test_tabs { css }
-import server/scenarios { TestClient, becomes_true, wait }
-import ./check_in
-import ./drill { Drill, calls_of }
-import ./main { play }
+import server/scenarios { becomes_true, wait }
 import ./calling
+import ./check_in
+import ./main { play }
+import ./scenes/drill { Drill, calls_of, case_of, record_as_planner }
 
 with scenarios
-
-pub fn seen_case(planner: TestClient, roll_call_id: Str, id: Str) -> Seen<Case> {
-  Seen.of(planner.send(Server.follow_up.file(roll_call_id, id)).case)
-}
-
-pub fn case_of(drill: Drill, name: Str) -> Seen<Case> {
-  seen_case(drill.planner, drill.id, drill.id_of(name))
-}
-
-pub fn record_as_planner(drill: Drill, name: Str, outcome: Outcome) {
-  drill.planner.send(Server.follow_up.record(case_of(drill, name), outcome, ""))
-}
 
 test "even a planner's report doesn't override someone's own answer" {
   play(() => {

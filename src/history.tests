@@ -1,13 +1,13 @@
 import calls { Edit, Seen }
 import test_tabs { css }
 import server/scenarios { wait }
-import ./account { signed_in }
 import ./branches
 import ./calling
-import ./drill { Drill }
 import ./main { play }
-import ./roll_calls { end_roll_call, start_drill }
-import ./staff { record_for }
+import ./staff
+import ./scenes/accounts { signed_in }
+import ./scenes/drill { Drill, end_as_seen, end_roll_call, start_drill }
+import ./scenes/staff_list { record_for }
 
 with scenarios
 
@@ -19,7 +19,7 @@ test "a past roll call stays as it ended, though the staff and the branches chan
     drill.record(drill.ann, "di", :can_work, "At her sister's")
     drill.answer(drill.bo, :needs_help)
     wait(2h)
-    roll_calls.end_as_seen(drill, drill.board())
+    end_as_seen(drill, drill.board())
 
     planner.send(Server.staff.remove(Seen.of(record_for(planner, "di"))))
     karori = copy planner.send(Server.branches.list())[0]

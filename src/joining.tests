@@ -1,15 +1,16 @@
 // Who counts as having joined, and so wouldn't have to be phoned.
 import test_tabs { BrowserTab, css }
 import server/scenarios { TestClient, anonymous, checkpoint, wait }
-import ./account { joined_by_code, mailed_code }
-import ./drill { Drill }
+import ./account
 import ./main { play }
-import ./people { id_of }
+import ./people
 import ./reset
 import ./roles { Role }
 import ./roll_calls
 import ./staff { SignIn }
 import ./staff_mail
+import ./scenes/accounts { id_of, joined_by_code, mail_counts, mailed_code }
+import ./scenes/drill { Drill }
 
 with scenarios
 
@@ -49,7 +50,7 @@ test "a disabled account and an invitation get the alarm, and aren't asked to jo
     since = checkpoint()
     expect planner.send(Server.staff_mail.ask_to_join()) == 1
     _ = drill.start()
-    expect staff_mail.mail_counts(since, ["ann", "bo", "cy", "di"]) == [1, 1, 1, 2]
+    expect mail_counts(since, ["ann", "bo", "cy", "di"]) == [1, 1, 1, 2]
   })
 }
 

@@ -2,10 +2,9 @@
 import test_tabs { BrowserTab, css }
 import server/scenarios { TestClient, wait }
 import ../share/status { Condition, Outcome }
-import ./branch_call { Bank, timeline_of }
-import ./drill { Drill }
-import ./follow_up { record_as_planner }
 import ./main { play }
+import ./scenes/drill { Drill, record_as_planner, timeline_of }
+import ./scenes/region { Bank }
 
 with scenarios, test_tabs
 

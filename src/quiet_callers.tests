@@ -2,18 +2,16 @@ import tasks
 import test_tabs { css }
 import server/scenarios { kill, move_clock, set_disk_fault, start, wait }
 import ../share/status { Condition, Outcome }
-import ./account { joined_at, signed_in }
-import ./branches { add_branch }
-import ./drill { Drill, calls_of }
-import ./follow_up { record_as_planner }
-import ./main { play }
-import ./people { id_of }
-import ./roll_calls { start_drill }
-import ./staff { details_for, record_for }
-import ./state { Name }
-import ./branch_call { save_ticks, ticks_for }
 import ./calling
 import ./check_in
+import ./follow_up
+import ./main { play }
+import ./people
+import ./staff
+import ./state { Name }
+import ./scenes/accounts { id_of, joined_at, signed_in }
+import ./scenes/drill { Drill, calls_of, record_as_planner, save_ticks, start_drill, ticks_for }
+import ./scenes/staff_list { add_branch, details_for, record_for }
 
 with scenarios
 

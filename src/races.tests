@@ -1,19 +1,21 @@
 // People acting at once. board.tests, roll_calls.tests and quiet_callers.tests have more.
 import calls { Edit, Seen }
 import server/scenarios { anonymous, checkpoint, move_clock, wait }
-import ./account { mailed_code, signed_in }
-import ./branch_call { ticks_for }
+import ./account
+import ./branch_call
 import ./calling
 import ./check_in
-import ./drill { Drill, calls_of }
-import ./follow_up { case_of }
+import ./follow_up
 import ./history
 import ./main { play }
-import ./orders { at_once }
-import ./region { Region }
-import ./roll_calls { start_drill }
-import ./staff { Details, record_for }
+import ./roll_calls
+import ./staff { Details }
 import ./widening
+import ./scenes/accounts { mailed_code, signed_in }
+import ./scenes/drill { Drill, calls_of, case_of, start_drill, ticks_for }
+import ./scenes/orders { at_once }
+import ./scenes/region { Region }
+import ./scenes/staff_list { record_for }
 
 with scenarios
 

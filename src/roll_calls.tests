@@ -1,28 +1,18 @@
 import test_tabs { css }
-import server/scenarios { TestClient, wait }
+import server/scenarios { wait }
 import ../share/status { Condition, Outcome }
-import ./account { joined, signed_in }
-import ./drill { Drill }
-import ./follow_up { case_of, record_as_planner }
-import ./main { play }
-import ./orders { at_once }
-import ./people { invited }
-import ./staff { record_for }
 import ./board
-import ./check_in
 import ./calling
+import ./check_in
+import ./follow_up
+import ./main { play }
+import ./staff
+import ./scenes/accounts { invited, joined, signed_in }
+import ./scenes/drill { Drill, case_of, end_as_seen, end_roll_call, record_as_planner, start_drill }
+import ./scenes/orders { at_once }
+import ./scenes/staff_list { record_for }
 
 with scenarios
-
-pub fn start_drill(planner: TestClient) -> Text {
-  planner.send(Server.roll_calls.start(:drill, ""))
-}
-
-// As a planner who has seen no call for help, and doesn't mind if the whole bank is missing.
-pub fn end_roll_call(planner: TestClient, roll_call_id: Str) {
-  nothing = LooseEnds { roll_call_id, urgent_ids: [], calls_for_help: 0 }
-  planner.send(Server.roll_calls.end(Seen.of(nothing), 3_000))
-}
 
 test "a roll call needs a staff list" {
   play(() => {
@@ -72,10 +62,6 @@ test "a screen that doesn't show a call for help can't end the roll call" {
     ann.send(Server.check_in.answer(drill, :needs_help))
     expect end_roll_call(planner, drill) fails e and e.code == "changed_elsewhere"
   })
-}
-
-pub fn end_as_seen(drill: Drill, look: board.Board) {
-  drill.planner.send(Server.roll_calls.end(Seen.of(look.loose_ends), look.total.missing))
 }
 
 test "a fresh call for help stops the end, though that person was on the list, and good news doesn't" {

@@ -3,16 +3,14 @@ import calls { Edit }
 import test_tabs { css }
 import server/scenarios { checkpoint, wait }
 import ../share/phone
-import ./account { signed_in }
-import ./branches { Details, add_branch }
-import ./coverage { tick }
-import ./main { play }
-import ./staff { record_for }
-import ./staff_import { branches_of, paste_rows }
-import ./staff_mail { mail_counts }
-import ./state { Name }
 import ./board
+import ./branches { Details }
+import ./main { play }
 import ./roll_calls
+import ./state { Name }
+import ./scenes/accounts { mail_counts, signed_in }
+import ./scenes/screens { tick }
+import ./scenes/staff_list { add_branch, branches_of, paste_rows, record_for }
 
 with scenarios
 

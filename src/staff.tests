@@ -1,20 +1,11 @@
 import test_tabs { css }
 import server/scenarios { TestClient }
-import ./account { signed_in }
-import ./branches { add_branch }
+import ./branches
 import ./main { play }
+import ./scenes/accounts { signed_in }
+import ./scenes/staff_list { add_branch, details_for, record_for }
 
 with scenarios
-
-pub fn details_for(name: Name, branch_id: Str) -> Details {
-  address = Email.read("{name}@example.com")
-  Details { name, branch_id, phone: "021 555 0100", other_phone: none, email: address }
-}
-
-pub fn record_for(planner: TestClient, name: Str) -> Record {
-  listed = planner.send(Server.staff.list())
-  copy (listed.first_where(it => it.record.details.name == name) else panic("not listed")).record
-}
 
 test "a planner adds, edits and removes a person" with test_tabs {
   play(() => {

@@ -1,10 +1,12 @@
 import test_tabs { css }
 import server/saved_state
 import server/scenarios { TestClient }
-import ./account { signed_in }
 import ./branches
-import ./drill { Drill, calls_of }
 import ./main { play }
+import ./staff
+import ./scenes/accounts { signed_in }
+import ./scenes/drill { Drill, calls_of }
+import ./scenes/staff_list { add_branch, branches_of, details_for, paste_rows, with_look_alikes }
 
 with scenarios
 
@@ -110,14 +112,14 @@ const two_sams = """
   """
 
 fn add_sam(planner: TestClient, branch_id: Str, address: Str) {
-  sam = Details { ..staff.details_for("Sam Lee", branch_id), phone: "(04) 555-0200" }
+  sam = Details { ..details_for("Sam Lee", branch_id), phone: "(04) 555-0200" }
   _ = planner.send(Server.staff.add(Details { ..sam, email: Email.read(address) }))
 }
 
 test "two rows with one name and number but different addresses have to be added by hand" {
   play(() => {
     planner = signed_in("admin")
-    petone = branches.add_branch(planner, "Petone", 2)
+    petone = add_branch(planner, "Petone", 2)
     for listed, address in ["sam1@example.com", "sam2@example.com"] {
       expect planner.send(Server.staff_import.paste(two_sams)) fails e
         and e.message == "Row 3: {namesake} Nobody was added."
@@ -132,7 +134,7 @@ test "two rows with one name and number but different addresses have to be added
 test "a listed namesake with no address doesn't stand for two rows that have one each" {
   play(() => {
     planner = signed_in("admin")
-    add_sam(planner, branches.add_branch(planner, "Petone", 2), "")
+    add_sam(planner, add_branch(planner, "Petone", 2), "")
     expect planner.send(Server.staff_import.paste(two_sams)) fails e
       and e.message == "Row 3: {namesake} Nobody was added."
     expect planner.send(Server.staff_import.paste(two_sams.replace("sam2@example.com", "")))
@@ -148,7 +150,7 @@ type People = List<Someone> where it.size <= 5
 fn Someone.details(self, branch_id: Str) -> Details {
   name: Name = if @is_sam { "Sam" } else { "Tui" }
   Details {
-    ..staff.details_for(name, branch_id),
+    ..details_for(name, branch_id),
     phone: if @has_own_phone { "021 555 0201" } else { "04 555 0200" },
     email: if @mailbox is some(it) { Email.read("{name}.{it.name}@example.com") } else { none },
   }
@@ -182,7 +184,7 @@ test "each row is added, skipped or refused as a plain model says" (by_hand: Peo
   set_time_limit(10m)
   play(() => {
     planner = signed_in("admin")
-    petone = branches.add_branch(planner, "Petone", 2)
+    petone = add_branch(planner, "Petone", 2)
     var listed = List<Someone>(), text = "Name,Branch,Phone,Email"
     for person in by_hand {
       if listed.any(it => it.has_address_of(person)) { continue }
@@ -212,18 +214,6 @@ test "each row is added, skipped or refused as a plain model says" (by_hand: Peo
 }
 
 // ## Ditto marks and new branches
-// Each row is written with a bar between its cells.
-pub fn paste_rows(planner: TestClient, rows: [Text]) -> Summary {
-  text = "Name|Branch|Needed to open|Phone|Email\n{rows.join("\n")}"
-  planner.send(Server.staff_import.paste(text.replace("|", "\t")))
-}
-
-// Each branch's name, how many it needs and how many it has.
-pub fn branches_of(planner: TestClient) -> List<Text> {
-  listed = planner.send(Server.branches.list())
-  listed.map(it => "{it.details.name}|{it.details.needed}|{it.staff_count}")
-}
-
 fn contacts_of(planner: TestClient) -> List<Text> {
   planner.send(Server.staff.list()).map(listed => {
     Details { name, phone, email, .. } = listed.record.details
@@ -260,7 +250,7 @@ test "ditto marks refuse a paste, which adds everyone once they're gone" {
 test "two ditto marks in one row don't swallow the address between them" {
   play(() => {
     planner = signed_in("admin")
-    _ = branches.add_branch(planner, "Petone", 2)
+    _ = add_branch(planner, "Petone", 2)
     headings = "Name,Branch,Phone,Needed to open,Email,Other phone"
     row = `Bo,Petone,021 555 0002,",bo@example.com,"`
     expect planner.send(Server.staff_import.paste("{headings}\n{row}")) fails e
@@ -298,7 +288,7 @@ test "a skipped row adds no branch, but gives its number to one that a later row
 }
 
 test "a row can't name look-alike branches, until one is renamed or deleted" {
-  var db = branches.with_look_alikes(), added = Map<Text, Branch>()
+  var db = with_look_alikes(), added = Map<Text, Branch>()
   var tx = saved_state.fake_tx("pat", Moment.epoch(), 0)
   name = each("Lower Hutt", "Lower  Hutt")
   row = copy read_rows("Name,Branch,Phone\nAnn,{name},555 0001")[0]

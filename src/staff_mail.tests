@@ -1,23 +1,13 @@
 import test_tabs
-import server/scenarios { Checkpoint, checkpoint, set_peer, wait }
-import ./account { joined, signed_in }
-import ./drill { Drill }
+import server/scenarios { checkpoint, set_peer, wait }
 import ./main { play }
-import ./people { id_of }
-import ./region { Region }
-import ./roll_calls { end_roll_call, start_drill }
-import ./widening { bring_into }
+import ./people
+import ./roll_calls
+import ./scenes/accounts { id_of, joined, mail_counts, signed_in }
+import ./scenes/drill { Drill, end_roll_call, start_drill }
+import ./scenes/region { Region, ask_for_callers_in, bring_into }
 
 with scenarios
-
-// How many of our mails have gone to each of them. Ed has no address.
-pub fn mail_counts(since: Checkpoint, names: [Str]) -> List<Int> {
-  wait(10s)
-  names.map(
-    name => since.outgoing_calls("MAIL {name}@example.com")
-      .count(it => it.body.contains("https://app.example/check-in"))
-  )
-}
 
 test "everyone with an address is told of a roll call, even if they're added after it starts" {
   play(() => {
@@ -89,10 +79,6 @@ test "a planner is warned if the server can't send mail" with test_tabs {
 }
 
 // ## Asking for callers
-
-pub fn ask_for_callers_in(region: Region) -> Int {
-  region.drill.planner.send(Server.staff_mail.ask_for_callers(region.drill.id))
-}
 
 test "asking for callers mails those who have joined and aren't in it, and brings nobody in" {
   play(() => {

@@ -1,26 +1,17 @@
 import calls { Seen }
 import test_tabs { css }
 import server/scenarios { kill, start, wait }
-import ./board { Person }
 import ../share/status { Condition, Status }
-import ./branches { add_branch }
-import ./coverage { from_other_branches, overview, tick }
-import ./drill { calls_of }
+import ./board { Person }
 import ./main { play }
-import ./region { Region }
-import ./roll_calls { end_roll_call }
-import ./staff { record_for }
-import ./staff_mail { ask_for_callers_in, mail_counts }
+import ./staff
+import ./scenes/accounts { mail_counts }
+import ./scenes/drill { calls_of, end_roll_call }
+import ./scenes/region { Region, add_branch_to, ask_for_callers_in, bring_into }
+import ./scenes/screens { from_other_branches, overview, tick }
+import ./scenes/staff_list { add_branch, record_for }
 
 with scenarios
-
-pub fn add_branch_to(region: Region, branch_id: Text) {
-  region.drill.planner.send(Server.widening.add_branches(region.drill.id, [branch_id]))
-}
-
-pub fn bring_into(region: Region, name: Str) {
-  region.drill.planner.send(Server.widening.bring_in(region.drill.id, region.drill.id_of(name)))
-}
 
 test "adding a branch asks the rest of its staff, and a caller there gets no mail and no more time" {
   play(() => {

@@ -1,15 +1,17 @@
 // A drill for scenes to start from.
-import calls { ExportCall }
+import calls { ExportCall, Seen }
 import server/scenarios { TestClient, anonymous }
-import ../share/status { Condition, Outcome }
-import ./account { joined_at, signed_in }
-import ./board { Board, Person }
-import ./branches { add_branch }
-import ./calling
-import ./check_in
-import ./roll_calls { start_drill }
-import ./staff { Details, details_for, record_for }
-import ./state { Note }
+import ../../share/status { Condition, Outcome, SafeOutcome }
+import ../board { Board, Person }
+import ../branch_call { Tick }
+import ../calling
+import ../check_in { Standing }
+import ../follow_up { Case }
+import ../roll_calls { LooseEnds }
+import ../staff { Details }
+import ../state { Note }
+import ./accounts { joined_at, signed_in }
+import ./staff_list { add_branch, details_for, record_for }
 
 pub data Drill { id: Text, planner: TestClient, ann: TestClient, bo: TestClient, cy: TestClient }
 
@@ -52,7 +54,7 @@ pub fn Drill.answer(self, employee: TestClient, condition: Condition) {
 
 // The call that their page would make, if it was up to date.
 pub fn Drill.answering(self, employee: TestClient, condition: Condition) -> ExportCall<()> {
-  Server.check_in.answer(@id, condition, check_in.standing_of(employee).times_asked)
+  Server.check_in.answer(@id, condition, standing_of(employee).times_asked)
 }
 
 pub fn Drill.volunteer(self, employee: TestClient) {
@@ -74,4 +76,52 @@ pub fn Drill.person(self, name: Str) -> Person {
 
 pub fn calls_of(caller: TestClient) -> List<Text> {
   caller.send(Server.calling.list()).to_phone.map(person => person.name)
+}
+
+pub fn standing_of(employee: TestClient) -> Standing {
+  employee.send(Server.check_in.standing()) else panic("they're in a roll call")
+}
+
+pub fn start_drill(planner: TestClient) -> Text {
+  planner.send(Server.roll_calls.start(:drill, ""))
+}
+
+// As a planner who has seen no call for help, and doesn't mind if the whole bank is missing.
+pub fn end_roll_call(planner: TestClient, roll_call_id: Str) {
+  nothing = LooseEnds { roll_call_id, urgent_ids: [], calls_for_help: 0 }
+  planner.send(Server.roll_calls.end(Seen.of(nothing), 3_000))
+}
+
+pub fn end_as_seen(drill: Drill, look: Board) {
+  drill.planner.send(Server.roll_calls.end(Seen.of(look.loose_ends), look.total.missing))
+}
+
+pub fn seen_case(planner: TestClient, roll_call_id: Str, id: Str) -> Seen<Case> {
+  Seen.of(planner.send(Server.follow_up.file(roll_call_id, id)).case)
+}
+
+pub fn case_of(drill: Drill, name: Str) -> Seen<Case> {
+  seen_case(drill.planner, drill.id, drill.id_of(name))
+}
+
+pub fn record_as_planner(drill: Drill, name: Str, outcome: Outcome) {
+  drill.planner.send(Server.follow_up.record(case_of(drill, name), outcome, ""))
+}
+
+// Ticks these people, as the board has them now.
+pub fn ticks_for(drill: Drill, names: Str) -> Map<Text, Tick> {
+  people = drill.board().people.filter(person => names.words().list().has(person.name))
+  Map.of(people, person => {
+    was_urgent = person.status is :needs_help or person.is_in_doubt
+    (person.id, Tick { was_urgent, calls_for_help: person.calls_for_help })
+  })
+}
+
+pub fn save_ticks(drill: Drill, ticks: Map<Text, Tick>, outcome: SafeOutcome = :can_work) -> Int {
+  drill.planner.send(Server.branch_call.record(drill.id, ticks, outcome, ""))
+}
+
+pub fn timeline_of(drill: Drill, name: Str) -> List<Text> {
+  file = drill.planner.send(Server.follow_up.file(drill.id, drill.id_of(name)))
+  file.timeline.map(line => if line.note == "" { line.text } else { "{line.text} ({line.note})" })
 }

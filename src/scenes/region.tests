@@ -1,15 +1,16 @@
 // A bank of three branches, for scenes in which a roll call covers only some.
 import calls { Edit }
 import email { Email }
-import server/scenarios { Checkpoint, TestClient, checkpoint, wait }
-import ../share/coverage { Coverage }
-import ./account { joined_at, signed_in }
-import ./branches { add_branch }
+import server/scenarios { Checkpoint, TestClient, checkpoint }
+import ../../share/coverage { Coverage }
+import ../roll_calls
+import ../staff
+import ../staff_mail
+import ../state { Name }
+import ../widening
+import ./accounts { joined_at, mail_counts, signed_in }
 import ./drill { Drill }
-import ./roll_calls
-import ./staff { Details, details_for, record_for }
-import ./staff_mail { mail_counts }
-import ./state { Name }
+import ./staff_list { add_branch, details_for, record_for }
 
 // `since` is from just before the drill began.
 pub data Region {
@@ -73,4 +74,32 @@ pub fn Region.mailed(self) -> Text {
 
 pub fn Region.missing(self) -> Text {
   @drill.board().people.filter(it => it.status is :missing).map(it => it.name).join(" ")
+}
+
+pub fn add_branch_to(region: Region, branch_id: Text) {
+  region.drill.planner.send(Server.widening.add_branches(region.drill.id, [branch_id]))
+}
+
+pub fn bring_into(region: Region, name: Str) {
+  region.drill.planner.send(Server.widening.bring_in(region.drill.id, region.drill.id_of(name)))
+}
+
+pub fn ask_for_callers_in(region: Region) -> Int {
+  region.drill.planner.send(Server.staff_mail.ask_for_callers(region.drill.id))
+}
+
+pub data Bank { drill: Drill, fay: TestClient, ida: TestClient, petone: Text, karori: Text }
+
+// A drill of Petone, which needs three of ann, bo, cy, di and ed, and of Karori, which needs one of
+// fay, gus and hal. Nelson has ida. All have joined.
+pub fn Bank.new() -> Bank {
+  planner = signed_in("admin")
+  (petone, karori) = (add_branch(planner, "Petone", 3), add_branch(planner, "Karori", 1))
+  (ann, bo, cy) = (joined_at("ann", petone), joined_at("bo", petone), joined_at("cy", petone))
+  for name in ["di", "ed"] { _ = joined_at(name, petone) }
+  fay = joined_at("fay", karori)
+  for name in ["gus", "hal"] { _ = joined_at(name, karori) }
+  ida = joined_at("ida", add_branch(planner, "Nelson", 1))
+  id = planner.send(Server.roll_calls.start(:drill, "", :ticked([petone, karori])))
+  Bank { drill: Drill { id, planner, ann, bo, cy }, fay, ida, petone, karori }
 }
