@@ -1,41 +1,25 @@
 // An address on the staff list says whose account answers for that person. These change who has it.
-import calls { CallError, Edit, Seen }
+import calls { CallError }
 import email { Email }
 import test_tabs { css }
 import server/scenarios { TestClient, anonymous, checkpoint, wait }
 import ./account
 import ./board
 import ./check_in
-import ./follow_up
 import ./history
 import ./main { play }
 import ./people
 import ./reset
 import ./roles { Role }
 import ./staff { Details, SignIn }
-import ./staff_import
 import ./state { Name }
 import ./scenes/accounts { id_of, invited, joined_by_code, mailed_code, signed_in }
-import ./scenes/drill { Drill, end_roll_call }
-import ./scenes/staff_list { details_for, record_for }
+import ./scenes/drill { Drill, end_roll_call, timeline_of }
+import ./scenes/staff_list {
+  details_for, edit_person, paste_rows, record_for, remove_person, set_address,
+}
 
 with scenarios
-
-// `mailbox` is what comes before @example.com, and none clears the address.
-fn set_address(planner: TestClient, name: Str, mailbox: Str?) {
-  record = record_for(planner, name)
-  email = if mailbox is some(it) { Email.read("{it}@example.com") } else { none }
-  changed = Details { ..record.details, email }
-  _ = planner.send(Server.staff.update(record.id, Edit.of(record.details, changed)))
-}
-
-fn remove(planner: TestClient, name: Str) {
-  planner.send(Server.staff.remove(Seen.of(record_for(planner, name))))
-}
-
-fn paste(planner: TestClient, rows: Str) -> staff_import.Summary {
-  planner.send(Server.staff_import.paste("Name,Branch,Phone,Email\n{rows}"))
-}
 
 fn sign_in_of(planner: TestClient, name: Str) -> SignIn? {
   planner.send(Server.staff.list()).first_where(it => it.record.details.name == name)?.sign_in
@@ -47,16 +31,16 @@ fn is_signed_out(client: TestClient) -> Bool {
 }
 
 // ## Accounts that are left over
-const eve_at_bos_address = "eve,Petone,021 555 0177,BO@example.com"
+const eve_at_bos_address = "eve|Petone||021 555 0177|BO@example.com"
 
 test "a leaver's account is closed when their address is given to someone else" {
   play(() => {
     drill = Drill.at_petone()
     planner = drill.planner
-    remove(planner, "bo")
+    remove_person(planner, "bo")
     eve = Details { ..details_for("bo", record_for(planner, "ann").details.branch_id), name: "eve" }
     match each("paste", "add", "edit") {
-      "paste" => _ = paste(planner, eve_at_bos_address)
+      "paste" => _ = paste_rows(planner, [eve_at_bos_address])
       "add" => _ = planner.send(Server.staff.add(eve))
       else => {
         _ = planner.send(Server.staff.add(Details { ..eve, email: none }))
@@ -84,8 +68,8 @@ test "a code or a link that a leaver was mailed can't be used for the new person
     anonymous().send(Server.reset.send_link("bo@example.com"))
     link = mailed_code("bo", since)
 
-    remove(planner, "bo")
-    _ = paste(planner, eve_at_bos_address)
+    remove_person(planner, "bo")
+    _ = paste_rows(planner, [eve_at_bos_address])
     expect anonymous().send(Server.reset.set_password(link, "a-password")) fails _
     expect anonymous().send(Server.account.join("bo@example.com", "a-password", code)) fails _
     expect sign_in_of(planner, "eve") == :not_joined
@@ -96,18 +80,19 @@ test "a refused change closes no account, nor does a skipped row or an edit of a
   play(() => {
     drill = Drill.at_petone()
     planner = drill.planner
-    remove(planner, "bo")
-    expect paste(planner, "{eve_at_bos_address}\nflo,Petone,soon,") fails e
+    remove_person(planner, "bo")
+    expect paste_rows(planner, [eve_at_bos_address, "flo|Petone||soon|"]) fails e
       and e.message.starts_with("Row 3:")
     expect planner.send(Server.staff.add(details_for("bo", "no such branch"))) fails _
     expect set_address(planner, "di", "ann") fails _
 
     set_address(planner, "cy", none)
-    expect paste(planner, "cy,Petone,021 555 0100,bo@example.com").already_listed == 1
-    expect paste(planner, "ann,Petone,021 555 0100,ann@example.com").already_listed == 1
-    ann = record_for(planner, "ann")
-    renamed = Details { ..ann.details, name: "Ann Lee", email: Email.read("ANN@example.com") }
-    _ = planner.send(Server.staff.update(ann.id, Edit.of(ann.details, renamed)))
+    expect paste_rows(planner, ["cy|Petone||021 555 0100|bo@example.com"]).already_listed == 1
+    expect paste_rows(planner, ["ann|Petone||021 555 0100|ann@example.com"]).already_listed == 1
+    edit_person(planner, "ann", ann => {
+      ann.name = "Ann Lee"
+      ann.email = Email.read("ANN@example.com")
+    })
 
     expect drill.ann.send(Server.check_in.listing())?.name == "Ann Lee"
     for bo in [drill.bo, signed_in("bo")] { expect bo.send(Server.check_in.listing()) is none }
@@ -118,7 +103,7 @@ test "a planner who lists themselves or another planner closes neither account" 
   play(() => {
     drill = Drill.at_petone()
     (planner, (pat, _)) = (drill.planner, invited("pat"))
-    _ = paste(planner, "admin,Petone,021 555 0177,admin@example.com")
+    _ = paste_rows(planner, ["admin|Petone||021 555 0177|admin@example.com"])
     set_address(planner, "cy", "pat")
 
     next = drill.start()
@@ -153,18 +138,14 @@ test "past roll calls keep the name of someone whose account was closed" {
     drill.volunteer(drill.bo)
     drill.record(drill.bo, "cy", :can_work)
     end_roll_call(planner, drill.id)
-    remove(planner, "bo")
-    _ = paste(planner, eve_at_bos_address)
+    remove_person(planner, "bo")
+    _ = paste_rows(planner, [eve_at_bos_address])
 
     expect planner.send(Server.history.one(drill.id)).board.people
         .map(it => "{it.name}:{it.source}")
       == ["ann:", "bo:Own answer", "cy:bo", "di:"]
-    expect timeline(drill, "cy") == ["bo phoned: Safe, can come in"]
+    expect timeline_of(drill, "cy") == ["bo phoned: Safe, can come in"]
   })
-}
-
-fn timeline(drill: Drill, name: Str) -> List<Text> {
-  drill.planner.send(Server.follow_up.file(drill.id, drill.id_of(name))).timeline.map(it => it.text)
 }
 
 // ## During a roll call
@@ -180,15 +161,13 @@ test "a planner can't answer as someone who has joined, or keep them from answer
     }
 
     expect set_address(planner, "cy", "ADMIN") fails e and e.message == is_planners
-    bo = record_for(planner, "bo")
-    new_number = Details { ..bo.details, phone: "021 555 0199" }
-    _ = planner.send(Server.staff.update(bo.id, Edit.of(bo.details, new_number)))
+    edit_person(planner, "bo", bo => { bo.phone = "021 555 0199" })
     expect drill.bo.send(Server.check_in.listing())?.phones.main == "021 555 0199"
 
     drill.answer(drill.bo, :needs_help)
     expect drill.person("bo").status is :needs_help and drill.person("bo").source == "Own answer"
-    expect timeline(drill, "bo") == ["Answered for themselves: Needs help"]
-    expect timeline(drill, "cy").is_empty()
+    expect timeline_of(drill, "bo") == ["Answered for themselves: Needs help"]
+    expect timeline_of(drill, "cy").is_empty()
   })
 }
 
@@ -236,7 +215,7 @@ test "an address with no account is corrected, and the timeline says by whom" wi
     tab.click("Help cy")
     expect tab.texts(css(".timeline span"))
       == ["pat changed their email address", "Answered for themselves: Needs help"]
-    expect timeline(drill, "di") == ["Planner changed their email address"]
+    expect timeline_of(drill, "di") == ["Planner changed their email address"]
   })
 }
 
@@ -303,7 +282,7 @@ fn Model.take_step(edit self, mailbox: Mailbox, action: Action, new_name: Name) 
     :add | :paste(_) => {
       is_saved = is_accepted(() => if action is :paste(has_wrong_row) {
         last_row = if has_wrong_row { "flo" } else { "" }
-        _ = paste(@planner, "{new_name},Petone,555 0100,{address}\n{last_row}")
+        _ = paste_rows(@planner, ["{new_name}|Petone||555 0100|{address}", last_row])
       } else {
         details = details_for(new_name, record_for(@planner, "di").details.branch_id)
         _ = @planner.send(Server.staff.add(Details { ..details, email: Email.read(address) }))
@@ -327,7 +306,7 @@ fn Model.take_step(edit self, mailbox: Mailbox, action: Action, new_name: Name) 
       if target is some(other) { @give(other, name) }
     }
     :remove => if @drill_id is none and @names.swap_remove(mailbox) is some(name) {
-      remove(@planner, name)
+      remove_person(@planner, name)
     }
     :join => if listed is some(owner) and not @logins.has(mailbox) {
       @logins[mailbox] = Login { client: joined_by_code(mailbox.name), owner }

@@ -1,14 +1,13 @@
-import calls { Edit, ExportCall }
+import calls { ExportCall }
 import test_tabs { BrowserTab, css }
 import server/scenarios { Reply, TestClient, becomes_true, wait }
 import ./calling
 import ./check_in
 import ./main { play }
-import ./staff { Details }
 import ./scenes/accounts { joined, signed_in }
 import ./scenes/drill { Drill, calls_of, end_as_seen, record_as_planner }
 import ./scenes/orders { at_once, in_each_order }
-import ./scenes/staff_list { add_branch, record_for }
+import ./scenes/staff_list { add_branch, move_person }
 
 with scenarios
 
@@ -33,9 +32,7 @@ test "someone who is moved during a roll call counts at their new branch alone" 
     drill = Drill()
     drill.answer(drill.ann, :can_work)
     _ = add_branch(drill.planner, "Porirua 10", 1)
-    record = record_for(drill.planner, "ann")
-    moved = Details { ..record.details, branch_id: add_branch(drill.planner, "Porirua 9", 1) }
-    _ = drill.planner.send(Server.staff.update(record.id, Edit.of(record.details, moved)))
+    move_person(drill.planner, "ann", add_branch(drill.planner, "Porirua 9", 1))
     expect drill.board().branches.map(it => "{it.name}: {it.tally.can_work} of {it.tally.size}")
       == ["Karori: 0 of 2", "Petone: 0 of 2", "Porirua 9: 1 of 1", "Porirua 10: 0 of 0"]
   })

@@ -1,4 +1,3 @@
-import calls { Edit }
 import test_tabs { BrowserTab, css }
 import server/scenarios { becomes_true, checkpoint, wait }
 import ../share/status { Condition }
@@ -7,13 +6,13 @@ import ./follow_up
 import ./history
 import ./main { play }
 import ./roll_calls
-import ./staff { Details }
+import ./staff
 import ./scenes/accounts { invited }
 import ./scenes/drill {
   Drill, calls_of, case_of, end_roll_call, record_as_planner, save_ticks, ticks_for, timeline_of,
 }
 import ./scenes/region { Bank }
-import ./scenes/staff_list { details_for, record_for }
+import ./scenes/staff_list { details_for, move_person }
 
 with scenarios
 
@@ -215,9 +214,7 @@ test "answers, tries and moves while the form is open don't stop the first press
     drill.answer(drill.bo, :can_work)
     drill.record(fay, "cy", :no_answer)
     _ = drill.planner.send(Server.staff.add(details_for("jo", petone)))
-    ed = record_for(drill.planner, "ed")
-    moved = Edit.of(ed.details, Details { ..ed.details, branch_id: karori })
-    _ = drill.planner.send(Server.staff.update(ed.id, moved))
+    move_person(drill.planner, "ed", karori)
     expect drill.person("ann").status is :missing
     wait(6s)
     if not is_overtaken { tab.click("Save for 5 of 5") }
@@ -235,9 +232,7 @@ test "the form says who has moved or answered, and isn't saved without an outcom
     Bank { drill, karori, .. } = Bank()
     tab = open_form(drill)
     drill.answer(drill.bo, :cannot_work)
-    ed = record_for(drill.planner, "ed")
-    moved = Edit.of(ed.details, Details { ..ed.details, branch_id: karori })
-    _ = drill.planner.send(Server.staff.update(ed.id, moved))
+    move_person(drill.planner, "ed", karori)
     wait(2s)
     expect tab.texts(css(".tick small")) == ["Their own answer stands", "Now at Karori"]
 

@@ -1,16 +1,15 @@
-import calls { Edit }
 import test_tabs { css }
 import server/scenarios { TestClient, becomes_true, wait }
 import ./follow_up
 import ./main { play }
 import ./people
 import ./roll_calls
-import ./staff { Details }
+import ./staff
 import ./state { Name }
 import ./scenes/accounts { id_of, joined_at, signed_in }
 import ./scenes/drill { Drill, calls_of, case_of, record_as_planner, standing_of }
 import ./scenes/region { Bank }
-import ./scenes/staff_list { add_branch, details_for, record_for }
+import ./scenes/staff_list { add_branch, details_for, edit_person }
 
 with scenarios
 
@@ -50,9 +49,7 @@ test "a number's link dials it, however it's written" with test_tabs {
     )
 
     drill = Drill()
-    record = record_for(drill.planner, "ed")
-    change = Edit.of(record.details, Details { ..record.details, phone: written })
-    _ = drill.planner.send(Server.staff.update(record.id, change))
+    edit_person(drill.planner, "ed", person => { person.phone = written })
     drill.volunteer(drill.ann)
     tab = drill.ann.open_tab("/check-in")
     tab.click("Call ed")

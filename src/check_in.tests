@@ -1,13 +1,11 @@
-import calls { Edit, Seen }
-import email { Email }
 import test_tabs { css }
 import server/scenarios { becomes_true, kill, start, wait }
 import ./main { play }
 import ./roll_calls
-import ./staff { Details }
+import ./staff
 import ./scenes/accounts { joined, signed_in }
 import ./scenes/drill { Drill, end_roll_call, standing_of, start_drill }
-import ./scenes/staff_list { add_branch, details_for, record_for }
+import ./scenes/staff_list { add_branch, details_for, remove_person, set_address }
 
 with scenarios
 
@@ -118,7 +116,7 @@ test "only someone who has said that they're safe can volunteer" {
 test "someone who has left the list sees no roll call, and can't answer" {
   play(() => {
     (planner, ann, _) = (signed_in("admin"), joined("ann"), joined("bo"))
-    planner.send(Server.staff.remove(Seen.of(record_for(planner, "ann"))))
+    remove_person(planner, "ann")
     drill = start_drill(planner)
     expect ann.send(Server.check_in.standing()) is none
     expect ann.send(Server.check_in.answer(drill, :can_work)) fails e and e.kind is :forbidden
@@ -129,9 +127,7 @@ test "a planner can't take over an answer by giving that person their own addres
   play(() => {
     (planner, ann) = (signed_in("admin"), joined("ann"))
     ann.send(Server.check_in.answer(start_drill(planner), :needs_help))
-    record = record_for(planner, "ann")
-    taken_over = Details { ..record.details, email: Email.read("admin@example.com") }
-    expect planner.send(Server.staff.update(record.id, Edit.of(record.details, taken_over))) fails e
+    expect set_address(planner, "ann", "admin") fails e
       and e.message.contains("have answered from this address")
   })
 }

@@ -1,17 +1,17 @@
 // Who is in a roll call that covers only some branches.
 import calls { Seen }
+import email { Email }
 import test_tabs { css }
 import server/scenarios { wait }
 import ./branches
 import ./check_in
-import ./follow_up
 import ./main { play }
-import ./staff
-import ./staff_import
-import ./scenes/drill { Drill, calls_of, end_as_seen, end_roll_call }
+import ./scenes/drill { Drill, calls_of, end_as_seen, end_roll_call, timeline_of }
 import ./scenes/region { Region }
 import ./scenes/screens { from_other_branches, overview, tick }
-import ./scenes/staff_list { add_branch, record_for }
+import ./scenes/staff_list {
+  add_branch, edit_person, move_person, paste_rows, record_for, remove_person, set_address,
+}
 
 with scenarios
 
@@ -42,10 +42,10 @@ test "a choice that has no staff is refused, and so is a branch that has been de
 test "moving to a covered branch brings someone in, and moving out of one leaves them in" {
   play(() => {
     region = Region.in_drill_of_petone()
-    region.change("cy", branch_id: region.nelson)
-    region.change("ed", branch_id: region.petone)
-    region.change("di", branch_id: region.nelson)
-    region.change("cy", branch_id: region.petone)
+    move_person(region.drill.planner, "cy", region.nelson)
+    move_person(region.drill.planner, "ed", region.petone)
+    move_person(region.drill.planner, "di", region.nelson)
+    move_person(region.drill.planner, "cy", region.petone)
     region.add("hal", region.nelson)
     region.add("new", region.petone)
     expect region.missing() == "ann bo cy ed new" and region.mailed() == "ann bo cy ed new"
@@ -55,14 +55,15 @@ test "moving to a covered branch brings someone in, and moving out of one leaves
 test "a new address gets one alarm if its person is in the roll call, and otherwise none" {
   play(() => {
     region = Region.in_drill_of_petone()
-    region.change("ed", mailbox: "hal")
+    set_address(region.drill.planner, "ed", "hal")
     expect region.mailed() == "ann bo cy"
-    region.change("ed", branch_id: region.petone, mailbox: "new")
-    expect region.mailed() == "ann bo cy new"
+    edit_person(region.drill.planner, "ed", person => {
+      person.branch_id = region.petone
+      person.email = Email.read("new@example.com")
+    })
 
-    file =
-      region.drill.planner.send(Server.follow_up.file(region.drill.id, region.drill.id_of("ed")))
-    expect file.timeline.map(it => it.text) == List.filled(2, "Planner changed their email address")
+    expect region.mailed() == "ann bo cy new"
+    expect timeline_of(region.drill, "ed") == List.filled(2, "Planner changed their email address")
   })
 }
 
@@ -70,22 +71,21 @@ test "the limits on removing people and changing addresses apply to the whole li
   play(() => {
     region = Region.in_drill_of_petone()
     planner = region.drill.planner
-    expect planner.send(Server.staff.remove(Seen.of(record_for(planner, "gus")))) fails e
+    expect remove_person(planner, "gus") fails e
       and e.message.contains("Remove them once the roll call has ended")
-    expect region.change("gus", mailbox: "new") fails e
+    expect set_address(region.drill.planner, "gus", "new") fails e
       and e.message.contains("This address has an account")
-    expect region.change("ed", mailbox: "admin") fails e
+    expect set_address(region.drill.planner, "ed", "admin") fails e
       and e.message.contains("That's a planner's address")
   })
 }
 
-const hal_at_otaki =
-  "Name,Branch,Needed to open,Phone,Email\nhal,Otaki,1,021 555 0188,hal@example.com"
+const hal_at_otaki = "hal|Otaki|1|021 555 0188|hal@example.com"
 
 test "a new branch is covered at once in a roll call of the whole bank" {
   play(() => {
     region = Region().start(:whole_bank)
-    _ = region.drill.planner.send(Server.staff_import.paste(hal_at_otaki))
+    _ = paste_rows(region.drill.planner, [hal_at_otaki])
     expect region.missing() == "ann bo cy di ed fay gus hal"
     expect region.mailed() == "ann bo cy di ed fay gus hal"
     expect region.drill.board().branches.map(it => it.name)
@@ -98,7 +98,7 @@ test "a new branch isn't covered otherwise, even if all the others were ticked" 
     bank = Region()
     region = bank.start(:ticked(each([bank.petone], [bank.petone, bank.karori, bank.nelson])))
     (board, mailed) = (region.drill.board(), region.mailed())
-    _ = region.drill.planner.send(Server.staff_import.paste(hal_at_otaki))
+    _ = paste_rows(region.drill.planner, [hal_at_otaki])
     expect record_for(region.drill.planner, "hal").details.phone == "021 555 0188"
     expect region.drill.board() == board and region.mailed() == mailed
   })
@@ -184,7 +184,7 @@ test "only covered branches get a card, and anyone else opens no branch" with te
 
     drill.answer(drill.ann, :can_work)
     drill.answer(drill.bo, :can_work)
-    for name in ["bo", "cy"] { region.change(name, branch_id: region.nelson) }
+    for name in ["bo", "cy"] { move_person(region.drill.planner, name, region.nelson) }
     shown: List<Text> = [
       "Covered: Petone",
       "0 1 0 2",
@@ -296,7 +296,7 @@ test "a planner whose branch isn't asked isn't reminded to answer" with test_tab
     region.add("admin", region.nelson)
     tab = region.drill.planner.open_tab("/board")
     expect not tab.is_visible("You haven't answered for yourself yet.")
-    region.change("admin", branch_id: region.petone)
+    move_person(region.drill.planner, "admin", region.petone)
     wait(2s)
     expect tab.is_visible("You haven't answered for yourself yet.")
   })

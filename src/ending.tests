@@ -9,7 +9,7 @@ import ./widening
 import ./scenes/accounts { invited, signed_in }
 import ./scenes/drill { Drill, case_of, record_as_planner }
 import ./scenes/region { Bank, Region }
-import ./scenes/staff_list { record_for }
+import ./scenes/staff_list { move_person, record_for }
 
 with scenarios, test_tabs
 
@@ -125,7 +125,7 @@ fn make(region: Region, change: Change, new_name: Name) {
       _ = planner.post_call(Server.follow_up.take_back(case_of(drill, who.name)))
     }
     :is_brought_in(who) => planner.send(Server.widening.bring_in(drill.id, drill.id_of(who.name)))
-    :is_moved_in(who) => region.change(who.name, branch_id: region.petone)
+    :is_moved_in(who) => move_person(region.drill.planner, who.name, region.petone)
     :branch_is_added => planner.send(Server.widening.add_branches(drill.id, [region.karori]))
     :person_is_added => region.add(new_name, region.petone)
   }

@@ -1,13 +1,12 @@
-import calls { Edit, Seen }
+import calls { Edit }
 import test_tabs { css }
 import server/scenarios { wait }
 import ./branches
 import ./calling
 import ./main { play }
-import ./staff
 import ./scenes/accounts { signed_in }
 import ./scenes/drill { Drill, end_as_seen, end_roll_call, start_drill }
-import ./scenes/staff_list { record_for }
+import ./scenes/staff_list { remove_person }
 
 with scenarios
 
@@ -21,7 +20,7 @@ test "a past roll call stays as it ended, though the staff and the branches chan
     wait(2h)
     end_as_seen(drill, drill.board())
 
-    planner.send(Server.staff.remove(Seen.of(record_for(planner, "di"))))
+    remove_person(planner, "di")
     karori = copy planner.send(Server.branches.list())[0]
     larger = branches.Details { name: "Karori Mall", needed: 9 }
     _ = planner.send(Server.branches.update(karori.id, Edit.of(karori.details, larger)))

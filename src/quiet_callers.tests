@@ -4,13 +4,14 @@ import server/scenarios { kill, move_clock, set_disk_fault, start, wait }
 import ../share/status { Condition, Outcome }
 import ./calling
 import ./check_in
-import ./follow_up
 import ./main { play }
 import ./people
 import ./staff
 import ./state { Name }
 import ./scenes/accounts { id_of, joined_at, signed_in }
-import ./scenes/drill { Drill, calls_of, record_as_planner, save_ticks, start_drill, ticks_for }
+import ./scenes/drill {
+  Drill, calls_of, record_as_planner, save_ticks, start_drill, ticks_for, timeline_of,
+}
 import ./scenes/staff_list { add_branch, details_for, record_for }
 
 with scenarios
@@ -96,9 +97,8 @@ fn planners_calls(drill: Drill) -> List<Text> {
 
 // Whether they're off calls, and their timeline says this many times that they went quiet.
 fn went_quiet(drill: Drill, name: Str, times: Int = 1) -> Bool {
-  person = drill.person(name)
-  lines = drill.planner.send(Server.follow_up.file(drill.id, person.id)).timeline
-  not person.is_caller and lines.count(line => line.text.starts_with("Went quiet")) == times
+  not drill.person(name).is_caller
+    and timeline_of(drill, name).count(line => line.starts_with("Went quiet")) == times
 }
 
 test "a silent caller gets no more time from a new list, until they volunteer again" {

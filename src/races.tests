@@ -12,7 +12,7 @@ import ./roll_calls
 import ./staff { Details }
 import ./widening
 import ./scenes/accounts { mailed_code, signed_in }
-import ./scenes/drill { Drill, calls_of, case_of, start_drill, ticks_for }
+import ./scenes/drill { Drill, calls_of, case_of, start_drill, ticks_for, timeline_of }
 import ./scenes/orders { at_once }
 import ./scenes/region { Region }
 import ./scenes/staff_list { record_for }
@@ -119,15 +119,14 @@ test "a caller who acts just as their time runs out is either kept on in full, o
     simulate(only: [], () => drill.ann.send(Server.check_in.send_note(drill.id, "Still here")))
     wait(5s)
 
-    lines = drill.planner.send(Server.follow_up.file(drill.id, drill.id_of("ann"))).timeline
+    lines = timeline_of(drill, "ann")
     if drill.person("ann").is_caller {
-      expect lines[1..].map(it => it.text) == ["Sent a note"]
+      expect lines[1..] == ["Sent a note (Still here)"]
       move_clock(14m + 45s)
       wait(3s)
       expect calls_of(drill.ann) == ["bo", "cy", "di", "ed"]
     } else {
-      expect lines[1..].map(it => it.text)
-        == ["Went quiet, so their calls were passed on", "Sent a note"]
+      expect lines[1..] == ["Went quiet, so their calls were passed on", "Sent a note (Still here)"]
       expect calls_of(drill.ann).is_empty()
     }
   })

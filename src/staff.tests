@@ -3,7 +3,7 @@ import server/scenarios { TestClient }
 import ./branches
 import ./main { play }
 import ./scenes/accounts { signed_in }
-import ./scenes/staff_list { add_branch, details_for, record_for }
+import ./scenes/staff_list { add_branch, details_for, remove_person }
 
 with scenarios
 
@@ -59,7 +59,7 @@ test "everyone belongs to a branch that exists" {
     _ = planner.send(Server.staff.add(details_for("ann", petone)))
     expect delete_first_branch(planner) fails e and e.message == "Move or remove its staff first."
 
-    planner.send(Server.staff.remove(Seen.of(record_for(planner, "ann"))))
+    remove_person(planner, "ann")
     delete_first_branch(planner)
     expect planner.send(Server.staff.add(details_for("bo", petone))) fails e
       and e.message == "That branch has been deleted. Choose another."

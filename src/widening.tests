@@ -1,15 +1,13 @@
-import calls { Seen }
 import test_tabs { css }
 import server/scenarios { kill, start, wait }
 import ../share/status { Condition, Status }
 import ./board { Person }
 import ./main { play }
-import ./staff
 import ./scenes/accounts { mail_counts }
 import ./scenes/drill { calls_of, end_roll_call }
 import ./scenes/region { Region, add_branch_to, ask_for_callers_in, bring_into }
 import ./scenes/screens { from_other_branches, overview, tick }
-import ./scenes/staff_list { add_branch, record_for }
+import ./scenes/staff_list { add_branch, move_person, remove_person, set_address }
 
 with scenarios
 
@@ -45,17 +43,18 @@ test "one person is brought in without their branch, and changes to the list fol
     for _ in 0..2 { bring_into(region, "di") }
     expect region.missing() == "ann bo cy di" and region.mailed() == "ann bo cy di"
 
-    region.change("cy", branch_id: region.nelson)
-    region.change("ed", branch_id: region.petone)
+    move_person(region.drill.planner, "cy", region.nelson)
+    move_person(region.drill.planner, "ed", region.petone)
     region.add("hal", region.nelson)
     board = drill.board()
     expect region.missing() == "ann bo cy di ed" and region.mailed() == "ann bo cy di ed"
     expect board.total.missing == 5
       and board.branches.map(it => "{it.name}: {it.tally.missing}") == ["Petone: 3"]
     expect board.people.filter(it => it.is_from_other_branch).map(it => it.name) == ["cy", "di"]
-    expect planner.send(Server.staff.remove(Seen.of(record_for(planner, "gus")))) fails e
+    expect remove_person(planner, "gus") fails e
       and e.message.contains("once the roll call has ended")
-    expect region.change("gus", mailbox: "new") fails e and e.message.contains("has an account")
+    expect set_address(region.drill.planner, "gus", "new") fails e
+      and e.message.contains("has an account")
   })
 }
 
@@ -224,7 +223,7 @@ fn take_step(region: Region, ids: [Text], step: Step) {
     :fay_answers(condition) => region.drill.answer(region.fay, condition)
     :add_branch(place) => add_branch_to(region, ids[Int(place)])
     :bring_in(who) => bring_into(region, who.name)
-    :move(who, place) => region.change(who.name, branch_id: ids[Int(place)])
+    :move(who, place) => move_person(region.drill.planner, who.name, ids[Int(place)])
     :ask_for_callers => _ = ask_for_callers_in(region)
     :restart => {
       kill()

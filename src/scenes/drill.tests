@@ -121,6 +121,7 @@ pub fn save_ticks(drill: Drill, ticks: Map<Text, Tick>, outcome: SafeOutcome = :
   drill.planner.send(Server.branch_call.record(drill.id, ticks, outcome, ""))
 }
 
+// Each line has its note in brackets.
 pub fn timeline_of(drill: Drill, name: Str) -> List<Text> {
   file = drill.planner.send(Server.follow_up.file(drill.id, drill.id_of(name)))
   file.timeline.map(line => if line.note == "" { line.text } else { "{line.text} ({line.note})" })

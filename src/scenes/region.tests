@@ -1,6 +1,4 @@
 // A bank of three branches, for scenes in which a roll call covers only some.
-import calls { Edit }
-import email { Email }
 import server/scenarios { Checkpoint, TestClient, checkpoint }
 import ../../share/coverage { Coverage }
 import ../roll_calls
@@ -10,7 +8,7 @@ import ../state { Name }
 import ../widening
 import ./accounts { joined_at, mail_counts, signed_in }
 import ./drill { Drill }
-import ./staff_list { add_branch, details_for, record_for }
+import ./staff_list { add_branch, details_for }
 
 // `since` is from just before the drill began.
 pub data Region {
@@ -50,15 +48,6 @@ pub fn Region.in_drill_of_petone() -> Region {
 
 pub fn Region.add(self, name: Name, branch_id: Str) {
   _ = @drill.planner.send(Server.staff.add(details_for(name, branch_id)))
-}
-
-// `mailbox` is what comes before @example.com. Whatever is left out stays as it is.
-pub fn Region.change(self, name: Str, branch_id: Text? = none, mailbox: Text? = none) {
-  record = record_for(@drill.planner, name)
-  var changed = copy record.details
-  if branch_id is some(id) { changed.branch_id = id }
-  if mailbox is some(it) { changed.email = Email.read("{it}@example.com") }
-  _ = @drill.planner.send(Server.staff.update(record.id, Edit.of(record.details, changed)))
 }
 
 // Names each mailbox once for each mail that it has had about the drill.

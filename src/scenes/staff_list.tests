@@ -1,4 +1,5 @@
 // Building and reading the staff list.
+import calls { Edit, Seen }
 import email { Email }
 import server/scenarios { TestClient }
 import ../branches
@@ -32,6 +33,28 @@ pub fn details_for(name: Name, branch_id: Str) -> Details {
 pub fn record_for(planner: TestClient, name: Str) -> Record {
   listed = planner.send(Server.staff.list())
   copy (listed.first_where(it => it.record.details.name == name) else panic("not listed")).record
+}
+
+// Edits someone as the form would.
+pub fn edit_person(planner: TestClient, name: Str, change: fn(edit Details)) {
+  record = record_for(planner, name)
+  var changed = copy record.details
+  change(edit changed)
+  _ = planner.send(Server.staff.update(record.id, Edit.of(record.details, changed)))
+}
+
+pub fn move_person(planner: TestClient, name: Str, branch_id: Str) {
+  edit_person(planner, name, person => { person.branch_id = branch_id })
+}
+
+// `mailbox` is what comes before @example.com, and none clears the address.
+pub fn set_address(planner: TestClient, name: Str, mailbox: Str?) {
+  address = if mailbox is some(it) { Email.read("{it}@example.com") } else { none }
+  edit_person(planner, name, person => { person.email = address })
+}
+
+pub fn remove_person(planner: TestClient, name: Str) {
+  planner.send(Server.staff.remove(Seen.of(record_for(planner, name))))
 }
 
 // Each row is written with a bar between its cells.
