@@ -14,9 +14,10 @@ import ./roles { Role }
 import ./staff { Details, SignIn }
 import ./state { Name }
 import ./scenes/accounts { id_of, invited, joined_by_code, mailed_code, signed_in }
-import ./scenes/drill { Drill, end_roll_call, timeline_of }
+import ./scenes/banks { bank_of_four }
+import ./scenes/drill { end_roll_call, timeline_of }
 import ./scenes/staff_list {
-  details_for, edit_person, paste_rows, record_for, remove_person, set_address,
+  add_person, details_for, edit_person, paste_rows, record_for, remove_person, set_address,
 }
 
 with scenarios
@@ -35,10 +36,10 @@ const eve_at_bos_address = "eve|Petone||021 555 0177|BO@example.com"
 
 test "a leaver's account is closed when their address is given to someone else" {
   play(() => {
-    drill = Drill.at_petone()
+    drill = bank_of_four()
     planner = drill.planner
     remove_person(planner, "bo")
-    eve = Details { ..details_for("bo", record_for(planner, "ann").details.branch_id), name: "eve" }
+    eve = Details { ..details_for("bo", drill.petone), name: "eve" }
     match each("paste", "add", "edit") {
       "paste" => _ = paste_rows(planner, [eve_at_bos_address])
       "add" => _ = planner.send(Server.staff.add(eve))
@@ -60,7 +61,7 @@ test "a leaver's account is closed when their address is given to someone else" 
 
 test "a code or a link that a leaver was mailed can't be used for the new person" {
   play(() => {
-    planner = Drill.at_petone().planner
+    planner = bank_of_four().planner
     var since = checkpoint()
     anonymous().send(Server.account.join("bo@example.com", "a-password", none))
     code = mailed_code("bo", since)
@@ -78,7 +79,7 @@ test "a code or a link that a leaver was mailed can't be used for the new person
 
 test "a refused change closes no account, nor does a skipped row or an edit of anything else" {
   play(() => {
-    drill = Drill.at_petone()
+    drill = bank_of_four()
     planner = drill.planner
     remove_person(planner, "bo")
     expect paste_rows(planner, [eve_at_bos_address, "flo|Petone||soon|"]) fails e
@@ -101,7 +102,7 @@ test "a refused change closes no account, nor does a skipped row or an edit of a
 
 test "a planner who lists themselves or another planner closes neither account" {
   play(() => {
-    drill = Drill.at_petone()
+    drill = bank_of_four()
     (planner, (pat, _)) = (drill.planner, invited("pat"))
     _ = paste_rows(planner, ["admin|Petone||021 555 0177|admin@example.com"])
     set_address(planner, "cy", "pat")
@@ -115,7 +116,7 @@ test "a planner who lists themselves or another planner closes neither account" 
 
 test "the account of a planner who was disabled or demoted is closed like any other" {
   play(() => {
-    planner = Drill.at_petone().planner
+    planner = bank_of_four().planner
     (pat, pat_id) = invited("pat")
     if each(true, false) {
       planner.send(Server.people.set_disabled(pat_id, true))
@@ -133,7 +134,7 @@ test "the account of a planner who was disabled or demoted is closed like any ot
 
 test "past roll calls keep the name of someone whose account was closed" {
   play(() => {
-    drill = Drill.at_petone().start()
+    drill = bank_of_four().start()
     planner = drill.planner
     drill.volunteer(drill.bo)
     drill.record(drill.bo, "cy", :can_work)
@@ -154,7 +155,7 @@ const is_planners = "That's a planner's address. Give it to them once the roll c
 
 test "a planner can't answer as someone who has joined, or keep them from answering" {
   play(() => {
-    drill = Drill.at_petone().start()
+    drill = bank_of_four().start()
     planner = drill.planner
     for mailbox in [some("new"), none, some("admin")] {
       expect set_address(planner, "bo", mailbox) fails e and e.message == has_account
@@ -173,7 +174,7 @@ test "a planner can't answer as someone who has joined, or keep them from answer
 
 test "an address stays while its account is disabled, or its invitation hasn't been withdrawn" {
   play(() => {
-    planner = Drill.at_petone().start().planner
+    planner = bank_of_four().start().planner
     planner.send(Server.people.set_disabled(id_of(planner, "bo"), true))
     planner.send(Server.people.invite("cy", "cy@example.com"))
     for name in ["bo", "cy"] {
@@ -187,15 +188,14 @@ test "an address stays while its account is disabled, or its invitation hasn't b
 
 test "any planner's address is refused, but a planner can still be added under their own" {
   play(() => {
-    drill = Drill.at_petone().start()
+    drill = bank_of_four().start()
     (planner, _) = (drill.planner, invited("pat"))
     planner.send(Server.people.invite("quinn", "quinn@example.com"))
     for mailbox in ["pat", "quinn"] {
       expect set_address(planner, "cy", mailbox) fails e and e.message == is_planners
     }
 
-    petone = record_for(planner, "cy").details.branch_id
-    _ = planner.send(Server.staff.add(details_for("admin", petone)))
+    add_person(planner, "admin", drill.petone)
     drill.answer(planner, :can_work)
     expect drill.person("admin").has_answered
   })
@@ -203,7 +203,7 @@ test "any planner's address is refused, but a planner can still be added under t
 
 test "an address with no account is corrected, and the timeline says by whom" with test_tabs {
   play(() => {
-    drill = Drill.at_petone().start()
+    drill = bank_of_four().start()
     ((pat, _), since) = (invited("pat"), checkpoint())
     set_address(pat, "cy", "cyril")
     set_address(drill.planner, "di", none)
@@ -240,7 +240,7 @@ test "whatever is done to the list, each sign-in stays with its own person" (
 ) {
   set_time_limit(10m)
   play(() => {
-    drill = Drill.at_petone()
+    drill = bank_of_four()
     var model = Model { planner: drill.planner }
     for (mailbox, client) in [(Mailbox.ann, drill.ann), (Mailbox.bo, drill.bo)] {
       model.names[mailbox] = mailbox.name

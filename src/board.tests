@@ -5,6 +5,7 @@ import ./calling
 import ./check_in
 import ./main { play }
 import ./scenes/accounts { joined, signed_in }
+import ./scenes/banks { bank_of_four, drill_of_five }
 import ./scenes/drill { Drill, calls_of, end_as_seen, record_as_planner }
 import ./scenes/orders { at_once, in_each_order }
 import ./scenes/staff_list { add_branch, move_person }
@@ -13,7 +14,7 @@ with scenarios
 
 test "a branch opens on people who are safe and can come in, and on nobody else" {
   play(() => {
-    drill = Drill()
+    drill = drill_of_five()
     drill.volunteer(drill.ann)
     expect petone(drill) is :waiting
     drill.record(drill.ann, "bo", :can_work)
@@ -22,14 +23,14 @@ test "a branch opens on people who are safe and can come in, and on nobody else"
     expect petone(drill) is :waiting
     drill.answer(drill.cy, :cannot_work)
     expect petone(drill) is :cannot_open
-    drill.record(drill.ann, "di", :can_work)
+    drill.record(drill.ann, "fay", :can_work)
     expect drill.board().branches.map(it => it.readiness) == [:can_open, :cannot_open]
   })
 }
 
 test "someone who is moved during a roll call counts at their new branch alone" {
   play(() => {
-    drill = Drill()
+    drill = drill_of_five()
     drill.answer(drill.ann, :can_work)
     _ = add_branch(drill.planner, "Porirua 10", 1)
     move_person(drill.planner, "ann", add_branch(drill.planner, "Porirua 9", 1))
@@ -42,7 +43,7 @@ fn petone(drill: Drill) -> Readiness { drill.board().branches[1].readiness }
 
 test "in whatever order they arrive, own answers stand and each missing person has one caller" {
   play(() => {
-    drill = Drill()
+    drill = drill_of_five()
     changes = five_changes(drill)
     expect_outcome(drill, in_each_order(5, i => changes[i].0.post_call(changes[i].1)))
   })
@@ -50,7 +51,7 @@ test "in whatever order they arrive, own answers stand and each missing person h
 
 test "when they arrive at once, own answers stand and each missing person has one caller" {
   play(() => {
-    drill = Drill()
+    drill = drill_of_five()
     changes = five_changes(drill)
     expect_outcome(drill, at_once(5, i => changes[i].0.post_call(changes[i].1)))
   })
@@ -64,7 +65,7 @@ fn five_changes(drill: Drill) -> List<(TestClient, ExportCall<()>)> {
     (drill.ann, Server.calling.record(drill.id, drill.id_of("bo"), :can_work, "")),
     (drill.bo, Server.check_in.answer(drill.id, :needs_help)),
     (drill.cy, Server.check_in.set_can_call(drill.id, true)),
-    (drill.ann, Server.calling.record(drill.id, drill.id_of("di"), :no_answer, "")),
+    (drill.ann, Server.calling.record(drill.id, drill.id_of("fay"), :no_answer, "")),
     (drill.ann, Server.check_in.answer(drill.id, :needs_help)),
   ]
 }
@@ -72,19 +73,19 @@ fn five_changes(drill: Drill) -> List<(TestClient, ExportCall<()>)> {
 fn expect_outcome(drill: Drill, replies: [Reply]) {
   expect replies.all(reply => reply.status() == 200)
   expect drill.person("bo").status is :needs_help
-  expect calls_of(drill.ann).is_empty() and calls_of(drill.cy) == ["di", "ed"]
+  expect calls_of(drill.ann).is_empty() and calls_of(drill.cy) == ["fay", "gus"]
 }
 
 test "a call is recorded once, even if the server crashes or its disk fails" {
   set_time_limit(3m)
   play(() => {
-    drill = Drill()
+    drill = drill_of_five()
     drill.volunteer(drill.ann)
     same_call = drill.ann.with_header("idempotency-key", "first-call")
-    no_answer = Server.calling.record(drill.id, drill.id_of("di"), :no_answer, "")
+    no_answer = Server.calling.record(drill.id, drill.id_of("fay"), :no_answer, "")
     _ = simulate(() => same_call.post_call(no_answer))
     same_call.send(no_answer)
-    expect drill.person("di").tries == 1 and drill.person("di").caller_id is none
+    expect drill.person("fay").tries == 1 and drill.person("fay").caller_id is none
   })
 }
 
@@ -106,7 +107,7 @@ test "a new planner is sent to list the staff, and can then start a roll call" w
 
 test "the board follows the answers, in its totals, its branches and its table" with test_tabs {
   play(() => {
-    drill = Drill()
+    drill = drill_of_five()
     tab = drill.planner.open_tab("/board")
     expect tab.texts(css(".totals dd")) == ["0", "5", "0", "0"]
     expect tab.texts(css(".branch .badge")) == ["Needs 1 more", "Needs 2 more"]
@@ -114,10 +115,10 @@ test "the board follows the answers, in its totals, its branches and its table" 
 
     drill.volunteer(drill.ann)
     drill.record(drill.ann, "bo", :can_work)
-    drill.record(drill.ann, "di", :needs_help)
+    drill.record(drill.ann, "fay", :needs_help)
     expect becomes_true(2s, () => tab.texts(css(".totals dd")) == ["1", "2", "0", "2"])
     expect tab.attribute(css(".totals + .bar .is-needs_help"), "style") == "width: 20%;"
-    drill.record(drill.ann, "ed", :cannot_work)
+    drill.record(drill.ann, "gus", :cannot_work)
     expect becomes_true(2s, () => tab.texts(css(".totals dd")) == ["1", "1", "1", "2"])
     expect tab.texts(css(".progress span")) == ["4 of 5 accounted for", "1 of 2 branches can open"]
     expect tab.texts(css(".branch .badge")) == ["Can't open", "Can open"]
@@ -130,9 +131,9 @@ test "the board follows the answers, in its totals, its branches and its table" 
 
     tab.click("Everyone")
     expect tab.texts(css("td.fact")).chunks(3).map(row => row.join(" | ")) == [
-      "di | Needs help | ann",
+      "fay | Needs help | ann",
       "cy | Missing | ",
-      "ed | Safe, can't come in | ann",
+      "gus | Safe, can't come in | ann",
       "ann | Safe, can come in | Own answer",
       "bo | Safe, can come in | ann",
     ]
@@ -143,7 +144,7 @@ const check_first = "Short without those in doubt. Check on them before opening.
 
 // Ann and Bo say that they can come in, and then she reports that he needs help.
 fn drill_with_bo_in_doubt() -> Drill {
-  drill = Drill.at_petone().start()
+  drill = bank_of_four().start()
   drill.volunteer(drill.ann)
   drill.volunteer(drill.bo)
   drill.record(drill.ann, "bo", :needs_help)
@@ -195,7 +196,7 @@ test "a past roll call shows a branch's doubts too" with test_tabs {
 test "a roll call isn't ended over a call for help that came while the planner was deciding"
     with test_tabs {
   play(() => {
-    drill = Drill()
+    drill = drill_of_five()
     tab = drill.planner.open_tab("/board")
     tab.click("End roll call")
     drill.answer(drill.bo, :needs_help)
@@ -213,16 +214,16 @@ test "a roll call isn't ended over a call for help that came while the planner w
 
 test "each missing person shows once, in the tree or on the planner's list" with test_tabs {
   play(() => {
-    drill = Drill()
+    drill = drill_of_five()
     tab = drill.planner.open_tab("/board")
     expect tab.is_visible("Nobody is available to make calls.")
       and tab.is_visible("Yours to phone (5)")
 
     drill.volunteer(drill.ann)
-    drill.record(drill.ann, "di", :no_answer)
+    drill.record(drill.ann, "fay", :no_answer)
     drill.volunteer(drill.bo)
     wait(2s)
-    expect tab.texts(css(".tree-name")) == ["ann", "cy", "ed", "bo", "di"]
+    expect tab.texts(css(".tree-name")) == ["ann", "cy", "gus", "bo", "fay"]
     expect tab.texts(css(".tree-detail"))
       == ["2 calls", "Petone", "Karori", "1 call", "Karori · 1 try"]
     expect tab.is_visible("2 callers have 3 people to phone.")
@@ -231,7 +232,7 @@ test "each missing person shows once, in the tree or on the planner's list" with
     tab.click(css(".tree-name", text: "bo"))
     tab.click("Take off calls")
     tab.click("Close")
-    expect tab.texts(css(".tree-name")) == ["ann", "cy", "ed"]
-    expect tab.texts(css(".planners-call strong")) == ["di"]
+    expect tab.texts(css(".tree-name")) == ["ann", "cy", "gus"]
+    expect tab.texts(css(".planners-call strong")) == ["fay"]
   })
 }

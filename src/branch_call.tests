@@ -6,13 +6,12 @@ import ./follow_up
 import ./history
 import ./main { play }
 import ./roll_calls
-import ./staff
 import ./scenes/accounts { invited }
+import ./scenes/banks { drill_of_eight, drill_of_five }
 import ./scenes/drill {
   Drill, calls_of, case_of, end_roll_call, record_as_planner, save_ticks, ticks_for, timeline_of,
 }
-import ./scenes/region { Bank }
-import ./scenes/staff_list { details_for, move_person }
+import ./scenes/staff_list { add_person, move_person }
 
 with scenarios
 
@@ -20,30 +19,30 @@ const all_of_petone = "ann bo cy di ed"
 
 test "the calls move on, and a caller gets no more time for those that take their place" {
   play(() => {
-    Bank { drill, fay, .. } = Bank()
-    drill.volunteer(fay)
-    expect calls_of(fay) == ["ann", "bo", "cy", "di", "gus"]
+    drill = drill_of_eight()
+    drill.volunteer(drill.fay)
+    expect calls_of(drill.fay) == ["ann", "bo", "cy", "di", "gus"]
     wait(10m)
     if each(true, false) {
       expect save_ticks(drill, ticks_for(drill, all_of_petone)) == 5
-      expect calls_of(fay) == ["gus", "hal"]
+      expect calls_of(drill.fay) == ["gus", "hal"]
     } else {
       expect save_ticks(drill, ticks_for(drill, "ann bo cy di gus")) == 5
-      expect calls_of(fay) == ["ed", "hal"]
+      expect calls_of(drill.fay) == ["ed", "hal"]
     }
 
     wait(5m - 2s)
     expect drill.person("fay").is_caller
     wait(4s)
-    expect not drill.person("fay").is_caller and calls_of(fay).is_empty()
+    expect not drill.person("fay").is_caller and calls_of(drill.fay).is_empty()
   })
 }
 
 test "it brings earlier reports up to date, and is taken back for one person at a time" {
   play(() => {
-    Bank { drill, fay, .. } = Bank()
-    drill.volunteer(fay)
-    drill.record(fay, "ann", :cannot_work)
+    drill = drill_of_eight()
+    drill.volunteer(drill.fay)
+    drill.record(drill.fay, "ann", :cannot_work)
     if each(true, false) {
       _ = save_ticks(drill, ticks_for(drill, all_of_petone), :cannot_work)
     }
@@ -58,7 +57,7 @@ test "it brings earlier reports up to date, and is taken back for one person at 
 
 test "someone's own answer stands, though they're recorded with the rest" {
   play(() => {
-    drill = Drill()
+    drill = drill_of_five()
     condition = each(Condition.cannot_work, :needs_help)
     drill.answer(drill.bo, condition)
     expect save_ticks(drill, ticks_for(drill, "ann bo")) == 2
@@ -69,7 +68,7 @@ test "someone's own answer stands, though they're recorded with the rest" {
 
 test "it's refused with nobody ticked, with someone who isn't in it, or from an employee" {
   play(() => {
-    drill = Bank().drill
+    drill = drill_of_eight()
     (board, ticks) = (drill.board(), ticks_for(drill, all_of_petone))
     expect save_ticks(drill, Map()) fails e and e.message == "Tick at least one person."
     request = Server.branch_call.record(drill.id, ticks, :can_work, "At the assembly point")
@@ -85,10 +84,10 @@ test "it's refused with nobody ticked, with someone who isn't in it, or from an 
 
 test "what was meant for one drill lands in neither once that has ended" {
   play(() => {
-    Bank { drill, petone, .. } = Bank()
+    drill = drill_of_eight()
     ticks = ticks_for(drill, all_of_petone)
     end_roll_call(drill.planner, drill.id)
-    _ = drill.planner.send(Server.roll_calls.start(:drill, "", :ticked([petone])))
+    _ = drill.planner.send(Server.roll_calls.start(:drill, "", :ticked([drill.petone])))
     expect save_ticks(drill, ticks) fails e and e.message.contains("That roll call has ended")
     expect drill.board().total.missing == 5
     expect drill.planner.send(Server.history.one(drill.id)).board.total.missing == 8
@@ -99,7 +98,7 @@ type Earlier = nothing | own_safe_answer | call_for_help
 
 test "a call for help that came after its person was ticked stops the save, until it's seen" {
   play(() => {
-    drill = Drill()
+    drill = drill_of_five()
     drill.volunteer(drill.ann)
     match each(Earlier.all) {
       :nothing => {}
@@ -120,7 +119,7 @@ test "a call for help that came after its person was ticked stops the save, unti
 
 test "so does an old call for help that's back, because what settled it was taken back" {
   play(() => {
-    drill = Drill()
+    drill = drill_of_five()
     drill.volunteer(drill.ann)
     drill.record(drill.ann, "cy", :needs_help)
     record_as_planner(drill, "cy", :can_work)
@@ -132,7 +131,7 @@ test "so does an old call for help that's back, because what settled it was take
 
 test "a call for help doesn't stop it if its person isn't ticked, or has since said they're safe" {
   play(() => {
-    drill = Drill()
+    drill = drill_of_five()
     ticks = ticks_for(drill, "ann bo")
     drill.answer(drill.cy, :needs_help)
     drill.answer(drill.bo, :needs_help)
@@ -162,7 +161,7 @@ fn cards(tab: BrowserTab) -> List<Text> {
 
 test "a call about the whole branch needs no ticking, and mails nobody" with test_tabs {
   play(() => {
-    drill = Bank().drill
+    drill = drill_of_eight()
     wait(1m)
     (since, tab) = (checkpoint(), open_form(drill))
     expect ticked_names(tab) == all_of_petone
@@ -185,7 +184,7 @@ test "a call about the whole branch needs no ticking, and mails nobody" with tes
 
 test "someone who is unticked is still missing, and nothing is said of them" with test_tabs {
   play(() => {
-    drill = Bank().drill
+    drill = drill_of_eight()
     tab = open_form(drill)
     tab.click("ed")
     choose(tab, :cannot_work)
@@ -199,8 +198,8 @@ test "someone who is unticked is still missing, and nothing is said of them" wit
 
 test "answers, tries and moves while the form is open don't stop the first press" with test_tabs {
   play(() => {
-    Bank { drill, fay, petone, karori, .. } = Bank()
-    drill.volunteer(fay)
+    drill = drill_of_eight()
+    drill.volunteer(drill.fay)
     tab = open_form(drill)
     choose(tab, :can_work)
 
@@ -212,9 +211,9 @@ test "answers, tries and moves while the form is open don't stop the first press
     }
 
     drill.answer(drill.bo, :can_work)
-    drill.record(fay, "cy", :no_answer)
-    _ = drill.planner.send(Server.staff.add(details_for("jo", petone)))
-    move_person(drill.planner, "ed", karori)
+    drill.record(drill.fay, "cy", :no_answer)
+    add_person(drill.planner, "jo", drill.petone)
+    move_person(drill.planner, "ed", drill.karori)
     expect drill.person("ann").status is :missing
     wait(6s)
     if not is_overtaken { tab.click("Save for 5 of 5") }
@@ -229,10 +228,10 @@ test "answers, tries and moves while the form is open don't stop the first press
 test "the form says who has moved or answered, and isn't saved without an outcome or a tick"
     with test_tabs {
   play(() => {
-    Bank { drill, karori, .. } = Bank()
+    drill = drill_of_eight()
     tab = open_form(drill)
     drill.answer(drill.bo, :cannot_work)
-    move_person(drill.planner, "ed", karori)
+    move_person(drill.planner, "ed", drill.karori)
     wait(2s)
     expect tab.texts(css(".tick small")) == ["Their own answer stands", "Now at Karori"]
 
@@ -247,8 +246,8 @@ test "the form says who has moved or answered, and isn't saved without an outcom
 
 test "only covered branches have the button, and only on the open board" with test_tabs {
   play(() => {
-    Bank { drill, ida, .. } = Bank()
-    drill.answer(ida, :can_work)
+    drill = drill_of_eight()
+    drill.answer(drill.ida, :can_work)
     tab = drill.planner.open_tab("/board")
     expect tab.texts(css(".branch h3")) == ["Karori", "Petone", "From other branches"]
     expect tab.texts(css(".branch button")) == List.filled(2, "Record for several")
@@ -262,13 +261,13 @@ test "only covered branches have the button, and only on the open board" with te
 
 test "a form goes with its drill, and the next drill's starts blank" with test_tabs {
   play(() => {
-    Bank { drill, petone, .. } = Bank()
+    drill = drill_of_eight()
     (other_planner, tab) = (invited("pat").0, open_form(drill))
     tab.click("ed")
     choose(tab, :can_work)
     tab.type("Note (optional)", "At the assembly point")
     end_roll_call(other_planner, drill.id)
-    _ = other_planner.send(Server.roll_calls.start(:drill, "", :ticked([petone])))
+    _ = other_planner.send(Server.roll_calls.start(:drill, "", :ticked([drill.petone])))
     wait(2s)
     expect tab.count(css("dialog")) == 0 and drill.board().total.missing == 5
 
@@ -280,11 +279,11 @@ test "a form goes with its drill, and the next drill's starts blank" with test_t
 
 test "whoever needs help or is in doubt starts unticked, and can be ticked by hand" with test_tabs {
   play(() => {
-    Bank { drill, fay, .. } = Bank()
-    drill.volunteer(fay)
-    drill.record(fay, "ann", :needs_help, "Under a desk")
+    drill = drill_of_eight()
+    drill.volunteer(drill.fay)
+    drill.record(drill.fay, "ann", :needs_help, "Under a desk")
     drill.answer(drill.bo, :can_work)
-    drill.record(fay, "bo", :needs_help)
+    drill.record(drill.fay, "bo", :needs_help)
     drill.answer(drill.cy, :needs_help)
     tab = open_form(drill)
     expect ticked_names(tab) == "di ed"
@@ -306,8 +305,8 @@ test "whoever needs help or is in doubt starts unticked, and can be ticked by ha
 test "a call for help while the form is open unticks its person, and the rest is kept"
     with test_tabs {
   play(() => {
-    Bank { drill, fay, .. } = Bank()
-    drill.volunteer(fay)
+    drill = drill_of_eight()
+    drill.volunteer(drill.fay)
     tab = open_form(drill)
     tab.click("ed")
     choose(tab, :can_work)
@@ -315,11 +314,11 @@ test "a call for help while the form is open unticks its person, and the rest is
     if each(true, false) {
       tab.set_network(:late_request(5s))
       tab.click("Save for 4 of 5")
-      drill.record(fay, "cy", :needs_help)
+      drill.record(drill.fay, "cy", :needs_help)
       wait(6s)
       expect tab.screen().contains("cy may need help, so nothing was saved.")
     } else {
-      drill.record(fay, "cy", :needs_help)
+      drill.record(drill.fay, "cy", :needs_help)
     }
 
     wait(2s)
@@ -333,13 +332,13 @@ test "a call for help while the form is open unticks its person, and the rest is
 
 test "no tick comes back by itself when a call for help is taken back" with test_tabs {
   play(() => {
-    Bank { drill, fay, .. } = Bank()
-    drill.volunteer(fay)
-    drill.record(fay, "ann", :needs_help)
+    drill = drill_of_eight()
+    drill.volunteer(drill.fay)
+    drill.record(drill.fay, "ann", :needs_help)
     tab = open_form(drill)
-    drill.record(fay, "bo", :needs_help)
+    drill.record(drill.fay, "bo", :needs_help)
     for name in ["ann", "bo"] {
-      fay.send(Server.calling.take_back(drill.id, drill.id_of(name)))
+      drill.fay.send(Server.calling.take_back(drill.id, drill.id_of(name)))
     }
 
     wait(2s)
@@ -351,7 +350,7 @@ test "no tick comes back by itself when a call for help is taken back" with test
 
 test "a save whose reply is lost is recorded once" with test_tabs {
   play(() => {
-    drill = Drill()
+    drill = drill_of_five()
     tab = open_form(drill)
     choose(tab, :can_work)
     tab.set_network(:lost_reply(1))

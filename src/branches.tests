@@ -2,7 +2,7 @@ import test_tabs { css }
 import server/scenarios
 import ./main { play }
 import ./scenes/accounts { signed_in }
-import ./scenes/drill { Drill }
+import ./scenes/banks { drill_of_five }
 import ./scenes/staff_list { add_branch, with_look_alikes }
 
 with scenarios
@@ -69,7 +69,7 @@ test "a screen that's out of date can't overwrite or delete a branch" {
 
 test "a branch shows how many people it could do without" with test_tabs {
   play(() => {
-    tab = Drill().planner.open_tab("/branches")
+    tab = drill_of_five().planner.open_tab("/branches")
     expect tab.texts(css("td .status")) == ["1 to spare", "1 to spare"]
   })
 }

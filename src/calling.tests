@@ -3,29 +3,27 @@ import server/scenarios { TestClient, becomes_true, wait }
 import ./follow_up
 import ./main { play }
 import ./people
-import ./roll_calls
-import ./staff
 import ./state { Name }
 import ./scenes/accounts { id_of, joined_at, signed_in }
+import ./scenes/banks { bank_with, drill_of_eight, drill_of_five }
 import ./scenes/drill { Drill, calls_of, case_of, record_as_planner, standing_of }
-import ./scenes/region { Bank }
-import ./scenes/staff_list { add_branch, details_for, edit_person }
+import ./scenes/staff_list { add_branch, add_person, edit_person }
 
 with scenarios
 
 test "a volunteer phones their list, and corrects a mistake" with test_tabs {
   play(() => {
-    tab = Drill().ann.open_tab("/check-in")
+    tab = drill_of_five().ann.open_tab("/check-in")
     tab.click("I'm safe, but can't come in")
     tab.click("I can make calls")
-    expect tab.texts(css(".to-phone strong")) == ["bo", "cy", "di", "ed"]
+    expect tab.texts(css(".to-phone strong")) == ["bo", "cy", "fay", "gus"]
 
-    tab.click("Call di")
+    tab.click("Call fay")
     expect tab.attribute("+64 21 555 0144", "href") == "tel:+64215550144"
     expect tab.attribute("(04) 555-0145", "href") == "tel:045550145"
     tab.click("Safe, can come in")
     tab.click("Record")
-    tab.click("Call ed")
+    tab.click("Call gus")
     tab.click("No answer")
     tab.click("Record")
     expect tab.texts(css(".to-phone strong")) == ["bo", "cy"]
@@ -33,8 +31,8 @@ test "a volunteer phones their list, and corrects a mistake" with test_tabs {
     tab.click("Earlier calls (2)")
     expect tab.texts(css(".earlier small"))
       == ["You said: Safe, can come in", "No answer, so it was passed on"]
-    tab.click("Take back my report on di")
-    expect tab.texts(css(".to-phone strong")) == ["bo", "cy", "di"]
+    tab.click("Take back my report on fay")
+    expect tab.texts(css(".to-phone strong")) == ["bo", "cy", "fay"]
   })
 }
 
@@ -48,29 +46,29 @@ test "a number's link dials it, however it's written" with test_tabs {
       ("+1 (202) 555.0100", "+12025550100"),
     )
 
-    drill = Drill()
-    edit_person(drill.planner, "ed", person => { person.phone = written })
+    drill = drill_of_five()
+    edit_person(drill.planner, "gus", person => { person.phone = written })
     drill.volunteer(drill.ann)
     tab = drill.ann.open_tab("/check-in")
-    tab.click("Call ed")
+    tab.click("Call gus")
     expect tab.attribute(css(".dial"), "href") == "tel:{dialed}"
   })
 }
 
 test "someone who doesn't pick up goes to another caller, who is told so" with test_tabs {
   play(() => {
-    drill = Drill()
+    drill = drill_of_five()
     drill.volunteer(drill.ann)
-    drill.record(drill.ann, "di", :no_answer)
+    drill.record(drill.ann, "fay", :no_answer)
     drill.volunteer(drill.bo)
-    expect calls_of(drill.ann) == ["cy", "ed"] and calls_of(drill.bo) == ["di"]
+    expect calls_of(drill.ann) == ["cy", "gus"] and calls_of(drill.bo) == ["fay"]
     expect drill.bo.open_tab("/check-in").is_visible("Karori · 1 colleague got no answer")
   })
 }
 
 test "a caller who stops, or comes to need help, passes on all of their calls" with test_tabs {
   play(() => {
-    drill = Drill()
+    drill = drill_of_five()
     drill.volunteer(drill.ann)
     drill.volunteer(drill.bo)
     tab = drill.ann.open_tab("/check-in")
@@ -82,25 +80,25 @@ test "a caller who stops, or comes to need help, passes on all of their calls" w
       expect not tab.is_visible("I can make calls")
     }
 
-    expect calls_of(drill.ann).is_empty() and calls_of(drill.bo) == ["cy", "di", "ed"]
+    expect calls_of(drill.ann).is_empty() and calls_of(drill.bo) == ["cy", "fay", "gus"]
   })
 }
 
 test "a call that has been opened stays with its caller when another volunteers" {
   play(() => {
-    drill = Drill()
+    drill = drill_of_five()
     drill.volunteer(drill.ann)
     drill.ann.send(Server.calling.open(drill.id, drill.id_of("cy")))
     drill.volunteer(drill.bo)
-    expect calls_of(drill.ann) == ["cy", "ed"] and calls_of(drill.bo) == ["di"]
-    expect drill.ann.send(Server.calling.open(drill.id, drill.id_of("di"))) fails e
+    expect calls_of(drill.ann) == ["cy", "gus"] and calls_of(drill.bo) == ["fay"]
+    expect drill.ann.send(Server.calling.open(drill.id, drill.id_of("fay"))) fails e
       and e.message == "That call is no longer on your list."
   })
 }
 
 test "someone who answers during a call to them keeps their own answer" with test_tabs {
   play(() => {
-    drill = Drill()
+    drill = drill_of_five()
     drill.volunteer(drill.ann)
     tab = drill.ann.open_tab("/check-in")
     tab.click("Call bo")
@@ -117,9 +115,9 @@ test "someone who answers during a call to them keeps their own answer" with tes
 
 test "nobody reports on someone whom they weren't given, or takes back another's report" {
   play(() => {
-    drill = Drill()
+    drill = drill_of_five()
     drill.volunteer(drill.ann)
-    expect drill.record(drill.bo, each("bo", "di"), :can_work) fails e
+    expect drill.record(drill.bo, each("bo", "fay"), :can_work) fails e
       and e.message == "You haven't been asked to phone that person."
 
     drill.volunteer(drill.bo)
@@ -133,7 +131,7 @@ test "nobody reports on someone whom they weren't given, or takes back another's
 // Fay is a planner too. She gets no answer from Ann, and then settles Bo's call for help on the
 // board.
 fn settled_by_fay() -> (Drill, TestClient) {
-  drill = Bank().drill
+  drill = drill_of_eight()
   drill.planner.send(Server.people.set_role(id_of(drill.planner, "fay"), :planner))
   fay = signed_in("fay")
   drill.volunteer(fay)
@@ -180,7 +178,7 @@ test "taking back a planner's second “safe” brings back the call for help th
 
 test "a hidden tab keeps up with the caller's list" with test_tabs {
   play(() => {
-    drill = Drill()
+    drill = drill_of_five()
     drill.volunteer(drill.ann)
     tab = drill.ann.open_tab("/check-in")
     tab.hide()
@@ -192,7 +190,8 @@ test "a hidden tab keeps up with the caller's list" with test_tabs {
 
 test "the most silent branch is phoned first, and a tie goes to the first by name" {
   play(() => {
-    planner = signed_in("admin")
+    bank = bank_with(joined: "ida")
+    planner = bank.planner
     var covered = List<Text>(), at_aro = List<TestClient>()
     for branch in [Name("Churton"), "Brooklyn", "Aro"] {
       covered.push(add_branch(planner, branch, 1))
@@ -201,18 +200,16 @@ test "the most silent branch is phoned first, and a tie goes to the first by nam
         if branch == "Aro" and i < 6 {
           at_aro.push(joined_at(name, branch_id))
         } else {
-          _ = planner.send(Server.staff.add(details_for(name, branch_id)))
+          add_person(planner, name, branch_id)
         }
       }
     }
 
-    fay = joined_at("fay", add_branch(planner, "Nelson", 1))
-    id = planner.send(Server.roll_calls.start(:drill, "", :ticked(covered)))
-    drill = Drill { id, planner, ann: at_aro[0], bo: at_aro[1], cy: at_aro[2] }
+    drill = bank.start(:ticked(covered))
     for employee in at_aro { drill.answer(employee, :can_work) }
-    drill.volunteer(fay)
-    expect calls_of(fay) == ["Churton0", "Churton1", "Brooklyn0", "Brooklyn1", "Brooklyn2"]
-    drill.record(fay, "Brooklyn0", :can_work)
-    expect calls_of(fay) == ["Churton0", "Churton1", "Churton2", "Brooklyn1", "Brooklyn2"]
+    drill.volunteer(drill.ida)
+    expect calls_of(drill.ida) == ["Churton0", "Churton1", "Brooklyn0", "Brooklyn1", "Brooklyn2"]
+    drill.record(drill.ida, "Brooklyn0", :can_work)
+    expect calls_of(drill.ida) == ["Churton0", "Churton1", "Churton2", "Brooklyn1", "Brooklyn2"]
   })
 }

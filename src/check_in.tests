@@ -2,10 +2,10 @@ import test_tabs { css }
 import server/scenarios { becomes_true, kill, start, wait }
 import ./main { play }
 import ./roll_calls
-import ./staff
 import ./scenes/accounts { joined, signed_in }
-import ./scenes/drill { Drill, end_roll_call, standing_of, start_drill }
-import ./scenes/staff_list { add_branch, details_for, remove_person, set_address }
+import ./scenes/banks { drill_of_five }
+import ./scenes/drill { end_roll_call, standing_of, start_drill }
+import ./scenes/staff_list { add_branch, add_person, remove_person, set_address }
 
 with scenarios
 
@@ -52,14 +52,14 @@ test "an answer and a note are saved once, through a bad network and a restart" 
 
 test "a half-written note outlasts whatever else is pressed on the page" with test_tabs {
   play(() => {
-    tab = Drill().ann.open_tab("/check-in")
+    tab = drill_of_five().ann.open_tab("/check-in")
     tab.click("I'm safe, and can come to work")
     tab.type("Anything that the planner should know?", "A wall came down")
     presses: List<Text> = each(
       ["Change my answer", "I need help"],
       ["Change my answer", "I'm safe, but can't come in"],
       ["Change my answer", "Keep my answer"],
-      ["I can make calls", "Call di", "No answer", "Record", "Stop making calls"],
+      ["I can make calls", "Call fay", "No answer", "Record", "Stop making calls"],
     )
 
     for label in presses { tab.click(label) }
@@ -84,10 +84,10 @@ test "a late answer to the drill doesn't land in the earthquake" {
 test "a call that was open on the page in the drill isn't recorded in the earthquake"
     with test_tabs {
   play(() => {
-    var drill = Drill()
+    var drill = drill_of_five()
     drill.volunteer(drill.ann)
     tab = drill.ann.open_tab("/check-in")
-    tab.click("Call di")
+    tab.click("Call fay")
     tab.click("Safe, can come in")
 
     // The page misses the time between the two.
@@ -99,7 +99,7 @@ test "a call that was open on the page in the drill isn't recorded in the earthq
     tab.set_network(:ok)
     expect becomes_true(1m, () => tab.is_visible("Earthquake roll call"))
     wait(1m)
-    expect not tab.is_visible("Record") and drill.person("di").status is :missing
+    expect not tab.is_visible("Record") and drill.person("fay").status is :missing
   })
 }
 
@@ -145,7 +145,7 @@ test "an employee is still signed in, half a year after the last drill" {
 test "a planner who is on the staff list is reminded to answer too" with test_tabs {
   play(() => {
     planner = signed_in("admin")
-    _ = planner.send(Server.staff.add(details_for("admin", add_branch(planner, "Petone", 1))))
+    add_person(planner, "admin", add_branch(planner, "Petone", 1))
     _ = start_drill(planner)
     tab = planner.open_tab("/board")
     tab.click("You haven't answered for yourself yet.")

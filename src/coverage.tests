@@ -6,115 +6,115 @@ import server/scenarios { wait }
 import ./branches
 import ./check_in
 import ./main { play }
+import ./scenes/banks { bank_of_seven, drill_of_petone }
 import ./scenes/drill { Drill, calls_of, end_as_seen, end_roll_call, timeline_of }
-import ./scenes/region { Region }
 import ./scenes/screens { from_other_branches, overview, tick }
 import ./scenes/staff_list {
-  add_branch, edit_person, move_person, paste_rows, record_for, remove_person, set_address,
+  add_branch, add_person, edit_person, move_person, paste_rows, record_for, remove_person,
+  set_address,
 }
 
 with scenarios
 
 test "only the staff of a covered branch are missing, get the alarm or are phoned" {
   play(() => {
-    region = Region.in_drill_of_petone()
-    expect region.mailed() == "ann bo cy" and region.missing() == "ann bo cy"
-    region.drill.volunteer(region.drill.ann)
-    expect calls_of(region.drill.ann) == ["bo", "cy"]
+    drill = drill_of_petone()
+    expect drill.mailed() == "ann bo cy" and drill.missing() == "ann bo cy"
+    drill.volunteer(drill.ann)
+    expect calls_of(drill.ann) == ["bo", "cy"]
   })
 }
 
 test "a choice that has no staff is refused, and so is a branch that has been deleted" {
   play(() => {
-    region = Region()
-    otaki = add_branch(region.drill.planner, "Otaki", 1)
+    drill = bank_of_seven()
+    otaki = add_branch(drill.planner, "Otaki", 1)
     for ids in [List<Text>(), [otaki]] {
-      expect region.start(:ticked(ids)) fails e
+      expect drill.start(:ticked(ids)) fails e
         and e.message == "Tick at least one branch that has staff."
     }
 
-    expect region.start(:ticked([region.petone, "gone"])) fails e
+    expect drill.start(:ticked([drill.petone, "gone"])) fails e
       and e.message == "One of those branches has been deleted. Choose again."
-    expect region.start(:ticked([otaki, region.nelson, region.nelson])).mailed() == "fay gus"
+    expect drill.start(:ticked([otaki, drill.nelson, drill.nelson])).mailed() == "ida jay"
   })
 }
 
 test "moving to a covered branch brings someone in, and moving out of one leaves them in" {
   play(() => {
-    region = Region.in_drill_of_petone()
-    move_person(region.drill.planner, "cy", region.nelson)
-    move_person(region.drill.planner, "ed", region.petone)
-    move_person(region.drill.planner, "di", region.nelson)
-    move_person(region.drill.planner, "cy", region.petone)
-    region.add("hal", region.nelson)
-    region.add("new", region.petone)
-    expect region.missing() == "ann bo cy ed new" and region.mailed() == "ann bo cy ed new"
+    drill = drill_of_petone()
+    move_person(drill.planner, "cy", drill.nelson)
+    move_person(drill.planner, "gus", drill.petone)
+    move_person(drill.planner, "fay", drill.nelson)
+    move_person(drill.planner, "cy", drill.petone)
+    add_person(drill.planner, "lee", drill.nelson)
+    add_person(drill.planner, "new", drill.petone)
+    expect drill.missing() == "ann bo cy gus new" and drill.mailed() == "ann bo cy gus new"
   })
 }
 
 test "a new address gets one alarm if its person is in the roll call, and otherwise none" {
   play(() => {
-    region = Region.in_drill_of_petone()
-    set_address(region.drill.planner, "ed", "hal")
-    expect region.mailed() == "ann bo cy"
-    edit_person(region.drill.planner, "ed", person => {
-      person.branch_id = region.petone
+    drill = drill_of_petone()
+    set_address(drill.planner, "gus", "lee")
+    expect drill.mailed() == "ann bo cy"
+    edit_person(drill.planner, "gus", person => {
+      person.branch_id = drill.petone
       person.email = Email.read("new@example.com")
     })
 
-    expect region.mailed() == "ann bo cy new"
-    expect timeline_of(region.drill, "ed") == List.filled(2, "Planner changed their email address")
+    expect drill.mailed() == "ann bo cy new"
+    expect timeline_of(drill, "gus") == List.filled(2, "Planner changed their email address")
   })
 }
 
 test "the limits on removing people and changing addresses apply to the whole list" {
   play(() => {
-    region = Region.in_drill_of_petone()
-    planner = region.drill.planner
-    expect remove_person(planner, "gus") fails e
+    drill = drill_of_petone()
+    planner = drill.planner
+    expect remove_person(planner, "jay") fails e
       and e.message.contains("Remove them once the roll call has ended")
-    expect set_address(region.drill.planner, "gus", "new") fails e
+    expect set_address(drill.planner, "jay", "new") fails e
       and e.message.contains("This address has an account")
-    expect set_address(region.drill.planner, "ed", "admin") fails e
+    expect set_address(drill.planner, "gus", "admin") fails e
       and e.message.contains("That's a planner's address")
   })
 }
 
-const hal_at_otaki = "hal|Otaki|1|021 555 0188|hal@example.com"
+const lee_at_otaki = "lee|Otaki|1|021 555 0188|lee@example.com"
 
 test "a new branch is covered at once in a roll call of the whole bank" {
   play(() => {
-    region = Region().start(:whole_bank)
-    _ = paste_rows(region.drill.planner, [hal_at_otaki])
-    expect region.missing() == "ann bo cy di ed fay gus hal"
-    expect region.mailed() == "ann bo cy di ed fay gus hal"
-    expect region.drill.board().branches.map(it => it.name)
-      == ["Karori", "Nelson", "Otaki", "Petone"]
+    drill = bank_of_seven().start(:whole_bank)
+    _ = paste_rows(drill.planner, [lee_at_otaki])
+    expect drill.missing() == "ann bo cy fay gus ida jay lee"
+    expect drill.mailed() == "ann bo cy fay gus ida jay lee"
+    expect drill.board().branches.map(it => it.name) == ["Karori", "Nelson", "Otaki", "Petone"]
   })
 }
 
 test "a new branch isn't covered otherwise, even if all the others were ticked" {
   play(() => {
-    bank = Region()
-    region = bank.start(:ticked(each([bank.petone], [bank.petone, bank.karori, bank.nelson])))
-    (board, mailed) = (region.drill.board(), region.mailed())
-    _ = paste_rows(region.drill.planner, [hal_at_otaki])
-    expect record_for(region.drill.planner, "hal").details.phone == "021 555 0188"
-    expect region.drill.board() == board and region.mailed() == mailed
+    bank = bank_of_seven()
+    drill = bank.start(:ticked(each([bank.petone], [bank.petone, bank.karori, bank.nelson])))
+    (board, mailed) = (drill.board(), drill.mailed())
+    _ = paste_rows(drill.planner, [lee_at_otaki])
+    expect record_for(drill.planner, "lee").details.phone == "021 555 0188"
+    expect drill.board() == board and drill.mailed() == mailed
   })
 }
 
 test "a ticked branch can't be taken out by deleting it" {
   play(() => {
-    bank = Region()
-    planner = bank.drill.planner
+    bank = bank_of_seven()
+    planner = bank.planner
     (aro, _) = (add_branch(planner, "Aro", 1), add_branch(planner, "Brooklyn", 1))
-    region = bank.start(:ticked([bank.petone, aro]))
+    drill = bank.start(:ticked([bank.petone, aro]))
     listed = planner.send(Server.branches.list())
     expect planner.send(Server.branches.delete(Seen.of(listed[0]))) fails e
       and e.message == "It was ticked for this roll call. Delete it once that has ended."
     planner.send(Server.branches.delete(Seen.of(listed[1])))
-    end_roll_call(planner, region.drill.id)
+    end_roll_call(planner, drill.id)
     planner.send(Server.branches.delete(Seen.of(listed[0])))
   })
 }
@@ -123,8 +123,8 @@ test "a ticked branch can't be taken out by deleting it" {
 
 test "the planner ticks Petone, and is told how many people will be asked" with test_tabs {
   play(() => {
-    region = Region()
-    tab = region.drill.planner.open_tab("/board")
+    drill = bank_of_seven()
+    tab = drill.planner.open_tab("/board")
     tab.click("Start a drill")
     expect tab.is_checked("The whole bank") and tab.is_visible("7 people will be asked.")
     tab.click("Some branches")
@@ -138,16 +138,16 @@ test "the planner ticks Petone, and is told how many people will be asked" with 
     tick(tab, "Nelson")
     expect tab.is_visible("3 people will be asked.")
     tab.click("Start now")
-    expect overview(tab)[0] == "Covered: Petone" and region.mailed() == "ann bo cy"
+    expect overview(tab)[0] == "Covered: Petone" and drill.mailed() == "ann bo cy"
   })
 }
 
 test "branches are found by typing, and Enter in the search never starts a roll call"
     with test_tabs {
   play(() => {
-    region = Region()
-    _ = add_branch(region.drill.planner, "Ōtaki", 1)
-    tab = region.drill.planner.open_tab("/board")
+    drill = bank_of_seven()
+    _ = add_branch(drill.planner, "Ōtaki", 1)
+    tab = drill.planner.open_tab("/board")
     tab.click("Start a drill")
     tab.click("Some branches")
     for typed in ["ota", "KAR ", "Napier"] {
@@ -172,8 +172,7 @@ test "branches are found by typing, and Enter in the search never starts a roll 
 
 test "only covered branches get a card, and anyone else opens no branch" with test_tabs {
   play(() => {
-    region = Region.in_drill_of_petone()
-    drill = region.drill
+    drill = drill_of_petone()
     tab = drill.planner.open_tab("/board")
     expect overview(tab) == [
       "Covered: Petone",
@@ -184,7 +183,7 @@ test "only covered branches get a card, and anyone else opens no branch" with te
 
     drill.answer(drill.ann, :can_work)
     drill.answer(drill.bo, :can_work)
-    for name in ["bo", "cy"] { move_person(region.drill.planner, name, region.nelson) }
+    for name in ["bo", "cy"] { move_person(drill.planner, name, drill.nelson) }
     shown: List<Text> = [
       "Covered: Petone",
       "0 1 0 2",
@@ -205,13 +204,13 @@ test "only covered branches get a card, and anyone else opens no branch" with te
 
 test "the board and history say that it's the whole bank, or name the branches" with test_tabs {
   play(() => {
-    bank = Region()
-    (planner, is_whole) = (bank.drill.planner, each(true, false))
-    region = bank.start(if is_whole { :whole_bank } else { :ticked([bank.petone, bank.karori]) })
+    bank = bank_of_seven()
+    (planner, is_whole) = (bank.planner, each(true, false))
+    drill = bank.start(if is_whole { :whole_bank } else { :ticked([bank.petone, bank.karori]) })
     covered = if is_whole { "The whole bank" } else { "Karori, Petone" }
     tab = planner.open_tab("/board")
     expect tab.is_visible("Covered: {covered}") and not tab.is_visible("From other branches")
-    end_roll_call(planner, region.drill.id)
+    end_roll_call(planner, drill.id)
     tab.visit("/history")
     expect tab.texts(css("td.wrap")) == [covered]
   })
@@ -223,26 +222,25 @@ const nelson_is_not_asked = "Nelson isn't being asked, so you don't have to answ
 
 test "someone whose branch isn't asked can answer, volunteer and be given calls" with test_tabs {
   play(() => {
-    region = Region.in_drill_of_petone()
-    drill = region.drill
+    drill = drill_of_petone()
     expect drill.ann.open_tab("/check-in").count(css(".alert")) == 0
-    fay = region.fay.open_tab("/check-in")
-    expect fay.is_visible("Drill") and fay.is_visible(nelson_is_not_asked)
+    ida = drill.ida.open_tab("/check-in")
+    expect ida.is_visible("Drill") and ida.is_visible(nelson_is_not_asked)
     expect drill.board().total.size == 3
-    fay.click("I'm safe, and can come to work")
-    expect not fay.is_visible(nelson_is_not_asked)
-    fay.click("I can make calls")
-    expect fay.texts(css(".to-phone strong")) == ["ann", "bo", "cy"]
-    fay.type("Anything that the planner should know?", "I'm free all day")
-    fay.click("Send note")
-    expect drill.person("fay").note == "I'm free all day" and region.mailed() == "ann bo cy"
+    ida.click("I'm safe, and can come to work")
+    expect not ida.is_visible(nelson_is_not_asked)
+    ida.click("I can make calls")
+    expect ida.texts(css(".to-phone strong")) == ["ann", "bo", "cy"]
+    ida.type("Anything that the planner should know?", "I'm free all day")
+    ida.click("Send note")
+    expect drill.person("ida").note == "I'm free all day" and drill.mailed() == "ann bo cy"
 
     tab = drill.planner.open_tab("/board")
     for page in ["board", "history"] {
       if page == "history" {
         end_roll_call(drill.planner, drill.id)
         tab.visit("/history/{drill.id}")
-        expect tab.texts(css("td .link")) == ["ann", "bo", "cy", "fay"]
+        expect tab.texts(css("td .link")) == ["ann", "bo", "cy", "ida"]
       }
 
       expect overview(tab) == [
@@ -251,52 +249,51 @@ test "someone whose branch isn't asked can answer, volunteer and be given calls"
         "1 of 4 accounted for, 0 of 1 branch can open",
         "Petone, Needs 2 more, From other branches",
       ]
-      expect tab.is_visible("0 can come in, 2 needed") and not tab.screen().contains("gus")
+      expect tab.is_visible("0 can come in, 2 needed") and not tab.screen().contains("jay")
       expect from_other_branches(tab)
-        == ["1 person", "Everyone has answered", "fay", "Safe, can come in"]
+        == ["1 person", "Everyone has answered", "ida", "Safe, can come in"]
     }
   })
 }
 
 test "a call for help from a branch that isn't asked is seen, and stops the end" with test_tabs {
   play(() => {
-    region = Region.in_drill_of_petone()
-    drill = region.drill
+    drill = drill_of_petone()
     look = drill.board()
-    drill.answer(region.gus, :needs_help)
+    drill.answer(drill.jay, :needs_help)
     expect end_as_seen(drill, look) fails e and e.code == "changed_elsewhere"
-    expect region.gus.send(Server.check_in.set_can_call(drill.id, true)) fails e
+    expect drill.jay.send(Server.check_in.set_can_call(drill.id, true)) fails e
       and e.message == "You can only make calls once you've said that you're safe."
 
     tab = drill.planner.open_tab("/board")
-    expect tab.is_visible("Who needs help") and tab.texts(css(".urgent strong")) == ["gus"]
-    tab.click("Help gus")
+    expect tab.is_visible("Who needs help") and tab.texts(css(".urgent strong")) == ["jay"]
+    tab.click("Help jay")
     tab.click("Say that help is on its way")
-    expect region.gus.open_tab("/check-in").is_visible("A planner says that help is on its way.")
+    expect drill.jay.open_tab("/check-in").is_visible("A planner says that help is on its way.")
   })
 }
 
 test "nothing but an answer brings an employee in" {
   play(() => {
-    region = Region.in_drill_of_petone()
-    id = region.drill.id
+    drill = drill_of_petone()
+    id = drill.id
     call = each(
       Server.check_in.set_can_call(id, true),
       Server.check_in.set_can_call(id, false),
       Server.check_in.send_note(id, "Hello"),
     )
-    expect region.fay.send(call) fails e and e.message == "That person isn't in this roll call."
-    expect region.drill.board().total.size == 3
+    expect drill.ida.send(call) fails e and e.message == "That person isn't in this roll call."
+    expect drill.board().total.size == 3
   })
 }
 
 test "a planner whose branch isn't asked isn't reminded to answer" with test_tabs {
   play(() => {
-    region = Region.in_drill_of_petone()
-    region.add("admin", region.nelson)
-    tab = region.drill.planner.open_tab("/board")
+    drill = drill_of_petone()
+    add_person(drill.planner, "admin", drill.nelson)
+    tab = drill.planner.open_tab("/board")
     expect not tab.is_visible("You haven't answered for yourself yet.")
-    move_person(region.drill.planner, "admin", region.petone)
+    move_person(drill.planner, "admin", drill.petone)
     wait(2s)
     expect tab.is_visible("You haven't answered for yourself yet.")
   })

@@ -7,9 +7,9 @@ import ./main { play }
 import ./state { Name }
 import ./widening
 import ./scenes/accounts { invited, signed_in }
+import ./scenes/banks { drill_of_eight, drill_of_petone }
 import ./scenes/drill { Drill, case_of, record_as_planner }
-import ./scenes/region { Bank, Region }
-import ./scenes/staff_list { move_person, record_for }
+import ./scenes/staff_list { add_person, move_person, record_for }
 
 with scenarios, test_tabs
 
@@ -28,7 +28,7 @@ fn is_open(drill: Drill) -> Bool { drill.planner.send(Server.board.current()) is
 
 test "people who are brought in while the planner decides stop the end, until they've been told" {
   play(() => {
-    (drill, pat) = (Bank().drill, invited("pat").0)
+    (drill, pat) = (drill_of_eight(), invited("pat").0)
     for name in ["ann", "bo", "cy", "di", "ed", "fay", "gus", "hal"] {
       drill.answer(signed_in(name), :can_work)
     }
@@ -61,7 +61,7 @@ test "people who are brought in while the planner decides stop the end, until th
 
 test "a report that's taken back stops the end too, and good news doesn't" {
   play(() => {
-    (drill, pat) = (Bank().drill, invited("pat").0)
+    (drill, pat) = (drill_of_eight(), invited("pat").0)
     record_as_planner(drill, "ann", :can_work)
     tab = drill.planner.open_tab("/board")
     expect ask_to_end(tab) == 7
@@ -79,7 +79,7 @@ test "a report that's taken back stops the end too, and good news doesn't" {
 }
 
 // ## Any change to who is missing
-type Colleague = ann | bo | fay
+type Colleague = ann | bo | ida
 
 type Change =
   | answers(Colleague)
@@ -98,24 +98,24 @@ test "whatever changes, it ends just if no more are missing than the question sa
 ) {
   set_time_limit(10m)
   play(() => {
-    region = Region.in_drill_of_petone()
-    record_as_planner(region.drill, "ann", :can_work)
-    for i, change in before { make(region, change, "early{i}") }
-    tab = region.drill.planner.open_tab("/board")
+    drill = drill_of_petone()
+    record_as_planner(drill, "ann", :can_work)
+    for i, change in before { make(drill, change, "early{i}") }
+    tab = drill.planner.open_tab("/board")
     told = ask_to_end(tab)
-    expect told == region.missing().words().list().size
-    for i, change in after { make(region, change, "late{i}") }
-    missing = region.missing().words().list().size
+    expect told == drill.missing().words().list().size
+    for i, change in after { make(drill, change, "late{i}") }
+    missing = drill.missing().words().list().size
     wait(2s)
     tab.click("End it")
-    expect is_open(region.drill) == (missing > told)
+    expect is_open(drill) == (missing > told)
     expect tab.has_text(css("body"), more_missing) == (missing > told)
   })
 }
 
 // Someone may not be in the roll call, or have no report, so a planner's news can be refused.
-fn make(region: Region, change: Change, new_name: Name) {
-  (drill, planner) = (region.drill, region.drill.planner)
+fn make(drill: Drill, change: Change, new_name: Name) {
+  planner = drill.planner
   match change {
     :answers(who) => drill.answer(signed_in(who.name), :can_work)
     :is_reported(who) => {
@@ -125,8 +125,8 @@ fn make(region: Region, change: Change, new_name: Name) {
       _ = planner.post_call(Server.follow_up.take_back(case_of(drill, who.name)))
     }
     :is_brought_in(who) => planner.send(Server.widening.bring_in(drill.id, drill.id_of(who.name)))
-    :is_moved_in(who) => move_person(region.drill.planner, who.name, region.petone)
-    :branch_is_added => planner.send(Server.widening.add_branches(drill.id, [region.karori]))
-    :person_is_added => region.add(new_name, region.petone)
+    :is_moved_in(who) => move_person(drill.planner, who.name, drill.petone)
+    :branch_is_added => planner.send(Server.widening.add_branches(drill.id, [drill.karori]))
+    :person_is_added => add_person(drill.planner, new_name, drill.petone)
   }
 }

@@ -3,13 +3,14 @@ import server/scenarios { becomes_true, wait }
 import ./calling
 import ./check_in
 import ./main { play }
-import ./scenes/drill { Drill, calls_of, case_of, record_as_planner }
+import ./scenes/banks { drill_of_five }
+import ./scenes/drill { calls_of, case_of, record_as_planner }
 
 with scenarios
 
 test "even a planner's report doesn't override someone's own answer" {
   play(() => {
-    drill = Drill()
+    drill = drill_of_five()
     drill.answer(drill.bo, :needs_help)
     record_as_planner(drill, "bo", :can_work)
     expect drill.person("bo").status is :needs_help and drill.board().total.can_work == 0
@@ -18,29 +19,29 @@ test "even a planner's report doesn't override someone's own answer" {
 
 test "a planner can settle a colleague's call for help, but only once they've seen it" {
   play(() => {
-    drill = Drill()
+    drill = drill_of_five()
     drill.volunteer(drill.ann)
-    out_of_date = case_of(drill, "di")
-    drill.record(drill.ann, "di", :needs_help)
+    out_of_date = case_of(drill, "fay")
+    drill.record(drill.ann, "fay", :needs_help)
     expect drill.planner.send(Server.follow_up.record(out_of_date, :can_work, "")) fails e
       and e.code == "changed_elsewhere"
 
-    record_as_planner(drill, "di", :no_answer)
-    expect drill.person("di").status is :needs_help
-    record_as_planner(drill, "di", :cannot_work)
-    expect drill.person("di").status is :cannot_work
+    record_as_planner(drill, "fay", :no_answer)
+    expect drill.person("fay").status is :needs_help
+    record_as_planner(drill, "fay", :cannot_work)
+    expect drill.person("fay").status is :cannot_work
   })
 }
 
 test "a planner puts someone back on a caller's list, and takes a caller off calls" {
   play(() => {
-    drill = Drill()
+    drill = drill_of_five()
     drill.volunteer(drill.ann)
-    drill.record(drill.ann, "di", :no_answer)
-    drill.record(drill.ann, "ed", :can_work)
-    drill.planner.send(Server.follow_up.send_round(case_of(drill, "di")))
-    drill.planner.send(Server.follow_up.take_back(case_of(drill, "ed")))
-    expect calls_of(drill.ann) == ["bo", "cy", "di", "ed"]
+    drill.record(drill.ann, "fay", :no_answer)
+    drill.record(drill.ann, "gus", :can_work)
+    drill.planner.send(Server.follow_up.send_round(case_of(drill, "fay")))
+    drill.planner.send(Server.follow_up.take_back(case_of(drill, "gus")))
+    expect calls_of(drill.ann) == ["bo", "cy", "fay", "gus"]
 
     drill.planner.send(Server.follow_up.take_off_calls(case_of(drill, "ann")))
     expect calls_of(drill.ann).is_empty() and drill.person("ann").status is :can_work
@@ -49,7 +50,7 @@ test "a planner puts someone back on a caller's list, and takes a caller off cal
 
 test "a new call for help is seen afresh, though help was already sent" {
   play(() => {
-    drill = Drill()
+    drill = drill_of_five()
     drill.volunteer(drill.ann)
     drill.answer(drill.bo, :needs_help)
     drill.planner.send(Server.follow_up.send_help(case_of(drill, "bo")))
@@ -66,8 +67,8 @@ test "a new call for help is seen afresh, though help was already sent" {
 
 test "the server refuses what the page doesn't offer, and refuses an employee all of it" {
   play(() => {
-    drill = Drill()
-    case = case_of(drill, "di")
+    drill = drill_of_five()
+    case = case_of(drill, "fay")
     for call in [
       Server.follow_up.take_back(case),
       Server.follow_up.send_help(case),
@@ -85,7 +86,7 @@ test "the server refuses what the page doesn't offer, and refuses an employee al
 test "those who need help are listed by how long they've waited, and hear when it's sent"
     with test_tabs {
   play(() => {
-    drill = Drill()
+    drill = drill_of_five()
     drill.answer(drill.cy, :needs_help)
     drill.cy.send(Server.check_in.send_note(drill.id, "Stuck in the lift"))
     wait(1m)
@@ -109,10 +110,10 @@ test "those who need help are listed by how long they've waited, and hear when i
 
 test "a second call for help doesn't send someone to the back of the list" with test_tabs {
   play(() => {
-    drill = Drill()
+    drill = drill_of_five()
     drill.volunteer(drill.ann)
     drill.answer(drill.bo, :can_work)
-    for name in ["cy", "di", "bo"] {
+    for name in ["cy", "fay", "bo"] {
       wait(2m)
       drill.record(drill.ann, name, :needs_help)
     }
@@ -125,14 +126,14 @@ test "a second call for help doesn't send someone to the back of the list" with 
     }
 
     tab = drill.planner.open_tab("/board")
-    expect tab.texts(css(".urgent strong")) == ["cy", "di", "bo"]
+    expect tab.texts(css(".urgent strong")) == ["cy", "fay", "bo"]
     expect tab.texts(css(".urgent small"))[0].ends_with("now · first raised 6 minutes ago")
   })
 }
 
 test "a colleague's note doesn't pass for the words of someone who needs help" with test_tabs {
   play(() => {
-    drill = Drill()
+    drill = drill_of_five()
     drill.volunteer(drill.ann)
     drill.answer(drill.cy, :needs_help)
     drill.cy.send(Server.check_in.send_note(drill.id, "Stuck in the lift"))
@@ -148,7 +149,7 @@ test "whatever is said before or after, a call for help shows its own notes, and
     with test_tabs {
   set_time_limit(10m)
   play(() => {
-    drill = Drill()
+    drill = drill_of_five()
     drill.volunteer(drill.ann)
     drill.answer(drill.cy, :can_work)
     drill.cy.send(Server.check_in.send_note(drill.id, "All fine"))
@@ -178,7 +179,7 @@ test "whatever is said before or after, a call for help shows its own notes, and
 test "a report that contradicts a safe answer is raised with the planner, who checks"
     with test_tabs {
   play(() => {
-    drill = Drill()
+    drill = drill_of_five()
     drill.volunteer(drill.ann)
     drill.answer(drill.bo, :can_work)
     drill.record(drill.ann, "bo", :needs_help)
@@ -198,7 +199,7 @@ test "a very long timeline shows its newest lines, and news of that person is st
     with test_tabs {
   set_time_limit(5m)
   play(() => {
-    drill = Drill()
+    drill = drill_of_five()
     drill.answer(drill.bo, :needs_help)
     for i in 0..1_000 {
       drill.bo.send(Server.check_in.send_note(drill.id, "Note {i}"))
@@ -219,23 +220,23 @@ test "a very long timeline shows its newest lines, and news of that person is st
 
 test "the planner phones those whom no caller could reach" with test_tabs {
   play(() => {
-    drill = Drill()
+    drill = drill_of_five()
     drill.volunteer(drill.ann)
-    drill.record(drill.ann, "ed", :no_answer, "Voicemail")
+    drill.record(drill.ann, "gus", :no_answer, "Voicemail")
     wait(2m)
-    drill.record(drill.ann, "di", :no_answer)
+    drill.record(drill.ann, "fay", :no_answer)
     tab = drill.planner.open_tab("/board")
-    expect tab.texts(css(".planners-call strong")) == ["ed", "di"]
+    expect tab.texts(css(".planners-call strong")) == ["gus", "fay"]
     expect tab.texts(css(".planners-call small"))[0] == "Karori · 1 try, last 2 minutes ago"
 
-    tab.click("Call ed")
+    tab.click("Call gus")
     expect tab.is_visible("Voicemail") and tab.is_visible("021 555 0100")
     tab.click(css("input[value=cannot_work]"))
     tab.click("Record")
     tab.click("Close")
     expect tab.is_visible("Yours to phone (1)")
 
-    tab.click("Call di")
+    tab.click("Call fay")
     tab.click("Send round the callers again")
     expect tab.is_visible("On ann's list to phone.")
   })

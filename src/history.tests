@@ -5,6 +5,7 @@ import ./branches
 import ./calling
 import ./main { play }
 import ./scenes/accounts { signed_in }
+import ./scenes/banks { drill_of_five }
 import ./scenes/drill { Drill, end_as_seen, end_roll_call, start_drill }
 import ./scenes/staff_list { remove_person }
 
@@ -12,15 +13,15 @@ with scenarios
 
 test "a past roll call stays as it ended, though the staff and the branches change" with test_tabs {
   play(() => {
-    drill = Drill()
+    drill = drill_of_five()
     planner = drill.planner
     drill.volunteer(drill.ann)
-    drill.record(drill.ann, "di", :can_work, "At her sister's")
+    drill.record(drill.ann, "fay", :can_work, "At her sister's")
     drill.answer(drill.bo, :needs_help)
     wait(2h)
     end_as_seen(drill, drill.board())
 
-    remove_person(planner, "di")
+    remove_person(planner, "fay")
     karori = copy planner.send(Server.branches.list())[0]
     larger = branches.Details { name: "Karori Mall", needed: 9 }
     _ = planner.send(Server.branches.update(karori.id, Edit.of(karori.details, larger)))
@@ -31,7 +32,7 @@ test "a past roll call stays as it ended, though the staff and the branches chan
     expect tab.texts(css(".totals dd")) == ["1", "2", "0", "2"]
     expect tab.texts(css(".branch h3, .branch .badge"))
       == ["Karori", "Can open", "Petone", "Needs 1 more"]
-    tab.click("di")
+    tab.click("fay")
     expect tab.texts(css(".timeline span")) == ["ann phoned: Safe, can come in"]
     expect not tab.is_visible("Record")
   })
@@ -39,16 +40,16 @@ test "a past roll call stays as it ended, though the staff and the branches chan
 
 test "the next roll call starts with no answers, no callers and no right to report" {
   play(() => {
-    var drill = Drill()
+    var drill = drill_of_five()
     drill.volunteer(drill.ann)
     end_roll_call(drill.planner, drill.id)
-    expect drill.record(drill.ann, "di", :can_work) fails e and e.message.contains("has ended")
+    expect drill.record(drill.ann, "fay", :can_work) fails e and e.message.contains("has ended")
 
     drill.id = start_drill(drill.planner)
     expect drill.board().people
       .all(person => person.status is :missing and person.caller_id is none)
     expect drill.ann.send(Server.calling.list()) == calling.CallList {}
-    expect drill.record(drill.ann, "di", :can_work) fails e and e.kind is :forbidden
+    expect drill.record(drill.ann, "fay", :can_work) fails e and e.kind is :forbidden
   })
 }
 

@@ -10,14 +10,14 @@ import ./roll_calls
 import ./staff { SignIn }
 import ./staff_mail
 import ./scenes/accounts { id_of, joined_by_code, mail_counts, mailed_code }
-import ./scenes/drill { Drill }
+import ./scenes/banks { bank_of_four }
 
 with scenarios
 
 test "a disabled account and an invitation have to be phoned, and don't show as joined"
     with test_tabs {
   play(() => {
-    planner = Drill.at_petone().planner
+    planner = bank_of_four().planner
     (board, list) = (planner.open_tab("/board"), planner.open_tab("/staff"))
     expect_joined(board, list, to_phone: 2, ["Joined", "Joined", "Not joined", "Not joined"])
 
@@ -43,7 +43,7 @@ fn expect_joined(board: BrowserTab, list: BrowserTab, to_phone: Int, statuses: L
 
 test "a disabled account and an invitation get the alarm, and aren't asked to join" {
   play(() => {
-    drill = Drill.at_petone()
+    drill = bank_of_four()
     planner = drill.planner
     planner.send(Server.people.set_disabled(id_of(planner, "ann"), true))
     planner.send(Server.people.invite("cy", "cy@example.com"))
@@ -62,7 +62,7 @@ test "whatever is done to their account, someone has joined just if they can sig
 ) {
   set_time_limit(10m)
   play(() => {
-    planner = Drill.at_petone().planner
+    planner = bank_of_four().planner
     for step in steps { take_step(planner, step) }
 
     signing_in = Server.account.sign_in("cy@example.com", "a-password")

@@ -3,8 +3,8 @@ import test_tabs { BrowserTab, css }
 import server/scenarios { TestClient, wait }
 import ../share/status { Condition, Outcome }
 import ./main { play }
-import ./scenes/drill { Drill, record_as_planner, timeline_of }
-import ./scenes/region { Bank }
+import ./scenes/banks { bank_of_four, drill_of_eight }
+import ./scenes/drill { record_as_planner, timeline_of }
 
 with scenarios, test_tabs
 
@@ -22,7 +22,7 @@ fn press_held(employee: TestClient, answer: Str, delay: Duration) -> BrowserTab 
 
 test "a “safe” that's overtaken by a call for help isn't saved, and pressing again works" {
   play(() => {
-    drill = Bank().drill
+    drill = drill_of_eight()
     tab = press_held(drill.ann, each(can_work, cannot_work), 5s)
     wait(1s)
     drill.ann.open_tab("/check-in").click(needs_help)
@@ -41,7 +41,7 @@ test "a “safe” that's overtaken by a call for help isn't saved, and pressing
 
 test "a call for help outlasts a “safe” from a tab that was closed five minutes ago" {
   play(() => {
-    drill = Bank().drill
+    drill = drill_of_eight()
     press_held(drill.ann, can_work, 5m).close()
     drill.ann.open_tab("/check-in", browser: "phone").click(needs_help)
     wait(6m)
@@ -52,7 +52,7 @@ test "a call for help outlasts a “safe” from a tab that was closed five minu
 
 test "asking again stops a “safe” too, and the page that was changing the answer shows why" {
   play(() => {
-    drill = Bank().drill
+    drill = drill_of_eight()
     drill.answer(drill.ann, each(:can_work, :needs_help))
     tab = drill.ann.open_tab("/check-in")
     tab.click("Change my answer")
@@ -69,7 +69,7 @@ test "asking again stops a “safe” too, and the page that was changing the an
 
 test "a late call for help is saved, though they've since said that they're safe" {
   play(() => {
-    drill = Bank().drill
+    drill = drill_of_eight()
     _ = press_held(drill.bo, needs_help, 5s)
     drill.bo.open_tab("/check-in").click(can_work)
     expect drill.person("bo").status is :can_work
@@ -80,7 +80,7 @@ test "a late call for help is saved, though they've since said that they're safe
 
 test "a late “safe” is saved, though a planner has since recorded that they need help" {
   play(() => {
-    drill = Bank().drill
+    drill = drill_of_eight()
     _ = press_held(drill.cy, can_work, 5s)
     record_as_planner(drill, "cy", :needs_help)
     expect drill.person("cy").status is :needs_help
@@ -108,7 +108,7 @@ test "the last answer to arrive counts, unless it's a “safe” that a call for
 ) {
   set_time_limit(10m)
   play(() => {
-    drill = Drill.at_petone().start()
+    drill = bank_of_four().start()
     var presses = List<Press>()
     for i, step in steps {
       match step {

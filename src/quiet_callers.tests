@@ -6,29 +6,26 @@ import ./calling
 import ./check_in
 import ./main { play }
 import ./people
-import ./staff
-import ./state { Name }
-import ./scenes/accounts { id_of, joined_at, signed_in }
-import ./scenes/drill {
-  Drill, calls_of, record_as_planner, save_ticks, start_drill, ticks_for, timeline_of,
-}
-import ./scenes/staff_list { add_branch, details_for, record_for }
+import ./scenes/accounts { id_of, signed_in }
+import ./scenes/banks { drill_of_eight, drill_of_five }
+import ./scenes/drill { Drill, calls_of, record_as_planner, save_ticks, ticks_for, timeline_of }
+import ./scenes/staff_list { add_person }
 
 with scenarios
 
 test "a caller who is quiet for 15 minutes loses their calls, even across a restart"
     with test_tabs {
   play(() => {
-    drill = Drill()
+    drill = drill_of_five()
     drill.volunteer(drill.ann)
     wait(10m)
     drill.volunteer(drill.bo)
     kill()
     start([])
     wait(4m)
-    expect calls_of(drill.ann) == ["di", "ed"]
+    expect calls_of(drill.ann) == ["fay", "gus"]
     wait(2m)
-    expect calls_of(drill.ann).is_empty() and calls_of(drill.bo) == ["cy", "di", "ed"]
+    expect calls_of(drill.ann).is_empty() and calls_of(drill.bo) == ["cy", "fay", "gus"]
 
     tab = drill.ann.open_tab("/check-in")
     expect tab.is_visible("Your calls were passed on, in case you'd lost touch.")
@@ -39,39 +36,36 @@ test "a caller who is quiet for 15 minutes loses their calls, even across a rest
 
 test "a caller who is working through their list keeps the rest of it" {
   play(() => {
-    drill = Drill()
+    drill = drill_of_five()
     drill.volunteer(drill.ann)
     wait(10m)
     drill.ann.send(Server.calling.open(drill.id, drill.id_of("bo")))
     wait(10m)
     drill.record(drill.ann, "bo", :can_work)
     wait(10m)
-    expect calls_of(drill.ann) == ["cy", "di", "ed"]
+    expect calls_of(drill.ann) == ["cy", "fay", "gus"]
   })
 }
 
 test "a caller whose account is disabled loses their calls at once" {
   play(() => {
-    drill = Drill()
+    drill = drill_of_five()
     drill.volunteer(drill.ann)
     drill.volunteer(drill.bo)
     drill.planner.send(Server.people.set_disabled(id_of(drill.planner, "ann"), true))
-    expect calls_of(drill.bo) == ["cy", "di", "ed"]
+    expect calls_of(drill.bo) == ["cy", "fay", "gus"]
   })
 }
 
-// ## A drill of seven
-const first_five: List<Text> = ["bo", "cy", "di", "ed", "fay"]
+// ## One more is missing than a caller has room for
+const first_five: List<Text> = ["bo", "cy", "di", "fay", "gus"]
 
-// It starts at 9:00, when ann volunteers.
-fn drill_of_seven() -> Drill {
-  planner = signed_in("admin")
-  petone = add_branch(planner, "Petone", 2)
-  (ann, bo, cy) = (joined_at("ann", petone), joined_at("bo", petone), joined_at("cy", petone))
-  for name in ["di", "ed", "fay", "gus"] { _ = joined_at(name, petone) }
-  drill = Drill { id: start_drill(planner), planner, ann, bo, cy }
+// The drill starts at 9:00, when Hal says that he's safe and Ann volunteers.
+fn ann_has_five_calls() -> Drill {
+  drill = drill_of_eight()
+  say_safe(drill, ["hal"])
   drill.volunteer(drill.ann)
-  expect calls_of(drill.ann) == first_five and planners_calls(drill) == ["gus"]
+  expect calls_of(drill.ann) == first_five and planners_calls(drill) == ["ed"]
   drill
 }
 
@@ -82,11 +76,6 @@ fn wait_until(drill: Drill, past_nine: Duration) {
 
 fn say_safe(drill: Drill, names: [Text]) {
   for name in names { drill.answer(signed_in(name), :can_work) }
-}
-
-fn add_person(drill: Drill, name: Name) {
-  branch_id = record_for(drill.planner, "ann").details.branch_id
-  _ = drill.planner.send(Server.staff.add(details_for(name, branch_id)))
 }
 
 fn planners_calls(drill: Drill) -> List<Text> {
@@ -103,10 +92,10 @@ fn went_quiet(drill: Drill, name: Str, times: Int = 1) -> Bool {
 
 test "a silent caller gets no more time from a new list, until they volunteer again" {
   play(() => {
-    drill = drill_of_seven()
+    drill = ann_has_five_calls()
     wait_until(drill, 14m)
     say_safe(drill, first_five)
-    expect calls_of(drill.ann) == ["gus"]
+    expect calls_of(drill.ann) == ["ed"]
     if each(false, true) {
       wait_until(drill, 14m + 30s)
       kill()
@@ -114,12 +103,12 @@ test "a silent caller gets no more time from a new list, until they volunteer ag
     }
 
     wait_until(drill, 16m)
-    expect went_quiet(drill, "ann") and planners_calls(drill) == ["gus"]
+    expect went_quiet(drill, "ann") and planners_calls(drill) == ["ed"]
 
     wait_until(drill, 20m)
     drill.ann.send(Server.check_in.set_can_call(drill.id, true))
     wait_until(drill, 34m)
-    expect calls_of(drill.ann) == ["gus"]
+    expect calls_of(drill.ann) == ["ed"]
     wait_until(drill, 36m)
     expect went_quiet(drill, "ann", times: 2)
   })
@@ -127,39 +116,39 @@ test "a silent caller gets no more time from a new list, until they volunteer ag
 
 test "whoever takes over from a silent caller has 15 minutes from then" {
   play(() => {
-    drill = drill_of_seven()
+    drill = ann_has_five_calls()
     wait_until(drill, 14m)
     say_safe(drill, first_five)
     drill.bo.send(Server.check_in.set_can_call(drill.id, true))
     wait_until(drill, 14m + 55s)
-    expect calls_of(drill.ann) == ["gus"]
+    expect calls_of(drill.ann) == ["ed"]
     wait_until(drill, 15m + 5s)
-    expect calls_of(drill.bo) == ["gus"]
+    expect calls_of(drill.bo) == ["ed"]
     wait_until(drill, 29m + 30s)
-    expect calls_of(drill.bo) == ["gus"]
+    expect calls_of(drill.bo) == ["ed"]
     wait_until(drill, 31m)
-    expect went_quiet(drill, "bo") and planners_calls(drill) == ["gus"]
+    expect went_quiet(drill, "bo") and planners_calls(drill) == ["ed"]
   })
 }
 
 test "time doesn't run while a caller's list is empty" {
   play(() => {
-    drill = drill_of_seven()
+    drill = ann_has_five_calls()
     wait_until(drill, 5m)
-    say_safe(drill, first_five + ["gus"])
+    say_safe(drill, first_five + ["ed"])
     wait_until(drill, 40m)
     expect drill.person("ann").is_caller and calls_of(drill.ann).is_empty()
-    add_person(drill, "hal")
+    add_person(drill.planner, "lee", drill.petone)
     wait_until(drill, 54m)
-    expect calls_of(drill.ann) == ["hal"]
+    expect calls_of(drill.ann) == ["lee"]
     wait_until(drill, 56m)
-    expect went_quiet(drill, "ann") and planners_calls(drill) == ["hal"]
+    expect went_quiet(drill, "ann") and planners_calls(drill) == ["lee"]
   })
 }
 
 test "an open page, a refusal and someone else's work give a caller no more time" with test_tabs {
   play(() => {
-    drill = drill_of_seven()
+    drill = ann_has_five_calls()
     tab = drill.ann.open_tab("/check-in")
     wait_until(drill, 14m)
     record_as_planner(drill, "bo", :can_work)
@@ -173,7 +162,7 @@ test "an open page, a refusal and someone else's work give a caller no more time
 
 test "callers whose time runs out at the same moment are all taken off" {
   play(() => {
-    drill = drill_of_seven()
+    drill = ann_has_five_calls()
     say_safe(drill, ["bo", "cy"])
     for name in calls_of(drill.ann) {
       drill.ann.send(Server.calling.open(drill.id, drill.id_of(name)))
@@ -184,7 +173,7 @@ test "callers whose time runs out at the same moment are all taken off" {
 
     // Both lists began at 9:15, in the change that took ann off.
     wait_until(drill, 29m + 55s)
-    expect calls_of(drill.bo) == ["di", "fay"] and calls_of(drill.cy) == ["ed", "gus"]
+    expect calls_of(drill.bo) == ["fay", "gus"] and calls_of(drill.cy) == ["di", "ed"]
     wait_until(drill, 30m + 5s)
     expect went_quiet(drill, "bo") and went_quiet(drill, "cy")
     expect planners_calls(drill) == ["di", "ed", "fay", "gus"]
@@ -193,7 +182,7 @@ test "callers whose time runs out at the same moment are all taken off" {
 
 test "taking back a report gives a caller another 15 minutes" {
   play(() => {
-    drill = drill_of_seven()
+    drill = ann_has_five_calls()
     wait_until(drill, 1m)
     drill.record(drill.ann, "bo", :can_work)
     wait_until(drill, 14m)
@@ -208,7 +197,7 @@ test "taking back a report gives a caller another 15 minutes" {
 
 test "a note, a new answer or volunteering again gives a caller another 15 minutes" {
   play(() => {
-    drill = drill_of_seven()
+    drill = ann_has_five_calls()
     wait_until(drill, 14m)
     drill.ann.send(
       each(
@@ -226,13 +215,13 @@ test "a note, a new answer or volunteering again gives a caller another 15 minut
 
 test "a planner who makes calls gets more time from their check-in page, but not from the board" {
   play(() => {
-    drill = drill_of_seven()
+    drill = ann_has_five_calls()
     drill.planner.send(Server.people.set_role(id_of(drill.planner, "ann"), :planner))
     ann = signed_in("ann")
     wait_until(drill, 14m)
     ann.send(Server.check_in.send_note(drill.id, "Still phoning"))
     wait_until(drill, 28m)
-    record_as_planner(Drill { ..drill, planner: ann }, "gus", :can_work)
+    record_as_planner(Drill { ..drill, planner: ann }, "ed", :can_work)
     expect calls_of(ann) == first_five
     wait_until(drill, 30m)
     expect went_quiet(drill, "ann")
@@ -241,7 +230,7 @@ test "a planner who makes calls gets more time from their check-in page, but not
 
 test "time that ran out while the server was down counts, whatever reaches it first" {
   play(() => {
-    drill = drill_of_seven()
+    drill = ann_has_five_calls()
     late_action = each(
       Server.check_in.send_note(drill.id, "Back again"),
       Server.check_in.answer(drill.id, :cannot_work),
@@ -267,7 +256,7 @@ test "time that ran out while the server was down counts, whatever reaches it fi
 
 test "time that ran out counts, even if the caller's action gets in ahead of the job" {
   play(() => {
-    drill = drill_of_seven()
+    drill = ann_has_five_calls()
     drill.record(drill.ann, "bo", :can_work)
     late_action = each(
       Server.check_in.send_note(drill.id, "Back again"),
@@ -294,7 +283,7 @@ test "time that ran out counts, even if the caller's action gets in ahead of the
 
 test "a caller whose time ran out can't keep their calls by opening one, or volunteering again" {
   play(() => {
-    drill = drill_of_seven()
+    drill = ann_has_five_calls()
     late_action = each(
       Server.calling.open(drill.id, drill.id_of("cy")),
       Server.check_in.set_can_call(drill.id, true),
@@ -335,7 +324,7 @@ test "whatever happens, a caller is taken off after 15 silent minutes with calls
 ) {
   set_time_limit(10m)
   play(() => {
-    drill = drill_of_seven()
+    drill = ann_has_five_calls()
     drill.record(drill.ann, "di", :can_work)
     drill.volunteer(drill.bo)
     drill.volunteer(drill.cy)
@@ -351,7 +340,7 @@ test "whatever happens, a caller is taken off after 15 silent minutes with calls
           others = drill.board().people.map(it => it.name).filter(name => name != colleague.name)
           _ = save_ticks(drill, ticks_for(drill, others.join(" ")))
         }
-        :planner_adds => add_person(drill, "new{i}")
+        :planner_adds => add_person(drill.planner, "new{i}", drill.petone)
         :restart => {
           kill()
           start([])

@@ -12,16 +12,16 @@ import ./roll_calls
 import ./staff { Details }
 import ./widening
 import ./scenes/accounts { mailed_code, signed_in }
-import ./scenes/drill { Drill, calls_of, case_of, start_drill, ticks_for, timeline_of }
+import ./scenes/banks { bank_of_four, drill_of_five, drill_of_petone }
+import ./scenes/drill { calls_of, case_of, start_drill, ticks_for, timeline_of }
 import ./scenes/orders { at_once }
-import ./scenes/region { Region }
 import ./scenes/staff_list { record_for }
 
 with scenarios
 
 test "a call for help that races with the end of the drill either stops it, or is refused" {
   play(() => {
-    drill = Drill()
+    drill = drill_of_five()
     seen = Seen.of(drill.board().loose_ends)
     replies = at_once(3, i => match i {
       0 => drill.bo.post_call(Server.check_in.answer(drill.id, :needs_help))
@@ -43,11 +43,10 @@ test "a call for help that races with the end of the drill either stops it, or i
 
 test "a branch that's added as the drill ends either stops that, or is refused" {
   play(() => {
-    region = Region.in_drill_of_petone()
-    drill = region.drill
+    drill = drill_of_petone()
     seen = Seen.of(drill.board().loose_ends)
     replies = at_once(2, i => match i {
-      0 => drill.planner.post_call(Server.widening.add_branches(drill.id, [region.nelson]))
+      0 => drill.planner.post_call(Server.widening.add_branches(drill.id, [drill.nelson]))
       else => drill.planner.post_call(Server.roll_calls.end(seen, 3))
     })
 
@@ -62,7 +61,7 @@ test "a branch that's added as the drill ends either stops that, or is refused" 
 
 test "a call for help outlasts a colleague's and a planner's “safe” that race with it" {
   play(() => {
-    drill = Drill()
+    drill = drill_of_five()
     drill.volunteer(drill.ann)
     drill.volunteer(drill.bo)
     drill.record(drill.bo, "cy", :cannot_work)
@@ -81,7 +80,7 @@ test "a call for help outlasts a colleague's and a planner's “safe” that rac
 
 test "a call for help outlasts the person's own “safe” that races with it" {
   play(() => {
-    drill = Drill()
+    drill = drill_of_five()
     answers = [drill.answering(drill.bo, :needs_help), drill.answering(drill.bo, :can_work)]
     replies = at_once(2, i => drill.bo.post_call(answers[i]))
     expect replies[0].status() == 200 and drill.person("bo").status is :needs_help
@@ -91,9 +90,9 @@ test "a call for help outlasts the person's own “safe” that races with it" {
 
 test "a call for help outlasts a record for several that races with it, which is all or nothing" {
   play(() => {
-    drill = Drill()
+    drill = drill_of_five()
     drill.volunteer(drill.ann)
-    (cy, ticks) = (drill.id_of("cy"), ticks_for(drill, "bo cy di"))
+    (cy, ticks) = (drill.id_of("cy"), ticks_for(drill, "bo cy fay"))
     replies = at_once(3, i => match i {
       0 => drill.ann.post_call(Server.calling.record(drill.id, cy, :needs_help, ""))
       1 => drill.bo.post_call(Server.check_in.answer(drill.id, :cannot_work))
@@ -103,16 +102,16 @@ test "a call for help outlasts a record for several that races with it, which is
     expect replies[0].status() == 200 and replies[1].status() == 200
     expect drill.person("cy").status is :needs_help and drill.person("bo").status is :cannot_work
     if replies[2].status() == 200 {
-      expect drill.person("di").status is :can_work and calls_of(drill.ann) == ["ed"]
+      expect drill.person("fay").status is :can_work and calls_of(drill.ann) == ["gus"]
     } else {
-      expect replies[2].contains("cy may need help") and calls_of(drill.ann) == ["di", "ed"]
+      expect replies[2].contains("cy may need help") and calls_of(drill.ann) == ["fay", "gus"]
     }
   })
 }
 
 test "a caller who acts just as their time runs out is either kept on in full, or taken off" {
   play(() => {
-    drill = Drill()
+    drill = drill_of_five()
     drill.volunteer(drill.ann)
     move_clock(15m - 5s)
     wait(5s - each(5ms, 8ms, 10ms, 12ms, 15ms, 20ms, 30ms))
@@ -124,7 +123,7 @@ test "a caller who acts just as their time runs out is either kept on in full, o
       expect lines[1..] == ["Sent a note (Still here)"]
       move_clock(14m + 45s)
       wait(3s)
-      expect calls_of(drill.ann) == ["bo", "cy", "di", "ed"]
+      expect calls_of(drill.ann) == ["bo", "cy", "fay", "gus"]
     } else {
       expect lines[1..] == ["Went quiet, so their calls were passed on", "Sent a note (Still here)"]
       expect calls_of(drill.ann).is_empty()
@@ -134,7 +133,7 @@ test "a caller who acts just as their time runs out is either kept on in full, o
 
 test "someone who joins as their address is changed either keeps it, or doesn't join" {
   play(() => {
-    drill = Drill.at_petone().start()
+    drill = bank_of_four().start()
     (cy, since) = (record_for(drill.planner, "cy"), checkpoint())
     anonymous().send(Server.account.join("cy@example.com", "a-password", none))
     joining = Server.account.join("cy@example.com", "a-password", mailed_code("cy", since))
@@ -155,23 +154,23 @@ test "someone who joins as their address is changed either keeps it, or doesn't 
 
 test "a call for help outlasts the planners who bring in that person and their branch at once" {
   play(() => {
-    region = Region.in_drill_of_petone()
-    (drill, gus) = (region.drill, region.drill.id_of("gus"))
+    drill = drill_of_petone()
+    jay = drill.id_of("jay")
     replies = at_once(4, i => match i {
-      0 => region.gus.post_call(Server.check_in.answer(drill.id, :needs_help))
-      1 => drill.planner.post_call(Server.widening.bring_in(drill.id, gus))
-      2 => drill.planner.post_call(Server.widening.add_branches(drill.id, [region.nelson]))
+      0 => drill.jay.post_call(Server.check_in.answer(drill.id, :needs_help))
+      1 => drill.planner.post_call(Server.widening.bring_in(drill.id, jay))
+      2 => drill.planner.post_call(Server.widening.add_branches(drill.id, [drill.nelson]))
       else => drill.planner.post_call(Server.widening.add_branches(drill.id, [
-        region.karori,
-        region.nelson,
+        drill.karori,
+        drill.nelson,
       ]))
     })
 
     expect replies.all(reply => reply.status() == 200)
-    expect drill.person("gus").status is :needs_help and region.missing() == "ann bo cy di ed fay"
+    expect drill.person("jay").status is :needs_help and drill.missing() == "ann bo cy fay gus ida"
     expect drill.board().branches.size == 3
 
-    // Gus gets the alarm only if he was brought in before he answered.
-    expect region.mailed() is "ann bo cy di ed fay" | "ann bo cy di ed fay gus"
+    // Jay gets the alarm only if he was brought in before he answered.
+    expect drill.mailed() is "ann bo cy fay gus ida" | "ann bo cy fay gus ida jay"
   })
 }

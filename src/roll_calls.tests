@@ -8,6 +8,7 @@ import ./follow_up
 import ./main { play }
 import ./staff
 import ./scenes/accounts { invited, joined, signed_in }
+import ./scenes/banks { bank_of_four }
 import ./scenes/drill { Drill, case_of, end_as_seen, end_roll_call, record_as_planner, start_drill }
 import ./scenes/orders { at_once }
 import ./scenes/staff_list { record_for }
@@ -66,7 +67,7 @@ test "a screen that doesn't show a call for help can't end the roll call" {
 
 test "a fresh call for help stops the end, though that person was on the list, and good news doesn't" {
   play(() => {
-    drill = Drill.at_petone().start()
+    drill = bank_of_four().start()
     drill.answer(drill.bo, :needs_help)
     drill.planner.send(Server.follow_up.send_help(case_of(drill, "bo")))
     first_look = drill.board()
@@ -82,7 +83,7 @@ test "a fresh call for help stops the end, though that person was on the list, a
 
 test "a call for help stops the end, even if it's over by then" {
   play(() => {
-    drill = Drill.at_petone().start()
+    drill = bank_of_four().start()
     look = drill.board()
     drill.answer(drill.bo, :needs_help)
     drill.answer(drill.bo, :can_work)
@@ -93,7 +94,7 @@ test "a call for help stops the end, even if it's over by then" {
 test "the page doesn't end it over someone in doubt who asks for help while the planner decides"
     with test_tabs {
   play(() => {
-    drill = Drill.at_petone().start()
+    drill = bank_of_four().start()
     drill.answer(drill.bo, :can_work)
     record_as_planner(drill, "bo", :needs_help)
     drill.planner.send(Server.follow_up.send_help(case_of(drill, "bo")))
@@ -138,7 +139,7 @@ test "the end is refused just if there's been a call for help, who needs help ha
 ) {
   set_time_limit(10m)
   play(() => {
-    drill = Drill.at_petone().start()
+    drill = bank_of_four().start()
     drill.volunteer(drill.ann)
     for news in before { bring(drill, news) }
     look = drill.board()

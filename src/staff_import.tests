@@ -5,7 +5,8 @@ import ./branches
 import ./main { play }
 import ./staff
 import ./scenes/accounts { signed_in }
-import ./scenes/drill { Drill, calls_of }
+import ./scenes/banks { drill_of_five }
+import ./scenes/drill { calls_of }
 import ./scenes/staff_list { add_branch, branches_of, details_for, paste_rows, with_look_alikes }
 
 with scenarios
@@ -93,12 +94,12 @@ test "a wrong row is named by its number in the spreadsheet, which counts blank 
 
 test "rows with tabs are read too, and join the roll call that's open" {
   play(() => {
-    drill = Drill()
+    drill = drill_of_five()
     drill.volunteer(drill.ann)
     _ = drill.planner.send(
       Server.staff_import.paste("Phone\tName\tBranch\r\n555 0106\tflo\tKarori\r\n\t\t\r\n")
     )
-    expect calls_of(drill.ann) == ["bo", "cy", "di", "ed", "flo"]
+    expect calls_of(drill.ann) == ["bo", "cy", "fay", "gus", "flo"]
   })
 }
 

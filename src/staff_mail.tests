@@ -4,17 +4,17 @@ import ./main { play }
 import ./people
 import ./roll_calls
 import ./scenes/accounts { id_of, joined, mail_counts, signed_in }
-import ./scenes/drill { Drill, end_roll_call, start_drill }
-import ./scenes/region { Region, ask_for_callers_in, bring_into }
+import ./scenes/banks { bank_of_seven, drill_of_five, drill_of_petone }
+import ./scenes/drill { Drill, ask_for_callers_in, bring_into, end_roll_call, start_drill }
 
 with scenarios
 
 test "everyone with an address is told of a roll call, even if they're added after it starts" {
   play(() => {
     since = checkpoint()
-    _ = (Drill(), joined("flo"))
-    expect mail_counts(since, ["ann", "bo", "cy", "di", "ed", "flo"]) == [1, 1, 1, 1, 0, 1]
-    expect since.outgoing_calls("MAIL di@example.com")[0].body.starts_with("This is a drill.")
+    _ = (drill_of_five(), joined("flo"))
+    expect mail_counts(since, ["ann", "bo", "cy", "fay", "gus", "flo"]) == [1, 1, 1, 1, 0, 1]
+    expect since.outgoing_calls("MAIL fay@example.com")[0].body.starts_with("This is a drill.")
   })
 }
 
@@ -59,13 +59,13 @@ test "however the relay fails or refuses, the alarm is sent once it takes mail a
 
 test "a planner asks those who haven't joined to do so" with test_tabs {
   play(() => {
-    drill = Drill()
+    drill = drill_of_five()
     end_roll_call(drill.planner, drill.id)
     wait(10s)
     (tab, since) = (drill.planner.open_tab("/board"), checkpoint())
     tab.click("Email those who haven't joined")
     expect tab.is_visible("1 person will get an email.")
-    expect mail_counts(since, ["ann", "di", "ed"]) == [0, 1, 0]
+    expect mail_counts(since, ["ann", "fay", "gus"]) == [0, 1, 0]
   })
 }
 
@@ -82,62 +82,63 @@ test "a planner is warned if the server can't send mail" with test_tabs {
 
 test "asking for callers mails those who have joined and aren't in it, and brings nobody in" {
   play(() => {
-    region = Region.in_drill_of_petone()
-    region.drill.answer(region.fay, :can_work)
-    board = region.drill.board()
-    for employee in [region.drill.ann, region.fay, region.gus] {
-      expect employee.send(Server.staff_mail.ask_for_callers(region.drill.id)) fails e
+    drill = drill_of_petone()
+    drill.answer(drill.ida, :can_work)
+    board = drill.board()
+    for employee in [drill.ann, drill.ida, drill.jay] {
+      expect employee.send(Server.staff_mail.ask_for_callers(drill.id)) fails e
         and e.kind is :forbidden
     }
 
-    expect region.mailed() == "ann bo cy"
-    expect ask_for_callers_in(region) == 2 and region.mailed() == "ann bo cy di gus"
-    expect region.drill.board() == board and board.total.size == 4
-    expect region.since.outgoing_calls("MAIL gus@example.com")[0].body
+    expect drill.mailed() == "ann bo cy"
+    expect ask_for_callers_in(drill) == 2 and drill.mailed() == "ann bo cy fay jay"
+    expect drill.board() == board and board.total.size == 4
+    expect drill.since.outgoing_calls("MAIL jay@example.com")[0].body
       .starts_with("This is a drill.\n\nYour branch isn't being asked, but we need callers")
   })
 }
 
 test "a disabled account isn't asked to make calls, and an earthquake isn't called a drill" {
   play(() => {
-    region = Region()
-    planner = region.drill.planner
-    planner.send(Server.people.set_disabled(id_of(planner, "di"), true))
-    id = planner.send(Server.roll_calls.start(:earthquake, "", :ticked([region.petone])))
+    drill = bank_of_seven()
+    planner = drill.planner
+    planner.send(Server.people.set_disabled(id_of(planner, "fay"), true))
+    id = planner.send(Server.roll_calls.start(:earthquake, "", :ticked([drill.petone])))
     expect planner.send(Server.staff_mail.ask_for_callers(id)) == 2
-    expect region.mailed() == "ann bo cy fay gus"
-    expect region.since.outgoing_calls("MAIL gus@example.com")[0].body.starts_with("Your branch")
+    expect drill.mailed() == "ann bo cy ida jay"
+    expect drill.since.outgoing_calls("MAIL jay@example.com")[0].body.starts_with("Your branch")
   })
 }
 
 test "a request for callers outlasts the relay, and goes once to those who are still outside" {
   play(() => {
-    region = Region.in_drill_of_petone()
+    drill = drill_of_petone()
     wait(10s)
     set_peer("smtp", each(:down, :status(550)))
-    for _ in 0..2 { _ = ask_for_callers_in(region) }
-    region.drill.answer(region.fay, :can_work)
-    bring_into(region, "di")
+    for _ in 0..2 { _ = ask_for_callers_in(drill) }
+    drill.answer(drill.ida, :can_work)
+    bring_into(drill, "fay")
     wait(10s)
-    later = Region { ..region, since: checkpoint() }
+    later = Drill { ..drill, since: checkpoint() }
     set_peer("smtp", :ok)
     wait(15m)
-    expect later.mailed() == "di gus"
-    expect later.since.outgoing_calls("MAIL di@example.com")[0].body.contains("whether you're safe")
+    expect later.mailed() == "fay jay"
+    expect later.since.outgoing_calls("MAIL fay@example.com")[0].body
+      .contains("whether you're safe")
   })
 }
 
 test "a request for callers is dropped at the end, and can't be made for an earlier roll call" {
   play(() => {
-    region = Region.in_drill_of_petone()
+    drill = drill_of_petone()
     wait(10s)
     set_peer("smtp", :down)
-    _ = ask_for_callers_in(region)
+    _ = ask_for_callers_in(drill)
     wait(10s)
-    end_roll_call(region.drill.planner, region.drill.id)
-    next = Region { ..region.start(:ticked([region.petone])), since: checkpoint() }
+    end_roll_call(drill.planner, drill.id)
+    next = Drill { ..drill.start(:ticked([drill.petone])), since: checkpoint() }
     set_peer("smtp", :ok)
-    expect ask_for_callers_in(region) fails e and e.message.contains("has ended")
+    expect ask_for_callers_in(drill) fails e and e.message.contains("has ended")
     wait(15m)
     expect next.mailed() == "ann bo cy"
   })

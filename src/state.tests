@@ -242,12 +242,12 @@ test "a roll call has everyone, and loses nobody" {
   }) == "nobody drops out of a roll call"
 }
 
-// The same drill, of Petone alone. Fay and Gus work at Nelson, and aren't in it.
+// The same drill, of Petone alone. Ida and Jay work at Nelson, and aren't in it.
 fn drill_of_petone() -> State {
   var sample = sample_state()
   cover(edit sample, :ticked(["petone"]))
   sample.branches.put("nelson", Branch { name: "Nelson", needed: 1 })
-  for name in ["fay", "gus"] {
+  for name in ["ida", "jay"] {
     sample.staff.put(name, at_nelson(name))
     sample.accounts.put(name, account(name))
   }
@@ -264,9 +264,9 @@ fn cover(edit db: State, coverage: Coverage) {
 test "a roll call of some branches has everyone at those" {
   rule = "the open roll call has everyone at a covered branch"
   before = drill_of_petone()
-  expect broken_rule("pat", before: before, db => db.staff.put("hal", at_nelson("hal"))) == ""
-  expect broken_rule("pat", before: before, db => db.staff.put("hal", employee("hal"))) == rule
-  expect broken_rule("pat", before: before, db => db.staff.put("fay", employee("fay"))) == rule
+  expect broken_rule("pat", before: before, db => db.staff.put("lee", at_nelson("lee"))) == ""
+  expect broken_rule("pat", before: before, db => db.staff.put("lee", employee("lee"))) == rule
+  expect broken_rule("pat", before: before, db => db.staff.put("ida", employee("ida"))) == rule
 }
 
 fn bring_in(edit db: State, name: Name) {
@@ -277,30 +277,30 @@ fn bring_in(edit db: State, name: Name) {
 test "only their own answer or a planner brings someone in" {
   rule = "only their own answer or a planner brings someone in"
   before = drill_of_petone()
-  expect broken_rule("pat", before: before, db => bring_in(edit db, "fay")) == ""
-  expect broken_rule(each("ann", "fay", "gus", ""), before: before, db => bring_in(edit db, "fay"))
+  expect broken_rule("pat", before: before, db => bring_in(edit db, "ida")) == ""
+  expect broken_rule(each("ann", "ida", "jay", ""), before: before, db => bring_in(edit db, "ida"))
     == rule
 
-  user_id = each("fay", "gus", "pat")
+  user_id = each("ida", "jay", "pat")
   expect broken_rule(user_id, before: before, db => {
-    db.roll.put("fay", Entry { name: "fay", branch_id: "nelson" })
-    answer(edit db, "fay", :needs_help)
-  }) == if user_id == "fay" { "" } else { rule }
+    db.roll.put("ida", Entry { name: "ida", branch_id: "nelson" })
+    answer(edit db, "ida", :needs_help)
+  }) == if user_id == "ida" { "" } else { rule }
 }
 
 fn add_nelson(edit db: State) {
   cover(edit db, :ticked(["petone", "nelson"]))
-  for name in ["fay", "gus"] { bring_in(edit db, name) }
+  for name in ["ida", "jay"] { bring_in(edit db, name) }
 }
 
 test "a planner can add a branch, with all its staff, and can't take one out" {
   before = drill_of_petone()
   expect broken_rule("pat", before: before, db => add_nelson(edit db)) == ""
-  expect broken_rule("fay", before: before, db => add_nelson(edit db))
+  expect broken_rule("ida", before: before, db => add_nelson(edit db))
     == "only a planner starts, widens or ends a roll call"
   expect broken_rule("pat", before: before, db => {
     cover(edit db, :ticked(["petone", "nelson"]))
-    bring_in(edit db, "fay")
+    bring_in(edit db, "ida")
   }) == "the open roll call has everyone at a covered branch"
 
   rule = "no branch is taken out of a roll call"
@@ -311,7 +311,7 @@ test "a planner can add a branch, with all its staff, and can't take one out" {
 test "bringing people in changes nothing of those who were in" {
   expect broken_rule("pat", before: drill_of_petone(), db => {
     if each(false, true) {
-      bring_in(edit db, "fay")
+      bring_in(edit db, "ida")
     } else {
       cover(edit db, :ticked(["petone", "aro"]))
     }
@@ -322,16 +322,16 @@ test "bringing people in changes nothing of those who were in" {
 
 test "a call for help that brings someone in is logged and counted, like any other" {
   asking = Entry {
-    name: "gus",
+    name: "jay",
     branch_id: "nelson",
     answer: Answer { condition: :needs_help, at: now },
   }
 
-  expect broken_rule("gus", before: drill_of_petone(), db => db.roll.put("gus", asking))
+  expect broken_rule("jay", before: drill_of_petone(), db => db.roll.put("jay", asking))
     == "news of someone is in their timeline"
-  expect broken_rule("gus", before: drill_of_petone(), db => {
-    db.roll.put("gus", asking)
-    add_line(edit db, "gus")
+  expect broken_rule("jay", before: drill_of_petone(), db => {
+    db.roll.put("jay", asking)
+    add_line(edit db, "jay")
   }) == "each call for help is counted"
 }
 

@@ -1,6 +1,7 @@
-// A drill for scenes to start from.
+// What people do in a drill, and what they then see. banks.tests has those to start from.
 import calls { ExportCall, Seen }
-import server/scenarios { TestClient, anonymous }
+import server/scenarios { Checkpoint, TestClient }
+import ../../share/coverage { Coverage }
 import ../../share/status { Condition, Outcome, SafeOutcome }
 import ../board { Board, Person }
 import ../branch_call { Tick }
@@ -8,43 +9,34 @@ import ../calling
 import ../check_in { Standing }
 import ../follow_up { Case }
 import ../roll_calls { LooseEnds }
-import ../staff { Details }
+import ../staff_mail
 import ../state { Note }
-import ./accounts { joined_at, signed_in }
-import ./staff_list { add_branch, details_for, record_for }
+import ../widening
+import ./accounts { mail_counts }
+import ./staff_list { record_for }
 
-pub data Drill { id: Text, planner: TestClient, ann: TestClient, bo: TestClient, cy: TestClient }
+pub data Drill {
+  id: Text = "",  // the roll call's, once it has started
+  planner: TestClient,
+  since: Checkpoint,  // from when the staff had been listed
 
-// Petone needs two of ann, bo and cy. Karori needs one of di and ed, who have no accounts.
-pub fn Drill.new() -> Drill {
-  planner = signed_in("admin")
-  (petone, karori) = (add_branch(planner, "Petone", 2), add_branch(planner, "Karori", 1))
-  (ann, bo, cy) = (joined_at("ann", petone), joined_at("bo", petone), joined_at("cy", petone))
-  di = Details {
-    ..details_for("di", karori),
-    phone: "+64 21 555 0144",
-    other_phone: "(04) 555-0145",
-  }
+  // Each branch's id is blank if this bank doesn't have it.
+  petone: Text,
+  karori: Text,
+  nelson: Text,
 
-  _ = planner.send(Server.staff.add(di))
-  _ = planner.send(Server.staff.add(Details { ..details_for("ed", karori), email: none }))
-  Drill { id: start_drill(planner), planner, ann, bo, cy }
+  // Each of these is a visitor if they haven't joined. `signed_in` gives anyone else who has.
+  ann: TestClient,
+  bo: TestClient,
+  cy: TestClient,
+  fay: TestClient,
+  ida: TestClient,
+  jay: TestClient,
 }
 
-// Petone alone, which needs two of ann, bo, cy and di. Cy and di haven't joined, and no roll call
-// is open until `start`.
-pub fn Drill.at_petone() -> Drill {
-  planner = signed_in("admin")
-  petone = add_branch(planner, "Petone", 2)
-  (ann, bo) = (joined_at("ann", petone), joined_at("bo", petone))
-  for name in ["cy", "di"] {
-    _ = planner.send(Server.staff.add(details_for(name, petone)))
-  }
-
-  Drill { id: "", planner, ann, bo, cy: anonymous() }
+pub fn Drill.start(self, coverage: Coverage = :whole_bank) -> Drill {
+  Drill { ..self, id: @planner.send(Server.roll_calls.start(:drill, "", coverage)) }
 }
-
-pub fn Drill.start(self) -> Drill { Drill { ..self, id: start_drill(@planner) } }
 
 pub fn Drill.id_of(self, name: Str) -> Text { record_for(@planner, name).id }
 
@@ -125,4 +117,31 @@ pub fn save_ticks(drill: Drill, ticks: Map<Text, Tick>, outcome: SafeOutcome = :
 pub fn timeline_of(drill: Drill, name: Str) -> List<Text> {
   file = drill.planner.send(Server.follow_up.file(drill.id, drill.id_of(name)))
   file.timeline.map(line => if line.note == "" { line.text } else { "{line.text} ({line.note})" })
+}
+
+// Names each mailbox once for each mail that it has had about the drill.
+pub fn Drill.mailed(self) -> Text {
+  names = "ann bo cy di ed fay gus hal ida jay lee new".words().list()
+  var mailed = List<Text>()
+  for i, count in mail_counts(@since, names) {
+    for _ in 0..count { mailed.push(names[i]) }
+  }
+
+  mailed.join(" ")
+}
+
+pub fn Drill.missing(self) -> Text {
+  @board().people.filter(it => it.status is :missing).map(it => it.name).join(" ")
+}
+
+pub fn add_branch_to(drill: Drill, branch_id: Text) {
+  drill.planner.send(Server.widening.add_branches(drill.id, [branch_id]))
+}
+
+pub fn bring_into(drill: Drill, name: Str) {
+  drill.planner.send(Server.widening.bring_in(drill.id, drill.id_of(name)))
+}
+
+pub fn ask_for_callers_in(drill: Drill) -> Int {
+  drill.planner.send(Server.staff_mail.ask_for_callers(drill.id))
 }

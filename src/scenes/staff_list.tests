@@ -30,6 +30,10 @@ pub fn details_for(name: Name, branch_id: Str) -> Details {
   Details { name, branch_id, phone: "021 555 0100", other_phone: none, email: address }
 }
 
+pub fn add_person(planner: TestClient, name: Name, branch_id: Str) {
+  _ = planner.send(Server.staff.add(details_for(name, branch_id)))
+}
+
 pub fn record_for(planner: TestClient, name: Str) -> Record {
   listed = planner.send(Server.staff.list())
   copy (listed.first_where(it => it.record.details.name == name) else panic("not listed")).record
