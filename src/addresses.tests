@@ -15,7 +15,7 @@ import ./staff { Details, SignIn }
 import ./state { Name }
 import ./scenes/accounts { id_of, invited, joined_by_code, mailed_code, signed_in }
 import ./scenes/banks { bank_of_four }
-import ./scenes/drill { end_roll_call, timeline_of }
+import ./scenes/drill { end_roll_call }
 import ./scenes/staff_list {
   add_person, details_for, edit_person, paste_rows, record_for, remove_person, set_address,
 }
@@ -145,7 +145,7 @@ test "past roll calls keep the name of someone whose account was closed" {
     expect planner.send(Server.history.one(drill.id)).board.people
         .map(it => "{it.name}:{it.source}")
       == ["ann:", "bo:Own answer", "cy:bo", "di:"]
-    expect timeline_of(drill, "cy") == ["bo phoned: Safe, can come in"]
+    expect drill.timeline_of("cy") == ["bo phoned: Safe, can come in"]
   })
 }
 
@@ -167,8 +167,8 @@ test "a planner can't answer as someone who has joined, or keep them from answer
 
     drill.answer(drill.bo, :needs_help)
     expect drill.person("bo").status is :needs_help and drill.person("bo").source == "Own answer"
-    expect timeline_of(drill, "bo") == ["Answered for themselves: Needs help"]
-    expect timeline_of(drill, "cy").is_empty()
+    expect drill.timeline_of("bo") == ["Answered for themselves: Needs help"]
+    expect drill.timeline_of("cy").is_empty()
   })
 }
 
@@ -215,7 +215,7 @@ test "an address with no account is corrected, and the timeline says by whom" wi
     tab.click("Help cy")
     expect tab.texts(css(".timeline span"))
       == ["pat changed their email address", "Answered for themselves: Needs help"]
-    expect timeline_of(drill, "di") == ["Planner changed their email address"]
+    expect drill.timeline_of("di") == ["Planner changed their email address"]
   })
 }
 

@@ -6,7 +6,7 @@ import ./check_in
 import ./main { play }
 import ./scenes/accounts { joined, signed_in }
 import ./scenes/banks { bank_of_four, drill_of_five }
-import ./scenes/drill { Drill, calls_of, end_as_seen, record_as_planner }
+import ./scenes/drill { Drill, calls_of }
 import ./scenes/orders { at_once, in_each_order }
 import ./scenes/staff_list { add_branch, move_person }
 
@@ -176,10 +176,10 @@ test "only doubts about those who can come in are counted, even at a branch that
   play(() => {
     drill = drill_with_bo_in_doubt()
     drill.answer(drill.ann, :cannot_work)
-    record_as_planner(drill, "ann", :needs_help)
+    drill.record_as_planner("ann", :needs_help)
     tab = drill.planner.open_tab("/board")
     expect branch_card(tab) == ["Needs 1 more", "1 can come in (1 in doubt), 2 needed", check_first]
-    record_as_planner(drill, "bo", :can_work)
+    drill.record_as_planner("bo", :can_work)
     expect branch_card(tab) == ["Needs 1 more", "1 can come in, 2 needed"]
   })
 }
@@ -187,7 +187,7 @@ test "only doubts about those who can come in are counted, even at a branch that
 test "a past roll call shows a branch's doubts too" with test_tabs {
   play(() => {
     drill = drill_with_bo_in_doubt()
-    end_as_seen(drill, drill.board())
+    drill.end_as_seen(drill.board())
     expect branch_card(drill.planner.open_tab("/history/{drill.id}"))
       == ["Can open", "2 can come in (1 in doubt), 2 needed", check_first]
   })

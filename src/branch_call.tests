@@ -8,9 +8,7 @@ import ./main { play }
 import ./roll_calls
 import ./scenes/accounts { invited }
 import ./scenes/banks { drill_of_eight, drill_of_five }
-import ./scenes/drill {
-  Drill, calls_of, case_of, end_roll_call, record_as_planner, save_ticks, ticks_for, timeline_of,
-}
+import ./scenes/drill { Drill, calls_of, end_roll_call }
 import ./scenes/staff_list { add_person, move_person }
 
 with scenarios
@@ -24,10 +22,10 @@ test "the calls move on, and a caller gets no more time for those that take thei
     expect calls_of(drill.fay) == ["ann", "bo", "cy", "di", "gus"]
     wait(10m)
     if each(true, false) {
-      expect save_ticks(drill, ticks_for(drill, all_of_petone)) == 5
+      expect drill.save_ticks(drill.ticks_for(all_of_petone)) == 5
       expect calls_of(drill.fay) == ["gus", "hal"]
     } else {
-      expect save_ticks(drill, ticks_for(drill, "ann bo cy di gus")) == 5
+      expect drill.save_ticks(drill.ticks_for("ann bo cy di gus")) == 5
       expect calls_of(drill.fay) == ["ed", "hal"]
     }
 
@@ -44,13 +42,13 @@ test "it brings earlier reports up to date, and is taken back for one person at 
     drill.volunteer(drill.fay)
     drill.record(drill.fay, "ann", :cannot_work)
     if each(true, false) {
-      _ = save_ticks(drill, ticks_for(drill, all_of_petone), :cannot_work)
+      _ = drill.save_ticks(drill.ticks_for(all_of_petone), :cannot_work)
     }
 
-    _ = save_ticks(drill, ticks_for(drill, all_of_petone))
+    _ = drill.save_ticks(drill.ticks_for(all_of_petone))
     expect drill.board().branches[1].tally.can_work == 5
 
-    drill.planner.send(Server.follow_up.take_back(case_of(drill, "bo")))
+    drill.planner.send(Server.follow_up.take_back(drill.case_of("bo")))
     expect drill.person("bo").status is :missing and drill.board().branches[1].tally.can_work == 4
   })
 }
@@ -60,35 +58,35 @@ test "someone's own answer stands, though they're recorded with the rest" {
     drill = drill_of_five()
     condition = each(Condition.cannot_work, :needs_help)
     drill.answer(drill.bo, condition)
-    expect save_ticks(drill, ticks_for(drill, "ann bo")) == 2
+    expect drill.save_ticks(drill.ticks_for("ann bo")) == 2
     expect drill.person("bo").status == condition.status()
-    expect timeline_of(drill, "bo").last() == "Planner phoned: Safe, can come in"
+    expect drill.timeline_of("bo").last() == "Planner phoned: Safe, can come in"
   })
 }
 
 test "it's refused with nobody ticked, with someone who isn't in it, or from an employee" {
   play(() => {
     drill = drill_of_eight()
-    (board, ticks) = (drill.board(), ticks_for(drill, all_of_petone))
-    expect save_ticks(drill, Map()) fails e and e.message == "Tick at least one person."
+    (board, ticks) = (drill.board(), drill.ticks_for(all_of_petone))
+    expect drill.save_ticks(Map()) fails e and e.message == "Tick at least one person."
     request = Server.branch_call.record(drill.id, ticks, :can_work, "At the assembly point")
     expect drill.ann.send(request) fails e and e.kind is :forbidden
 
     var with_ida = copy ticks
     with_ida[drill.id_of("ida")] = Tick { was_urgent: false, calls_for_help: 0 }
-    expect save_ticks(drill, with_ida) fails e
+    expect drill.save_ticks(with_ida) fails e
       and e.message == "That person isn't in this roll call."
-    expect drill.board() == board and timeline_of(drill, "ann").is_empty()
+    expect drill.board() == board and drill.timeline_of("ann").is_empty()
   })
 }
 
 test "what was meant for one drill lands in neither once that has ended" {
   play(() => {
     drill = drill_of_eight()
-    ticks = ticks_for(drill, all_of_petone)
+    ticks = drill.ticks_for(all_of_petone)
     end_roll_call(drill.planner, drill.id)
     _ = drill.planner.send(Server.roll_calls.start(:drill, "", :ticked([drill.petone])))
-    expect save_ticks(drill, ticks) fails e and e.message.contains("That roll call has ended")
+    expect drill.save_ticks(ticks) fails e and e.message.contains("That roll call has ended")
     expect drill.board().total.missing == 5
     expect drill.planner.send(Server.history.one(drill.id)).board.total.missing == 8
   })
@@ -106,13 +104,13 @@ test "a call for help that came after its person was ticked stops the save, unti
       :call_for_help => drill.record(drill.ann, "cy", :needs_help)
     }
 
-    ticks = ticks_for(drill, "bo cy")
+    ticks = drill.ticks_for("bo cy")
     drill.record(drill.ann, "cy", :needs_help)
     board = drill.board()
-    expect save_ticks(drill, ticks) fails e and e.message.starts_with("cy may need help")
+    expect drill.save_ticks(ticks) fails e and e.message.starts_with("cy may need help")
     expect drill.board() == board
 
-    expect save_ticks(drill, ticks_for(drill, "bo cy")) == 2
+    expect drill.save_ticks(drill.ticks_for("bo cy")) == 2
     expect drill.board().loose_ends.urgent_ids.is_empty()
   })
 }
@@ -122,21 +120,21 @@ test "so does an old call for help that's back, because what settled it was take
     drill = drill_of_five()
     drill.volunteer(drill.ann)
     drill.record(drill.ann, "cy", :needs_help)
-    record_as_planner(drill, "cy", :can_work)
-    ticks = ticks_for(drill, "bo cy")
-    drill.planner.send(Server.follow_up.take_back(case_of(drill, "cy")))
-    expect save_ticks(drill, ticks) fails e and e.message.starts_with("cy may need help")
+    drill.record_as_planner("cy", :can_work)
+    ticks = drill.ticks_for("bo cy")
+    drill.planner.send(Server.follow_up.take_back(drill.case_of("cy")))
+    expect drill.save_ticks(ticks) fails e and e.message.starts_with("cy may need help")
   })
 }
 
 test "a call for help doesn't stop it if its person isn't ticked, or has since said they're safe" {
   play(() => {
     drill = drill_of_five()
-    ticks = ticks_for(drill, "ann bo")
+    ticks = drill.ticks_for("ann bo")
     drill.answer(drill.cy, :needs_help)
     drill.answer(drill.bo, :needs_help)
     drill.answer(drill.bo, :can_work)
-    expect save_ticks(drill, ticks) == 2 and drill.person("cy").status is :needs_help
+    expect drill.save_ticks(ticks) == 2 and drill.person("cy").status is :needs_help
   })
 }
 
@@ -173,7 +171,7 @@ test "a call about the whole branch needs no ticking, and mails nobody" with tes
     expect cards(tab)[3..] == ["Can open", "5 can come in, 3 needed", "5 counted secondhand"]
     expect tab.texts(css(".totals dd")) == ["0", "3", "0", "5"]
     for name in all_of_petone.words() {
-      expect timeline_of(drill, name)
+      expect drill.timeline_of(name)
         == ["Planner phoned: Safe, can come in (At the assembly point)"]
     }
 
@@ -190,7 +188,7 @@ test "someone who is unticked is still missing, and nothing is said of them" wit
     choose(tab, :cannot_work)
     tab.click("Save for 4 of 5")
     expect tab.is_visible("4 people were recorded.")
-    expect drill.person("ed").status is :missing and timeline_of(drill, "ed").is_empty()
+    expect drill.person("ed").status is :missing and drill.timeline_of("ed").is_empty()
     expect cards(tab)[3..]
       == ["Can't open", "0 can come in, 3 needed", "1 missing · 4 can't come in"]
   })
@@ -326,7 +324,7 @@ test "a call for help while the form is open unticks its person, and the rest is
     expect tab.is_visible("Not ticked, because of a call for help: cy")
     tab.click("Save for 3 of 5")
     expect tab.is_visible("3 people were recorded.") and drill.person("cy").status is :needs_help
-    expect timeline_of(drill, "di") == ["Planner phoned: Safe, can come in (Outside)"]
+    expect drill.timeline_of("di") == ["Planner phoned: Safe, can come in (Outside)"]
   })
 }
 
@@ -356,6 +354,6 @@ test "a save whose reply is lost is recorded once" with test_tabs {
     tab.set_network(:lost_reply(1))
     tab.click("Save for 3 of 3")
     expect becomes_true(10s, () => tab.is_visible("3 people were recorded."))
-    expect timeline_of(drill, "ann") == ["Planner phoned: Safe, can come in"]
+    expect drill.timeline_of("ann") == ["Planner phoned: Safe, can come in"]
   })
 }

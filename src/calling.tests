@@ -6,7 +6,7 @@ import ./people
 import ./state { Name }
 import ./scenes/accounts { id_of, joined_at, signed_in }
 import ./scenes/banks { bank_with, drill_of_eight, drill_of_five }
-import ./scenes/drill { Drill, calls_of, case_of, record_as_planner, standing_of }
+import ./scenes/drill { Drill, calls_of, standing_of }
 import ./scenes/staff_list { add_branch, add_person, edit_person }
 
 with scenarios
@@ -138,7 +138,7 @@ fn settled_by_fay() -> (Drill, TestClient) {
   drill.record(fay, "ann", :no_answer)
   drill.volunteer(drill.bo)
   drill.record(drill.bo, "ann", :needs_help, "Trapped")
-  record_as_planner(Drill { ..drill, planner: fay }, "ann", :cannot_work)
+  Drill { ..drill, planner: fay }.record_as_planner("ann", :cannot_work)
   (drill, fay)
 }
 
@@ -169,7 +169,7 @@ test "taking back a planner's second “safe” brings back the call for help th
     if each(true, false) {
       fay.send(Server.calling.take_back(drill.id, drill.id_of("ann")))
     } else {
-      drill.planner.send(Server.follow_up.take_back(case_of(drill, "ann")))
+      drill.planner.send(Server.follow_up.take_back(drill.case_of("ann")))
     }
 
     expect drill.person("ann").status is :needs_help and drill.person("ann").source == "bo"

@@ -7,7 +7,7 @@ import ./branches
 import ./check_in
 import ./main { play }
 import ./scenes/banks { bank_of_seven, drill_of_petone }
-import ./scenes/drill { Drill, calls_of, end_as_seen, end_roll_call, timeline_of }
+import ./scenes/drill { Drill, calls_of, end_roll_call }
 import ./scenes/screens { from_other_branches, overview, tick }
 import ./scenes/staff_list {
   add_branch, add_person, edit_person, move_person, paste_rows, record_for, remove_person,
@@ -64,7 +64,7 @@ test "a new address gets one alarm if its person is in the roll call, and otherw
     })
 
     expect drill.mailed() == "ann bo cy new"
-    expect timeline_of(drill, "gus") == List.filled(2, "Planner changed their email address")
+    expect drill.timeline_of("gus") == List.filled(2, "Planner changed their email address")
   })
 }
 
@@ -261,7 +261,7 @@ test "a call for help from a branch that isn't asked is seen, and stops the end"
     drill = drill_of_petone()
     look = drill.board()
     drill.answer(drill.jay, :needs_help)
-    expect end_as_seen(drill, look) fails e and e.code == "changed_elsewhere"
+    expect drill.end_as_seen(look) fails e and e.code == "changed_elsewhere"
     expect drill.jay.send(Server.check_in.set_can_call(drill.id, true)) fails e
       and e.message == "You can only make calls once you've said that you're safe."
 

@@ -8,7 +8,7 @@ import ./state { Name }
 import ./widening
 import ./scenes/accounts { invited, signed_in }
 import ./scenes/banks { drill_of_eight, drill_of_petone }
-import ./scenes/drill { Drill, case_of, record_as_planner }
+import ./scenes/drill { Drill }
 import ./scenes/staff_list { add_person, move_person, record_for }
 
 with scenarios, test_tabs
@@ -62,10 +62,10 @@ test "people who are brought in while the planner decides stop the end, until th
 test "a report that's taken back stops the end too, and good news doesn't" {
   play(() => {
     (drill, pat) = (drill_of_eight(), invited("pat").0)
-    record_as_planner(drill, "ann", :can_work)
+    drill.record_as_planner("ann", :can_work)
     tab = drill.planner.open_tab("/board")
     expect ask_to_end(tab) == 7
-    pat.send(Server.follow_up.take_back(case_of(drill, "ann")))
+    pat.send(Server.follow_up.take_back(drill.case_of("ann")))
     wait(2s)
     tab.click("End it")
     expect is_open(drill) and tab.has_text(css("body"), more_missing)
@@ -99,7 +99,7 @@ test "whatever changes, it ends just if no more are missing than the question sa
   set_time_limit(10m)
   play(() => {
     drill = drill_of_petone()
-    record_as_planner(drill, "ann", :can_work)
+    drill.record_as_planner("ann", :can_work)
     for i, change in before { make(drill, change, "early{i}") }
     tab = drill.planner.open_tab("/board")
     told = ask_to_end(tab)
@@ -119,10 +119,10 @@ fn make(drill: Drill, change: Change, new_name: Name) {
   match change {
     :answers(who) => drill.answer(signed_in(who.name), :can_work)
     :is_reported(who) => {
-      _ = planner.post_call(Server.follow_up.record(case_of(drill, who.name), :can_work, ""))
+      _ = planner.post_call(Server.follow_up.record(drill.case_of(who.name), :can_work, ""))
     }
     :is_taken_back(who) => {
-      _ = planner.post_call(Server.follow_up.take_back(case_of(drill, who.name)))
+      _ = planner.post_call(Server.follow_up.take_back(drill.case_of(who.name)))
     }
     :is_brought_in(who) => planner.send(Server.widening.bring_in(drill.id, drill.id_of(who.name)))
     :is_moved_in(who) => move_person(drill.planner, who.name, drill.petone)

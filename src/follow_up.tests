@@ -4,7 +4,7 @@ import ./calling
 import ./check_in
 import ./main { play }
 import ./scenes/banks { drill_of_five }
-import ./scenes/drill { calls_of, case_of, record_as_planner }
+import ./scenes/drill { calls_of }
 
 with scenarios
 
@@ -12,7 +12,7 @@ test "even a planner's report doesn't override someone's own answer" {
   play(() => {
     drill = drill_of_five()
     drill.answer(drill.bo, :needs_help)
-    record_as_planner(drill, "bo", :can_work)
+    drill.record_as_planner("bo", :can_work)
     expect drill.person("bo").status is :needs_help and drill.board().total.can_work == 0
   })
 }
@@ -21,14 +21,14 @@ test "a planner can settle a colleague's call for help, but only once they've se
   play(() => {
     drill = drill_of_five()
     drill.volunteer(drill.ann)
-    out_of_date = case_of(drill, "fay")
+    out_of_date = drill.case_of("fay")
     drill.record(drill.ann, "fay", :needs_help)
     expect drill.planner.send(Server.follow_up.record(out_of_date, :can_work, "")) fails e
       and e.code == "changed_elsewhere"
 
-    record_as_planner(drill, "fay", :no_answer)
+    drill.record_as_planner("fay", :no_answer)
     expect drill.person("fay").status is :needs_help
-    record_as_planner(drill, "fay", :cannot_work)
+    drill.record_as_planner("fay", :cannot_work)
     expect drill.person("fay").status is :cannot_work
   })
 }
@@ -39,11 +39,11 @@ test "a planner puts someone back on a caller's list, and takes a caller off cal
     drill.volunteer(drill.ann)
     drill.record(drill.ann, "fay", :no_answer)
     drill.record(drill.ann, "gus", :can_work)
-    drill.planner.send(Server.follow_up.send_round(case_of(drill, "fay")))
-    drill.planner.send(Server.follow_up.take_back(case_of(drill, "gus")))
+    drill.planner.send(Server.follow_up.send_round(drill.case_of("fay")))
+    drill.planner.send(Server.follow_up.take_back(drill.case_of("gus")))
     expect calls_of(drill.ann) == ["bo", "cy", "fay", "gus"]
 
-    drill.planner.send(Server.follow_up.take_off_calls(case_of(drill, "ann")))
+    drill.planner.send(Server.follow_up.take_off_calls(drill.case_of("ann")))
     expect calls_of(drill.ann).is_empty() and drill.person("ann").status is :can_work
   })
 }
@@ -53,7 +53,7 @@ test "a new call for help is seen afresh, though help was already sent" {
     drill = drill_of_five()
     drill.volunteer(drill.ann)
     drill.answer(drill.bo, :needs_help)
-    drill.planner.send(Server.follow_up.send_help(case_of(drill, "bo")))
+    drill.planner.send(Server.follow_up.send_help(drill.case_of("bo")))
     expect drill.person("bo").is_help_coming
     if each(true, false) {
       drill.answer(drill.bo, :needs_help)
@@ -68,7 +68,7 @@ test "a new call for help is seen afresh, though help was already sent" {
 test "the server refuses what the page doesn't offer, and refuses an employee all of it" {
   play(() => {
     drill = drill_of_five()
-    case = case_of(drill, "fay")
+    case = drill.case_of("fay")
     for call in [
       Server.follow_up.take_back(case),
       Server.follow_up.send_help(case),
@@ -122,7 +122,7 @@ test "a second call for help doesn't send someone to the back of the list" with 
     if each(true, false) {
       drill.answer(drill.cy, :needs_help)
     } else {
-      record_as_planner(drill, "cy", :needs_help)
+      drill.record_as_planner("cy", :needs_help)
     }
 
     tab = drill.planner.open_tab("/board")
@@ -160,7 +160,7 @@ test "whatever is said before or after, a call for help shows its own notes, and
     if each(true, false) {
       drill.answer(drill.cy, :needs_help)
     } else {
-      drill.planner.send(Server.follow_up.record(case_of(drill, "cy"), :needs_help, "Hurt"))
+      drill.planner.send(Server.follow_up.record(drill.case_of("cy"), :needs_help, "Hurt"))
       expected.push("Planner: Hurt")
     }
 
@@ -205,7 +205,7 @@ test "a very long timeline shows its newest lines, and news of that person is st
       drill.bo.send(Server.check_in.send_note(drill.id, "Note {i}"))
     }
 
-    out_of_date = case_of(drill, "bo")
+    out_of_date = drill.case_of("bo")
     drill.bo.send(Server.check_in.send_note(drill.id, "The last"))
     expect drill.planner.send(Server.follow_up.send_help(out_of_date)) fails e
       and e.code == "changed_elsewhere"

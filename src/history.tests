@@ -6,7 +6,7 @@ import ./calling
 import ./main { play }
 import ./scenes/accounts { signed_in }
 import ./scenes/banks { drill_of_five }
-import ./scenes/drill { Drill, end_as_seen, end_roll_call, start_drill }
+import ./scenes/drill { Drill, end_roll_call, start_drill }
 import ./scenes/staff_list { remove_person }
 
 with scenarios
@@ -19,7 +19,7 @@ test "a past roll call stays as it ended, though the staff and the branches chan
     drill.record(drill.ann, "fay", :can_work, "At her sister's")
     drill.answer(drill.bo, :needs_help)
     wait(2h)
-    end_as_seen(drill, drill.board())
+    drill.end_as_seen(drill.board())
 
     remove_person(planner, "fay")
     karori = copy planner.send(Server.branches.list())[0]

@@ -4,7 +4,6 @@ import server/scenarios { TestClient, wait }
 import ../share/status { Condition, Outcome }
 import ./main { play }
 import ./scenes/banks { bank_of_four, drill_of_eight }
-import ./scenes/drill { record_as_planner, timeline_of }
 
 with scenarios, test_tabs
 
@@ -29,7 +28,7 @@ test "a “safe” that's overtaken by a call for help isn't saved, and pressing
     wait(1m)
     expect drill.person("ann").status is :needs_help
     expect drill.board().branches[1].tally.can_work == 0
-    expect timeline_of(drill, "ann") == ["Answered for themselves: Needs help"]
+    expect drill.timeline_of("ann") == ["Answered for themselves: Needs help"]
     expect tab.has_text(css("body"), not_saved) and tab.texts(css("h1")) == [needs_help]
 
     tab.click("Change my answer")
@@ -46,7 +45,7 @@ test "a call for help outlasts a “safe” from a tab that was closed five minu
     drill.ann.open_tab("/check-in", browser: "phone").click(needs_help)
     wait(6m)
     expect drill.person("ann").status is :needs_help
-    expect timeline_of(drill, "ann") == ["Answered for themselves: Needs help"]
+    expect drill.timeline_of("ann") == ["Answered for themselves: Needs help"]
   })
 }
 
@@ -82,7 +81,7 @@ test "a late “safe” is saved, though a planner has since recorded that they 
   play(() => {
     drill = drill_of_eight()
     _ = press_held(drill.cy, can_work, 5s)
-    record_as_planner(drill, "cy", :needs_help)
+    drill.record_as_planner("cy", :needs_help)
     expect drill.person("cy").status is :needs_help
     wait(1m)
     expect drill.person("cy").status is :can_work and not drill.person("cy").is_in_doubt
@@ -116,7 +115,7 @@ test "the last answer to arrive counts, unless it's a “safe” that a call for
           press_and_close(drill.ann, "device{i}", condition, hold.delay)
           presses.push(Press { condition, at: 1m * i, arrives_at: 1m * i + hold.delay })
         }
-        :planner_phones(outcome) => record_as_planner(drill, "ann", outcome)
+        :planner_phones(outcome) => drill.record_as_planner("ann", outcome)
       }
 
       wait(1m)
@@ -124,7 +123,7 @@ test "the last answer to arrive counts, unless it's a “safe” that a call for
 
     wait(3m)
     saved = presses.filter(it => not is_overtaken(it, presses)).sorted_by(it => it.arrives_at)
-    expect timeline_of(drill, "ann").filter(line => line.starts_with("Answered"))
+    expect drill.timeline_of("ann").filter(line => line.starts_with("Answered"))
       == saved.map(it => "Answered for themselves: {it.condition.status().label}")
     if saved.last() is some(last) { expect drill.person("ann").status == last.condition.status() }
 

@@ -8,7 +8,7 @@ import ./main { play }
 import ./people
 import ./scenes/accounts { id_of, signed_in }
 import ./scenes/banks { drill_of_eight, drill_of_five }
-import ./scenes/drill { Drill, calls_of, record_as_planner, save_ticks, ticks_for, timeline_of }
+import ./scenes/drill { Drill, calls_of }
 import ./scenes/staff_list { add_person }
 
 with scenarios
@@ -87,7 +87,7 @@ fn planners_calls(drill: Drill) -> List<Text> {
 // Whether they're off calls, and their timeline says this many times that they went quiet.
 fn went_quiet(drill: Drill, name: Str, times: Int = 1) -> Bool {
   not drill.person(name).is_caller
-    and timeline_of(drill, name).count(line => line.starts_with("Went quiet")) == times
+    and drill.timeline_of(name).count(line => line.starts_with("Went quiet")) == times
 }
 
 test "a silent caller gets no more time from a new list, until they volunteer again" {
@@ -151,7 +151,7 @@ test "an open page, a refusal and someone else's work give a caller no more time
     drill = ann_has_five_calls()
     tab = drill.ann.open_tab("/check-in")
     wait_until(drill, 14m)
-    record_as_planner(drill, "bo", :can_work)
+    drill.record_as_planner("bo", :can_work)
     expect drill.ann.send(Server.calling.take_back(drill.id, drill.id_of("cy"))) fails e
       and e.kind is :invalid
     wait_until(drill, 16m)
@@ -221,7 +221,7 @@ test "a planner who makes calls gets more time from their check-in page, but not
     wait_until(drill, 14m)
     ann.send(Server.check_in.send_note(drill.id, "Still phoning"))
     wait_until(drill, 28m)
-    record_as_planner(Drill { ..drill, planner: ann }, "ed", :can_work)
+    Drill { ..drill, planner: ann }.record_as_planner("ed", :can_work)
     expect calls_of(ann) == first_five
     wait_until(drill, 30m)
     expect went_quiet(drill, "ann")
@@ -335,10 +335,10 @@ test "whatever happens, a caller is taken off after 15 silent minutes with calls
       if is_later { model.pass_five_minutes(drill) }
       match step {
         :act(who, action) => if is_saved(drill, who, action) { model.silences[who.name] = 0m }
-        :planner_records(colleague) => record_as_planner(drill, colleague.name, :can_work)
+        :planner_records(colleague) => drill.record_as_planner(colleague.name, :can_work)
         :planner_records_all_but(colleague) => {
           others = drill.board().people.map(it => it.name).filter(name => name != colleague.name)
-          _ = save_ticks(drill, ticks_for(drill, others.join(" ")))
+          _ = drill.save_ticks(drill.ticks_for(others.join(" ")))
         }
         :planner_adds => add_person(drill.planner, "new{i}", drill.petone)
         :restart => {

@@ -13,7 +13,7 @@ import ./staff { Details }
 import ./widening
 import ./scenes/accounts { mailed_code, signed_in }
 import ./scenes/banks { bank_of_four, drill_of_five, drill_of_petone }
-import ./scenes/drill { calls_of, case_of, start_drill, ticks_for, timeline_of }
+import ./scenes/drill { calls_of, start_drill }
 import ./scenes/orders { at_once }
 import ./scenes/staff_list { record_for }
 
@@ -65,7 +65,7 @@ test "a call for help outlasts a colleague's and a planner's “safe” that rac
     drill.volunteer(drill.ann)
     drill.volunteer(drill.bo)
     drill.record(drill.bo, "cy", :cannot_work)
-    (cy, seen) = (drill.id_of("cy"), case_of(drill, "cy"))
+    (cy, seen) = (drill.id_of("cy"), drill.case_of("cy"))
     replies = at_once(3, i => match i {
       0 => drill.ann.post_call(Server.calling.record(drill.id, cy, :needs_help, ""))
       1 => drill.bo.post_call(Server.calling.record(drill.id, cy, :can_work, ""))
@@ -92,7 +92,7 @@ test "a call for help outlasts a record for several that races with it, which is
   play(() => {
     drill = drill_of_five()
     drill.volunteer(drill.ann)
-    (cy, ticks) = (drill.id_of("cy"), ticks_for(drill, "bo cy fay"))
+    (cy, ticks) = (drill.id_of("cy"), drill.ticks_for("bo cy fay"))
     replies = at_once(3, i => match i {
       0 => drill.ann.post_call(Server.calling.record(drill.id, cy, :needs_help, ""))
       1 => drill.bo.post_call(Server.check_in.answer(drill.id, :cannot_work))
@@ -118,7 +118,7 @@ test "a caller who acts just as their time runs out is either kept on in full, o
     simulate(only: [], () => drill.ann.send(Server.check_in.send_note(drill.id, "Still here")))
     wait(5s)
 
-    lines = timeline_of(drill, "ann")
+    lines = drill.timeline_of("ann")
     if drill.person("ann").is_caller {
       expect lines[1..] == ["Sent a note (Still here)"]
       move_clock(14m + 45s)

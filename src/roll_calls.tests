@@ -9,7 +9,7 @@ import ./main { play }
 import ./staff
 import ./scenes/accounts { invited, joined, signed_in }
 import ./scenes/banks { bank_of_four }
-import ./scenes/drill { Drill, case_of, end_as_seen, end_roll_call, record_as_planner, start_drill }
+import ./scenes/drill { Drill, end_roll_call, start_drill }
 import ./scenes/orders { at_once }
 import ./scenes/staff_list { record_for }
 
@@ -69,14 +69,14 @@ test "a fresh call for help stops the end, though that person was on the list, a
   play(() => {
     drill = bank_of_four().start()
     drill.answer(drill.bo, :needs_help)
-    drill.planner.send(Server.follow_up.send_help(case_of(drill, "bo")))
+    drill.planner.send(Server.follow_up.send_help(drill.case_of("bo")))
     first_look = drill.board()
     drill.answer(drill.bo, :needs_help)
-    expect end_as_seen(drill, first_look) fails e and e.code == "changed_elsewhere"
+    expect drill.end_as_seen(first_look) fails e and e.code == "changed_elsewhere"
 
     second_look = drill.board()
     drill.answer(drill.ann, :can_work)
-    end_as_seen(drill, second_look)
+    drill.end_as_seen(second_look)
     expect drill.planner.send(Server.board.current()) is none
   })
 }
@@ -87,7 +87,7 @@ test "a call for help stops the end, even if it's over by then" {
     look = drill.board()
     drill.answer(drill.bo, :needs_help)
     drill.answer(drill.bo, :can_work)
-    expect end_as_seen(drill, look) fails e and e.code == "changed_elsewhere"
+    expect drill.end_as_seen(look) fails e and e.code == "changed_elsewhere"
   })
 }
 
@@ -96,8 +96,8 @@ test "the page doesn't end it over someone in doubt who asks for help while the 
   play(() => {
     drill = bank_of_four().start()
     drill.answer(drill.bo, :can_work)
-    record_as_planner(drill, "bo", :needs_help)
-    drill.planner.send(Server.follow_up.send_help(case_of(drill, "bo")))
+    drill.record_as_planner("bo", :needs_help)
+    drill.planner.send(Server.follow_up.send_help(drill.case_of("bo")))
     tab = drill.planner.open_tab("/board")
     tab.click("End roll call")
     drill.answer(drill.bo, :needs_help)
@@ -146,11 +146,11 @@ test "the end is refused just if there's been a call for help, who needs help ha
     for news in after { bring(drill, news) }
 
     if after.any(is_call_for_help) or urgent_names(drill.board()) != urgent_names(look) {
-      expect end_as_seen(drill, look) fails e and e.code == "changed_elsewhere"
+      expect drill.end_as_seen(look) fails e and e.code == "changed_elsewhere"
     } else if drill.board().total.missing > look.total.missing {
-      expect end_as_seen(drill, look) fails e and e.message.starts_with("More people are missing")
+      expect drill.end_as_seen(look) fails e and e.message.starts_with("More people are missing")
     } else {
-      expect end_as_seen(drill, look) succeeds
+      expect drill.end_as_seen(look) succeeds
     }
   })
 }
@@ -172,9 +172,9 @@ fn bring(drill: Drill, news: News) {
     :ann_takes_back(is_bo) => {
       _ = drill.ann.post_call(Server.calling.take_back(drill.id, drill.id_of(bo_or_cy(is_bo))))
     }
-    :planner_phones(is_bo, outcome) => record_as_planner(drill, bo_or_cy(is_bo), outcome)
+    :planner_phones(is_bo, outcome) => drill.record_as_planner(bo_or_cy(is_bo), outcome)
     :planner_sends_help(is_bo) => {
-      _ = drill.planner.post_call(Server.follow_up.send_help(case_of(drill, bo_or_cy(is_bo))))
+      _ = drill.planner.post_call(Server.follow_up.send_help(drill.case_of(bo_or_cy(is_bo))))
     }
   }
 }

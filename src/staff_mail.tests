@@ -5,7 +5,7 @@ import ./people
 import ./roll_calls
 import ./scenes/accounts { id_of, joined, mail_counts, signed_in }
 import ./scenes/banks { bank_of_seven, drill_of_five, drill_of_petone }
-import ./scenes/drill { Drill, ask_for_callers_in, bring_into, end_roll_call, start_drill }
+import ./scenes/drill { Drill, end_roll_call, start_drill }
 
 with scenarios
 
@@ -91,7 +91,7 @@ test "asking for callers mails those who have joined and aren't in it, and bring
     }
 
     expect drill.mailed() == "ann bo cy"
-    expect ask_for_callers_in(drill) == 2 and drill.mailed() == "ann bo cy fay jay"
+    expect drill.ask_for_callers() == 2 and drill.mailed() == "ann bo cy fay jay"
     expect drill.board() == board and board.total.size == 4
     expect drill.since.outgoing_calls("MAIL jay@example.com")[0].body
       .starts_with("This is a drill.\n\nYour branch isn't being asked, but we need callers")
@@ -115,9 +115,9 @@ test "a request for callers outlasts the relay, and goes once to those who are s
     drill = drill_of_petone()
     wait(10s)
     set_peer("smtp", each(:down, :status(550)))
-    for _ in 0..2 { _ = ask_for_callers_in(drill) }
+    for _ in 0..2 { _ = drill.ask_for_callers() }
     drill.answer(drill.ida, :can_work)
-    bring_into(drill, "fay")
+    drill.bring_in("fay")
     wait(10s)
     later = Drill { ..drill, since: checkpoint() }
     set_peer("smtp", :ok)
@@ -133,12 +133,12 @@ test "a request for callers is dropped at the end, and can't be made for an earl
     drill = drill_of_petone()
     wait(10s)
     set_peer("smtp", :down)
-    _ = ask_for_callers_in(drill)
+    _ = drill.ask_for_callers()
     wait(10s)
     end_roll_call(drill.planner, drill.id)
     next = Drill { ..drill.start(:ticked([drill.petone])), since: checkpoint() }
     set_peer("smtp", :ok)
-    expect ask_for_callers_in(drill) fails e and e.message.contains("has ended")
+    expect drill.ask_for_callers() fails e and e.message.contains("has ended")
     wait(15m)
     expect next.mailed() == "ann bo cy"
   })

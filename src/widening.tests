@@ -5,9 +5,7 @@ import ./board { Person }
 import ./main { play }
 import ./scenes/accounts { mail_counts }
 import ./scenes/banks { bank_of_seven, drill_of_petone }
-import ./scenes/drill {
-  Drill, add_branch_to, ask_for_callers_in, bring_into, calls_of, end_roll_call,
-}
+import ./scenes/drill { Drill, calls_of, end_roll_call }
 import ./scenes/screens { from_other_branches, overview, tick }
 import ./scenes/staff_list { add_branch, add_person, move_person, remove_person, set_address }
 
@@ -18,7 +16,7 @@ test "adding a branch asks the rest of its staff, and a caller there gets no mai
     drill = drill_of_petone()
     drill.volunteer(drill.ida)
     wait(10m)
-    add_branch_to(drill, drill.nelson)
+    drill.widen_to(drill.nelson)
     expect drill.missing() == "ann bo cy jay" and drill.mailed() == "ann bo cy jay"
     expect calls_of(drill.ida) == ["ann", "bo", "cy", "jay"]
     board = drill.board()
@@ -26,7 +24,7 @@ test "adding a branch asks the rest of its staff, and a caller there gets no mai
       == ["Nelson: can_open", "Petone: waiting"]
     expect board.from_other_branches.size == 0
 
-    add_branch_to(drill, drill.nelson)
+    drill.widen_to(drill.nelson)
     expect drill.board() == board and drill.mailed() == "ann bo cy jay"
 
     // Each look at the mail took 10 seconds.
@@ -41,7 +39,7 @@ test "one person is brought in without their branch, and changes to the list fol
   play(() => {
     drill = drill_of_petone()
     planner = drill.planner
-    for _ in 0..2 { bring_into(drill, "fay") }
+    for _ in 0..2 { drill.bring_in("fay") }
     expect drill.missing() == "ann bo cy fay" and drill.mailed() == "ann bo cy fay"
 
     move_person(drill.planner, "cy", drill.nelson)
@@ -63,9 +61,9 @@ test "bringing in someone who has asked for help, or their branch, changes nothi
     drill = drill_of_petone()
     drill.answer(drill.jay, :needs_help)
     jay = drill.person("jay")
-    bring_into(drill, "jay")
+    drill.bring_in("jay")
     expect drill.person("jay") == jay
-    add_branch_to(drill, drill.nelson)
+    drill.widen_to(drill.nelson)
     expect drill.person("jay") == Person { ..jay, is_from_other_branch: false }
     expect drill.mailed() == "ann bo cy ida"
   })
@@ -75,7 +73,7 @@ test "a roll call of the whole bank stays one when a branch is added" {
   play(() => {
     drill = bank_of_seven().start(:whole_bank)
     board = drill.board()
-    add_branch_to(drill, drill.nelson)
+    drill.widen_to(drill.nelson)
     expect drill.board() == board
   })
 }
@@ -84,7 +82,7 @@ test "an empty branch can be added, and then brings in whoever is put there" {
   play(() => {
     drill = drill_of_petone()
     otaki = add_branch(drill.planner, "Otaki", 1)
-    add_branch_to(drill, otaki)
+    drill.widen_to(otaki)
     add_person(drill.planner, "lee", otaki)
     expect drill.missing() == "ann bo cy lee"
   })
@@ -94,15 +92,15 @@ test "widening is refused for what doesn't exist, and what was meant for an earl
   play(() => {
     drill = drill_of_petone()
     (planner, id) = (drill.planner, drill.id)
-    expect add_branch_to(drill, "gone") fails e and e.message.contains("has been deleted")
+    expect drill.widen_to("gone") fails e and e.message.contains("has been deleted")
     expect planner.send(Server.widening.add_branches(id, [])) fails e
       and e.message == "Tick at least one branch."
     expect planner.send(Server.widening.bring_in(id, "gone")) fails e and e.kind is :not_found
 
     end_roll_call(planner, id)
     _ = drill.start(:ticked([drill.petone]))
-    expect add_branch_to(drill, drill.nelson) fails e and e.message.contains("has ended")
-    expect bring_into(drill, "fay") fails e and e.message.contains("has ended")
+    expect drill.widen_to(drill.nelson) fails e and e.message.contains("has ended")
+    expect drill.bring_in("fay") fails e and e.message.contains("has ended")
     expect drill.missing() == "ann bo cy"
   })
 }
@@ -220,10 +218,10 @@ fn take_step(drill: Drill, ids: [Text], step: Step) {
     :ann_answers(condition) => drill.answer(drill.ann, condition)
     :fay_answers(condition) => drill.answer(drill.fay, condition)
     :ida_answers(condition) => drill.answer(drill.ida, condition)
-    :add_branch(place) => add_branch_to(drill, ids[Int(place)])
-    :bring_in(who) => bring_into(drill, who.name)
+    :add_branch(place) => drill.widen_to(ids[Int(place)])
+    :bring_in(who) => drill.bring_in(who.name)
     :move(who, place) => move_person(drill.planner, who.name, ids[Int(place)])
-    :ask_for_callers => _ = ask_for_callers_in(drill)
+    :ask_for_callers => _ = drill.ask_for_callers()
     :restart => {
       kill()
       start([])

@@ -34,11 +34,37 @@ pub data Drill {
   jay: TestClient,
 }
 
+// ## Starting, widening and ending
+
 pub fn Drill.start(self, coverage: Coverage = :whole_bank) -> Drill {
   Drill { ..self, id: @planner.send(Server.roll_calls.start(:drill, "", coverage)) }
 }
 
-pub fn Drill.id_of(self, name: Str) -> Text { record_for(@planner, name).id }
+pub fn start_drill(planner: TestClient) -> Text {
+  planner.send(Server.roll_calls.start(:drill, ""))
+}
+
+pub fn Drill.widen_to(self, branch_id: Text) {
+  @planner.send(Server.widening.add_branches(@id, [branch_id]))
+}
+
+pub fn Drill.bring_in(self, name: Str) {
+  @planner.send(Server.widening.bring_in(@id, @id_of(name)))
+}
+
+pub fn Drill.ask_for_callers(self) -> Int { @planner.send(Server.staff_mail.ask_for_callers(@id)) }
+
+pub fn Drill.end_as_seen(self, look: Board) {
+  @planner.send(Server.roll_calls.end(Seen.of(look.loose_ends), look.total.missing))
+}
+
+// As a planner who has seen no call for help, and doesn't mind if the whole bank is missing.
+pub fn end_roll_call(planner: TestClient, roll_call_id: Str) {
+  nothing = LooseEnds { roll_call_id, urgent_ids: [], calls_for_help: 0 }
+  planner.send(Server.roll_calls.end(Seen.of(nothing), 3_000))
+}
+
+// ## What employees do and see
 
 pub fn Drill.answer(self, employee: TestClient, condition: Condition) {
   employee.send(@answering(employee, condition))
@@ -58,6 +84,41 @@ pub fn Drill.record(self, caller: TestClient, name: Str, outcome: Outcome, note:
   caller.send(Server.calling.record(@id, @id_of(name), outcome, note))
 }
 
+pub fn standing_of(employee: TestClient) -> Standing {
+  employee.send(Server.check_in.standing()) else panic("they're in a roll call")
+}
+
+pub fn calls_of(caller: TestClient) -> List<Text> {
+  caller.send(Server.calling.list()).to_phone.map(person => person.name)
+}
+
+// ## What the planner records
+
+pub fn Drill.record_as_planner(self, name: Str, outcome: Outcome) {
+  @planner.send(Server.follow_up.record(@case_of(name), outcome, ""))
+}
+
+pub fn Drill.case_of(self, name: Str) -> Seen<Case> { seen_case(@planner, @id, @id_of(name)) }
+
+pub fn seen_case(planner: TestClient, roll_call_id: Str, id: Str) -> Seen<Case> {
+  Seen.of(planner.send(Server.follow_up.file(roll_call_id, id)).case)
+}
+
+// Ticks these people, as the board has them now.
+pub fn Drill.ticks_for(self, names: Str) -> Map<Text, Tick> {
+  people = @board().people.filter(person => names.words().list().has(person.name))
+  Map.of(people, person => {
+    was_urgent = person.status is :needs_help or person.is_in_doubt
+    (person.id, Tick { was_urgent, calls_for_help: person.calls_for_help })
+  })
+}
+
+pub fn Drill.save_ticks(self, ticks: Map<Text, Tick>, outcome: SafeOutcome = :can_work) -> Int {
+  @planner.send(Server.branch_call.record(@id, ticks, outcome, ""))
+}
+
+// ## What the planner sees
+
 pub fn Drill.board(self) -> Board {
   @planner.send(Server.board.current()) else panic("the drill is open")
 }
@@ -66,56 +127,15 @@ pub fn Drill.person(self, name: Str) -> Person {
   @board().people.first_where(person => person.name == name) else panic("they're in the drill")
 }
 
-pub fn calls_of(caller: TestClient) -> List<Text> {
-  caller.send(Server.calling.list()).to_phone.map(person => person.name)
-}
+pub fn Drill.id_of(self, name: Str) -> Text { record_for(@planner, name).id }
 
-pub fn standing_of(employee: TestClient) -> Standing {
-  employee.send(Server.check_in.standing()) else panic("they're in a roll call")
-}
-
-pub fn start_drill(planner: TestClient) -> Text {
-  planner.send(Server.roll_calls.start(:drill, ""))
-}
-
-// As a planner who has seen no call for help, and doesn't mind if the whole bank is missing.
-pub fn end_roll_call(planner: TestClient, roll_call_id: Str) {
-  nothing = LooseEnds { roll_call_id, urgent_ids: [], calls_for_help: 0 }
-  planner.send(Server.roll_calls.end(Seen.of(nothing), 3_000))
-}
-
-pub fn end_as_seen(drill: Drill, look: Board) {
-  drill.planner.send(Server.roll_calls.end(Seen.of(look.loose_ends), look.total.missing))
-}
-
-pub fn seen_case(planner: TestClient, roll_call_id: Str, id: Str) -> Seen<Case> {
-  Seen.of(planner.send(Server.follow_up.file(roll_call_id, id)).case)
-}
-
-pub fn case_of(drill: Drill, name: Str) -> Seen<Case> {
-  seen_case(drill.planner, drill.id, drill.id_of(name))
-}
-
-pub fn record_as_planner(drill: Drill, name: Str, outcome: Outcome) {
-  drill.planner.send(Server.follow_up.record(case_of(drill, name), outcome, ""))
-}
-
-// Ticks these people, as the board has them now.
-pub fn ticks_for(drill: Drill, names: Str) -> Map<Text, Tick> {
-  people = drill.board().people.filter(person => names.words().list().has(person.name))
-  Map.of(people, person => {
-    was_urgent = person.status is :needs_help or person.is_in_doubt
-    (person.id, Tick { was_urgent, calls_for_help: person.calls_for_help })
-  })
-}
-
-pub fn save_ticks(drill: Drill, ticks: Map<Text, Tick>, outcome: SafeOutcome = :can_work) -> Int {
-  drill.planner.send(Server.branch_call.record(drill.id, ticks, outcome, ""))
+pub fn Drill.missing(self) -> Text {
+  @board().people.filter(it => it.status is :missing).map(it => it.name).join(" ")
 }
 
 // Each line has its note in brackets.
-pub fn timeline_of(drill: Drill, name: Str) -> List<Text> {
-  file = drill.planner.send(Server.follow_up.file(drill.id, drill.id_of(name)))
+pub fn Drill.timeline_of(self, name: Str) -> List<Text> {
+  file = @planner.send(Server.follow_up.file(@id, @id_of(name)))
   file.timeline.map(line => if line.note == "" { line.text } else { "{line.text} ({line.note})" })
 }
 
@@ -128,20 +148,4 @@ pub fn Drill.mailed(self) -> Text {
   }
 
   mailed.join(" ")
-}
-
-pub fn Drill.missing(self) -> Text {
-  @board().people.filter(it => it.status is :missing).map(it => it.name).join(" ")
-}
-
-pub fn add_branch_to(drill: Drill, branch_id: Text) {
-  drill.planner.send(Server.widening.add_branches(drill.id, [branch_id]))
-}
-
-pub fn bring_into(drill: Drill, name: Str) {
-  drill.planner.send(Server.widening.bring_in(drill.id, drill.id_of(name)))
-}
-
-pub fn ask_for_callers_in(drill: Drill) -> Int {
-  drill.planner.send(Server.staff_mail.ask_for_callers(drill.id))
 }
