@@ -22,7 +22,7 @@ test "each route keeps users apart" with scenarios {
   access_test.run(play_in_drill, set_up_users, [
     :shared("/_calls/account/join"),
     :shared("/_calls/reset/*"),
-    :untested("/_calls/roll_calls/end"),  // It works only once, so roll_calls.tests has a scene.
+    :untested("/_calls/roll_calls/end"),  // It works only once, so ending.tests has the scenes.
   ])
 }
 

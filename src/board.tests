@@ -193,25 +193,6 @@ test "a past roll call shows a branch's doubts too" with test_tabs {
   })
 }
 
-test "a roll call isn't ended over a call for help that came while the planner was deciding"
-    with test_tabs {
-  play(() => {
-    drill = drill_of_five()
-    tab = drill.planner.open_tab("/board")
-    tab.click("End roll call")
-    drill.answer(drill.bo, :needs_help)
-    wait(2s)
-    tab.click("End it")
-    expect tab.has_text(css("body"), "this has changed since you opened it")
-
-    tab.click("End roll call")
-    expect tab.has_text(css("dialog"), "4 people are still missing. 1 person may still need help.")
-    tab.click("End it")
-    expect tab.is_visible("No roll call is open")
-    expect tab.texts(css(".stats dd")) == ["2", "5", "3", "2"]
-  })
-}
-
 test "each missing person shows once, in the tree or on the planner's list" with test_tabs {
   play(() => {
     drill = drill_of_five()

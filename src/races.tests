@@ -1,63 +1,22 @@
-// People acting at once. board.tests, roll_calls.tests and quiet_callers.tests have more.
-import calls { Edit, Seen }
+// People acting at once. board.tests, ending.tests, quiet_callers.tests and roll_calls.tests have
+// more.
+import calls { Edit }
 import server/scenarios { anonymous, checkpoint, move_clock, wait }
 import ./account
 import ./branch_call
 import ./calling
 import ./check_in
 import ./follow_up
-import ./history
 import ./main { play }
-import ./roll_calls
 import ./staff { Details }
 import ./widening
 import ./scenes/accounts { mailed_code, signed_in }
 import ./scenes/banks { bank_of_four, drill_of_five, drill_of_petone }
-import ./scenes/drill { calls_of, start_drill }
+import ./scenes/drill { calls_of }
 import ./scenes/orders { at_once }
 import ./scenes/staff_list { record_for }
 
 with scenarios
-
-test "a call for help that races with the end of the drill either stops it, or is refused" {
-  play(() => {
-    drill = drill_of_five()
-    seen = Seen.of(drill.board().loose_ends)
-    replies = at_once(3, i => match i {
-      0 => drill.bo.post_call(Server.check_in.answer(drill.id, :needs_help))
-      1 => drill.planner.post_call(Server.roll_calls.end(seen, 5))
-      else => drill.planner.post_call(Server.roll_calls.start(:earthquake, ""))
-    })
-
-    if replies[0].status() == 200 {
-      expect replies[1].contains("changed_elsewhere") and replies[2].contains("already started")
-      expect drill.board().roll_call.id == drill.id and drill.person("bo").status is :needs_help
-    } else {
-      expect replies[0].contains("That roll call has ended") and replies[1].status() == 200
-      if replies[2].status() != 200 { _ = start_drill(drill.planner) }
-      expect drill.board().total.missing == 5
-      expect drill.planner.send(Server.history.one(drill.id)).board.total.missing == 5
-    }
-  })
-}
-
-test "a branch that's added as the drill ends either stops that, or is refused" {
-  play(() => {
-    drill = drill_of_petone()
-    seen = Seen.of(drill.board().loose_ends)
-    replies = at_once(2, i => match i {
-      0 => drill.planner.post_call(Server.widening.add_branches(drill.id, [drill.nelson]))
-      else => drill.planner.post_call(Server.roll_calls.end(seen, 3))
-    })
-
-    if replies[0].status() == 200 {
-      expect replies[1].contains("More people are missing") and drill.board().total.missing == 5
-    } else {
-      expect replies[0].contains("That roll call has ended") and replies[1].status() == 200
-      expect drill.planner.send(Server.history.one(drill.id)).board.total.missing == 3
-    }
-  })
-}
 
 test "a call for help outlasts a colleague's and a planner's “safe” that race with it" {
   play(() => {
