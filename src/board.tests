@@ -5,7 +5,7 @@ import ./calling
 import ./check_in
 import ./main { play }
 import ./scenes/accounts { joined, signed_in }
-import ./scenes/banks { bank_of_four, drill_of_five }
+import ./scenes/banks { bank_of_four, drill_of_eight, drill_of_five }
 import ./scenes/drill { Drill, calls_of }
 import ./scenes/orders { at_once, in_each_order }
 import ./scenes/staff_list { add_branch, move_person }
@@ -217,3 +217,27 @@ test "each missing person shows once, in the tree or on the planner's list" with
     expect tab.texts(css(".planners-call strong")) == ["fay"]
   })
 }
+
+test "the planner's list shows eight until they ask for all, and those who were tried come first"
+    with test_tabs {
+  play(() => {
+    drill = drill_of_eight()
+    drill.bring_in("ida")
+    tab = drill.planner.open_tab("/board")
+    expect tab.is_visible("Yours to phone (9)")
+    expect yours_to_phone(tab) == "ann bo cy di ed fay gus hal"
+    expect tab.texts(css(".planners-call small")).all(it => it.ends_with(" · Not tried yet"))
+    tab.click("Show all 9")
+    expect yours_to_phone(tab) == "ann bo cy di ed fay gus hal ida"
+    tab.click("Show fewer")
+    expect yours_to_phone(tab) == "ann bo cy di ed fay gus hal"
+
+    drill.record_as_planner("ida", :no_answer)
+    wait(1m)
+    drill.record_as_planner("bo", :no_answer)
+    wait(2s)
+    expect yours_to_phone(tab) == "ida bo ann cy di ed fay gus"
+  })
+}
+
+fn yours_to_phone(tab: BrowserTab) -> Text { tab.texts(css(".planners-call strong")).join(" ") }

@@ -36,6 +36,28 @@ test "a volunteer phones their list, and corrects a mistake" with test_tabs {
   })
 }
 
+test "a caller's earlier calls say what became of each" with test_tabs {
+  play(() => {
+    drill = drill_of_eight()
+    drill.volunteer(drill.fay)
+    expect calls_of(drill.fay) == ["ann", "bo", "cy", "di", "gus"]
+    drill.record(drill.fay, "ann", :can_work)
+    drill.record_as_planner("bo", :can_work)
+    drill.answer(drill.cy, :can_work)
+    drill.record(drill.fay, "di", :no_answer)
+
+    tab = drill.fay.open_tab("/check-in")
+    tab.click("Earlier calls (4)")
+    expect tab.texts(css(".earlier strong, .earlier small")).chunks(2).map(it => it.join(" | "))
+      == [
+        "ann | You said: Safe, can come in",
+        "bo | Passed to someone else",
+        "cy | Answered for themselves",
+        "di | No answer, so it was passed on",
+      ]
+  })
+}
+
 test "a number's link dials it, however it's written" with test_tabs {
   play(() => {
     (written, dialed) = each(

@@ -1,9 +1,9 @@
-import test_tabs { css }
+import test_tabs { BrowserTab, css }
 import server/scenarios { becomes_true, kill, start, wait }
 import ./main { play }
 import ./roll_calls
 import ./scenes/accounts { joined, signed_in }
-import ./scenes/banks { drill_of_five }
+import ./scenes/banks { drill_of_eight, drill_of_five }
 import ./scenes/drill { end_roll_call, standing_of, start_drill }
 import ./scenes/staff_list { add_branch, add_person, remove_person, set_address }
 
@@ -30,6 +30,45 @@ test "an open page asks as soon as a roll call starts, and an answer can be chan
     tab.click("Send note")
     expect tab.texts(css(".sent-note span")) == ["Stuck in the lift"]
   })
+}
+
+test "someone is told what has been reported of them, and their own answer replaces it"
+    with test_tabs {
+  play(() => {
+    drill = drill_of_eight()
+    drill.record_as_planner("ann", :cannot_work)
+    tab = drill.ann.open_tab("/check-in")
+    expect tab.is_visible(
+      "A colleague has put you down as “Safe, can't come in”. Your own answer will replace that."
+    )
+
+    tab.click("I'm safe, and can come to work")
+    board = drill.planner.open_tab("/board")
+    board.click("Everyone")
+    expect board.texts(css("td.fact")).chunks(3).map(row => row.join(" | ")).last()
+      == "ann | Safe, can come in | Own answer"
+  })
+}
+
+test "a note can't be blank, and has up to 500 characters" with test_tabs {
+  play(() => {
+    drill = drill_of_eight()
+    tab = drill.ann.open_tab("/check-in")
+    tab.click("I need help")
+    longest = "ā".repeat(500)
+    write_note(tab, "   ")
+    expect tab.is_visible("Write a note first.")
+    write_note(tab, longest)
+    expect tab.texts(css(".sent-note span")) == [longest]
+    write_note(tab, "{longest}ā")
+    expect tab.is_visible("Keep it to 500 characters.")
+    expect standing_of(drill.ann).notes == [longest]
+  })
+}
+
+fn write_note(tab: BrowserTab, note: Str) {
+  tab.type("Where are you, and what do you need?", note)
+  tab.click("Send note")
 }
 
 test "an answer and a note are saved once, through a bad network and a restart" with test_tabs {

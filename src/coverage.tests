@@ -6,7 +6,8 @@ import server/scenarios { wait }
 import ./branches
 import ./check_in
 import ./main { play }
-import ./scenes/banks { bank_of_seven, drill_of_petone }
+import ./scenes/accounts { signed_in }
+import ./scenes/banks { bank_of_nine, bank_of_seven, drill_of_petone }
 import ./scenes/drill { Drill, calls_of, end_roll_call }
 import ./scenes/screens { from_other_branches, overview, tick }
 import ./scenes/staff_list {
@@ -199,6 +200,22 @@ test "only covered branches get a card, and anyone else opens no branch" with te
     expect tab.texts(css("td.fact"))[2..] == ["2 of 3", "0", "0 of 1"]
     tab.click("Drill")
     expect overview(tab) == shown and from_other_branches(tab) == others
+  })
+}
+
+test "five people from other branches are named until the planner asks for all, the most urgent first"
+    with test_tabs {
+  play(() => {
+    bank = bank_of_nine()
+    drill = bank.start(:ticked([bank.nelson]))
+    for name in ["ann", "bo", "cy", "di", "ed"] { drill.answer(signed_in(name), :can_work) }
+    drill.answer(drill.fay, :needs_help)
+    tab = drill.planner.open_tab("/board")
+    expect tab.texts(css(".other-name")) == ["fay", "ann", "bo", "cy", "di"]
+    tab.click("Name all 6")
+    expect tab.texts(css(".other-name")) == ["fay", "ann", "bo", "cy", "di", "ed"]
+    tab.click("Name fewer")
+    expect tab.count(css(".other-name")) == 5
   })
 }
 

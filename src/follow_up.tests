@@ -3,7 +3,7 @@ import server/scenarios { becomes_true, wait }
 import ./calling
 import ./check_in
 import ./main { play }
-import ./scenes/banks { drill_of_five }
+import ./scenes/banks { drill_of_eight, drill_of_five }
 import ./scenes/drill { calls_of }
 
 with scenarios
@@ -192,6 +192,30 @@ test "a report that contradicts a safe answer is raised with the planner, who ch
     tab.click("Record")
     tab.click("Close")
     expect not tab.is_visible("Who needs help")
+  })
+}
+
+test "help can be sent to someone who is in doubt, whose card then goes to the back"
+    with test_tabs {
+  play(() => {
+    drill = drill_of_eight()
+    drill.volunteer(drill.fay)
+    drill.answer(drill.ann, :can_work)
+    for name in ["ann", "bo"] { drill.record(drill.fay, name, :needs_help) }
+    tab = drill.planner.open_tab("/board")
+    expect tab.texts(css(".urgent strong, .urgent .badge"))
+      == ["ann", "Check on them", "bo", "Waiting"]
+    expect tab.texts(css(".urgent small")) == [
+      "Petone · Said safe, then reported as needing help · first raised now",
+      "Petone · Reported by fay now",
+    ]
+
+    tab.click("Help ann")
+    tab.click("Say that help is on its way")
+    expect not tab.is_visible("Say that help is on its way")
+    tab.click("Close")
+    expect tab.texts(css(".urgent strong, .urgent .badge"))
+      == ["bo", "Waiting", "ann", "Help on its way"]
   })
 }
 

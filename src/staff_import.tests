@@ -5,7 +5,7 @@ import ./branches
 import ./main { play }
 import ./staff
 import ./scenes/accounts { signed_in }
-import ./scenes/banks { drill_of_five }
+import ./scenes/banks { bank_of_nine, drill_of_five }
 import ./scenes/drill { calls_of }
 import ./scenes/staff_list { add_branch, branches_of, details_for, paste_rows, with_look_alikes }
 
@@ -67,6 +67,21 @@ test "a wrong row is named, and nothing is saved" {
     expect planner.send(Server.staff_import.paste(sheet.replace("Email", "E-mail"))) fails e
       and e.message == "Rename or leave out the column “e-mail”."
     expect planner.send(Server.branches.list()).is_empty()
+  })
+}
+
+test "a paste needs a column of phone numbers, and a branch in each row" {
+  play(() => {
+    planner = bank_of_nine().planner
+    (people, places) = (contacts_of(planner), branches_of(planner))
+    no_phones = "Name,Branch,Needed to open,Email\nJo,Otaki,2,jo@example.com"
+    expect planner.send(Server.staff_import.paste(no_phones)) fails e
+      and e.message == "Begin with a row of headings, which has Name, Branch and Phone."
+
+    no_branch = "Name,Branch,Needed to open,Phone\nJo,Otaki,2,021 555 0010\nKim,,,021 555 0011"
+    expect planner.send(Server.staff_import.paste(no_branch)) fails e
+      and e.message == "Row 3: Give a branch of up to 100 characters. Nobody was added."
+    expect contacts_of(planner) == people and branches_of(planner) == places
   })
 }
 
