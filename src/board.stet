@@ -121,10 +121,9 @@ pub spec fn is_tally_of(shown: BranchTally, branch: Branch, entries: [Entry]) ->
   can_come_in = entries.count(it => it.branch_id == shown.id and it.can_come_in())
   need_help = entries.count(it => it.branch_id == shown.id and it.needs_help())
   in_doubt =
-    entries.count(it => it.branch_id == shown.id and it.can_come_in() and it.has_call_for_help())
-  beyond_doubt = entries.count(
-    it => it.branch_id == shown.id and it.can_come_in() and not it.has_call_for_help()
-  )
+    entries.count(it => it.branch_id == shown.id and it.can_come_in() and it.has_help_report())
+  beyond_doubt =
+    entries.count(it => it.branch_id == shown.id and it.can_come_in() and not it.has_help_report())
   shown.name == branch.name
     and shown.needed == branch.needed
     and shown.tally.can_work == can_come_in
@@ -161,9 +160,9 @@ fn tally_branch(id: Str, branch: Branch, entries: [Entry]) -> BranchTally {
   counts = Tally(own)
   prove counts.can_work == entries.count(it => it.branch_id == id and it.can_come_in())
   prove counts.in_doubt
-    == entries.count(it => it.branch_id == id and it.can_come_in() and it.has_call_for_help())
+    == entries.count(it => it.branch_id == id and it.can_come_in() and it.has_help_report())
   prove counts.can_work - counts.in_doubt
-    == entries.count(it => it.branch_id == id and it.can_come_in() and not it.has_call_for_help())
+    == entries.count(it => it.branch_id == id and it.can_come_in() and not it.has_help_report())
 
   BranchTally {
     id,

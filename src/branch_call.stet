@@ -67,7 +67,7 @@ export mutation record(
     }
   }
 
-  reporter = Reporter { id: tx.user_id, name: account.name_of(db, tx.user_id), is_planner: true }
+  reporter = Reporter { id: tx.user_id, name: account.name_of(db, tx.user_id), is_on_board: true }
   report_on_each(edit db, edit tx, ticks, reporter, outcome, note)
   db.share_calls(tx.now)
   ticks.size
@@ -81,7 +81,7 @@ fn report_on_each(
   outcome: SafeOutcome,
   note: Note,
 ) {
-  proved require by.is_planner and every id, _ in ticks { db.roll.has(id) }
+  proved require by.is_on_board and every id, _ in ticks { db.roll.has(id) }
   claim every id: Text {
     if ticks.has(id) {
       is_reported(old db, db, id, by.id, outcome)

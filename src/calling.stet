@@ -40,7 +40,7 @@ fn describe(user: User, db: State, caller_id: Str, id: Str) -> Listed {
   :earlier(Earlier {
     id,
     name: entry.name,
-    reported: entry.report_by(user.id)?.condition,
+    reported: entry.latest_report_by(user.id)?.condition,
     was_tried: entry.tried_by.has(caller_id),
     has_answered: entry.answer is not none,
   })
@@ -104,7 +104,7 @@ export mutation record(
   caller_id = access.caller_id(db, tx, roll_call_id, id)
   db.take_off_if_quiet(edit tx, caller_id)
   if outcome is :no_answer { _ = db.roll.update(id, entry => entry.add_try(caller_id)) }
-  reporter = Reporter { id: tx.user_id, name: account.name_of(db, tx.user_id), is_planner: false }
+  reporter = Reporter { id: tx.user_id, name: account.name_of(db, tx.user_id), is_on_board: false }
   db.record_call(edit tx, id, reporter, outcome, note)
   db.hear_from(caller_id, tx.now)
 }
@@ -121,6 +121,6 @@ export mutation take_back(edit db: State, edit tx: Tx, roll_call_id: Text, id: T
 
 // The rule for every change has to let a planner off, but on this page they're a colleague too.
 spec fn keeps_others_calls_for_help(before: State, after: State, id: Str, user_id: Str) -> Bool {
-  before.roll.row(id)?.has_call_for_help_besides(user_id) != true
+  before.roll.row(id)?.has_help_report_besides(user_id) != true
     or after.roll.row(id)?.is_urgent() == true
 }

@@ -1,7 +1,7 @@
 type Somebody = ann | bo | cy | planner
 
 fn report(reporter: Somebody, condition: Condition) -> Report {
-  by = Reporter { id: reporter.name, name: reporter.name, is_planner: reporter is :planner }
+  by = Reporter { id: reporter.name, name: reporter.name, is_on_board: reporter is :planner }
   Report { condition, at: Moment.epoch(), by }
 }
 
@@ -49,9 +49,9 @@ test "a call for help is ended by its reporter or by a planner" {
 
 test "taking back a mistaken report brings back the one before it" {
   var entry = after_reports([(:ann, :needs_help), (:planner, :can_work)])
-  entry.take_back_report("planner")
+  entry.take_back_reports_by("planner")
   expect entry.status() is :needs_help
-  entry.take_back_report("ann")
+  entry.take_back_reports_by("ann")
   expect entry.status() is :missing
 }
 
@@ -125,11 +125,11 @@ test "a call for help stands until the board settles it, and no check-in page un
   for i, step in steps {
     match step {
       :reports(who, condition, is_on_board) => {
-        by = Reporter { id: who.name, name: who.name, is_planner: is_on_board }
+        by = Reporter { id: who.name, name: who.name, is_on_board }
         entry.add_report(Report { condition, at: Moment.epoch(), by })
-        expect entry.report_by(who.name)?.condition == condition
+        expect entry.latest_report_by(who.name)?.condition == condition
       }
-      :takes_back(who) => entry.take_back_report(who.name)
+      :takes_back(who) => entry.take_back_reports_by(who.name)
     }
 
     expect entry.status() == model_status(steps[..i + 1])

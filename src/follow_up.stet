@@ -64,7 +64,7 @@ export mutation record(
   claim if succeeds { db.is_recorded(old db, seen.value.id, outcome) }
 
   (id, _) = unchanged_entry(db, seen)
-  reporter = Reporter { id: tx.user_id, name: account.name_of(db, tx.user_id), is_planner: true }
+  reporter = Reporter { id: tx.user_id, name: account.name_of(db, tx.user_id), is_on_board: true }
   db.record_call(edit tx, id, reporter, outcome, note)
   db.share_calls(tx.now)
 }

@@ -35,7 +35,7 @@ pub fn answer_is_hidden(
   offer: Calling,
   is_help_coming: Bool,
   calls_for_help: Int,
-  own_calls_for_help: Int,
+  saved_times_asked: Int,
 ) -> ProofOnly<Bool> {
   claim succeeds and result
 
@@ -48,7 +48,7 @@ pub fn answer_is_hidden(
     calling: offer,
     is_help_coming,
     calls_for_help,
-    own_calls_for_help,
+    saved_times_asked,
   })
 
   after = replies(user, db)

@@ -175,9 +175,9 @@ pub fn State.take_back_report(
   by: Str,
 ) {
   var entry = @roll.get(id) else fail calls.not_found()
-  report = entry.report_by(reporter_id)
+  report = entry.latest_report_by(reporter_id)
     else fail calls.invalid("That report has already been replaced or taken back.")
-  entry.take_back_report(reporter_id)
+  entry.take_back_reports_by(reporter_id)
   @roll.put(id, entry)
   @log(edit tx, id, Event { at: tx.now, by, what: :took_back(report.by.name) })
 }

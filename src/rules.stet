@@ -161,7 +161,7 @@ pub State is saved_state.Stored {
     help_stays_seen = roll.all_changes(before.roll, (id, old_entry, entry) => {
       is_planner
         or own_id == id
-        or old_entry?.has_call_for_help_besides(tx.user_id) != true
+        or old_entry?.has_help_report_besides(tx.user_id) != true
         or entry?.is_urgent() == true
     })
 
@@ -185,7 +185,7 @@ pub State is saved_state.Stored {
       entry = new_entry else return true
       old_entry?.reports == entry.reports or entry.reports.all(report => {
         (old_entry is some(earlier) and earlier.reports.has(report))
-          or (report.by.id == tx.user_id and (is_planner or not report.by.is_planner))
+          or (report.by.id == tx.user_id and (is_planner or not report.by.is_on_board))
       })
     })
 

@@ -218,7 +218,7 @@ test "only the open roll call is added to the record" {
 test "a roll call starts with nothing known" {
   expect broken_rule("pat", before: after_drill(), db => {
     start(edit db, "quake")
-    report_on_cy(edit db, "pat", :can_work, is_planner: true)
+    report_on_cy(edit db, "pat", :can_work, is_on_board: true)
   }) == "a roll call starts with nothing known"
 }
 
@@ -417,15 +417,15 @@ test "no account takes over someone in a roll call" {
     == "no account takes over someone in a roll call"
 }
 
-fn report_on_cy(edit db: State, reporter_id: Str, condition: Condition, is_planner: Bool = false) {
-  by = Reporter { id: reporter_id, name: reporter_id, is_planner }
+fn report_on_cy(edit db: State, reporter_id: Str, condition: Condition, is_on_board: Bool = false) {
+  by = Reporter { id: reporter_id, name: reporter_id, is_on_board }
   _ = db.roll.update("cy", entry => entry.add_report(Report { condition, at: now, by }))
   add_line(edit db, "cy")
   db.share_calls(now)
 }
 
 fn take_back(edit db: State, reporter_id: Str) {
-  _ = db.roll.update("cy", entry => entry.take_back_report(reporter_id))
+  _ = db.roll.update("cy", entry => entry.take_back_reports_by(reporter_id))
   add_line(edit db, "cy")
   db.share_calls(now)
 }
@@ -457,7 +457,7 @@ test "no colleague hides another's call for help" {
   }) == rule
 
   expect broken_rule("ann", before: before, db => {
-    report_on_cy(edit db, "ann", :can_work, is_planner: true)
+    report_on_cy(edit db, "ann", :can_work, is_on_board: true)
   }) == rule
 }
 
@@ -474,9 +474,10 @@ test "only a planner changes someone else's report" {
 
 test "nobody reports as someone else" {
   rule = "nobody reports as someone else"
-  expect broken_rule("pat", db => report_on_cy(edit db, "pat", :can_work, is_planner: true)) == ""
+  expect broken_rule("pat", db => report_on_cy(edit db, "pat", :can_work, is_on_board: true)) == ""
   expect broken_rule("pat", db => report_on_cy(edit db, "ann", :can_work)) == rule
-  expect broken_rule("ann", db => report_on_cy(edit db, "ann", :can_work, is_planner: true)) == rule
+  expect broken_rule("ann", db => report_on_cy(edit db, "ann", :can_work, is_on_board: true))
+    == rule
 }
 
 test "news of someone is in their timeline" {
@@ -513,7 +514,7 @@ test "each answer that asks for help is counted" {
   expect broken_rule("bo", db => answer(edit db, "bo", each(:needs_help, :can_work))) == ""
   expect broken_rule("bo", db => {
     answer(edit db, "bo", :can_work)
-    _ = db.roll.update("bo", entry => { entry.own_calls_for_help = 0 })
+    _ = db.roll.update("bo", entry => { entry.saved_times_asked = 0 })
   }) == rule
 
   asking_again = Answer { condition: :needs_help, at: now + 1s }

@@ -16,7 +16,7 @@ pub data Tally {
 pub fn Tally.new(entries: [Entry]) -> Tally {
   // Everyone is counted exactly once.
   claim result.can_work + result.cannot_work + result.needs_help + result.missing == entries.size
-  claim result.in_doubt == entries.count(it => it.can_come_in() and it.has_call_for_help())
+  claim result.in_doubt == entries.count(it => it.can_come_in() and it.has_help_report())
 
   Tally {
     size: entries.size,
