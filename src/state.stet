@@ -1,7 +1,7 @@
 // What the server saves. Rows are held in memory, and each change is synced to a log on disk before
 // the reply is sent. rules.stet has what every change must follow.
 part roll
-part rules
+part rules, rules/addresses, rules/callers, rules/news, rules/roll_calls, rules/staff_list
 
 import calls
 import email { Email }

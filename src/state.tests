@@ -1,5 +1,5 @@
-// These tests break each rule in rules.stet on purpose. The mutations never do, so nothing else
-// would notice if a rule were weakened or removed.
+// These tests break each rule in rules.stet and rules/ on purpose. The mutations never do, so
+// nothing else would notice if a rule were weakened or removed.
 
 import ../share/status { Condition }
 import ./entry { Answer }
