@@ -140,6 +140,12 @@ pub fn save_new(planner: Staff, edit db: State, edit tx: Tx, details: Details) -
   claim db.only_adds_blanks(old db)
   claim every id, employee in (old db).staff.contents() { db.staff.row(id) == employee }
 
+  // Their branch then has staff, and so does each that had some.
+  claim if succeeds { db.has_staff(details.branch_id) }
+  claim every id: Text {
+    if (old db).has_staff(id) { db.has_staff(id) }
+  }
+
   id = tx.new_id()
   if db.staff.has(id) or db.roll.has(id) { panic("a new id isn't in use") }
   save(planner, edit db, edit tx, id, details)

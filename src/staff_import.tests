@@ -1,8 +1,11 @@
+import email { Email }
 import test_tabs { css }
 import server/saved_state
 import server/scenarios { TestClient }
 import ./branches
 import ./main { play }
+import ./staff { Details }
+import ./state { Branch, Name }
 import ./staff
 import ./scenes/accounts { signed_in }
 import ./scenes/banks { bank_of_nine, drill_of_five }
@@ -304,11 +307,11 @@ test "a skipped row adds no branch, but gives its number to one that a later row
 }
 
 test "a row can't name look-alike branches, until one is renamed or deleted" {
-  var db = with_look_alikes(), added = Map<Text, Branch>()
+  var db = with_look_alikes(), named = NamedBranches()
   var tx = saved_state.fake_tx("pat", Moment.epoch(), 0)
   name = each("Lower Hutt", "Lower  Hutt")
   row = copy read_rows("Name,Branch,Phone\nAnn,{name},555 0001")[0]
-  expect branch_for(edit db, edit tx, edit added, row) fails e
+  expect named.for_row(db, edit tx, row) fails e
     and e.message
       == "Row 2: More than one branch is called Lower Hutt. Rename or delete one first. Nobody was added."
 
@@ -318,7 +321,7 @@ test "a row can't name look-alike branches, until one is renamed or deleted" {
     db.branches.remove("hutt")
   }
 
-  expect branch_for(edit db, edit tx, edit added, row) == "twin"
+  expect named.for_row(db, edit tx, row).id == "twin"
 }
 
 // ## Cells

@@ -39,7 +39,8 @@ pub BranchIndexes is store.Indexes<Text, Branch> {
   }
 }
 
-fn branch_key(name: Str) -> Text { unicode.name_key(spacing.single_spaced(name)) }
+// Two names are one branch's if this is the same for both.
+pub fn branch_key(name: Str) -> Text { unicode.name_key(spacing.single_spaced(name)) }
 
 // Someone on the staff list, who may or may not have an account.
 pub data Employee { name: Name, branch_id: Text, email: Email? }
@@ -105,6 +106,10 @@ pub fn State.branches_named(self, name: Str) -> List<Text> {
 
 pub fn State.branch_name(self, id: Str) -> Text {
   @branches.get(id)?.name else panic("a branch that has staff isn't deleted")
+}
+
+pub spec fn State.has_staff(self, branch_id: Text) -> Bool {
+  any _, employee in @staff.contents() { employee.branch_id == branch_id }
 }
 
 pub fn is_same_address(a: Email?, b: Email?) -> Bool {
