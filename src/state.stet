@@ -1,6 +1,6 @@
 // What the server saves. Rows are held in memory, and each change is synced to a log on disk before
 // the reply is sent. rules.stet has what every change must follow.
-part roll
+part roll, roll/assignees, roll/deadlines, roll/enrolling, roll/reports, roll/timeline
 part rules, rules/addresses, rules/callers, rules/news, rules/roll_calls, rules/staff_list
 
 import calls
