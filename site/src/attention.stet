@@ -2,11 +2,11 @@
 import icons { Icon }
 import widgets/relative_time { RelativeTime }
 import ../../src/board { Person }
+import ./person_parts { ShortList, is_urgent }
 
 // Those who are still waiting come first, and among them whoever has waited longest.
 pub view NeedingHelp(people: List<Person>, on.open: Text) {
-  live urgent = people
-    .filter(person => person.status is :needs_help or person.is_in_doubt)
+  live urgent = people.filter(is_urgent)
     .sorted_by(person => (person.is_help_coming, person.waiting_since else Moment.epoch()))
 
   if not @urgent.is_empty() {
@@ -56,14 +56,11 @@ view UrgentCard(person: Person, on.open) {
   </li>
 }
 
-const short_list_size = 8
-
 // Those whom the callers couldn't reach come first, since the rest will get a caller in time.
 pub view PlannersCalls(people: List<Person>, on.open: Text) {
   live to_phone = people
     .filter(person => person.status is :missing and person.caller_id is none)
     .sorted_by(person => (person.tried_at is none, person.tried_at else Moment.epoch()))
-  var shows_all = false
 
   <section>
     <hgroup>
@@ -71,8 +68,8 @@ pub view PlannersCalls(people: List<Person>, on.open: Text) {
       <p>"No caller could reach these people, or has room for them."</p>
     </hgroup>
     if @to_phone.is_empty() { <p class="empty">"No calls are left to you."</p> }
-    <ul class="list">
-      for i, person in @to_phone if @shows_all or i < short_list_size {
+    <ShortList people={@to_phone} size={8} verb="Show">
+      view row(person) {
         <li class="planners-call">
           <div>
             <strong>{person.name}</strong>
@@ -91,11 +88,6 @@ pub view PlannersCalls(people: List<Person>, on.open: Text) {
           </button>
         </li>
       }
-    </ul>
-    if @to_phone.size > short_list_size {
-      <button class="ghost" on.click={@shows_all = not @shows_all}>
-        if @shows_all { "Show fewer" } else { "Show all {@to_phone.size}" }
-      </button>
-    }
+    </ShortList>
   </section>
 }

@@ -5,8 +5,8 @@ import widgets/toasts
 import ../../src/board { Board, Person }
 import ../../src/branch_call { Tick }
 import ./call_parts { OutcomeFields }
-import ./everyone_table { StatusBadge }
 import ./layout { FormButtons }
+import ./person_parts { StatusBadge, is_urgent }
 
 // Who was at a branch when its form opened. The planner's call was about them, whoever comes or
 // goes.
@@ -95,8 +95,6 @@ view PersonTick(person: Person, has_moved: Bool, is_ticked: Bool, on.change: Boo
     </span>
   </label>
 }
-
-fn is_urgent(person: Person) -> Bool { person.status is :needs_help or person.is_in_doubt }
 
 fn tick_for(person: Person) -> Tick {
   Tick { was_urgent: is_urgent(person), calls_for_help: person.calls_for_help }

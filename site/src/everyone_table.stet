@@ -3,6 +3,7 @@ import locale
 import extra/data_table { DataTable, FilterOption }
 import ../../share/status { Status }
 import ../../src/board { Person }
+import ./person_parts { StatusBadge }
 
 pub view EveryoneTable(people: List<Person>, on.open: Text) {
   live statuses = Status.all.map(status => FilterOption { value: status.name, label: status.label })
@@ -26,16 +27,4 @@ pub view EveryoneTable(people: List<Person>, on.open: Text) {
       }
     }
   </DataTable>
-}
-
-pub view StatusBadge(person: Person) {
-  <span class="badge {tone(person.status)}">{person.status.label}</span>
-  if person.is_in_doubt { " " <span class="badge danger">"In doubt"</span> }
-}
-
-table tone(status: Status) -> Literal {
-  :needs_help  => "danger"
-  :missing     => "warning"
-  :cannot_work => "primary"
-  :can_work    => "success"
 }

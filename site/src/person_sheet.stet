@@ -6,7 +6,7 @@ import widgets/dialog
 import ../../src/board { Person }
 import ../../src/follow_up { File }
 import ./call_parts { OutcomeFields, PhoneLinks }
-import ./everyone_table { StatusBadge }
+import ./person_parts { StatusBadge, is_urgent }
 
 // `caller` is the name of whoever has to phone them, unless that's the planner.
 pub view PersonSheet(roll_call_id: Text, person: Person, caller: Text? = none, on.close) {
@@ -81,7 +81,7 @@ view Actions(person: Person, file: File) {
   live decision = calls.deciding_on(file.case)
 
   <div class="row actions">
-    if (person.status is :needs_help or person.is_in_doubt) and not person.is_help_coming {
+    if is_urgent(person) and not person.is_help_coming {
       <button on.click={await Server.follow_up.send_help(@decision.seen)}>
         <Icon name={icons.ambulance}/>"Say that help is on its way"
       </button>

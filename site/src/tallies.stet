@@ -2,7 +2,7 @@
 import ../../share/status { Status }
 import ../../src/board { Board, BranchTally, Person }
 import ../../src/tally { Tally }
-import ./everyone_table { StatusBadge }
+import ./person_parts { ShortList, StatusBadge }
 
 pub view Covered(board: Board) {
   names = board.branches.map(branch => branch.name)
@@ -90,12 +90,9 @@ view BranchCard(branch: BranchTally, children: view()) {
   </li>
 }
 
-const short_list_size = 5
-
 // It has no verdict, since these people open no covered branch. The most urgent are named first.
 view OtherBranchesCard(tally: Tally, people: List<Person>) {
   live others = people.filter(it => it.is_from_other_branch).sorted_by(it => Int(it.status))
-  var shows_all = false
 
   <li class="card branch other-branches">
     <h3>"From other branches"</h3>
@@ -104,19 +101,14 @@ view OtherBranchesCard(tally: Tally, people: List<Person>) {
     </p>
     <Bar tally={tally} scale={tally.size}/>
     <small class="muted">{caveats(tally)}</small>
-    <ul class="list">
-      for i, person in @others if @shows_all or i < short_list_size {
+    <ShortList people={@others} size={5} verb="Name">
+      view row(person) {
         <li>
           <div><span class="other-name">{person.name}</span><small>{person.branch}</small></div>
           <StatusBadge person={person}/>
         </li>
       }
-    </ul>
-    if @others.size > short_list_size {
-      <button class="ghost" on.click={@shows_all = not @shows_all}>
-        if @shows_all { "Name fewer" } else { "Name all {@others.size}" }
-      </button>
-    }
+    </ShortList>
   </li>
 }
 
